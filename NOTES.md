@@ -1,0 +1,38 @@
+# Notes
+
+## Open questions
+The brief is silent on these. Each says what the app does until the owner decides otherwise.
+
+- **May the head share in the pool?** No. They read everyone's points and choose when to close, so they can't be on the team of a deal that they head. They can be on another head's.
+- **Who is "the team head" if there are several?** The one who opened the deal. Other heads and admins can't read its points, and a deal is never handed on.
+- **What is "unusually much"?** Each of the two gave the other at least one and a half times an even share. In a team of six that's 30 points, where even is 20. It changes no award.
+- **Is there one reason, or one for each colleague?** One for the whole set of points.
+- **May members know the pool?** Yes. So an award tells its owner how many points they got in all, and at the extremes that says who gave what: an award of nothing means that everyone gave them nothing. No way of showing an award avoids that.
+
+## Rules that always hold
+Who may see and do what:
+
+- A **member** sees the deals that they're named on, their own points and their own award. They aren't shown anyone else's points, reason or award, or who has answered.
+- A **team head** opens deals and invites members. On the deals that they opened, they see every set of points, the pairs and every award, and only they can edit the deal or close its round.
+- An **admin** gives out roles, and may open deals as a head does. That shows them nobody's points or awards on another head's deal.
+- Anyone else sees nothing of a deal.
+
+Money:
+
+- Your own points never change your own award, not even by a cent of rounding.
+- Awards add up exactly to the pool, and none is negative.
+- Everyone gives away an equal slice of the pool, to the cent.
+- A slice is divided as its giver's points are, to the cent.
+- A missing answer counts as an even division among the others.
+
+Points and rounds:
+
+- Only its author and the deal's head can read a set of points.
+- A set of points is a hundred whole points, divided among just the others on the team, with a reason.
+- Only its author can write a set of points, and only while the round is open.
+- Nobody is on a team twice, and no head is on the team of their own deal.
+- There are no awards until the head closes the round. After that, nothing about the deal ever changes.
+
+## Other rules that a user would notice
+- Nobody joins without an invitation.
+- A team has 3 to 50 people. With two, there would be nothing to decide.
