@@ -16,3 +16,7 @@ fieldset[name=code] { display: contents }
 .masthead svg { width: 2.5rem; height: 2.5rem; color: var(--primary-text) }
 .masthead strong { font-size: 1.75rem; letter-spacing: -.02em }
 .short-form { max-width: 28rem }
+
+.named { display: inline-flex; align-items: center; gap: .625rem; min-width: 0; vertical-align: middle }
+.named .name { font-weight: 500; overflow-wrap: anywhere }
+.named small { display: block; font-weight: 400 }

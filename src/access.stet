@@ -6,7 +6,7 @@ import ./state { Deal, State }
 
 // Someone who is no longer a team head loses the deals that they opened.
 pub fn heads(user: User, deal: Deal) -> Bool {
-  deal.head_id == user.id and user.role >= Role.staff.rank()
+  deal.head_id == user.id and user.role >= Role.head.rank()
 }
 
 fn may_see(user: User, deal: Deal) -> Bool { heads(user, deal) or deal.terms.names(user.id) }

@@ -14,7 +14,7 @@ fn open_round() -> State {
 fn role_of(user_id: Str) -> Role {
   match user_id {
     "admin" => :admin
-    "hal" | "ida" => :staff
+    "hal" | "ida" => :head
     else => :member
   }
 }

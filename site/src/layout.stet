@@ -2,6 +2,8 @@
 import avatar { Avatar }
 import icons { Icon }
 import router
+import widgets/dialog
+import widgets/toasts
 import ../../src/account
 import ./sign_in { SignInAgain }
 
@@ -32,7 +34,7 @@ pub view Lobby(children: view()) in Layout {
 // Goes around the screens that need an account.
 pub view Shell(children: view()) in Layout {
   live name = await Server.account.my_name()
-  live is_staff = await Server.account.is_staff()
+  live is_head = await Server.account.is_head()
   live section = router.segments().first() else "deals"
 
   task live { await Server.follow_changes() }
@@ -44,7 +46,7 @@ pub view Shell(children: view()) in Layout {
         <a href="/" aria-current={if @section == "deals" { "page" }}>
           <Icon name={icons.handshake}/>"Deals"
         </a>
-        if @is_staff {
+        if @is_head {
           <a href="/people" aria-current={if @section == "people" { "page" }}>
             <Icon name={icons.users}/>"People"
           </a>
@@ -61,8 +63,21 @@ pub view Shell(children: view()) in Layout {
     </header>
     <main class="flow">children()</main>
   </div>
+  <dialog.ConfirmDialog/>
+  <toasts.ToastList/>
 }
 
 // An input and its label. If what's typed is refused, Stet puts the reason after the label, inside
 // the div.
 pub view Field(label: Str, ...input) {<div><label>{label} <input .../></label></div>}
+
+// Someone's initials and name, with an optional line under it.
+pub view Named(name: Str, detail: Str = "") {
+  <span class="named">
+    <Avatar name={name}/>
+    <span>
+      <span class="name">{name}</span>
+      if not detail.is_empty() { <small class="muted">{detail}</small> }
+    </span>
+  </span>
+}
