@@ -1,6 +1,8 @@
 import server/access_test { Customer }
 import server/scenarios { anonymous }
 import server/two_worlds
+import ../share/terms { Terms, terms_for }
+import ./rounds
 import ./account { joined, signed_in }
 import ./main { play }
 import ./people { invited }
@@ -36,18 +38,19 @@ const only_for_admins = """
   /_calls/people/set_disabled
   """
 
-// This is called for each of two users, on one server. If the test can't make an export work, it
-// prints a line to add here, and a release waits for that.
+// This is called for each of two members, who are on different deals.
 fn set_up_users(name: Str) -> Customer {
-  (user, signed_out, admin) = (joined(name), joined("old-{name}"), signed_in("admin"))
+  (signed_out, admin) = (joined("old-{name}"), signed_in("admin"))
   expect signed_out.post("/_calls/sign_out", "").status() == 204
-  ((clerk, _), (leaver, leaver_id)) =
-    (invited("clerk-{name}", :head), invited("left-{name}", :head))
+  ((user, user_id), (_, other_id)) = (invited(name), invited("other-{name}"))
+  ((head, _), (leaver, leaver_id)) = (invited("head-{name}", :head), invited("left-{name}", :head))
+  entered = Terms { ..terms_for([user_id, other_id, leaver_id]), lessee: "{name} Air" }
+  _ = head.send(Server.rounds.open(entered))
   Customer {
     people: [user],
-    staff: [copy admin, copy clerk],  // They may see every user's data.
-    staff_only: ["/_calls/people/*"],
-    refused: [(signed_out, "/_calls/account/my_name"), (clerk, only_for_admins)],
+    staff: [copy head, copy admin],
+    staff_only: ["/_calls/people/*", "/_calls/rounds/*"],
+    refused: [(signed_out, "/_calls/account/my_name"), (head, only_for_admins)],
     leavers: [(leaver, admin.new_call(Server.people.set_disabled(leaver_id, true)))],
   }
 }

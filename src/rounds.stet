@@ -1,0 +1,49 @@
+// What a team head does to a deal's round.
+import calls
+import time
+import server/backend { Staff, Tx }
+import ../share/terms { Seat, Terms }
+import ./account
+import ./state { Deal, State }
+
+// Returns the new deal's id.
+export mutation open(_: Staff, edit db: State, edit tx: Tx, entered: Terms) -> Text {
+  check_signing(entered.signed_on, tx.now)
+  check_due_date(entered.due_on, tx.now)
+  check_newcomers(db, tx, entered.team)
+  id = tx.new_id()
+  db.deals.insert(id, open_deal(tx.user_id, entered))
+  id
+}
+
+fn open_deal(head_id: Str, entered: Terms) -> Deal {
+  if entered.names(head_id) {
+    fail calls.invalid("You read everyone's points, so you can't be on the team.", field: "team")
+  }
+
+  Deal { head_id, terms: entered }
+}
+
+// A leasing team spans time zones, so these two only refuse a date that's wrong in all of them.
+fn check_signing(signed_on: time.Date, now: Moment) {
+  if signed_on > time.date(now + 14h) {
+    fail calls.invalid("A round opens once the lease is signed.", field: "signed_on")
+  }
+}
+
+fn check_due_date(due_on: time.Date, now: Moment) {
+  if due_on < time.date(now - 12h) {
+    fail calls.invalid("That date has already passed.", field: "due_on")
+  }
+}
+
+fn check_newcomers(db: State, tx: Tx, seats: [Seat]) {
+  for seat in seats {
+    member = tx.members.get(seat.person_id)
+      else fail calls.invalid("Someone you named has no account.", field: "team")
+    if member.disabled {
+      name = account.name_of(db, seat.person_id)
+      fail calls.invalid("{name}'s account has been disabled.", field: "team")
+    }
+  }
+}
