@@ -20,3 +20,7 @@ fieldset[name=code] { display: contents }
 .named { display: inline-flex; align-items: center; gap: .625rem; min-width: 0; vertical-align: middle }
 .named .name { font-weight: 500; overflow-wrap: anywhere }
 .named small { display: block; font-weight: 400 }
+
+.terms { max-width: 52rem }
+.field-grid { display: grid; grid-template-columns: repeat(auto-fit, minmax(min(18rem, 100%), 1fr)); gap: 1rem 1.5rem; align-items: start }
+.discipline { display: grid; gap: .375rem }

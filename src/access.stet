@@ -1,5 +1,6 @@
 // Who may see and do what. Queries and mutations get their rows from these functions, and don't
 // test the user themselves.
+import calls
 import server/backend { User }
 import ./roles { Role }
 import ./state { Deal, State }
@@ -15,4 +16,10 @@ fn may_see(user: User, deal: Deal) -> Bool { heads(user, deal) or deal.terms.nam
 pub fn deals(db: State, user: User) -> List<(Text, Deal)> {
   theirs = db.deals.all_with_key(it => it.person, user.id).reversed().to_list()
   theirs.filter(((_, deal)) => may_see(user, deal))
+}
+
+// An outsider can't tell whether the deal exists.
+pub fn deal(db: State, user: User, id: Str) -> Deal {
+  if db.deals.get(id) is some(found) and may_see(user, found) { return found }
+  fail calls.not_found("That deal has been deleted, or you aren't on it.")
 }

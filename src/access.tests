@@ -35,7 +35,7 @@ test "only team heads and admins can tell what a member's email address is" with
 // List what a lower role may use after `except`, so that a route that's added later is refused too.
 const only_for_admins = """
   /_calls/people/* except /_calls/people/list /_calls/people/invite /_calls/people/withdraw
-  /_calls/people/set_disabled
+  /_calls/people/set_disabled /_calls/people/colleagues
   """
 
 // This is called for each of two members, who are on different deals.

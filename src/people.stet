@@ -49,6 +49,21 @@ export query list(staff: Staff) -> List<Person> {
   })
 }
 
+pub data Colleague { key id: Text, name: Text, email: Text, is_disabled: Bool }
+
+// Whom a head picks a team from, which is everyone but themselves.
+export query colleagues(staff: Staff) -> List<Colleague> {
+  others = database.members().list().items.filter(member => member.id != staff.id)
+  named = others.map(member => Colleague {
+    id: member.id,
+    name: account.name_of(database.state(), member.id),
+    email: member.name,
+    is_disabled: member.disabled,
+  })
+
+  named.sorted_by(person => person.name.lower_ascii())
+}
+
 // Adds a member, and mails them a link. Until they've used it, inviting them again sends a new one.
 // Checking the mail settings needs a port, which a transaction can't use. So this returns `After`,
 // and Invitation's `save` is the transaction.

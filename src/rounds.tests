@@ -1,7 +1,9 @@
-import server/scenarios { kill, start }
+import test_tabs { BrowserTab, css }
+import server/scenarios { kill, start, wait }
 import ../share/terms { day, terms_for }
 import ./account { signed_in }
 import ./crew { Crew }
+import ./deal_page
 import ./deals
 import ./main { play }
 import ./people { invited }
@@ -59,5 +61,60 @@ test "a deal is opened once, even if it's sent again after the server is killed"
     start([])
     expect same_call.send(Server.rounds.open(terms_for(us.ids))) == id
     expect us.hal.send(Server.deals.list()).size == 1
+  })
+}
+
+// ## Through the page
+
+fn name_for(tab: BrowserTab, discipline: Str, name: Str) {
+  tab.type(discipline, name)
+  tab.click("{name} {name.lower_ascii()}@example.com")
+}
+
+// Fills in all of a new deal but its third and fourth members.
+fn begin_deal(tab: BrowserTab) {
+  tab.click("New deal")
+  tab.type("Lessee", "Tern Air")
+  tab.type("Aircraft", "2 × A321neo")
+  tab.type("Bonus pool", "40,000.50")
+  tab.type("Signed on", "2027-02-26")
+  tab.type("Answers due", "2027-03-08")
+  name_for(tab, "Legal", "Bo")
+  name_for(tab, "Sales", "Ann")
+}
+
+test "a head opens a deal once, whatever the network does" with scenarios, test_tabs {
+  play(() => {
+    us = Crew()
+    tab = us.hal.open_tab("/")
+    begin_deal(tab)
+    name_for(tab, "Credit", "Di")
+    name_for(tab, "Technical", "Cy")
+    tab.set_network(each(:ok, :lost_reply(1)))
+    tab.click("Open the round")
+    wait(45s)
+
+    [listed] = us.hal.send(Server.deals.list()) else panic("there should be one deal")
+    expect tab.address() == "/deals/{listed.id}" and tab.is_visible("$40,000.50")
+    expect us.hal.send(Server.deal_page.get(listed.id)).terms == terms_for(us.ids, 40_000.50)
+  })
+}
+
+test "a mistake in a new deal is explained, and what was typed stays" with scenarios, test_tabs {
+  play(() => {
+    tab = Crew().hal.open_tab("/")
+    begin_deal(tab)
+    tab.click("Open the round")
+    expect tab.is_visible("Name 3 to 50 people, each of them once.")
+
+    name_for(tab, "Legal", "Cy")
+    tab.type("Bonus pool", "0")
+    tab.click("Open the round")
+    expect tab.is_visible("Enter a pool from 1 to 1,000,000,000.")
+
+    tab.type("Bonus pool", "900")
+    tab.type("Answers due", "2027-02-27")
+    tab.click("Open the round")
+    expect tab.is_visible("That date has already passed.") and tab.value("Lessee") == "Tern Air"
   })
 }

@@ -4,10 +4,12 @@ import calls { CallError }
 import site
 import ./layout { Lobby }
 import ./account_screen
+import ./deal_screen
 import ./deals_screen
 import ./people_screen
 import ./reset_screens
 import ./sign_in { SignInForm }
+import ./terms_screens
 
 // The page's settings, which an ordinary app leaves as they are.
 const config = site.Config {}

@@ -1,0 +1,28 @@
+// One deal.
+import locale
+import ../../src/deal_page
+import ./layout { Named, Shell }
+
+view DealScreen(id: Text) at "/deals/{id}" in Shell {
+  live deal = await Server.deal_page.get(id)
+  live terms = @deal.terms
+
+  <title>{@terms.lessee}</title>
+  <header>
+    <hgroup>
+      <h1>{@terms.lessee}</h1>
+      <p>
+        "{@terms.aircraft} · Signed {locale.date(@terms.signed_on)} · Headed by {@deal.head_name}"
+      </p>
+    </hgroup>
+  </header>
+  <dl class="stats">
+    <div><dt>"Bonus pool"</dt><dd>{locale.money(@terms.pool, @terms.currency.code)}</dd></div>
+    <div><dt>"Answers due"</dt><dd>{locale.date(@terms.due_on)}</dd></div>
+  </dl>
+  <ul class="list">
+    for person in @deal.team {
+      <li><Named name={person.name} detail={person.discipline.label}/></li>
+    }
+  </ul>
+}

@@ -1,0 +1,70 @@
+// The fields in which a head names a deal's team, one for each discipline.
+import editing { Draft }
+import text_search
+import widgets/combobox { MultiSelect, Option }
+import ../../share/terms { Discipline, Seat, Team }
+import ../../src/people { Colleague }
+
+pub view TeamPicker(edit team: Draft<Team>, colleagues: List<Colleague>) {
+  live seats = @team.filter_map(seat => seat.value())
+  live available = colleagues.filter(person => {
+    not person.is_disabled and not @seats.any(seat => seat.person_id == person.id)
+  })
+
+  // The seats are kept in the order of their disciplines, which is how every screen lists them.
+  fn choose(discipline: Discipline, chosen: [Option]) {
+    kept = @seats.filter(seat => seat.discipline != discipline)
+    added = chosen.map(option => Seat { person_id: option.value, discipline })
+    in_order = (kept + added).sorted_by(seat => Int(seat.discipline))
+    @team.clear()
+    for seat in in_order { @team.push(Draft.of(seat)) }
+  }
+
+  <div class="field-grid" form-part={edit @team} tabindex="-1">
+    for discipline in Discipline.all {
+      <DisciplineField
+        discipline={discipline}
+        chosen={chosen_for(discipline, @seats, colleagues)}
+        available={@available}
+        on.change={choose(discipline, value)}
+      />
+    }
+  </div>
+}
+
+fn option_for(person: Colleague) -> Option { Option { value: person.id, label: person.name } }
+
+fn chosen_for(discipline: Discipline, seats: [Seat], colleagues: [Colleague]) -> List<Option> {
+  seats.filter(seat => seat.discipline == discipline).filter_map(seat => {
+    some(option_for(try colleagues.first_where(person => person.id == seat.person_id)))
+  })
+}
+
+view DisciplineField(
+  discipline: Discipline,
+  chosen: List<Option>,
+  available: List<Colleague>,
+  on.change: List<Option>,
+) {
+  var search = ""
+  live matches = available.filter(person => text_search.contains(person.name, @search))
+
+  <div class="discipline">
+    <label for="team-{discipline.name}">{discipline.label}</label>
+    <MultiSelect
+      id="team-{discipline.name}"
+      placeholder="Add a name"
+      chosen={chosen}
+      options={@matches.map(option_for)}
+      no_options="Nobody else by that name. You can invite them under People."
+      on.search={@search = value}
+      on.change={on.change(value)}
+    >
+      // Two colleagues may have the same name.
+      view row(option) {
+        email = available.first_where(person => person.id == option.value)?.email else ""
+        "{option.label} " <small class="muted">{email}</small>
+      }
+    </MultiSelect>
+  </div>
+}

@@ -1,0 +1,65 @@
+// Where a head enters a deal's terms.
+import editing { Draft }
+import router
+import ../../share/terms { Currency, Terms }
+import ../../src/people { Colleague }
+import ../../src/rounds
+import ./layout { Field, Shell }
+import ./team_picker { TeamPicker }
+
+view NewDealScreen() at "/deals/new" in Shell {
+  live colleagues = await Server.people.colleagues()
+  var draft = Draft<Terms>.blank()
+
+  <title>"New deal"</title>
+  <hgroup>
+    <h1>"New deal"</h1>
+    <p>"Everyone you name gets an equal slice of the pool to give to the others."</p>
+  </hgroup>
+  <form
+    class="terms"
+    edits={edit @draft}
+    key={1}
+    on.submit={
+      id = await Server.rounds.open(form)
+      router.push("/deals/{id}")
+    }
+  >
+    <TermsFields draft={edit @draft} colleagues={@colleagues}/>
+    <footer>
+      <button type="button" on.click={router.push("/")}>"Cancel"</button>
+      <button class="primary">"Open the round"</button>
+    </footer>
+  </form>
+}
+
+view TermsFields(edit draft: Draft<Terms>, colleagues: List<Colleague>) {
+  <div class="card stack">
+    <h2>"The lease and its bonus"</h2>
+    <div class="field-grid">
+      <Field label="Lessee" value={edit @draft.lessee} placeholder="The airline" required/>
+      <Field
+        label="Aircraft"
+        value={edit @draft.aircraft}
+        placeholder="Such as 2 × A321neo"
+        required
+      />
+      <Field label="Bonus pool" value={edit @draft.pool} inputmode="decimal" required/>
+      <label>
+        "Currency"
+        <select value={edit @draft.currency}>
+          for currency in Currency.all { <option value={currency.name}>{currency.code}</option> }
+        </select>
+      </label>
+      <Field label="Signed on" type="date" value={edit @draft.signed_on} required/>
+      <Field label="Answers due" type="date" value={edit @draft.due_on} required/>
+    </div>
+  </div>
+  <div class="card stack">
+    <hgroup>
+      <h2>"Who worked on it"</h2>
+      <p>"Name at least three people. You'll read their points, so you can't be one of them."</p>
+    </hgroup>
+    <TeamPicker team={edit @draft.team} colleagues={colleagues}/>
+  </div>
+}
