@@ -23,3 +23,13 @@ pub fn Answer.points_for(self, person_id: Str) -> Points {
 pub fn Answer.divides_among(self, others: [Text]) -> Bool {
   @gifts.size == others.size and others.all(id => @gifts.any(gift => gift.person_id == id))
 }
+
+// An outdated answer was written for a team that has since changed, and counts as a missing one.
+pub type AnswerStatus = missing | outdated | sent
+
+pub fn status_of(saved: Answer?, others: [Text]) -> AnswerStatus {
+  match saved {
+    none => :missing
+    some(sent) => if sent.divides_among(others) { :sent } else { :outdated }
+  }
+}

@@ -51,3 +51,8 @@ pub data Terms {
 }
 
 pub fn Terms.names(self, person_id: Str) -> Bool { @team.any(seat => seat.person_id == person_id) }
+
+// The ids of the people whom this member divides their points among.
+pub fn Terms.others(self, person_id: Str) -> List<Text> {
+  @team.filter(seat => seat.person_id != person_id).map(seat => copy seat.person_id)
+}

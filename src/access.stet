@@ -2,6 +2,8 @@
 // test the user themselves.
 import calls
 import server/backend { User }
+import server/private_rows
+import ../share/answer { Answer }
 import ./roles { Role }
 import ./state { Deal, State }
 
@@ -22,4 +24,28 @@ pub fn deals(db: State, user: User) -> List<(Text, Deal)> {
 pub fn deal(db: State, user: User, id: Str) -> Deal {
   if db.deals.get(id) is some(found) and may_see(user, found) { return found }
   fail calls.not_found("That deal has been deleted, or you aren't on it.")
+}
+
+pub fn deal_to_answer(db: State, user: User, id: Str) -> Deal {
+  found = deal(db, user, id)
+  if not found.terms.names(user.id) { fail calls.forbidden("Only the deal's team gives points.") }
+  found
+}
+
+// Whether the user may read what's private to one member of a deal.
+spec fn is_self_or_head(db: State, user: User, deal_id: Str, person_id: Str) -> Bool {
+  person_id == user.id
+    or (db.deals.row(deal_id)?.head_id == user.id and user.role >= Role.head.rank())
+}
+
+// This is the only way to a set of points. Returns none if the author hasn't sent any.
+pub fn answer(db: State, user: User, deal_id: Str, author_id: Str) -> Answer? {
+  claim if succeeds { is_self_or_head(db, user, deal_id, author_id) }
+
+  if author_id != user.id and not heads(user, deal(db, user, deal_id)) {
+    fail calls.forbidden("Only its author and the team head can read a set of points.")
+  }
+
+  stored = try db.answers.get((deal_id, author_id))
+  copy stored.read(private_rows.read_as(author_id))
 }

@@ -4,6 +4,7 @@ import server/two_worlds
 import ../share/terms { Terms, terms_for }
 import ./rounds
 import ./account { joined, signed_in }
+import ./crew { give }
 import ./main { play }
 import ./people { invited }
 
@@ -45,7 +46,8 @@ fn set_up_users(name: Str) -> Customer {
   ((user, user_id), (_, other_id)) = (invited(name), invited("other-{name}"))
   ((head, _), (leaver, leaver_id)) = (invited("head-{name}", :head), invited("left-{name}", :head))
   entered = Terms { ..terms_for([user_id, other_id, leaver_id]), lessee: "{name} Air" }
-  _ = head.send(Server.rounds.open(entered))
+  id = head.send(Server.rounds.open(entered))
+  give(user, id, [60, 40], "{name} has reasons")
   Customer {
     people: [user],
     staff: [copy head, copy admin],

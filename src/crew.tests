@@ -1,7 +1,10 @@
 // The people that most scenes share.
+import calls { Edit, ExportCall }
 import server/scenarios { TestClient }
 import ../share/terms { Pool, terms_for }
+import ./deal_page { OwnPart }
 import ./people { invited }
+import ./points { Sheet }
 import ./rounds
 
 // Hal is a team head. `ids` are those of Ann, Bo, Cy and Di, in that order.
@@ -24,4 +27,23 @@ pub fn Crew.new() -> Crew {
 // Hal opens a deal for the four of them. Returns its id.
 pub fn Crew.open_deal(self, pool: Pool = 40_000) -> Text {
   @hal.send(Server.rounds.open(terms_for(@ids, pool)))
+}
+
+pub fn Crew.team(self) -> List<TestClient> { [@ann, @bo, @cy, @di] }
+
+pub fn own_part(member: TestClient, id: Str) -> OwnPart {
+  :member(part) = member.send(Server.deal_page.get(id)).side else panic("they aren't on the team")
+  part
+}
+
+// `amounts` are the points for each of the others, in the team's order.
+pub fn giving(member: TestClient, id: Str, amounts: [Int], reason: Str) -> ExportCall<Sheet> {
+  shown = own_part(member, id).sheet
+  var typed = Sheet { ..shown, reason }
+  for i, amount in amounts { typed.gifts[i].points = amount }
+  Server.points.send(id, Edit.of(shown, typed))
+}
+
+pub fn give(member: TestClient, id: Str, amounts: [Int], reason: Str = "They earned it.") {
+  _ = member.send(giving(member, id, amounts, reason))
 }

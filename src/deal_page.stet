@@ -1,13 +1,19 @@
 // All that one deal's screen shows.
 import server/backend { User }
+import ../share/answer { AnswerStatus, status_of }
 import ../share/terms { Discipline, Terms }
 import ./access
 import ./account
-import ./state { State }
+import ./points { Sheet }
+import ./state { Deal, State }
 
 pub data Teammate { key id: Text, name: Text, discipline: Discipline }
 
-pub data DealPage { id: Text, terms: Terms, head_name: Text, team: List<Teammate> }
+pub data OwnPart { status: AnswerStatus, sheet: Sheet }
+
+pub type Side = head | member(OwnPart)
+
+pub data DealPage { id: Text, terms: Terms, head_name: Text, team: List<Teammate>, side: Side }
 
 export query get(user: User, db: State, id: Text) -> DealPage {
   deal = access.deal(db, user, id)
@@ -20,5 +26,11 @@ export query get(user: User, db: State, id: Text) -> DealPage {
       name: account.name_of(db, seat.person_id),
       discipline: seat.discipline,
     }),
+    side: if access.heads(user, deal) { :head } else { :member(own_part(db, user, id, deal)) },
   }
+}
+
+fn own_part(db: State, user: User, id: Str, deal: Deal) -> OwnPart {
+  (saved, others) = (access.answer(db, user, id, user.id), deal.terms.others(user.id))
+  OwnPart { status: status_of(saved, others), sheet: points.sheet_for(saved, others) }
 }

@@ -6,6 +6,7 @@ import ./account_mail
 import ./deal_page
 import ./deals
 import ./people
+import ./points
 import ./reset
 import ./rounds
 import ./state { database }
@@ -23,6 +24,7 @@ pub fn add(edit router: backend.Router) {
   deal_page.add_routes(edit router)
   deals.add_routes(edit router)
   people.add_routes(edit router)
+  points.add_routes(edit router)
   reset.add_routes(edit router)
   rounds.add_routes(edit router)
   backend.add_sign_out(edit router, database)

@@ -1,8 +1,10 @@
 // What the server saves, and the rules that it follows. Rows are held in memory, and each change is
 // synced to a log on disk before the reply is sent.
 import server/members
+import server/private_rows { Private }
 import server/saved_state
 import server/store
+import ../share/answer { Answer }
 import ../share/terms { Terms }
 import ./roles { Role }
 
@@ -27,6 +29,9 @@ pub type State {
   // By user id. Show these to others, and not email addresses.
   pub names: store.Table<Text, UserName> = store.Table(),
   pub deals: store.Table<Text, Deal, store.InMemory, DealIndexes> = store.Table(),  // by id
+
+  // By the deal's id and the author's. Each is owned by its author.
+  pub answers: store.Table<(Text, Text), Private<Answer>> = store.Table(),
 }
 
 pub State is store.Tables
@@ -52,7 +57,7 @@ pub State is saved_state.Stored {
   // This runs after every change, whichever mutation or job made it. If a rule is broken, nothing
   // is saved. Each `proved require` shows that no change ever breaks that rule.
   fn rules(before: State, after: State, edit tx: saved_state.Tx) {
-    State { names, deals } = after
+    State { names, deals, answers } = after
     is_head = tx.role >= Role.head.rank()
 
     only_own_name = names.all_changes(before.names, (member_id, _, _) => member_id == tx.user_id)
@@ -69,5 +74,28 @@ pub State is saved_state.Stored {
       )
     kept_heads = tx.keeps_rule("only its team head can open or change a deal", only_own_deals)
     proved require kept_heads
+
+    only_own_answers = answers.all_changes(before.answers, (key, _, new_row) => {
+      key.1 == tx.user_id and (new_row is none or new_row?.owner == tx.user_id)
+    })
+
+    kept_authors = tx.keeps_rule("only its author can write a set of points", only_own_answers)
+    proved require kept_authors
+
+    answers_fit = answers.all_changes(before.answers, (key, _, new_row) => {
+      stored = new_row else return true
+      deal = deals.get(key.0) else return false
+      deal.terms.names(key.1) and inside(stored).divides_among(deal.terms.others(key.1))
+    })
+
+    kept_fit = tx.keeps_rule("points go from one of the team to just the others", answers_fit)
+    proved require kept_fit
   }
+}
+
+// Lets the rules look inside a private row. It isn't `pub`, so no query can use it.
+fn inside<T>(stored: Private<T>) -> read T {
+  from stored
+
+  stored.read(private_rows.read_as(stored.owner)) else panic("its owner can read it")
 }

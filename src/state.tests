@@ -1,5 +1,6 @@
 // These tests break each rule in `State.rules` on purpose. The mutations never do, so nothing else
 // would notice if a rule were weakened or removed.
+import ../share/answer { Gift }
 import ../share/terms { terms_for }
 
 fn deal_of(head_id: Str) -> Deal { Deal { head_id, terms: terms_for(["ann", "bo", "cy"], 300) } }
@@ -44,4 +45,30 @@ test "only its head can change or remove a deal" {
   expect not is_allowed(open_round(), other, db => db.deals.remove("deal"))
   expect not is_allowed(open_round(), "ida", db => db.deals.put("deal", deal_of("ida")))
   expect not is_allowed(open_round(), "hal", db => db.deals.put("deal", deal_of("ida")))
+}
+
+// Saves 70 points for `first` and 30 for `second`, without any of the mutation's checks.
+fn force_answer(edit db: State, author_id: Str, first: Str, second: Str) {
+  gifts: List<Gift> = [
+    Gift { person_id: first, points: 70 },
+    Gift { person_id: second, points: 30 },
+  ]
+  db.answers.put(("deal", author_id), Private(author_id, Answer { gifts, reason: "They led." }))
+}
+
+test "only its author can write or remove a set of points" {
+  other = each("bo", "hal", "admin", "")
+  expect is_allowed(open_round(), "ann", db => force_answer(edit db, "ann", "bo", "cy"))
+  expect not is_allowed(open_round(), other, db => force_answer(edit db, "ann", "bo", "cy"))
+
+  var answered = open_round()
+  force_answer(edit answered, "ann", "bo", "cy")
+  expect is_allowed(answered, "ann", db => db.answers.remove(("deal", "ann")))
+  expect not is_allowed(answered, other, db => db.answers.remove(("deal", "ann")))
+}
+
+test "points go from one of the team to just the others" {
+  expect not is_allowed(open_round(), "ann", db => force_answer(edit db, "ann", "ann", "cy"))
+  expect not is_allowed(open_round(), "ann", db => force_answer(edit db, "ann", "bo", "di"))
+  expect not is_allowed(open_round(), "di", db => force_answer(edit db, "di", "bo", "cy"))
 }

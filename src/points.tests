@@ -1,0 +1,91 @@
+import tasks
+import server/scenarios { anonymous }
+import ./account { signed_in }
+import ./crew { Crew, give, own_part }
+import ./main { play }
+import ./people { invited }
+
+fn points_in(sheet: Sheet) -> List<Int> { sheet.gifts.map(gift => Int(gift.points)) }
+
+test "a member sends their points, changes them and takes them back" with scenarios {
+  play(() => {
+    us = Crew()
+    id = us.open_deal()
+    expect own_part(us.bo, id).status is :missing
+    give(us.bo, id, [50, 30, 20])
+    give(us.bo, id, [0, 1, 99], " Di found the records. ")
+    mine = own_part(us.bo, id)
+    expect mine.status is :sent and points_in(mine.sheet) == [0, 1, 99]
+    expect mine.sheet.reason == "Di found the records."
+    expect points_in(own_part(us.ann, id).sheet) == [0, 0, 0]
+
+    us.bo.send(Server.points.withdraw(id, Seen.of(mine.sheet)))
+    expect own_part(us.bo, id).status is :missing
+  })
+}
+
+test "points that don't add up, or have no reason, are refused" with scenarios {
+  play(() => {
+    us = Crew()
+    id = us.open_deal()
+    expect give(us.bo, id, [50, 30, 19]) fails e and e.message.contains("add up to 99")
+    expect give(us.bo, id, [50, 30, 21]) fails e and e.message.contains("add up to 101")
+    for reason in [Text(" \u{a0}"), "x".repeat(501)] {
+      expect give(us.bo, id, [50, 30, 20], reason) fails e and e.message.contains("Give a reason")
+    }
+  })
+}
+
+test "nobody gives points to themselves, to an outsider or to one person twice" with scenarios {
+  play(() => {
+    us = Crew()
+    id = us.open_deal()
+    blank = own_part(us.ann, id).sheet
+    for first in [copy us.ids[0], copy us.hal_id, copy us.ids[2]] {
+      var forged = Sheet { ..blank, reason: "I did it all." }
+      forged.gifts[0] = Gift { person_id: first, points: 100 }
+      expect us.ann.send(Server.points.send(id, Edit.of(blank, forged))) fails e
+        and e.message.contains("and nobody else")
+
+      forged.gifts.push(blank.gifts[0])
+      expect us.ann.send(Server.points.send(id, Edit.of(blank, forged))) fails e
+        and e.message.contains("and nobody else")
+    }
+  })
+}
+
+test "only the team can answer" with scenarios {
+  play(() => {
+    us = Crew()
+    id = us.open_deal()
+    call = crew.giving(us.ann, id, [50, 30, 20], "Bo led.")
+    expect us.hal.send(call) fails e and e.kind is :forbidden
+    expect invited("Ed").0.send(call) fails e and e.kind is :not_found
+    expect signed_in("admin").send(call) fails e and e.kind is :not_found
+    expect anonymous().send(call) fails e and e.kind is :signed_out
+  })
+}
+
+test "a screen that's behind can't replace or withdraw a newer answer" with scenarios {
+  play(() => {
+    us = Crew()
+    id = us.open_deal()
+    give(us.ann, id, [50, 30, 20])
+    (seen, late) = (own_part(us.ann, id).sheet, crew.giving(us.ann, id, [1, 1, 98], "Di led."))
+    give(us.ann, id, [20, 30, 50])
+    expect us.ann.send(late) fails e and e.code == "changed_elsewhere"
+    expect us.ann.send(Server.points.withdraw(id, Seen.of(seen))) fails e
+      and e.code == "changed_elsewhere"
+  })
+}
+
+test "when the whole team answers at once, each answer is kept" with scenarios {
+  play(() => {
+    us = Crew()
+    (id, team) = (us.open_deal(), us.team())
+    _ = tasks.map_index(4, i => give(team[i], id, [i, 50 - i, 50]))
+    for i, member in team {
+      expect points_in(own_part(member, id).sheet) == [i, 50 - i, 50]
+    }
+  })
+}
