@@ -24,3 +24,13 @@ fieldset[name=code] { display: contents }
 .terms { max-width: 52rem }
 .field-grid { display: grid; grid-template-columns: repeat(auto-fit, minmax(min(18rem, 100%), 1fr)); gap: 1rem 1.5rem; align-items: start }
 .discipline { display: grid; gap: .375rem }
+
+.meter { height: .5rem; overflow: hidden; border-radius: .25rem; background: var(--accent) }
+.meter > div { height: 100%; border-radius: inherit; background: var(--meter, var(--chart-1)) }
+
+.with-aside { display: grid; grid-template-columns: minmax(0, 1fr) 19rem; gap: 2rem; align-items: start }
+@media (max-width: 60rem) { .with-aside { grid-template-columns: minmax(0, 1fr) } }
+
+.ground-rules { display: grid; gap: 1rem; padding-top: 1rem }
+.ground-rules p { display: flex; gap: .75rem; color: var(--muted-foreground) }
+.ground-rules svg { flex: none; margin-top: .2em; color: var(--primary-text) }

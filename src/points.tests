@@ -1,4 +1,5 @@
 import tasks
+import test_tabs { BrowserTab, css }
 import server/scenarios { anonymous }
 import ./account { signed_in }
 import ./crew { Crew, give, own_part }
@@ -87,5 +88,63 @@ test "when the whole team answers at once, each answer is kept" with scenarios {
     for i, member in team {
       expect points_in(own_part(member, id).sheet) == [i, 50 - i, 50]
     }
+  })
+}
+
+// ## Through the page
+
+// Fills in Bo's form.
+pub fn type_points(tab: BrowserTab, ann: Str, cy: Str, di: Str) {
+  tab.type("Points for Ann", ann)
+  tab.type("Points for Cy", cy)
+  tab.type("Points for Di", di)
+  tab.type("Your reason", "Ann won the mandate.")
+}
+
+test "the form counts the points, and shows what they're worth" with scenarios, test_tabs {
+  play(() => {
+    us = Crew()
+    id = us.open_deal(48_000)
+    tab = us.bo.open_tab("/deals/{id}")
+    expect tab.texts(css(".stats dd")) == ["$48,000.00", "$12,000.00", "Mar 8, 2027"]
+    expect tab.texts(css(".gifts .name")) == ["Ann", "Cy", "Di"]
+    expect tab.is_visible("100 left to give")
+
+    tab.click("Spread evenly")
+    expect tab.texts(css(".worth")) == ["$4,080", "$3,960", "$3,960"]
+    type_points(tab, "60", "30", "15")
+    expect tab.is_visible("5 too many")
+    tab.click("Send my points")
+    expect tab.is_visible("Your points add up to 105. They have to add up to 100.")
+
+    tab.type("Slider for Di", "10")
+    expect tab.is_visible("All 100 given")
+    expect tab.texts(css(".worth")) == ["$7,200", "$3,600", "$1,200"]
+    tab.click("Send my points")
+    expect points_in(own_part(us.bo, id).sheet) == [60, 30, 10]
+    expect tab.has_text(css(".alert"), "Your points are in.")
+  })
+}
+
+test "a member comes back to their points, and withdraws them" with scenarios, test_tabs {
+  play(() => {
+    us = Crew()
+    id = us.open_deal()
+    give(us.bo, id, [60, 30, 10])
+    tab = us.bo.open_tab("/deals/{id}")
+    expect tab.value("Points for Cy") == "30" and tab.value("Your reason") == "They earned it."
+    tab.click("Withdraw my answer")
+    tab.click("Withdraw")
+    expect own_part(us.bo, id).status is :missing and tab.is_visible("100 left to give")
+  })
+}
+
+test "points can't be negative, even if they add up" with scenarios, test_tabs {
+  play(() => {
+    us = Crew()
+    tab = us.bo.open_tab("/deals/{us.open_deal()}")
+    type_points(tab, "100", "10", "-10")
+    tab.click("Send my points")
+    expect tab.is_visible("Enter a whole number from 0 to 100.")
   })
 }

@@ -2,6 +2,7 @@
 import locale
 import ../../src/deal_page
 import ./layout { Named, Shell }
+import ./member_side { MemberSide }
 
 view DealScreen(id: Text) at "/deals/{id}" in Shell {
   live deal = await Server.deal_page.get(id)
@@ -18,11 +19,18 @@ view DealScreen(id: Text) at "/deals/{id}" in Shell {
   </header>
   <dl class="stats">
     <div><dt>"Bonus pool"</dt><dd>{locale.money(@terms.pool, @terms.currency.code)}</dd></div>
+    <div>
+      <dt>"Each of {@deal.team.size} slices"</dt>
+      <dd>{locale.money(@terms.pool.div(@terms.team.size, :half_up), @terms.currency.code)}</dd>
+    </div>
     <div><dt>"Answers due"</dt><dd>{locale.date(@terms.due_on)}</dd></div>
   </dl>
-  <ul class="list">
-    for person in @deal.team {
-      <li><Named name={person.name} detail={person.discipline.label}/></li>
-    }
-  </ul>
+  match @deal.side {
+    :member(part) => <MemberSide deal={@deal} part={part}/>
+    :head => <ul class="list">
+      for person in @deal.team {
+        <li><Named name={person.name} detail={person.discipline.label}/></li>
+      }
+    </ul>
+  }
 }

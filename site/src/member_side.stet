@@ -1,0 +1,39 @@
+// A deal as a member of its team sees it.
+import icons { Icon }
+import ../../src/deal_page { DealPage, OwnPart }
+import ./points_form { PointsForm }
+
+pub view MemberSide(deal: DealPage, part: OwnPart) {
+  match part.status {
+    :sent => <p class="alert success">
+      "Your points are in. You can change them until the round closes."
+    </p>
+    :outdated => <p class="alert warning">
+      "The team has changed since you answered. Update your points, or your slice will be divided evenly."
+    </p>
+    :missing => {}
+  }
+  <div class="with-aside">
+    <PointsForm deal={deal} part={part}/>
+    <GroundRules head_name={deal.head_name}/>
+  </div>
+}
+
+view GroundRules(head_name: Str) {
+  <aside class="ground-rules">
+    <h2>"How it works"</h2>
+    <p>
+      <Icon name={icons.chart_pie}/>
+      "Everyone gives away an equal slice of the pool. Your points say where yours goes."
+    </p>
+    <p>
+      <Icon name={icons.scale}/>
+      "Your points can't change your own award. That comes only from the others' slices."
+    </p>
+    <p><Icon name={icons.lock}/>"Only you and {head_name} can read your points and your reason."</p>
+    <p>
+      <Icon name={icons.equal}/>
+      "If you don't answer, your slice is divided evenly among the others."
+    </p>
+  </aside>
+}
