@@ -34,3 +34,13 @@ fieldset[name=code] { display: contents }
 .ground-rules { display: grid; gap: 1rem; padding-top: 1rem }
 .ground-rules p { display: flex; gap: .75rem; color: var(--muted-foreground) }
 .ground-rules svg { flex: none; margin-top: .2em; color: var(--primary-text) }
+
+.round-status { display: flex; flex-wrap: wrap; gap: 1rem 2.5rem; align-items: center }
+.round-status > .stack { flex: 1 1 14rem; --gap: .625rem }
+
+.reasons { padding: 0; list-style: none }
+.reasons li { display: flex; flex-wrap: wrap; gap: .5rem 1rem; align-items: center; padding-block: .625rem }
+.reasons li + li { border-top: 1px solid var(--border) }
+.reasons .named { width: 14rem }
+.reasons p { flex: 1 1 16rem }
+.reason { white-space: pre-line; overflow-wrap: anywhere }

@@ -49,3 +49,8 @@ pub fn answer(db: State, user: User, deal_id: Str, author_id: Str) -> Answer? {
   stored = try db.answers.get((deal_id, author_id))
   copy stored.read(private_rows.read_as(author_id))
 }
+
+// Each member's answer, in the team's order. This fails for anyone but the head.
+pub fn all_answers(db: State, user: User, deal_id: Str, headed: Deal) -> List<Answer?> {
+  headed.terms.team.map(seat => answer(db, user, deal_id, seat.person_id))
+}

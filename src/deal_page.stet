@@ -5,13 +5,14 @@ import ../share/terms { Discipline, Terms }
 import ./access
 import ./account
 import ./points { Sheet }
+import ./review { Review }
 import ./state { Deal, State }
 
 pub data Teammate { key id: Text, name: Text, discipline: Discipline }
 
 pub data OwnPart { status: AnswerStatus, sheet: Sheet }
 
-pub type Side = head | member(OwnPart)
+pub type Side = head(Review) | member(OwnPart)
 
 pub data DealPage { id: Text, terms: Terms, head_name: Text, team: List<Teammate>, side: Side }
 
@@ -26,7 +27,11 @@ export query get(user: User, db: State, id: Text) -> DealPage {
       name: account.name_of(db, seat.person_id),
       discipline: seat.discipline,
     }),
-    side: if access.heads(user, deal) { :head } else { :member(own_part(db, user, id, deal)) },
+    side: if access.heads(user, deal) {
+      :head(Review(db, user, id, deal))
+    } else {
+      :member(own_part(db, user, id, deal))
+    },
   }
 }
 

@@ -1,7 +1,8 @@
 // One deal.
 import locale
 import ../../src/deal_page
-import ./layout { Named, Shell }
+import ./head_side { HeadSide }
+import ./layout { Shell }
 import ./member_side { MemberSide }
 
 view DealScreen(id: Text) at "/deals/{id}" in Shell {
@@ -27,10 +28,6 @@ view DealScreen(id: Text) at "/deals/{id}" in Shell {
   </dl>
   match @deal.side {
     :member(part) => <MemberSide deal={@deal} part={part}/>
-    :head => <ul class="list">
-      for person in @deal.team {
-        <li><Named name={person.name} detail={person.discipline.label}/></li>
-      }
-    </ul>
+    :head(review) => <HeadSide deal={@deal} review={review}/>
   }
 }

@@ -1,0 +1,50 @@
+// Everyone's points at a glance, with a row for each giver and a column for each receiver.
+import fields
+import locale
+import extra/data_table
+import ../../share/answer { all_points }
+import ../../share/terms { max_team_size }
+import ../../src/deal_page { Teammate }
+import ../../src/review { Review }
+import ./layout { Named }
+
+data Giver { name: Text, place: Size }
+Giver is fields.Fields
+
+const one_page = data_table.Query { page_size: max_team_size }
+
+pub view PointsGrid(team: List<Teammate>, review: Review) {
+  live givers = List.filled_by(team.size, place => Giver { name: team[place].name, place })
+  live receivers = team.map(person => {
+    data_table.column(person.id, "To {person.name}", numeric: true, has_data: false)
+  })
+
+  live columns = [data_table.column("name", "From", sortable: false)] + @receivers
+  live table = data_table.table(@givers, giver => "{giver.place}", @columns, one_page)
+
+  <data_table.Table table={@table} label="Points given" cards={false} class="points-grid pin-first">
+    view cell(giver, field) {
+      if team.find_where(person => person.id == field) is some(receiver) {
+        <GridCell review={review} giver={giver.place} receiver={receiver}/>
+      } else {
+        <Named name={giver.name}/>
+      }
+    }
+  </data_table.Table>
+}
+
+view GridCell(review: Review, giver: Size, receiver: Size) {
+  live other_count = review.responses.size - 1
+  live given = review.responses.get(giver)?.points?.get(receiver)
+
+  if giver == receiver {
+    <span class="cell muted">"–"</span>
+  } else if @given is some(given) {
+    // An even share has the same shade in a team of any size.
+    <span class="cell shade-{min(5, given * @other_count / 40)}">"{given}"</span>
+  } else {
+    <span class="cell assumed">
+      {locale.number(F64(all_points) / F64(@other_count), max_decimals: 1)}
+    </span>
+  }
+}

@@ -1,0 +1,24 @@
+// What only a deal's head sees of its round.
+import server/backend { User }
+import ../share/answer { AnswerStatus, status_of }
+import ../share/division { Row }
+import ./access
+import ./grid
+import ./state { Deal, State }
+
+pub data Response { status: AnswerStatus, points: Row, reason: Text }
+
+// `responses` has each member's, in the team's order.
+pub data Review { responses: List<Response> }
+
+pub fn Review.new(db: State, user: User, deal_id: Str, deal: Deal) -> Review {
+  answers = access.all_answers(db, user, deal_id, deal)
+  rows = grid.rows(deal.terms, answers)
+  responses = List.filled_by(answers.size, member => Response {
+    status: status_of(answers[member], deal.terms.others(deal.terms.team[member].person_id)),
+    points: rows[member],
+    reason: answers[member]?.reason else "",
+  })
+
+  Review { responses }
+}
