@@ -29,7 +29,21 @@ pub fn deal(db: State, user: User, id: Str) -> Deal {
 pub fn deal_to_answer(db: State, user: User, id: Str) -> Deal {
   found = deal(db, user, id)
   if not found.terms.names(user.id) { fail calls.forbidden("Only the deal's team gives points.") }
+  check_open(found)
   found
+}
+
+pub fn deal_to_manage(db: State, user: User, id: Str) -> Deal {
+  found = deal(db, user, id)
+  if not heads(user, found) { fail calls.forbidden("Only this deal's head can do that.") }
+  check_open(found)
+  found
+}
+
+fn check_open(found: Deal) {
+  if found.closed_at is not none {
+    fail calls.invalid("This round has closed, so nothing about it can change.")
+  }
 }
 
 // Whether the user may read what's private to one member of a deal.
@@ -53,4 +67,25 @@ pub fn answer(db: State, user: User, deal_id: Str, author_id: Str) -> Answer? {
 // Each member's answer, in the team's order. This fails for anyone but the head.
 pub fn all_answers(db: State, user: User, deal_id: Str, headed: Deal) -> List<Answer?> {
   headed.terms.team.map(seat => answer(db, user, deal_id, seat.person_id))
+}
+
+// This is the only way to an award, which is in cents. Returns none while the round is open.
+pub fn award(db: State, user: User, deal_id: Str, person_id: Str) -> Int? {
+  claim if succeeds { is_self_or_head(db, user, deal_id, person_id) }
+
+  found = deal(db, user, deal_id)
+  if person_id != user.id and not heads(user, found) {
+    fail calls.forbidden("Only its owner and the team head can see an award.")
+  }
+
+  place = try found.terms.team.find_where(seat => seat.person_id == person_id)
+  stored = try db.awards.get(deal_id)
+  stored.read(private_rows.read_as(found.head_id))?.get(place)
+}
+
+// Each member's award, in the team's order. This fails for anyone but the head.
+pub fn all_awards(db: State, user: User, deal_id: Str, headed: Deal) -> List<Int>? {
+  var awards = List<Int>()
+  for seat in headed.terms.team { awards.push(try award(db, user, deal_id, seat.person_id)) }
+  awards
 }

@@ -4,7 +4,7 @@ import server/two_worlds
 import ../share/terms { Terms, terms_for }
 import ./rounds
 import ./account { joined, signed_in }
-import ./crew { give }
+import ./crew { Crew, give }
 import ./main { play }
 import ./people { invited }
 
@@ -43,16 +43,16 @@ const only_for_admins = """
 fn set_up_users(name: Str) -> Customer {
   (signed_out, admin) = (joined("old-{name}"), signed_in("admin"))
   expect signed_out.post("/_calls/sign_out", "").status() == 204
-  ((user, user_id), (_, other_id)) = (invited(name), invited("other-{name}"))
-  ((head, _), (leaver, leaver_id)) = (invited("head-{name}", :head), invited("left-{name}", :head))
-  entered = Terms { ..terms_for([user_id, other_id, leaver_id]), lessee: "{name} Air" }
-  id = head.send(Server.rounds.open(entered))
-  give(user, id, [60, 40], "{name} has reasons")
+  us = Crew(surname: " {name}")
+  entered = Terms { ..terms_for(us.ids), lessee: "{name} Air" }
+  ids = List.filled_by(2, _ => us.hal.send(Server.rounds.open(entered)))
+  for id in ids { give(us.ann, id, [60, 30, 10], "{name} has reasons") }
+  us.close(ids[0])
   Customer {
-    people: [user],
-    staff: [copy head, copy admin],
-    staff_only: ["/_calls/people/*", "/_calls/rounds/*"],
-    refused: [(signed_out, "/_calls/account/my_name"), (head, only_for_admins)],
-    leavers: [(leaver, admin.new_call(Server.people.set_disabled(leaver_id, true)))],
+    people: [us.ann],
+    staff: [us.hal, copy admin],
+    staff_only: ["/_calls/people/*", "/_calls/rounds/*", "/_calls/closing/*"],
+    refused: [(signed_out, "/_calls/account/my_name"), (us.hal, only_for_admins)],
+    leavers: [(us.di, admin.new_call(Server.people.set_disabled(us.ids[3], true)))],
   }
 }

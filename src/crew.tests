@@ -1,10 +1,12 @@
 // The people that most scenes share.
-import calls { Edit, ExportCall }
+import calls { Edit, ExportCall, Seen }
 import server/scenarios { TestClient }
 import ../share/terms { Pool, terms_for }
+import ./closing { Round }
 import ./deal_page { OwnPart }
 import ./people { invited }
 import ./points { Sheet }
+import ./review { Review }
 import ./rounds
 
 // Hal is a team head. `ids` are those of Ann, Bo, Cy and Di, in that order.
@@ -18,9 +20,10 @@ pub data Crew {
   ids: List<Text>,
 }
 
-pub fn Crew.new() -> Crew {
-  (hal, hal_id) = invited("Hal", :head)
-  (ann, bo, cy, di) = (invited("Ann"), invited("Bo"), invited("Cy"), invited("Di"))
+pub fn Crew.new(surname: Str = "") -> Crew {
+  (hal, hal_id) = invited("Hal{surname}", :head)
+  (ann, bo) = (invited("Ann{surname}"), invited("Bo{surname}"))
+  (cy, di) = (invited("Cy{surname}"), invited("Di{surname}"))
   Crew { hal, ann: ann.0, bo: bo.0, cy: cy.0, di: di.0, hal_id, ids: [ann.1, bo.1, cy.1, di.1] }
 }
 
@@ -46,4 +49,31 @@ pub fn giving(member: TestClient, id: Str, amounts: [Int], reason: Str) -> Expor
 
 pub fn give(member: TestClient, id: Str, amounts: [Int], reason: Str = "They earned it.") {
   _ = member.send(giving(member, id, amounts, reason))
+}
+
+// Each slice is 9,000, and all but Di have answered. So Ann has 70% + 10% + a third, or 10,200. Bo
+// has 9,750, Cy has 8,400 and Di has 7,650.
+pub fn Crew.answered_deal(self) -> Text {
+  id = @open_deal(36_000)
+  give(@ann, id, [50, 30, 20])
+  give(@bo, id, [70, 30, 0])
+  give(@cy, id, [10, 25, 65])
+  id
+}
+
+pub fn Crew.review(self, id: Str) -> Review {
+  :head(shown) = @hal.send(Server.deal_page.get(id)).side else panic("Hal is the head")
+  shown
+}
+
+pub fn Crew.closing(self, id: Str) -> ExportCall<()> {
+  shown = @hal.send(Server.deal_page.get(id))
+  Server.closing.close(id, Seen.of(Round { terms: shown.terms, responses: @review(id).responses }))
+}
+
+pub fn Crew.close(self, id: Str) { @hal.send(@closing(id)) }
+
+// What each of the four is shown as their own award.
+pub fn Crew.own_awards(self, id: Str) -> List<Int> {
+  @team().map(member => own_part(member, id).award else panic("the round is still open"))
 }

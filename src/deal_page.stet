@@ -10,17 +10,26 @@ import ./state { Deal, State }
 
 pub data Teammate { key id: Text, name: Text, discipline: Discipline }
 
-pub data OwnPart { status: AnswerStatus, sheet: Sheet }
+// `award` is in cents, and is none while the round is open.
+pub data OwnPart { status: AnswerStatus, sheet: Sheet, award: Int? }
 
 pub type Side = head(Review) | member(OwnPart)
 
-pub data DealPage { id: Text, terms: Terms, head_name: Text, team: List<Teammate>, side: Side }
+pub data DealPage {
+  id: Text,
+  terms: Terms,
+  closed_at: Moment?,
+  head_name: Text,
+  team: List<Teammate>,
+  side: Side,
+}
 
 export query get(user: User, db: State, id: Text) -> DealPage {
   deal = access.deal(db, user, id)
   DealPage {
     id,
     terms: deal.terms,
+    closed_at: deal.closed_at,
     head_name: account.name_of(db, deal.head_id),
     team: deal.terms.team.map(seat => Teammate {
       id: seat.person_id,
@@ -37,5 +46,9 @@ export query get(user: User, db: State, id: Text) -> DealPage {
 
 fn own_part(db: State, user: User, id: Str, deal: Deal) -> OwnPart {
   (saved, others) = (access.answer(db, user, id, user.id), deal.terms.others(user.id))
-  OwnPart { status: status_of(saved, others), sheet: points.sheet_for(saved, others) }
+  OwnPart {
+    status: status_of(saved, others),
+    sheet: points.sheet_for(saved, others),
+    award: access.award(db, user, id, user.id),
+  }
 }

@@ -17,8 +17,8 @@ import ./people
 import ./routes
 import ./state { database }
 
-// Nothing else can look inside a saved set of points.
-claim never uses private_rows.read_as except [access.answer, state.inside]
+// Nothing else can look inside a saved set of points, or at an award.
+claim never uses private_rows.read_as except [access.answer, access.award, state.inside]
 
 fn main() {
   system.private_file_modes()  // so that this machine's other users can't read what it saves

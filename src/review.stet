@@ -8,8 +8,8 @@ import ./state { Deal, State }
 
 pub data Response { status: AnswerStatus, points: Row, reason: Text }
 
-// `responses` has each member's, in the team's order.
-pub data Review { responses: List<Response> }
+// Both lists are in the team's order. `awards` is in cents, and is none while the round is open.
+pub data Review { responses: List<Response>, awards: List<Int>? }
 
 pub fn Review.new(db: State, user: User, deal_id: Str, deal: Deal) -> Review {
   answers = access.all_answers(db, user, deal_id, deal)
@@ -20,5 +20,5 @@ pub fn Review.new(db: State, user: User, deal_id: Str, deal: Deal) -> Review {
     reason: answers[member]?.reason else "",
   })
 
-  Review { responses }
+  Review { responses, awards: access.all_awards(db, user, deal_id, deal) }
 }

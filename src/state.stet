@@ -6,6 +6,7 @@ import server/saved_state
 import server/store
 import ../share/answer { Answer }
 import ../share/terms { Terms }
+import ./grid
 import ./roles { Role }
 
 // A form shows the message that follows each `where`.
@@ -13,7 +14,8 @@ pub type UserName = Text
   where not it.is_blank() and it.char_count() <= 100, "Enter a name of up to 100 characters."
 
 // A head reads everyone's points, so they can't also share in the pool.
-pub data Deal { head_id: Text, terms: Terms } where not terms.names(head_id)
+pub data Deal { head_id: Text, terms: Terms, closed_at: Moment? = none }
+  where not terms.names(head_id)
 
 // `person` finds the deals that someone heads or is named on.
 pub data DealIndexes { person: store.Index<Text> }
@@ -32,6 +34,9 @@ pub type State {
 
   // By the deal's id and the author's. Each is owned by its author.
   pub answers: store.Table<(Text, Text), Private<Answer>> = store.Table(),
+
+  // By the deal's id. Each has the team's awards in order, in cents, and is owned by the head.
+  pub awards: store.Table<Text, Private<List<Int>>> = store.Table(),
 }
 
 pub State is store.Tables
@@ -57,7 +62,7 @@ pub State is saved_state.Stored {
   // This runs after every change, whichever mutation or job made it. If a rule is broken, nothing
   // is saved. Each `proved require` shows that no change ever breaks that rule.
   fn rules(before: State, after: State, edit tx: saved_state.Tx) {
-    State { names, deals, answers } = after
+    State { names, deals, answers, awards } = after
     is_head = tx.role >= Role.head.rank()
 
     only_own_name = names.all_changes(before.names, (member_id, _, _) => member_id == tx.user_id)
@@ -90,7 +95,47 @@ pub State is saved_state.Stored {
 
     kept_fit = tx.keeps_rule("points go from one of the team to just the others", answers_fit)
     proved require kept_fit
+
+    closed_is_final = deals.all_old_rows(before.deals, deal => deal.closed_at is none)
+      and answers.all_changes(before.answers, (key, _, _) => not after.is_closed(key.0))
+      and awards.all_changes(before.awards, (id, _, _) => not before.is_closed(id))
+    kept_final = tx.keeps_rule("nothing about a closed deal changes", closed_is_final)
+    proved require kept_final
+
+    awards_follow = awards.all_changes(before.awards, (id, _, _) => after.awards_follow_points(id))
+    tx.guard_rule("the awards are those that the saved points give", awards_follow)
   }
+
+  // A release also tests this on the rows that it starts with.
+  fn invariants(before: State, after: State, edit checks: saved_state.Checks) {
+    add_up = after.deals.all_changes(before.deals, (id, _, _) => after.awards_add_up(id))
+      and after.awards.all_changes(
+        before.awards,
+        (id, _, _) => after.is_closed(id) and after.awards_add_up(id),
+      )
+    kept_total =
+      checks.keeps_rule("just a closed deal has awards, which add up to its pool", add_up)
+    proved require kept_total
+  }
+}
+
+fn State.is_closed(self, id: Str) -> Bool { @deals.get(id)?.closed_at is not none }
+
+fn State.awards_add_up(self, id: Str) -> Bool {
+  deal = @deals.get(id) else return true
+  if deal.closed_at is none { return true }
+  stored = @awards.get(id) else return false
+  paid = inside(stored)
+  paid.size == deal.terms.team.size
+    and paid.all(award => award >= 0)
+    and paid.sum() == deal.terms.pool.units
+}
+
+fn State.awards_follow_points(self, id: Str) -> Bool {
+  (some(deal), some(stored)) = (@deals.get(id), @awards.get(id)) else return false
+  saved =
+    deal.terms.team.map(seat => @answers.get((id, seat.person_id)).map(row => copy inside(row)))
+  inside(stored) == grid.awards(deal.terms, saved)
 }
 
 // Lets the rules look inside a private row. It isn't `pub`, so no query can use it.

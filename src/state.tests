@@ -72,3 +72,34 @@ test "points go from one of the team to just the others" {
   expect not is_allowed(open_round(), "ann", db => force_answer(edit db, "ann", "bo", "di"))
   expect not is_allowed(open_round(), "di", db => force_answer(edit db, "di", "bo", "cy"))
 }
+
+fn force_closing(edit db: State, awards: List<Int>) {
+  db.deals.put("deal", Deal { ..deal_of("hal"), closed_at: Moment.epoch() })
+  db.awards.put("deal", Private("hal", awards))
+}
+
+const even_awards: List<Int> = [100_00, 100_00, 100_00]
+
+test "a deal closes with just the awards that its points give" {
+  expect is_allowed(open_round(), "hal", db => force_closing(edit db, even_awards))
+  expect not is_allowed(open_round(), "hal", db => force_closing(edit db, [100_00, 100_00, 99_99]))
+  expect not is_allowed(open_round(), "hal", db => force_closing(edit db, [100_01, 100_00, 99_99]))
+  expect not is_allowed(
+    open_round(),
+    "hal",
+    db => db.awards.put("deal", Private("hal", even_awards)),
+  )
+  expect not is_allowed(open_round(), "hal", db => {
+    force_closing(edit db, even_awards)
+    db.awards.remove("deal")
+  })
+}
+
+test "nothing about a closed deal changes" {
+  var closed = open_round()
+  force_closing(edit closed, even_awards)
+  expect not is_allowed(closed, "hal", db => db.deals.put("deal", deal_of("hal")))
+  expect not is_allowed(closed, "hal", db => db.deals.remove("deal"))
+  expect not is_allowed(closed, "hal", db => db.awards.remove("deal"))
+  expect not is_allowed(closed, "ann", db => force_answer(edit db, "ann", "bo", "cy"))
+}
