@@ -44,3 +44,10 @@ fieldset[name=code] { display: contents }
 .reasons .named { width: 14rem }
 .reasons p { flex: 1 1 16rem }
 .reason { white-space: pre-line; overflow-wrap: anywhere }
+
+.own-award { display: flex; gap: 1.25rem; align-items: center; border-color: transparent; background: var(--warning-soft) }
+.own-award > svg { flex: none; width: 3.5rem; height: 3.5rem; stroke-width: 1.25; color: var(--warning) }
+.own-award strong { font-size: clamp(1.75rem, 6vw, 3rem); line-height: 1.25; letter-spacing: -.03em }
+
+.share { display: grid; grid-template-columns: minmax(10rem, 1fr) 3rem; gap: .75rem; align-items: center }
+.awards-total { padding-inline: .75rem; text-align: end }

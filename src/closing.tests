@@ -1,5 +1,6 @@
 import tasks
-import server/scenarios { kill, start, wait }
+import test_tabs { css }
+import server/scenarios { becomes_true, kill, start, wait }
 import ./account { signed_in }
 import ./crew { Crew, give, giving, own_part }
 import ./main { play }
@@ -106,5 +107,61 @@ test "a round is closed once, even if the server crashes or its disk fails" with
     _ = simulate(() => same_call.post_call(call))
     same_call.send(call)
     expect us.own_awards(id) == [10_200_00, 9_750_00, 8_400_00, 7_650_00]
+  })
+}
+
+// ## Through the page
+
+test "the head closes the round and sees every award, and a member sees just their own"
+    with scenarios, test_tabs {
+  play(() => {
+    us = Crew()
+    address = "/deals/{us.answered_deal()}"
+    (hal, bo) = (us.hal.open_tab(address), us.bo.open_tab(address))
+    expect hal.is_visible("Waiting for Di.") and not bo.is_visible("Close the round")
+    hal.click("Close the round")
+    expect hal.has_text(css("dialog"), "There's no answer from Di")
+    hal.click("Close and award")
+
+    expect hal.texts(css(".awards .name")) == ["Ann", "Bo", "Cy", "Di"]
+    expect hal.texts(css(".awards strong")) == ["$10,200.00", "$9,750.00", "$8,400.00", "$7,650.00"]
+    expect hal.texts(css(".share span")) == ["28.3%", "27.1%", "23.3%", "21.3%"]
+    expect hal.is_visible("Total $36,000.00")
+
+    expect becomes_true(15s, () => bo.is_visible("$9,750.00"))
+    expect bo.is_visible("That's 27.1% of the pool, from your 3 teammates' slices.")
+    expect bo.texts(css(".own-points .number")) == ["70 points", "30 points", "0 points"]
+    expect not bo.screen().contains("10,200") and not bo.is_visible("Update my points")
+    expect us.di.open_tab(address)
+      .is_visible("You didn't answer, so your slice was divided evenly.")
+  })
+}
+
+test "an answer that comes in while the head is confirming stops the closing"
+    with scenarios, test_tabs {
+  play(() => {
+    us = Crew()
+    id = us.answered_deal()
+    tab = us.hal.open_tab("/deals/{id}")
+    tab.click("Close the round")
+    give(us.di, id, [100, 0, 0])
+    wait(15s)
+    tab.click("Close and award")
+    expect tab.screen().contains("The deal or an answer has just changed.")
+    expect us.review(id).awards is none
+  })
+}
+
+test "a member whose points arrive just after the closing is told so" with scenarios, test_tabs {
+  play(() => {
+    us = Crew()
+    id = us.open_deal()
+    tab = us.bo.open_tab("/deals/{id}")
+    points.type_points(tab, "60", "30", "10")
+    tab.set_network(:late_request(2s))
+    tab.click("Send my points")
+    us.close(id)
+    expect becomes_true(15s, () => tab.screen().contains("This round has closed"))
+    expect us.own_awards(id).sum() == 40_000_00 and own_part(us.bo, id).status is :missing
   })
 }

@@ -24,7 +24,11 @@ view DealScreen(id: Text) at "/deals/{id}" in Shell {
       <dt>"Each of {@deal.team.size} slices"</dt>
       <dd>{locale.money(@terms.pool.div(@terms.team.size, :half_up), @terms.currency.code)}</dd>
     </div>
-    <div><dt>"Answers due"</dt><dd>{locale.date(@terms.due_on)}</dd></div>
+    if @deal.closed_at is some(closed_at) {
+      <div><dt>"Round closed"</dt><dd>{locale.moment_date(closed_at)}</dd></div>
+    } else {
+      <div><dt>"Answers due"</dt><dd>{locale.date(@terms.due_on)}</dd></div>
+    }
   </dl>
   match @deal.side {
     :member(part) => <MemberSide deal={@deal} part={part}/>

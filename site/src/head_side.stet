@@ -1,18 +1,20 @@
 // A deal as its head sees it.
 import ../../src/deal_page { DealPage, Teammate }
 import ../../src/review { Response, Review }
+import ./awards_table { AwardsTable }
 import ./layout { Named }
 import ./points_grid { PointsGrid }
+import ./round_status { RoundStatus }
 
 pub view HeadSide(deal: DealPage, review: Review) {
-  live answered = review.responses.count(response => response.status is :sent)
-
-  <div class="card round-status">
-    <div class="stack">
-      <h2>"{@answered} of {deal.team.size} answered"</h2>
-      <div class="meter"><div style.width="{@answered * 100 / deal.terms.team.size}%"></div></div>
-    </div>
-  </div>
+  if review.awards is some(awards) {
+    <section>
+      <h2>"Awards"</h2>
+      <AwardsTable deal={deal} awards={awards}/>
+    </section>
+  } else {
+    <RoundStatus deal={deal} review={review}/>
+  }
   <section>
     <hgroup>
       <h2>"Points"</h2>

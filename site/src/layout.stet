@@ -2,8 +2,10 @@
 import avatar { Avatar }
 import icons { Icon }
 import router
+import extra/data_table
 import widgets/dialog
 import widgets/toasts
+import ../../share/terms { max_team_size }
 import ../../src/account
 import ./sign_in { SignInAgain }
 
@@ -81,3 +83,6 @@ pub view Named(name: Str, detail: Str = "") {
     </span>
   </span>
 }
+
+// Has a table show all of a team on one page.
+pub const whole_team: data_table.Query = data_table.Query { page_size: max_team_size }

@@ -1,20 +1,28 @@
 // A deal as a member of its team sees it.
 import icons { Icon }
 import ../../src/deal_page { DealPage, OwnPart }
+import ./own_award { OwnAward, OwnPoints }
 import ./points_form { PointsForm }
 
 pub view MemberSide(deal: DealPage, part: OwnPart) {
-  match part.status {
-    :sent => <p class="alert success">
-      "Your points are in. You can change them until the round closes."
-    </p>
-    :outdated => <p class="alert warning">
-      "The team has changed since you answered. Update your points, or your slice will be divided evenly."
-    </p>
-    :missing => {}
-  }
   <div class="with-aside">
-    <PointsForm deal={deal} part={part}/>
+    <div class="stack">
+      if part.award is some(cents) {
+        <OwnAward deal={deal} cents={cents}/>
+        <OwnPoints deal={deal} part={part}/>
+      } else {
+        if part.status is :sent {
+          <p class="alert success">
+            "Your points are in. You can change them until the round closes."
+          </p>
+        } else if part.status is :outdated {
+          <p class="alert warning">
+            "The team has changed since you answered. Update your points, or your slice will be divided evenly."
+          </p>
+        }
+        <PointsForm deal={deal} part={part}/>
+      }
+    </div>
     <GroundRules head_name={deal.head_name}/>
   </div>
 }
@@ -30,7 +38,10 @@ view GroundRules(head_name: Str) {
       <Icon name={icons.scale}/>
       "Your points can't change your own award. That comes only from the others' slices."
     </p>
-    <p><Icon name={icons.lock}/>"Only you and {head_name} can read your points and your reason."</p>
+    <p>
+      <Icon name={icons.lock}/>
+      "Only you and {head_name} can see your points, your reason and your award."
+    </p>
     <p>
       <Icon name={icons.equal}/>
       "If you don't answer, your slice is divided evenly among the others."

@@ -3,15 +3,12 @@ import fields
 import locale
 import extra/data_table
 import ../../share/answer { all_points }
-import ../../share/terms { max_team_size }
 import ../../src/deal_page { Teammate }
 import ../../src/review { Review }
-import ./layout { Named }
+import ./layout { Named, whole_team }
 
 data Giver { name: Text, place: Size }
 Giver is fields.Fields
-
-const one_page = data_table.Query { page_size: max_team_size }
 
 pub view PointsGrid(team: List<Teammate>, review: Review) {
   live givers = List.filled_by(team.size, place => Giver { name: team[place].name, place })
@@ -20,7 +17,7 @@ pub view PointsGrid(team: List<Teammate>, review: Review) {
   })
 
   live columns = [data_table.column("name", "From", sortable: false)] + @receivers
-  live table = data_table.table(@givers, giver => "{giver.place}", @columns, one_page)
+  live table = data_table.table(@givers, giver => "{giver.place}", @columns, whole_team)
 
   <data_table.Table table={@table} label="Points given" cards={false} class="points-grid pin-first">
     view cell(giver, field) {

@@ -1,0 +1,56 @@
+// Everyone's award, for the head of a closed deal.
+import fields
+import locale
+import extra/data_table
+import ../../src/deal_page { DealPage }
+import ./layout { Named, whole_team }
+
+data AwardRow { id: Text, name: Text, discipline: Text, cents: Int }
+AwardRow is fields.Fields
+
+pub view AwardsTable(deal: DealPage, awards: List<Int>) {
+  live rows = List.filled_by(awards.size, place => {
+    person = deal.team[place]
+    AwardRow {
+      id: person.id,
+      name: person.name,
+      discipline: person.discipline.label,
+      cents: awards[place],
+    }
+  })
+
+  live columns = [
+    data_table.column("name", "Name"),
+    data_table.column("discipline", "Discipline", cell_class: "wide-only"),
+    data_table.column("share", "Share of the pool", has_data: false),
+    data_table.column("cents", "Award", cell_class: "card-top"),
+  ]
+  var query = whole_team
+  live table = data_table.table(
+    @rows,
+    row => row.id,
+    @columns,
+    @query,
+    default_sort: "-cents",
+    on.query: @query = value,
+  )
+  live largest = awards.max() else panic("a team isn't empty")
+  live currency = deal.terms.currency.code
+
+  <data_table.Table table={@table} label="Awards" class="awards">
+    view cell(row, field) {
+      match field {
+        "name" => <Named name={row.name}/>
+        "share" => <div class="share">
+          <div class="meter"><div style.width="{row.cents * 100 / @largest}%"></div></div>
+          <span>{locale.percent(F64(row.cents) / F64(deal.terms.pool.units), decimals: 1)}</span>
+        </div>
+        "cents" => <strong>{locale.money_minor(row.cents, @currency)}</strong>
+        else => "{@table.cell_text(row, field)}"
+      }
+    }
+  </data_table.Table>
+  <p class="awards-total number">
+    "Total " <strong>{locale.money_minor(awards.sum(), @currency)}</strong>
+  </p>
+}

@@ -1,0 +1,42 @@
+// What a member sees once the round has closed.
+import icons { Icon }
+import locale
+import ../../src/deal_page { DealPage, OwnPart }
+import ./layout { Named }
+
+pub view OwnAward(deal: DealPage, cents: Int) {
+  live share = locale.percent(F64(cents) / F64(deal.terms.pool.units), decimals: 1)
+
+  <div class="card own-award">
+    <Icon name={icons.award}/>
+    <div>
+      <h2>"Your award"</h2>
+      <strong>{locale.money_minor(cents, deal.terms.currency.code)}</strong>
+      <p>"That's {@share} of the pool, from your {deal.team.size - 1} teammates' slices."</p>
+    </div>
+  </div>
+}
+
+pub view OwnPoints(deal: DealPage, part: OwnPart) {
+  <div class="card stack">
+    <h2>"What you gave"</h2>
+    match part.status {
+      :sent => {
+        <ul class="list own-points">
+          for gift in part.sheet.gifts {
+            person = deal.team.first_where(it => it.id == gift.person_id) else continue
+            <li>
+              <Named name={person.name} detail={person.discipline.label}/>
+              <span class="end number">{gift.points.with_noun("point", "points")}</span>
+            </li>
+          }
+        </ul>
+        <blockquote class="reason">{part.sheet.reason}</blockquote>
+      }
+      :outdated => <p class="muted">
+        "The team changed after you answered, so your slice was divided evenly."
+      </p>
+      :missing => <p class="muted">"You didn't answer, so your slice was divided evenly."</p>
+    }
+  </div>
+}

@@ -1,0 +1,60 @@
+// How far an open round has got, and what its head can do about it.
+import calls { Seen }
+import icons { Icon }
+import locale
+import widgets/dialog
+import ../../src/closing { Round }
+import ../../src/deal_page { DealPage }
+import ../../src/review { Review }
+
+pub view RoundStatus(deal: DealPage, review: Review) {
+  live waiting = names_to_wait_for(deal, review)
+  live answered = deal.team.size - @waiting.size
+
+  <div class="card round-status">
+    <div class="stack">
+      <h2>"{@answered} of {deal.team.size} answered"</h2>
+      <div class="meter"><div style.width="{@answered * 100 / deal.terms.team.size}%"></div></div>
+      <p class="muted">
+        if @waiting.is_empty() {
+          "The round is ready to close."
+        } else {
+          "Waiting for {locale.list(@waiting)}."
+        }
+      </p>
+    </div>
+    <div class="row">
+      <button class="primary" on.click={await close_round(deal, review)}>
+        <Icon name={icons.plane_landing}/>"Close the round"
+      </button>
+    </div>
+  </div>
+}
+
+fn names_to_wait_for(deal: DealPage, shown: Review) -> List<Text> {
+  var names = List<Text>()
+  for place, response in shown.responses {
+    if response.status is not :sent { names.push(deal.team[place].name) }
+  }
+
+  names
+}
+
+// This decides on the round as it was when the question was asked. If an answer comes in while
+// that's showing, the server refuses.
+fn close_round(take deal: DealPage, take shown: Review) {
+  waiting = names_to_wait_for(deal, shown)
+  var detail =
+    "The points become money, and each member sees their own award. This can't be undone."
+  if not waiting.is_empty() {
+    detail =
+      "There's no answer from {locale.list(waiting)}, which counts as an even division. {detail}"
+  }
+
+  if await dialog.confirm("Close the round?", detail: detail, accept: "Close and award") {
+    await Server.closing.close(deal.id, Seen.of(Round {
+      terms: deal.terms,
+      responses: shown.responses,
+    }))
+  }
+}
