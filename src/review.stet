@@ -2,14 +2,16 @@
 import server/backend { User }
 import ../share/answer { AnswerStatus, status_of }
 import ../share/division { Row }
+import ../share/pairs { Pair }
 import ./access
 import ./grid
 import ./state { Deal, State }
 
 pub data Response { status: AnswerStatus, points: Row, reason: Text }
 
-// Both lists are in the team's order. `awards` is in cents, and is none while the round is open.
-pub data Review { responses: List<Response>, awards: List<Int>? }
+// The responses and awards are in the team's order. The awards are in cents, and there are none
+// while the round is open.
+pub data Review { responses: List<Response>, awards: List<Int>?, pairs: List<Pair> }
 
 pub fn Review.new(db: State, user: User, deal_id: Str, deal: Deal) -> Review {
   answers = access.all_answers(db, user, deal_id, deal)
@@ -20,5 +22,9 @@ pub fn Review.new(db: State, user: User, deal_id: Str, deal: Deal) -> Review {
     reason: answers[member]?.reason else "",
   })
 
-  Review { responses, awards: access.all_awards(db, user, deal_id, deal) }
+  Review {
+    responses,
+    awards: access.all_awards(db, user, deal_id, deal),
+    pairs: pairs.unusual(rows),
+  }
 }

@@ -22,3 +22,18 @@ test "the head sees each set of points as it comes in, and who has yet to answer
       == ["Bo closed it.", "No answer", "Di took the risk.", "No answer"]
   })
 }
+
+test "the head sees a pair who gave each other unusually much" with scenarios, test_tabs {
+  play(() => {
+    us = Crew()
+    id = us.answered_deal()
+    give(us.di, id, [15, 36, 49])
+    tab = us.hal.open_tab("/deals/{id}")
+
+    // Cy gave Di 65, but got only 49 back.
+    expect tab.texts(css(".pair .name")) == ["Ann", "Bo"]
+    expect tab.texts(css(".pair p"))
+      == ["Got 70", "12.5 on average from the rest", "Got 50", "30.5 on average from the rest"]
+    expect tab.texts(css(".paired")) == ["50", "70"]
+  })
+}

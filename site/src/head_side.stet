@@ -3,6 +3,7 @@ import ../../src/deal_page { DealPage, Teammate }
 import ../../src/review { Response, Review }
 import ./awards_table { AwardsTable }
 import ./layout { Named }
+import ./pair_cards { PairCards }
 import ./points_grid { PointsGrid }
 import ./round_status { RoundStatus }
 
@@ -15,6 +16,7 @@ pub view HeadSide(deal: DealPage, review: Review) {
   } else {
     <RoundStatus deal={deal} review={review}/>
   }
+  <section><PairCards team={deal.team} review={review}/></section>
   <section>
     <hgroup>
       <h2>"Points"</h2>

@@ -5,5 +5,6 @@
 .shade-3 { --shade: 26% }
 .shade-4 { --shade: 36% }
 .shade-5 { --shade: 46% }
+.paired { outline: 2px solid var(--warning-mark); font-weight: 700 }
 .assumed { outline: 1px dashed var(--input); outline-offset: -1px; color: var(--muted-foreground) }
 .points-grid :global(:is(td, th):not(:first-child)) { padding-inline: .25rem; text-align: center; white-space: normal }

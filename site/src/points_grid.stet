@@ -38,7 +38,12 @@ view GridCell(review: Review, giver: Size, receiver: Size) {
     <span class="cell muted">"–"</span>
   } else if @given is some(given) {
     // An even share has the same shade in a team of any size.
-    <span class="cell shade-{min(5, given * @other_count / 40)}">"{given}"</span>
+    <span
+      class="cell shade-{min(5, given * @other_count / 40)}"
+      class.paired={review.pairs.any(pair => pair.joins(giver, receiver))}
+    >
+      "{given}"
+    </span>
   } else {
     <span class="cell assumed">
       {locale.number(F64(all_points) / F64(@other_count), max_decimals: 1)}

@@ -52,9 +52,8 @@ fn close_round(take deal: DealPage, take shown: Review) {
   }
 
   if await dialog.confirm("Close the round?", detail: detail, accept: "Close and award") {
-    await Server.closing.close(deal.id, Seen.of(Round {
-      terms: deal.terms,
-      responses: shown.responses,
-    }))
+    // allow(unchecked-edit): answers are meant to keep coming in while the head watches
+    seen = Seen.of(Round { terms: deal.terms, responses: shown.responses })
+    await Server.closing.close(deal.id, seen)
   }
 }

@@ -1,0 +1,55 @@
+// The pairs on one deal who gave each other unusually much.
+import icons { Icon }
+import locale
+import ../../share/division { Row }
+import ../../share/pairs { Pair }
+import ../../src/deal_page { Teammate }
+import ../../src/review { Review }
+import ./layout { Named }
+
+pub view PairCards(team: List<Teammate>, review: Review) {
+  live rows = review.responses.map(response => copy response.points)
+  live least = pairs.threshold(team.size)
+
+  <hgroup>
+    <h2>"Pairs to look at"</h2>
+    <p>
+      if review.pairs.is_empty() {
+        "No two people gave each other {@least} points or more, which is 1½ times an even share."
+      } else {
+        "They gave each other {@least} points or more, which is 1½ times an even share. It may be deserved, and it changes no award."
+      }
+    </p>
+  </hgroup>
+  <div class="pairs">
+    for pair in review.pairs key (pair.first, pair.second) {
+      <div class="card pair">
+        <PairHalf
+          person={team[pair.first]}
+          got={pair.from_second}
+          usual={pair.average_from_the_rest(@rows, pair.first)}
+        />
+        <Icon name={icons.arrow_left_right}/>
+        <PairHalf
+          person={team[pair.second]}
+          got={pair.from_first}
+          usual={pair.average_from_the_rest(@rows, pair.second)}
+        />
+      </div>
+    }
+  </div>
+}
+
+view PairHalf(person: Teammate, got: Int, usual: F64?) {
+  <div>
+    <Named name={person.name} detail={person.discipline.label}/>
+    <p class="got">"Got " <strong>"{got}"</strong></p>
+    <p class="muted">
+      if usual is some(average) {
+        "{locale.number(average, max_decimals: 1)} on average from the rest"
+      } else {
+        "No other answers"
+      }
+    </p>
+  </div>
+}
