@@ -36,3 +36,11 @@ Points and rounds:
 ## Other rules that a user would notice
 - Nobody joins without an invitation.
 - A team has 3 to 50 people. With two, there would be nothing to decide.
+- A pool is from 1 to 1,000,000,000, in a currency that has cents. Where cents don't divide evenly, the team's order decides who gets the spare ones, so equal points can give awards that are a few cents apart.
+- The due date is only a request. Answers count until the head closes the round, and nothing closes by itself.
+- A head can't enter a signing date that's still to come, or a due date that has passed, in every time zone.
+- A member can change or withdraw their answer until the round closes. The head sees each answer as it's sent.
+- If an answer or an edit comes in while the head is confirming the closing, it's refused, and they look again.
+- The head can edit or delete an open deal. If they add or remove someone, each earlier answer counts as missing until its author updates it.
+- Someone whose account is disabled keeps their place and their award on a deal, but can't be added to one.
+- An invitation can't be withdrawn from someone who is named on a deal.

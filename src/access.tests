@@ -1,12 +1,14 @@
+import calls { Seen }
 import server/access_test { Customer }
 import server/scenarios { anonymous }
 import server/two_worlds
 import ../share/terms { Terms, terms_for }
-import ./rounds
 import ./account { joined, signed_in }
-import ./crew { Crew, give }
+import ./crew { Crew, give, own_part }
 import ./main { play }
 import ./people { invited }
+import ./points
+import ./rounds
 
 // This fails if a user can see or change what's another's, or use what's only for staff. It finds
 // each export by itself.
@@ -45,9 +47,12 @@ fn set_up_users(name: Str) -> Customer {
   expect signed_out.post("/_calls/sign_out", "").status() == 204
   us = Crew(surname: " {name}")
   entered = Terms { ..terms_for(us.ids), lessee: "{name} Air" }
-  ids = List.filled_by(2, _ => us.hal.send(Server.rounds.open(entered)))
+  ids = List.filled_by(3, _ => us.hal.send(Server.rounds.open(entered)))
   for id in ids { give(us.ann, id, [60, 30, 10], "{name} has reasons") }
   us.close(ids[0])
+  us.ann.send(Server.points.withdraw(ids[1], Seen.of(own_part(us.ann, ids[1]).sheet)))
+  us.hal.send(Server.rounds.delete(ids[1], Seen.of(entered)))
+  us.change(ids[2], it => { it.pool = 500 })
   Customer {
     people: [us.ann],
     staff: [us.hal, copy admin],

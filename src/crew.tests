@@ -1,7 +1,7 @@
 // The people that most scenes share.
 import calls { Edit, ExportCall, Seen }
 import server/scenarios { TestClient }
-import ../share/terms { Pool, terms_for }
+import ../share/terms { Pool, Terms, terms_for }
 import ./closing { Round }
 import ./deal_page { OwnPart }
 import ./people { invited }
@@ -76,4 +76,11 @@ pub fn Crew.close(self, id: Str) { @hal.send(@closing(id)) }
 // What each of the four is shown as their own award.
 pub fn Crew.own_awards(self, id: Str) -> List<Int> {
   @team().map(member => own_part(member, id).award else panic("the round is still open"))
+}
+
+pub fn Crew.change(self, id: Str, make_edit: fn(edit Terms)) {
+  saved = @hal.send(Server.deal_page.get(id)).terms
+  var edited = copy saved
+  make_edit(edit edited)
+  _ = @hal.send(Server.rounds.update(id, Edit.of(saved, edited)))
 }

@@ -1,8 +1,9 @@
 // What a team head does to a deal's round.
-import calls
+import calls { Edit, Seen }
 import time
-import server/backend { Staff, Tx }
+import server/backend { Staff, Tx, User }
 import ../share/terms { Seat, Terms }
+import ./access
 import ./account
 import ./state { Deal, State }
 
@@ -14,6 +15,33 @@ export mutation open(_: Staff, edit db: State, edit tx: Tx, entered: Terms) -> T
   id = tx.new_id()
   db.deals.insert(id, open_deal(tx.user_id, entered))
   id
+}
+
+export query terms_to_edit(user: User, db: State, id: Text) -> Terms {
+  access.deal_to_manage(db, user, id).terms
+}
+
+// Only what has changed is checked, so that a due date that has passed, or a teammate who has left,
+// doesn't stop an edit of something else.
+export mutation update(
+  user: User,
+  edit db: State,
+  edit tx: Tx,
+  id: Text,
+  change: Edit<Terms>,
+) -> Terms {
+  deal = access.deal_to_manage(db, user, id)
+  entered = change.over(deal.terms)
+  if entered.signed_on != deal.terms.signed_on { check_signing(entered.signed_on, tx.now) }
+  if entered.due_on != deal.terms.due_on { check_due_date(entered.due_on, tx.now) }
+  check_newcomers(db, tx, entered.team.filter(seat => not deal.terms.names(seat.person_id)))
+  db.deals.put(id, open_deal(deal.head_id, entered))
+  entered
+}
+
+export mutation delete(user: User, edit db: State, id: Text, seen: Seen<Terms>) {
+  seen.check_unchanged(access.deal_to_manage(db, user, id).terms)
+  db.remove_deal(id)
 }
 
 fn open_deal(head_id: Str, entered: Terms) -> Deal {

@@ -1,8 +1,8 @@
 import test_tabs { BrowserTab, css }
 import server/scenarios { kill, start, wait }
-import ../share/terms { day, terms_for }
+import ../share/terms { day, seats_for, terms_for }
 import ./account { signed_in }
-import ./crew { Crew }
+import ./crew { Crew, give, giving, own_part }
 import ./deal_page
 import ./deals
 import ./main { play }
@@ -64,6 +64,73 @@ test "a deal is opened once, even if it's sent again after the server is killed"
   })
 }
 
+test "only its head can edit or delete a deal, and only while it's open" with scenarios {
+  play(() => {
+    (us, (ida, _)) = (Crew(), invited("Ida", :head))
+    (id, saved) = (us.open_deal(), terms_for(us.ids))
+    editing = Server.rounds.update(id, Edit.of(saved, terms_for(us.ids, 5)))
+    deleting = Server.rounds.delete(id, Seen.of(saved))
+    expect us.ann.send(editing) fails e and e.kind is :forbidden
+    expect us.ann.send(deleting) fails e and e.kind is :forbidden
+    expect ida.send(editing) fails e and e.kind is :not_found
+    expect ida.send(deleting) fails e and e.kind is :not_found
+    us.close(id)
+    expect us.hal.send(editing) fails e and e.message.contains("has closed")
+    expect us.hal.send(deleting) fails e and e.message.contains("has closed")
+  })
+}
+
+test "the pool can change after the due date, and someone who has left still shares in it"
+    with scenarios {
+  play(() => {
+    us = Crew()
+    id = us.answered_deal()
+    wait(240h)
+    us.hal.send(Server.people.set_disabled(us.ids[0], true))
+    us.change(id, it => { it.pool = 3_600 })
+    us.close(id)
+    expect us.review(id).awards == some([1_020_00, 975_00, 840_00, 765_00])
+  })
+}
+
+test "points stay with their people when the team is put in another order" with scenarios {
+  play(() => {
+    us = Crew()
+    id = us.answered_deal()
+    us.change(id, it => { it.team = seats_for(us.ids.reversed()) })
+    us.close(id)
+    expect us.own_awards(id) == [10_200_00, 9_750_00, 8_400_00, 7_650_00]
+  })
+}
+
+test "once someone is taken off, the others' answers count as missing until they're updated"
+    with scenarios {
+  play(() => {
+    us = Crew()
+    id = us.answered_deal()
+    behind = giving(us.bo, id, [0, 0, 100], "Di led.")
+    us.change(id, it => { it.team = seats_for(us.ids[..3]) })
+    expect us.di.send(Server.deal_page.get(id)) fails e and e.kind is :not_found
+    expect us.bo.send(behind) fails e and e.code == "changed_elsewhere"
+    expect own_part(us.ann, id).status is :outdated
+
+    give(us.ann, id, [75, 25])
+    us.close(id)
+    expect us.review(id).awards == some([12_000_00, 15_000_00, 9_000_00])
+  })
+}
+
+test "an invitation can't be withdrawn from someone who is on a deal" with scenarios {
+  play(() => {
+    us = Crew()
+    us.hal.send(Server.people.invite("Ed", "ed@example.com", :member))
+    ed_id = copy us.hal.send(Server.people.colleagues())[5].id
+    _ = us.hal.send(Server.rounds.open(terms_for(us.ids + [ed_id])))
+    expect us.hal.send(Server.people.withdraw(ed_id)) fails e
+      and e.message.contains("named on a deal")
+  })
+}
+
 // ## Through the page
 
 fn name_for(tab: BrowserTab, discipline: Str, name: Str) {
@@ -116,5 +183,39 @@ test "a mistake in a new deal is explained, and what was typed stays" with scena
     tab.type("Answers due", "2027-02-27")
     tab.click("Open the round")
     expect tab.is_visible("That date has already passed.") and tab.value("Lessee") == "Tern Air"
+  })
+}
+
+test "a head adds someone they forgot, and a member updates their points"
+    with scenarios, test_tabs {
+  play(() => {
+    us = Crew()
+    id = us.hal.send(Server.rounds.open(terms_for(us.ids[..3])))
+    give(us.bo, id, [60, 40])
+    (hal, bo) = (us.hal.open_tab("/deals/{id}"), us.bo.open_tab("/deals/{id}"))
+    hal.click("Edit")
+    name_for(hal, "Sales", "Di")
+    hal.click("Save")
+    expect hal.is_visible("0 of 4 answered") and hal.is_visible("Answered before the team changed")
+
+    wait(15s)
+    expect bo.has_text(css(".alert"), "The team has changed") and bo.value("Points for Cy") == "40"
+    bo.type("Points for Ann", "35")
+    bo.type("Points for Di", "25")
+    bo.click("Update my points")
+    expect us.review(id).responses[2].points == some([35, 25, 0, 40])
+  })
+}
+
+test "a head deletes a deal, and its points go with it" with scenarios, test_tabs {
+  play(() => {
+    us = Crew()
+    (kept, id) = (us.answered_deal(), us.answered_deal())
+    tab = us.hal.open_tab("/deals/{id}/edit")
+    tab.click("Delete this deal")
+    tab.click("Delete")
+    expect tab.address() == "/"
+    expect us.ann.send(Server.deals.list()).map(deal => copy deal.id) == [kept]
+    expect scenarios.stored_rows().count(row => row.table == "answers") == 3
   })
 }

@@ -81,7 +81,11 @@ pub State is saved_state.Stored {
     proved require kept_heads
 
     only_own_answers = answers.all_changes(before.answers, (key, _, new_row) => {
-      key.1 == tx.user_id and (new_row is none or new_row?.owner == tx.user_id)
+      goes_with_deal = before.deals.has(key.0) and not deals.has(key.0)
+      match new_row {
+        some(stored) => key.1 == tx.user_id and stored.owner == tx.user_id
+        none => key.1 == tx.user_id or goes_with_deal
+      }
     })
 
     kept_authors = tx.keeps_rule("only its author can write a set of points", only_own_answers)
@@ -117,6 +121,11 @@ pub State is saved_state.Stored {
       checks.keeps_rule("just a closed deal has awards, which add up to its pool", add_up)
     proved require kept_total
   }
+}
+
+pub fn State.remove_deal(edit self, id: Str) {
+  for key in @answers.all().under(id).keys() { @answers.remove(key) }
+  @deals.remove(id)
 }
 
 fn State.is_closed(self, id: Str) -> Bool { @deals.get(id)?.closed_at is not none }

@@ -24,6 +24,7 @@ pub view RoundStatus(deal: DealPage, review: Review) {
       </p>
     </div>
     <div class="row">
+      <a class="button ghost" href="/deals/{deal.id}/edit"><Icon name={icons.pencil}/>"Edit"</a>
       <button class="primary" on.click={await close_round(deal, review)}>
         <Icon name={icons.plane_landing}/>"Close the round"
       </button>

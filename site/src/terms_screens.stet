@@ -1,6 +1,8 @@
 // Where a head enters a deal's terms.
+import calls
 import editing { Draft }
 import router
+import widgets/dialog
 import ../../share/terms { Currency, Terms }
 import ../../src/people { Colleague }
 import ../../src/rounds
@@ -29,6 +31,50 @@ view NewDealScreen() at "/deals/new" in Shell {
     <footer>
       <button type="button" on.click={router.push("/")}>"Cancel"</button>
       <button class="primary">"Open the round"</button>
+    </footer>
+  </form>
+}
+
+view EditDealScreen(id: Text) at "/deals/{id}/edit" in Shell {
+  live saved = await Server.rounds.terms_to_edit(id)
+  live colleagues = await Server.people.colleagues()
+  live decision = calls.deciding_on(@saved)
+  var draft = Draft.of(@saved)
+
+  fn delete() {
+    detail = "Everyone's points for it go too, and nobody gets an award."
+    if await dialog.confirm(
+      "Delete {@saved.lessee}?",
+      detail: detail,
+      accept: "Delete",
+      is_destructive: true,
+    ) {
+      await Server.rounds.delete(id, @decision.seen)
+      router.replace("/")
+    }
+  }
+
+  <title>"Edit {@saved.lessee}"</title>
+  <h1>"Edit {@saved.lessee}"</h1>
+  <form
+    class="terms"
+    edits={edit @draft}
+    key={id}
+    on.submit={
+      await Server.rounds.update(id, form)
+      router.push("/deals/{id}")
+    }
+  >
+    <TermsFields draft={edit @draft} colleagues={@colleagues}/>
+    <p class="alert">
+      "If you add or remove someone, those who have answered need to update their points. Until they do, their slice is divided evenly."
+    </p>
+    <footer>
+      <button type="button" class="ghost danger" on.click={await delete()}>
+        "Delete this deal"
+      </button>
+      <button type="button" class="end" on.click={router.push("/deals/{id}")}>"Cancel"</button>
+      <button class="primary">"Save"</button>
     </footer>
   </form>
 }
