@@ -51,3 +51,15 @@ fieldset[name=code] { display: contents }
 
 .share { display: grid; grid-template-columns: minmax(10rem, 1fr) 3rem; gap: .75rem; align-items: center }
 .awards-total { padding-inline: .75rem; text-align: end }
+
+/* A deal's heading, which is the same deep blue in light and dark. */
+.sky { position: relative; overflow: hidden; background: linear-gradient(120deg, #0d2547, #1d4e89 70%, #2a68ad); color: #fff; --foreground: #fff; --muted-foreground: #c9daf2; --border: #ffffff40; overflow-wrap: anywhere; print-color-adjust: exact }
+.sky p { color: var(--muted-foreground) }
+.sky > svg { position: absolute; inset-inline-end: 1rem; top: 1rem; width: 5rem; height: 5rem; stroke-width: .75; opacity: .25 }
+
+.open-rounds { display: grid; grid-template-columns: repeat(auto-fill, minmax(min(19rem, 100%), 1fr)); gap: 1rem }
+.round-card { display: grid; grid-template-rows: 1fr auto; overflow: hidden; padding: 0; color: inherit; text-decoration: none }
+.round-card:hover { box-shadow: 0 .25rem 1rem #0d254733 }
+.round-card > div { padding: 1rem 1.25rem }
+.round-card h3 { font-size: 1.125rem }
+.round-card strong { display: block; margin-top: 1rem; font-size: 1.5rem }

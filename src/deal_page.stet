@@ -44,7 +44,7 @@ export query get(user: User, db: State, id: Text) -> DealPage {
   }
 }
 
-fn own_part(db: State, user: User, id: Str, deal: Deal) -> OwnPart {
+pub fn own_part(db: State, user: User, id: Str, deal: Deal) -> OwnPart {
   (saved, others) = (access.answer(db, user, id, user.id), deal.terms.others(user.id))
   OwnPart {
     status: status_of(saved, others),

@@ -1,17 +1,48 @@
 // The deals that a user can see.
+import time
 import server/backend { User }
+import ../share/answer { AnswerStatus }
 import ../share/terms { Currency, Money }
 import ./access
-import ./state { State }
+import ./deal_page
+import ./review { Review }
+import ./state { Deal, State }
 
-pub data ListedDeal { key id: Text, lessee: Text, aircraft: Text, pool: Money, currency: Currency }
+// Where a deal stands for the user. The first two are for a member, and the rest for its head.
+pub type Standing = asked(AnswerStatus) | awarded(cents: Int) | collecting(answered: Int) | closed
+
+pub data ListedDeal {
+  key id: Text,
+  lessee: Text,
+  aircraft: Text,
+  signed_on: time.Date,
+  due_on: time.Date,
+  pool: Money,
+  currency: Currency,
+  team_size: Int,
+  standing: Standing,
+}
 
 export query list(user: User, db: State) -> List<ListedDeal> {
   access.deals(db, user).map(((id, deal)) => ListedDeal {
     id,
     lessee: deal.terms.lessee,
     aircraft: deal.terms.aircraft,
+    signed_on: deal.terms.signed_on,
+    due_on: deal.terms.due_on,
     pool: deal.terms.pool,
     currency: deal.terms.currency,
+    team_size: deal.terms.team.size,
+    standing: standing_of(db, user, id, deal),
   })
+}
+
+fn standing_of(db: State, user: User, id: Str, deal: Deal) -> Standing {
+  if not access.heads(user, deal) {
+    part = deal_page.own_part(db, user, id, deal)
+    return if part.award is some(cents) { :awarded(cents) } else { :asked(part.status) }
+  }
+
+  if deal.closed_at is not none { return :closed }
+  :collecting(Review(db, user, id, deal).responses.count(response => response.status is :sent))
 }

@@ -1,0 +1,79 @@
+// The user's closed deals, and what they've been awarded from them.
+import fields
+import locale
+import time
+import extra/data_table { DataTable }
+import ../../share/terms { Currency, Money }
+import ../../src/deals { ListedDeal }
+
+fn award_of(deal: ListedDeal) -> Money? {
+  if deal.standing is :awarded(cents) { Money.units(cents) } else { none }
+}
+
+// Each currency has its own total, since the app knows no exchange rates.
+pub view AwardTotals(closed: List<ListedDeal>) {
+  if closed.all(deal => award_of(deal) is none) { return }
+  <dl class="stats">
+    for currency in Currency.all {
+      awards = closed.filter(deal => deal.currency == currency).filter_map(award_of)
+      if awards.is_empty() { continue }
+      <div>
+        <dt>"Your awards in {currency.code}"</dt>
+        <dd>{locale.money(awards.sum(award => award), currency.code)}</dd>
+        <dd>"From {awards.size.with_noun("deal", "deals")}"</dd>
+      </div>
+    }
+  </dl>
+}
+
+data ClosedRow {
+  id: Text,
+  lessee: Text,
+  aircraft: Text,
+  signed_on: time.Date,
+  currency: Text,
+  pool: Money,
+  award: Money?,
+}
+
+ClosedRow is fields.Fields
+
+fn row_for(deal: ListedDeal) -> ClosedRow {
+  ListedDeal { id, lessee, aircraft, signed_on, pool, currency, .. } = deal
+  ClosedRow {
+    id,
+    lessee,
+    aircraft,
+    signed_on,
+    pool,
+    currency: currency.code,
+    award: award_of(deal),
+  }
+}
+
+pub view ClosedDeals(closed: List<ListedDeal>) {
+  live rows = closed.map(row_for)
+  live columns = [
+    data_table.column("lessee", "Lessee", cell_class: "wrap"),
+    data_table.column("aircraft", "Aircraft", cell_class: "wrap"),
+    data_table.column("signed_on", "Signed"),
+    data_table.column("pool", "Pool"),
+    data_table.column("award", "Your award", hidden: @rows.all(row => row.award is none)),
+  ]
+  live table = data_table.table(@rows, row => row.id, @columns, default_sort: "-signed_on")
+
+  <DataTable table={@table} label="Closed deals">
+    view cell(row, field) {
+      match field {
+        "lessee" => <a class="row-link" href="/deals/{row.id}">{row.lessee}</a>
+        "pool" => "{locale.money(row.pool, row.currency)}"
+        "award" => if row.award is some(award) {
+          <strong>{locale.money(award, row.currency)}</strong>
+        } else {
+          "–"
+        }
+        else => "{@table.cell_text(row, field)}"
+      }
+    }
+  </DataTable>
+}
