@@ -15,6 +15,7 @@ fieldset[name=code] { display: contents }
 .masthead { display: grid; justify-items: center; gap: .5rem; padding-inline: 1rem; text-align: center }
 .masthead svg { width: 2.5rem; height: 2.5rem; color: var(--primary-text) }
 .masthead strong { font-size: 1.75rem; letter-spacing: -.02em }
+.alert { max-width: none }
 .short-form { max-width: 28rem }
 
 .named { display: inline-flex; align-items: center; gap: .625rem; min-width: 0; vertical-align: middle }
@@ -48,9 +49,10 @@ fieldset[name=code] { display: contents }
 .own-award { display: flex; gap: 1.25rem; align-items: center; border-color: transparent; background: var(--warning-soft) }
 .own-award > svg { flex: none; width: 3.5rem; height: 3.5rem; stroke-width: 1.25; color: var(--warning) }
 .own-award strong { font-size: clamp(1.75rem, 6vw, 3rem); line-height: 1.25; letter-spacing: -.03em }
+.own-points li { align-items: center }
 
 .share { display: grid; grid-template-columns: minmax(10rem, 1fr) 3rem; gap: .75rem; align-items: center }
-.awards-total { padding-inline: .75rem; text-align: end }
+.awards-total { max-width: none; text-align: end }
 
 /* A deal's heading, which is the same deep blue in light and dark. */
 .sky { position: relative; overflow: hidden; background: linear-gradient(120deg, #0d2547, #1d4e89 70%, #2a68ad); color: #fff; --foreground: #fff; --muted-foreground: #c9daf2; --border: #ffffff40; overflow-wrap: anywhere; print-color-adjust: exact }
@@ -62,4 +64,11 @@ fieldset[name=code] { display: contents }
 .round-card:hover { box-shadow: 0 .25rem 1rem #0d254733 }
 .round-card > div { padding: 1rem 1.25rem }
 .round-card h3 { font-size: 1.125rem }
-.round-card strong { display: block; margin-top: 1rem; font-size: 1.5rem }
+.round-card .pool { margin-top: 1rem }
+.round-card strong { font-size: 1.5rem; color: var(--foreground) }
+
+.banner { display: grid; gap: 1.25rem; margin-bottom: 1.5rem; padding: clamp(1rem, 3vw, 1.75rem); border-radius: calc(var(--radius) * 1.5) }
+.banner .stats { display: flex; margin: 0; flex-wrap: wrap; gap: .75rem clamp(1.25rem, 4vw, 3.5rem) }
+.banner .stats > div { display: block; padding: 0; border: 0 }
+.banner dd { font-size: clamp(1.125rem, 2.5vw, 1.625rem) }
+.banner > svg { inset-inline-end: 3%; width: 12%; min-width: 3rem; height: auto; stroke-width: .5 }

@@ -32,8 +32,12 @@ test "the head sees a pair who gave each other unusually much" with scenarios, t
 
     // Cy gave Di 65, but got only 49 back.
     expect tab.texts(css(".pair .name")) == ["Ann", "Bo"]
-    expect tab.texts(css(".pair p"))
-      == ["Got 70", "12.5 on average from the rest", "Got 50", "30.5 on average from the rest"]
+    expect tab.texts(css(".pair p")) == [
+      "Got 70 points",
+      "12.5 on average from the rest",
+      "Got 50 points",
+      "30.5 on average from the rest",
+    ]
     expect tab.texts(css(".paired")) == ["50", "70"]
   })
 }

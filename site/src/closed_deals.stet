@@ -66,6 +66,7 @@ pub view ClosedDeals(closed: List<ListedDeal>) {
     view cell(row, field) {
       match field {
         "lessee" => <a class="row-link" href="/deals/{row.id}">{row.lessee}</a>
+        "signed_on" => "{locale.date(row.signed_on)}"
         "pool" => "{locale.money(row.pool, row.currency)}"
         "award" => if row.award is some(award) {
           <strong>{locale.money(award, row.currency)}</strong>

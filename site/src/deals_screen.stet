@@ -64,7 +64,7 @@ view RoundCard(deal: ListedDeal) {
     <div class="sky">
       <h3>{deal.lessee}</h3>
       <p>{deal.aircraft}</p>
-      <strong>{locale.money(deal.pool, deal.currency.code)}</strong>
+      <p class="pool"><strong>{locale.money(deal.pool, deal.currency.code)}</strong> " pool"</p>
       <Icon name={icons.plane}/>
     </div>
     <div class="row">

@@ -10,7 +10,7 @@ import ../../src/account
 import ./sign_in { SignInAgain }
 
 // Goes around every screen.
-view Layout(children: view()) {
+pub view Layout(children: view()) {
   <title>"Credit for the Deal"</title>
   if Server.session_ended { <SignInAgain/> }
 
@@ -22,7 +22,9 @@ view Layout(children: view()) {
 }
 
 // Goes around the screens that need no account.
-pub view Lobby(children: view()) in Layout {
+pub view Lobby(children: view()) in Layout { <Masthead>children()</Masthead> }
+
+pub view Masthead(children: view()) {
   <div class="lobby">
     <header class="masthead">
       <Icon name={icons.plane_takeoff}/>

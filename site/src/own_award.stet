@@ -31,7 +31,7 @@ pub view OwnPoints(deal: DealPage, part: OwnPart) {
             </li>
           }
         </ul>
-        <blockquote class="reason">{part.sheet.reason}</blockquote>
+        <p class="reason muted">"“{part.sheet.reason}”"</p>
       }
       :outdated => <p class="muted">
         "The team changed after you answered, so your slice was divided evenly."

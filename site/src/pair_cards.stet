@@ -43,7 +43,7 @@ pub view PairCards(team: List<Teammate>, review: Review) {
 view PairHalf(person: Teammate, got: Int, usual: F64?) {
   <div>
     <Named name={person.name} detail={person.discipline.label}/>
-    <p class="got">"Got " <strong>"{got}"</strong></p>
+    <p class="got">"Got " <strong>"{got}"</strong> " points"</p>
     <p class="muted">
       if usual is some(average) {
         "{locale.number(average, max_decimals: 1)} on average from the rest"
