@@ -44,3 +44,4 @@ Points and rounds:
 - The head can edit or delete an open deal. If they add or remove someone, each earlier answer counts as missing until its author updates it.
 - Someone whose account is disabled keeps their place and their award on a deal, but can't be added to one.
 - An invitation can't be withdrawn from someone who is named on a deal.
+- The team is mailed when a round opens, when someone is added or removed, and when it closes. The head can remind those who haven't answered. No mail has points or amounts in it.

@@ -5,6 +5,7 @@ import server/private_rows { Private }
 import ../share/terms { Terms }
 import ./access
 import ./grid
+import ./notices
 import ./review { Response, Review }
 import ./state { Deal, State }
 
@@ -22,4 +23,5 @@ export mutation close(user: User, edit db: State, edit tx: Tx, id: Text, seen: S
   awards = grid.awards(deal.terms, access.all_answers(db, user, id, deal))
   db.awards.put(id, Private(deal.head_id, awards))
   db.deals.put(id, Deal { ..deal, closed_at: tx.now })
+  notices.tell(edit tx, id, deal.terms.team, :closed)
 }

@@ -2,9 +2,11 @@
 import calls { Edit, Seen }
 import time
 import server/backend { Staff, Tx, User }
+import ../share/answer { status_of }
 import ../share/terms { Seat, Terms }
 import ./access
 import ./account
+import ./notices
 import ./state { Deal, State }
 
 // Returns the new deal's id.
@@ -14,6 +16,7 @@ export mutation open(_: Staff, edit db: State, edit tx: Tx, entered: Terms) -> T
   check_newcomers(db, tx, entered.team)
   id = tx.new_id()
   db.deals.insert(id, open_deal(tx.user_id, entered))
+  notices.tell(edit tx, id, entered.team, :asked)
   id
 }
 
@@ -34,9 +37,32 @@ export mutation update(
   entered = change.over(deal.terms)
   if entered.signed_on != deal.terms.signed_on { check_signing(entered.signed_on, tx.now) }
   if entered.due_on != deal.terms.due_on { check_due_date(entered.due_on, tx.now) }
-  check_newcomers(db, tx, entered.team.filter(seat => not deal.terms.names(seat.person_id)))
+  check_newcomers(db, tx, newcomers(deal.terms, entered))
   db.deals.put(id, open_deal(deal.head_id, entered))
+  tell_of_new_team(edit tx, id, deal.terms, entered)
   entered
+}
+
+fn newcomers(before: Terms, after: Terms) -> List<Seat> {
+  after.team.filter(seat => not before.names(seat.person_id))
+}
+
+fn tell_of_new_team(edit tx: Tx, id: Str, before: Terms, after: Terms) {
+  stayed = after.team.filter(seat => before.names(seat.person_id))
+  if stayed.size == before.team.size and stayed.size == after.team.size { return }
+  notices.tell(edit tx, id, newcomers(before, after), :asked)
+  notices.tell(edit tx, id, stayed, :team_changed)
+}
+
+export mutation remind(user: User, edit db: State, edit tx: Tx, id: Text) {
+  deal = access.deal_to_manage(db, user, id)
+  waiting = deal.terms.team.filter(seat => {
+    saved = access.answer(db, user, id, seat.person_id)
+    status_of(saved, deal.terms.others(seat.person_id)) is not :sent
+  })
+
+  if waiting.is_empty() { fail calls.invalid("Everyone has answered.") }
+  notices.tell(edit tx, id, waiting, :reminded)
 }
 
 export mutation delete(user: User, edit db: State, id: Text, seen: Seen<Terms>) {

@@ -3,9 +3,11 @@ import calls { Seen }
 import icons { Icon }
 import locale
 import widgets/dialog
+import widgets/toasts
 import ../../src/closing { Round }
 import ../../src/deal_page { DealPage }
 import ../../src/review { Review }
+import ../../src/rounds
 
 pub view RoundStatus(deal: DealPage, review: Review) {
   live waiting = names_to_wait_for(deal, review)
@@ -25,6 +27,16 @@ pub view RoundStatus(deal: DealPage, review: Review) {
     </div>
     <div class="row">
       <a class="button ghost" href="/deals/{deal.id}/edit"><Icon name={icons.pencil}/>"Edit"</a>
+      if not @waiting.is_empty() {
+        <button
+          on.click={
+            await Server.rounds.remind(deal.id)
+            toasts.show("The reminder is on its way.", kind: :success)
+          }
+        >
+          <Icon name={icons.mail}/>"Send a reminder"
+        </button>
+      }
       <button class="primary" on.click={await close_round(deal, review)}>
         <Icon name={icons.plane_landing}/>"Close the round"
       </button>

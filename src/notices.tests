@@ -1,0 +1,69 @@
+import test_tabs
+import server/scenarios { Checkpoint, checkpoint, wait }
+import ../share/terms { seats_for, Terms, terms_for }
+import ./crew { Crew, give }
+import ./main { play }
+import ./rounds
+
+// Waits for the mail to go, and returns whom it went to.
+fn mailed(since: Checkpoint) -> List<Text> {
+  wait(30s)
+  since.outgoing_calls("MAIL").map(sent => Text(sent.text.cut('@').0[5..])).sorted()
+}
+
+test "the team is mailed a link when a round opens and closes, but no amounts" with scenarios {
+  play(() => {
+    us = Crew()
+    opening = checkpoint()
+    id = us.answered_deal()
+    expect mailed(opening) == ["ann", "bo", "cy", "di"]
+
+    since = checkpoint()
+    us.close(id)
+    expect mailed(since) == ["ann", "bo", "cy", "di"]
+    expect since.outgoing_calls("MAIL")[0].body.trim().lines()
+      == ["The round has closed. Sign in to see your award.", "", "https://app.example/deals/{id}"]
+  })
+}
+
+test "an edit only mails the team if someone is added or removed" with scenarios {
+  play(() => {
+    us = Crew()
+    id = us.open_deal()
+    wait(30s)
+    since = checkpoint()
+    us.change(id, it => { it.team = seats_for(us.ids.reversed()) })
+    expect mailed(since).is_empty()
+    us.change(id, it => { it.team = seats_for(us.ids[1..]) })
+    expect mailed(since) == ["bo", "cy", "di"]
+
+    adding = checkpoint()
+    us.change(id, it => { it.team = seats_for(us.ids) })
+    expect mailed(adding) == ["ann", "bo", "cy", "di"]
+  })
+}
+
+test "a line break in a lessee's name doesn't stop the mail" with scenarios {
+  play(() => {
+    us = Crew()
+    since = checkpoint()
+    _ = us.hal.send(Server.rounds.open(Terms { ..terms_for(us.ids), lessee: "Aéro\r\nBcc: x" }))
+    expect mailed(since) == ["ann", "bo", "cy", "di"]
+  })
+}
+
+test "only the head can send a reminder, which goes to those who haven't answered"
+    with scenarios, test_tabs {
+  play(() => {
+    us = Crew()
+    id = us.answered_deal()
+    wait(30s)
+    since = checkpoint()
+    expect us.ann.send(Server.rounds.remind(id)) fails e and e.kind is :forbidden
+    us.hal.open_tab("/deals/{id}").click("Send a reminder")
+    expect mailed(since) == ["di"]
+
+    give(us.di, id, [30, 30, 40])
+    expect us.hal.send(Server.rounds.remind(id)) fails e and e.message == "Everyone has answered."
+  })
+}
