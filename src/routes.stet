@@ -7,6 +7,7 @@ import ./closing
 import ./deal_page
 import ./deals
 import ./notices
+import ./payroll
 import ./people
 import ./points
 import ./reset
@@ -30,6 +31,7 @@ pub fn add(edit router: backend.Router) {
   points.add_routes(edit router)
   reset.add_routes(edit router)
   rounds.add_routes(edit router)
+  payroll.add_download(edit router)
   backend.add_sign_out(edit router, database)
   router.background(() => account_mail.send_codes(database))
   router.background(() => account_mail.send_links(database))

@@ -1,4 +1,5 @@
 // A deal as its head sees it.
+import icons { Icon }
 import ../../src/deal_page { DealPage, Teammate }
 import ../../src/review { Response, Review }
 import ./awards_table { AwardsTable }
@@ -10,7 +11,12 @@ import ./round_status { RoundStatus }
 pub view HeadSide(deal: DealPage, review: Review) {
   if review.awards is some(awards) {
     <section>
-      <h2>"Awards"</h2>
+      <header>
+        <h2>"Awards"</h2>
+        <a class="button" href="/deals/{deal.id}/awards.csv" download>
+          <Icon name={icons.download}/>"Download for payroll"
+        </a>
+      </header>
       <AwardsTable deal={deal} awards={awards}/>
     </section>
   } else {
