@@ -72,3 +72,6 @@ fieldset[name=code] { display: contents }
 .banner .stats > div { display: block; padding: 0; border: 0 }
 .banner dd { font-size: clamp(1.125rem, 2.5vw, 1.625rem) }
 .banner > svg { inset-inline-end: 3%; width: 12%; min-width: 3rem; height: auto; stroke-width: .5 }
+
+.pair-history li { flex-wrap: wrap; align-items: center; padding-block: 1rem }
+.pair-history li > .row { flex: 1 1 22rem; --gap: .5rem 1rem }

@@ -49,6 +49,7 @@ fn set_up_users(name: Str) -> Customer {
   entered = Terms { ..terms_for(us.ids), lessee: "{name} Air" }
   ids = List.filled_by(3, _ => us.hal.send(Server.rounds.open(entered)))
   for id in ids { give(us.ann, id, [60, 30, 10], "{name} has reasons") }
+  give(us.bo, ids[0], [60, 30, 10])
   us.close(ids[0])
   us.ann.send(Server.points.withdraw(ids[1], Seen.of(own_part(us.ann, ids[1]).sheet)))
   us.hal.send(Server.rounds.delete(ids[1], Seen.of(entered)))
@@ -56,7 +57,10 @@ fn set_up_users(name: Str) -> Customer {
   Customer {
     people: [us.ann],
     staff: [us.hal, copy admin],
-    staff_only: ["/_calls/people/*", "/_calls/rounds/*", "/_calls/closing/*"],
+    staff_only: [
+      "/_calls/people/*", "/_calls/rounds/*", "/_calls/closing/*", "/_calls/pair_history/*",
+      "/deals/*",
+    ],
     refused: [(signed_out, "/_calls/account/my_name"), (us.hal, only_for_admins)],
     leavers: [(us.di, admin.new_call(Server.people.set_disabled(us.ids[3], true)))],
   }

@@ -7,6 +7,7 @@ import ./closing
 import ./deal_page
 import ./deals
 import ./notices
+import ./pair_history
 import ./payroll
 import ./people
 import ./points
@@ -27,6 +28,7 @@ pub fn add(edit router: backend.Router) {
   closing.add_routes(edit router)
   deal_page.add_routes(edit router)
   deals.add_routes(edit router)
+  pair_history.add_routes(edit router)
   people.add_routes(edit router)
   points.add_routes(edit router)
   reset.add_routes(edit router)

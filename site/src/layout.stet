@@ -51,6 +51,9 @@ pub view Shell(children: view()) in Layout {
           <Icon name={icons.handshake}/>"Deals"
         </a>
         if @is_head {
+          <a href="/pairs" aria-current={if @section == "pairs" { "page" }}>
+            <Icon name={icons.arrow_left_right}/>"Pairs"
+          </a>
           <a href="/people" aria-current={if @section == "people" { "page" }}>
             <Icon name={icons.users}/>"People"
           </a>
