@@ -4,7 +4,7 @@
 The brief is silent on these. Each says what the app does until the owner decides otherwise.
 
 - **May the head share in the pool?** No. They read everyone's points and choose when to close, so they can't be on the team of a deal that they head. They can be on another head's.
-- **Who is "the team head" if there are several?** The one who opened the deal. Other heads and admins can't read its points, and a deal is never handed on.
+- **Who is "the team head" if there are several?** The one who opened the deal. Other heads and admins can't read its points, and a deal is never handed on. A head who is disabled or demoted loses their deals, closed ones too, until that's undone. An admin can then delete their open rounds, for another head to open afresh.
 - **What is "unusually much"?** Each of the two gave the other at least one and a half times an even share. In a team of six that's 30 points, where even is 20. It changes no award.
 - **Is there one reason, or one for each colleague?** One for the whole set of points.
 - **May members know the pool?** Yes. So an award tells its owner how many points they got in all, and at the extremes that says who gave what: an award of nothing means that everyone gave them nothing. No way of showing an award avoids that.
@@ -14,7 +14,7 @@ Who may see and do what:
 
 - A **member** sees the deals that they're named on, their own points and their own award. They aren't shown anyone else's points, reason or award, or who has answered.
 - A **team head** opens deals and invites members. On the deals that they opened, they see every set of points, the pairs and every award, and only they can edit the deal or close its round.
-- An **admin** gives out roles, and may open deals as a head does. That shows them nobody's points or awards on another head's deal.
+- An **admin** gives out roles, and may open deals as a head does. That shows them nobody's points or awards on another head's deal. If an open round has lost its head, they see its lessee and can delete it.
 - Anyone else sees nothing of a deal.
 
 Money:

@@ -9,6 +9,7 @@ import ./main { play }
 import ./people { invited }
 import ./points
 import ./rounds
+import ./stranded
 
 // This fails if a user can see or change what's another's, or use what's only for staff. It finds
 // each export by itself.
@@ -37,6 +38,7 @@ test "only team heads and admins can tell what a member's email address is" with
 
 // List what a lower role may use after `except`, so that a route that's added later is refused too.
 const only_for_admins = """
+  /_calls/stranded/*
   /_calls/people/* except /_calls/people/list /_calls/people/invite /_calls/people/withdraw
   /_calls/people/set_disabled /_calls/people/colleagues
   """
@@ -50,18 +52,27 @@ fn set_up_users(name: Str) -> Customer {
   ids = List.filled_by(3, _ => us.hal.send(Server.rounds.open(entered)))
   for id in ids { give(us.ann, id, [60, 30, 10], "{name} has reasons") }
   give(us.bo, ids[0], [60, 30, 10])
-  us.close(ids[0])
   us.ann.send(Server.points.withdraw(ids[1], Seen.of(own_part(us.ann, ids[1]).sheet)))
   us.hal.send(Server.rounds.delete(ids[1], Seen.of(entered)))
   us.change(ids[2], it => { it.pool = 500 })
+  strand_rounds(name, entered)
+  us.close(ids[0])
   Customer {
     people: [us.ann],
     staff: [us.hal, copy admin],
     staff_only: [
       "/_calls/people/*", "/_calls/rounds/*", "/_calls/closing/*", "/_calls/pair_history/*",
-      "/deals/*",
+      "/_calls/stranded/*", "/deals/*",
     ],
     refused: [(signed_out, "/_calls/account/my_name"), (us.hal, only_for_admins)],
     leavers: [(us.di, admin.new_call(Server.people.set_disabled(us.ids[3], true)))],
   }
+}
+
+// Leaves one round without a head, and deletes another.
+fn strand_rounds(name: Str, entered: Terms) {
+  ((head, head_id), admin) = (invited("gone-{name}", :head), signed_in("admin"))
+  ids = List.filled_by(2, _ => head.send(Server.rounds.open(entered)))
+  admin.send(Server.people.set_disabled(head_id, true))
+  admin.send(Server.stranded.delete(ids[0]))
 }

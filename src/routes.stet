@@ -14,6 +14,7 @@ import ./points
 import ./reset
 import ./rounds
 import ./state { database }
+import ./stranded
 
 // To keep one user from filling the server, add `calls_per_tenant` (`stet doc OVERLOAD`).
 pub fn config() -> http.Config {
@@ -33,6 +34,7 @@ pub fn add(edit router: backend.Router) {
   points.add_routes(edit router)
   reset.add_routes(edit router)
   rounds.add_routes(edit router)
+  stranded.add_routes(edit router)
   payroll.add_download(edit router)
   backend.add_sign_out(edit router, database)
   router.background(() => account_mail.send_codes(database))

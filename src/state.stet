@@ -17,6 +17,12 @@ pub type UserName = Text
 pub data Deal { head_id: Text, terms: Terms, closed_at: Moment? = none }
   where not terms.names(head_id)
 
+// Whether the round is open, but has nobody who can close it.
+pub fn Deal.is_stranded(self, accounts: members.Members) -> Bool {
+  head = accounts.get(@head_id) else return false
+  @closed_at is none and (head.disabled or head.role < Role.head.rank())
+}
+
 // `person` finds the deals that someone heads or is named on.
 pub data DealIndexes { person: store.Index<Text> }
 
@@ -68,16 +74,16 @@ pub State is saved_state.Stored {
     only_own_name = names.all_changes(before.names, (member_id, _, _) => member_id == tx.user_id)
     tx.guard_rule("only a team head can set someone else's name", only_own_name or is_head)
 
-    only_own_deals = deals.all_old_rows(
-      before.deals,
-      deal => deal.head_id == tx.user_id and is_head,
-    )
-      and deals.all_new_values(
-        before.deals,
-        deal => deal.head_id,
-        id => id == tx.user_id and is_head,
-      )
-    kept_heads = tx.keeps_rule("only its team head can open or change a deal", only_own_deals)
+    only_own_deals = deals.all_changes(before.deals, (_, old_deal, new_deal) => {
+      is_clearing_up = tx.role >= Role.admin.rank()
+        and new_deal is none
+        and old_deal?.is_stranded(tx.members) == true
+      was_theirs = old_deal is none or old_deal?.head_id == tx.user_id
+      is_theirs = new_deal is none or new_deal?.head_id == tx.user_id
+      is_clearing_up or (is_head and was_theirs and is_theirs)
+    })
+
+    kept_heads = tx.keeps_rule("while a deal has a head, only they can change it", only_own_deals)
     proved require kept_heads
 
     only_own_answers = answers.all_changes(before.answers, (key, _, new_row) => {

@@ -9,6 +9,7 @@ import ../../src/account
 import ../../src/people { Person }
 import ../../src/roles { Role }
 import ./layout { Field, Named, Shell }
+import ./stranded_rounds { StrandedRounds }
 
 table title_of(role: Role) -> Str {
   :member => "Member"
@@ -66,6 +67,7 @@ view PeopleScreen() at "/people" in Shell {
       }
     }
   </DataTable>
+  if @is_admin { <StrandedRounds/> }
   if @is_inviting {
     <InviteDialog is_admin={@is_admin} on.close={@is_inviting = false}/>
   }

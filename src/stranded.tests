@@ -1,0 +1,38 @@
+import test_tabs
+import server/scenarios
+import ./account { signed_in }
+import ./crew { Crew }
+import ./deal_page
+import ./deals
+import ./main { play }
+import ./people { invited }
+
+test "someone who is no longer a head can't read their deals' points" with scenarios {
+  play(() => {
+    us = Crew()
+    id = us.answered_deal()
+    signed_in("admin").send(Server.people.set_role(us.hal_id, :member))
+    expect signed_in("Hal").send(Server.deal_page.get(id)) fails e and e.kind is :not_found
+    expect signed_in("Hal").send(Server.deals.list()).is_empty()
+    expect signed_in("admin").send(Server.stranded.list()).size == 1
+  })
+}
+
+test "an admin can delete a round only if it's open and its head has gone"
+    with scenarios, test_tabs {
+  play(() => {
+    (us, admin, (ida, _)) = (Crew(), signed_in("admin"), invited("Ida", :head))
+    (open, closed) = (us.answered_deal(), us.answered_deal())
+    us.close(closed)
+    expect admin.send(Server.stranded.list()).is_empty()
+    expect admin.send(Server.stranded.delete(open)) fails e and e.kind is :not_found
+
+    admin.send(Server.people.set_disabled(us.hal_id, true))
+    expect admin.send(Server.stranded.delete(closed)) fails e and e.kind is :not_found
+    expect ida.send(Server.stranded.delete(open)) fails e and e.kind is :forbidden
+    tab = admin.open_tab("/people")
+    tab.click("Delete Tern Air")
+    tab.click("Delete the round")
+    expect us.ann.send(Server.deals.list()).map(deal => copy deal.id) == [closed]
+  })
+}
