@@ -9,6 +9,7 @@ import ./main { play }
 import ./people { invited }
 import ./points
 import ./rounds
+import ./secrecy { try_to_manage }
 import ./stranded
 
 // This fails if a user can see or change what's another's, or use what's only for staff. It finds
@@ -33,6 +34,9 @@ test "only team heads and admins can tell what a member's email address is" with
       () => admin.post_call(Server.people.invite("Ann", "ann@example.com", :member)),
       () => admin.post_call(Server.people.invite("Ann", "amy@example.com", :member)),
     )
+    made_up = terms_for(["a", "b", "c"])
+    for outsider in [copy bo, anonymous()] { _ = outsider.post_call(Server.rounds.open(made_up)) }
+    try_to_manage([bo, anonymous()], "none", made_up)
   })
 }
 
