@@ -1,11 +1,13 @@
 import tasks
 import test_tabs { css }
 import server/scenarios { becomes_true, kill, start, wait }
+import ../share/terms { terms_for }
 import ./account { signed_in }
 import ./crew { Crew, give, giving, own_part }
 import ./main { play }
 import ./people { invited }
 import ./points
+import ./rounds
 
 test "there are no awards until the round closes, and then they last" with scenarios {
   play(() => {
@@ -126,6 +128,8 @@ test "the head closes the round and sees every award, and a member sees just the
     expect hal.texts(css(".awards .name")) == ["Ann", "Bo", "Cy", "Di"]
     expect hal.texts(css(".awards strong")) == ["$10,200.00", "$9,750.00", "$8,400.00", "$7,650.00"]
     expect hal.texts(css(".share span")) == ["28.3%", "27.1%", "23.3%", "21.3%"]
+    expect hal.attribute(css(".awards tbody tr:last-child .meter div"), "style")?.contains("75%")
+      == true
     expect hal.is_visible("Total $36,000.00")
 
     expect becomes_true(15s, () => bo.is_visible("$9,750.00"))
@@ -163,5 +167,25 @@ test "a member whose points arrive just after the closing is told so" with scena
     us.close(id)
     expect becomes_true(15s, () => tab.screen().contains("This round has closed"))
     expect us.own_awards(id).sum() == 40_000_00 and own_part(us.bo, id).status is :missing
+  })
+}
+
+test "the largest team shares the largest pool, and the head sees all of it"
+    with scenarios, test_tabs {
+  set_time_limit(2m)
+  play(() => {
+    us = Crew()
+    for i in 0..45 {
+      us.hal.send(Server.people.invite("Person {i}", "p{i}@example.com", :member))
+    }
+
+    ids = us.hal.send(Server.people.colleagues()).map(person => copy person.id)
+    id = us.hal.send(Server.rounds.open(terms_for(ids, 1_000_000_000)))
+    give(us.ann, id, [100])
+    tab = us.hal.open_tab("/deals/{id}")
+    tab.click("Close the round")
+    tab.click("Close and award")
+    expect tab.count(css(".awards strong")) == 50 and tab.count(css(".cell")) == 50 * 50
+    expect tab.is_visible("Total $1,000,000,000.00")
   })
 }
