@@ -5,7 +5,7 @@ The brief is silent on these. Each says what the app does until the owner decide
 
 - **May the head share in the pool?** No. They read everyone's points and choose when to close, so they can't be on the team of a deal that they head. They can be on another head's.
 - **Who is "the team head" if there are several?** The one who opened the deal. Other heads and admins can't read its points, and a deal is never handed on. A head who is disabled or demoted loses their deals, closed ones too, until that's undone. An admin can then delete their open rounds, for another head to open afresh.
-- **What is "unusually much"?** Each of the two gave the other at least one and a half times an even share. In a team of six that's 30 points, where even is 20. It changes no award.
+- **What is "unusually much"?** Each of the two gave the other at least one and a half times an even share. In a team of six that's 30 points, where even is 20. Their points still count in full.
 - **Is there one reason, or one for each colleague?** One for the whole set of points.
 - **May members know the pool?** Yes. So an award tells its owner how many points they got in all, and at the extremes that says who gave what: an award of nothing means that everyone gave them nothing. No way of showing an award avoids that.
 

@@ -73,5 +73,7 @@ fieldset[name=code] { display: contents }
 .banner dd { font-size: clamp(1.125rem, 2.5vw, 1.625rem) }
 .banner > svg { inset-inline-end: 3%; width: 12%; min-width: 3rem; height: auto; stroke-width: .5 }
 
-.pair-history li { flex-wrap: wrap; align-items: center; padding-block: 1rem }
-.pair-history li > .row { flex: 1 1 22rem; --gap: .5rem 1rem }
+.pair-history { display: grid; grid-template-columns: repeat(auto-fill, minmax(min(28rem, 100%), 1fr)); gap: 1rem; padding: 0; list-style: none; --meter: var(--warning-mark) }
+.pair-history li { margin: 0; gap: .75rem }
+.pair-history .row { gap: .5rem 1rem }
+.times strong { font-size: 1.5rem }

@@ -17,7 +17,7 @@ test "a pair is followed across deals, whatever the team's order" with scenarios
 
     tab = us.hal.open_tab("/pairs")
     expect tab.texts(css(".pair-history .name")) == ["Ann", "Bo", "Cy", "Di"]
-    expect tab.texts(css(".badge"))
+    expect tab.texts(css(".times"))
       == ["2 of 3 deals that both answered", "1 of 1 deal that both answered"]
   })
 }

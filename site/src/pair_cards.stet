@@ -17,7 +17,7 @@ pub view PairCards(team: List<Teammate>, review: Review) {
       if review.pairs.is_empty() {
         "No two people gave each other {@least} points or more, which is 1½ times an even share."
       } else {
-        "They gave each other {@least} points or more, which is 1½ times an even share. It may be deserved, and it changes no award."
+        "They gave each other {@least} points or more, which is 1½ times an even share. It may be deserved, and their points count in full."
       }
     </p>
   </hgroup>

@@ -14,23 +14,27 @@ view PairsScreen() at "/pairs" in Shell {
     </p>
   </hgroup>
   if @records.is_empty() { <p class="empty">"No pair stands out on your deals."</p> }
-  <ul class="list pair-history">
-    for i, record in @records key i { <RecordRow record={record}/> }
+  <ul class="pair-history">
+    for i, record in @records key i { <RecordCard record={record}/> }
   </ul>
 }
 
-view RecordRow(record: PairRecord) {
-  <li>
+view RecordCard(record: PairRecord) {
+  live times = record.flagged_on.size
+
+  <li class="card stack">
     <div class="row">
       for i, name in record.names key i {
         if i > 0 { <Icon name={icons.arrow_left_right}/> }
         <Named name={name}/>
       }
     </div>
+    <p class="times">
+      <strong>"{@times} of {record.both_answered.with_noun("deal", "deals")}"</strong>
+      " that both answered"
+    </p>
+    <div class="meter"><div style.width="{@times * 100 / record.both_answered}%"></div></div>
     <div class="row">
-      <span class="badge" class.warning={record.flagged_on.size > 1}>
-        "{record.flagged_on.size} of {record.both_answered.with_noun("deal", "deals")} that both answered"
-      </span>
       for deal in record.flagged_on { <a href="/deals/{deal.id}">{deal.lessee}</a> }
     </div>
   </li>
