@@ -7,6 +7,7 @@ import ./deal_page
 import ./deals
 import ./main { play }
 import ./people { invited }
+import ./points
 
 test "a new deal is listed for its head and its team, and for nobody else" with scenarios {
   play(() => {
@@ -217,5 +218,27 @@ test "a head deletes a deal, and its points go with it" with scenarios, test_tab
     expect tab.address() == "/"
     expect us.ann.send(Server.deals.list()).map(deal => copy deal.id) == [kept]
     expect scenarios.stored_rows().count(row => row.table == "answers") == 3
+  })
+}
+
+test "a member who is typing when a teammate is taken off can still finish"
+    with scenarios, test_tabs {
+  play(() => {
+    us = Crew()
+    id = us.open_deal()
+    (bo, di) = (us.bo.open_tab("/deals/{id}"), us.di.open_tab("/deals/{id}"))
+    points.type_points(bo, "60", "30", "10")
+    hal = us.hal.open_tab("/deals/{id}/edit")
+    hal.click(css(".discipline:last-child .chip-remove"))
+    hal.click("Save")
+    wait(15s)
+    expect di.is_visible("That deal has been deleted, or you aren't on it.")
+    expect bo.is_visible("10 left to give")
+
+    bo.type("Points for Cy", "40")
+    bo.click("Send my points")
+    expect bo.screen().contains("this has changed since you opened it")
+    bo.click("Send my points")
+    expect us.review(id).responses[1].points == some([60, 0, 40])
   })
 }

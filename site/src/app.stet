@@ -1,6 +1,7 @@
 // The page. Each screen is a view with an address. To add one, write it in a file of its own and
 // import that file here.
 import calls { CallError }
+import icons { Icon }
 import site
 import ./layout { Layout, Masthead }
 import ./account_screen
@@ -18,15 +19,14 @@ const config = site.Config {}
 // This takes a screen's place if there's no such address, or if a query that the screen awaits is
 // refused.
 view ErrorPage(error: CallError) at else in Layout {
-  <Masthead>
-    // If a session has just ended, the layout is already offering a sign-in.
-    if error.kind is :signed_out and not Server.session_ended {
-      <SignInForm/>
-    } else {
-      <div class="card stack sign-in">
-        <h1>{error.message}</h1>
-        <a href="/">"Go to your deals"</a>
-      </div>
-    }
-  </Masthead>
+  // If a session has just ended, the layout is already offering a sign-in.
+  if error.kind is :signed_out and not Server.session_ended {
+    <Masthead><SignInForm/></Masthead>
+  } else {
+    <div class="empty">
+      <Icon name={icons.tower_control}/>
+      <h1>{error.message}</h1>
+      <a href="/">"Go to your deals"</a>
+    </div>
+  }
 }

@@ -13,6 +13,13 @@ pub view PointsForm(deal: DealPage, part: OwnPart) {
   var draft = Draft.of(part.sheet)
   live given = @draft.gifts.sum(gift => gift.points.value() else 0)
 
+  // A draft keeps a row that has been typed in, even once its person has been taken off the team.
+  task drop_departed {
+    restart on deal.terms.team
+
+    @draft.gifts.retain(gift => deal.team.any(person => person.id == gift.person_id.value()))
+  }
+
   // The first few each get one of the points that are left over.
   fn spread_evenly() {
     count = @draft.gifts.size

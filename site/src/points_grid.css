@@ -7,4 +7,5 @@
 .shade-5 { --shade: 46% }
 .paired { outline: 2px solid var(--warning-mark); font-weight: 700 }
 .assumed { outline: 1px dashed var(--input); outline-offset: -1px; color: var(--muted-foreground) }
+.points-grid :global(th:first-child) { width: 14rem }
 .points-grid :global(:is(td, th):not(:first-child)) { width: 9rem; padding-inline: .25rem; text-align: center; white-space: normal }
