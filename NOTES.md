@@ -7,7 +7,7 @@ The brief is silent on these. Each says what the app does until the owner decide
 - **Who is "the team head" if there are several?** The one who opened the deal. Other heads and admins can't read its points, and a deal is never handed on. A head who is disabled or demoted loses their deals, closed ones too, until that's undone. An admin can then delete their open rounds, for another head to open afresh.
 - **What is "unusually much"?** Each of the two gave the other at least one and a half times an even share. In a team of six that's 30 points, where even is 20. Their points still count in full.
 - **Is there one reason, or one for each colleague?** One for the whole set of points.
-- **May members know the pool?** Yes. So an award tells its owner how many points they got in all, and at the extremes that says who gave what: an award of nothing means that everyone gave them nothing. No way of showing an award avoids that.
+- **May members know the pool?** Yes. So an award tells its owner how many points they got in all, and at the extremes that says who gave what: an award of nothing means that everyone gave them nothing. Its odd cents can also hint at how those points were split, or that an answer was missing. The smaller the team, the more this tells.
 
 ## Rules that always hold
 Who may see and do what:
@@ -35,6 +35,7 @@ Points and rounds:
 
 ## Other rules that a user would notice
 - Nobody joins without an invitation.
+- A reason has up to 500 characters. Points that haven't been sent aren't kept through a reload.
 - A team has 3 to 50 people. With two, there would be nothing to decide.
 - A pool is from 1 to 1,000,000,000, in a currency that has cents. Where cents don't divide evenly, the team's order decides who gets the spare ones, so equal points can give awards that are a few cents apart.
 - The due date is only a request. Answers count until the head closes the round, and nothing closes by itself.
