@@ -19,7 +19,7 @@ Admins give out roles, and can demote or disable each other. Any team head can i
 | Only its head changes a deal, except that an admin may delete one that has lost its head | Proved for every change. Telling that it has lost its head is only tested |
 | A closed deal's terms, points and awards never change | Proved for every change |
 | A set of points is a hundred, for just the others, and a team has nobody twice and not its head | Checked at every save, and tested |
-| Only you and the deal's head can read your points or your award | Proved for the two functions through which a query can read them. So is that sending or withdrawing an answer changes nobody else's screen of a deal, but the head's. That no other reply gives them away is only tested |
+| Only you and the deal's head can read your points or your award | It's proved that the only two functions that give them to a query refuse anyone else, and that sending or withdrawing an answer changes what a deal's screen is sent only for its author and the head. That each person is handed the right award, and that no other reply gives anything away, is only tested |
 | Two people are flagged just when each gave the other 1½ times an even share, and never for spreading their points evenly | Proved for one pair. Going through all the pairs is only tested |
 
 The proofs are about calls that finish. That a valid answer or closing is accepted is only tested, and so are the page, the mail and the spreadsheet. The tests include screens that are out of date, races, lost replies and crashes. Whoever can read the server's disk or its mail can get at the points, and an award itself tells its owner something about them (see NOTES.md).
