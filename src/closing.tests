@@ -121,6 +121,7 @@ test "the head closes the round and sees every award, and a member sees just the
     address = "/deals/{us.answered_deal()}"
     (hal, bo) = (us.hal.open_tab(address), us.bo.open_tab(address))
     expect hal.is_visible("Waiting for Di.") and not bo.is_visible("Close the round")
+    expect hal.attribute(css(".round-status .meter div"), "style")?.contains("75%") == true
     hal.click("Close the round")
     expect hal.has_text(css("dialog"), "There's no answer from Di")
     hal.click("Close and award")
@@ -187,5 +188,19 @@ test "the largest team shares the largest pool, and the head sees all of it"
     tab.click("Close and award")
     expect tab.count(css(".awards strong")) == 50 and tab.count(css(".cell")) == 50 * 50
     expect tab.is_visible("Total $1,000,000,000.00")
+  })
+}
+
+test "every amount is in the deal's currency, before the closing and after"
+    with scenarios, test_tabs {
+  play(() => {
+    us = Crew()
+    id = us.answered_deal()
+    us.change(id, it => { it.currency = :eur })
+    if each(false, true) { us.close(id) }
+    for person in [copy us.hal, copy us.bo] {
+      shown = person.open_tab("/deals/{id}").screen()
+      expect shown.contains("€36,000.00") and not shown.contains("$")
+    }
   })
 }

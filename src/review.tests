@@ -39,5 +39,6 @@ test "the head sees a pair who gave each other unusually much" with scenarios, t
       "30.5 on average from the rest",
     ]
     expect tab.texts(css(".paired")) == ["50", "70"]
+    expect tab.texts(css(".shade-5")) == ["70"] and tab.texts(css(".shade-0")) == ["0", "10"]
   })
 }

@@ -53,6 +53,20 @@ test "a date is refused once it's wrong in every time zone" {
   check_signing(day("2027-03-02"), morning + 1h)
 }
 
+test "a wrong date is refused in a new deal, and in an edit" with scenarios {
+  play(() => {
+    us = Crew()
+    unsigned = Terms { ..terms_for(us.ids), signed_on: day("2999-01-01") }
+    expect us.hal.send(Server.rounds.open(unsigned)) fails e and e.message.contains("is signed")
+
+    id = us.open_deal()
+    expect us.change(id, it => { it.signed_on = unsigned.signed_on }) fails e
+      and e.message.contains("is signed")
+    expect us.change(id, it => { it.due_on = day("2027-02-01") }) fails e
+      and e.message.contains("already passed")
+  })
+}
+
 test "a deal is opened once, even if it's sent again after the server is killed" with scenarios {
   play(() => {
     us = Crew()
