@@ -1,5 +1,6 @@
 import test_tabs { BrowserTab, css }
 import server/scenarios { kill, start, wait }
+import ../share/answer { AnswerStatus }
 import ../share/terms { day, seats_for, terms_for }
 import ./account { signed_in }
 import ./crew { Crew, give, giving, own_part }
@@ -132,6 +133,49 @@ test "once someone is taken off, the others' answers count as missing until they
     give(us.ann, id, [75, 25])
     us.close(id)
     expect us.review(id).awards == some([12_000_00, 15_000_00, 9_000_00])
+  })
+}
+
+fn statuses(us: Crew, id: Str) -> List<AnswerStatus> {
+  us.review(id).responses.map(response => response.status)
+}
+
+test "when the team is changed back, its earlier answers count again with no update"
+    with scenarios {
+  play(() => {
+    (us, (_, ed_id)) = (Crew(), invited("Ed"))
+    everyone = us.ids + [ed_id]
+
+    // Ann is taken off, Ed takes her place, or Ed is added.
+    for meanwhile in [everyone[1..4], everyone[1..], everyone[..]] {
+      id = us.answered_deal()
+      given = own_part(us.ann, id).sheet.gifts
+      us.change(id, it => { it.team = seats_for(meanwhile) })
+      expect not statuses(us, id).has(:sent) and us.review(id).pairs.is_empty()
+
+      // It's the same people who count, and not their order or their disciplines.
+      us.change(id, it => { it.team = seats_for(us.ids.reversed()) })
+      expect statuses(us, id) == [:missing, :sent, :sent, :sent] and us.review(id).pairs.size == 1
+      back = own_part(us.ann, id)
+      expect back.status is :sent and back.sheet.gifts == given.reversed()
+      us.close(id)
+      expect us.own_awards(id) == [10_200_00, 9_750_00, 8_400_00, 7_650_00]
+    }
+  })
+}
+
+test "an answer that was updated for the team in between doesn't come back" with scenarios {
+  play(() => {
+    us = Crew()
+    id = us.answered_deal()
+    us.change(id, it => { it.team = seats_for(us.ids[1..]) })
+    give(us.bo, id, [100, 0])
+    us.change(id, it => { it.team = seats_for(us.ids) })
+    expect statuses(us, id) == [:sent, :outdated, :sent, :missing]
+
+    // Bo and Di each give 3,000 to everyone else.
+    us.close(id)
+    expect us.own_awards(id) == [6_900_00, 9_750_00, 8_700_00, 10_650_00]
   })
 }
 
