@@ -69,7 +69,7 @@ fn text_of(topic: Topic, deal: Deal) -> Text {
   match topic {
     :asked => "You've been named on this deal. {request}"
     :reminded => "{request} Without an answer, your slice is divided evenly."
-    :team_changed => "Someone was added or removed, so earlier answers no longer count. {request}"
+    :team_changed => "Someone was added or removed. An answer only counts if it's for the team as it is now. {request}"
     :closed => "The round has closed. Sign in to see your award."
   }
 }

@@ -40,6 +40,9 @@ test "an edit only mails the team if someone is added or removed" with scenarios
     adding = checkpoint()
     us.change(id, it => { it.team = seats_for(us.ids) })
     expect mailed(adding) == ["ann", "bo", "cy", "di"]
+
+    // This is the first team again, so the mail mustn't say that every earlier answer is void.
+    expect adding.outgoing_calls("MAIL").count(sent => sent.body.contains("only counts if")) == 3
   })
 }
 
