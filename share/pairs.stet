@@ -14,12 +14,44 @@ spec fn gave_much(rows: [Row], giver: Int, receiver: Int) -> Bool {
   rows[giver] is some(points) and 2 * points[receiver] * (rows.size - 1) >= 3 * 100
 }
 
+spec fn both_gave_much(rows: [Row], one: Int, other: Int) -> Bool {
+  gave_much(rows, one, other) and gave_much(rows, other, one)
+}
+
+spec fn times_listed(listed: [Pair], one: Int, other: Int) -> Int {
+  listed.count(pair => pair.first == one and pair.second == other)
+}
+
+// Whether these two gave each other unusually much, and the points shown are the ones they gave.
+spec fn is_unusual(rows: [Row], pair: Pair) -> Bool {
+  pair.first < pair.second < rows.size
+    and both_gave_much(rows, pair.first, pair.second)
+    and rows[pair.first]?.get(pair.second) == pair.from_first
+    and rows[pair.second]?.get(pair.first) == pair.from_second
+}
+
+// Lists every such pair once, and no other, with the most generous first.
 pub fn unusual(rows: [Row]) -> List<Pair> {
   require is_grid(rows)
+  claim every pair in result { is_unusual(rows, pair) }
+  claim every one in 0..rows.size {
+    every other in one + 1..rows.size {
+      times_listed(result, one, other) == Int(both_gave_much(rows, one, other))
+    }
+  }
+
+  claim every i in 1..result.size {
+    result[i - 1].from_first + result[i - 1].from_second
+      >= result[i].from_first + result[i].from_second
+  }
 
   var found = List<Pair>()
   for first in 0..rows.size {
+    invariant is_listed_up_to(found, rows, first, 0)
+
     for second in first + 1..rows.size {
+      invariant is_listed_up_to(found, rows, first, second)
+
       if pair_of(rows, first, second) is some(pair) { found.push(pair) }
     }
   }
@@ -27,9 +59,18 @@ pub fn unusual(rows: [Row]) -> List<Pair> {
   found.sorted_by(pair => -(pair.from_first + pair.from_second))
 }
 
+spec fn is_listed_up_to(found: [Pair], rows: [Row], first: Int, second: Int) -> Bool {
+  every one in 0..rows.size {
+    every other in one + 1..rows.size {
+      is_done = one < first or (one == first and other < second)
+      times_listed(found, one, other) == Int(is_done and both_gave_much(rows, one, other))
+    }
+  }
+}
+
 fn pair_of(rows: [Row], first: Size, second: Size) -> Pair? {
   require is_grid(rows), first < second < rows.size
-  claim (result is not none) == (gave_much(rows, first, second) and gave_much(rows, second, first))
+  claim (result is not none) == both_gave_much(rows, first, second)
 
   // Nobody is singled out for spreading their points as evenly as whole numbers allow.
   claim if result is some(pair) {

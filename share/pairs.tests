@@ -28,3 +28,13 @@ test "the last two of a team can be a pair, with nobody to compare them to" {
   [pair] = unusual(rows) else panic("there should be one pair")
   expect pair.joins(2, 1) and pair.average_from_the_rest(rows, 1) is none
 }
+
+test "in the largest team, everyone can be in many pairs" {
+  // Each gives 4 points, which is just enough, to all 25 at an odd distance from them.
+  rows: List<Row> = List.filled_by(50, giver => {
+    some(List.filled_by(50, receiver => Size((giver + receiver) % 2 * 4)))
+  })
+
+  found = unusual(rows)
+  expect found.size == 25 * 25 and found.all(pair => (pair.second - pair.first) % 2 == 1)
+}
