@@ -1,13 +1,54 @@
 // Lays a deal's answers out as a grid, with a row and a column for each member in the team's order.
-import ../share/answer { Answer, status_of }
+part proofs/grid
+
+import ../share/answer { Answer, Gift, status_of }
 import ../share/division { Row }
-import ../share/terms { Terms }
+import ../share/terms { Seat, Terms }
+
+// These say what an answer means without calling Answer's methods, so that a slip in one of
+// those breaks the proof.
+spec fn points_to(gifts: [Gift], person_id: Str) -> Int {
+  gifts.sum(gift => part_for(gift, person_id))
+}
+
+spec fn part_for(gift: Gift, person_id: Str) -> Int {
+  if gift.person_id == person_id { gift.points } else { 0 }
+}
+
+// Whether it names each of its giver's teammates once, and nobody else.
+spec fn is_for_team(sent: Answer, deal: Terms, giver_id: Str) -> Bool {
+  sent.gifts.all_distinct(gift => gift.person_id)
+    and every gift in sent.gifts {
+      gift.person_id != giver_id and any seat in deal.team { seat.person_id == gift.person_id }
+    }
+    and every seat in deal.team {
+      seat.person_id == giver_id or any gift in sent.gifts { gift.person_id == seat.person_id }
+    }
+}
 
 // `answers` has each member's, in the team's order.
 pub fn rows(deal: Terms, answers: [Answer?]) -> List<Row> {
   require answers.size == deal.team.size
 
-  List.filled_by(answers.size, giver => row_of(deal, deal.team[giver].person_id, answers[giver]))
+  // Any answers at all give a grid that can be paid out, even those for another team.
+  claim result.size == answers.size and division.is_grid(result)
+
+  // An answer counts just when it's for the team as it is now.
+  claim every giver, row in result {
+    (row is not none)
+      == (answers[giver] is some(sent) and is_for_team(sent, deal, deal.team[giver].person_id))
+  }
+
+  // Each point is in its giver's row and its receiver's column.
+  claim every giver, row in result {
+    if row is some(points) and answers[giver] is some(sent) {
+      every receiver, seat in deal.team {
+        points[receiver] == points_to(sent.gifts, seat.person_id)
+      }
+    }
+  }
+
+  List.filled_by(answers.size, giver => row_of(deal, giver, answers[giver]))
 }
 
 // Returns each member's award, in cents.
@@ -15,6 +56,11 @@ pub fn awards(deal: Terms, answers: [Answer?]) -> List<Int> {
   require answers.size == deal.team.size
   claim result.size == deal.team.size and result.sum() == deal.pool.units
   claim every award in result { award >= 0 }
+  claim result == division.awards(deal.pool.units, rows(deal, answers))
+
+  // No answer can stop a round from being paid out.
+  claim never panics
+  claim terminates
 
   division.awards(deal.pool.units, rows(deal, answers))
 }
@@ -27,7 +73,6 @@ pub proof fn own_answer_never_changes_own_award(
   member: Size,
 ) {
   require member < deal.team.size, one.size == deal.team.size, other.size == deal.team.size
-  require division.is_grid(rows(deal, one)), division.is_grid(rows(deal, other))
   require every giver in 0..one.size { giver == member or identical(one[giver], other[giver]) }
   claim awards(deal, one)[member] == awards(deal, other)[member]
 
@@ -39,10 +84,26 @@ pub proof fn own_answer_never_changes_own_award(
   )
 }
 
-fn row_of(deal: Terms, giver_id: Str, saved: Answer?) -> Row {
-  claim (result is none) == (status_of(saved, deal.others(giver_id)) != :sent)
+fn row_of(deal: Terms, giver: Size, saved: Answer?) -> Row {
+  require giver < deal.team.size
+  claim (result is none) == (status_of(saved, deal.others(deal.team[giver].person_id)) != :sent)
+  claim (result is not none)
+    == (saved is some(sent) and is_for_team(sent, deal, deal.team[giver].person_id))
+  claim division.is_row(result, giver, deal.team.size)
+  claim if result is some(points) and saved is some(sent) {
+    every receiver, seat in deal.team { points[receiver] == points_to(sent.gifts, seat.person_id) }
+  }
 
   sent = try saved
+  giver_id = deal.team[giver].person_id
+  proof dividing_among_the_others(sent, deal, giver)
   if not sent.divides_among(deal.others(giver_id)) { return none }
+  prove every seat in deal.team {
+    sent.points_for(seat.person_id) == points_to(sent.gifts, seat.person_id)
+  } by {
+    first_gift_is_all(sent, seat.person_id)
+  }
+
+  proof no_point_is_lost(sent.gifts, deal.team)
   deal.team.map(seat => Size(sent.points_for(seat.person_id)))
 }
