@@ -16,6 +16,8 @@ fn may_see(user: User, deal: Deal) -> Bool { heads(user, deal) or deal.terms.nam
 
 // The deals that the user heads or is named on, with their ids, newest first.
 pub fn deals(db: State, user: User) -> List<(Text, Deal)> {
+  claim every listed in result { db.has_deal(listed.0, listed.1) and may_see(user, listed.1) }
+
   theirs = db.deals.all_with_key(it => it.person, user.id).reversed().to_list()
   theirs.filter(((_, deal)) => may_see(user, deal))
 }
@@ -35,9 +37,13 @@ pub fn deal_to_answer(db: State, user: User, id: Str) -> Deal {
 
 pub fn deal_to_manage(db: State, user: User, id: Str) -> Deal {
   found = deal(db, user, id)
-  if not heads(user, found) { fail calls.forbidden("Only this deal's head can do that.") }
+  check_heads(user, found)
   check_open(found)
   found
+}
+
+fn check_heads(user: User, found: Deal) {
+  if not heads(user, found) { fail calls.forbidden("Only this deal's head can do that.") }
 }
 
 fn check_open(found: Deal) {
@@ -54,24 +60,43 @@ spec fn is_self_or_head(db: State, user: User, deal_id: Str, person_id: Str) -> 
 
 // This is the only way to a set of points. Returns none if the author hasn't sent any.
 pub fn answer(db: State, user: User, deal_id: Str, author_id: Str) -> Answer? {
-  claim if succeeds { is_self_or_head(db, user, deal_id, author_id) }
+  claim succeeds == is_self_or_head(db, user, deal_id, author_id)
+  claim if succeeds { identical(result, db.saved_answer(deal_id, author_id)) }
 
   if author_id != user.id and not heads(user, deal(db, user, deal_id)) {
     fail calls.forbidden("Only its author and the team head can read a set of points.")
   }
 
   stored = try db.answers.get((deal_id, author_id))
-  copy stored.read(private_rows.read_as(author_id))
+  sent = stored.read(private_rows.read_as(author_id)) else panic("its author owns an answer")
+  copy sent
 }
 
 // Each member's answer, in the team's order. This fails for anyone but the head.
 pub fn all_answers(db: State, user: User, deal_id: Str, headed: Deal) -> List<Answer?> {
+  proved require db.has_deal(deal_id, headed)
+  claim succeeds == heads(user, headed)
+  claim if succeeds {
+    identical(result, headed.terms.team.map(seat => db.saved_answer(deal_id, seat.person_id)))
+  }
+
+  check_heads(user, headed)
   headed.terms.team.map(seat => answer(db, user, deal_id, seat.person_id))
 }
 
 // This is the only way to an award, which is in cents. Returns none while the round is open.
 pub fn award(db: State, user: User, deal_id: Str, person_id: Str) -> Int? {
   claim if succeeds { is_self_or_head(db, user, deal_id, person_id) }
+
+  // Each of the team, and its head, is given the award that's saved at that person's own place.
+  claim if db.deals.row(deal_id) is some(saved) and is_self_or_head(db, user, deal_id, person_id) {
+    every place, seat in saved.terms.team {
+      if seat.person_id == person_id { succeeds and result == db.saved_awards(deal_id)?.get(place) }
+    }
+  }
+
+  // Nobody who is off the team has one.
+  claim if succeeds and result is not none { db.deals.row(deal_id)?.terms.names(person_id) == true }
 
   found = deal(db, user, deal_id)
   if person_id != user.id and not heads(user, found) {
@@ -80,11 +105,26 @@ pub fn award(db: State, user: User, deal_id: Str, person_id: Str) -> Int? {
 
   place = try found.terms.team.find_where(seat => seat.person_id == person_id)
   stored = try db.awards.get(deal_id)
-  stored.read(private_rows.read_as(found.head_id))?.get(place)
+  paid =
+    stored.read(private_rows.read_as(found.head_id)) else panic("its head owns a deal's awards")
+  paid.get(place)
 }
 
 // Each member's award, in the team's order. This fails for anyone but the head.
 pub fn all_awards(db: State, user: User, deal_id: Str, headed: Deal) -> List<Int>? {
+  spec size = headed.terms.team.size
+  spec saved = db.saved_awards(deal_id) else []
+  proved require db.has_deal(deal_id, headed)
+  claim succeeds == heads(user, headed)
+  claim if succeeds {
+    if result is some(listed) {
+      size <= saved.size and listed == saved[..size]
+    } else {
+      saved.size < size
+    }
+  }
+
+  check_heads(user, headed)
   var awards = List<Int>()
   for seat in headed.terms.team { awards.push(try award(db, user, deal_id, seat.person_id)) }
   awards

@@ -38,6 +38,8 @@ export query list(user: User, db: State) -> List<ListedDeal> {
 }
 
 fn standing_of(db: State, user: User, id: Str, deal: Deal) -> Standing {
+  proved require db.has_deal(id, deal)
+
   if not access.heads(user, deal) {
     part = deal_page.own_part(db, user, id, deal)
     return if part.award is some(cents) { :awarded(cents) } else { :asked(part.status) }

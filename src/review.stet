@@ -1,8 +1,9 @@
 // What only a deal's head sees of its round.
 import server/backend { User }
-import ../share/answer { AnswerStatus, status_of }
+import ../share/answer { Answer, AnswerStatus, status_of }
 import ../share/division { Row }
 import ../share/pairs { Pair }
+import ../share/terms { Terms }
 import ./access
 import ./grid
 import ./state { Deal, State }
@@ -14,17 +15,19 @@ pub data Response { status: AnswerStatus, points: Row, reason: Text }
 pub data Review { responses: List<Response>, awards: List<Int>?, pairs: List<Pair> }
 
 pub fn Review.new(db: State, user: User, deal_id: Str, deal: Deal) -> Review {
+  proved require db.has_deal(deal_id, deal)
+
   answers = access.all_answers(db, user, deal_id, deal)
-  rows = grid.rows(deal.terms, answers)
+  review_of(deal.terms, answers, access.all_awards(db, user, deal_id, deal))
+}
+
+fn review_of(deal: Terms, answers: [Answer?], take awards: List<Int>?) -> Review {
+  rows = grid.rows(deal, answers)
   responses = List.filled_by(answers.size, member => Response {
-    status: status_of(answers[member], deal.terms.others(deal.terms.team[member].person_id)),
+    status: status_of(answers[member], deal.others(deal.team[member].person_id)),
     points: rows[member],
     reason: answers[member]?.reason else "",
   })
 
-  Review {
-    responses,
-    awards: access.all_awards(db, user, deal_id, deal),
-    pairs: pairs.unusual(rows),
-  }
+  Review { responses, awards, pairs: pairs.unusual(rows) }
 }

@@ -113,7 +113,8 @@ pub State is saved_state.Stored {
     proved require kept_final
 
     awards_follow = awards.all_changes(before.awards, (id, _, _) => after.awards_follow_points(id))
-    tx.guard_rule("the awards are those that the saved points give", awards_follow)
+    kept_awards = tx.keeps_rule("the awards are those that the saved points give", awards_follow)
+    proved require kept_awards
   }
 
   // A release also tests this on the rows that it starts with.
@@ -150,7 +151,20 @@ fn State.awards_follow_points(self, id: Str) -> Bool {
   (some(deal), some(stored)) = (@deals.get(id), @awards.get(id)) else return false
   saved =
     deal.terms.team.map(seat => @answers.get((id, seat.person_id)).map(row => copy inside(row)))
-  inside(stored) == grid.awards(deal.terms, saved)
+  stored.owner == deal.head_id and inside(stored) == grid.awards(deal.terms, saved)
+}
+
+pub spec fn State.has_deal(self, id: Text, deal: Deal) -> Bool {
+  identical(@deals.row(id), some(deal))
+}
+
+// What's saved, whoever may read it. Only claims can call these two.
+pub spec fn State.saved_answer(self, deal_id: Text, author_id: Text) -> Answer? {
+  inside(try @answers.row((deal_id, author_id)))
+}
+
+pub spec fn State.saved_awards(self, deal_id: Text) -> List<Int>? {
+  inside(try @awards.row(deal_id))
 }
 
 // Lets the rules look inside a private row. It isn't `pub`, so no query can use it.

@@ -95,6 +95,19 @@ test "a deal closes with just the awards that its points give" {
   })
 }
 
+test "the awards follow the saved answers, are in the team's order, and belong to the head" {
+  var answered = open_round()
+  force_answer(edit answered, "ann", "cy", "bo")
+  earned: List<Int> = [100_00, 80_00, 120_00]
+  expect is_allowed(answered, "hal", db => force_closing(edit db, earned))
+  expect not is_allowed(answered, "hal", db => force_closing(edit db, even_awards))
+  expect not is_allowed(answered, "hal", db => force_closing(edit db, [100_00, 120_00, 80_00]))
+  expect not is_allowed(answered, "hal", db => {
+    force_closing(edit db, earned)
+    db.awards.put("deal", Private("ann", earned))
+  })
+}
+
 test "nothing about a closed deal changes" {
   var closed = open_round()
   force_closing(edit closed, even_awards)
