@@ -28,7 +28,16 @@ pub fn deal(db: State, user: User, id: Str) -> Deal {
   fail calls.not_found("That deal has been deleted, or you aren't on it.")
 }
 
+// Whether the user is on this deal's team, and its round is open.
+pub spec fn is_asked(db: State, user: User, deal_id: Str) -> Bool {
+  saved = db.deals.row(deal_id) else return false
+  saved.closed_at is none and any seat in saved.terms.team { seat.person_id == user.id }
+}
+
 pub fn deal_to_answer(db: State, user: User, id: Str) -> Deal {
+  claim succeeds == is_asked(db, user, id)
+  claim if succeeds { db.has_deal(id, result) }
+
   found = deal(db, user, id)
   if not found.terms.names(user.id) { fail calls.forbidden("Only the deal's team gives points.") }
   check_open(found)
@@ -52,10 +61,14 @@ fn check_open(found: Deal) {
   }
 }
 
+// This doesn't call `heads`, or a slip there would change the claims along with the code.
+pub spec fn is_head_of(db: State, user: User, deal_id: Str) -> Bool {
+  db.deals.row(deal_id)?.head_id == user.id and user.role >= Role.head.rank()
+}
+
 // Whether the user may read what's private to one member of a deal.
 spec fn is_self_or_head(db: State, user: User, deal_id: Str, person_id: Str) -> Bool {
-  person_id == user.id
-    or (db.deals.row(deal_id)?.head_id == user.id and user.role >= Role.head.rank())
+  person_id == user.id or is_head_of(db, user, deal_id)
 }
 
 // This is the only way to a set of points. Returns none if the author hasn't sent any.

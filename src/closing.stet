@@ -13,7 +13,28 @@ import ./state { Deal, State }
 // an edit from another tab can't be paid out unseen.
 pub data Round { terms: Terms, responses: List<Response> }
 
+spec fn may_close(db: State, user: User, id: Text, seen: Round) -> Bool {
+  deal = db.deals.row(id) else return false
+  access.is_head_of(db, user, id)
+    and deal.closed_at is none
+    and seen.terms == deal.terms
+    and Review(db, user, id, deal) returns shown
+    and seen.responses == shown.responses
+}
+
 export mutation close(user: User, edit db: State, edit tx: Tx, id: Text, seen: Seen<Round>) {
+  // Its head can always close an open round that they've seen as it is, and nobody else ever can.
+  claim succeeds == may_close(old db, user, id, seen.value)
+
+  // That closes it on the terms and answers that they saw. `State.rules` has what it then pays.
+  claim if succeeds {
+    db.deals.row(id) is some(closed)
+      and closed.closed_at is not none
+      and closed.terms == seen.value.terms
+  }
+
+  claim identical(db.answers, old db.answers)
+
   deal = access.deal_to_manage(db, user, id)
   seen.check_unchanged(
     Round { terms: deal.terms, responses: Review(db, user, id, deal).responses },

@@ -33,6 +33,9 @@ export mutation update(
   id: Text,
   change: Edit<Terms>,
 ) -> Terms {
+  // The answers are kept, so they count again if the team is changed back.
+  claim identical(db.answers, old db.answers)
+
   deal = access.deal_to_manage(db, user, id)
   entered = change.over(deal.terms)
   if entered.signed_on != deal.terms.signed_on { check_signing(entered.signed_on, tx.now) }
