@@ -25,6 +25,19 @@ pub data DealPage {
 }
 
 export query get(user: User, db: State, id: Text) -> DealPage {
+  // Each of the team is shown the award at their own place.
+  claim if db.deals.row(id) is some(saved) {
+    every place, seat in saved.terms.team {
+      if seat.person_id == user.id {
+        succeeds and result.side is :member(part) and part.award == db.saved_awards(id)?.get(place)
+      }
+    }
+  }
+
+  // Its head is shown it too, and nobody else is.
+  claim succeeds
+    == (access.is_head_of(db, user, id) or db.deals.row(id)?.terms.names(user.id) == true)
+
   deal = access.deal(db, user, id)
   DealPage {
     id,

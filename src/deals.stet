@@ -39,6 +39,11 @@ export query list(user: User, db: State) -> List<ListedDeal> {
 
 fn standing_of(db: State, user: User, id: Str, deal: Deal) -> Standing {
   proved require db.has_deal(id, deal)
+  claim every place, seat in deal.terms.team {
+    if seat.person_id == user.id and db.saved_awards(id)?.get(place) is some(cents) {
+      succeeds and result == :awarded(cents)
+    }
+  }
 
   if not access.heads(user, deal) {
     part = deal_page.own_part(db, user, id, deal)

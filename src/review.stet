@@ -16,12 +16,29 @@ pub data Review { responses: List<Response>, awards: List<Int>?, pairs: List<Pai
 
 pub fn Review.new(db: State, user: User, deal_id: Str, deal: Deal) -> Review {
   proved require db.has_deal(deal_id, deal)
+  claim succeeds == access.is_head_of(db, user, deal_id)
+  claim if succeeds
+      and db.saved_awards(deal_id) is some(paid)
+      and paid.size == deal.terms.team.size {
+    result.awards == paid
+  }
 
   answers = access.all_answers(db, user, deal_id, deal)
   review_of(deal.terms, answers, access.all_awards(db, user, deal_id, deal))
 }
 
 fn review_of(deal: Terms, answers: [Answer?], take awards: List<Int>?) -> Review {
+  require answers.size == deal.team.size
+
+  // The head is told that an answer is in just when its points will count.
+  claim every response in result.responses {
+    (response.status is :sent) == (response.points is not none)
+  }
+
+  // Closing makes a Review, so no answer may stop one from being made.
+  claim never panics
+  claim terminates
+
   rows = grid.rows(deal, answers)
   responses = List.filled_by(answers.size, member => Response {
     status: status_of(answers[member], deal.others(deal.team[member].person_id)),

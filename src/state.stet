@@ -19,6 +19,14 @@ pub data Deal { head_id: Text, terms: Terms, closed_at: Moment? = none }
 
 // Whether the round is open, but has nobody who can close it.
 pub fn Deal.is_stranded(self, accounts: members.Members) -> Bool {
+  // The rules call this too, so only this claim would notice if it gave an admin a working head's
+  // deal.
+  claim if accounts.get(@head_id) is some(found)
+      and not found.disabled
+      and found.role >= Role.head.rank() {
+    not result
+  }
+
   head = accounts.get(@head_id) else return false
   @closed_at is none and (head.disabled or head.role < Role.head.rank())
 }
