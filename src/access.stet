@@ -22,6 +22,12 @@ pub fn deals(db: State, user: User) -> List<(Text, Deal)> {
   theirs.filter(((_, deal)) => may_see(user, deal))
 }
 
+pub fn headed_deals(db: State, user: User) -> List<(Text, Deal)> {
+  claim every listed in result { db.has_deal(listed.0, listed.1) and heads(user, listed.1) }
+
+  deals(db, user).filter(((_, deal)) => heads(user, deal))
+}
+
 // An outsider can't tell whether the deal exists.
 pub fn deal(db: State, user: User, id: Str) -> Deal {
   if db.deals.get(id) is some(found) and may_see(user, found) { return found }

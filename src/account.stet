@@ -1,7 +1,9 @@
 // Joining, signing in, and a user's own account.
 import calls
 import server/backend { Password, Session, User }
+import server/store
 import ../share/joining { anyone_may_join }
+import ../share/terms { Terms }
 import ./account_mail
 import ./roles { Role }
 import ./state { database, State }
@@ -9,6 +11,10 @@ import ./state { database, State }
 pub type UserName = state.UserName
 
 pub fn name_of(db: State, user_id: Str) -> Text { db.names.get(user_id) else "" }
+
+pub fn team_names(names: store.Table<Text, UserName>, deal: Terms) -> List<Text> {
+  deal.team.map(seat => names.get(seat.person_id) else "")
+}
 
 export query my_name(user: User, db: State) -> Text { name_of(db, user.id) }
 

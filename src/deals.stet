@@ -24,7 +24,19 @@ pub data ListedDeal {
 }
 
 export query list(user: User, db: State) -> List<ListedDeal> {
-  access.deals(db, user).map(((id, deal)) => ListedDeal {
+  spec theirs = access.deals(db, user)
+  claim succeeds and result.size == theirs.size and every i, found in theirs {
+    ListedDeal(db, user, found.0, found.1) returns listed and identical(result[i], listed)
+  }
+
+  access.deals(db, user).map(((id, deal)) => ListedDeal(db, user, id, deal))
+}
+
+pub fn ListedDeal.new(db: State, user: User, id: Str, deal: Deal) -> ListedDeal {
+  proved require db.has_deal(id, deal)
+  claim if access.heads(user, deal) or deal.terms.names(user.id) { succeeds }
+
+  ListedDeal {
     id,
     lessee: deal.terms.lessee,
     aircraft: deal.terms.aircraft,
@@ -34,7 +46,7 @@ export query list(user: User, db: State) -> List<ListedDeal> {
     currency: deal.terms.currency,
     team_size: deal.terms.team.size,
     standing: standing_of(db, user, id, deal),
-  })
+  }
 }
 
 fn standing_of(db: State, user: User, id: Str, deal: Deal) -> Standing {

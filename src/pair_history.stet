@@ -1,6 +1,7 @@
 // The pairs who gave each other unusually much, across all of one head's deals. Once may be chance,
 // but on every deal it's a pattern.
 import server/backend { Staff, User }
+import ../share/terms { Seat }
 import ./access
 import ./account
 import ./review { Review }
@@ -11,39 +12,56 @@ pub data DealLink { key id: Text, lessee: Text }
 // `both_answered` counts the deals on which they could have been flagged.
 pub data PairRecord { names: List<Text>, flagged_on: List<DealLink> = [], both_answered: Int = 0 }
 
+// All that's read from the store about one deal. `names` are in the team's order.
+pub type HeadedDeal { link: DealLink, team: List<Seat>, names: List<Text>, round: Review }
+
 // The pair who were flagged most often come first.
 export query list(staff: Staff, db: State) -> List<PairRecord> {
-  user = User.of_staff(staff)
-  var records = Map<List<Text>, PairRecord>()
-  for (id, deal) in access.deals(db, user) {
-    if access.heads(user, deal) {
-      add_deal(edit records, db, id, deal, Review(db, user, id, deal))
-    }
+  claim succeeds
+
+  flagged_pairs(read_deals(db, User.of_staff(staff)))
+}
+
+pub fn read_deals(db: State, user: User) -> List<HeadedDeal> {
+  spec theirs = access.headed_deals(db, user)
+  claim succeeds and result.size == theirs.size and every i, found in theirs {
+    HeadedDeal(db, user, found.0, found.1) returns headed and identical(result[i], headed)
   }
 
+  access.headed_deals(db, user).map(((id, deal)) => HeadedDeal(db, user, id, deal))
+}
+
+pub fn HeadedDeal.new(db: State, user: User, id: Str, deal: Deal) -> HeadedDeal {
+  proved require db.has_deal(id, deal)
+  claim succeeds == access.heads(user, deal)
+
+  HeadedDeal {
+    link: DealLink { id, lessee: deal.terms.lessee },
+    team: deal.terms.team,
+    names: account.team_names(db.names, deal.terms),
+    round: Review(db, user, id, deal),
+  }
+}
+
+fn flagged_pairs(deals: [HeadedDeal]) -> List<PairRecord> {
+  var records = Map<List<Text>, PairRecord>()
+  for deal in deals { add_deal(edit records, deal) }
   flagged = records.values().filter(record => not record.flagged_on.is_empty())
   flagged.sorted_by(record => -record.flagged_on.size)
 }
 
 // `records` is by the pair's sorted ids.
-fn add_deal(
-  edit records: Map<List<Text>, PairRecord>,
-  db: State,
-  id: Str,
-  deal: Deal,
-  round: Review,
-) {
-  team = deal.terms.team
+fn add_deal(edit records: Map<List<Text>, PairRecord>, deal: HeadedDeal) {
+  HeadedDeal { link, team, round, .. } = deal
   for second in 0..team.size {
     for first in 0..second {
       if [first, second].any(place => round.responses[place].status is not :sent) { continue }
-      ids = [copy team[first].person_id, copy team[second].person_id].sorted()
-      names = ids.map(person_id => account.name_of(db, person_id))
+      places = [first, second].sorted_by(place => team[place].person_id[..])
+      ids = places.map(place => copy team[place].person_id)
+      names = places.map(place => copy deal.names[place])
       edit record = records.get_or_insert(ids, PairRecord { names })
       record.both_answered += 1
-      if round.pairs.any(pair => pair.joins(first, second)) {
-        record.flagged_on.push(DealLink { id, lessee: deal.terms.lessee })
-      }
+      if round.pairs.any(pair => pair.joins(first, second)) { record.flagged_on.push(link) }
     }
   }
 }

@@ -3,16 +3,17 @@ import calls
 import csv
 import error
 import server/backend { User }
+import server/members { Members }
 import server/sheets
 import server/verbs { Verbs }
-import ../share/terms { Money }
+import ../share/terms { Money, Terms }
 import ./access
 import ./account
 import ./state { database, State }
 
 pub fn add_download(edit router: backend.Router) {
   router.read("GET /deals/:id/awards.csv", (user: User, id: Text) => {
-    sheet = sheet_for(database.state(), user, id) catch calls.CallError(_) {
+    sheet = sheet_for(database.state(), database.members(), user, id) catch calls.CallError(_) {
       fail error.not_found("only the head of a closed deal can download its awards")
     }
 
@@ -20,21 +21,38 @@ pub fn add_download(edit router: backend.Router) {
   })
 }
 
-fn sheet_for(db: State, user: User, id: Str) -> csv.Writer {
+pub fn sheet_for(db: State, accounts: Members, user: User, id: Str) -> csv.Writer {
+  sheet_of(Payout(db, user, id), accounts)
+}
+
+// All that's read from the store. `names` and `awards` are in the team's order.
+pub type Payout { deal: Terms, names: List<Text>, awards: List<Int> }
+
+pub fn Payout.new(db: State, user: User, id: Str) -> Payout {
+  claim if succeeds { access.is_head_of(db, user, id) }
+  claim if succeeds {
+    db.deals.row(id)?.terms == result.deal and every place, _ in result.deal.team {
+      result.awards.get(place) is some(cents) and db.saved_awards(id)?.get(place) == cents
+    }
+  }
+
   deal = access.deal(db, user, id)
   awards = access.all_awards(db, user, id, deal) else fail calls.not_found()
+  Payout { deal: deal.terms, names: account.team_names(db.names, deal.terms), awards }
+}
 
+fn sheet_of(payout: Payout, accounts: Members) -> csv.Writer {
+  Payout { deal, names, awards } = payout
   var sheet = csv.Writer.for_people(',', [:words, :words, :words, :words, :words, :words, :general])
   sheet.write_row(["Lessee", "Aircraft", "Name", "Email", "Discipline", "Currency", "Award"])
-  for place, seat in deal.terms.team {
+  for place, seat in deal.team {
     sheet.write_row([
-      deal.terms.lessee,
-      deal.terms.aircraft,
-      account.name_of(db, seat.person_id),
-      database.members().get(seat.person_id)?.name
-        else panic("a teammate's account is never removed"),
+      deal.lessee,
+      deal.aircraft,
+      names[place],
+      accounts.get(seat.person_id)?.name else panic("a teammate's account is never removed"),
       seat.discipline.label,
-      deal.terms.currency.code,
+      deal.currency.code,
       Money.units(awards[place]).text(),
     ])
   }

@@ -1,30 +1,164 @@
-// A proof that a deal's screen gives nothing away about someone else's answer. Nothing calls this.
-import server/backend { User }
+// Proofs that no reply gives away someone else's answer or award. Nothing calls this code.
+//
+// Each makes the same call on two States that look alike to the caller, and finds the same reply,
+// or the same refusal. Add one for each new export that reads an answer or an award.
+part proofs/secrecy
+
+import server/backend { Staff, User }
+import server/members { Members }
 import server/private_rows { Private }
 import ../share/answer { Answer }
+import ./access
 import ./deal_page
-import ./state { State }
+import ./deals { ListedDeal }
+import ./pair_history { HeadedDeal }
+import ./payroll
+import ./review { Review }
+import ./roles { Role }
+import ./rounds
+import ./state { Deal, State }
 
-// Whatever someone else sends or withdraws, anyone but that deal's head gets the same reply.
+// Whether two States differ only in what's secret from this user. On a deal that they don't head,
+// or have been demoted from, that's everyone else's award, and whether and what they've answered.
+spec fn look_alike(one: State, other: State, user: User) -> Bool {
+  identical(one.names, other.names)
+    and identical(one.deals, other.deals)
+    and every deal_id: Text {
+      every author_id: Text {
+        if author_id == user.id or access.is_head_of(one, user, deal_id) {
+          identical(one.saved_answer(deal_id, author_id), other.saved_answer(deal_id, author_id))
+        }
+      }
+    }
+    and every deal_id: Text {
+      if access.is_head_of(one, user, deal_id) {
+        identical(one.saved_awards(deal_id), other.saved_awards(deal_id))
+      } else {
+        own_award(one, user, deal_id) == own_award(other, user, deal_id)
+      }
+    }
+}
+
+spec fn own_award(db: State, user: User, deal_id: Text) -> Int? {
+  place = try (try db.deals.row(deal_id)).terms.team.find_where(seat => seat.person_id == user.id)
+  db.saved_awards(deal_id)?.get(place)
+}
+
+// If `look_alike` asked too much, the proofs below would say too little. These two show that it
+// lets each kind of secret change freely.
 pub fn answer_stays_secret(
   edit db: State,
   user: User,
-  asked_id: Text,
   deal_id: Text,
   author_id: Text,
   replacement: Answer?,
 ) -> ProofOnly<Bool> fails nothing {
   claim result
 
-  if user.id == author_id or db.deals.get(deal_id)?.head_id == user.id { return proof_only(true) }
-  before = outcome(() => deal_page.get(user, db, asked_id))
+  is_head = db.deals.get(deal_id)?.head_id == user.id and user.role >= Role.head.rank()
+  if user.id == author_id or is_head { return proof_only(true) }
   match replacement {
     some(sent) => db.answers.put((deal_id, author_id), Private(author_id, sent))
     none => db.answers.remove((deal_id, author_id))
   }
 
-  after = outcome(() => deal_page.get(user, db, asked_id))
-  proof_only(identical(before, after))
+  proof_only(look_alike(old db, db, user))
+}
+
+pub fn awards_stay_secret(
+  edit db: State,
+  user: User,
+  deal_id: Text,
+  replacement: List<Int>,
+) -> ProofOnly<Bool> fails nothing {
+  claim result
+
+  deal = db.deals.get(deal_id) else return proof_only(true)
+  if deal.head_id == user.id and user.role >= Role.head.rank() { return proof_only(true) }
+  spec keeps_own = every place, seat in deal.terms.team {
+    seat.person_id != user.id or replacement.get(place) == db.saved_awards(deal_id)?.get(place)
+  }
+
+  db.awards.put(deal_id, Private(deal.head_id, replacement))
+  proof_only(not keeps_own or look_alike(old db, db, user))
+}
+
+// ## Queries
+
+pub fn deal_page_keeps_secrets(one: State, other: State, user: User, id: Text) -> ProofOnly<Bool>
+    fails nothing {
+  proved require look_alike(one, other, user)
+  claim result
+
+  same(outcome(() => deal_page.get(user, one, id)), outcome(() => deal_page.get(user, other, id)))
+}
+
+pub fn deal_list_keeps_secrets(one: State, other: State, user: User) -> ProofOnly<Bool>
+    fails nothing {
+  proved require look_alike(one, other, user)
+  claim result
+
+  first = deals.list(user, one) catch _ { return proof_only(false) }
+  second = deals.list(user, other) catch _ { return proof_only(false) }
+  spec theirs = access.deals(one, user)
+  prove identical(theirs, access.deals(other, user))
+  prove first.size == theirs.size and second.size == theirs.size
+  prove every i, listed in theirs { identical(first[i], second[i]) } by {
+    listed_deals_agree(one, other, user, listed.0, listed.1)
+  }
+
+  same(first, second)
+}
+
+pub fn pair_history_keeps_secrets(one: State, other: State, staff: Staff) -> ProofOnly<Bool>
+    fails nothing {
+  proved require look_alike(one, other, User.of_staff(staff))
+  claim result
+
+  first = pair_history.list(staff, one) catch _ { return proof_only(false) }
+  second = pair_history.list(staff, other) catch _ { return proof_only(false) }
+  user = User.of_staff(staff)
+  spec theirs = access.headed_deals(one, user)
+  spec from_one = pair_history.read_deals(one, user)
+  spec from_other = pair_history.read_deals(other, user)
+  prove identical(theirs, access.headed_deals(other, user))
+  prove every i, listed in theirs { identical(from_one[i], from_other[i]) } by {
+    headed_deals_agree(one, other, user, listed.0, listed.1)
+  }
+
+  prove identical(from_one, from_other)
+  same(first, second)
+}
+
+pub fn payroll_keeps_secrets(
+  one: State,
+  other: State,
+  accounts: Members,
+  user: User,
+  id: Text,
+) -> ProofOnly<Bool> fails nothing {
+  proved require look_alike(one, other, user)
+  claim result
+
+  proof awards_agree(one, other, user, id)
+  first = outcome(() => payroll.Payout(one, user, id))
+  second = outcome(() => payroll.Payout(other, user, id))
+  prove identical(first, second)
+  same(
+    outcome(() => payroll.sheet_for(one, accounts, user, id)),
+    outcome(() => payroll.sheet_for(other, accounts, user, id)),
+  )
+}
+
+pub fn terms_to_edit_keep_secrets(one: State, other: State, user: User, id: Text) -> ProofOnly<Bool>
+    fails nothing {
+  proved require look_alike(one, other, user)
+  claim result
+
+  same(
+    outcome(() => rounds.terms_to_edit(user, one, id)),
+    outcome(() => rounds.terms_to_edit(user, other, id)),
+  )
 }
 
 type Outcome<T, E> = replied(T) | refused(E)
@@ -32,3 +166,5 @@ type Outcome<T, E> = replied(T) | refused(E)
 fn outcome<T, E>(ask: fn() -> T fails E) -> Outcome<T, E> {
   :replied(ask() catch refusal { return :refused(refusal) })
 }
+
+fn same<T>(one: T, other: T) -> ProofOnly<Bool> { proof_only(identical(one, other)) }
