@@ -10,13 +10,16 @@ import ./state { database, State }
 
 pub type UserName = state.UserName
 
-pub fn name_of(db: State, user_id: Str) -> Text { db.names.get(user_id) else "" }
+// A function that takes this in place of the whole State can't give away an answer or an award.
+pub type Names = store.Table<Text, UserName>
 
-pub fn team_names(names: store.Table<Text, UserName>, deal: Terms) -> List<Text> {
-  deal.team.map(seat => names.get(seat.person_id) else "")
+pub fn name_of(names: Names, user_id: Str) -> Text { names.get(user_id) else "" }
+
+pub fn team_names(names: Names, deal: Terms) -> List<Text> {
+  deal.team.map(seat => name_of(names, seat.person_id))
 }
 
-export query my_name(user: User, db: State) -> Text { name_of(db, user.id) }
+export query my_name(user: User, db: State) -> Text { name_of(db.names, user.id) }
 
 export query is_head(user: User) -> Bool { user.role >= Role.head.rank() }
 export query is_admin(user: User) -> Bool { user.role >= Role.admin.rank() }

@@ -43,10 +43,10 @@ export query get(user: User, db: State, id: Text) -> DealPage {
     id,
     terms: deal.terms,
     closed_at: deal.closed_at,
-    head_name: account.name_of(db, deal.head_id),
+    head_name: account.name_of(db.names, deal.head_id),
     team: deal.terms.team.map(seat => Teammate {
       id: seat.person_id,
-      name: account.name_of(db, seat.person_id),
+      name: account.name_of(db.names, seat.person_id),
       discipline: seat.discipline,
     }),
     side: if access.heads(user, deal) {

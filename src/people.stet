@@ -43,7 +43,7 @@ pub data Person {
 export query list(staff: Staff) -> List<Person> {
   database.members().list().items.map(member => Person {
     id: member.id,
-    name: account.name_of(database.state(), member.id),
+    name: account.name_of(database.state().names, member.id),
     email: member.name,
     role: roles.with_rank(member.role),
     is_invited: member.invited,
@@ -60,7 +60,7 @@ export query colleagues(staff: Staff) -> List<Colleague> {
   others = database.members().list().items.filter(member => member.id != staff.id)
   named = others.map(member => Colleague {
     id: member.id,
-    name: account.name_of(database.state(), member.id),
+    name: account.name_of(database.state().names, member.id),
     email: member.name,
     is_disabled: member.disabled,
   })

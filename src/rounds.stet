@@ -2,10 +2,10 @@
 import calls { Edit, Seen }
 import time
 import server/backend { Staff, Tx, User }
-import ../share/answer { status_of }
+import ../share/answer { Answer, status_of }
 import ../share/terms { Seat, Terms }
 import ./access
-import ./account
+import ./account { Names }
 import ./notices
 import ./state { Deal, State }
 
@@ -13,7 +13,7 @@ import ./state { Deal, State }
 export mutation open(_: Staff, edit db: State, edit tx: Tx, entered: Terms) -> Text {
   check_signing(entered.signed_on, tx.now)
   check_due_date(entered.due_on, tx.now)
-  check_newcomers(db, tx, entered.team)
+  check_newcomers(db.names, tx, entered.team)
   id = tx.new_id()
   db.deals.insert(id, open_deal(tx.user_id, entered))
   notices.tell(edit tx, id, entered.team, :asked)
@@ -40,7 +40,7 @@ export mutation update(
   entered = change.over(deal.terms)
   if entered.signed_on != deal.terms.signed_on { check_signing(entered.signed_on, tx.now) }
   if entered.due_on != deal.terms.due_on { check_due_date(entered.due_on, tx.now) }
-  check_newcomers(db, tx, newcomers(deal.terms, entered))
+  check_newcomers(db.names, tx, newcomers(deal.terms, entered))
   db.deals.put(id, open_deal(deal.head_id, entered))
   tell_of_new_team(edit tx, id, deal.terms, entered)
   entered
@@ -59,13 +59,18 @@ fn tell_of_new_team(edit tx: Tx, id: Str, before: Terms, after: Terms) {
 
 export mutation remind(user: User, edit db: State, edit tx: Tx, id: Text) {
   deal = access.deal_to_manage(db, user, id)
-  waiting = deal.terms.team.filter(seat => {
-    saved = access.answer(db, user, id, seat.person_id)
-    status_of(saved, deal.terms.others(seat.person_id)) is not :sent
-  })
-
+  waiting = yet_to_answer(deal.terms, access.all_answers(db, user, id, deal))
   if waiting.is_empty() { fail calls.invalid("Everyone has answered.") }
   notices.tell(edit tx, id, waiting, :reminded)
+}
+
+fn yet_to_answer(deal: Terms, answers: [Answer?]) -> List<Seat> {
+  var waiting = List<Seat>()
+  for place, seat in deal.team {
+    if status_of(answers[place], deal.others(seat.person_id)) is not :sent { waiting.push(seat) }
+  }
+
+  waiting
 }
 
 export mutation delete(user: User, edit db: State, id: Text, seen: Seen<Terms>) {
@@ -94,12 +99,12 @@ fn check_due_date(due_on: time.Date, now: Moment) {
   }
 }
 
-fn check_newcomers(db: State, tx: Tx, seats: [Seat]) {
+fn check_newcomers(names: Names, tx: Tx, seats: [Seat]) {
   for seat in seats {
     member = tx.members.get(seat.person_id)
       else fail calls.invalid("Someone you named has no account.", field: "team")
     if member.disabled {
-      name = account.name_of(db, seat.person_id)
+      name = account.name_of(names, seat.person_id)
       fail calls.invalid("{name}'s account has been disabled.", field: "team")
     }
   }

@@ -4,19 +4,24 @@
 // or the same refusal. Add one for each new export that reads an answer or an award.
 part proofs/secrecy
 
-import server/backend { Staff, User }
+import calls { Edit, Seen }
+import server/backend { Staff, Tx, User }
 import server/members { Members }
 import server/private_rows { Private }
 import ../share/answer { Answer }
+import ../share/terms { Terms }
 import ./access
+import ./closing { Round }
 import ./deal_page
 import ./deals { ListedDeal }
 import ./pair_history { HeadedDeal }
 import ./payroll
+import ./points { Sheet }
 import ./review { Review }
 import ./roles { Role }
 import ./rounds
 import ./state { Deal, State }
+import ./stranded
 
 // Whether two States differ only in what's secret from this user. On a deal that they don't head,
 // or have been demoted from, that's everyone else's award, and whether and what they've answered.
@@ -159,6 +164,137 @@ pub fn terms_to_edit_keep_secrets(one: State, other: State, user: User, id: Text
     outcome(() => rounds.terms_to_edit(user, one, id)),
     outcome(() => rounds.terms_to_edit(user, other, id)),
   )
+}
+
+// ## Mutations
+// The two States also still look alike afterward, so a later query can't tell them apart either.
+
+pub fn sending_keeps_secrets(
+  edit one: State,
+  edit other: State,
+  user: User,
+  id: Text,
+  change: Edit<Sheet>,
+) -> ProofOnly<Bool> fails nothing {
+  proved require look_alike(one, other, user)
+  claim result
+
+  first = outcome(() => points.send(user, edit one, id, change))
+  second = outcome(() => points.send(user, edit other, id, change))
+  prove identical(first, second)
+  prove identical(one.deals, other.deals)
+  proof_only(identical(first, second) and look_alike(one, other, user))
+}
+
+pub fn withdrawing_keeps_secrets(
+  edit one: State,
+  edit other: State,
+  user: User,
+  id: Text,
+  seen: Seen<Sheet>,
+) -> ProofOnly<Bool> fails nothing {
+  proved require look_alike(one, other, user)
+  claim result
+
+  first = outcome(() => points.withdraw(user, edit one, id, seen))
+  second = outcome(() => points.withdraw(user, edit other, id, seen))
+  prove identical(first, second)
+  prove identical(one.deals, other.deals)
+  proof_only(identical(first, second) and look_alike(one, other, user))
+}
+
+pub fn closing_keeps_secrets(
+  edit one: State,
+  edit other: State,
+  edit tx: Tx,
+  edit other_tx: Tx,
+  user: User,
+  id: Text,
+  seen: Seen<Round>,
+) -> ProofOnly<Bool> fails nothing {
+  proved require look_alike(one, other, user) and identical(tx, other_tx)
+  claim result
+
+  if one.deals.get(id) is some(deal) {
+    proof reviews_agree(one, other, user, id, deal)
+  }
+
+  first = outcome(() => closing.close(user, edit one, edit tx, id, seen))
+  second = outcome(() => closing.close(user, edit other, edit other_tx, id, seen))
+  prove identical(first, second)
+  prove identical(one.deals, other.deals)
+  proof_only(identical(first, second) and look_alike(one, other, user))
+}
+
+pub fn editing_keeps_secrets(
+  edit one: State,
+  edit other: State,
+  edit tx: Tx,
+  edit other_tx: Tx,
+  user: User,
+  id: Text,
+  change: Edit<Terms>,
+) -> ProofOnly<Bool> fails nothing {
+  proved require look_alike(one, other, user) and identical(tx, other_tx)
+  claim result
+
+  first = outcome(() => rounds.update(user, edit one, edit tx, id, change))
+  second = outcome(() => rounds.update(user, edit other, edit other_tx, id, change))
+  prove identical(first, second)
+  prove identical(one.deals, other.deals)
+  proof_only(identical(first, second) and look_alike(one, other, user))
+}
+
+pub fn reminding_keeps_secrets(
+  edit one: State,
+  edit other: State,
+  edit tx: Tx,
+  edit other_tx: Tx,
+  user: User,
+  id: Text,
+) -> ProofOnly<Bool> fails nothing {
+  proved require look_alike(one, other, user) and identical(tx, other_tx)
+  claim result
+
+  proof answers_agree(one, other, user, id)
+  first = outcome(() => rounds.remind(user, edit one, edit tx, id))
+  second = outcome(() => rounds.remind(user, edit other, edit other_tx, id))
+  prove identical(first, second)
+  prove identical(one.deals, other.deals)
+  proof_only(identical(first, second) and look_alike(one, other, user))
+}
+
+pub fn deleting_keeps_secrets(
+  edit one: State,
+  edit other: State,
+  user: User,
+  id: Text,
+  seen: Seen<Terms>,
+) -> ProofOnly<Bool> fails nothing {
+  proved require look_alike(one, other, user)
+  claim result
+
+  first = outcome(() => rounds.delete(user, edit one, id, seen))
+  second = outcome(() => rounds.delete(user, edit other, id, seen))
+  prove identical(first, second)
+  prove identical(one.deals, other.deals)
+  proof_only(identical(first, second) and look_alike(one, other, user))
+}
+
+pub fn clearing_up_keeps_secrets(
+  edit one: State,
+  edit other: State,
+  edit tx: Tx,
+  edit other_tx: Tx,
+  staff: Staff,
+  id: Text,
+) -> ProofOnly<Bool> fails nothing {
+  proved require look_alike(one, other, User.of_staff(staff)) and identical(tx, other_tx)
+  claim result
+
+  first = outcome(() => stranded.delete(staff, edit one, edit tx, id))
+  second = outcome(() => stranded.delete(staff, edit other, edit other_tx, id))
+  proof_only(identical(first, second) and look_alike(one, other, User.of_staff(staff)))
 }
 
 type Outcome<T, E> = replied(T) | refused(E)

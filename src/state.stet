@@ -139,7 +139,17 @@ pub State is saved_state.Stored {
 }
 
 pub fn State.remove_deal(edit self, id: Str) {
-  for key in @answers.all().under(id).keys() { @answers.remove(key) }
+  // All of its answers go with it, and no other deal's.
+  claim every deal_id: Text {
+    every author_id: Text {
+      identical(
+        @answers.row((deal_id, author_id)),
+        if deal_id == id { none } else { (old @answers).row((deal_id, author_id)) },
+      )
+    }
+  }
+
+  _ = @answers.remove_range(:under(id))
   @deals.remove(id)
 }
 

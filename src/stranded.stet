@@ -16,7 +16,7 @@ export query list(staff: Staff) -> List<StrandedRound> {
     StrandedRound {
       id,
       lessee: deal.terms.lessee,
-      head_name: account.name_of(database.state(), deal.head_id),
+      head_name: account.name_of(database.state().names, deal.head_id),
     }
   })
 }

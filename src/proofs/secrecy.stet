@@ -2,6 +2,15 @@
 // States that look alike.
 part of secrecy
 
+proof fn answers_agree(one: State, other: State, user: User, id: Text) {
+  require look_alike(one, other, user)
+  claim if one.deals.row(id) is some(deal)
+      and access.all_answers(one, user, id, deal) returns first
+      and access.all_answers(other, user, id, deal) returns second {
+    identical(first, second)
+  }
+}
+
 proof fn awards_agree(one: State, other: State, user: User, id: Text) {
   require look_alike(one, other, user)
   claim if one.deals.row(id) is some(deal)
