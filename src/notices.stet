@@ -5,6 +5,7 @@ import json { Json }
 import smtp
 import server/jobs
 import server/mail
+import server/private_rows
 import server/saved_state { Tx }
 import ../share/terms { Seat }
 import ./mail_settings
@@ -37,6 +38,8 @@ pub fn send_all() {
 
 // A notice may have waited, so this drops one that no longer applies.
 fn send(notice: Notice) {
+  claim never uses private_rows.read_as
+
   deal = database.state().deals.get(notice.deal_id) else return
   member = database.members().get(notice.person_id) else return
   is_too_late = deal.closed_at is not none and notice.topic is not :closed

@@ -3,6 +3,20 @@ import server/scenarios { anonymous }
 import ./account { signed_in }
 import ./crew { Crew }
 import ./main { play }
+import ./people
+import ./roles { Role }
+
+test "a demoted head can't download the awards until they're a head again" with scenarios {
+  play(() => {
+    us = Crew()
+    id = us.answered_deal()
+    us.close(id)
+    for (role, status) in [(Role.member, 404), (Role.head, 200)] {
+      signed_in("admin").send(Server.people.set_role(us.hal_id, role))
+      expect signed_in("Hal").get("/deals/{id}/awards.csv").status() == status
+    }
+  })
+}
 
 test "the head downloads the awards, and nobody else can" with scenarios, test_tabs {
   play(() => {

@@ -3,7 +3,7 @@
 import calls { Edit, Seen }
 import server/scenarios { TestClient, anonymous }
 import server/two_worlds
-import ../share/terms { Terms, terms_for }
+import ../share/terms { seats_for, Terms, terms_for }
 import ./account { signed_in }
 import ./closing { Round }
 import ./crew { Crew, give, giving }
@@ -41,6 +41,35 @@ test "after the closing, a member can't tell how the others fared, or why" with 
     )
     us.close(id)
     try_to_manage(outsiders, id, terms_for(us.ids))
+  })
+}
+
+// Each of these has, or had, more of a right than a stranger.
+test "an answer is kept from a demoted head, someone taken off, and a teammate who heads another deal"
+    with scenarios {
+  set_time_limit(5m)
+  two_worlds.run(play, worlds => {
+    (us, admin) = (Crew(), signed_in("admin"))
+    id = us.open_deal()
+    us.change(id, it => { it.team = seats_for(us.ids[..3]) })
+    give(us.bo, id, [100, 0])
+
+    // Only the first makes Ann and Bo an unusual pair.
+    for_bo = giving(us.ann, id, [100, 0], "Bo did it all.")
+    for_cy = giving(us.ann, id, [0, 100], "Cy did it all.")
+    admin.send(Server.people.set_role(us.hal_id, :member))
+    admin.send(Server.people.set_role(us.ids[1], :head))
+    (hal, bo) = (signed_in("Hal"), signed_in("Bo"))
+    _ = bo.send(Server.rounds.open(terms_for([us.ids[0], us.ids[2], us.ids[3]])))
+
+    outsiders = [hal, bo, copy us.di]
+    _ = worlds.secretly_either(
+      owner: us.ann,
+      outsiders: outsiders,
+      () => us.ann.post_call(for_bo),
+      () => us.ann.post_call(for_cy),
+    )
+    try_to_manage(outsiders, id, terms_for(us.ids[..3]))
   })
 }
 
