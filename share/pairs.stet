@@ -1,5 +1,6 @@
 // Finds the pairs who gave each other unusually much. People are known by their place in the team.
 import ./division { is_grid, Row }
+import ./terms { max_team_size }
 
 pub data Pair { first: Size, second: Size, from_first: Int, from_second: Int }
 
@@ -47,10 +48,13 @@ pub fn unusual(rows: [Row]) -> List<Pair> {
 
   var found = List<Pair>()
   for first in 0..rows.size {
-    invariant is_listed_up_to(found, rows, first, 0)
+    invariant is_listed_up_to(found, rows, first, 0) and found.size <= max_team_size * first
+    invariant every pair in found { is_unusual(rows, pair) }
 
     for second in first + 1..rows.size {
       invariant is_listed_up_to(found, rows, first, second)
+        and found.size <= max_team_size * first + second
+      invariant every pair in found { is_unusual(rows, pair) }
 
       if pair_of(rows, first, second) is some(pair) { found.push(pair) }
     }
@@ -71,6 +75,9 @@ spec fn is_listed_up_to(found: [Pair], rows: [Row], first: Int, second: Int) -> 
 fn pair_of(rows: [Row], first: Size, second: Size) -> Pair? {
   require is_grid(rows), first < second < rows.size
   claim (result is not none) == both_gave_much(rows, first, second)
+  claim if result is some(pair) {
+    pair.first == first and pair.second == second and is_unusual(rows, pair)
+  }
 
   // Nobody is singled out for spreading their points as evenly as whole numbers allow.
   claim if result is some(pair) {

@@ -56,6 +56,8 @@ pub fn awards(deal: Terms, answers: [Answer?]) -> List<Int> {
   require answers.size == deal.team.size
   claim result.size == deal.team.size and result.sum() == deal.pool.units
   claim every award in result { award >= 0 }
+
+  // So division's claims hold of the saved answers, with no adjustment afterward.
   claim result == division.awards(deal.pool.units, rows(deal, answers))
 
   // No answer can stop a round from being paid out.

@@ -120,18 +120,19 @@ pub fn pair_history_keeps_secrets(one: State, other: State, staff: Staff) -> Pro
   proved require look_alike(one, other, User.of_staff(staff))
   claim result
 
-  first = pair_history.list(staff, one) catch _ { return proof_only(false) }
-  second = pair_history.list(staff, other) catch _ { return proof_only(false) }
   user = User.of_staff(staff)
   spec theirs = access.headed_deals(one, user)
-  spec from_one = pair_history.read_deals(one, user)
-  spec from_other = pair_history.read_deals(other, user)
+  from_one = pair_history.read_deals(one, user) catch _ { return proof_only(false) }
+  from_other = pair_history.read_deals(other, user) catch _ { return proof_only(false) }
   prove identical(theirs, access.headed_deals(other, user))
+  prove from_one.size == theirs.size and from_other.size == theirs.size
   prove every i, listed in theirs { identical(from_one[i], from_other[i]) } by {
     headed_deals_agree(one, other, user, listed.0, listed.1)
   }
 
   prove identical(from_one, from_other)
+  first = pair_history.list(staff, one) catch _ { return proof_only(false) }
+  second = pair_history.list(staff, other) catch _ { return proof_only(false) }
   same(first, second)
 }
 
@@ -181,8 +182,6 @@ pub fn sending_keeps_secrets(
 
   first = outcome(() => points.send(user, edit one, id, change))
   second = outcome(() => points.send(user, edit other, id, change))
-  prove identical(first, second)
-  prove identical(one.deals, other.deals)
   proof_only(identical(first, second) and look_alike(one, other, user))
 }
 
@@ -198,8 +197,6 @@ pub fn withdrawing_keeps_secrets(
 
   first = outcome(() => points.withdraw(user, edit one, id, seen))
   second = outcome(() => points.withdraw(user, edit other, id, seen))
-  prove identical(first, second)
-  prove identical(one.deals, other.deals)
   proof_only(identical(first, second) and look_alike(one, other, user))
 }
 
@@ -259,8 +256,6 @@ pub fn reminding_keeps_secrets(
   proof answers_agree(one, other, user, id)
   first = outcome(() => rounds.remind(user, edit one, edit tx, id))
   second = outcome(() => rounds.remind(user, edit other, edit other_tx, id))
-  prove identical(first, second)
-  prove identical(one.deals, other.deals)
   proof_only(identical(first, second) and look_alike(one, other, user))
 }
 
@@ -276,8 +271,6 @@ pub fn deleting_keeps_secrets(
 
   first = outcome(() => rounds.delete(user, edit one, id, seen))
   second = outcome(() => rounds.delete(user, edit other, id, seen))
-  prove identical(first, second)
-  prove identical(one.deals, other.deals)
   proof_only(identical(first, second) and look_alike(one, other, user))
 }
 
