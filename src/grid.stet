@@ -102,8 +102,6 @@ fn row_of(deal: Terms, giver: Size, saved: Answer?) -> Row {
   if not sent.divides_among(deal.others(giver_id)) { return none }
   prove every seat in deal.team {
     sent.points_for(seat.person_id) == points_to(sent.gifts, seat.person_id)
-  } by {
-    first_gift_is_all(sent, seat.person_id)
   }
 
   proof no_point_is_lost(sent.gifts, deal.team)

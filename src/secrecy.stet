@@ -107,7 +107,6 @@ pub fn deal_list_keeps_secrets(one: State, other: State, user: User) -> ProofOnl
   second = deals.list(user, other) catch _ { return proof_only(false) }
   spec theirs = access.deals(one, user)
   prove identical(theirs, access.deals(other, user))
-  prove first.size == theirs.size and second.size == theirs.size
   prove every i, listed in theirs { identical(first[i], second[i]) } by {
     listed_deals_agree(one, other, user, listed.0, listed.1)
   }
@@ -124,13 +123,10 @@ pub fn pair_history_keeps_secrets(one: State, other: State, staff: Staff) -> Pro
   spec theirs = access.headed_deals(one, user)
   from_one = pair_history.read_deals(one, user) catch _ { return proof_only(false) }
   from_other = pair_history.read_deals(other, user) catch _ { return proof_only(false) }
-  prove identical(theirs, access.headed_deals(other, user))
-  prove from_one.size == theirs.size and from_other.size == theirs.size
   prove every i, listed in theirs { identical(from_one[i], from_other[i]) } by {
     headed_deals_agree(one, other, user, listed.0, listed.1)
   }
 
-  prove identical(from_one, from_other)
   first = pair_history.list(staff, one) catch _ { return proof_only(false) }
   second = pair_history.list(staff, other) catch _ { return proof_only(false) }
   same(first, second)
@@ -146,7 +142,6 @@ pub fn payroll_keeps_secrets(
   proved require look_alike(one, other, user)
   claim result
 
-  proof awards_agree(one, other, user, id)
   first = outcome(() => payroll.Payout(one, user, id))
   second = outcome(() => payroll.Payout(other, user, id))
   prove identical(first, second)

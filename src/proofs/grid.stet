@@ -15,16 +15,10 @@ proof fn dividing_among_the_others(sent: Answer, deal: Terms, giver: Size) {
   spec named = sent.gifts.map(gift => gift.person_id)
   if sent.divides_among(others) {
     pigeonhole(others, id => id, named)
-    prove is_for_team(sent, deal, giver_id)
   } else if is_for_team(sent, deal, giver_id) {
     pigeonhole(others, id => id, named)
     pigeonhole(sent.gifts, gift => gift.person_id, others)
   }
-}
-
-proof fn first_gift_is_all(sent: Answer, person_id: Str) {
-  require sent.gifts.all_distinct(gift => gift.person_id)
-  claim sent.points_for(person_id) == points_to(sent.gifts, person_id)
 }
 
 // Each gift lands in exactly one column.
@@ -34,8 +28,6 @@ proof fn no_point_is_lost(gifts: [Gift], team: [Seat]) {
 
   prove every gift in gifts {
     team.sum(seat => part_for(gift, seat.person_id)) == gift.points
-  } by {
-    gift_lands_once(gift, team)
   }
 
   sum_by_rows_or_columns(
@@ -45,9 +37,4 @@ proof fn no_point_is_lost(gifts: [Gift], team: [Seat]) {
     seat => points_to(gifts, seat.person_id),
     gift => gift.points,
   )
-}
-
-proof fn gift_lands_once(gift: Gift, team: [Seat]) {
-  claim team.sum(seat => part_for(gift, seat.person_id))
-    == gift.points * team.count(seat => seat.person_id == gift.person_id)
 }

@@ -11,23 +11,12 @@ proof fn answers_agree(one: State, other: State, user: User, id: Text) {
   }
 }
 
-proof fn awards_agree(one: State, other: State, user: User, id: Text) {
-  require look_alike(one, other, user)
-  claim if one.deals.row(id) is some(deal)
-      and access.all_awards(one, user, id, deal) returns first
-      and access.all_awards(other, user, id, deal) returns second {
-    identical(first, second)
-  }
-}
-
 proof fn reviews_agree(one: State, other: State, user: User, id: Text, deal: Deal) {
   require look_alike(one, other, user), one.has_deal(id, deal)
   claim if Review(one, user, id, deal) returns first
       and Review(other, user, id, deal) returns second {
     identical(first, second)
   }
-
-  awards_agree(one, other, user, id)
 }
 
 proof fn listed_deals_agree(one: State, other: State, user: User, id: Text, deal: Deal) {
@@ -46,6 +35,4 @@ proof fn headed_deals_agree(one: State, other: State, user: User, id: Text, deal
       and HeadedDeal(other, user, id, deal) returns second {
     identical(first, second)
   }
-
-  reviews_agree(one, other, user, id, deal)
 }
