@@ -36,6 +36,13 @@ pub fn ListedDeal.new(db: State, user: User, id: Str, deal: Deal) -> ListedDeal 
   proved require db.has_deal(id, deal)
   claim if access.heads(user, deal) or deal.terms.names(user.id) { succeeds }
 
+  // Each of the team is shown the award at their own place.
+  claim every place, seat in deal.terms.team {
+    if seat.person_id == user.id and db.saved_awards(id)?.get(place) is some(cents) {
+      succeeds and result.standing == :awarded(cents)
+    }
+  }
+
   ListedDeal {
     id,
     lessee: deal.terms.lessee,
@@ -51,11 +58,6 @@ pub fn ListedDeal.new(db: State, user: User, id: Str, deal: Deal) -> ListedDeal 
 
 fn standing_of(db: State, user: User, id: Str, deal: Deal) -> Standing {
   proved require db.has_deal(id, deal)
-  claim every place, seat in deal.terms.team {
-    if seat.person_id == user.id and db.saved_awards(id)?.get(place) is some(cents) {
-      succeeds and result == :awarded(cents)
-    }
-  }
 
   if not access.heads(user, deal) {
     part = deal_page.own_part(db, user, id, deal)
