@@ -31,6 +31,7 @@ Points and rounds:
 - A set of points is a hundred whole points, divided among just the others on the team, with a reason.
 - Only its author can write a set of points, and only while the round is open.
 - Nobody is on a team twice, and no head is on the team of their own deal.
+- No answer, or lack of one, can stop the head from closing a round.
 - There are no awards until the head closes the round. After that, nothing about the deal ever changes.
 
 ## Other rules that a user would notice

@@ -13,19 +13,32 @@ Admins give out roles, and can demote or disable each other. Any team head can i
 | Rule | How sure it is |
 |-|-|
 | Awards add up exactly to the pool, and none is negative | Proved for every change to the saved data |
-| Your own points never change your own award, even by a cent | Proved for the calculation. That the saved awards are the calculation's is checked at every closing |
-| Slices are equal, each follows its giver's points, and a missing answer is an even division, all to within a cent | Proved for a grid of points. Laying the saved answers out as that grid is only tested |
+| Your own points never change your own award, even by a cent | Proved, for any answers at all |
+| Slices are equal, each follows its giver's points, and a missing answer is an even division, all to within a cent | Proved, from the saved answers on. That an award is then within two cents a teammate of the unrounded sum is only tested |
+| An answer counts just while the team is the one that it was written for, and an edit of the deal keeps every answer | Proved |
+| The awards that are saved are those that the saved answers give | Proved for every change |
+| Each person is handed their own award | Proved for a member's deal screen and each row of their deal list, and for the awards that are read for the head and for payroll. Putting those beside names, and finding all of someone's deals, are only tested |
+| A valid answer to an open round is accepted from a screen that's up to date, and saved as typed, with its reason trimmed | Proved |
+| A head can close an open round that hasn't changed since they looked, whatever was answered, and nobody else can | Proved, and so is that working out its awards and pairs always finishes. That the head's screen has the right points and reasons is only tested |
 | Only its author writes a set of points, though it goes if its deal is deleted | Proved for every change |
-| Only its head changes a deal, except that an admin may delete one that has lost its head | Proved for every change. Telling that it has lost its head is only tested |
+| Only its head changes a deal, except that an admin may delete an open one whose head is disabled or demoted | Proved for every change. That the admin is then able to is only tested |
 | A closed deal's terms, points and awards never change | Proved for every change |
-| A set of points is a hundred, for just the others, and a team has nobody twice and not its head | Checked at every save, and tested |
-| Only you and the deal's head can read your points or your award | It's proved that the only two functions that give them to a query refuse anyone else, and that sending or withdrawing an answer changes what a deal's screen is sent only for its author and the head. That each person is handed the right award, and that no other reply gives anything away, is only tested |
-| Two people are flagged just when each gave the other 1½ times an even share, and never for spreading their points evenly | Proved for one pair. Going through all the pairs is only tested |
+| When a set of points is saved, it's from one of the team to just the others | Proved for every change |
+| A set of points is a hundred, and a team has nobody twice and not its head | Checked at run time by their types, and tested |
+| A deal's unusual pairs are just those who each gave the other at least 1½ times an even share, each listed once, and never two who spread their points evenly | Proved for the list that's worked out. Showing it, the averages beside it and the count across deals are only tested |
+| Only you and the deal's head can learn your points, your reason, your award or whether you've answered | Proved for the calls below, and tested on the whole server |
 
-The proofs are about calls that finish. That a valid answer or closing is accepted is only tested, and so are the page, the mail and the spreadsheet. The tests include screens that are out of date, races, lost replies and crashes. Whoever can read the server's disk or its mail can get at the points, and an award itself tells its owner something about them (see NOTES.md).
+**Where the proof of privacy stops.** src/secrecy.stet proves that your reply, or your refusal, is the same whatever the others' answers and awards are, on any deal that you don't head or have been demoted from.
+- It covers a deal's screen, its edit form, the deal list, the pairs across deals and the payroll sheet. It also covers sending and withdrawing points, and editing, reminding, closing and deleting a round, an admin's deleting included.
+- Opening a deal, the list of rounds that have lost their head, and the calls about accounts and people are only tested. So is the download's route, which passes on the user and the sheet.
+- Sending or withdrawing an answer is proved to change no other row. That a head's calls copy no secret to where others can read it is only tested.
+- The compiler checks that the code which writes a round's mail can't look inside an answer or an award.
+- It takes your own award as known to you, and that tells you something about the others' points (see NOTES.md). It trusts sign-in to say who you are, and says nothing of timing. Whoever can read the server's disk or its mail can get at the points.
+
+The proofs are about calls that finish, and they take Stet's store on trust. The page, the mail and the spreadsheet's text are only tested. The tests include screens that are out of date, races, lost replies and crashes, and src/model.tests compares generated rounds with a plain model.
 
 ## Reading the code
-Start with share/division.stet, which turns points into money. src/state.stet has the saved data and its rules, and src/access.stet says who may see and do what. Most other files in src/ export what the screens in site/src/ call.
+Start with share/division.stet, which turns points into money. src/state.stet has the saved data and its rules, and src/access.stet says who may see and do what. Most other files in src/ export what the screens in site/src/ call. The lemmas are in src/proofs/.
 
 The page uses Stet's look, data tables, MultiSelect, dialogs, menus, toasts, avatars and icons. It leaves out two parts that might fit. A head's view of a deal has no tabs, so that a pair, its points and its reasons can be read and printed together. The points form isn't data_table's grid, which saves a cell at a time, since the hundred points have to be sent together.
 
