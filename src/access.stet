@@ -107,7 +107,7 @@ pub fn all_answers(db: State, user: User, deal_id: Str, headed: Deal) -> List<An
 pub fn award(db: State, user: User, deal_id: Str, person_id: Str) -> Int? {
   claim if succeeds { is_self_or_head(db, user, deal_id, person_id) }
 
-  // Each of the team, and its head, is given the award that's saved at that person's own place.
+  // A member and their head are both given the award that's saved at that member's place.
   claim if db.deals.row(deal_id) is some(saved) and is_self_or_head(db, user, deal_id, person_id) {
     every place, seat in saved.terms.team {
       if seat.person_id == person_id { succeeds and result == db.saved_awards(deal_id)?.get(place) }

@@ -1,4 +1,4 @@
-// Proofs that no reply gives away someone else's answer or award. Nothing calls this code.
+// Proofs that the calls below give away nobody else's answer or award. Nothing calls this code.
 //
 // Each makes the same call on two States that look alike to the caller, and finds the same reply,
 // or the same refusal. Add one for each new export that reads an answer or an award.
