@@ -1,10 +1,13 @@
 import test_tabs { open_tab }
-import server/scenarios { TestClient, anonymous, checkpoint }
+import server/scenarios { TestClient, anonymous, checkpoint, wait }
+import ../share/terms { terms_for }
 import ./account { address_of, mailed_code, signed_in }
+import ./crew { Crew }
 import ./main { play }
 import ./people
 import ./reset
 import ./roles { Role }
+import ./rounds
 
 // Returns someone whom the admin has invited, and their account's id.
 pub fn invited(name: Str, role: Role = :member) -> (TestClient, Text) {
@@ -65,5 +68,26 @@ test "an admin can disable another, even the first, but not themselves" with sce
 test "the first admin has the name that the server was started with" with scenarios {
   play(() => {
     expect signed_in("admin").send(Server.account.my_name()) == "Ada"
+  })
+}
+
+test "inviting someone again sends a new link, but can't rename them on another head's deal"
+    with scenarios {
+  play(() => {
+    (us, (ida, _)) = (Crew(), invited("Ida", :head))
+    us.hal.send(Server.people.invite("Ed", "ed@example.com", :member))
+    id = us.hal.send(Server.rounds.open(terms_for(us.ids + [id_of(us.hal, "Ed")])))
+    us.close(id)
+    for_payroll = us.hal.get("/deals/{id}/awards.csv").body
+
+    renaming = ida.post_call(Server.people.invite("Ida", "ed@example.com", :member))
+    expect us.hal.get("/deals/{id}/awards.csv").body == for_payroll
+    expect renaming.status() == 400 and renaming.contains("invited as Ed")
+
+    wait(30s)
+    since = checkpoint()
+    ida.send(Server.people.invite(" ed ", "ed@example.com", :member))
+    anonymous().send(Server.reset.set_password(mailed_code("Ed", since), "a-password"))
+    expect signed_in("Ed").send(Server.account.my_name()) == "Ed"
   })
 }
