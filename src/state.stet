@@ -82,6 +82,15 @@ pub State is saved_state.Stored {
     only_own_name = names.all_changes(before.names, (member_id, _, _) => member_id == tx.user_id)
     tx.guard_rule("only a team head can set someone else's name", only_own_name or is_head)
 
+    // A deal holds only ids, but its team gives points to names, and payroll pays them.
+    names_last = names.all_changes(before.names, (id, old_name, new_name) => {
+      is_forgotten = new_name is none and deals.count_by(it => it.person, id) == 0
+      old_name is none or new_name == old_name or is_forgotten
+    })
+
+    kept_names = tx.keeps_rule("a name never changes, and stays while it's on a deal", names_last)
+    proved require kept_names
+
     only_own_deals = deals.all_changes(before.deals, (_, old_deal, new_deal) => {
       is_clearing_up = tx.role >= Role.admin.rank()
         and new_deal is none

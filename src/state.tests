@@ -33,6 +33,16 @@ test "only a team head can set someone else's name" {
   expect not is_allowed(open_round(), "bo", db => db.names.put("ann", "Anne"))
 }
 
+test "a name never changes, and stays while it's on a deal" {
+  var named = open_round()
+  for id in ["hal", "ann", "di"] { named.names.put(id, "Sam") }
+  user_id = each("ann", "hal", "ida", "admin")
+  expect not is_allowed(named, user_id, db => db.names.put("ann", "Ida"))
+  expect not is_allowed(named, user_id, db => db.names.remove("ann"))
+  expect not is_allowed(named, user_id, db => db.names.remove("hal"))
+  expect is_allowed(named, "hal", db => db.names.remove("di"))
+}
+
 test "only a team head can open a deal, and only in their own name" {
   expect is_allowed(open_round(), "ida", db => db.deals.put("new", deal_of("ida")))
   expect not is_allowed(open_round(), "ida", db => db.deals.put("new", deal_of("hal")))
