@@ -33,9 +33,10 @@ Points and rounds:
 - Nobody is on a team twice, and no head is on the team of their own deal.
 - No answer, or lack of one, can stop the head from closing a round.
 - There are no awards until the head closes the round. After that, nothing about the deal ever changes.
+- Nobody's name ever changes, since points are given to names and payroll pays them.
 
 ## Other rules that a user would notice
-- Nobody joins without an invitation.
+- Nobody joins without an invitation. Inviting them again sends a new link, and has to use the same name. To correct a name, withdraw the invitation first.
 - A reason has up to 500 characters. Points that haven't been sent aren't kept through a reload.
 - A team has 3 to 50 people. With two, there would be nothing to decide.
 - A pool is from 1 to 1,000,000,000, in a currency that has cents. Where cents don't divide evenly, the team's order decides who gets the spare ones, so equal points can give awards that are a few cents apart.

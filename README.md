@@ -22,7 +22,7 @@ Admins give out roles, and can demote or disable each other. Any team head can i
 | A head can close an open round that hasn't changed since they looked, whatever was answered, and nobody else can | Proved, and so is that working out its awards and pairs always finishes. That the head's screen has the right points and reasons is only tested |
 | Only its author writes a set of points, though it goes if its deal is deleted | Proved for every change |
 | Only its head changes a deal, except that an admin may delete an open one whose head is disabled or demoted | Proved for every change. That the admin is then able to is only tested |
-| A closed deal's terms, points and awards never change | Proved for every change |
+| A closed deal's terms, points and awards never change, and nor does the name of anyone on a deal | Proved for every change |
 | When a set of points is saved, it's from one of the team to just the others | Proved for every change |
 | A set of points is a hundred, and a team has nobody twice and not its head | Checked at run time by their types, and tested |
 | A deal's unusual pairs are just those who each gave the other at least 1½ times an even share, each listed once, and never two who spread their points evenly | Proved for the list that's worked out. Showing it, the averages beside it and the count across deals are only tested |

@@ -91,3 +91,13 @@ test "inviting someone again sends a new link, but can't rename them on another 
     expect signed_in("Ed").send(Server.account.my_name()) == "Ed"
   })
 }
+
+test "a name is corrected by withdrawing the invitation first" with scenarios {
+  play(() => {
+    (hal, _) = invited("Hal", :head)
+    hal.send(Server.people.invite("De", "ed@example.com", :member))
+    hal.send(Server.people.withdraw(id_of(hal, "Ed")))
+    wait(30s)
+    expect invited("Ed").0.send(Server.account.my_name()) == "Ed"
+  })
+}
