@@ -148,3 +148,19 @@ test "points can't be negative, even if they add up" with scenarios, test_tabs {
     expect tab.is_visible("Enter a whole number from 0 to 100.")
   })
 }
+
+test "a team who all spread their points evenly get equal awards" with scenarios, test_tabs {
+  play(() => {
+    us = Crew()
+    id = us.open_deal(40_000)
+    for member in us.team() {
+      tab = member.open_tab("/deals/{id}")
+      tab.click("Spread evenly")
+      tab.type("Your reason", "We all did our part.")
+      tab.click("Send my points")
+    }
+
+    us.close(id)
+    expect us.own_awards(id) == [10_000_00, 10_000_00, 10_000_00, 10_000_00]
+  })
+}
