@@ -5,6 +5,7 @@ import locale
 import widgets/dialog
 import widgets/toasts
 import ../../share/answer { all_points, Points }
+import ../../share/even_spread
 import ../../src/deal_page { DealPage, OwnPart, Teammate }
 import ../../src/points
 import ./layout { Named }
@@ -20,11 +21,14 @@ pub view PointsForm(deal: DealPage, part: OwnPart) {
     @draft.gifts.retain(gift => deal.team.any(person => person.id == gift.person_id.value()))
   }
 
-  // The first few each get one of the points that are left over.
   fn spread_evenly() {
-    count = @draft.gifts.size
-    for i in 0..count {
-      @draft.gifts[i].points.set((all_points + count - 1 - i) / count)
+    giver = deal.team.find_where(
+      person => part.sheet.gifts.all(gift => gift.person_id != person.id)
+    ) else panic("a sheet has no line for its author")
+    for edit gift in @draft.gifts {
+      receiver = deal.team.find_where(person => person.id == gift.person_id.value())
+        else panic("drop_departed leaves only teammates")
+      gift.points.set(even_spread.points(giver, receiver, deal.team.size))
     }
   }
 
