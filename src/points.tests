@@ -111,7 +111,7 @@ test "the form counts the points, and shows what they're worth" with scenarios, 
     expect tab.is_visible("100 left to give")
 
     tab.click("Spread evenly")
-    expect tab.texts(css(".worth")) == ["$4,080", "$3,960", "$3,960"]
+    expect tab.texts(css(".worth")) == ["$3,960", "$4,080", "$3,960"]
     type_points(tab, "60", "30", "15")
     expect tab.is_visible("5 too many")
     tab.click("Send my points")
