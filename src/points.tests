@@ -164,3 +164,16 @@ test "a team who all spread their points evenly get equal awards" with scenarios
     expect us.own_awards(id) == [10_000_00, 10_000_00, 10_000_00, 10_000_00]
   })
 }
+
+test "points that were set with a slider aren't lost by following a link"
+    with scenarios, test_tabs {
+  play(() => {
+    us = Crew()
+    address = "/deals/{us.open_deal()}"
+    tab = us.bo.open_tab(address)
+    tab.type("Slider for Ann", "60")
+    tab.click("Deals")
+    if tab.address() != address { tab.back() }
+    expect tab.value("Points for Ann") == "60"
+  })
+}

@@ -300,3 +300,22 @@ test "a member who is typing when a teammate is taken off can still finish"
     expect us.review(id).responses[1].points == some([60, 0, 40])
   })
 }
+
+test "a head leaves a new deal to invite someone, and comes back to finish it"
+    with scenarios, test_tabs {
+  play(() => {
+    tab = Crew().hal.open_tab("/")
+    begin_deal(tab)
+    tab.click("People")
+    tab.click("Invite someone")
+    tab.type("Their name", "Ed")
+    tab.type("Their email", "ed@example.com")
+    tab.click("Invite")
+    tab.back()
+    expect tab.value("Lessee") == "Tern Air"
+
+    name_for(tab, "Credit", "Ed")
+    tab.click("Open the round")
+    expect tab.is_visible("Waiting for Ann, Bo, and Ed.") and tab.is_visible("$40,000.50")
+  })
+}
