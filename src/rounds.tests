@@ -192,7 +192,7 @@ test "an invitation can't be withdrawn from someone who is on a deal" with scena
 
 // ## Through the page
 
-fn name_for(tab: BrowserTab, discipline: Str, name: Str) {
+pub fn name_for(tab: BrowserTab, discipline: Str, name: Str) {
   tab.type(discipline, name)
   tab.click("{name} {name.lower_ascii()}@example.com")
 }
