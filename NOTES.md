@@ -37,7 +37,8 @@ Points and rounds:
 
 ## Other rules that a user would notice
 - Nobody joins without an invitation. Inviting them again sends a new link, and has to use the same name. To correct a name, withdraw the invitation first.
-- A reason has up to 500 characters. Points that haven't been sent aren't kept through a reload.
+- A reason has up to 500 characters. Points that haven't been sent aren't kept on the device, so the page asks before they're left. A phone may not ask at a reload.
+- A deal that's half entered or edited is kept on the device, until it's saved or canceled, or the head signs out.
 - "Spread evenly" gives its leftover points to those who follow you in the team's order, so if everyone uses it, each gets a hundred.
 - A team has 3 to 50 people. With two, there would be nothing to decide.
 - A pool is from 1 to 1,000,000,000, in a currency that has cents. Where cents don't divide evenly, the team's order decides who gets the spare ones, so equal points can give awards that are a few cents apart.

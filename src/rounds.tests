@@ -198,7 +198,7 @@ pub fn name_for(tab: BrowserTab, discipline: Str, name: Str) {
 }
 
 // Fills in all of a new deal but its third and fourth members.
-fn begin_deal(tab: BrowserTab) {
+pub fn begin_deal(tab: BrowserTab) {
   tab.click("New deal")
   tab.type("Lessee", "Tern Air")
   tab.type("Aircraft", "2 × A321neo")

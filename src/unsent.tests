@@ -1,10 +1,12 @@
 // Leaves each long form part way, by each way out, and comes back to it.
 import test_tabs { BrowserTab, css }
-import server/scenarios
-import ../share/terms { terms_for }
+import server/scenarios { wait }
+import ../share/terms { seats_for, terms_for }
+import ./account { sign_in_by_form }
 import ./crew { Crew, give }
 import ./main { play }
-import ./rounds { name_for }
+import ./points { type_points }
+import ./rounds { begin_deal, name_for }
 
 type Form = new_deal | edited_deal | new_points | edited_points
 type WayOut = link_and_back | links | reload
@@ -50,12 +52,66 @@ test "nothing that's been entered is lost, unless the person agrees to that"
     fill_in(tab, form)
     (address, entered) = (tab.address(), entries(tab, form))
 
-    // If the page asks whether to leave, a test's tab says no.
+    // If the page asks whether to follow a link, a test's tab says no.
     if way_out is :reload { tab.reload() } else { tab.click("Deals") }
     if tab.address() != address {
       if way_out is :links { go_to(tab, form) } else { tab.back() }
     }
 
-    expect entries(tab, form) == entered
+    // It always agrees to a reload, and points mustn't have been stored to come back from that.
+    if way_out is :reload and form is :new_points | :edited_points {
+      expect tab.browser_messages() == ["Leave site?"] and not tab.screen().contains("a thought")
+    } else {
+      expect entries(tab, form) == entered
+    }
+  })
+}
+
+test "a deal's draft goes when it's canceled, or when the head signs out"
+    with scenarios, test_tabs {
+  (form, button) = (each(Form.new_deal, Form.edited_deal), each("Cancel", "Sign out"))
+  play(() => {
+    us = Crew()
+    _ = us.hal.send(Server.rounds.open(terms_for(us.ids[..3])))
+    tab = us.hal.open_tab("/")
+    go_to(tab, form)
+    untouched = entries(tab, form)
+    fill_in(tab, form)
+    tab.set_allowed(:dialogs, true)
+    tab.click(button)
+    if button == "Sign out" { sign_in_by_form(tab, "Hal", "a-password") }
+    tab.click("Deals")
+    go_to(tab, form)
+    expect entries(tab, form) == untouched
+  })
+}
+
+test "the next new deal starts blank" with scenarios, test_tabs {
+  play(() => {
+    tab = Crew().hal.open_tab("/")
+    begin_deal(tab)
+    name_for(tab, "Credit", "Di")
+    tab.click("Open the round")
+    tab.click("Deals")
+    go_to(tab, :new_deal)
+    expect entries(tab, :new_deal) == ["", "usd", ""]
+  })
+}
+
+test "a member who has sent their points leaves unasked, even if the team then changes"
+    with scenarios, test_tabs {
+  play(() => {
+    us = Crew()
+    id = us.open_deal()
+    tab = us.bo.open_tab("/deals/{id}")
+    type_points(tab, "60", "30", "10")
+    tab.click("Send my points")
+    if each(false, true) {
+      us.change(id, it => { it.team = seats_for(us.ids[..3]) })
+    }
+
+    wait(15s)
+    tab.click("Deals")
+    expect tab.address() == "/"
   })
 }

@@ -13,8 +13,8 @@ import ./reset_screens
 import ./sign_in { SignInForm }
 import ./terms_screens
 
-// The page's settings, which an ordinary app leaves as they are.
-const config = site.Config {}
+// A deal's draft has its pool and its team, which shouldn't be left on a shared device.
+const config = site.Config { erase_unsent_at_sign_out: true }
 
 // This takes a screen's place if there's no such address, or if a query that the screen awaits is
 // refused.

@@ -1,7 +1,9 @@
 // Where a member divides their hundred points.
 import calls
 import editing { Draft }
+import form_state
 import locale
+import router
 import widgets/dialog
 import widgets/toasts
 import ../../share/answer { all_points, Points }
@@ -21,6 +23,12 @@ pub view PointsForm(deal: DealPage, part: OwnPart) {
     @draft.gifts.retain(gift => deal.team.any(person => person.id == gift.person_id.value()))
   }
 
+  task warn_of_unsent {
+    run while form_state.is_dirty("points")
+
+    await router.ask_before_leaving("Leave without sending your points?")
+  }
+
   fn spread_evenly() {
     giver = deal.team.find_where(
       person => part.sheet.gifts.all(gift => gift.person_id != person.id)
@@ -34,6 +42,7 @@ pub view PointsForm(deal: DealPage, part: OwnPart) {
 
   // Points are private, so they aren't kept on a device that someone else may use.
   <form
+    id="points"
     class="card"
     data-never-store=""
     edits={edit @draft}

@@ -1,5 +1,6 @@
 // Where a head enters a deal's terms.
 import calls
+import drafts
 import editing { Draft }
 import router
 import widgets/dialog
@@ -27,9 +28,18 @@ view NewDealScreen() at "/deals/new" in Shell {
       router.push("/deals/{id}")
     }
   >
+    <drafts.Autosave name="terms"/>
     <TermsFields draft={edit @draft} colleagues={@colleagues}/>
     <footer>
-      <button type="button" on.click={router.push("/")}>"Cancel"</button>
+      <button
+        type="button"
+        on.click={
+          form.reset()
+          router.push("/")
+        }
+      >
+        "Cancel"
+      </button>
       <button class="primary">"Open the round"</button>
     </footer>
   </form>
@@ -65,6 +75,7 @@ view EditDealScreen(id: Text) at "/deals/{id}/edit" in Shell {
       router.push("/deals/{id}")
     }
   >
+    <drafts.Autosave name="terms"/>
     <TermsFields draft={edit @draft} colleagues={@colleagues}/>
     <p class="alert">
       "If you add or remove someone, those who have answered need to update their points. Until they do, their slice is divided evenly."
@@ -73,7 +84,16 @@ view EditDealScreen(id: Text) at "/deals/{id}/edit" in Shell {
       <button type="button" class="ghost danger" on.click={await delete()}>
         "Delete this deal"
       </button>
-      <button type="button" class="end" on.click={router.push("/deals/{id}")}>"Cancel"</button>
+      <button
+        type="button"
+        class="end"
+        on.click={
+          form.reset()
+          router.push("/deals/{id}")
+        }
+      >
+        "Cancel"
+      </button>
       <button class="primary">"Save"</button>
     </footer>
   </form>
