@@ -3,6 +3,7 @@ import server/scenarios { Checkpoint, checkpoint, wait }
 import ../share/terms { seats_for, Terms, terms_for }
 import ./crew { Crew, give }
 import ./main { play }
+import ./people
 import ./rounds
 
 // Waits for the mail to go, and returns whom it went to.
@@ -68,5 +69,17 @@ test "only the head can send a reminder, which goes to those who haven't answere
 
     give(us.di, id, [30, 30, 40])
     expect us.hal.send(Server.rounds.remind(id)) fails e and e.message == "Everyone has answered."
+  })
+}
+
+test "a head isn't told that a reminder is on its way to someone who is disabled"
+    with scenarios, test_tabs {
+  play(() => {
+    us = Crew()
+    tab = us.hal.open_tab("/deals/{us.answered_deal()}")
+    us.hal.send(Server.people.set_disabled(us.ids[3], true))
+    tab.click("Send a reminder")
+    expect not tab.screen().contains("on its way")
+    expect tab.screen().contains("Those who haven't answered have had their accounts disabled.")
   })
 }
