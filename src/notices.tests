@@ -83,3 +83,24 @@ test "a head isn't told that a reminder is on its way to someone who is disabled
     expect tab.screen().contains("Those who haven't answered have had their accounts disabled.")
   })
 }
+
+type Progress = answered | silent | disabled
+
+test "a reminder is accepted just when someone is then mailed" with scenarios {
+  (cy, di) = (each(Progress.all), each(Progress.all))
+  play(() => {
+    us = Crew()
+    id = us.open_deal()
+    for place, progress in [Progress.answered, Progress.answered, cy, di] {
+      if progress is :answered { give(us.team()[place], id, [30, 30, 40]) }
+      if progress is :disabled { us.hal.send(Server.people.set_disabled(us.ids[place], true)) }
+    }
+
+    wait(30s)
+    since = checkpoint()
+    status = us.hal.post_call(Server.rounds.remind(id)).status()
+    reminded = mailed(since)
+    expect status == (if reminded.is_empty() { 400 } else { 200 })
+    expect reminded.has("cy") == (cy is :silent) and reminded.has("di") == (di is :silent)
+  })
+}
