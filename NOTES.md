@@ -47,6 +47,6 @@ Points and rounds:
 - A member can change or withdraw their answer until the round closes. The head sees each answer as it's sent.
 - If an answer or an edit comes in while the head is confirming the closing, it's refused, and they look again.
 - The head can edit or delete an open deal. An answer counts only while the team has just the people that it was written for, in any order. So if the head adds or removes someone, each earlier answer counts as missing until its author updates it, or the head changes the team back. That brings back the answer of someone who was taken off, too.
-- Someone whose account is disabled keeps their place and their award on a deal, but can't be added to one.
+- Someone whose account is disabled keeps their place and their award on a deal, but can't be added to one. They get no mail, so a reminder for nobody else is refused.
 - An invitation can't be withdrawn from someone who is named on a deal.
 - The team is mailed when a round opens, when someone is added or removed, and when it closes. The head can remind those who haven't answered. No mail has points or amounts in it.

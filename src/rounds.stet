@@ -61,6 +61,10 @@ export mutation remind(user: User, edit db: State, edit tx: Tx, id: Text) {
   deal = access.deal_to_manage(db, user, id)
   waiting = yet_to_answer(deal.terms, access.all_answers(db, user, id, deal))
   if waiting.is_empty() { fail calls.invalid("Everyone has answered.") }
+  if waiting.all(seat => tx.members.get(seat.person_id)?.disabled == true) {
+    fail calls.invalid("Those who haven't answered have had their accounts disabled.")
+  }
+
   notices.tell(edit tx, id, waiting, :reminded)
 }
 
