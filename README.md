@@ -17,9 +17,10 @@ Admins give out roles, and can demote or disable each other. Any team head can i
 | Slices are equal, each follows its giver's points, and a missing answer is an even division, all to within a cent | Proved, from the saved answers on. That an award is then within two cents a teammate of the unrounded sum is only tested |
 | An answer counts just while the team is the one that it was written for, and an edit of the deal keeps every answer | Proved |
 | The awards that are saved are those that the saved answers give | Proved for every change |
-| Each person is handed their own award | Proved for a member's deal screen and each row of their deal list, and for the awards that are read for the head and for payroll. Putting those beside names, and finding all of someone's deals, are only tested |
+| Each person is handed their own award, and a member none before the closing | Proved for a member's deal screen and each row of their deal list, and for the awards that are read for the head and for payroll. Putting those beside names, and finding all of someone's deals, are only tested |
 | A valid answer to an open round is accepted from a screen that's up to date, and saved as typed, with its reason trimmed | Proved |
-| A head can close an open round that hasn't changed since they looked, whatever was answered, and nobody else can | Proved, and so is that working out its awards and pairs always finishes. That the head's screen has the right points and reasons is only tested |
+| A head can close an open round that hasn't changed since they looked, whatever was answered, and nobody else can | Proved, and so is that working out its awards and pairs always finishes |
+| The head is handed each member's own reason, the points that will be paid out and their pairs, and can always get a closed deal's awards for payroll | Proved for what's read for their screen and for the sheet. Sending and drawing it are only tested |
 | Only its author writes a set of points, though it goes if its deal is deleted | Proved for every change |
 | Only its head changes a deal, except that an admin may delete an open one whose head is disabled or demoted | Proved for every change. That the admin is then able to is only tested |
 | A closed deal's terms, points and awards never change, and nor does the name of anyone on a deal | Proved for every change |

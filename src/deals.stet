@@ -43,6 +43,9 @@ pub fn ListedDeal.new(db: State, user: User, id: Str, deal: Deal) -> ListedDeal 
     }
   }
 
+  // Nobody is shown one before the awards are saved.
+  claim if succeeds and db.saved_awards(id) is none { result.standing is not :awarded(_) }
+
   ListedDeal {
     id,
     lessee: deal.terms.lessee,

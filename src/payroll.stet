@@ -29,7 +29,11 @@ pub fn sheet_for(db: State, accounts: Members, user: User, id: Str) -> csv.Write
 pub type Payout { deal: Terms, names: List<Text>, awards: List<Int> }
 
 pub fn Payout.new(db: State, user: User, id: Str) -> Payout {
-  claim if succeeds { access.is_head_of(db, user, id) }
+  claim succeeds
+    == (access.is_head_of(db, user, id)
+      and db.deals.row(id) is some(saved)
+      and db.saved_awards(id) is some(paid)
+      and paid.size >= saved.terms.team.size)
   claim if succeeds {
     db.deals.row(id)?.terms == result.deal and every place, _ in result.deal.team {
       result.awards.get(place) is some(cents) and db.saved_awards(id)?.get(place) == cents

@@ -14,6 +14,15 @@ pub data Response { status: AnswerStatus, points: Row, reason: Text }
 // while the round is open.
 pub data Review { responses: List<Response>, awards: List<Int>?, pairs: List<Pair> }
 
+spec fn shows(sent: Review, answers: [Answer?], rows: [Row]) -> Bool {
+  sent.responses.size == answers.size
+    and identical(sent.pairs, pairs.unusual(rows))
+    and every member, response in sent.responses {
+      identical(response.points, rows[member])
+        and response.reason == (answers[member]?.reason else "")
+    }
+}
+
 pub fn Review.new(db: State, user: User, deal_id: Str, deal: Deal) -> Review {
   proved require db.has_deal(deal_id, deal)
   claim succeeds == access.is_head_of(db, user, deal_id)
@@ -21,6 +30,11 @@ pub fn Review.new(db: State, user: User, deal_id: Str, deal: Deal) -> Review {
       and db.saved_awards(deal_id) is some(paid)
       and paid.size == deal.terms.team.size {
     result.awards == paid
+  }
+
+  // The head is sent each member's own reason, the points that will be paid out, and their pairs.
+  claim if succeeds and access.all_answers(db, user, deal_id, deal) returns saved {
+    shows(result, saved, grid.rows(deal.terms, saved))
   }
 
   answers = access.all_answers(db, user, deal_id, deal)
