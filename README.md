@@ -22,7 +22,8 @@ Admins give out roles, and can demote or disable each other. Any team head can i
 | A head can close an open round that hasn't changed since they looked, whatever was answered, and nobody else can | Proved, and so is that working out its awards and pairs always finishes |
 | The head is handed each member's own reason, the points that will be paid out and their pairs, and can always get a closed deal's awards for payroll | Proved for what's read for their screen and for the sheet. Sending and drawing it are only tested |
 | Only its author writes a set of points, though it goes if its deal is deleted | Proved for every change |
-| Only its head changes a deal, except that an admin may delete an open one whose head is disabled or demoted | Proved for every change. That the admin is then able to is only tested |
+| Only its head changes a deal, except that an admin may delete an open one whose head is disabled or demoted | Proved for every change, and so is that the admin then can. Listing those rounds for them is only tested |
+| A new or edited deal is saved as it was entered, and no other deal changes | Proved. That a valid one is accepted is only tested |
 | A closed deal's terms, points and awards never change, and nor does the name of anyone on a deal | Proved for every change |
 | When a set of points is saved, it's from one of the team to just the others | Proved for every change |
 | A set of points is a hundred, and a team has nobody twice and not its head | Checked at run time by their types, and tested |
@@ -32,7 +33,7 @@ Admins give out roles, and can demote or disable each other. Any team head can i
 **Where the proof of privacy stops.** src/secrecy.stet proves that your reply, or your refusal, is the same whatever the others' answers and awards are, on any deal that you don't head or have been demoted from.
 - It covers a deal's screen, its edit form, the deal list, the pairs across deals and the payroll sheet. It also covers sending and withdrawing points, and editing, reminding, closing and deleting a round, an admin's deleting included.
 - Opening a deal, the list of rounds that have lost their head, and the calls about accounts and people are only tested. So is the download's route, which passes on the user and the sheet.
-- Sending or withdrawing an answer is proved to change no other row. That a head's calls copy no secret to where others can read it is only tested.
+- Sending or withdrawing an answer, and opening, editing or reminding a round, are proved to change no other row of the app's tables. That closing or deleting one copies no secret to where others can read it is only tested.
 - The compiler checks that the code which writes a round's mail can't look inside an answer or an award.
 - It takes your own award as known to you, and that tells you something about the others' points (see NOTES.md). It trusts sign-in to say who you are, and says nothing of timing. Whoever can read the server's disk or its mail can get at the points.
 

@@ -9,8 +9,18 @@ import ./account { Names }
 import ./notices
 import ./state { Deal, State }
 
+// The deal is saved as it was entered, and nothing else changes. So no answer or award is copied to
+// where others can read it.
+spec fn saves_only_terms(before: State, after: State, id: Text, entered: Terms) -> Bool {
+  after.deals.row(id)?.terms == entered
+    and identical(after, State { ..before, deals: after.deals })
+    and after.deals.differs_only_at(before.deals, id)
+}
+
 // Returns the new deal's id.
 export mutation open(_: Staff, edit db: State, edit tx: Tx, entered: Terms) -> Text {
+  claim if succeeds { saves_only_terms(old db, db, result, entered) }
+
   check_signing(entered.signed_on, tx.now)
   check_due_date(entered.due_on, tx.now)
   check_newcomers(db.names, tx, entered.team)
@@ -35,6 +45,11 @@ export mutation update(
 ) -> Terms {
   // The answers are kept, so they count again if the team is changed back.
   claim identical(db.answers, old db.answers)
+  claim if succeeds {
+    (old db).deals.row(id) is some(saved)
+      and change.over(saved.terms) returns typed
+      and saves_only_terms(old db, db, id, typed)
+  }
 
   deal = access.deal_to_manage(db, user, id)
   entered = change.over(deal.terms)
@@ -58,6 +73,8 @@ fn tell_of_new_team(edit tx: Tx, id: Str, before: Terms, after: Terms) {
 }
 
 export mutation remind(user: User, edit db: State, edit tx: Tx, id: Text) {
+  claim identical(db, old db)
+
   deal = access.deal_to_manage(db, user, id)
   waiting = yet_to_answer(deal.terms, access.all_answers(db, user, id, deal))
   if waiting.is_empty() { fail calls.invalid("Everyone has answered.") }

@@ -27,6 +27,11 @@ pub fn Deal.is_stranded(self, accounts: members.Members) -> Bool {
     not result
   }
 
+  // Nor is a round ever left with nobody who can either close it or delete it.
+  claim if @closed_at is none and accounts.get(@head_id) is some(found) and not result {
+    not found.disabled and found.role >= Role.head.rank()
+  }
+
   head = accounts.get(@head_id) else return false
   @closed_at is none and (head.disabled or head.role < Role.head.rank())
 }

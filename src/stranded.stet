@@ -4,7 +4,7 @@
 import calls
 import server/backend { Staff, Tx }
 import ./account
-import ./roles
+import ./roles { Role }
 import ./state { database, State }
 
 pub data StrandedRound { key id: Text, lessee: Text, head_name: Text }
@@ -22,6 +22,10 @@ export query list(staff: Staff) -> List<StrandedRound> {
 }
 
 export mutation delete(_: Staff, edit db: State, edit tx: Tx, id: Text) {
+  claim succeeds
+    == (old tx.role >= Role.admin.rank()
+      and (old db).deals.row(id)?.is_stranded(old tx.members) == true)
+
   roles.check_at_least(tx.role, :admin)
   if db.deals.get(id)?.is_stranded(tx.members) != true {
     fail calls.not_found("That round has been deleted, or has its head back.")
