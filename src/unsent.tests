@@ -5,6 +5,7 @@ import ../share/terms { seats_for, terms_for }
 import ./account { sign_in_by_form }
 import ./crew { Crew, give }
 import ./main { play }
+import ./people
 import ./points { type_points }
 import ./rounds { begin_deal, name_for }
 
@@ -113,5 +114,27 @@ test "a member who has sent their points leaves unasked, even if the team then c
     wait(15s)
     tab.click("Deals")
     expect tab.address() == "/"
+  })
+}
+
+test "someone whose invitation was withdrawn meanwhile can be taken off a draft"
+    with scenarios, test_tabs {
+  play(() => {
+    us = Crew()
+    us.hal.send(Server.people.invite("Ed", "ed@example.com", :member))
+    tab = us.hal.open_tab("/")
+    begin_deal(tab)
+    name_for(tab, "Technical", "Cy")
+    name_for(tab, "Credit", "Ed")
+    tab.click("People")
+    tab.click("Change ed@example.com")
+    tab.click("Withdraw invitation")
+    tab.back()
+    tab.click("Open the round")
+    expect tab.is_visible("Someone you named has no account.") and tab.count(css(".chip")) == 4
+
+    tab.click(css(".discipline:last-child .chip-remove"))
+    tab.click("Open the round")
+    expect tab.is_visible("Waiting for Ann, Bo, and Cy.")
   })
 }
