@@ -35,6 +35,9 @@ pub view TeamPicker(edit team: Draft<Team>, colleagues: List<Colleague>) {
 fn option_for(person: Colleague) -> Option { Option { value: person.id, label: person.name } }
 
 fn chosen_for(discipline: Discipline, seats: [Seat], colleagues: [Colleague]) -> List<Option> {
+  // Every seat that will be sent is shown, so that it can be taken off.
+  claim result.size == seats.count(seat => seat.discipline == discipline)
+
   seats.filter(seat => seat.discipline == discipline).filter_map(seat => {
     some(option_for(try colleagues.first_where(person => person.id == seat.person_id)))
   })
