@@ -38,8 +38,9 @@ fn chosen_for(discipline: Discipline, seats: [Seat], colleagues: [Colleague]) ->
   // Every seat that will be sent is shown, so that it can be taken off.
   claim result.size == seats.count(seat => seat.discipline == discipline)
 
-  seats.filter(seat => seat.discipline == discipline).filter_map(seat => {
-    some(option_for(try colleagues.first_where(person => person.id == seat.person_id)))
+  seats.filter(seat => seat.discipline == discipline).map(seat => Option {
+    value: seat.person_id,
+    label: colleagues.first_where(it => it.id == seat.person_id)?.name else "Invitation withdrawn",
   })
 }
 
