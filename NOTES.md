@@ -3,11 +3,15 @@
 ## Open questions
 The brief is silent on these. Each says what the app does until the owner decides otherwise.
 
-- **May the head share in the pool?** No. They read everyone's points and choose when to close, so they can't be on the team of a deal that they head. They can be on another head's.
-- **Who is "the team head" if there are several?** The one who opened the deal. Other heads and admins can't read its points, and a deal is never handed on. A head who is disabled or demoted loses their deals, closed ones too, until that's undone. An admin can then delete their open rounds, for another head to open afresh.
+- **Is it acceptable that an award can give away the others' points?** Today it can, though the brief says that only the author and the head can read them. When three people share 40,000, the first gets 6,666.67 only if the second gave them no points and the third gave them 50, or didn't answer. The odd cents give that away, because each slice is rounded by itself. Paying the same whole number of cents for every point, and sharing the rest evenly, would hide it, but would move an award by up to about a dollar a teammate. Nothing can hide the extremes: an award of nothing means that everyone gave nothing. A larger minimum team would make both rarer.
+- **May someone on a team use their role against its round?** Nothing stops them. A head who is on another head's team can disable a teammate who hasn't answered, and so get an even share of that slice. An admin can demote a head, delete their open round, and restore them. The app could refuse both to anyone who is on that team.
+- **May the head change a deal after reading its points?** Yes, the pool and the team. Adding or removing one person voids every answer, and the head can close straight away. The app could fix the terms at the first answer, or make the head wait after a change.
+- **May the head share in the pool?** No. They read everyone's points and choose when to close, so they can't be on the team of a deal that they head. They can be on another head's. The app goes by accounts, so it can't tell if a head invites a second address of their own.
+- **Who is "the team head" if there are several?** The one who opened the deal. Other heads and admins can't read its points, and a deal is never handed on. A head who is disabled or demoted loses their deals, closed ones too, until that's undone, and meanwhile nobody can get their payroll sheets. An admin can then delete their open rounds, for another head to open afresh.
 - **What is "unusually much"?** Each of the two gave the other at least one and a half times an even share. In a team of six that's 30 points, where even is 20. Their points still count in full.
 - **Is there one reason, or one for each colleague?** One for the whole set of points.
-- **May members know the pool?** Yes. So an award tells its owner how many points they got in all, and at the extremes that says who gave what: an award of nothing means that everyone gave them nothing. Its odd cents can also hint at how those points were split, or that an answer was missing. The smaller the team, the more this tells.
+- **May members know the pool?** Yes. So an award tells its owner how many points they got in all, and often that an answer was missing.
+- **How are two people with the same name told apart?** By their discipline alone, since members don't see email addresses. Two Anns in sales look the same on the points form. The app could refuse a name that's taken, or show addresses. Nobody can correct a name once its invitation is accepted.
 
 ## Rules that always hold
 Who may see and do what:
@@ -15,7 +19,7 @@ Who may see and do what:
 - A **member** sees the deals that they're named on, their own points and their own award. They aren't shown anyone else's points, reason or award, or who has answered.
 - A **team head** opens deals and invites members. On the deals that they opened, they see every set of points, the pairs and every award, and only they can edit the deal or close its round.
 - An **admin** gives out roles, and may open deals as a head does. That shows them nobody's points or awards on another head's deal. If an open round has lost its head, they see its lessee and can delete it.
-- Anyone else sees nothing of a deal.
+- Anyone else sees nothing of a deal. A head who tries to withdraw an invitation does learn whether that person is named on any.
 
 Money:
 
@@ -41,7 +45,7 @@ Points and rounds:
 - A deal that's half entered or edited is kept on the device, until it's saved or canceled, or the head signs out.
 - "Spread evenly" gives its leftover points to those who follow you in the team's order, so if everyone uses it, each gets a hundred.
 - A team has 3 to 50 people. With two, there would be nothing to decide.
-- A pool is from 1 to 1,000,000,000, in a currency that has cents. Where cents don't divide evenly, the team's order decides who gets the spare ones, so equal points can give awards that are a few cents apart.
+- A pool is from 1 to 1,000,000,000, in a currency that has cents. Where cents don't divide evenly, the team's order decides who gets the spare ones, so equal points can give awards that are about a cent apart for each teammate.
 - The due date is only a request. Answers count until the head closes the round, and nothing closes by itself.
 - A head can't enter a signing date that's still to come, or a due date that has passed, in every time zone.
 - A member can change or withdraw their answer until the round closes. The head sees each answer as it's sent.
@@ -49,4 +53,4 @@ Points and rounds:
 - The head can edit or delete an open deal. An answer counts only while the team has just the people that it was written for, in any order. So if the head adds or removes someone, each earlier answer counts as missing until its author updates it, or the head changes the team back. That brings back the answer of someone who was taken off, too.
 - Someone whose account is disabled keeps their place and their award on a deal, but can't be added to one. They get no mail, so a reminder for nobody else is refused.
 - An invitation can't be withdrawn from someone who is named on a deal.
-- The team is mailed when a round opens, when someone is added or removed, and when it closes. The head can remind those who haven't answered. No mail has points or amounts in it.
+- The team is mailed when a round opens, when someone is added or removed, and when it closes. The head can remind those who haven't answered, as often as they like, and a reminder that's delayed still goes to someone who has answered since. No mail has points or amounts in it.

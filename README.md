@@ -34,8 +34,8 @@ Admins give out roles, and can demote or disable each other. Any team head can i
 - It covers a deal's screen, its edit form, the deal list, the pairs across deals and the payroll sheet. It also covers sending and withdrawing points, and editing, reminding, closing and deleting a round, an admin's deleting included.
 - Opening a deal, the list of rounds that have lost their head, and the calls about accounts and people are only tested. So is the download's route, which passes on the user and the sheet.
 - Sending or withdrawing an answer, and opening, editing or reminding a round, are proved to change no other row of the app's tables. That closing or deleting one copies no secret to where others can read it is only tested.
-- The compiler checks that the code which writes a round's mail can't look inside an answer or an award.
-- It takes your own award as known to you, and that tells you something about the others' points (see NOTES.md). It trusts sign-in to say who you are, and says nothing of timing. Whoever can read the server's disk or its mail can get at the points.
+- The compiler checks that the code which writes a round's mail can't look inside an answer or an award. That it isn't handed one is only tested.
+- It takes your own award as known to you, and that tells you something about the others' points. In a team of three it can give them away exactly (see NOTES.md). It trusts sign-in to say who you are, and says nothing of timing. Whoever can read the server's disk or its mail can get at the points.
 
 The proofs are about calls that finish, and they take Stet's store on trust. The page, the mail and the spreadsheet's text are only tested. The tests include screens that are out of date, races, lost replies and crashes, and src/model.tests compares generated rounds with a plain model.
 
