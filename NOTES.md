@@ -1,17 +1,7 @@
 # Notes
 
 ## Open questions
-The brief is silent on these. Each says what the app does until the owner decides otherwise.
-
-- **Is it acceptable that an award can give away the others' points?** Today it can, though the brief says that only the author and the head can read them. When three people share 40,000, the first gets 6,666.67 only if the second gave them no points and the third gave them 50, or didn't answer. The odd cents give that away, because each slice is rounded by itself. Paying the same whole number of cents for every point, and sharing the rest evenly, would hide it, but would move an award by up to about a dollar a teammate. Nothing can hide the extremes: an award of nothing means that everyone gave nothing. A larger minimum team would make both rarer.
-- **May someone on a team use their role against its round?** Nothing stops them. A head who is on another head's team can disable a teammate who hasn't answered, and so get an even share of that slice. An admin can demote a head, delete their open round, and restore them. The app could refuse both to anyone who is on that team.
-- **May the head change a deal after reading its points?** Yes, the pool and the team. Adding or removing one person voids every answer, and the head can close straight away. The app could fix the terms at the first answer, or make the head wait after a change.
-- **May the head share in the pool?** No. They read everyone's points and choose when to close, so they can't be on the team of a deal that they head. They can be on another head's. The app goes by accounts, so it can't tell if a head invites a second address of their own.
-- **Who is "the team head" if there are several?** The one who opened the deal. Other heads and admins can't read its points, and a deal is never handed on. A head who is disabled or demoted loses their deals, closed ones too, until that's undone, and meanwhile nobody can get their payroll sheets. An admin can then delete their open rounds, for another head to open afresh.
-- **What is "unusually much"?** Each of the two gave the other at least one and a half times an even share. In a team of six that's 30 points, where even is 20. Their points still count in full.
-- **Is there one reason, or one for each colleague?** One for the whole set of points.
-- **May members know the pool?** Yes. So an award tells its owner how many points they got in all, and often that an answer was missing.
-- **How are two people with the same name told apart?** By their discipline alone, since members don't see email addresses. Two Anns in sales look the same on the points form. The app could refuse a name that's taken, or show addresses. Nobody can correct a name once its invitation is accepted.
+None.
 
 ## Rules that always hold
 Who may see and do what:
@@ -52,5 +42,17 @@ Points and rounds:
 - If an answer or an edit comes in while the head is confirming the closing, it's refused, and they look again.
 - The head can edit or delete an open deal. An answer counts only while the team has just the people that it was written for, in any order. So if the head adds or removes someone, each earlier answer counts as missing until its author updates it, or the head changes the team back. That brings back the answer of someone who was taken off, too.
 - Someone whose account is disabled keeps their place and their award on a deal, but can't be added to one. They get no mail, so a reminder for nobody else is refused.
-- An invitation can't be withdrawn from someone who is named on a deal.
-- The team is mailed when a round opens, when someone is added or removed, and when it closes. The head can remind those who haven't answered, as often as they like, and a reminder that's delayed still goes to someone who has answered since. No mail has points or amounts in it.
+- The team is mailed when a round opens, when someone is added or removed, and when it closes. No mail has points or amounts in it.
+
+The owner has decided these:
+
+- **An award can give away the others' points,** and the rounding and the smallest team stay as they are. When three people share 40,000, the first gets 6,666.67 only if the second gave them no points and the third gave them 50, or didn't answer. So on a team of three, the deal's form and the points form each warn of it.
+- **The head may change an open deal's pool and team,** even after reading its points.
+- **The head has no share in the pool,** though they can be on another head's team. They're trusted not to invite a second address of their own.
+- **Only the head who opened a deal reads its points,** and a deal is never handed on.
+- **A head who is disabled or demoted loses their deals,** closed ones too, until that's undone. For now, nobody can get their payroll sheets meanwhile. An admin can delete their open rounds, for another head to open afresh.
+- **"Unusually much"** means that each of the two gave the other at least one and a half times an even share. In a team of six that's 30 points, where even is 20. Their points still count in full.
+- **There's one reason** for a whole set of points.
+- **Members know the pool.** So an award tells its owner how many points they got in all, and often that an answer was missing.
+- **The head can remind** those who haven't answered, as often as they like. A reminder that's delayed still goes to someone who has answered since.
+- **An invitation can't be withdrawn** from someone who is named on a deal, and any head who tries is told so.
