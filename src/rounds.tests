@@ -319,3 +319,36 @@ test "a head leaves a new deal to invite someone, and comes back to finish it"
     expect tab.is_visible("Waiting for Ann, Bo, and Ed.") and tab.is_visible("$40,000.50")
   })
 }
+
+fn warns_of_small_team(tab: BrowserTab) -> Bool {
+  tab.screen().contains("someone may be able to work out the others' points from their own award")
+}
+
+test "a new deal's form warns of a small team just while it names three" with scenarios, test_tabs {
+  play(() => {
+    tab = Crew().hal.open_tab("/")
+    begin_deal(tab)
+    expect not warns_of_small_team(tab)
+    name_for(tab, "Technical", "Cy")
+    expect warns_of_small_team(tab)
+    name_for(tab, "Credit", "Di")
+    expect not warns_of_small_team(tab)
+  })
+}
+
+test "the deal's form and the points form warn once a team of four becomes three"
+    with scenarios, test_tabs {
+  play(() => {
+    us = Crew()
+    id = us.answered_deal()
+    tabs = [
+      us.hal.open_tab("/deals/{id}/edit"),
+      us.ann.open_tab("/deals/{id}"),
+      us.di.open_tab("/deals/{id}"),
+    ]
+    expect not tabs.any(warns_of_small_team)
+    us.change(id, it => { it.team = seats_for([us.ids[0], us.ids[2], us.ids[3]]) })
+    wait(15s)
+    expect tabs.all(warns_of_small_team)
+  })
+}

@@ -11,6 +11,7 @@ import ../../share/even_spread
 import ../../src/deal_page { DealPage, OwnPart, Teammate }
 import ../../src/points
 import ./layout { Named }
+import ./small_team { SmallTeamWarning }
 
 pub view PointsForm(deal: DealPage, part: OwnPart) {
   var draft = Draft.of(part.sheet)
@@ -58,6 +59,7 @@ pub view PointsForm(deal: DealPage, part: OwnPart) {
         "Spread evenly"
       </button>
     </div>
+    <SmallTeamWarning team_size={deal.team.size}/>
     <ul class="gifts">
       for i, gift in @draft.gifts {
         person = deal.team.first_where(it => it.id == gift.person_id.value()) else continue

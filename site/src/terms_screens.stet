@@ -8,6 +8,7 @@ import ../../share/terms { Currency, Terms }
 import ../../src/people { Colleague }
 import ../../src/rounds
 import ./layout { Field, Shell }
+import ./small_team { SmallTeamWarning }
 import ./team_picker { TeamPicker }
 
 view NewDealScreen() at "/deals/new" in Shell {
@@ -127,5 +128,6 @@ view TermsFields(edit draft: Draft<Terms>, colleagues: List<Colleague>) {
       <p>"Name at least three people. You'll read their points, so you can't be one of them."</p>
     </hgroup>
     <TeamPicker team={edit @draft.team} colleagues={colleagues}/>
+    <SmallTeamWarning team_size={@draft.team.size}/>
   </div>
 }
