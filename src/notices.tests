@@ -7,7 +7,7 @@ import ./people
 import ./rounds
 
 // Waits for the mail to go, and returns whom it went to.
-fn mailed(since: Checkpoint) -> List<Text> {
+pub fn mailed(since: Checkpoint) -> List<Text> {
   wait(30s)
   since.outgoing_calls("MAIL").map(sent => Text(sent.text.cut('@').0[5..])).sorted()
 }

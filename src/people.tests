@@ -4,6 +4,7 @@ import ../share/terms { terms_for }
 import ./account { address_of, mailed_code, signed_in }
 import ./crew { Crew }
 import ./main { play }
+import ./notices { mailed }
 import ./people
 import ./reset
 import ./roles { Role }
@@ -99,5 +100,25 @@ test "a name is corrected by withdrawing the invitation first" with scenarios {
     hal.send(Server.people.withdraw(id_of(hal, "Ed")))
     wait(30s)
     expect invited("Ed").0.send(Server.account.my_name()) == "Ed"
+  })
+}
+
+test "a new address isn't invited under a name that's taken, but is with an initial"
+    with scenarios, test_tabs {
+  play(() => {
+    us = Crew()
+    (tab, since) = (us.hal.open_tab("/people"), checkpoint())
+    tab.click("Invite someone")
+    tab.type("Their name", " bo ")
+    tab.type("Their email", "bo.k@example.com")
+    tab.click("Invite")
+    expect mailed(since).is_empty() and us.hal.send(Server.people.list()).size == 6
+    expect tab.is_visible("Someone else has that name. Add an initial to tell them apart.")
+
+    tab.type("Their name", "Bo K")
+    tab.click("Invite")
+    expect mailed(since) == ["bo.k"]
+    us.hal.send(Server.people.invite("Bo K", "bo.k@example.com", :member))
+    expect mailed(since) == ["bo.k", "bo.k"]
   })
 }
