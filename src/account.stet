@@ -1,7 +1,6 @@
 // Joining, signing in, and a user's own account.
 import calls
 import server/backend { Password, Session, User }
-import server/store
 import ../share/joining { anyone_may_join }
 import ../share/terms { Terms }
 import ./account_mail
@@ -11,7 +10,7 @@ import ./state { database, State }
 pub type UserName = state.UserName
 
 // A function that takes this in place of the whole State can't give away an answer or an award.
-pub type Names = store.Table<Text, UserName>
+pub type Names = state.Names
 
 pub fn name_of(names: Names, user_id: Str) -> Text { names.get(user_id) else "" }
 

@@ -1,5 +1,6 @@
 // What the server saves, and the rules that it follows. Rows are held in memory, and each change is
 // synced to a log on disk before the reply is sent.
+import unicode
 import server/members
 import server/private_rows { Private }
 import server/saved_state
@@ -12,6 +13,18 @@ import ./roles { Role }
 // A form shows the message that follows each `where`.
 pub type UserName = Text
   where not it.is_blank() and it.char_count() <= 100, "Enter a name of up to 100 characters."
+
+// Two names have the same key if they differ only in case or in extra spaces.
+pub fn name_key(name: Str) -> Text { unicode.name_key(unicode.words(name).join(" ")) }
+
+// This isn't a unique index, since accounts that already share a name keep working.
+pub data NameIndexes { alike: store.Index<Text> }
+
+pub NameIndexes is store.Indexes<Text, UserName> {
+  fn add_keys(edit self, _id: Text, name: UserName) { @alike.add(name_key(name)) }
+}
+
+pub type Names = store.Table<Text, UserName, store.InMemory, NameIndexes>
 
 // A head reads everyone's points, so they can't also share in the pool.
 pub data Deal { head_id: Text, terms: Terms, closed_at: Moment? = none }
@@ -48,7 +61,7 @@ pub DealIndexes is store.Indexes<Text, Deal> {
 
 pub type State {
   // By user id. Show these to others, and not email addresses.
-  pub names: store.Table<Text, UserName> = store.Table(),
+  pub names: Names = store.Table(),
   pub deals: store.Table<Text, Deal, store.InMemory, DealIndexes> = store.Table(),  // by id
 
   // By the deal's id and the author's. Each is owned by its author.
@@ -95,6 +108,17 @@ pub State is saved_state.Stored {
 
     kept_names = tx.keeps_rule("a name never changes, and stays while it's on a deal", names_last)
     proved require kept_names
+
+    // An admin whom the server's settings add is let off, as that's the way back in if no admin can
+    // sign in.
+    names_differ = names.all_changes(before.names, (id, old_name, new_name) => {
+      (none, some(given)) = (old_name, new_name) else return true
+      is_from_settings = id == tx.user_id and tx.role >= Role.admin.rank()
+      is_from_settings or names.count_by(it => it.alike, name_key(given)) <= 1
+    })
+
+    kept_apart = tx.keeps_rule("nobody is given a name that someone else has", names_differ)
+    proved require kept_apart
 
     only_own_deals = deals.all_changes(before.deals, (_, old_deal, new_deal) => {
       is_clearing_up = tx.role >= Role.admin.rank()

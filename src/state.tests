@@ -43,6 +43,17 @@ test "a name never changes, and stays while it's on a deal" {
   expect is_allowed(named, "hal", db => db.names.remove("di"))
 }
 
+test "nobody is given a name that someone else has" {
+  var named = open_round()
+  named.names.put("ann", "Ann Lée")
+  alike = each("Ann Lée", "ANN LÉE", " ann  lée ", "Ann\u{a0}Le\u{301}e", "Ann\tLée\n")
+  expect not is_allowed(named, each("bo", "hal", "admin"), db => db.names.put("bo", alike))
+  expect is_allowed(named, "hal", db => db.names.put("bo", "Ann K Lée"))
+  expect not is_allowed(open_round(), "hal", db => {
+    for id in ["ann", "bo"] { db.names.put(id, "Sam") }
+  })
+}
+
 test "only a team head can open a deal, and only in their own name" {
   expect is_allowed(open_round(), "ida", db => db.deals.put("new", deal_of("ida")))
   expect not is_allowed(open_round(), "ida", db => db.deals.put("new", deal_of("hal")))
