@@ -28,9 +28,11 @@ Points and rounds:
 - No answer, or lack of one, can stop the head from closing a round.
 - There are no awards until the head closes the round. After that, nothing about the deal ever changes.
 - Nobody's name ever changes, since points are given to names and payroll pays them.
+- Nobody is invited under a name that another account has, even an invited or disabled one, ignoring case and extra spaces.
 
 ## Other rules that a user would notice
 - Nobody joins without an invitation. Inviting them again sends a new link, and has to use the same name. To correct a name, withdraw the invitation first.
+- The refusal of a name that's taken suggests adding an initial. Accounts that already share a name keep working, and the name of an admin whom the server's settings add isn't checked.
 - A reason has up to 500 characters. Points that haven't been sent aren't kept on the device, so the page asks before they're left. A phone may not ask at a reload.
 - A deal that's half entered or edited is kept on the device, until it's saved or canceled, or the head signs out.
 - "Spread evenly" gives its leftover points to those who follow you in the team's order, so if everyone uses it, each gets a hundred.

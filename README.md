@@ -25,6 +25,7 @@ Admins give out roles, and can demote or disable each other. Any team head can i
 | Only its head changes a deal, except that an admin may delete an open one whose head is disabled or demoted | Proved for every change, and so is that the admin then can. Listing those rounds for them is only tested |
 | A new or edited deal is saved as it was entered, and no other deal changes | Proved. That a valid one is accepted is only tested |
 | A closed deal's terms, points and awards never change, and nor does the name of anyone on a deal | Proved for every change |
+| Nobody is invited under a name that another account has | Proved for every change. That case and extra spaces are ignored, and that a free name is accepted, are only tested |
 | When a set of points is saved, it's from one of the team to just the others | Proved for every change |
 | A set of points is a hundred, and a team has nobody twice and not its head | Checked at run time by their types, and tested |
 | A deal's unusual pairs are just those who each gave the other at least 1½ times an even share, each listed once, and never two who spread their points evenly | Proved for the list that's worked out. Showing it, the averages beside it and the count across deals are only tested |

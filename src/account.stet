@@ -1,6 +1,7 @@
 // Joining, signing in, and a user's own account.
 import calls
-import server/backend { Password, Session, User }
+import error
+import server/backend { Password, Session, Tx, User }
 import ../share/joining { anyone_may_join }
 import ../share/terms { Terms }
 import ./account_mail
@@ -16,6 +17,18 @@ pub fn name_of(names: Names, user_id: Str) -> Text { names.get(user_id) else "" 
 
 pub fn team_names(names: Names, deal: Terms) -> List<Text> {
   deal.team.map(seat => name_of(names, seat.person_id))
+}
+
+// Names a new account. Members tell each other apart by name, so it can't be anyone else's. Only an
+// admin whom the server's settings add is let off, so that a name never stops it from starting.
+pub fn add_name(edit names: Names, tx: Tx, id: Str, name: UserName) {
+  is_from_settings = id == tx.user_id and tx.role >= Role.admin.rank()
+  if not is_from_settings and names.count_by(it => it.alike, state.name_key(name)) > 0 {
+    refusal = error.bad_request("Someone else has that name. Add an initial to tell them apart.")
+    fail error.with_field(refusal, "name")
+  }
+
+  names.insert(id, name)
 }
 
 export query my_name(user: User, db: State) -> Text { name_of(db.names, user.id) }
@@ -39,7 +52,7 @@ export mutation join(
   if not anyone_may_join { fail calls.forbidden("You need an invitation to join.") }
   account_mail.check_can_send()
   backend.sign_up_with_code(edit session, email, password, code, database, (draft, user) => {
-    draft.state.names.insert(user.id, name)
+    add_name(edit draft.state.names, draft.tx, user.id, name)
   })
 }
 

@@ -6,7 +6,6 @@
 // read what's private to them. People choose their own passwords, by a link that's mailed to them.
 import calls
 import settings
-import unicode
 import server/backend { After, Staff, Tx }
 import server/members
 import server/password_reset
@@ -27,7 +26,7 @@ pub fn add_first_admin() {
     "ADMIN_PASSWORD",
     database,
     Role.admin.rank(),
-    (draft, admin) => { draft.state.names.insert(admin.id, name) },
+    (draft, admin) => account.add_name(edit draft.state.names, draft.tx, admin.id, name),
   )
 }
 
@@ -84,8 +83,9 @@ Invitation is backend.Change {
     if @role is not :member { roles.check_at_least(staff.role, :admin) }
     member = password_reset.invite(edit tx, @email, members.as_staff(staff), database)
     members.set_role(edit tx, member.id, @role.rank(), members.as_staff(staff), database)
-    first_given = db.names.get(member.id) else return db.names.insert(member.id, @name)
-    if unicode.name_key(@name) != unicode.name_key(first_given) {
+    first_given =
+      db.names.get(member.id) else return account.add_name(edit db.names, tx, member.id, @name)
+    if state.name_key(@name) != state.name_key(first_given) {
       fail calls.invalid("They were invited as {first_given}, so use that name.", field: "name")
     }
   }

@@ -1,8 +1,9 @@
+import tasks
 import test_tabs { open_tab }
-import server/scenarios { TestClient, anonymous, checkpoint, wait }
+import server/scenarios { TestClient, anonymous, checkpoint, kill, start, wait }
 import ../share/terms { terms_for }
 import ./account { address_of, mailed_code, signed_in }
-import ./crew { Crew }
+import ./crew { Crew, give }
 import ./main { play }
 import ./notices { mailed }
 import ./people
@@ -120,5 +121,50 @@ test "a new address isn't invited under a name that's taken, but is with an init
     expect mailed(since) == ["bo.k"]
     us.hal.send(Server.people.invite("Bo K", "bo.k@example.com", :member))
     expect mailed(since) == ["bo.k", "bo.k"]
+  })
+}
+
+test "an invited or disabled account keeps its name, and a withdrawn one frees it" with scenarios {
+  play(() => {
+    us = Crew()
+    us.hal.send(Server.people.invite("Ed Ng", "ed@example.com", :member))
+    us.hal.send(Server.people.set_disabled(us.ids[3], true))
+    for name in ["ed   NG", "Di", "Hal", "Ada"] {
+      expect us.hal.send(Server.people.invite(name, "new@example.com", :member)) fails e
+        and e.message.contains("Add an initial")
+    }
+
+    us.hal.send(Server.people.withdraw(id_of(us.hal, "Ed")))
+    us.hal.send(Server.people.invite("Ed Ng", "new@example.com", :member))
+  })
+}
+
+test "when two heads invite different people under one name at once, just one of them does"
+    with scenarios {
+  play(() => {
+    heads = [invited("Hal", :head).0, invited("Ida", :head).0]
+    statuses = tasks.map_index(2, i => {
+      heads[i].post_call(Server.people.invite("Ed", "ed{i}@example.com", :member)).status()
+    })
+
+    expect statuses.sorted() == [200, 400]
+  })
+}
+
+test "accounts that already share a name keep working" with scenarios {
+  play(() => {
+    us = Crew()
+    us.hal.send(Server.people.invite("Ed", "ed@example.com", :member))
+
+    // The server's settings are the one way left to get a second Ed.
+    kill()
+    start(["ADMIN_NAME=Ed", "ADMIN_EMAIL=other.ed@example.com"])
+    wait(30s)
+    (ed, ed_id) = invited("Ed")
+    id = us.hal.send(Server.rounds.open(terms_for([ed_id, id_of(us.hal, "Other Ed"), us.ids[0]])))
+    for member in [ed, signed_in("Other Ed")] {
+      expect member.send(Server.account.my_name()) == "Ed"
+      give(member, id, [60, 40])
+    }
   })
 }
