@@ -168,3 +168,33 @@ test "accounts that already share a name keep working" with scenarios {
     }
   })
 }
+
+pub const refused_as_teammate =
+  "You're on the team for Tern Air, whose round is open. Ask an admin who isn't on that deal."
+
+test "a head can't disable a teammate until the round has closed, whether or not they've answered"
+    with scenarios, test_tabs {
+  play(() => {
+    (us, (_, ed_id)) = (Crew(), invited("Ed"))
+    id = us.answered_deal()
+    signed_in("admin").send(Server.people.set_role(us.ids[0], :head))
+    before = us.hal.send(Server.people.list())
+    for teammate_id in [us.ids[1], us.ids[3]] {
+      expect us.ann.send(Server.people.set_disabled(teammate_id, true)) fails e
+        and e.kind is :forbidden
+        and e.message == refused_as_teammate
+    }
+
+    tab = us.ann.open_tab("/people")
+    tab.click("Change di@example.com")
+    tab.click("Disable")
+    expect tab.screen().contains(refused_as_teammate)
+      and us.hal.send(Server.people.list()) == before
+
+    us.ann.send(Server.people.set_disabled(ed_id, true))
+    us.close(id)
+    us.ann.send(Server.people.set_disabled(us.ids[3], true))
+    disabled = us.hal.send(Server.people.colleagues()).filter(person => person.is_disabled)
+    expect disabled.map(person => copy person.name) == ["Di", "Ed"]
+  })
+}

@@ -5,7 +5,7 @@ import ./crew { Crew }
 import ./deal_page
 import ./deals
 import ./main { play }
-import ./people { invited }
+import ./people { invited, refused_as_teammate }
 
 test "someone who is no longer a head can't read their deals' points" with scenarios {
   play(() => {
@@ -34,5 +34,26 @@ test "an admin can delete a round only if it's open and its head has gone"
     tab.click("Delete Tern Air")
     tab.click("Delete the round")
     expect us.ann.send(Server.deals.list()).map(deal => copy deal.id) == [closed]
+  })
+}
+
+test "an admin on the team can't take its head away or delete the round, and another admin can"
+    with scenarios, test_tabs {
+  play(() => {
+    (us, admin) = (Crew(), signed_in("admin"))
+    id = us.answered_deal()
+    admin.send(Server.people.set_role(us.ids[0], :admin))
+    expect us.ann.send(Server.people.set_disabled(us.hal_id, true)) fails e
+      and e.message == refused_as_teammate
+    expect us.ann.send(Server.people.set_role(us.hal_id, :member)) fails e
+      and e.message == refused_as_teammate
+
+    admin.send(Server.people.set_role(us.hal_id, :member))
+    tab = us.ann.open_tab("/people")
+    tab.click("Delete Tern Air")
+    tab.click("Delete the round")
+    expect tab.screen().contains(refused_as_teammate) and us.bo.send(Server.deals.list()).size == 1
+    admin.send(Server.stranded.delete(id))
+    expect us.bo.send(Server.deals.list()).is_empty()
   })
 }
