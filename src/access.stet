@@ -40,6 +40,26 @@ pub spec fn is_asked(db: State, user: User, deal_id: Str) -> Bool {
   saved.closed_at is none and any seat in saved.terms.team { seat.person_id == user.id }
 }
 
+// Whether the first person is on the team of an open round that the second heads.
+pub spec fn is_headed_by(db: State, member_id: Str, head_id: Str) -> Bool {
+  any id: Text {
+    db.deals.row(id) is some(saved)
+      and saved.closed_at is none
+      and saved.terms.names(member_id)
+      and saved.head_id == head_id
+  }
+}
+
+// Whether two people are on the team of the same open round.
+pub spec fn are_teammates(db: State, one_id: Str, other_id: Str) -> Bool {
+  one_id != other_id and any id: Text {
+    db.deals.row(id) is some(saved)
+      and saved.closed_at is none
+      and saved.terms.names(one_id)
+      and saved.terms.names(other_id)
+  }
+}
+
 pub fn deal_to_answer(db: State, user: User, id: Str) -> Deal {
   claim succeeds == is_asked(db, user, id)
   claim if succeeds { db.has_deal(id, result) }

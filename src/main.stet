@@ -10,6 +10,7 @@ import server/compression
 import server/config
 import server/earlier_pages
 import server/http
+import server/members
 import server/private_rows
 import server/saved_state
 import ./access
@@ -20,6 +21,12 @@ import ./state { database }
 
 // Nothing else can look inside a saved set of points, or at an award.
 claim never uses private_rows.read_as except [access.answer, access.award, state.inside]
+
+// These are the only ways to shut someone out, and each claims that it spares an open round.
+claim never uses members.disable except [people.set_disabled]
+claim never uses members.set_role except [people.give_role, members.add_admin_from_env_with]
+claim never uses members.withdraw_invitation except [people.withdraw]
+claim never uses members.remove_account except [members.withdraw_invitation]
 
 fn main() {
   system.private_file_modes()  // so that this machine's other users can't read what it saves

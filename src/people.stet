@@ -9,6 +9,7 @@ import settings
 import server/backend { After, Staff, Tx }
 import server/members
 import server/password_reset
+import ./access
 import ./account
 import ./account { UserName }
 import ./account_mail
@@ -82,7 +83,7 @@ Invitation is backend.Change {
   fn save(self, staff: Staff, edit db: State, edit tx: Tx) {
     if @role is not :member { roles.check_at_least(staff.role, :admin) }
     member = password_reset.invite(edit tx, @email, members.as_staff(staff), database)
-    members.set_role(edit tx, member.id, @role.rank(), members.as_staff(staff), database)
+    give_role(staff, db, edit tx, member.id, @role)
     first_given =
       db.names.get(member.id) else return account.add_name(edit db.names, tx, member.id, @name)
     if state.name_key(@name) != state.name_key(first_given) {
@@ -93,6 +94,10 @@ Invitation is backend.Change {
 
 // Removes someone who hasn't accepted, which ends their link and frees their address.
 export mutation withdraw(staff: Staff, edit db: State, edit tx: Tx, id: Text) {
+  claim if succeeds {
+    not access.are_teammates(old db, staff.id, id) and not access.is_headed_by(old db, staff.id, id)
+  }
+
   members.withdraw_invitation(edit tx, id, members.as_staff(staff), database)
   if db.deals.count_by(it => it.person, id) > 0 {
     fail calls.invalid("They're named on a deal, so disable their account instead.")
@@ -101,19 +106,32 @@ export mutation withdraw(staff: Staff, edit db: State, edit tx: Tx, id: Text) {
   db.names.remove(id)
 }
 
-export mutation set_role(staff: Staff, edit _db: State, edit tx: Tx, id: Text, role: Role) {
+export mutation set_role(staff: Staff, edit db: State, edit tx: Tx, id: Text, role: Role) {
   roles.check_at_least(staff.role, :admin)
+  give_role(staff, db, edit tx, id, role)
+}
+
+fn give_role(staff: Staff, db: State, edit tx: Tx, id: Str, role: Role) {
+  claim before members.set_role(_, person_id, rank, _, _) {
+    rank >= Role.head.rank() or not access.is_headed_by(db, staff.id, person_id)
+  }
+
   members.set_role(edit tx, id, role.rank(), members.as_staff(staff), database)
 }
 
 // For someone who has left. They're signed out and can't sign in, and their rows stay.
 export mutation set_disabled(
   staff: Staff,
-  edit _db: State,
+  edit db: State,
   edit tx: Tx,
   id: Text,
   is_disabled: Bool,
 ) {
+  claim before members.disable(_, person_id, _, _) {
+    not access.are_teammates(old db, staff.id, person_id)
+      and not access.is_headed_by(old db, staff.id, person_id)
+  }
+
   if is_disabled {
     members.disable(edit tx, id, members.as_staff(staff), database)
   } else {

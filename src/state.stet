@@ -54,6 +54,10 @@ pub data DealIndexes { person: store.Index<Text> }
 
 pub DealIndexes is store.Indexes<Text, Deal> {
   fn add_keys(edit self, _id: Text, deal: Deal) {
+    claim every id: Text {
+      @person.has(id) == ((old @person).has(id) or id == deal.head_id or deal.terms.names(id))
+    }
+
     @person.add(deal.head_id)
     for seat in deal.terms.team { @person.add(seat.person_id) }
   }
@@ -131,6 +135,10 @@ pub State is saved_state.Stored {
 
     kept_heads = tx.keeps_rule("while a deal has a head, only they can change it", only_own_deals)
     proved require kept_heads
+
+    team_cannot_delete = deals.all_old_rows(before.deals, deal => not deal.terms.names(tx.user_id))
+    kept_rounds = tx.keeps_rule("nobody on a deal's team changes or deletes it", team_cannot_delete)
+    proved require kept_rounds
 
     only_own_answers = answers.all_changes(before.answers, (key, _, new_row) => {
       goes_with_deal = before.deals.has(key.0) and not deals.has(key.0)
