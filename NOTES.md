@@ -1,14 +1,19 @@
 # Notes
 
 ## Open questions
-None.
+Each says what the app does until the owner decides otherwise.
+
+- **Is an admin on a team trusted not to use a second address,** as a head is? Today they are. They could invite one as an admin, and that account would be off the team.
+- **What if every admin is on a round's team?** Then nobody can disable or demote its head, even one who has left, and a head can bring that about by naming all the admins. An admin has to promote or invite another first.
+- **May a head invite a teammate again?** They may. That ends the teammate's unused link and mails a new one, so doing it over and over could hinder someone who has yet to accept.
 
 ## Rules that always hold
 Who may see and do what:
 
 - A **member** sees the deals that they're named on, their own points and their own award. They aren't shown anyone else's points, reason or award, or who has answered.
 - A **team head** opens deals and invites members. On the deals that they opened, they see every set of points, the pairs and every award, and only they can edit the deal or close its round.
-- An **admin** gives out roles, and may open deals as a head does. That shows them nobody's points or awards on another head's deal. If an open round has lost its head, they see its lessee and can delete it.
+- An **admin** gives out roles, and may open deals as a head does. That shows them nobody's points or awards on another head's deal. If an open round has lost its head, they see its lessee, and can delete it unless they're on its team.
+- Nobody on an open round's team can shut a teammate or its head out of it, or delete it. So they can't disable a teammate or the head, or make the head a member, whoever has answered.
 - Anyone else sees nothing of a deal. A head who tries to withdraw an invitation does learn whether that person is named on any.
 
 Money:
@@ -44,6 +49,7 @@ Points and rounds:
 - If an answer or an edit comes in while the head is confirming the closing, it's refused, and they look again.
 - The head can edit or delete an open deal. An answer counts only while the team has just the people that it was written for, in any order. So if the head adds or removes someone, each earlier answer counts as missing until its author updates it, or the head changes the team back. That brings back the answer of someone who was taken off, too.
 - Someone whose account is disabled keeps their place and their award on a deal, but can't be added to one. They get no mail, so a reminder for nobody else is refused.
+- When someone's role is refused because they're on a round, they're told its lessee, and to ask an admin who isn't on that deal. They can still enable and promote people, change a teammate's role, and make a head who is an admin just a team head.
 - The team is mailed when a round opens, when someone is added or removed, and when it closes. No mail has points or amounts in it.
 
 The owner has decided these:
@@ -52,7 +58,7 @@ The owner has decided these:
 - **The head may change an open deal's pool and team,** even after reading its points.
 - **The head has no share in the pool,** though they can be on another head's team. They're trusted not to invite a second address of their own.
 - **Only the head who opened a deal reads its points,** and a deal is never handed on.
-- **A head who is disabled or demoted loses their deals,** closed ones too, until that's undone. For now, nobody can get their payroll sheets meanwhile. An admin can delete their open rounds, for another head to open afresh.
+- **A head who is disabled or demoted loses their deals,** closed ones too, until that's undone. For now, nobody can get their payroll sheets meanwhile. An admin off the team can delete their open rounds, for another head to open afresh.
 - **"Unusually much"** means that each of the two gave the other at least one and a half times an even share. In a team of six that's 30 points, where even is 20. Their points still count in full.
 - **There's one reason** for a whole set of points.
 - **Members know the pool.** So an award tells its owner how many points they got in all, and often that an answer was missing.

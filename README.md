@@ -6,7 +6,7 @@ A web app in which an aircraft leasing team divides a deal's bonus. The team hea
 
 Open http://127.0.0.1:8081, sign in, invite at least three people under People, and open a deal. `stet run` prints the mail, with each invitation's link, and a built server does so with SMTP=log. `stet prove` checks the proofs, and `stet test` runs the tests. You need Node 22.15 or later.
 
-Admins give out roles, and can demote or disable each other. Any team head can invite or disable a member. NOTES.md has the rules, and the questions that the brief leaves open.
+Admins give out roles, and can demote or disable each other. Any team head can invite or disable a member. But nobody can use their role against an open round whose team they're on. NOTES.md has the rules, and the questions that the brief leaves open.
 
 ## What's proved, and what's only tested
 
@@ -22,7 +22,8 @@ Admins give out roles, and can demote or disable each other. Any team head can i
 | A head can close an open round that hasn't changed since they looked, whatever was answered, and nobody else can | Proved, and so is that working out its awards and pairs always finishes |
 | The head is handed each member's own reason, the points that will be paid out and their pairs, and can always get a closed deal's awards for payroll | Proved for what's read for their screen and for the sheet. Sending and drawing it are only tested |
 | Only its author writes a set of points, though it goes if its deal is deleted | Proved for every change |
-| Only its head changes a deal, except that an admin may delete an open one whose head is disabled or demoted | Proved for every change, and so is that the admin then can. Listing those rounds for them is only tested |
+| Only its head changes a deal, except that an admin off its team may delete an open one whose head is disabled or demoted | Proved for every change, and so is that the admin then can. Listing those rounds for them is only tested |
+| Nobody on an open round's team can disable a teammate or its head, make its head a member, withdraw a teammate's invitation or delete the round | Proved for every call, and so is that this check refuses nobody else. The refusal's words are only tested |
 | A new or edited deal is saved as it was entered, and no other deal changes | Proved. That a valid one is accepted is only tested |
 | A closed deal's terms, points and awards never change, and nor does the name of anyone on a deal | Proved for every change |
 | Nobody is invited under a name that another account has | Proved for every change. That case and extra spaces are ignored, and that a free name is accepted, are only tested |

@@ -34,12 +34,6 @@ pub fn deal(db: State, user: User, id: Str) -> Deal {
   fail calls.not_found("That deal has been deleted, or you aren't on it.")
 }
 
-// Whether the user is on this deal's team, and its round is open.
-pub spec fn is_asked(db: State, user: User, deal_id: Str) -> Bool {
-  saved = db.deals.row(deal_id) else return false
-  saved.closed_at is none and any seat in saved.terms.team { seat.person_id == user.id }
-}
-
 // Whether the first person is on the team of an open round that the second heads.
 pub spec fn is_headed_by(db: State, member_id: Str, head_id: Str) -> Bool {
   any id: Text {
@@ -58,6 +52,41 @@ pub spec fn are_teammates(db: State, one_id: Str, other_id: Str) -> Bool {
       and saved.terms.names(one_id)
       and saved.terms.names(other_id)
   }
+}
+
+pub fn check_may_disable(db: State, user_id: Str, person_id: Str) {
+  claim fails == (are_teammates(db, user_id, person_id) or is_headed_by(db, user_id, person_id))
+
+  if person_id == user_id { return }  // The library refuses that, on a deal or not.
+  for round in open_rounds(db, person_id) { check_off_team(user_id, round) }
+}
+
+pub fn check_may_make_member(db: State, user_id: Str, person_id: Str) {
+  claim fails == is_headed_by(db, user_id, person_id)
+
+  for round in open_rounds(db, person_id) {
+    if round.head_id == person_id { check_off_team(user_id, round) }
+  }
+}
+
+// The open rounds that someone heads or is named on.
+fn open_rounds(db: State, person_id: Str) -> List<Deal> {
+  db.deals.all_with_key(it => it.person, person_id).values().filter(it => it.closed_at is none)
+}
+
+// Someone on a team has a stake in its round, so they can't use their role against it.
+pub fn check_off_team(user_id: Str, round: Deal) {
+  if round.terms.names(user_id) {
+    fail calls.forbidden(
+      "You're on the team for {round.terms.lessee}, whose round is open. Ask an admin who isn't on that deal."
+    )
+  }
+}
+
+// Whether the user is on this deal's team, and its round is open.
+pub spec fn is_asked(db: State, user: User, deal_id: Str) -> Bool {
+  saved = db.deals.row(deal_id) else return false
+  saved.closed_at is none and any seat in saved.terms.team { seat.person_id == user.id }
 }
 
 pub fn deal_to_answer(db: State, user: User, id: Str) -> Deal {

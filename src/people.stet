@@ -1,6 +1,6 @@
 // What team heads and admins do to other people's accounts. Each can change those of a lower rank,
 // and admins can also demote or disable each other. Nobody can change their own, so an admin is
-// always left.
+// always left. Nor can anyone on an open round's team shut a teammate or its head out of it.
 //
 // Nothing here sets a password or an address, since whoever can do that can sign in as anyone, and
 // read what's private to them. People choose their own passwords, by a link that's mailed to them.
@@ -116,6 +116,7 @@ fn give_role(staff: Staff, db: State, edit tx: Tx, id: Str, role: Role) {
     rank >= Role.head.rank() or not access.is_headed_by(db, staff.id, person_id)
   }
 
+  if role is :member { access.check_may_make_member(db, staff.id, id) }
   members.set_role(edit tx, id, role.rank(), members.as_staff(staff), database)
 }
 
@@ -133,6 +134,7 @@ export mutation set_disabled(
   }
 
   if is_disabled {
+    access.check_may_disable(db, staff.id, id)
     members.disable(edit tx, id, members.as_staff(staff), database)
   } else {
     members.enable(edit tx, id, members.as_staff(staff), database)

@@ -198,3 +198,40 @@ test "a head can't disable a teammate until the round has closed, whether or not
     expect disabled.map(person => copy person.name) == ["Di", "Ed"]
   })
 }
+
+test "an admin on a team can still enable and promote its people, and demote them harmlessly"
+    with scenarios {
+  play(() => {
+    (us, admin) = (Crew(), signed_in("admin"))
+    id = us.answered_deal()
+    admin.send(Server.people.set_role(us.ids[0], :admin))
+    admin.send(Server.people.set_role(us.hal_id, :member))
+    admin.send(Server.people.set_disabled(us.ids[3], true))
+
+    us.ann.send(Server.people.set_disabled(us.ids[3], false))
+    for role in [Role.head, Role.admin, Role.head] {
+      us.ann.send(Server.people.set_role(us.hal_id, role))
+    }
+
+    for role in [Role.head, Role.member] { us.ann.send(Server.people.set_role(us.ids[3], role)) }
+    give(signed_in("Di"), id, [30, 30, 40])
+    us.close(id)
+  })
+}
+
+test "when disabling someone races a deal that makes them a teammate, just one goes through"
+    with scenarios {
+  play(() => {
+    us = Crew()
+    signed_in("admin").send(Server.people.set_role(us.ids[0], :head))
+    calls_at_once = [
+      us.hal.new_call(Server.rounds.open(terms_for(us.ids))),
+      us.ann.new_call(Server.people.set_disabled(us.ids[1], true)),
+    ]
+
+    simulate(only: [], () => {
+      worked = tasks.map_index(2, i => calls_at_once[i].send().status() == 200)
+      expect worked[0] != worked[1]
+    })
+  })
+}

@@ -1,8 +1,9 @@
 // Open rounds whose head has been disabled or demoted. Nobody can close one, and handing it on
-// would show its points to someone that they weren't written for. So an admin deletes it, and
-// another head opens the deal afresh.
+// would show its points to someone that they weren't written for. So an admin who isn't on its team
+// deletes it, and another head opens the deal afresh.
 import calls
 import server/backend { Staff, Tx }
+import ./access
 import ./account
 import ./roles { Role }
 import ./state { database, State }
@@ -24,10 +25,14 @@ export query list(staff: Staff) -> List<StrandedRound> {
 export mutation delete(_: Staff, edit db: State, edit tx: Tx, id: Text) {
   claim succeeds
     == (old tx.role >= Role.admin.rank()
-      and (old db).deals.row(id)?.is_stranded(old tx.members) == true)
+      and (old db).deals.row(id) is some(saved)
+      and saved.is_stranded(old tx.members)
+      and not saved.terms.names(old tx.user_id))
 
   roles.check_at_least(tx.role, :admin)
-  if db.deals.get(id)?.is_stranded(tx.members) != true {
+  if db.deals.get(id) is some(round) and round.is_stranded(tx.members) {
+    access.check_off_team(tx.user_id, round)
+  } else {
     fail calls.not_found("That round has been deleted, or has its head back.")
   }
 
