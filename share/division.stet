@@ -7,18 +7,33 @@ import ./terms { max_team_size, min_team_size }
 
 pub type Cents = Int where 0 <= it <= 100_000_000_000
 
-// The points that one member gave to each, or none if their answer is missing.
+// The weight that one member's answer gives to each, or none if it's missing. Someone's share of
+// the slice is their weight over the row's sum, so it needn't be a whole number of points.
 pub type Row = List<Size>?
 
-// Each row that's there gives a hundred points to the others.
+// The most that a row adds up to, which keeps its arithmetic from overflowing.
+const max_row_sum = all_points * max_team_size * max_team_size
+
+pub type ShownPoints = Decimal(2)
+
+// Each row that's there gives its whole slice to the others.
 pub fn is_grid(rows: [Row]) -> Bool {
   min_team_size <= rows.size <= max_team_size
     and every giver in 0..rows.size { is_row(rows[giver], giver, rows.size) }
 }
 
 pub fn is_row(row: Row, giver: Size, team_size: Size) -> Bool {
-  points = row else return true
-  points.size == team_size and points.get(giver) == 0 and points.sum() == all_points
+  weights = row else return true
+  weights.size == team_size and weights.get(giver) == 0 and 0 < weights.sum() <= max_row_sum
+}
+
+// A share as points out of a hundred. It's rounded, so neither money nor who is a pair goes by it.
+pub fn shown_points(weights: [Size], receiver: Size) -> ShownPoints {
+  require receiver < weights.size, 0 < weights.sum() <= max_row_sum
+  claim 2 * (result.units * weights.sum() - 100_00 * weights[receiver]).abs() <= weights.sum()
+
+  whole = weights.sum()
+  ShownPoints.units((100_00 * weights[receiver] + whole / 2) / whole)
 }
 
 // Returns each member's award, which is what they get from all the slices.
@@ -71,14 +86,14 @@ pub fn divide_slice(slice: Cents, row: Row, giver: Size, team_size: Size) -> Lis
     is_row(row, giver, team_size)
   claim result.size == team_size and result.sum() == slice and result[giver] == 0
   claim every member, gift in result {
-    if row is some(points) {
-      is_within_a_cent(gift, slice, points[member], 100)
+    if row is some(weights) {
+      is_within_a_cent(gift, slice, weights[member], weights.sum())
     } else {
       member == giver or is_within_a_cent(gift, slice, 1, team_size - 1)
     }
   }
 
-  if row is some(points) { return split(slice, points) }
+  if row is some(weights) { return split(slice, weights) }
   var evenly = List.filled(team_size, Size(1))
   evenly[giver] = 0
   split(slice, evenly)
@@ -86,7 +101,7 @@ pub fn divide_slice(slice: Cents, row: Row, giver: Size, team_size: Size) -> Lis
 
 // What's left over from each part is carried into the next, so no cent is lost.
 fn split(amount: Cents, weights: [Size]) -> List<Cents> {
-  require 0 < weights.sum() <= all_points
+  require 0 < weights.sum() <= max_row_sum
   claim result.size == weights.size and result.sum() == amount
   claim every i, part in result { is_within_a_cent(part, amount, weights[i], weights.sum()) }
 

@@ -19,3 +19,8 @@ test "the largest pool is divided among the largest team" {
   expect divided.sum() == 1_000_000_000_00
   expect divided.all(award => (award - 20_000_000_00).abs() < 50)
 }
+
+test "a share is paid as it is, and only rounded where it's shown as points" {
+  expect divide_slice(900_000_00, some([0, 2, 1]), 0, 3) == [0, 600_000_00, 300_000_00]
+  expect shown_points([0, 2, 1], 1) == 66.67 and shown_points([0, 2, 1], 2) == 33.33
+}

@@ -1,18 +1,19 @@
 // Finds the pairs who gave each other unusually much. People are known by their place in the team.
-import ./division { is_grid, Row }
+import ./division { is_grid, Row, shown_points, ShownPoints }
 import ./terms { max_team_size }
 
-pub data Pair { first: Size, second: Size, from_first: Int, from_second: Int }
+pub data Pair { first: Size, second: Size, from_first: ShownPoints, from_second: ShownPoints }
 
-// The fewest points that are one and a half times an even share.
+// The fewest whole points that are one and a half times an even share.
 pub fn threshold(team_size: Size) -> Int {
   require team_size > 1
+  claim (result - 1) * (team_size - 1) < 150 <= result * (team_size - 1)
 
   150.ceil_div(team_size - 1)
 }
 
 spec fn gave_much(rows: [Row], giver: Int, receiver: Int) -> Bool {
-  rows[giver] is some(points) and 2 * points[receiver] * (rows.size - 1) >= 3 * 100
+  rows[giver] is some(weights) and 2 * weights[receiver] * (rows.size - 1) >= 3 * weights.sum()
 }
 
 spec fn both_gave_much(rows: [Row], one: Int, other: Int) -> Bool {
@@ -27,8 +28,10 @@ spec fn times_listed(listed: [Pair], one: Int, other: Int) -> Int {
 spec fn is_unusual(rows: [Row], pair: Pair) -> Bool {
   pair.first < pair.second < rows.size
     and both_gave_much(rows, pair.first, pair.second)
-    and rows[pair.first]?.get(pair.second) == pair.from_first
-    and rows[pair.second]?.get(pair.first) == pair.from_second
+    and rows[pair.first] is some(of_first)
+    and rows[pair.second] is some(of_second)
+    and shown_points(of_first, pair.second) == pair.from_first
+    and shown_points(of_second, pair.first) == pair.from_second
 }
 
 // Lists every such pair once, and no other, with the most generous first.
@@ -81,12 +84,20 @@ fn pair_of(rows: [Row], first: Size, second: Size) -> Pair? {
 
   // Nobody is singled out for spreading their points as evenly as whole numbers allow.
   claim if result is some(pair) {
-    min(pair.from_first, pair.from_second) > 100.ceil_div(rows.size - 1)
+    min(pair.from_first.units, pair.from_second.units) > 100 * 100.ceil_div(rows.size - 1)
   }
 
-  (from_first, from_second) = ((try rows[first])[second], (try rows[second])[first])
-  if min(from_first, from_second) < threshold(rows.size) { return none }
-  Pair { first, second, from_first, from_second }
+  from_first = try points_if_much(rows, first, second)
+  Pair { first, second, from_first, from_second: try points_if_much(rows, second, first) }
+}
+
+fn points_if_much(rows: [Row], giver: Size, receiver: Size) -> ShownPoints? {
+  require is_grid(rows), giver < rows.size, receiver < rows.size
+  claim if result is some(points) { (2 * points.units + 1) * (rows.size - 1) >= 2 * 150_00 }
+
+  weights = try rows[giver]
+  if weights[receiver] < (3 * weights.sum()).ceil_div(2 * (rows.size - 1)) { return none }
+  shown_points(weights, receiver)
 }
 
 pub fn Pair.joins(self, one: Size, other: Size) -> Bool {
@@ -96,10 +107,13 @@ pub fn Pair.joins(self, one: Size, other: Size) -> Bool {
 // What the rest of those who answered gave `receiver` on average. If that's high too, the pair may
 // just have done most of the work.
 pub fn Pair.average_from_the_rest(self, rows: [Row], receiver: Size) -> F64? {
-  var given = List<Int>()
+  var total = 0.0, count = 0
   for giver, row in rows {
-    if giver != @first and giver != @second and row is some(points) { given.push(points[receiver]) }
+    if giver != @first and giver != @second and row is some(weights) {
+      total += 100.0 * F64(weights[receiver]) / F64(weights.sum())
+      count += 1
+    }
   }
 
-  if given.is_empty() { none } else { F64(given.sum()) / F64(given.size) }
+  if count == 0 { none } else { total / F64(count) }
 }

@@ -38,3 +38,10 @@ test "in the largest team, everyone can be in many pairs" {
   found = unusual(rows)
   expect found.size == 25 * 25 and found.all(pair => (pair.second - pair.first) % 2 == 1)
 }
+
+test "a share that isn't a whole number of points isn't rounded to the threshold" {
+  // In a team of five it's 37.5 points.
+  back = each(1_499, 1_500)
+  found = unusual([some([0, 3, 5, 0, 0]), some([back, 0, 4_000 - back, 0, 0]), none, none, none])
+  expect found.size == (if back == 1_500 { 1 } else { 0 })
+}

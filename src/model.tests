@@ -138,7 +138,7 @@ fn expect_head_agrees(model: Model, us: Crew, id: Str) {
   for row, giver in model.team {
     expect shown.responses[row].status == model.status(giver)
     for column, receiver in model.team {
-      expect shown.responses[row].points?.get(column) == model.points(giver, receiver)
+      expect shown.responses[row].weights?.get(column) == model.points(giver, receiver)
     }
   }
 

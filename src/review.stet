@@ -8,7 +8,7 @@ import ./access
 import ./grid
 import ./state { Deal, State }
 
-pub data Response { status: AnswerStatus, points: Row, reason: Text }
+pub data Response { status: AnswerStatus, weights: Row, reason: Text }
 
 // The responses and awards are in the team's order. The awards are in cents, and there are none
 // while the round is open.
@@ -18,7 +18,7 @@ spec fn shows(sent: Review, answers: [Answer?], rows: [Row]) -> Bool {
   sent.responses.size == answers.size
     and identical(sent.pairs, pairs.unusual(rows))
     and every member, response in sent.responses {
-      identical(response.points, rows[member])
+      identical(response.weights, rows[member])
         and response.reason == (answers[member]?.reason else "")
     }
 }
@@ -46,7 +46,7 @@ fn review_of(deal: Terms, answers: [Answer?], take awards: List<Int>?) -> Review
 
   // The head is told that an answer is in just when its points will count.
   claim every response in result.responses {
-    (response.status is :sent) == (response.points is not none)
+    (response.status is :sent) == (response.weights is not none)
   }
 
   // Closing makes a Review, so no answer may stop one from being made.
@@ -56,7 +56,7 @@ fn review_of(deal: Terms, answers: [Answer?], take awards: List<Int>?) -> Review
   rows = grid.rows(deal, answers)
   responses = List.filled_by(answers.size, member => Response {
     status: status_of(answers[member], deal.others(deal.team[member].person_id)),
-    points: rows[member],
+    weights: rows[member],
     reason: answers[member]?.reason else "",
   })
 

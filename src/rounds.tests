@@ -262,7 +262,7 @@ test "a head adds someone they forgot, and a member updates their points"
     bo.type("Points for Ann", "35")
     bo.type("Points for Di", "25")
     bo.click("Update my points")
-    expect us.review(id).responses[2].points == some([35, 25, 0, 40])
+    expect us.review(id).responses[2].weights == some([35, 25, 0, 40])
   })
 }
 
@@ -297,7 +297,7 @@ test "a member who is typing when a teammate is taken off can still finish"
     bo.click("Send my points")
     expect bo.screen().contains("this has changed since you opened it")
     bo.click("Send my points")
-    expect us.review(id).responses[1].points == some([60, 0, 40])
+    expect us.review(id).responses[1].weights == some([60, 0, 40])
   })
 }
 

@@ -76,7 +76,7 @@ test "an answer is kept from a demoted head, someone taken off, and a teammate w
 // two_worlds can't make these calls up. The closing is a guess that nobody has answered, which the
 // refusal mustn't confirm.
 pub fn try_to_manage(outsiders: [TestClient], id: Str, saved: Terms) {
-  guess = List.filled(saved.team.size, Response { status: :missing, points: none, reason: "" })
+  guess = List.filled(saved.team.size, Response { status: :missing, weights: none, reason: "" })
   for outsider in outsiders {
     _ = outsider.post_call(Server.closing.close(id, Seen.of(Round {
       terms: saved,

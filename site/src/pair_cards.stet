@@ -1,14 +1,14 @@
 // The pairs on one deal who gave each other unusually much.
 import icons { Icon }
 import locale
-import ../../share/division { Row }
+import ../../share/division { Row, ShownPoints }
 import ../../share/pairs { Pair }
 import ../../src/deal_page { Teammate }
 import ../../src/review { Review }
 import ./layout { Named }
 
 pub view PairCards(team: List<Teammate>, review: Review) {
-  live rows = review.responses.map(response => copy response.points)
+  live rows = review.responses.map(response => copy response.weights)
   live least = pairs.threshold(team.size)
 
   <hgroup>
@@ -40,10 +40,10 @@ pub view PairCards(team: List<Teammate>, review: Review) {
   </div>
 }
 
-view PairHalf(person: Teammate, got: Int, usual: F64?) {
+view PairHalf(person: Teammate, got: ShownPoints, usual: F64?) {
   <div>
     <Named name={person.name} detail={person.discipline.label}/>
-    <p class="got">"Got " <strong>"{got}"</strong> " points"</p>
+    <p class="got">"Got " <strong>{locale.number(got)}</strong> " points"</p>
     <p class="muted">
       if usual is some(average) {
         "{locale.number(average, max_decimals: 1)} on average from the rest"

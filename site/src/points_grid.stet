@@ -3,6 +3,7 @@ import fields
 import locale
 import extra/data_table
 import ../../share/answer { all_points }
+import ../../share/division { shown_points }
 import ../../src/deal_page { Teammate }
 import ../../src/review { Review }
 import ./layout { Named, whole_team }
@@ -32,17 +33,18 @@ pub view PointsGrid(team: List<Teammate>, review: Review) {
 
 view GridCell(review: Review, giver: Size, receiver: Size) {
   live other_count = review.responses.size - 1
-  live given = review.responses.get(giver)?.points?.get(receiver)
 
   if giver == receiver {
     <span class="cell muted">"–"</span>
-  } else if @given is some(given) {
+  } else if review.responses.get(giver)?.weights is some(weights) and receiver < weights.size {
+    given = shown_points(weights, receiver)
+
     // An even share has the same shade in a team of any size.
     <span
-      class="cell shade-{min(5, given * @other_count / 40)}"
+      class="cell shade-{min(5, given.units * @other_count / 40_00)}"
       class.paired={review.pairs.any(pair => pair.joins(giver, receiver))}
     >
-      "{given}"
+      {locale.number(given)}
     </span>
   } else {
     <span class="cell assumed">
