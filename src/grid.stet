@@ -26,6 +26,40 @@ spec fn is_for_team(sent: Answer, deal: Terms, giver_id: Str) -> Bool {
     }
 }
 
+spec fn is_named(gifts: [Gift], giver_id: Str, seat: Seat) -> Bool {
+  seat.person_id != giver_id and any gift in gifts { gift.person_id == seat.person_id }
+}
+
+spec fn named_points(gifts: [Gift], giver_id: Str, seat: Seat) -> Int {
+  if is_named(gifts, giver_id, seat) { points_to(gifts, seat.person_id) } else { 0 }
+}
+
+// A teammate whom the gifts don't name has an even share. Those whom they do name divide the rest
+// in proportion to their points, or evenly if those are all 0.
+spec fn has_shares_of(weights: [Size], gifts: [Gift], team: [Seat], giver_id: Str) -> Bool {
+  named_count = team.count(seat => is_named(gifts, giver_id, seat))
+  named_total = team.sum(seat => named_points(gifts, giver_id, seat))
+  every receiver, seat in team {
+    if is_named(gifts, giver_id, seat) and named_total > 0 {
+      weights[receiver] * (team.size - 1) * named_total
+        == weights.sum() * named_count * points_to(gifts, seat.person_id)
+    } else {
+      seat.person_id == giver_id or weights[receiver] * (team.size - 1) == weights.sum()
+    }
+  }
+}
+
+spec fn keeps_proportions(weights: [Size], gifts: [Gift], team: [Seat], giver_id: Str) -> Bool {
+  every one, first in team {
+    every other, second in team {
+      if is_named(gifts, giver_id, first) and is_named(gifts, giver_id, second) {
+        weights[one] * points_to(gifts, second.person_id)
+          == weights[other] * points_to(gifts, first.person_id)
+      }
+    }
+  }
+}
+
 // `answers` has each member's, in the team's order.
 pub fn rows(deal: Terms, answers: [Answer?]) -> List<Row> {
   require answers.size == deal.team.size
@@ -45,6 +79,20 @@ pub fn rows(deal: Terms, answers: [Answer?]) -> List<Row> {
       every receiver, seat in deal.team {
         points[receiver] == points_to(sent.gifts, seat.person_id)
       }
+    }
+  }
+
+  // However the team has changed, no answer is thrown away.
+  claim every giver, row in result { (row is none) == (answers[giver] is none) }
+
+  // Each gives the shares that it should, and the proportion between two people whom it names is
+  // still the one that was written. `State.rules` keeps a saved answer from naming anyone twice.
+  claim every giver, row in result {
+    if row is some(weights)
+        and answers[giver] is some(sent)
+        and sent.gifts.all_distinct(gift => gift.person_id) {
+      has_shares_of(weights, sent.gifts, deal.team, deal.team[giver].person_id)
+        and keeps_proportions(weights, sent.gifts, deal.team, deal.team[giver].person_id)
     }
   }
 
