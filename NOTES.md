@@ -18,10 +18,11 @@ Who may see and do what:
 
 Money:
 
-- Your own points never change your own award, not even by a cent of rounding.
-- Awards add up exactly to the pool, and none is negative.
+- Your own points never change your own award, not even by a cent of rounding, however the team has changed.
+- Awards add up exactly to the pool, however the team has changed, and none is negative.
 - Everyone gives away an equal slice of the pool, to the cent.
-- A slice is divided as its giver's points are, to the cent.
+- A slice follows the shares that its giver's answer gives, to within a cent. They aren't first rounded to whole points.
+- A change of team never changes the proportion between the shares that an answer gives to two people whom it names and who are still on the team.
 - A missing answer counts as an even division among the others.
 
 Points and rounds:
@@ -47,7 +48,9 @@ Points and rounds:
 - A head can't enter a signing date that's still to come, or a due date that has passed, in every time zone.
 - A member can change or withdraw their answer until the round closes. The head sees each answer as it's sent.
 - If an answer or an edit comes in while the head is confirming the closing, it's refused, and they look again.
-- The head can edit or delete an open deal. An answer counts only while the team has just the people that it was written for, in any order. So if the head adds or removes someone, each earlier answer counts as missing until its author updates it, or the head changes the team back. That brings back the answer of someone who was taken off, too.
+- The head can edit or delete an open deal. Each answer stays saved as it was written, so changing the team back restores it exactly, even that of someone who was taken off.
+- An answer that was written for another team carries over while its author is on the team, until they update or withdraw it. Each teammate whom it doesn't name gets an even share of the slice. The rest goes to those whom it names, even with 0, in proportion to their points, or evenly if those are all 0. Pairs go by these shares, on a deal and across deals.
+- A deal that closed before answers carried over keeps its awards, points and pairs. There, an answer for another team was paid as an even division, and its screens still say so.
 - Someone whose account is disabled keeps their place and their award on a deal, but can't be added to one. They get no mail, so a reminder for nobody else is refused.
 - When someone's role is refused because they're on a round, they're told its lessee, and to ask an admin who isn't on that deal. They can still enable and promote people, change a teammate's role, and make a head who is an admin just a team head.
 - The team is mailed when a round opens, when someone is added or removed, and when it closes. No mail has points or amounts in it.

@@ -14,8 +14,11 @@ pub type Reason = Text
 
 pub data Answer { gifts: Gifts, reason: Reason }
 
-pub fn Answer.points_for(self, person_id: Str) -> Points {
-  @gifts.first_where(gift => gift.person_id == person_id)?.points else 0
+pub fn Answer.points_for(self, person_id: Str) -> Points { @written_for(person_id) else 0 }
+
+// Returns none for someone whom the answer doesn't name.
+pub fn Answer.written_for(self, person_id: Str) -> Points? {
+  @gifts.first_where(gift => gift.person_id == person_id)?.points
 }
 
 // Whether this divides its points among just these people. It no longer does if the team has
@@ -24,12 +27,9 @@ pub fn Answer.divides_among(self, others: [Text]) -> Bool {
   @gifts.size == others.size and others.all(id => @gifts.any(gift => gift.person_id == id))
 }
 
-// An outdated answer was written for a team that has since changed, and counts as a missing one.
-pub type AnswerStatus = missing | outdated | sent
+// An answer that was written for another team is carried over. It's only outdated, which counts as
+// missing, on a deal that closed before answers carried over.
+pub type AnswerStatus = missing | outdated | carried_over | sent
 
-pub fn status_of(saved: Answer?, others: [Text]) -> AnswerStatus {
-  match saved {
-    none => :missing
-    some(sent) => if sent.divides_among(others) { :sent } else { :outdated }
-  }
-}
+// Whether the author's slice follows their answer.
+pub fn AnswerStatus.counts(self) -> Bool { self is :carried_over | :sent }

@@ -94,9 +94,15 @@ pub fn divide_slice(slice: Cents, row: Row, giver: Size, team_size: Size) -> Lis
   }
 
   if row is some(weights) { return split(slice, weights) }
-  var evenly = List.filled(team_size, Size(1))
-  evenly[giver] = 0
-  split(slice, evenly)
+  split(slice, even_weights(giver, team_size))
+}
+
+pub fn even_weights(giver: Size, team_size: Size) -> List<Size> {
+  require giver < team_size <= max_team_size
+
+  var weights = List.filled(team_size, Size(1))
+  weights[giver] = 0
+  weights
 }
 
 // What's left over from each part is carried into the next, so no cent is lost.

@@ -43,6 +43,6 @@ export mutation close(user: User, edit db: State, edit tx: Tx, id: Text, seen: S
 
   awards = grid.awards(deal.terms, access.all_answers(db, user, id, deal))
   db.awards.put(id, Private(deal.head_id, awards))
-  db.deals.put(id, Deal { ..deal, closed_at: tx.now })
+  db.deals.put(id, Deal { ..deal, closed_at: tx.now, closed_with_carry_over: true })
   notices.tell(edit tx, id, deal.terms.team, :closed)
 }

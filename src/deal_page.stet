@@ -1,6 +1,6 @@
 // All that one deal's screen shows.
 import server/backend { User }
-import ../share/answer { AnswerStatus, status_of }
+import ../share/answer { AnswerStatus }
 import ../share/terms { Discipline, Terms }
 import ./access
 import ./account
@@ -60,7 +60,7 @@ export query get(user: User, db: State, id: Text) -> DealPage {
 pub fn own_part(db: State, user: User, id: Str, deal: Deal) -> OwnPart {
   (saved, others) = (access.answer(db, user, id, user.id), deal.terms.others(user.id))
   OwnPart {
-    status: status_of(saved, others),
+    status: deal.status_of(user.id, saved),
     sheet: points.sheet_for(saved, others),
     award: access.award(db, user, id, user.id),
   }

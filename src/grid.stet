@@ -1,7 +1,7 @@
 // Lays a deal's answers out as a grid, with a row and a column for each member in the team's order.
 part proofs/grid
 
-import ../share/answer { Answer, Gift, status_of }
+import ../share/answer { Answer, Gift, Points }
 import ../share/division { Row }
 import ../share/terms { Seat, Terms }
 
@@ -67,15 +67,11 @@ pub fn rows(deal: Terms, answers: [Answer?]) -> List<Row> {
   // Any answers at all give a grid that can be paid out, even those for another team.
   claim result.size == answers.size and division.is_grid(result)
 
-  // An answer counts just when it's for the team as it is now.
+  // If an answer is for the team as it is now, its weights are its points.
   claim every giver, row in result {
-    (row is not none)
-      == (answers[giver] is some(sent) and is_for_team(sent, deal, deal.team[giver].person_id))
-  }
-
-  // Each point is in its giver's row and its receiver's column.
-  claim every giver, row in result {
-    if row is some(points) and answers[giver] is some(sent) {
+    if row is some(points)
+        and answers[giver] is some(sent)
+        and is_for_team(sent, deal, deal.team[giver].person_id) {
       every receiver, seat in deal.team {
         points[receiver] == points_to(sent.gifts, seat.person_id)
       }
@@ -134,24 +130,58 @@ pub proof fn own_answer_never_changes_own_award(
   )
 }
 
-fn row_of(deal: Terms, giver: Size, saved: Answer?) -> Row {
+pub fn row_of(deal: Terms, giver: Size, saved: Answer?) -> Row {
   require giver < deal.team.size
-  claim (result is none) == (status_of(saved, deal.others(deal.team[giver].person_id)) != :sent)
-  claim (result is not none)
-    == (saved is some(sent) and is_for_team(sent, deal, deal.team[giver].person_id))
-  claim division.is_row(result, giver, deal.team.size)
-  claim if result is some(points) and saved is some(sent) {
+  claim (result is none) == (saved is none) and division.is_row(result, giver, deal.team.size)
+  claim if result is some(points)
+      and saved is some(sent)
+      and is_for_team(sent, deal, deal.team[giver].person_id) {
     every receiver, seat in deal.team { points[receiver] == points_to(sent.gifts, seat.person_id) }
+  }
+
+  claim if result is some(weights)
+      and saved is some(sent)
+      and sent.gifts.all_distinct(gift => gift.person_id) {
+    has_shares_of(weights, sent.gifts, deal.team, deal.team[giver].person_id)
+      and keeps_proportions(weights, sent.gifts, deal.team, deal.team[giver].person_id)
   }
 
   sent = try saved
   giver_id = deal.team[giver].person_id
   proof dividing_among_the_others(sent, deal, giver)
-  if not sent.divides_among(deal.others(giver_id)) { return none }
+  if not sent.divides_among(deal.others(giver_id)) { return carry_over(deal, giver, sent) }
   prove every seat in deal.team {
     sent.points_for(seat.person_id) == points_to(sent.gifts, seat.person_id)
   }
 
   proof no_point_is_lost(sent.gifts, deal.team)
   deal.team.map(seat => Size(sent.points_for(seat.person_id)))
+}
+
+// The weights of an answer that was written for another team.
+fn carry_over(deal: Terms, giver: Size, sent: Answer) -> List<Size> {
+  require giver < deal.team.size
+  claim division.is_row(some(result), giver, deal.team.size)
+  claim if sent.gifts.all_distinct(gift => gift.person_id) {
+    has_shares_of(result, sent.gifts, deal.team, deal.team[giver].person_id)
+      and keeps_proportions(result, sent.gifts, deal.team, deal.team[giver].person_id)
+  }
+
+  giver_id = deal.team[giver].person_id
+  written: List<Points?> = deal.team.map(seat => if seat.person_id == giver_id {
+    none
+  } else {
+    sent.written_for(seat.person_id)
+  })
+
+  named_count = written.count(points => points is not none)
+  named_total = written.sum(points => Int(points else 0))
+  if named_total == 0 { return division.even_weights(giver, deal.team.size) }
+
+  // An even share is the average of the named teammates' points. Multiplying every weight by their
+  // count makes that a whole number.
+  var weights =
+    written.map(it => Size(if it is some(points) { points * named_count } else { named_total }))
+  weights[giver] = 0
+  weights
 }

@@ -43,7 +43,44 @@ test "an award is the brief's sum, but for rounding" (pool: Pool, size: TeamSize
   }
 }
 
-test "an answer from before someone was swapped for another counts as missing" {
+// The ticket's share of a slice, with no rounding.
+fn exact_share(saved: Answer?, others: [Text], receiver_id: Str) -> F64 {
+  even = 1.0 / F64(others.size)
+  named = (saved else return even).gifts.filter(gift => others.has(gift.person_id))
+  theirs = named.first_where(gift => gift.person_id == receiver_id) else return even
+  (rest, total) = (1.0 - even * F64(others.size - named.size), named.sum(gift => gift.points))
+  if total == 0 { rest / F64(named.size) } else { rest * F64(theirs.points) / F64(total) }
+}
+
+test "after any change of team, a slice follows its answer's shares to within a cent" (
+  pool: Pool,
+  size: TeamSize,
+  new_size: TeamSize,
+  seed: u32,
+) {
+  var ids: List<Text> = List.filled_by(max(size, new_size) + 2, i => "{i}"), rng = random.new(seed)
+  before = terms_for(ids[..size])
+  written = drawn_answers(before, seed)
+  rng.shuffle(edit ids)
+  deal = terms_for(ids[..new_size])
+  answers = deal.team.map(
+    seat => copy written[try before.team.find_where(it => it.person_id == seat.person_id)]
+  )
+  for giver, row in rows(deal, answers) {
+    others = deal.others(ids[giver])
+    for receiver, gift in division.divide_slice(pool.units, row, giver, new_size) {
+      share = if receiver == giver {
+        0.0
+      } else {
+        exact_share(answers[giver], others, ids[receiver])
+      }
+
+      expect (F64(gift) - F64(pool.units) * share).abs() < 1.0
+    }
+  }
+}
+
+test "an answer from before someone was swapped for another gives the newcomer an even share" {
   gifts: List<Gift> = [Gift { person_id: "bo", points: 100 }, Gift { person_id: "cy", points: 0 }]
   answers: List<Answer?> = [some(Answer { gifts, reason: "Why." }), none, none]
   expect awards(terms_for(["ann", "bo", "cy"], 6), answers) == [200, 300, 100]

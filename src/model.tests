@@ -3,7 +3,7 @@
 import calls { Seen }
 import server/scenarios { kill, start, TestClient }
 import ../share/answer { AnswerStatus }
-import ../share/terms { seats_for }
+import ../share/terms { Money, seats_for }
 import ./crew { Crew, give, own_part }
 import ./deal_page
 import ./deals
@@ -37,8 +37,9 @@ table amounts(favor: Favor, has_three_others: Bool) -> List<Int> {
 type Step = send(Person, Favor) | all_send(Favor) | withdraw(Person) | change_team(Lineup) | restart
 type Steps = List<Step> where it.size <= 10
 
-// In cents. Every share of it is a whole number of cents, so the model needn't round.
-const pool = 36_000_00
+// In cents. Every share of it is a whole number of cents, so the model needn't round. That takes
+// factors of 51 and 99, which are what's left of 50, 49 and 1 when someone is removed.
+const pool = 1_200_00 * 51 * 99
 
 // `sent` has what each giver last gave to each of the others, even if the team has changed since.
 type Model { team: List<Person>, sent: Map<Person, Map<Person, Int>> = Map() }
@@ -47,23 +48,27 @@ fn Model.others(self, giver: Person) -> List<Person> { @team.filter(person => pe
 
 fn Model.status(self, giver: Person) -> AnswerStatus {
   given = @sent.get(giver) else return :missing
-  if Set.of(given.keys()) == Set.of(@others(giver)) { :sent } else { :outdated }
+  if Set.of(given.keys()) == Set.of(@others(giver)) { :sent } else { :carried_over }
 }
 
-fn Model.points(self, giver: Person, receiver: Person) -> Int? {
-  if @status(giver) is :sent { some(@sent[giver].get(receiver) else 0) } else { none }
+// What the giver's slice pays the receiver, in cents.
+fn Model.gift(self, giver: Person, receiver: Person) -> Int {
+  if giver == receiver { return 0 }
+  given = copy @sent.get(giver) else Map()
+  written = given.get(receiver) else return @even_share()
+  named = @others(giver).filter(person => given.has(person))
+  rest = @slice() - @even_share() * (@others(giver).size - named.size)
+  total = named.sum(person => given[person])
+  if total == 0 { rest / named.size } else { rest * written / total }
 }
 
-fn Model.award(self, receiver: Person) -> Int {
-  slice = pool / @team.size
-  @others(receiver).sum(giver => match @points(giver, receiver) {
-    some(given) => slice * given / 100
-    none => slice / (@team.size - 1)
-  })
-}
+fn Model.slice(self) -> Int { pool / @team.size }
+fn Model.even_share(self) -> Int { @slice() / (@team.size - 1) }
+
+fn Model.award(self, receiver: Person) -> Int { @team.sum(giver => @gift(giver, receiver)) }
 
 fn Model.gave_much(self, giver: Person, receiver: Person) -> Bool {
-  (@points(giver, receiver) else 0) * (@team.size - 1) >= 150
+  2 * @gift(giver, receiver) >= 3 * @even_share()
 }
 
 // Each is written as "ann bo", and they're in the alphabet's order.
@@ -137,8 +142,10 @@ fn expect_head_agrees(model: Model, us: Crew, id: Str) {
   shown = us.review(id)
   for row, giver in model.team {
     expect shown.responses[row].status == model.status(giver)
+    expect (shown.responses[row].weights is none) == (model.status(giver) is :missing)
+    weights = shown.responses[row].weights else continue
     for column, receiver in model.team {
-      expect shown.responses[row].weights?.get(column) == model.points(giver, receiver)
+      expect weights[column] * model.slice() == model.gift(giver, receiver) * weights.sum()
     }
   }
 
@@ -163,7 +170,7 @@ test "everyone is shown what a plain model says, through any round" (steps: Step
   set_time_limit(2m)
   play(() => {
     us = Crew()
-    id = us.open_deal(36_000)
+    id = us.open_deal(Money.units(pool))
     var model = Model { team: Lineup.everyone.people }
     for step in steps {
       take_step(edit model, us, id, step)

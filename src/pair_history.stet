@@ -55,7 +55,7 @@ fn add_deal(edit records: Map<List<Text>, PairRecord>, deal: HeadedDeal) {
   HeadedDeal { link, team, round, .. } = deal
   for second in 0..team.size {
     for first in 0..second {
-      if [first, second].any(place => round.responses[place].status is not :sent) { continue }
+      if [first, second].any(place => not round.responses[place].status.counts()) { continue }
       places = [first, second].sorted_by(place => team[place].person_id[..])
       ids = places.map(place => copy team[place].person_id)
       names = places.map(place => copy deal.names[place])

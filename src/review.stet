@@ -1,9 +1,8 @@
 // What only a deal's head sees of its round.
 import server/backend { User }
-import ../share/answer { Answer, AnswerStatus, status_of }
+import ../share/answer { Answer, AnswerStatus }
 import ../share/division { Row }
 import ../share/pairs { Pair }
-import ../share/terms { Terms }
 import ./access
 import ./grid
 import ./state { Deal, State }
@@ -34,31 +33,56 @@ pub fn Review.new(db: State, user: User, deal_id: Str, deal: Deal) -> Review {
 
   // The head is sent each member's own reason, the points that will be paid out, and their pairs.
   claim if succeeds and access.all_answers(db, user, deal_id, deal) returns saved {
-    shows(result, saved, grid.rows(deal.terms, saved))
+    shows(result, saved, rows_as_paid(deal, saved))
   }
 
   answers = access.all_answers(db, user, deal_id, deal)
-  review_of(deal.terms, answers, access.all_awards(db, user, deal_id, deal))
+  review_of(deal, answers, access.all_awards(db, user, deal_id, deal))
 }
 
-fn review_of(deal: Terms, answers: [Answer?], take awards: List<Int>?) -> Review {
-  require answers.size == deal.team.size
+fn review_of(deal: Deal, answers: [Answer?], take awards: List<Int>?) -> Review {
+  require answers.size == deal.terms.team.size
 
   // The head is told that an answer is in just when its points will count.
   claim every response in result.responses {
-    (response.status is :sent) == (response.weights is not none)
+    response.status.counts() == (response.weights is not none)
   }
 
   // Closing makes a Review, so no answer may stop one from being made.
   claim never panics
   claim terminates
 
-  rows = grid.rows(deal, answers)
+  rows = rows_as_paid(deal, answers)
   responses = List.filled_by(answers.size, member => Response {
-    status: status_of(answers[member], deal.others(deal.team[member].person_id)),
+    status: deal.status_of(deal.terms.team[member].person_id, answers[member]),
     weights: rows[member],
     reason: answers[member]?.reason else "",
   })
 
   Review { responses, awards, pairs: pairs.unusual(rows) }
+}
+
+fn rows_as_paid(deal: Deal, answers: [Answer?]) -> List<Row> {
+  require answers.size == deal.terms.team.size
+  claim result.size == answers.size and division.is_grid(result)
+
+  // They're the rows that closing pays, but a deal from before answers carried over counts just
+  // those that were for its team.
+  claim every member, row in result {
+    others = deal.terms.others(deal.terms.team[member].person_id)
+    if deal.closed_at is none
+        or deal.closed_with_carry_over
+        or answers[member]?.divides_among(others) == true {
+      identical(row, grid.rows(deal.terms, answers)[member])
+    } else {
+      row is none
+    }
+  }
+
+  rows = grid.rows(deal.terms, answers)
+  if deal.carries_over() { return rows }
+  List.filled_by(rows.size, member => {
+    status = deal.status_of(deal.terms.team[member].person_id, answers[member])
+    if status.counts() { copy rows[member] } else { none }
+  })
 }

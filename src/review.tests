@@ -1,5 +1,7 @@
 import test_tabs { css }
 import server/scenarios { becomes_true }
+import ../share/answer { Gift }
+import ../share/terms { terms_for }
 import ./crew { Crew, give }
 import ./main { play }
 
@@ -41,4 +43,28 @@ test "the head sees a pair who gave each other unusually much" with scenarios, t
     expect tab.texts(css(".paired")) == ["50", "70"]
     expect tab.texts(css(".shade-5")) == ["70"] and tab.texts(css(".shade-0")) == ["0", "10"]
   })
+}
+
+fn all_to_first(ids: [Text]) -> Answer? {
+  gifts = ids.map(id => Gift { person_id: id, points: if id == ids[0] { 100 } else { 0 } })
+  Answer { gifts, reason: "They led." }
+}
+
+test "a deal that closed before answers carried over keeps its points and pairs" {
+  // Ann and Bo answered before Di was added.
+  answers = [
+    all_to_first(["bo", "cy"]),
+    all_to_first(["ann", "cy"]),
+    all_to_first(["di", "ann", "bo"]),
+    all_to_first(["cy", "ann", "bo"]),
+  ]
+  open = Deal { head_id: "hal", terms: terms_for(["ann", "bo", "cy", "di"]) }
+  shown = review_of(Deal { ..open, closed_at: Moment.epoch() }, answers, none)
+  expect shown.responses.map(it => it.status) == [:outdated, :outdated, :sent, :sent]
+  expect shown.responses.map(it => copy it.weights)
+    == [none, none, some([0, 0, 0, 100]), some([0, 0, 100, 0])]
+  expect shown.pairs == [Pair { first: 2, second: 3, from_first: 100, from_second: 100 }]
+
+  // One that was left open carries them over.
+  expect review_of(open, answers, none).pairs.size == 2
 }

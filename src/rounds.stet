@@ -2,7 +2,7 @@
 import calls { Edit, Seen }
 import time
 import server/backend { Staff, Tx, User }
-import ../share/answer { Answer, status_of }
+import ../share/answer { Answer }
 import ../share/terms { Seat, Terms }
 import ./access
 import ./account { Names }
@@ -43,7 +43,7 @@ export mutation update(
   id: Text,
   change: Edit<Terms>,
 ) -> Terms {
-  // The answers are kept, so they count again if the team is changed back.
+  // The answers are kept as they were written, so changing the team back restores them.
   claim identical(db.answers, old db.answers)
   claim if succeeds {
     (old db).deals.row(id) is some(saved)
@@ -76,7 +76,7 @@ export mutation remind(user: User, edit db: State, edit tx: Tx, id: Text) {
   claim identical(db, old db)
 
   deal = access.deal_to_manage(db, user, id)
-  waiting = yet_to_answer(deal.terms, access.all_answers(db, user, id, deal))
+  waiting = yet_to_answer(deal, access.all_answers(db, user, id, deal))
   if waiting.is_empty() { fail calls.invalid("Everyone has answered.") }
   if waiting.all(seat => tx.members.get(seat.person_id)?.disabled == true) {
     fail calls.invalid("Those who haven't answered have had their accounts disabled.")
@@ -85,10 +85,10 @@ export mutation remind(user: User, edit db: State, edit tx: Tx, id: Text) {
   notices.tell(edit tx, id, waiting, :reminded)
 }
 
-fn yet_to_answer(deal: Terms, answers: [Answer?]) -> List<Seat> {
+fn yet_to_answer(deal: Deal, answers: [Answer?]) -> List<Seat> {
   var waiting = List<Seat>()
-  for place, seat in deal.team {
-    if status_of(answers[place], deal.others(seat.person_id)) is not :sent { waiting.push(seat) }
+  for place, seat in deal.terms.team {
+    if deal.status_of(seat.person_id, answers[place]) is not :sent { waiting.push(seat) }
   }
 
   waiting

@@ -119,7 +119,7 @@ test "points stay with their people when the team is put in another order" with 
   })
 }
 
-test "once someone is taken off, the others' answers count as missing until they're updated"
+test "once someone is taken off, the others' answers carry over until they're updated"
     with scenarios {
   play(() => {
     us = Crew()
@@ -128,11 +128,12 @@ test "once someone is taken off, the others' answers count as missing until they
     us.change(id, it => { it.team = seats_for(us.ids[..3]) })
     expect us.di.send(Server.deal_page.get(id)) fails e and e.kind is :not_found
     expect us.bo.send(behind) fails e and e.code == "changed_elsewhere"
-    expect own_part(us.ann, id).status is :outdated
+    expect own_part(us.ann, id).status is :carried_over
 
+    // Bo's 70 and 30 stand, and Cy's slice goes to Ann and Bo as 10 to 25.
     give(us.ann, id, [75, 25])
     us.close(id)
-    expect us.review(id).awards == some([12_000_00, 15_000_00, 9_000_00])
+    expect us.review(id).awards == some([11_828_57, 17_571_43, 6_600_00])
   })
 }
 
@@ -140,7 +141,7 @@ fn statuses(us: Crew, id: Str) -> List<AnswerStatus> {
   us.review(id).responses.map(response => response.status)
 }
 
-test "when the team is changed back, its earlier answers count again with no update"
+test "when the team is changed back, its earlier answers are restored with no update"
     with scenarios {
   play(() => {
     (us, (_, ed_id)) = (Crew(), invited("Ed"))
@@ -151,7 +152,8 @@ test "when the team is changed back, its earlier answers count again with no upd
       id = us.answered_deal()
       given = own_part(us.ann, id).sheet.gifts
       us.change(id, it => { it.team = seats_for(meanwhile) })
-      expect not statuses(us, id).has(:sent) and us.review(id).pairs.is_empty()
+      expect not statuses(us, id).has(:sent)
+      expect us.review(id).pairs.size == Int(meanwhile.has(us.ids[0]))
 
       // It's the same people who count, and not their order or their disciplines.
       us.change(id, it => { it.team = seats_for(us.ids.reversed()) })
@@ -171,11 +173,11 @@ test "an answer that was updated for the team in between doesn't come back" with
     us.change(id, it => { it.team = seats_for(us.ids[1..]) })
     give(us.bo, id, [100, 0])
     us.change(id, it => { it.team = seats_for(us.ids) })
-    expect statuses(us, id) == [:sent, :outdated, :sent, :missing]
+    expect statuses(us, id) == [:sent, :carried_over, :sent, :missing]
 
-    // Bo and Di each give 3,000 to everyone else.
+    // Bo gives 3,000 to Ann, whom his new answer doesn't name, and 6,000 to Cy.
     us.close(id)
-    expect us.own_awards(id) == [6_900_00, 9_750_00, 8_700_00, 10_650_00]
+    expect us.own_awards(id) == [6_900_00, 9_750_00, 11_700_00, 7_650_00]
   })
 }
 
@@ -255,7 +257,7 @@ test "a head adds someone they forgot, and a member updates their points"
     hal.click("Edit")
     name_for(hal, "Sales", "Di")
     hal.click("Save")
-    expect hal.is_visible("0 of 4 answered") and hal.is_visible("Answered before the team changed")
+    expect hal.is_visible("0 of 4 answered") and hal.is_visible("Carried over")
 
     wait(15s)
     expect bo.has_text(css(".alert"), "The team has changed") and bo.value("Points for Cy") == "40"

@@ -5,7 +5,7 @@ import server/members
 import server/private_rows { Private }
 import server/saved_state
 import server/store
-import ../share/answer { Answer }
+import ../share/answer { Answer, AnswerStatus }
 import ../share/terms { Terms }
 import ./grid
 import ./roles { Role }
@@ -27,8 +27,23 @@ pub NameIndexes is store.Indexes<Text, UserName> {
 pub type Names = store.Table<Text, UserName, store.InMemory, NameIndexes>
 
 // A head reads everyone's points, so they can't also share in the pool.
-pub data Deal { head_id: Text, terms: Terms, closed_at: Moment? = none }
-  where not terms.names(head_id)
+pub data Deal {
+  head_id: Text,
+  terms: Terms,
+  closed_at: Moment? = none,
+
+  // Closing sets this. A deal that closed without it treated each answer for another team as
+  // missing, and still has to show the points that it paid.
+  closed_with_carry_over: Bool = false,
+} where not terms.names(head_id)
+
+pub fn Deal.carries_over(self) -> Bool { @closed_at is none or @closed_with_carry_over }
+
+pub fn Deal.status_of(self, author_id: Str, saved: Answer?) -> AnswerStatus {
+  sent = saved else return :missing
+  if sent.divides_among(@terms.others(author_id)) { return :sent }
+  if @carries_over() { :carried_over } else { :outdated }
+}
 
 // Whether the round is open, but has nobody who can close it.
 pub fn Deal.is_stranded(self, accounts: members.Members) -> Bool {
@@ -215,7 +230,9 @@ fn State.awards_follow_points(self, id: Str) -> Bool {
   (some(deal), some(stored)) = (@deals.get(id), @awards.get(id)) else return false
   saved =
     deal.terms.team.map(seat => @answers.get((id, seat.person_id)).map(row => copy inside(row)))
-  stored.owner == deal.head_id and inside(stored) == grid.awards(deal.terms, saved)
+  stored.owner == deal.head_id
+    and deal.closed_with_carry_over
+    and inside(stored) == grid.awards(deal.terms, saved)
 }
 
 pub spec fn State.has_deal(self, id: Text, deal: Deal) -> Bool {

@@ -95,7 +95,12 @@ test "points go from one of the team to just the others" {
 }
 
 fn force_closing(edit db: State, awards: List<Int>) {
-  db.deals.put("deal", Deal { ..deal_of("hal"), closed_at: Moment.epoch() })
+  db.deals.put("deal", Deal {
+    ..deal_of("hal"),
+    closed_at: Moment.epoch(),
+    closed_with_carry_over: true,
+  })
+
   db.awards.put("deal", Private("hal", awards))
 }
 
@@ -113,6 +118,13 @@ test "a deal closes with just the awards that its points give" {
   expect not is_allowed(open_round(), "hal", db => {
     force_closing(edit db, even_awards)
     db.awards.remove("deal")
+  })
+}
+
+test "a deal can't close as if answers didn't carry over" {
+  expect not is_allowed(open_round(), "hal", db => {
+    force_closing(edit db, even_awards)
+    db.deals.put("deal", Deal { ..deal_of("hal"), closed_at: Moment.epoch() })
   })
 }
 

@@ -43,7 +43,7 @@ view DealsScreen() at "/" in Shell {
 }
 
 fn is_open(deal: ListedDeal) -> Bool { deal.standing is :asked(_) | :collecting(_) }
-fn needs_points(deal: ListedDeal) -> Bool { deal.standing is :asked(:missing) | :asked(:outdated) }
+fn needs_points(deal: ListedDeal) -> Bool { deal.standing is :asked(:missing) | :asked(:carried_over) }
 
 view NoDeals(is_head: Bool) {
   <div class="empty">
@@ -70,12 +70,12 @@ view RoundCard(deal: ListedDeal) {
     <div class="row">
       match deal.standing {
         :asked(:missing) => <span class="badge warning">"Give your points"</span>
-        :asked(:outdated) => <span class="badge warning">"Update your points"</span>
+        :asked(:carried_over) => <span class="badge warning">"Update your points"</span>
         :asked(:sent) => <span class="badge success">"Your points are in"</span>
         :collecting(answered) => <span class="badge primary">
           "{answered} of {deal.team_size} answered"
         </span>
-        :awarded(_) | :closed => {}
+        :asked(:outdated) | :awarded(_) | :closed => {}
       }
       if deal.due_on < @today {
         <span class="due end danger">"Was due {locale.date(deal.due_on, :month_and_day)}"</span>

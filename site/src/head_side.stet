@@ -47,6 +47,10 @@ view ReasonRow(person: Teammate, response: Response) {
     <Named name={person.name} detail={person.discipline.label}/>
     match response.status {
       :sent => <p class="reason">{response.reason}</p>
+      :carried_over => {
+        <p class="reason">{response.reason}</p>
+        <span class="badge warning">"Carried over"</span>
+      }
       :outdated => <p><span class="badge warning">"Answered before the team changed"</span></p>
       :missing => <p><span class="badge">"No answer"</span></p>
     }

@@ -15,9 +15,9 @@ pub view MemberSide(deal: DealPage, part: OwnPart) {
           <p class="alert success">
             "Your points are in. You can change them until the round closes."
           </p>
-        } else if part.status is :outdated {
+        } else if part.status is :carried_over {
           <p class="alert warning">
-            "The team has changed since you answered. Update your points, or your slice will be divided evenly."
+            "The team has changed since you answered. Your answer has been carried over, but please update it."
           </p>
         }
         <PointsForm deal={deal} part={part}/>

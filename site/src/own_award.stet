@@ -33,6 +33,9 @@ pub view OwnPoints(deal: DealPage, part: OwnPart) {
         </ul>
         <p class="reason muted">"“{part.sheet.reason}”"</p>
       }
+      :carried_over => <p class="muted">
+        "The team changed after you answered, so your answer was carried over."
+      </p>
       :outdated => <p class="muted">
         "The team changed after you answered, so your slice was divided evenly."
       </p>
