@@ -1,4 +1,5 @@
 // What becomes of an answer when the team changes. Each scene starts from `answered_deal`.
+import test_tabs { css }
 import server/scenarios
 import ../share/terms { seats_for }
 import ./crew { Crew, give }
@@ -77,5 +78,73 @@ test "four edits that end with the same team change nothing" with scenarios {
     set_team(us, id, [:ann, :bo, :cy, :di])
     expect us.review(id) == before
     expect awards_at_closing(us, id) == [10_200_00, 9_750_00, 8_400_00, 7_650_00]
+  })
+}
+
+// ## Through the page
+
+test "the head sees an answer marked as carried over, with its reason and the points to be paid"
+    with scenarios, test_tabs {
+  play(() => {
+    (us, id) = usual_deal()
+    set_team(us, id, Person.all)
+    if each(false, true) { us.close(id) }
+    tab = us.hal.open_tab("/deals/{id}")
+    expect tab.texts(css(".cell")).chunks(5).map(row => row.join(" ")) == [
+      "– 37.5 22.5 15 25",
+      "52.5 – 22.5 0 25",
+      "7.5 18.75 – 48.75 25",
+      "25 25 25 – 25",
+      "25 25 25 25 –",
+    ]
+    expect tab.count(css(".points-grid small", text: "Carried over")) == 3
+      and tab.count(css(".assumed")) == 2 * 4
+    expect tab.texts(css(".reasons .badge"))
+      == ["Carried over", "Carried over", "Carried over", "No answer", "No answer"]
+    expect tab.count(css(".reason", text: "They earned it.")) == 3
+
+    expect tab.screen().contains("They gave each other 37.5 points or more")
+    expect tab.texts(css(".pair .name")) == ["Ann", "Bo"]
+    expect tab.texts(css(".pair p")) == [
+      "Got 52.5 points",
+      "7.5 on average from the rest",
+      "Got 37.5 points",
+      "18.8 on average from the rest",
+    ]
+    tab.click("Pairs")
+    expect tab.texts(css(".times")) == ["1 of 1 deal that both answered"]
+  })
+}
+
+test "its author sees how an answer now counts, before the closing and after"
+    with scenarios, test_tabs {
+  play(() => {
+    (us, id) = usual_deal()
+    set_team(us, id, Person.all)
+    if each(false, true) { us.close(id) }
+    tab = us.cy.open_tab("/deals/{id}")
+    expect tab.texts(css(".own-points .name")) == ["Ann", "Bo", "Di", "Ed"]
+    expect tab.texts(css(".own-points .number"))
+      == ["7.5 points", "18.75 points", "48.75 points", "25 points"]
+    expect tab.screen().contains("carried over") and not tab.screen().contains("was divided evenly")
+  })
+}
+
+test "its author is asked to update an answer, and can send it as it is or withdraw it"
+    with scenarios, test_tabs {
+  play(() => {
+    (us, id) = usual_deal()
+    set_team(us, id, Person.all)
+    (ann, bo) = (us.ann.open_tab("/"), us.bo.open_tab("/deals/{id}"))
+    expect ann.is_visible("Update your points")
+      and ann.is_visible("One deal is waiting for your points.")
+    ann.click(css(".round-card"))
+    expect ann.value("Points for Bo") == "50" and ann.value("Points for Ed") == "0"
+    ann.click("Update my points")
+    bo.click("Withdraw my answer")
+    bo.click("Withdraw")
+    expect us.review(id).responses[..2].map(it => copy it.weights)
+      == [some([0, 50, 30, 20, 0]), none]
+    for tab in [ann, bo] { expect not tab.is_visible("How your answer now counts") }
   })
 }

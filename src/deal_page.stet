@@ -1,17 +1,20 @@
 // All that one deal's screen shows.
 import server/backend { User }
 import ../share/answer { AnswerStatus }
+import ../share/division { Row }
 import ../share/terms { Discipline, Terms }
 import ./access
 import ./account
+import ./grid
 import ./points { Sheet }
 import ./review { Review }
 import ./state { Deal, State }
 
 pub data Teammate { key id: Text, name: Text, discipline: Discipline }
 
-// `award` is in cents, and is none while the round is open.
-pub data OwnPart { status: AnswerStatus, sheet: Sheet, award: Int? }
+// `carried` is how their answer now counts, if it has been carried over. `award` is in cents, and is
+// none while the round is open.
+pub data OwnPart { status: AnswerStatus, sheet: Sheet, carried: Row, award: Int? }
 
 pub type Side = head(Review) | member(OwnPart)
 
@@ -34,7 +37,16 @@ export query get(user: User, db: State, id: Text) -> DealPage {
     }
   }
 
-  // Its head is shown it too, and nobody else is.
+  // An answer that's shown as carried over has the weights that it's paid by.
+  claim if succeeds and result.side is :member(part) and part.status is :carried_over {
+    every place, seat in result.terms.team {
+      if seat.person_id == user.id {
+        identical(part.carried, grid.row_of(result.terms, place, db.saved_answer(id, user.id)))
+      }
+    }
+  }
+
+  // Its head is shown the deal too, and nobody else is.
   claim succeeds
     == (access.is_head_of(db, user, id) or db.deals.row(id)?.terms.names(user.id) == true)
 
@@ -59,9 +71,12 @@ export query get(user: User, db: State, id: Text) -> DealPage {
 
 pub fn own_part(db: State, user: User, id: Str, deal: Deal) -> OwnPart {
   (saved, others) = (access.answer(db, user, id, user.id), deal.terms.others(user.id))
+  status = deal.status_of(user.id, saved)
+  place = deal.terms.team.find_where(seat => seat.person_id == user.id)
   OwnPart {
-    status: deal.status_of(user.id, saved),
+    status,
     sheet: points.sheet_for(saved, others),
+    carried: if status is :carried_over and place is some(giver) { grid.row_of(deal.terms, giver, saved) } else { none },
     award: access.award(db, user, id, user.id),
   }
 }

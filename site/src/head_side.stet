@@ -28,6 +28,9 @@ pub view HeadSide(deal: DealPage, review: Review) {
       <h2>"Points"</h2>
       <p>
         "Each row is one person's hundred points. A dashed row is a missing answer, divided evenly."
+        if review.responses.any(response => response.status is :carried_over) {
+          " A row that's carried over was written for another team, and is shown as it counts for this one."
+        }
       </p>
     </hgroup>
     <PointsGrid team={deal.team} review={review}/>

@@ -1,7 +1,7 @@
 // A deal as a member of its team sees it.
 import icons { Icon }
 import ../../src/deal_page { DealPage, OwnPart }
-import ./own_award { OwnAward, OwnPoints }
+import ./own_award { CarriedPoints, OwnAward, OwnPoints }
 import ./points_form { PointsForm }
 
 pub view MemberSide(deal: DealPage, part: OwnPart) {
@@ -19,6 +19,13 @@ pub view MemberSide(deal: DealPage, part: OwnPart) {
           <p class="alert warning">
             "The team has changed since you answered. Your answer has been carried over, but please update it."
           </p>
+          <div class="card stack">
+            <hgroup>
+              <h2>"How your answer now counts"</h2>
+              <p>"Anyone new gets an even share, and the rest follows the points that you wrote, which are in the form below."</p>
+            </hgroup>
+            <CarriedPoints deal={deal} part={part}/>
+          </div>
         }
         <PointsForm deal={deal} part={part}/>
       }

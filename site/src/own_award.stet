@@ -1,6 +1,7 @@
-// What a member sees once the round has closed.
+// A member's own award, and what they gave.
 import icons { Icon }
 import locale
+import ../../share/division { shown_points }
 import ../../src/deal_page { DealPage, OwnPart }
 import ./layout { Named }
 
@@ -33,13 +34,30 @@ pub view OwnPoints(deal: DealPage, part: OwnPart) {
         </ul>
         <p class="reason muted">"“{part.sheet.reason}”"</p>
       }
-      :carried_over => <p class="muted">
-        "The team changed after you answered, so your answer was carried over."
-      </p>
+      :carried_over => {
+        <p class="muted">"The team changed after you answered, so your answer was carried over."</p>
+        <CarriedPoints deal={deal} part={part}/>
+        <p class="reason muted">"“{part.sheet.reason}”"</p>
+      }
       :outdated => <p class="muted">
         "The team changed after you answered, so your slice was divided evenly."
       </p>
       :missing => <p class="muted">"You didn't answer, so your slice was divided evenly."</p>
     }
   </div>
+}
+
+pub view CarriedPoints(deal: DealPage, part: OwnPart) {
+  weights = part.carried else return
+
+  <ul class="list own-points">
+    for place, person in deal.team {
+      if not part.sheet.gifts.any(gift => gift.person_id == person.id) { continue }
+      given = shown_points(weights, place)
+      <li>
+        <Named name={person.name} detail={person.discipline.label}/>
+        <span class="end number">"{locale.number(given)} {if given == 1 { "point" } else { "points" }}"</span>
+      </li>
+    }
+  </ul>
 }

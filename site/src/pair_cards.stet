@@ -9,7 +9,13 @@ import ./layout { Named }
 
 pub view PairCards(team: List<Teammate>, review: Review) {
   live rows = review.responses.map(response => copy response.weights)
-  live least = pairs.threshold(team.size)
+
+  // Points that were carried over needn't be whole, so then the threshold isn't rounded up.
+  live least = if review.responses.any(response => response.status is :carried_over) {
+    locale.number(150.0 / F64(team.size - 1), max_decimals: 2)
+  } else {
+    locale.number(pairs.threshold(team.size))
+  }
 
   <hgroup>
     <h2>"Pairs to look at"</h2>

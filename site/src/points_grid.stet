@@ -24,6 +24,8 @@ pub view PointsGrid(team: List<Teammate>, review: Review) {
     view cell(giver, field) {
       if team.find_where(person => person.id == field) is some(receiver) {
         <GridCell review={review} giver={giver.place} receiver={receiver}/>
+      } else if review.responses.get(giver.place)?.status is some(:carried_over) {
+        <Named name={giver.name} detail="Carried over"/>
       } else {
         <Named name={giver.name}/>
       }
