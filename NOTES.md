@@ -51,6 +51,7 @@ Points and rounds:
 - The head can edit or delete an open deal. Each answer stays saved as it was written, so changing the team back restores it exactly, even that of someone who was taken off.
 - An answer that was written for another team carries over while its author is on the team, until they update or withdraw it. Each teammate whom it doesn't name gets an even share of the slice. The rest goes to those whom it names, even with 0, in proportion to their points, or evenly if those are all 0. Pairs go by these shares, on a deal and across deals.
 - The head sees such an answer marked as carried over, with its reason. They and its author see its points as they'll be paid, to two decimals. The author's form starts from the points that they wrote, with 0 for anyone new.
+- A carried-over answer counts as answered, and no screen or mail says that it's missing. Its author is still asked, and can be reminded, to update it.
 - A deal that closed before answers carried over keeps its awards, points and pairs. There, an answer for another team was paid as an even division, and its screens still say so.
 - Someone whose account is disabled keeps their place and their award on a deal, but can't be added to one. They get no mail, so a reminder for nobody else is refused.
 - When someone's role is refused because they're on a round, they're told its lessee, and to ask an admin who isn't on that deal. They can still enable and promote people, change a teammate's role, and make a head who is an admin just a team head.

@@ -148,3 +148,19 @@ test "its author is asked to update an answer, and can send it as it is or withd
     for tab in [ann, bo] { expect not tab.is_visible("How your answer now counts") }
   })
 }
+
+test "the head isn't told that a carried-over answer is missing" with scenarios, test_tabs {
+  play(() => {
+    (us, id) = usual_deal()
+    set_team(us, id, Person.all)
+    tab = us.hal.open_tab("/")
+    expect tab.is_visible("3 of 5 answered")
+    tab.click(css(".round-card"))
+    expect tab.is_visible("3 of 5 answered")
+    expect tab.texts(css(".round-status p"))
+      == ["Waiting for Di and Ed.", "Carried over, and not yet updated: Ann, Bo, and Cy."]
+    tab.click("Close the round")
+    expect tab.has_text(css("dialog"), "There's no answer from Di and Ed, which")
+    expect us.hal.open_tab("/deals/{id}/edit").has_text(css(".alert"), "their answer carries over")
+  })
+}

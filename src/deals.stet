@@ -68,5 +68,5 @@ fn standing_of(db: State, user: User, id: Str, deal: Deal) -> Standing {
   }
 
   if deal.closed_at is not none { return :closed }
-  :collecting(Review(db, user, id, deal).responses.count(response => response.status is :sent))
+  :collecting(Review(db, user, id, deal).responses.count(response => response.status.counts()))
 }

@@ -11,7 +11,7 @@ import ../share/terms { Seat }
 import ./mail_settings
 import ./state { database, Deal }
 
-pub type Topic = asked | reminded | team_changed | closed
+pub type Topic = asked | reminded | team_changed | closed | reminded_to_update
 pub Topic is Json
 
 data Notice { deal_id: Text, person_id: Text, topic: Topic }
@@ -60,19 +60,22 @@ fn send(notice: Notice) {
 }
 
 table subject_of(topic: Topic) -> Str {
-  :asked        => "give your points"
-  :reminded     => "your points are still wanted"
-  :team_changed => "the team has changed"
-  :closed       => "your award is ready"
+  :asked              => "give your points"
+  :reminded           => "your points are still wanted"
+  :reminded_to_update => "please update your points"
+  :team_changed       => "the team has changed"
+  :closed             => "your award is ready"
 }
 
 fn text_of(topic: Topic, deal: Deal) -> Text {
   request: Text =
     "Please divide your hundred points among the others. The due date is {deal.terms.due_on}."
+  carried = "An answer that was written for another team carries over until it's updated."
   match topic {
     :asked => "You've been named on this deal. {request}"
     :reminded => "{request} Without an answer, your slice is divided evenly."
-    :team_changed => "Someone was added or removed. An answer only counts if it's for the team as it is now. {request}"
+    :reminded_to_update => "{carried} {request}"
+    :team_changed => "Someone was added or removed. {carried} {request}"
     :closed => "The round has closed. Sign in to see your award."
   }
 }

@@ -42,8 +42,11 @@ test "an edit only mails the team if someone is added or removed" with scenarios
     us.change(id, it => { it.team = seats_for(us.ids) })
     expect mailed(adding) == ["ann", "bo", "cy", "di"]
 
-    // This is the first team again, so the mail mustn't say that every earlier answer is void.
-    expect adding.outgoing_calls("MAIL").count(sent => sent.body.contains("only counts if")) == 3
+    // This is the first team again, so the mail mustn't say that every earlier answer is for
+    // another.
+    expect adding.outgoing_calls("MAIL").count(
+      sent => sent.body.contains("An answer that was written for another team carries over")
+    ) == 3
   })
 }
 
@@ -102,5 +105,32 @@ test "a reminder is accepted just when someone is then mailed" with scenarios {
     reminded = mailed(since)
     expect status == (if reminded.is_empty() { 400 } else { 200 })
     expect reminded.has("cy") == (cy is :silent) and reminded.has("di") == (di is :silent)
+  })
+}
+
+test "someone whose answer was carried over is reminded to update it" with scenarios, test_tabs {
+  play(() => {
+    us = Crew()
+    id = us.answered_deal()
+    us.change(id, it => { it.team = seats_for(us.ids[1..]) })
+    tab = us.hal.open_tab("/deals/{id}")
+    wait(30s)
+    first = checkpoint()
+    tab.click("Send a reminder")
+    expect mailed(first) == ["bo", "cy", "di"]
+    expect first.outgoing_calls("MAIL di@example.com")[0].body.contains("divided evenly")
+    for_bo = copy first.outgoing_calls("MAIL bo@example.com")[0].body
+    expect for_bo.contains("carries over") and not for_bo.contains("evenly")
+
+    for member in [copy us.cy, copy us.di] { give(member, id, [50, 50]) }
+    wait(15s)
+    second = checkpoint()
+    tab.click("Send a reminder")
+    expect mailed(second) == ["bo"]
+
+    us.hal.send(Server.people.set_disabled(us.ids[1], true))
+    expect us.hal.send(Server.rounds.remind(id)) fails e
+      and e.message
+        == "Those who haven't sent or updated their points have had their accounts disabled."
   })
 }

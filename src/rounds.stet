@@ -2,7 +2,7 @@
 import calls { Edit, Seen }
 import time
 import server/backend { Staff, Tx, User }
-import ../share/answer { Answer }
+import ../share/answer { Answer, AnswerStatus }
 import ../share/terms { Seat, Terms }
 import ./access
 import ./account { Names }
@@ -76,22 +76,27 @@ export mutation remind(user: User, edit db: State, edit tx: Tx, id: Text) {
   claim identical(db, old db)
 
   deal = access.deal_to_manage(db, user, id)
-  waiting = yet_to_answer(deal, access.all_answers(db, user, id, deal))
+  answers = access.all_answers(db, user, id, deal)
+  to_answer = seats_with(:missing, deal, answers)
+  to_update = seats_with(:carried_over, deal, answers)
+  waiting = to_answer + to_update
   if waiting.is_empty() { fail calls.invalid("Everyone has answered.") }
   if waiting.all(seat => tx.members.get(seat.person_id)?.disabled == true) {
-    fail calls.invalid("Those who haven't answered have had their accounts disabled.")
+    done = if to_update.is_empty() { "answered" } else { "sent or updated their points" }
+    fail calls.invalid("Those who haven't {done} have had their accounts disabled.")
   }
 
-  notices.tell(edit tx, id, waiting, :reminded)
+  notices.tell(edit tx, id, to_answer, :reminded)
+  notices.tell(edit tx, id, to_update, :reminded_to_update)
 }
 
-fn yet_to_answer(deal: Deal, answers: [Answer?]) -> List<Seat> {
-  var waiting = List<Seat>()
+fn seats_with(status: AnswerStatus, deal: Deal, answers: [Answer?]) -> List<Seat> {
+  var seats = List<Seat>()
   for place, seat in deal.terms.team {
-    if deal.status_of(seat.person_id, answers[place]) is not :sent { waiting.push(seat) }
+    if deal.status_of(seat.person_id, answers[place]) == status { seats.push(seat) }
   }
 
-  waiting
+  seats
 }
 
 export mutation delete(user: User, edit db: State, id: Text, seen: Seen<Terms>) {

@@ -257,7 +257,7 @@ test "a head adds someone they forgot, and a member updates their points"
     hal.click("Edit")
     name_for(hal, "Sales", "Di")
     hal.click("Save")
-    expect hal.is_visible("0 of 4 answered") and hal.is_visible("Carried over")
+    expect hal.is_visible("1 of 4 answered") and hal.is_visible("Carried over")
 
     wait(15s)
     expect bo.has_text(css(".alert"), "The team has changed") and bo.value("Points for Cy") == "40"

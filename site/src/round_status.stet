@@ -4,13 +4,15 @@ import icons { Icon }
 import locale
 import widgets/dialog
 import widgets/toasts
+import ../../share/answer { AnswerStatus }
 import ../../src/closing { Round }
 import ../../src/deal_page { DealPage }
 import ../../src/review { Review }
 import ../../src/rounds
 
 pub view RoundStatus(deal: DealPage, review: Review) {
-  live waiting = names_to_wait_for(deal, review)
+  live waiting = names_with(:missing, deal, review)
+  live carried = names_with(:carried_over, deal, review)
   live answered = deal.team.size - @waiting.size
 
   <div class="card round-status">
@@ -24,10 +26,13 @@ pub view RoundStatus(deal: DealPage, review: Review) {
           "Waiting for {locale.list(@waiting)}."
         }
       </p>
+      if not @carried.is_empty() {
+        <p class="muted">"Carried over, and not yet updated: {locale.list(@carried)}."</p>
+      }
     </div>
     <div class="row">
       <a class="button ghost" href="/deals/{deal.id}/edit"><Icon name={icons.pencil}/>"Edit"</a>
-      if not @waiting.is_empty() {
+      if not @waiting.is_empty() or not @carried.is_empty() {
         <button
           on.click={
             await Server.rounds.remind(deal.id)
@@ -44,10 +49,10 @@ pub view RoundStatus(deal: DealPage, review: Review) {
   </div>
 }
 
-fn names_to_wait_for(deal: DealPage, shown: Review) -> List<Text> {
+fn names_with(status: AnswerStatus, deal: DealPage, shown: Review) -> List<Text> {
   var names = List<Text>()
   for place, response in shown.responses {
-    if response.status is not :sent { names.push(deal.team[place].name) }
+    if response.status == status { names.push(deal.team[place].name) }
   }
 
   names
@@ -56,7 +61,7 @@ fn names_to_wait_for(deal: DealPage, shown: Review) -> List<Text> {
 // This decides on the round as it was when the question was asked. If an answer comes in while
 // that's showing, the server refuses.
 fn close_round(take deal: DealPage, take shown: Review) {
-  waiting = names_to_wait_for(deal, shown)
+  waiting = names_with(:missing, deal, shown)
   var detail =
     "The points become money, and each member sees their own award. This can't be undone."
   if not waiting.is_empty() {

@@ -79,7 +79,7 @@ view EditDealScreen(id: Text) at "/deals/{id}/edit" in Shell {
     <drafts.Autosave name="terms"/>
     <TermsFields draft={edit @draft} colleagues={@colleagues}/>
     <p class="alert">
-      "If you add or remove someone, those who have answered need to update their points. Until they do, their slice is divided evenly."
+      "If you add or remove someone, those who have answered are asked to update their points. Until they do, their answer carries over: anyone new gets an even share, and the rest follows their points."
     </p>
     <footer>
       <button type="button" class="ghost danger" on.click={await delete()}>
