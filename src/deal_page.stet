@@ -12,8 +12,8 @@ import ./state { Deal, State }
 
 pub data Teammate { key id: Text, name: Text, discipline: Discipline }
 
-// `carried` is how their answer now counts, if it has been carried over. `award` is in cents, and is
-// none while the round is open.
+// `carried` is how their answer now counts, if it has been carried over. `award` is in cents, and
+// is none while the round is open.
 pub data OwnPart { status: AnswerStatus, sheet: Sheet, carried: Row, award: Int? }
 
 pub type Side = head(Review) | member(OwnPart)
@@ -76,7 +76,11 @@ pub fn own_part(db: State, user: User, id: Str, deal: Deal) -> OwnPart {
   OwnPart {
     status,
     sheet: points.sheet_for(saved, others),
-    carried: if status is :carried_over and place is some(giver) { grid.row_of(deal.terms, giver, saved) } else { none },
+    carried: if status is :carried_over and place is some(giver) {
+      grid.row_of(deal.terms, giver, saved)
+    } else {
+      none
+    },
     award: access.award(db, user, id, user.id),
   }
 }

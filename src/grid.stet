@@ -3,7 +3,7 @@ part proofs/grid
 
 import ../share/answer { Answer, Gift, Points }
 import ../share/division { Row }
-import ../share/terms { Seat, Terms }
+import ../share/terms { max_team_size, Seat, Terms }
 
 // These say what an answer means without calling Answer's methods, so that a slip in one of
 // those breaks the proof.
@@ -174,14 +174,25 @@ fn carry_over(deal: Terms, giver: Size, sent: Answer) -> List<Size> {
     sent.written_for(seat.person_id)
   })
 
+  proof written_is_as_named(written, sent, deal, giver)
   named_count = written.count(points => points is not none)
   named_total = written.sum(points => Int(points else 0))
   if named_total == 0 { return division.even_weights(giver, deal.team.size) }
 
   // An even share is the average of the named teammates' points. Multiplying every weight by their
   // count makes that a whole number.
-  var weights =
-    written.map(it => Size(if it is some(points) { points * named_count } else { named_total }))
+  var weights = written.map(points => Size(weight_of(points, named_count, named_total)))
+  proof weights_add_up(written, named_count, named_total)
+  prove weights.sum() == written.size * named_total
   weights[giver] = 0
+  proof scaled_points_give_the_shares(
+    weights, sent.gifts, deal.team, giver_id, named_count, named_total,
+  )
   weights
+}
+
+fn weight_of(written: Points?, named_count: Int, named_total: Int) -> Int {
+  require 0 <= named_count <= max_team_size, named_total >= 0
+
+  if written is some(points) { points * named_count } else { named_total }
 }

@@ -43,7 +43,10 @@ view DealsScreen() at "/" in Shell {
 }
 
 fn is_open(deal: ListedDeal) -> Bool { deal.standing is :asked(_) | :collecting(_) }
-fn needs_points(deal: ListedDeal) -> Bool { deal.standing is :asked(:missing) | :asked(:carried_over) }
+
+fn needs_points(deal: ListedDeal) -> Bool {
+  deal.standing is :asked(:missing) | :asked(:carried_over)
+}
 
 view NoDeals(is_head: Bool) {
   <div class="empty">

@@ -22,7 +22,9 @@ pub view MemberSide(deal: DealPage, part: OwnPart) {
           <div class="card stack">
             <hgroup>
               <h2>"How your answer now counts"</h2>
-              <p>"Anyone new gets an even share, and the rest follows the points that you wrote, which are in the form below."</p>
+              <p>
+                "Anyone new gets an even share, and the rest follows the points that you wrote, which are in the form below."
+              </p>
             </hgroup>
             <CarriedPoints deal={deal} part={part}/>
           </div>

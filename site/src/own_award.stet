@@ -56,7 +56,9 @@ pub view CarriedPoints(deal: DealPage, part: OwnPart) {
       given = shown_points(weights, place)
       <li>
         <Named name={person.name} detail={person.discipline.label}/>
-        <span class="end number">"{locale.number(given)} {if given == 1 { "point" } else { "points" }}"</span>
+        <span class="end number">
+          "{locale.number(given)} {if given == 1 { "point" } else { "points" }}"
+        </span>
       </li>
     }
   </ul>

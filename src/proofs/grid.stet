@@ -38,3 +38,72 @@ proof fn no_point_is_lost(gifts: [Gift], team: [Seat]) {
     gift => gift.points,
   )
 }
+
+proof fn written_is_as_named(written: [Points?], sent: Answer, deal: Terms, giver: Size) {
+  require giver < deal.team.size, written.size == deal.team.size
+
+  spec giver_id = deal.team[giver].person_id
+
+  require every place, seat in deal.team {
+    written[place]
+      == (if seat.person_id == giver_id { none } else { sent.written_for(seat.person_id) })
+  }
+
+  claim every place, seat in deal.team {
+    (written[place] is not none) == is_named(sent.gifts, giver_id, seat)
+      and (place == giver) == (seat.person_id == giver_id)
+  }
+
+  claim written.count(points => points is not none)
+    == deal.team.count(seat => is_named(sent.gifts, giver_id, seat))
+  claim if sent.gifts.all_distinct(gift => gift.person_id) {
+    every place, seat in deal.team {
+      (written[place] else 0) == named_points(sent.gifts, giver_id, seat)
+    }
+  }
+
+  claim if sent.gifts.all_distinct(gift => gift.person_id) {
+    written.sum(points => Int(points else 0))
+      == deal.team.sum(seat => named_points(sent.gifts, giver_id, seat))
+  }
+}
+
+proof fn weights_add_up(written: [Points?], scale: Int, even_weight: Int) {
+  require 0 <= scale <= max_team_size, even_weight >= 0
+  claim written.sum(points => weight_of(points, scale, even_weight))
+    == scale * written.sum(points => Int(points else 0))
+      + even_weight * (written.size - written.count(points => points is not none))
+
+  if written.size > 0 { weights_add_up(written[1..], scale, even_weight) }
+}
+
+proof fn scaled_points_give_the_shares(
+  weights: [Size],
+  gifts: [Gift],
+  team: [Seat],
+  giver_id: Str,
+  scale: Int,
+  even_weight: Int,
+) {
+  spec names_each_once = gifts.all_distinct(gift => gift.person_id)
+
+  require weights.size == team.size, even_weight > 0, weights.sum() == (team.size - 1) * even_weight
+  require scale == team.count(seat => is_named(gifts, giver_id, seat))
+  require if names_each_once {
+    even_weight == team.sum(seat => named_points(gifts, giver_id, seat))
+  }
+
+  require every place, seat in team {
+    if names_each_once and seat.person_id != giver_id {
+      weights[place]
+        == (if is_named(gifts, giver_id, seat) {
+          points_to(gifts, seat.person_id) * scale
+        } else {
+          even_weight
+        })
+    }
+  }
+
+  claim if names_each_once { has_shares_of(weights, gifts, team, giver_id) }
+  claim if names_each_once { keeps_proportions(weights, gifts, team, giver_id) }
+}
