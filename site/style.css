@@ -43,7 +43,7 @@ fieldset[name=code] { display: contents }
 .reasons li { display: flex; flex-wrap: wrap; gap: .5rem 1rem; align-items: center; padding-block: .625rem }
 .reasons li + li { border-top: 1px solid var(--border) }
 .reasons .named { width: 14rem }
-.reasons p { flex: 1 1 16rem }
+.reasons p { flex: 1 1 16rem; margin: 0 }
 .reason { white-space: pre-line; overflow-wrap: anywhere }
 
 .own-award { display: flex; gap: 1.25rem; align-items: center; border-color: transparent; background: var(--warning-soft) }
