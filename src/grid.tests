@@ -1,5 +1,7 @@
 import random
 import ../share/answer { Gift }
+import ../share/even_spread
+import ../share/pairs
 import ../share/terms { Pool, terms_for }
 
 type TeamSize = Size where 3 <= it <= 50
@@ -85,4 +87,24 @@ test "an answer from before someone was swapped for another gives the newcomer a
   answers: List<Answer?> = [some(Answer { gifts, reason: "Why." }), none, none]
   expect awards(terms_for(["ann", "bo", "cy"], 6), answers) == [200, 300, 100]
   expect awards(terms_for(["ann", "bo", "di"], 6), answers) == [200, 200, 200]
+}
+
+test "no change of team makes a pair of two who spread their points evenly" (
+  size: TeamSize,
+  new_size: TeamSize,
+  seed: u32,
+) {
+  var places = List.filled_by(max(size, new_size) + 2, i => Size(i)), rng = random.new(seed)
+  rng.shuffle(edit places)
+  team = places[..new_size]
+  answers: List<Answer?> = team.map(giver => {
+    if giver >= size { return none }
+    gifts = places.filter(place => place < size and place != giver).map(receiver => {
+      Gift { person_id: "{receiver}", points: even_spread.points(giver, receiver, size) }
+    })
+
+    some(Answer { gifts, reason: "Why." })
+  })
+
+  expect pairs.unusual(rows(terms_for(team.map(place => "{place}")), answers)).is_empty()
 }
