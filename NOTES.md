@@ -67,5 +67,5 @@ The owner has decided these:
 - **"Unusually much"** means that each of the two gave the other at least one and a half times an even share. In a team of six that's 30 points, where even is 20. Their points still count in full.
 - **There's one reason** for a whole set of points.
 - **Members know the pool.** So an award tells its owner how many points they got in all, and often that an answer was missing.
-- **The head can remind** those who haven't answered, as often as they like. A reminder that's delayed still goes to someone who has answered since.
+- **The head can remind** those who have yet to answer or update, as often as they like. A reminder that's delayed still goes to someone who has answered since.
 - **An invitation can't be withdrawn** from someone who is named on a deal, and any head who tries is told so.

@@ -1,21 +1,23 @@
 # Credit for the Deal
 
-A web app in which an aircraft leasing team divides a deal's bonus. The team head enters the pool and names who worked on the deal. Each of them privately divides a hundred points among the others, which say where their equal slice of the pool goes. When the head closes the round, each member sees their own award. The head sees every set of points and the pairs who gave each other unusually much, on one deal or across all of theirs, and downloads the awards for payroll.
+A web app in which an aircraft leasing team divides a deal's bonus. The team head enters the pool and names who worked on the deal. Each of them privately divides a hundred points among the others, which say where their equal slice of the pool goes. When the head closes the round, each member sees their own award. The head sees every set of points and the pairs who gave each other unusually much, on one deal or across all of theirs, and downloads the awards for payroll. If the head changes the team, the answers so far carry over until they're updated.
 
     ADMIN_NAME=Ann ADMIN_EMAIL=ann@example.com ADMIN_PASSWORD=… stet run --watch
 
 Open http://127.0.0.1:8081, sign in, invite at least three people under People, and open a deal. `stet run` prints the mail, with each invitation's link, and a built server does so with SMTP=log. `stet prove` checks the proofs, and `stet test` runs the tests. You need Node 22.15 or later.
 
-Admins give out roles, and can demote or disable each other. Any team head can invite or disable a member. But nobody can use their role against an open round whose team they're on. NOTES.md has the rules, and the questions that the brief leaves open.
+Admins give out roles, and can demote or disable each other. Any team head can invite or disable a member. But nobody can use their role against an open round whose team they're on. NOTES.md has the rules, the owner's decisions and the questions that are still open.
 
 ## What's proved, and what's only tested
 
 | Rule | How sure it is |
 |-|-|
 | Awards add up exactly to the pool, and none is negative | Proved for every change to the saved data |
-| Your own points never change your own award, even by a cent | Proved, for any answers at all |
-| Slices are equal, each follows its giver's points, and a missing answer is an even division, all to within a cent | Proved, from the saved answers on. That an award is then within two cents a teammate of the unrounded sum is only tested |
-| An answer counts just while the team is the one that it was written for, and an edit of the deal keeps every answer | Proved |
+| Your own points never change your own award, even by a cent | Proved, for any answers at all, whatever team they were written for |
+| Slices are equal, each follows the shares that its giver's answer gives, and a missing answer is an even division, all to within a cent | Proved, from the saved answers on. That an award is then within two cents a teammate of the unrounded sum is only tested |
+| An edit of the deal keeps every answer as it was written. One for another team gives an even share to each teammate whom it doesn't name, and the rest in proportion to its points, or evenly if those are all 0 | Proved. Marking it as carried over, and asking for an update, are only tested |
+| A change of team never changes the proportion between two people whom an answer names | Proved for their shares, which are then paid to within a cent |
+| A deal that closed before answers carried over still shows points and pairs from just the answers for its team | Proved for what's read for its head |
 | The awards that are saved are those that the saved answers give | Proved for every change |
 | Each person is handed their own award, and a member none before the closing | Proved for a member's deal screen and each row of their deal list, and for the awards that are read for the head and for payroll. Putting those beside names, and finding all of someone's deals, are only tested |
 | A valid answer to an open round is accepted from a screen that's up to date, and saved as typed, with its reason trimmed | Proved |
@@ -29,7 +31,7 @@ Admins give out roles, and can demote or disable each other. Any team head can i
 | Nobody is invited under a name that another account has | Proved for every change. That case and extra spaces are ignored, and that a free name is accepted, are only tested |
 | When a set of points is saved, it's from one of the team to just the others | Proved for every change |
 | A set of points is a hundred, and a team has nobody twice and not its head | Checked at run time by their types, and tested |
-| A deal's unusual pairs are just those who each gave the other at least 1½ times an even share, each listed once, and never two who spread their points evenly | Proved for the list that's worked out. Showing it, the averages beside it and the count across deals are only tested |
+| A deal's unusual pairs are just those who each gave the other at least 1½ times an even share, each listed once, and never two who spread their points evenly | Proved for the list that's worked out. Showing it, the averages beside it, the count across deals and even spreads that were carried over are only tested |
 | Only you and the deal's head can learn your points, your reason, your award or whether you've answered | Proved for the calls below, and tested on the whole server |
 
 **Where the proof of privacy stops.** src/secrecy.stet proves that your reply, or your refusal, is the same whatever the others' answers and awards are, on any deal that you don't head or have been demoted from.
@@ -37,12 +39,12 @@ Admins give out roles, and can demote or disable each other. Any team head can i
 - Opening a deal, the list of rounds that have lost their head, and the calls about accounts and people are only tested. So is the download's route, which passes on the user and the sheet.
 - Sending or withdrawing an answer, and opening, editing or reminding a round, are proved to change no other row of the app's tables. That closing or deleting one copies no secret to where others can read it is only tested.
 - The compiler checks that the code which writes a round's mail can't look inside an answer or an award. That it isn't handed one is only tested.
-- It takes your own award as known to you, and that tells you something about the others' points. In a team of three it can give them away exactly (see NOTES.md). It trusts sign-in to say who you are, and says nothing of timing. Whoever can read the server's disk or its mail can get at the points.
+- It takes your own award as known to you, and that tells you something about the others' points. In a team of three it can give them away exactly (see NOTES.md), so the deal's form and the points form warn of that. It trusts sign-in to say who you are, and says nothing of timing. Whoever can read the server's disk or its mail can get at the points.
 
 The proofs are about calls that finish, and they take Stet's store on trust. The page, the mail and the spreadsheet's text are only tested. The tests include screens that are out of date, races, lost replies and crashes, and src/model.tests compares generated rounds with a plain model.
 
 ## Reading the code
-Start with share/division.stet, which turns points into money. src/state.stet has the saved data and its rules, and src/access.stet says who may see and do what. Most other files in src/ export what the screens in site/src/ call. The lemmas are in src/proofs/.
+Start with share/division.stet, which turns points into money, and src/grid.stet, which carries answers over to a changed team. src/state.stet has the saved data and its rules, and src/access.stet says who may see and do what. Most other files in src/ export what the screens in site/src/ call. The lemmas are in src/proofs/.
 
 The page uses Stet's look, data tables, MultiSelect, dialogs, menus, toasts, avatars and icons. It leaves out two parts that might fit. A head's view of a deal has no tabs, so that a pair, its points and its reasons can be read and printed together. The points form isn't data_table's grid, which saves a cell at a time, since the hundred points have to be sent together.
 
