@@ -39,6 +39,7 @@ proof fn no_point_is_lost(gifts: [Gift], team: [Seat]) {
   )
 }
 
+// What `carry_over` looks up for each place is what the claims mean by named and by points.
 proof fn written_is_as_named(written: [Points?], sent: Answer, deal: Terms, giver: Size) {
   require giver < deal.team.size, written.size == deal.team.size
 
@@ -68,6 +69,7 @@ proof fn written_is_as_named(written: [Points?], sent: Answer, deal: Terms, give
   }
 }
 
+// The named have their scaled points, and everyone else has the even weight.
 proof fn weights_add_up(written: [Points?], scale: Int, even_weight: Int) {
   require 0 <= scale <= max_team_size, even_weight >= 0
   claim written.sum(points => weight_of(points, scale, even_weight))
@@ -77,6 +79,8 @@ proof fn weights_add_up(written: [Points?], scale: Int, even_weight: Int) {
   if written.size > 0 { weights_add_up(written[1..], scale, even_weight) }
 }
 
+// With the count of the named as the scale, and their total as the even weight, the shares are
+// right.
 proof fn scaled_points_give_the_shares(
   weights: [Size],
   gifts: [Gift],
