@@ -3,18 +3,22 @@
 ## Open questions
 Each says what the app does until the owner decides otherwise.
 
-- **Is an admin on a team trusted not to use a second address,** as a head is? Today they are. They could invite one as an admin, and that account would be off the team.
-- **What if every admin is on a round's team?** Then nobody can disable or demote its head, even one who has left, and a head can bring that about by naming all the admins. An admin has to promote or invite another first.
-- **May a head invite a teammate again?** They may. That ends the teammate's unused link and mails a new one, so doing it over and over could hinder someone who has yet to accept.
+- **What if a run is marked paid by mistake, or the bank returns a payment?** Paid is final, so those awards can't be put in another run, and it has to be settled outside the app.
+- **May payroll download one deal's sheet?** They may, as its head can, since nobody could get a departed head's. It lists paid awards too, so it isn't a sheet to pay from.
+- **Does a run that has since been canceled spoil a preview?** It doesn't. A confirmation is refused only if one of its awards is in a run at that moment.
 
 ## Rules that always hold
 Who may see and do what:
 
 - A **member** sees the deals that they're named on, their own points and their own award. They aren't shown anyone else's points, reason or award, or who has answered.
 - A **team head** opens deals and invites members. On the deals that they opened, they see every set of points, the pairs and every award, and only they can edit the deal or close its round.
-- An **admin** gives out roles, and may open deals as a head does. That shows them nobody's points or awards on another head's deal. If an open round has lost its head, they see its lessee, and can delete it unless they're on its team.
-- Nobody on an open round's team can shut a teammate or its head out of it, or delete it. So they can't disable a teammate or the head, or make the head a member, whoever has answered.
-- Anyone else sees nothing of a deal. A head who tries to withdraw an invitation does learn whether that person is named on any.
+- **Payroll** sees every closed deal's terms, head and awards, whatever has become of its head. They never read points, reasons, pairs, open rounds or who answered, and can't open deals or manage people.
+- Payroll is never on a team. They can't be named on a deal, and nobody who is named on one, open or closed, can become payroll.
+- Only an admin gives or takes away the payroll role, or invites, disables or enables its holder. Making a head payroll counts as making them a member.
+- Only its owner, its deal's head and payroll can learn an award or its payment. Only payroll sees, makes, pays or cancels runs.
+- An **admin** gives out roles, and may open deals as a head does. That shows them no runs, and nobody's points or awards on another head's deal. If an open round has lost its head, they see its lessee, and can delete it unless they're on its team.
+- Nobody on an open round's team can shut a teammate or its head out of it, or delete it. So they can't disable a teammate or the head, or make the head a member or payroll, whoever has answered.
+- Anyone else sees nothing of a deal. A head who tries to withdraw an invitation does learn whether that person is named on any, and so does an admin who tries to make them payroll.
 
 Money:
 
@@ -24,6 +28,14 @@ Money:
 - A slice follows the shares that its giver's answer gives, to within a cent. They aren't first rounded to whole points.
 - A change of team never changes the proportion between the shares that an answer gives to two people whom it names and who are still on the team.
 - A missing answer counts as an even division among the others.
+
+Pay runs:
+
+- Every award above 0 on a closed deal is either waiting or in exactly one run that isn't canceled, and a paid one stays paid. An award of 0 is neither.
+- In each currency, the waiting awards and the lines of runs that aren't canceled add up exactly to the closed pools. Nothing is converted.
+- Confirming saves exactly the awards that were previewed, or is refused whole. No run is empty.
+- Runs are numbered from 1 with no gaps, and are never deleted. Their awards and pay date never change.
+- A run starts as prepared, and is then paid or canceled for good. It isn't paid while its pay date is still to come in every time zone.
 
 Points and rounds:
 
@@ -55,7 +67,13 @@ Points and rounds:
 - A deal that closed before answers carried over keeps its awards, points and pairs. There, an answer for another team was paid as an even division, and its screens still say so.
 - Someone whose account is disabled keeps their place and their award on a deal, but can't be added to one. They get no mail, so a reminder for nobody else is refused.
 - When someone's role is refused because they're on a round, they're told its lessee, and to ask an admin who isn't on that deal. They can still enable and promote people, change a teammate's role, and make a head who is an admin just a team head.
-- The team is mailed when a round opens, when someone is added or removed, and when it closes. No mail has points or amounts in it.
+- The team is mailed when a round opens, when someone is added or removed, and when it closes. No mail has points or amounts in it, and none is sent about a run.
+- Payroll's home screen has the waiting awards, all runs, newest first, and the closed deals. The awards of deals that closed before there were runs start as waiting too.
+- Payroll may leave any deal or person out of a run, and those awards stay waiting. Disabled people are marked, and start left out. Someone who is disabled after the preview stays in.
+- A run has a line for each person and currency, which shows its deals, and a total for each currency. Lines go by name, ignoring case and extra spaces, then email, then currency code.
+- A run's spreadsheet has the columns Run, Pay date, Name, Email, Currency and Amount, and no totals. A canceled run stays readable, but can't be downloaded.
+- Anyone in payroll can mark a prepared run paid, or cancel it with a reason of up to 500 characters. Each asks first. A run shows who made it, who paid or canceled it, and when, even once they've left payroll.
+- An award reads "Waiting", "To be paid on DATE", "Paid on DATE" or "Nothing to pay", where DATE is its run's pay date. That's also the last column of a deal's sheet. Screens write a date as the reader's language does, and sheets like 2027-03-31.
 
 The owner has decided these:
 
@@ -63,9 +81,12 @@ The owner has decided these:
 - **The head may change an open deal's pool and team,** even after reading its points.
 - **The head has no share in the pool,** though they can be on another head's team. They're trusted not to invite a second address of their own.
 - **Only the head who opened a deal reads its points,** and a deal is never handed on.
-- **A head who is disabled or demoted loses their deals,** closed ones too, until that's undone. For now, nobody can get their payroll sheets meanwhile. An admin off the team can delete their open rounds, for another head to open afresh.
+- **A head who is disabled or demoted loses their deals,** closed ones too, until that's undone. Payroll still sees the closed ones. An admin off the team can delete their open rounds, for another head to open afresh.
 - **"Unusually much"** means that each of the two gave the other at least one and a half times an even share. In a team of six that's 30 points, where even is 20. Their points still count in full.
 - **There's one reason** for a whole set of points.
 - **Members know the pool.** So an award tells its owner how many points they got in all, and often that an answer was missing.
 - **The head can remind** those who have yet to answer or update, as often as they like. A reminder that's delayed still goes to someone who has answered since.
 - **An invitation can't be withdrawn** from someone who is named on a deal, and any head who tries is told so.
+- **An admin is trusted not to use a second address,** which would be off their team, or could be made payroll.
+- **If every admin is on a round's team, they make another,** who can then disable or demote its head.
+- **A head may invite a teammate again,** though that ends the teammate's unused link.
