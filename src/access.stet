@@ -9,7 +9,7 @@ import ./state { Deal, State }
 
 // Someone who is no longer a team head loses the deals that they opened.
 pub fn heads(user: User, deal: Deal) -> Bool {
-  deal.head_id == user.id and user.role >= Role.head.rank()
+  deal.head_id == user.id and roles.may_head(user.role)
 }
 
 fn may_see(user: User, deal: Deal) -> Bool { heads(user, deal) or deal.terms.names(user.id) }
@@ -69,6 +69,18 @@ pub fn check_may_make_member(db: State, user_id: Str, person_id: Str) {
   }
 }
 
+// The refusal doesn't say which deal, since an admin may not see it.
+pub fn check_may_make_payroll(db: State, user_id: Str, person_id: Str) {
+  claim fails
+    == (is_headed_by(db, user_id, person_id)
+      or any id: Text { db.deals.row(id)?.terms.names(person_id) == true })
+
+  check_may_make_member(db, user_id, person_id)
+  if db.is_on_a_team(person_id) {
+    fail calls.invalid("They're named on a deal, so they can't be in payroll.")
+  }
+}
+
 // The open rounds that someone heads or is named on.
 fn open_rounds(db: State, person_id: Str) -> List<Deal> {
   db.deals.all_with_key(it => it.person, person_id).values().filter(it => it.closed_at is none)
@@ -118,7 +130,9 @@ fn check_open(found: Deal) {
 
 // This doesn't call `heads`, or a slip there would change the claims along with the code.
 pub spec fn is_head_of(db: State, user: User, deal_id: Str) -> Bool {
-  db.deals.row(deal_id)?.head_id == user.id and user.role >= Role.head.rank()
+  db.deals.row(deal_id)?.head_id == user.id
+    and user.role >= Role.head.rank()
+    and user.role != Role.payroll.rank()
 }
 
 // Whether the user may read what's private to one member of a deal.

@@ -47,6 +47,11 @@ const only_for_admins = """
   /_calls/people/set_disabled /_calls/people/colleagues
   """
 
+const not_for_payroll = """
+  /_calls/people/* /_calls/rounds/* /_calls/closing/* /_calls/points/* /_calls/pair_history/*
+  /_calls/stranded/*
+  """
+
 // This is called for each of two members, who are on different deals.
 fn set_up_users(name: Str) -> Customer {
   (signed_out, admin) = (joined("old-{name}"), signed_in("admin"))
@@ -60,15 +65,20 @@ fn set_up_users(name: Str) -> Customer {
   us.hal.send(Server.rounds.delete(ids[1], Seen.of(entered)))
   us.change(ids[2], it => { it.pool = 500 })
   strand_rounds(name, entered)
+  (pat, _) = invited("Pat {name}", :payroll)
   us.close(ids[0])
   Customer {
     people: [us.ann],
-    staff: [us.hal, copy admin],
+    staff: [us.hal, copy admin, copy pat],
     staff_only: [
       "/_calls/people/*", "/_calls/rounds/*", "/_calls/closing/*", "/_calls/pair_history/*",
       "/_calls/stranded/*", "/deals/*",
     ],
-    refused: [(signed_out, "/_calls/account/my_name"), (us.hal, only_for_admins)],
+    refused: [
+      (signed_out, "/_calls/account/my_name"),
+      (us.hal, only_for_admins),
+      (pat, not_for_payroll),
+    ],
     leavers: [(us.di, admin.new_call(Server.people.set_disabled(us.ids[3], true)))],
   }
 }

@@ -5,6 +5,7 @@ import ../share/terms { Seat }
 import ./access
 import ./account
 import ./review { Review }
+import ./roles
 import ./state { Deal, State }
 
 pub data DealLink { key id: Text, lessee: Text }
@@ -17,8 +18,9 @@ pub type HeadedDeal { link: DealLink, team: List<Seat>, names: List<Text>, round
 
 // The pair who were flagged most often come first.
 export query list(staff: Staff, db: State) -> List<PairRecord> {
-  claim succeeds
+  claim succeeds == roles.may_head(staff.role)
 
+  roles.check_may_head(staff.role)
   flagged_pairs(read_deals(db, User.of_staff(staff)))
 }
 

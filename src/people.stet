@@ -1,6 +1,7 @@
 // What team heads and admins do to other people's accounts. Each can change those of a lower rank,
 // and admins can also demote or disable each other. Nobody can change their own, so an admin is
 // always left. Nor can anyone on an open round's team shut a teammate or its head out of it.
+// Payroll manages nobody.
 //
 // Nothing here sets a password or an address, since whoever can do that can sign in as anyone, and
 // read what's private to them. People choose their own passwords, by a link that's mailed to them.
@@ -42,6 +43,7 @@ pub data Person {
 }
 
 export query list(staff: Staff) -> List<Person> {
+  roles.check_may_head(staff.role)
   database.members().list().items.map(member => Person {
     id: member.id,
     name: account.name_of(database.state().names, member.id),
@@ -54,16 +56,18 @@ export query list(staff: Staff) -> List<Person> {
   })
 }
 
-pub data Colleague { key id: Text, name: Text, email: Text, is_disabled: Bool }
+pub data Colleague { key id: Text, name: Text, email: Text, is_disabled: Bool, is_payroll: Bool }
 
 // Whom a head picks a team from, which is everyone but themselves.
 export query colleagues(staff: Staff) -> List<Colleague> {
+  roles.check_may_head(staff.role)
   others = database.members().list().items.filter(member => member.id != staff.id)
   named = others.map(member => Colleague {
     id: member.id,
     name: account.name_of(database.state().names, member.id),
     email: member.name,
     is_disabled: member.disabled,
+    is_payroll: roles.is_payroll(member.role),
   })
 
   named.sorted_by(person => person.name.lower_ascii())
@@ -72,7 +76,13 @@ export query colleagues(staff: Staff) -> List<Colleague> {
 // Adds a member, and mails them a link. Until they've used it, inviting them again sends a new one.
 // Checking the mail settings needs a port, which a transaction can't use. So this returns `After`,
 // and Invitation's `save` is the transaction.
-export mutation invite(_: Staff, name: UserName, email: Text, role: Role) -> After<Invitation, ()> {
+export mutation invite(
+  staff: Staff,
+  name: UserName,
+  email: Text,
+  role: Role,
+) -> After<Invitation, ()> {
+  roles.check_may_head(staff.role)
   account_mail.check_can_send()
   After(Invitation { name, email, role })
 }
@@ -81,6 +91,7 @@ data Invitation { name: UserName, email: Text, role: Role }
 
 Invitation is backend.Change {
   fn save(self, staff: Staff, edit db: State, edit tx: Tx) {
+    roles.check_may_head(tx.role)
     if @role is not :member { roles.check_at_least(staff.role, :admin) }
     member = password_reset.invite(edit tx, @email, members.as_staff(staff), database)
     give_role(staff, db, edit tx, member.id, @role)
@@ -98,6 +109,7 @@ export mutation withdraw(staff: Staff, edit db: State, edit tx: Tx, id: Text) {
     not access.are_teammates(old db, staff.id, id) and not access.is_headed_by(old db, staff.id, id)
   }
 
+  roles.check_may_head(tx.role)
   members.withdraw_invitation(edit tx, id, members.as_staff(staff), database)
   if db.deals.count_by(it => it.person, id) > 0 {
     fail calls.invalid("They're named on a deal, so disable their account instead.")
@@ -113,10 +125,12 @@ export mutation set_role(staff: Staff, edit db: State, edit tx: Tx, id: Text, ro
 
 fn give_role(staff: Staff, db: State, edit tx: Tx, id: Str, role: Role) {
   claim before members.set_role(_, person_id, rank, _, _) {
-    rank >= Role.head.rank() or not access.is_headed_by(db, staff.id, person_id)
+    (rank >= Role.head.rank() and rank != Role.payroll.rank())
+      or not access.is_headed_by(db, staff.id, person_id)
   }
 
   if role is :member { access.check_may_make_member(db, staff.id, id) }
+  if role is :payroll { access.check_may_make_payroll(db, staff.id, id) }
   members.set_role(edit tx, id, role.rank(), members.as_staff(staff), database)
 }
 
@@ -133,6 +147,7 @@ export mutation set_disabled(
       and not access.is_headed_by(old db, staff.id, person_id)
   }
 
+  roles.check_may_head(staff.role)
   if is_disabled {
     access.check_may_disable(db, staff.id, id)
     members.disable(edit tx, id, members.as_staff(staff), database)

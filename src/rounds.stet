@@ -7,6 +7,7 @@ import ../share/terms { Seat, Terms }
 import ./access
 import ./account { Names }
 import ./notices
+import ./roles
 import ./state { Deal, State }
 
 // The deal is saved as it was entered, and nothing else changes. So no answer or award is copied to
@@ -21,6 +22,7 @@ spec fn saves_only_terms(before: State, after: State, id: Text, entered: Terms) 
 export mutation open(_: Staff, edit db: State, edit tx: Tx, entered: Terms) -> Text {
   claim if succeeds { saves_only_terms(old db, db, result, entered) }
 
+  roles.check_may_head(tx.role)
   check_signing(entered.signed_on, tx.now)
   check_due_date(entered.due_on, tx.now)
   check_newcomers(db.names, tx, entered.team)
@@ -129,9 +131,13 @@ fn check_newcomers(names: Names, tx: Tx, seats: [Seat]) {
   for seat in seats {
     member = tx.members.get(seat.person_id)
       else fail calls.invalid("Someone you named has no account.", field: "team")
+    name = account.name_of(names, seat.person_id)
     if member.disabled {
-      name = account.name_of(names, seat.person_id)
       fail calls.invalid("{name}'s account has been disabled.", field: "team")
+    }
+
+    if roles.is_payroll(member.role) {
+      fail calls.invalid("{name} is in payroll, so they can't be on a team.", field: "team")
     }
   }
 }

@@ -18,7 +18,7 @@ import ./pair_history { HeadedDeal }
 import ./payroll
 import ./points { Sheet }
 import ./review { Review }
-import ./roles { Role }
+import ./roles
 import ./rounds
 import ./state { Deal, State }
 import ./stranded
@@ -60,7 +60,7 @@ pub fn answer_stays_secret(
 ) -> ProofOnly<Bool> fails nothing {
   claim result
 
-  is_head = db.deals.get(deal_id)?.head_id == user.id and user.role >= Role.head.rank()
+  is_head = db.deals.get(deal_id)?.head_id == user.id and roles.may_head(user.role)
   if user.id == author_id or is_head { return proof_only(true) }
   match replacement {
     some(sent) => db.answers.put((deal_id, author_id), Private(author_id, sent))
@@ -79,7 +79,7 @@ pub fn awards_stay_secret(
   claim result
 
   deal = db.deals.get(deal_id) else return proof_only(true)
-  if deal.head_id == user.id and user.role >= Role.head.rank() { return proof_only(true) }
+  if deal.head_id == user.id and roles.may_head(user.role) { return proof_only(true) }
   spec keeps_own = every place, seat in deal.terms.team {
     seat.person_id != user.id or replacement.get(place) == db.saved_awards(deal_id)?.get(place)
   }

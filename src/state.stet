@@ -51,17 +51,18 @@ pub fn Deal.is_stranded(self, accounts: members.Members) -> Bool {
   // deal.
   claim if accounts.get(@head_id) is some(found)
       and not found.disabled
-      and found.role >= Role.head.rank() {
+      and found.role >= Role.head.rank()
+      and found.role != Role.payroll.rank() {
     not result
   }
 
   // Nor is a round ever left with nobody who can either close it or delete it.
   claim if @closed_at is none and accounts.get(@head_id) is some(found) and not result {
-    not found.disabled and found.role >= Role.head.rank()
+    not found.disabled and found.role >= Role.head.rank() and found.role != Role.payroll.rank()
   }
 
   head = accounts.get(@head_id) else return false
-  @closed_at is none and (head.disabled or head.role < Role.head.rank())
+  @closed_at is none and (head.disabled or not roles.may_head(head.role))
 }
 
 // `person` finds the deals that someone heads or is named on.
@@ -114,7 +115,14 @@ pub State is saved_state.Stored {
   // is saved. Each `proved require` shows that no change ever breaks that rule.
   fn rules(before: State, after: State, edit tx: saved_state.Tx) {
     State { names, deals, answers, awards } = after
-    is_head = tx.role >= Role.head.rank()
+    is_head = roles.may_head(tx.role)
+
+    // The library refuses a call that's on its way when its caller's rank is lowered. But a head
+    // who becomes payroll loses rights on the way up, and so does payroll who becomes an admin.
+    has_moved = tx.role >= Role.head.rank()
+      and tx.members.get(tx.user_id) is some(caller)
+      and roles.is_payroll(caller.role) != roles.is_payroll(tx.role)
+    tx.guard_rule("a lost role isn't used", not has_moved, message: "Your role has just changed.")
 
     only_own_name = names.all_changes(before.names, (member_id, _, _) => member_id == tx.user_id)
     tx.guard_rule("only a team head can set someone else's name", only_own_name or is_head)
@@ -154,6 +162,20 @@ pub State is saved_state.Stored {
     team_cannot_delete = deals.all_old_rows(before.deals, deal => not deal.terms.names(tx.user_id))
     kept_rounds = tx.keeps_rule("nobody on a deal's team changes or deletes it", team_cannot_delete)
     proved require kept_rounds
+
+    payroll_off_teams = deals.all_changes(before.deals, (_, old_deal, new_deal) => {
+      deal = new_deal else return true
+      deal.terms.team.all(seat => {
+        old_deal?.terms.names(seat.person_id) == true
+          or tx.members.get(seat.person_id)?.role != Role.payroll.rank()
+      })
+    })
+      and tx.members.new_roles().all(given => {
+        not roles.is_payroll(given.role) or not after.is_on_a_team(given.id)
+      })
+
+    kept_off = tx.keeps_rule("payroll is never on a team", payroll_off_teams)
+    proved require kept_off
 
     only_own_answers = answers.all_changes(before.answers, (key, _, new_row) => {
       goes_with_deal = before.deals.has(key.0) and not deals.has(key.0)
@@ -212,6 +234,13 @@ pub fn State.remove_deal(edit self, id: Str) {
 
   _ = @answers.remove_range(:under(id))
   @deals.remove(id)
+}
+
+// Whether any deal names this person, open or closed. Heading one doesn't count.
+pub fn State.is_on_a_team(self, person_id: Str) -> Bool {
+  claim result == any id: Text { @deals.row(id)?.terms.names(person_id) == true }
+
+  @deals.all_with_key(it => it.person, person_id).values().any(deal => deal.terms.names(person_id))
 }
 
 fn State.is_closed(self, id: Str) -> Bool { @deals.get(id)?.closed_at is not none }

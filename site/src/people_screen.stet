@@ -12,9 +12,10 @@ import ./layout { Field, Named, Shell }
 import ./stranded_rounds { StrandedRounds }
 
 table title_of(role: Role) -> Str {
-  :member => "Member"
-  :head   => "Team head"
-  :admin  => "Admin"
+  :member  => "Member"
+  :head    => "Team head"
+  :payroll => "Payroll"
+  :admin   => "Admin"
 }
 
 data PersonRow { name: Text, role: Text, status: Text, person: Person }
@@ -50,7 +51,9 @@ view PeopleScreen() at "/people" in Shell {
   <header>
     <hgroup>
       <h1>"People"</h1>
-      <p>"Anyone here can be named on a deal, even before they've accepted their invitation."</p>
+      <p>
+        "Anyone here but payroll can be named on a deal, even before they've accepted their invitation."
+      </p>
     </hgroup>
     <button class="primary" on.click={@is_inviting = true}>
       <Icon name={icons.user_plus}/>"Invite someone"

@@ -8,7 +8,9 @@ import ../../src/people { Colleague }
 pub view TeamPicker(edit team: Draft<Team>, colleagues: List<Colleague>) {
   live seats = @team.filter_map(seat => seat.value())
   live available = colleagues.filter(person => {
-    not person.is_disabled and not @seats.any(seat => seat.person_id == person.id)
+    not person.is_disabled
+      and not person.is_payroll
+      and not @seats.any(seat => seat.person_id == person.id)
   })
 
   // The seats are kept in the order of their disciplines, which is how every screen lists them.
