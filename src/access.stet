@@ -12,13 +12,25 @@ pub fn heads(user: User, deal: Deal) -> Bool {
   deal.head_id == user.id and roles.may_head(user.role)
 }
 
-fn may_see(user: User, deal: Deal) -> Bool { heads(user, deal) or deal.terms.names(user.id) }
+// Payroll sees every closed deal, whatever has become of its head.
+pub fn pays(user: User, deal: Deal) -> Bool {
+  roles.is_payroll(user.role) and deal.closed_at is not none
+}
 
-// The deals that the user heads or is named on, with their ids, newest first.
+fn may_see(user: User, deal: Deal) -> Bool {
+  heads(user, deal) or deal.terms.names(user.id) or pays(user, deal)
+}
+
+// The deals that the user heads, is named on or pays, with their ids, newest first.
 pub fn deals(db: State, user: User) -> List<(Text, Deal)> {
   claim every listed in result { db.has_deal(listed.0, listed.1) and may_see(user, listed.1) }
 
-  theirs = db.deals.all_with_key(it => it.person, user.id).reversed().to_list()
+  theirs = if roles.is_payroll(user.role) {
+    db.deals.all().reversed().to_list()
+  } else {
+    db.deals.all_with_key(it => it.person, user.id).reversed().to_list()
+  }
+
   theirs.filter(((_, deal)) => may_see(user, deal))
 }
 
@@ -135,6 +147,15 @@ pub spec fn is_head_of(db: State, user: User, deal_id: Str) -> Bool {
     and user.role != Role.payroll.rank()
 }
 
+// Nor does this call `pays`.
+pub spec fn is_payer_of(db: State, user: User, deal_id: Str) -> Bool {
+  user.role == Role.payroll.rank() and db.deals.row(deal_id)?.closed_at is not none
+}
+
+pub spec fn sees_all_awards(db: State, user: User, deal_id: Str) -> Bool {
+  is_head_of(db, user, deal_id) or is_payer_of(db, user, deal_id)
+}
+
 // Whether the user may read what's private to one member of a deal.
 spec fn is_self_or_head(db: State, user: User, deal_id: Str, person_id: Str) -> Bool {
   person_id == user.id or is_head_of(db, user, deal_id)
@@ -166,38 +187,33 @@ pub fn all_answers(db: State, user: User, deal_id: Str, headed: Deal) -> List<An
   headed.terms.team.map(seat => answer(db, user, deal_id, seat.person_id))
 }
 
-// This is the only way to an award, which is in cents. Returns none while the round is open.
-pub fn award(db: State, user: User, deal_id: Str, person_id: Str) -> Int? {
-  claim if succeeds { is_self_or_head(db, user, deal_id, person_id) }
-
-  // A member and their head are both given the award that's saved at that member's place.
-  claim if db.deals.row(deal_id) is some(saved) and is_self_or_head(db, user, deal_id, person_id) {
+// This and `all_awards` are the only ways to an award, which is in cents. Returns none while the
+// round is open.
+pub fn own_award(db: State, user: User, deal_id: Str) -> Int? {
+  // A member is given the award that's saved at their own place.
+  claim if db.deals.row(deal_id) is some(saved) {
     every place, seat in saved.terms.team {
-      if seat.person_id == person_id { succeeds and result == db.saved_awards(deal_id)?.get(place) }
+      if seat.person_id == user.id { succeeds and result == db.saved_awards(deal_id)?.get(place) }
     }
   }
 
   // Nobody who is off the team has one.
-  claim if succeeds and result is not none { db.deals.row(deal_id)?.terms.names(person_id) == true }
+  claim if succeeds and result is not none { db.deals.row(deal_id)?.terms.names(user.id) == true }
 
   found = deal(db, user, deal_id)
-  if person_id != user.id and not heads(user, found) {
-    fail calls.forbidden("Only its owner and the team head can see an award.")
-  }
-
-  place = try found.terms.team.find_where(seat => seat.person_id == person_id)
+  place = try found.terms.team.find_where(seat => seat.person_id == user.id)
   stored = try db.awards.get(deal_id)
   paid =
     stored.read(private_rows.read_as(found.head_id)) else panic("its head owns a deal's awards")
   paid.get(place)
 }
 
-// Each member's award, in the team's order. This fails for anyone but the head.
-pub fn all_awards(db: State, user: User, deal_id: Str, headed: Deal) -> List<Int>? {
-  spec size = headed.terms.team.size
+// Each member's award, in the team's order. This fails for anyone but the head and payroll.
+pub fn all_awards(db: State, user: User, deal_id: Str, found: Deal) -> List<Int>? {
+  spec size = found.terms.team.size
   spec saved = db.saved_awards(deal_id) else []
-  proved require db.has_deal(deal_id, headed)
-  claim succeeds == heads(user, headed)
+  proved require db.has_deal(deal_id, found)
+  claim succeeds == sees_all_awards(db, user, deal_id)
   claim if succeeds {
     if result is some(listed) {
       size <= saved.size and listed == saved[..size]
@@ -206,8 +222,10 @@ pub fn all_awards(db: State, user: User, deal_id: Str, headed: Deal) -> List<Int
     }
   }
 
-  check_heads(user, headed)
-  var awards = List<Int>()
-  for seat in headed.terms.team { awards.push(try award(db, user, deal_id, seat.person_id)) }
-  awards
+  if not pays(user, found) { check_heads(user, found) }
+  stored = try db.awards.get(deal_id)
+  paid =
+    stored.read(private_rows.read_as(found.head_id)) else panic("its head owns a deal's awards")
+  if paid.size < found.terms.team.size { return none }
+  List.filled_by(found.terms.team.size, place => paid[place])
 }

@@ -16,7 +16,8 @@ pub data Teammate { key id: Text, name: Text, discipline: Discipline }
 // is none while the round is open.
 pub data OwnPart { status: AnswerStatus, sheet: Sheet, carried: Row, award: Int? }
 
-pub type Side = head(Review) | member(OwnPart)
+// Payroll gets just the awards, in the team's order.
+pub type Side = head(Review) | member(OwnPart) | payroll(List<Int>)
 
 pub data DealPage {
   id: Text,
@@ -46,9 +47,9 @@ export query get(user: User, db: State, id: Text) -> DealPage {
     }
   }
 
-  // Its head is shown the deal too, and nobody else is.
+  // Its head is shown the deal too, and so is payroll once it has closed. Nobody else is.
   claim succeeds
-    == (access.is_head_of(db, user, id) or db.deals.row(id)?.terms.names(user.id) == true)
+    == (access.sees_all_awards(db, user, id) or db.deals.row(id)?.terms.names(user.id) == true)
 
   deal = access.deal(db, user, id)
   DealPage {
@@ -63,8 +64,10 @@ export query get(user: User, db: State, id: Text) -> DealPage {
     }),
     side: if access.heads(user, deal) {
       :head(Review(db, user, id, deal))
-    } else {
+    } else if deal.terms.names(user.id) {
       :member(own_part(db, user, id, deal))
+    } else {
+      :payroll(access.all_awards(db, user, id, deal) else panic("a closed deal has awards"))
     },
   }
 }
@@ -81,6 +84,6 @@ pub fn own_part(db: State, user: User, id: Str, deal: Deal) -> OwnPart {
     } else {
       none
     },
-    award: access.award(db, user, id, user.id),
+    award: access.own_award(db, user, id),
   }
 }

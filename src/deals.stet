@@ -9,6 +9,7 @@ import ./review { Review }
 import ./state { Deal, State }
 
 // Where a deal stands for the user. The first two are for a member, and the rest for its head.
+// For payroll it's always closed.
 pub type Standing = asked(AnswerStatus) | awarded(cents: Int) | collecting(answered: Int) | closed
 
 pub data ListedDeal {
@@ -34,7 +35,7 @@ export query list(user: User, db: State) -> List<ListedDeal> {
 
 pub fn ListedDeal.new(db: State, user: User, id: Str, deal: Deal) -> ListedDeal {
   proved require db.has_deal(id, deal)
-  claim if access.heads(user, deal) or deal.terms.names(user.id) { succeeds }
+  claim if access.sees_all_awards(db, user, id) or deal.terms.names(user.id) { succeeds }
 
   // Each of the team is shown the award at their own place.
   claim every place, seat in deal.terms.team {
@@ -62,7 +63,7 @@ pub fn ListedDeal.new(db: State, user: User, id: Str, deal: Deal) -> ListedDeal 
 fn standing_of(db: State, user: User, id: Str, deal: Deal) -> Standing {
   proved require db.has_deal(id, deal)
 
-  if not access.heads(user, deal) {
+  if deal.terms.names(user.id) {
     part = deal_page.own_part(db, user, id, deal)
     return if part.award is some(cents) { :awarded(cents) } else { :asked(part.status) }
   }

@@ -20,7 +20,12 @@ import ./secrecy  // so that its proof is checked
 import ./state { database }
 
 // Nothing else can look inside a saved set of points, or at an award.
-claim never uses private_rows.read_as except [access.answer, access.award, state.inside]
+claim never uses private_rows.read_as except [
+  access.answer,
+  access.own_award,
+  access.all_awards,
+  state.inside,
+]
 
 // These are the only ways to shut someone out, and each claims that it spares an open round.
 claim never uses members.disable except [people.set_disabled]

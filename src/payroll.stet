@@ -1,4 +1,4 @@
-// A closed deal's awards as a spreadsheet, for its head to hand to payroll. It has no points.
+// A closed deal's awards as a spreadsheet, for its head or for payroll. It has no points.
 import calls
 import csv
 import error
@@ -14,7 +14,7 @@ import ./state { database, State }
 pub fn add_download(edit router: backend.Router) {
   router.read("GET /deals/:id/awards.csv", (user: User, id: Text) => {
     sheet = sheet_for(database.state(), database.members(), user, id) catch calls.CallError(_) {
-      fail error.not_found("only the head of a closed deal can download its awards")
+      fail error.not_found("only its head and payroll can download a closed deal's awards")
     }
 
     sheets.download("awards.csv", sheet)
@@ -30,7 +30,7 @@ pub type Payout { deal: Terms, names: List<Text>, awards: List<Int> }
 
 pub fn Payout.new(db: State, user: User, id: Str) -> Payout {
   claim succeeds
-    == (access.is_head_of(db, user, id)
+    == (access.sees_all_awards(db, user, id)
       and db.deals.row(id) is some(saved)
       and db.saved_awards(id) is some(paid)
       and paid.size >= saved.terms.team.size)

@@ -1,10 +1,12 @@
-import test_tabs
+import test_tabs { css }
 import server/scenarios { anonymous }
 import ./account { signed_in }
 import ./crew { Crew }
 import ./main { play }
-import ./people
+import ./people { invited }
 import ./roles { Role }
+import ./deal_page
+import ./deals
 
 test "a demoted head can't download the awards until they're a head again" with scenarios {
   play(() => {
@@ -18,7 +20,8 @@ test "a demoted head can't download the awards until they're a head again" with 
   })
 }
 
-test "the head downloads the awards, and nobody else can" with scenarios, test_tabs {
+test "the head downloads the awards, and a member, an admin or a visitor can't"
+    with scenarios, test_tabs {
   play(() => {
     us = Crew()
     id = us.answered_deal()
@@ -26,7 +29,7 @@ test "the head downloads the awards, and nobody else can" with scenarios, test_t
     expect us.hal.get(address).status() == 404
 
     us.close(id)
-    expect us.hal.open_tab("/deals/{id}").attribute("Download for payroll", "href") == address
+    expect us.hal.open_tab("/deals/{id}").attribute("Download awards", "href") == address
     expect us.hal.get(address).body.lines()[1..] == [
       `"Tern Air","2 × A321neo","Ann","ann@example.com","Sales","USD","10200.00"`,
       `"Tern Air","2 × A321neo","Bo","bo@example.com","Legal","USD","9750.00"`,
@@ -36,5 +39,42 @@ test "the head downloads the awards, and nobody else can" with scenarios, test_t
 
     others = [copy us.ann, signed_in("admin"), anonymous()]
     expect others.map(other => other.get(address).status()) == [404, 404, 401]
+  })
+}
+
+test "payroll sees a closed deal's terms, head and awards, even once its head has gone"
+    with scenarios, test_tabs {
+  play(() => {
+    (us, admin, (pat, _)) = (Crew(), signed_in("admin"), invited("Pat", :payroll))
+    (id, open) = (us.answered_deal(), us.answered_deal())
+    us.close(id)
+    heads_sheet = us.hal.get("/deals/{id}/awards.csv").body
+    admin.send(
+      each(Server.people.set_disabled(us.hal_id, true), Server.people.set_role(us.hal_id, :member))
+    )
+
+    tab = pat.open_tab("/")
+    tab.click("Tern Air")
+    expect tab.is_visible("2 × A321neo · Signed Feb 26, 2027 · Headed by Hal")
+    expect tab.texts(css(".awards strong")) == ["$10,200.00", "$9,750.00", "$8,400.00", "$7,650.00"]
+    expect tab.texts(css("h2")) == ["Awards"]
+    expect pat.send(Server.deal_page.get(id)).side is :payroll(_)
+    expect pat.get("/deals/{id}/awards.csv").body == heads_sheet
+
+    expect pat.send(Server.deals.list()).map(deal => copy deal.id) == [id]
+    expect pat.send(Server.deal_page.get(open)) fails e and e.kind is :not_found
+    expect pat.get("/deals/{open}/awards.csv").status() == 404
+  })
+}
+
+test "a member, and a head who is closing, are told that payroll sees awards"
+    with scenarios, test_tabs {
+  play(() => {
+    us = Crew()
+    address = "/deals/{us.answered_deal()}"
+    (ann, hal) = (us.ann.open_tab(address), us.hal.open_tab(address))
+    expect ann.has_text(css(".ground-rules"), "Only the two of you and payroll can see your award.")
+    hal.click("Close the round")
+    expect hal.has_text(css("dialog"), "payroll sees them all")
   })
 }

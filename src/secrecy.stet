@@ -24,7 +24,8 @@ import ./state { Deal, State }
 import ./stranded
 
 // Whether two States differ only in what's secret from this user. On a deal that they don't head,
-// or have been demoted from, that's everyone else's award, and whether and what they've answered.
+// or have been demoted from, that's whether and what everyone else has answered. It's their awards
+// too, except that payroll knows a closed deal's.
 spec fn look_alike(one: State, other: State, user: User) -> Bool {
   identical(one.names, other.names)
     and identical(one.deals, other.deals)
@@ -36,7 +37,7 @@ spec fn look_alike(one: State, other: State, user: User) -> Bool {
       }
     }
     and every deal_id: Text {
-      if access.is_head_of(one, user, deal_id) {
+      if access.sees_all_awards(one, user, deal_id) {
         identical(one.saved_awards(deal_id), other.saved_awards(deal_id))
       } else {
         own_award(one, user, deal_id) == own_award(other, user, deal_id)
@@ -79,7 +80,7 @@ pub fn awards_stay_secret(
   claim result
 
   deal = db.deals.get(deal_id) else return proof_only(true)
-  if deal.head_id == user.id and roles.may_head(user.role) { return proof_only(true) }
+  if access.heads(user, deal) or access.pays(user, deal) { return proof_only(true) }
   spec keeps_own = every place, seat in deal.terms.team {
     seat.person_id != user.id or replacement.get(place) == db.saved_awards(deal_id)?.get(place)
   }

@@ -73,6 +73,27 @@ test "an answer is kept from a demoted head, someone taken off, and a teammate w
   })
 }
 
+// An even spread pays as a missing answer does, so the awards are the same in both worlds.
+test "payroll can't tell who answered, what they gave or why" with scenarios {
+  set_time_limit(5m)
+  two_worlds.run(play, worlds => {
+    (us, (pat, _)) = (Crew(), invited("Pat", :payroll))
+    entered = terms_for(us.ids[..3], 30_000)
+    id = us.hal.send(Server.rounds.open(entered))
+    by_ann = giving(us.ann, id, [50, 50], "They both led.")
+    by_bo = giving(us.bo, id, [50, 50], "Neither did much.")
+    _ = worlds.secretly_either(
+      owner: us.ann,
+      outsiders: [pat],
+      () => us.ann.post_call(by_ann),
+      () => us.bo.post_call(by_bo),
+    )
+    try_to_manage([pat], id, entered)
+    us.close(id)
+    try_to_manage([pat], id, entered)
+  })
+}
+
 // two_worlds can't make these calls up. The closing is a guess that nobody has answered, which the
 // refusal mustn't confirm.
 pub fn try_to_manage(outsiders: [TestClient], id: Str, saved: Terms) {

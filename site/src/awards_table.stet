@@ -1,5 +1,6 @@
-// Everyone's award, for the head of a closed deal.
+// Everyone's award, for the head of a closed deal and for payroll.
 import fields
+import icons { Icon }
 import locale
 import extra/data_table
 import ../../src/deal_page { DealPage }
@@ -8,7 +9,19 @@ import ./layout { Named, whole_team }
 data AwardRow { id: Text, name: Text, discipline: Text, cents: Int }
 AwardRow is fields.Fields
 
-pub view AwardsTable(deal: DealPage, awards: List<Int>) {
+pub view AwardsSection(deal: DealPage, awards: List<Int>) {
+  <section>
+    <header>
+      <h2>"Awards"</h2>
+      <a class="button" href="/deals/{deal.id}/awards.csv" download>
+        <Icon name={icons.download}/>"Download awards"
+      </a>
+    </header>
+    <AwardsTable deal={deal} awards={awards}/>
+  </section>
+}
+
+view AwardsTable(deal: DealPage, awards: List<Int>) {
   live rows = List.filled_by(awards.size, place => {
     person = deal.team[place]
     AwardRow {

@@ -1,7 +1,8 @@
-// One deal. The server says whether the user sees it as its head or as a member.
+// One deal. The server says whether the user sees it as its head, a member or payroll.
 import icons { Icon }
 import locale
 import ../../src/deal_page { DealPage }
+import ./awards_table { AwardsSection }
 import ./head_side { HeadSide }
 import ./layout { Shell }
 import ./member_side { MemberSide }
@@ -14,6 +15,7 @@ view DealScreen(id: Text) at "/deals/{id}" in Shell {
   match @deal.side {
     :member(part) => <MemberSide deal={@deal} part={part}/>
     :head(review) => <HeadSide deal={@deal} review={review}/>
+    :payroll(awards) => <AwardsSection deal={@deal} awards={awards}/>
   }
 }
 

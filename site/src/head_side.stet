@@ -1,8 +1,7 @@
 // A deal as its head sees it.
-import icons { Icon }
 import ../../src/deal_page { DealPage, Teammate }
 import ../../src/review { Response, Review }
-import ./awards_table { AwardsTable }
+import ./awards_table { AwardsSection }
 import ./layout { Named }
 import ./pair_cards { PairCards }
 import ./points_grid { PointsGrid }
@@ -10,15 +9,7 @@ import ./round_status { RoundStatus }
 
 pub view HeadSide(deal: DealPage, review: Review) {
   if review.awards is some(awards) {
-    <section>
-      <header>
-        <h2>"Awards"</h2>
-        <a class="button" href="/deals/{deal.id}/awards.csv" download>
-          <Icon name={icons.download}/>"Download for payroll"
-        </a>
-      </header>
-      <AwardsTable deal={deal} awards={awards}/>
-    </section>
+    <AwardsSection deal={deal} awards={awards}/>
   } else {
     <RoundStatus deal={deal} review={review}/>
   }

@@ -49,7 +49,7 @@ view GroundRules(head_name: Str) {
     </p>
     <p>
       <Icon name={icons.lock}/>
-      "Only you and {head_name} can see your points, your reason and your award."
+      "Only you and {head_name} can see your points and your reason. Only the two of you and payroll can see your award."
     </p>
     <p>
       <Icon name={icons.equal}/>

@@ -62,8 +62,7 @@ fn names_with(status: AnswerStatus, deal: DealPage, shown: Review) -> List<Text>
 // that's showing, the server refuses.
 fn close_round(take deal: DealPage, take shown: Review) {
   waiting = names_with(:missing, deal, shown)
-  var detail =
-    "The points become money, and each member sees their own award. This can't be undone."
+  var detail = "The points become money. Each member sees their own award, and payroll sees them all. This can't be undone."
   if not waiting.is_empty() {
     detail =
       "There's no answer from {locale.list(waiting)}, which counts as an even division. {detail}"
