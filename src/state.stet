@@ -9,6 +9,7 @@ import ../share/answer { Answer, AnswerStatus }
 import ../share/terms { Terms }
 import ./grid
 import ./roles { Role }
+import ./run { Places, Run, Stamp }
 
 // A form shows the message that follows each `where`.
 pub type UserName = Text
@@ -79,6 +80,16 @@ pub DealIndexes is store.Indexes<Text, Deal> {
   }
 }
 
+// `run` finds what one run takes.
+pub data PickIndexes { run: store.Index<Int> }
+
+pub PickIndexes is store.Indexes<(Text, Int), Private<Places>> {
+  fn add_keys(edit self, key: (Text, Int), _places: Private<Places>) { @run.add(key.1) }
+}
+
+// The owner of every row about a run, since they're shared by whoever is in payroll.
+pub const payroll_owner = "payroll"
+
 pub type State {
   // By user id. Show these to others, and not email addresses.
   pub names: Names = store.Table(),
@@ -89,6 +100,12 @@ pub type State {
 
   // By the deal's id. Each has the team's awards in order, in cents, and is owned by the head.
   pub awards: store.Table<Text, Private<List<Int>>> = store.Table(),
+
+  pub runs: store.Table<Int, Private<Run>> = store.Table(),  // by number
+
+  // By the deal's id and the run's number. Nothing marks an award as waiting. It just is, if no run
+  // picks it but those that were canceled.
+  pub picks: store.Table<(Text, Int), Private<Places>, store.InMemory, PickIndexes> = store.Table(),
 }
 
 pub State is store.Tables
@@ -114,7 +131,7 @@ pub State is saved_state.Stored {
   // This runs after every change, whichever mutation or job made it. If a rule is broken, nothing
   // is saved. Each `proved require` shows that no change ever breaks that rule.
   fn rules(before: State, after: State, edit tx: saved_state.Tx) {
-    State { names, deals, answers, awards } = after
+    State { names, deals, answers, awards, runs, picks } = after
     is_head = roles.may_head(tx.role)
 
     // The library refuses a call that's on its way when its caller's rank is lowered. But a head
@@ -206,6 +223,47 @@ pub State is saved_state.Stored {
     awards_follow = awards.all_changes(before.awards, (id, _, _) => after.awards_follow_points(id))
     kept_awards = tx.keeps_rule("the awards are those that the saved points give", awards_follow)
     proved require kept_awards
+
+    only_payroll = roles.is_payroll(tx.role) or runs.all_changes(before.runs, (_, _, _) => false)
+    kept_payroll = tx.keeps_rule("only payroll makes, pays or cancels a run", only_payroll)
+    proved require kept_payroll
+
+    runs_move_on = runs.all_changes(before.runs, (_, old_row, new_row) => {
+      stored = new_row else return false
+      (next, stamp) = (inside(stored), Stamp { user_id: tx.user_id, at: tx.now })
+      earlier = old_row else return next.status is :prepared and next.made == stamp
+      inside(earlier) == Run { ..next, status: :prepared } and match next.status {
+        :prepared => false
+        :paid(by) => by == stamp and next.is_due(tx.now)
+        :canceled(by, _) => by == stamp
+      }
+    })
+
+    kept_runs = tx.keeps_rule("a prepared run is only ever paid or canceled, once", runs_move_on)
+    proved require kept_runs
+
+    in_order = runs.all_changes(before.runs, (number, old_row, _) => {
+      old_row is not none
+        or (number == before.runs.size() + 1 and picks.count_by(it => it.run, number) > 0)
+    })
+
+    kept_order = tx.keeps_rule("a new run has the next number, and isn't empty", in_order)
+    proved require kept_order
+
+    picks_last = picks.all_changes(before.picks, (key, old_row, _) => {
+      old_row is none and not before.runs.has(key.1)
+    })
+
+    kept_picks = tx.keeps_rule("a run's awards never change", picks_last)
+    proved require kept_picks
+
+    picks_fit = picks.all_changes(before.picks, (key, _, new_row) => {
+      (some(stored), some(paid)) = (new_row, awards.get(key.0)) else return false
+      inside(stored).all(place => (inside(paid).get(place) else 0) > 0)
+    })
+
+    kept_amounts = tx.keeps_rule("a run takes only awards that are above 0", picks_fit)
+    proved require kept_amounts
   }
 
   // A release also tests this on the rows that it starts with.
@@ -218,6 +276,18 @@ pub State is saved_state.Stored {
     kept_total =
       checks.keeps_rule("just a closed deal has awards, which add up to its pool", add_up)
     proved require kept_total
+
+    taken_once = after.picks.all_changes(
+      before.picks,
+      (key, _, _) => after.takes_alone(key.0, key.1),
+    )
+      and after.runs.all_changes(before.runs, (number, _, _) => {
+        after.runs.has(number) and (after.is_canceled(number) or not before.is_canceled(number))
+      })
+
+    kept_once = checks.keeps_rule("no award is in two runs that aren't canceled", taken_once)
+    proved require kept_once
+    proved require if before.pays_once() and checks.have_passed() { after.pays_once() }
   }
 }
 
@@ -264,17 +334,59 @@ fn State.awards_follow_points(self, id: Str) -> Bool {
     and inside(stored) == grid.awards(deal.terms, saved)
 }
 
+fn State.is_canceled(self, number: Int) -> Bool {
+  @runs.get(number) is some(stored) and inside(stored).status is :canceled(_, _)
+}
+
+// Whether this run exists, and shares none of a deal's awards with another, unless one is canceled.
+fn State.takes_alone(self, deal_id: Text, number: Int) -> Bool {
+  own = @picks.get((deal_id, number)) else return true
+  if not @runs.has(number) { return false }
+  @is_canceled(number) or @picks.all().under(deal_id).to_list().all(((key, other)) => {
+    key.1 == number or @is_canceled(key.1) or not inside(own).any(place => inside(other).has(place))
+  })
+}
+
+// Whether a run that isn't canceled has the award at this place on a deal.
+pub spec fn State.holds(self, number: Int, deal_id: Text, place: Size) -> Bool {
+  @saved_picks(deal_id, number)?.has(place) == true
+    and @saved_run(number) is some(saved)
+    and saved.status is not :canceled(_, _)
+}
+
+// No award is held twice, and none is picked for a run that has yet to be made.
+pub spec fn State.pays_once(self) -> Bool {
+  every deal_id: Text {
+    every number: Int {
+      (@picks.row((deal_id, number)) is none or @runs.row(number) is not none)
+        and every other: Int {
+          every place: Size {
+            if @holds(number, deal_id, place) and @holds(other, deal_id, place) { number == other }
+          }
+        }
+    }
+  }
+}
+
+pub proof fn new_state_pays_once() { claim State {}.pays_once() }
+
 pub spec fn State.has_deal(self, id: Text, deal: Deal) -> Bool {
   identical(@deals.row(id), some(deal))
 }
 
-// What's saved, whoever may read it. Only claims can call these two.
+// What's saved, whoever may read it. Only claims can call these.
 pub spec fn State.saved_answer(self, deal_id: Text, author_id: Text) -> Answer? {
   inside(try @answers.row((deal_id, author_id)))
 }
 
 pub spec fn State.saved_awards(self, deal_id: Text) -> List<Int>? {
   inside(try @awards.row(deal_id))
+}
+
+pub spec fn State.saved_run(self, number: Int) -> Run? { inside(try @runs.row(number)) }
+
+pub spec fn State.saved_picks(self, deal_id: Text, number: Int) -> Places? {
+  inside(try @picks.row((deal_id, number)))
 }
 
 // Lets the rules look inside a private row. It isn't `pub`, so no query can use it.

@@ -1,7 +1,8 @@
 // These tests break each rule in `State.rules` on purpose. The mutations never do, so nothing else
 // would notice if a rule were weakened or removed.
 import ../share/answer { Gift }
-import ../share/terms { terms_for }
+import ./run { RunStatus }
+import ../share/terms { day, terms_for }
 
 fn deal_of(head_id: Str) -> Deal { Deal { head_id, terms: terms_for(["ann", "bo", "cy"], 300) } }
 
@@ -16,6 +17,7 @@ fn role_of(user_id: Str) -> Role {
   match user_id {
     "admin" => :admin
     "hal" | "ida" => :head
+    "pat" | "quin" => :payroll
     else => :member
   }
 }
@@ -148,4 +150,87 @@ test "nothing about a closed deal changes" {
   expect not is_allowed(closed, "hal", db => db.deals.remove("deal"))
   expect not is_allowed(closed, "hal", db => db.awards.remove("deal"))
   expect not is_allowed(closed, "ann", db => force_answer(edit db, "ann", "bo", "cy"))
+}
+
+// ## Pay runs
+
+// Ann's award is 0. The tests' clock stands at the start of 1970-01-01.
+fn closed_deal() -> State {
+  var closed = open_round()
+  force_closing(edit closed, [0, 100_00, 200_00])
+  closed
+}
+
+fn by(user_id: Str) -> Stamp { Stamp { user_id, at: Moment.epoch() } }
+
+fn force_status(edit db: State, number: Int, status: RunStatus, pay_date: Str = "1970-01-01") {
+  db.runs.put(number, Private(payroll_owner, Run {
+    pay_date: day(pay_date),
+    made: by("pat"),
+    status,
+  }))
+}
+
+fn force_run(edit db: State, number: Int, places: Places, status: RunStatus = :prepared) {
+  force_status(edit db, number, status)
+  db.picks.put(("deal", number), Private(payroll_owner, places))
+}
+
+// Run 1 has Bo's award.
+fn with_run(status: RunStatus = :prepared) -> State {
+  var sample = closed_deal()
+  force_run(edit sample, 1, [1], status)
+  sample
+}
+
+fn canceled_by(user_id: Str) -> RunStatus { :canceled(by(user_id), "Wrong month") }
+
+test "only payroll makes, pays or cancels a run, and only in their own name" {
+  expect is_allowed(closed_deal(), "pat", db => force_run(edit db, 1, [1, 2]))
+  expect not is_allowed(closed_deal(), "quin", db => force_run(edit db, 1, [1, 2]))
+  user_id = each("quin", "ann", "hal", "admin")
+  status = each(RunStatus.paid(by(user_id)), canceled_by(user_id))
+  expect is_allowed(with_run(), user_id, db => force_status(edit db, 1, status))
+    == (user_id == "quin")
+  expect not is_allowed(with_run(), "pat", db => force_status(edit db, 1, status))
+}
+
+test "a new run is prepared, has the next number, and takes just awards that are above 0" {
+  expect is_allowed(with_run(), "pat", db => force_run(edit db, 2, [2]))
+  expect not is_allowed(with_run(), "pat", db => force_run(edit db, each(0, 3), [2]))
+  expect not is_allowed(with_run(), "pat", db => force_run(edit db, 2, [2], :paid(by("pat"))))
+  expect not is_allowed(with_run(), "pat", db => force_status(edit db, 2, :prepared))
+  expect not is_allowed(with_run(), "pat", db => force_run(edit db, 2, [0, 2]))
+  expect not is_allowed(with_run(), "pat", db => force_run(edit db, 2, [2, 3]))
+  expect not is_allowed(open_round(), "pat", db => force_run(edit db, 1, [2]))
+}
+
+test "an award is only taken again if its run was canceled" {
+  status = each(RunStatus.prepared, RunStatus.paid(by("pat")), canceled_by("pat"))
+  expect is_allowed(with_run(status), "pat", db => force_run(edit db, 2, [1, 2]))
+    == (status is :canceled(_, _))
+}
+
+test "a run is never deleted, and its awards and pay date never change" {
+  expect not is_allowed(with_run(), "pat", db => db.runs.remove(1))
+  expect not is_allowed(with_run(), "pat", db => db.picks.remove(("deal", 1)))
+  expect not is_allowed(with_run(), "pat", db => force_run(edit db, 1, [1, 2]))
+  status = each(RunStatus.prepared, RunStatus.paid(by("pat")), canceled_by("pat"))
+  expect not is_allowed(with_run(), "pat", db => force_status(edit db, 1, status, "1969-12-31"))
+}
+
+test "paying and canceling are final" {
+  settled = each(RunStatus.paid(by("pat")), canceled_by("pat"))
+  status = each(RunStatus.prepared, RunStatus.paid(by("quin")), canceled_by("quin"))
+  expect not is_allowed(with_run(settled), "quin", db => force_status(edit db, 1, status))
+}
+
+test "a run isn't paid before its pay date" {
+  var early = with_run()
+  force_status(edit early, 1, :prepared, "1970-01-02")
+  expect not is_allowed(
+    early,
+    "pat",
+    db => force_status(edit db, 1, :paid(by("pat")), "1970-01-02"),
+  )
 }
