@@ -77,3 +77,5 @@ fieldset[name=code] { display: contents }
 .pair-history li { margin: 0; gap: .75rem }
 .pair-history .row { gap: .5rem 1rem }
 .times strong { font-size: 1.5rem }
+
+.own-award .payment { margin-top: .5rem; background: var(--background) }

@@ -4,8 +4,10 @@ import calls
 import server/backend { User }
 import server/private_rows
 import ../share/answer { Answer }
+import ../share/payment { Award }
+import ./payments
 import ./roles { Role }
-import ./state { Deal, State }
+import ./state { Deal, payroll_owner, State }
 
 // Someone who is no longer a team head loses the deals that they opened.
 pub fn heads(user: User, deal: Deal) -> Bool {
@@ -187,13 +189,13 @@ pub fn all_answers(db: State, user: User, deal_id: Str, headed: Deal) -> List<An
   headed.terms.team.map(seat => answer(db, user, deal_id, seat.person_id))
 }
 
-// This and `all_awards` are the only ways to an award, which is in cents. Returns none while the
-// round is open.
-pub fn own_award(db: State, user: User, deal_id: Str) -> Int? {
+// This and `all_awards` are the only ways to an award and its payment. Returns none while the round
+// is open.
+pub fn own_award(db: State, user: User, deal_id: Str) -> Award? {
   // A member is given the award that's saved at their own place.
   claim if db.deals.row(deal_id) is some(saved) {
     every place, seat in saved.terms.team {
-      if seat.person_id == user.id { succeeds and result == db.saved_awards(deal_id)?.get(place) }
+      if seat.person_id == user.id { succeeds and result == saved_award(db, deal_id, place) }
     }
   }
 
@@ -205,20 +207,21 @@ pub fn own_award(db: State, user: User, deal_id: Str) -> Int? {
   stored = try db.awards.get(deal_id)
   paid =
     stored.read(private_rows.read_as(found.head_id)) else panic("its head owns a deal's awards")
-  paid.get(place)
+  held = payments.holdings(db, deal_id, private_rows.read_as(payroll_owner))
+  payments.award_at(held, place, try paid.get(place))
 }
 
 // Each member's award, in the team's order. This fails for anyone but the head and payroll.
-pub fn all_awards(db: State, user: User, deal_id: Str, found: Deal) -> List<Int>? {
+pub fn all_awards(db: State, user: User, deal_id: Str, found: Deal) -> List<Award>? {
   spec size = found.terms.team.size
-  spec saved = db.saved_awards(deal_id) else []
   proved require db.has_deal(deal_id, found)
   claim succeeds == sees_all_awards(db, user, deal_id)
   claim if succeeds {
     if result is some(listed) {
-      size <= saved.size and listed == saved[..size]
+      listed.size == size
+        and every place, award in listed { award == saved_award(db, deal_id, place) }
     } else {
-      saved.size < size
+      (db.saved_awards(deal_id) else []).size < size
     }
   }
 
@@ -227,5 +230,12 @@ pub fn all_awards(db: State, user: User, deal_id: Str, found: Deal) -> List<Int>
   paid =
     stored.read(private_rows.read_as(found.head_id)) else panic("its head owns a deal's awards")
   if paid.size < found.terms.team.size { return none }
-  List.filled_by(found.terms.team.size, place => paid[place])
+  held = payments.holdings(db, deal_id, private_rows.read_as(payroll_owner))
+  List.filled_by(found.terms.team.size, place => payments.award_at(held, place, paid[place]))
+}
+
+// The award at one place on a deal, whoever may read it. Only claims can call this.
+pub spec fn saved_award(db: State, deal_id: Text, place: Size) -> Award? {
+  held = payments.holdings(db, deal_id, private_rows.read_as(payroll_owner))
+  payments.award_at(held, place, try db.saved_awards(deal_id)?.get(place))
 }

@@ -25,7 +25,7 @@ fn set_team(us: Crew, id: Str, team: [Person]) {
 
 fn awards_at_closing(us: Crew, id: Str) -> List<Int> {
   us.close(id)
-  us.review(id).awards else panic("the round has closed")
+  us.awards(id)
 }
 
 fn pairs_across_deals(us: Crew) -> List<Text> {

@@ -19,7 +19,7 @@ test "there are no awards until the round closes, and then they last" with scena
     kill()
     start([])
     expect us.own_awards(id) == [10_200_00, 9_750_00, 8_400_00, 7_650_00]
-    expect us.review(id).awards == us.own_awards(id)
+    expect us.awards(id) == us.own_awards(id)
   })
 }
 
@@ -34,7 +34,7 @@ test "whatever a member answers, their own award is the same to the cent" with s
       us.close(id)
 
       // That's 17% of 250.00 from Ann, and the second third of 250.01 from each of Cy and Di.
-      expect own_part(us.bo, id).award == 42_50 + 83_34 + 83_34
+      expect own_part(us.bo, id).award?.cents == 42_50 + 83_34 + 83_34
       expect us.own_awards(id).sum() == 1_000_03
     }
   })

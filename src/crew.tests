@@ -66,6 +66,11 @@ pub fn Crew.review(self, id: Str) -> Review {
   shown
 }
 
+// The awards that Hal is shown, in cents.
+pub fn Crew.awards(self, id: Str) -> List<Int> {
+  (@review(id).awards else panic("the round is still open")).map(award => award.cents)
+}
+
 pub fn Crew.closing(self, id: Str) -> ExportCall<()> {
   shown = @hal.send(Server.deal_page.get(id))
   Server.closing.close(id, Seen.of(Round { terms: shown.terms, responses: @review(id).responses }))
@@ -75,7 +80,7 @@ pub fn Crew.close(self, id: Str) { @hal.send(@closing(id)) }
 
 // What each of the four is shown as their own award.
 pub fn Crew.own_awards(self, id: Str) -> List<Int> {
-  @team().map(member => own_part(member, id).award else panic("the round is still open"))
+  @team().map(member => own_part(member, id).award?.cents else panic("the round is still open"))
 }
 
 pub fn Crew.change(self, id: Str, make_edit: fn(edit Terms)) {

@@ -2,6 +2,7 @@
 import server/backend { User }
 import ../share/answer { AnswerStatus }
 import ../share/division { Row }
+import ../share/payment { Award }
 import ../share/terms { Discipline, Terms }
 import ./access
 import ./account
@@ -12,12 +13,12 @@ import ./state { Deal, State }
 
 pub data Teammate { key id: Text, name: Text, discipline: Discipline }
 
-// `carried` is how their answer now counts, if it has been carried over. `award` is in cents, and
-// is none while the round is open.
-pub data OwnPart { status: AnswerStatus, sheet: Sheet, carried: Row, award: Int? }
+// `carried` is how their answer now counts, if it has been carried over. `award` is none while
+// the round is open.
+pub data OwnPart { status: AnswerStatus, sheet: Sheet, carried: Row, award: Award? }
 
 // Payroll gets just the awards, in the team's order.
-pub type Side = head(Review) | member(OwnPart) | payroll(List<Int>)
+pub type Side = head(Review) | member(OwnPart) | payroll(List<Award>)
 
 pub data DealPage {
   id: Text,
@@ -33,7 +34,9 @@ export query get(user: User, db: State, id: Text) -> DealPage {
   claim if db.deals.row(id) is some(saved) {
     every place, seat in saved.terms.team {
       if seat.person_id == user.id {
-        succeeds and result.side is :member(part) and part.award == db.saved_awards(id)?.get(place)
+        succeeds
+          and result.side is :member(part)
+          and part.award == access.saved_award(db, id, place)
       }
     }
   }

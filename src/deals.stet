@@ -2,6 +2,7 @@
 import time
 import server/backend { User }
 import ../share/answer { AnswerStatus }
+import ../share/payment { Award }
 import ../share/terms { Currency, Money }
 import ./access
 import ./deal_page
@@ -10,7 +11,7 @@ import ./state { Deal, State }
 
 // Where a deal stands for the user. The first two are for a member, and the rest for its head.
 // For payroll it's always closed.
-pub type Standing = asked(AnswerStatus) | awarded(cents: Int) | collecting(answered: Int) | closed
+pub type Standing = asked(AnswerStatus) | awarded(Award) | collecting(answered: Int) | closed
 
 pub data ListedDeal {
   key id: Text,
@@ -39,8 +40,8 @@ pub fn ListedDeal.new(db: State, user: User, id: Str, deal: Deal) -> ListedDeal 
 
   // Each of the team is shown the award at their own place.
   claim every place, seat in deal.terms.team {
-    if seat.person_id == user.id and db.saved_awards(id)?.get(place) is some(cents) {
-      succeeds and result.standing == :awarded(cents)
+    if seat.person_id == user.id and access.saved_award(db, id, place) is some(award) {
+      succeeds and result.standing == :awarded(award)
     }
   }
 
@@ -65,7 +66,7 @@ fn standing_of(db: State, user: User, id: Str, deal: Deal) -> Standing {
 
   if deal.terms.names(user.id) {
     part = deal_page.own_part(db, user, id, deal)
-    return if part.award is some(cents) { :awarded(cents) } else { :asked(part.status) }
+    return if part.award is some(award) { :awarded(award) } else { :asked(part.status) }
   }
 
   if deal.closed_at is not none { return :closed }

@@ -3,6 +3,7 @@
 import calls { Seen }
 import server/scenarios { kill, start, TestClient }
 import ../share/answer { AnswerStatus }
+import ../share/payment { Award }
 import ../share/terms { Money, seats_for }
 import ./crew { Crew, give, own_part }
 import ./deal_page
@@ -131,7 +132,9 @@ fn expect_members_agree(model: Model, us: Crew, id: Str, is_closed: Bool) {
     part = own_part(member, id)
     expect part.status == model.status(person)
     if is_closed {
-      expect part.award == model.award(person) and standings == [:awarded(model.award(person))]
+      cents = model.award(person)
+      award = Award { cents, payment: if cents == 0 { :nothing_to_pay } else { :waiting } }
+      expect part.award == award and standings == [:awarded(award)]
     } else {
       expect part.award is none and standings == [:asked(model.status(person))]
     }
@@ -162,7 +165,8 @@ fn expect_payroll_agrees(model: Model, us: Crew, id: Str) {
   expect lines.size == 1 + model.team.size
   for place, person in model.team {
     expect lines[1 + place].contains(",{person.name},{person.name}@example.com,")
-    expect lines[1 + place].ends_with(",{model.award(person) / 100}.00")
+    payment = if model.award(person) == 0 { "nothing to pay" } else { "waiting" }
+    expect lines[1 + place].ends_with(",{model.award(person) / 100}.00,{payment}")
   }
 }
 

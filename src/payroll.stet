@@ -6,6 +6,7 @@ import server/backend { User }
 import server/members { Members }
 import server/sheets
 import server/verbs { Verbs }
+import ../share/payment { Award }
 import ../share/terms { Money, Terms }
 import ./access
 import ./account
@@ -26,7 +27,7 @@ pub fn sheet_for(db: State, accounts: Members, user: User, id: Str) -> csv.Write
 }
 
 // All that's read from the store. `names` and `awards` are in the team's order.
-pub type Payout { deal: Terms, names: List<Text>, awards: List<Int> }
+pub type Payout { deal: Terms, names: List<Text>, awards: List<Award> }
 
 pub fn Payout.new(db: State, user: User, id: Str) -> Payout {
   claim succeeds
@@ -36,7 +37,7 @@ pub fn Payout.new(db: State, user: User, id: Str) -> Payout {
       and paid.size >= saved.terms.team.size)
   claim if succeeds {
     db.deals.row(id)?.terms == result.deal and every place, _ in result.deal.team {
-      result.awards.get(place) is some(cents) and db.saved_awards(id)?.get(place) == cents
+      result.awards.get(place) is some(award) and access.saved_award(db, id, place) == award
     }
   }
 
@@ -47,8 +48,11 @@ pub fn Payout.new(db: State, user: User, id: Str) -> Payout {
 
 fn sheet_of(payout: Payout, accounts: Members) -> csv.Writer {
   Payout { deal, names, awards } = payout
-  var sheet = csv.Writer.for_people(',', [:words, :words, :words, :words, :words, :words, :general])
-  sheet.write_row(["Lessee", "Aircraft", "Name", "Email", "Discipline", "Currency", "Award"])
+  var sheet =
+    csv.Writer.for_people(',', [:words, :words, :words, :words, :words, :words, :general, :words])
+  sheet.write_row([
+    "Lessee", "Aircraft", "Name", "Email", "Discipline", "Currency", "Award", "Payment",
+  ])
   for place, seat in deal.team {
     sheet.write_row([
       deal.lessee,
@@ -57,7 +61,8 @@ fn sheet_of(payout: Payout, accounts: Members) -> csv.Writer {
       accounts.get(seat.person_id)?.name else panic("a teammate's account is never removed"),
       seat.discipline.label,
       deal.currency.code,
-      Money.units(awards[place]).text(),
+      Money.units(awards[place].cents).text(),
+      awards[place].payment.in_words(date => date.text()),
     ])
   }
 

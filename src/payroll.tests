@@ -1,12 +1,14 @@
 import test_tabs { css }
 import server/scenarios { anonymous }
+import ../share/terms { terms_for }
 import ./account { signed_in }
-import ./crew { Crew }
+import ./crew { Crew, give }
 import ./main { play }
 import ./people { invited }
 import ./roles { Role }
 import ./deal_page
 import ./deals
+import ./rounds
 
 test "a demoted head can't download the awards until they're a head again" with scenarios {
   play(() => {
@@ -31,10 +33,10 @@ test "the head downloads the awards, and a member, an admin or a visitor can't"
     us.close(id)
     expect us.hal.open_tab("/deals/{id}").attribute("Download awards", "href") == address
     expect us.hal.get(address).body.lines()[1..] == [
-      `"Tern Air","2 × A321neo","Ann","ann@example.com","Sales","USD","10200.00"`,
-      `"Tern Air","2 × A321neo","Bo","bo@example.com","Legal","USD","9750.00"`,
-      `"Tern Air","2 × A321neo","Cy","cy@example.com","Technical","USD","8400.00"`,
-      `"Tern Air","2 × A321neo","Di","di@example.com","Credit","USD","7650.00"`,
+      `"Tern Air","2 × A321neo","Ann","ann@example.com","Sales","USD","10200.00","Waiting"`,
+      `"Tern Air","2 × A321neo","Bo","bo@example.com","Legal","USD","9750.00","Waiting"`,
+      `"Tern Air","2 × A321neo","Cy","cy@example.com","Technical","USD","8400.00","Waiting"`,
+      `"Tern Air","2 × A321neo","Di","di@example.com","Credit","USD","7650.00","Waiting"`,
     ]
 
     others = [copy us.ann, signed_in("admin"), anonymous()]
@@ -76,5 +78,24 @@ test "a member, and a head who is closing, are told that payroll sees awards"
     expect ann.has_text(css(".ground-rules"), "Only the two of you and payroll can see your award.")
     hal.click("Close the round")
     expect hal.has_text(css("dialog"), "payroll sees them all")
+  })
+}
+
+test "before any run, an award reads as waiting, or as nothing to pay" with scenarios, test_tabs {
+  play(() => {
+    us = Crew()
+    id = us.hal.send(Server.rounds.open(terms_for(us.ids[..3])))
+    for member in us.team()[..2] { give(member, id, [100, 0]) }
+    us.close(id)
+    for address in ["/", "/deals/{id}"] {
+      expect us.ann.open_tab(address).texts(css(".payment")) == ["Waiting"]
+      expect us.cy.open_tab(address).texts(css(".payment")) == ["Nothing to pay"]
+    }
+
+    expect us.hal.open_tab("/deals/{id}").texts(css(".payment"))
+      == ["Waiting", "Waiting", "Nothing to pay"]
+    sheet = us.hal.get("/deals/{id}/awards.csv").body
+    expect sheet.lines()[0].ends_with("Currency,Award,Payment")
+    expect sheet.lines()[3].ends_with(`"0.00","Nothing to pay"`)
   })
 }

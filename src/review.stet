@@ -3,15 +3,15 @@ import server/backend { User }
 import ../share/answer { Answer, AnswerStatus }
 import ../share/division { Row }
 import ../share/pairs { Pair }
+import ../share/payment { Award }
 import ./access
 import ./grid
 import ./state { Deal, State }
 
 pub data Response { status: AnswerStatus, weights: Row, reason: Text }
 
-// The responses and awards are in the team's order. The awards are in cents, and there are none
-// while the round is open.
-pub data Review { responses: List<Response>, awards: List<Int>?, pairs: List<Pair> }
+// The responses and awards are in the team's order. There are no awards while the round is open.
+pub data Review { responses: List<Response>, awards: List<Award>?, pairs: List<Pair> }
 
 spec fn shows(sent: Review, answers: [Answer?], rows: [Row]) -> Bool {
   sent.responses.size == answers.size
@@ -28,7 +28,9 @@ pub fn Review.new(db: State, user: User, deal_id: Str, deal: Deal) -> Review {
   claim if succeeds
       and db.saved_awards(deal_id) is some(paid)
       and paid.size == deal.terms.team.size {
-    result.awards == paid
+    result.awards is some(shown)
+      and shown.size == paid.size
+      and every place, award in shown { award == access.saved_award(db, deal_id, place) }
   }
 
   // The head is sent each member's own reason, the points that will be paid out, and their pairs.
@@ -40,7 +42,7 @@ pub fn Review.new(db: State, user: User, deal_id: Str, deal: Deal) -> Review {
   review_of(deal, answers, access.all_awards(db, user, deal_id, deal))
 }
 
-fn review_of(deal: Deal, answers: [Answer?], take awards: List<Int>?) -> Review {
+fn review_of(deal: Deal, answers: [Answer?], take awards: List<Award>?) -> Review {
   require answers.size == deal.terms.team.size
 
   // The head is told that an answer is in just when its points will count.

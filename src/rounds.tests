@@ -105,7 +105,7 @@ test "the pool can change after the due date, and someone who has left still sha
     us.hal.send(Server.people.set_disabled(us.ids[0], true))
     us.change(id, it => { it.pool = 3_600 })
     us.close(id)
-    expect us.review(id).awards == some([1_020_00, 975_00, 840_00, 765_00])
+    expect us.awards(id) == [1_020_00, 975_00, 840_00, 765_00]
   })
 }
 
@@ -133,7 +133,7 @@ test "once someone is taken off, the others' answers carry over until they're up
     // Bo's 70 and 30 stand, and Cy's slice goes to Ann and Bo as 10 to 25.
     give(us.ann, id, [75, 25])
     us.close(id)
-    expect us.review(id).awards == some([11_828_57, 17_571_43, 6_600_00])
+    expect us.awards(id) == [11_828_57, 17_571_43, 6_600_00]
   })
 }
 

@@ -9,6 +9,7 @@ import server/backend { Staff, Tx, User }
 import server/members { Members }
 import server/private_rows { Private }
 import ../share/answer { Answer }
+import ../share/payment { Award }
 import ../share/terms { Terms }
 import ./access
 import ./closing { Round }
@@ -25,7 +26,7 @@ import ./stranded
 
 // Whether two States differ only in what's secret from this user. On a deal that they don't head,
 // or have been demoted from, that's whether and what everyone else has answered. It's their awards
-// too, except that payroll knows a closed deal's.
+// and payments too, except that payroll knows a closed deal's.
 spec fn look_alike(one: State, other: State, user: User) -> Bool {
   identical(one.names, other.names)
     and identical(one.deals, other.deals)
@@ -38,16 +39,18 @@ spec fn look_alike(one: State, other: State, user: User) -> Bool {
     }
     and every deal_id: Text {
       if access.sees_all_awards(one, user, deal_id) {
-        identical(one.saved_awards(deal_id), other.saved_awards(deal_id))
+        identical(one.saved_awards(deal_id), other.saved_awards(deal_id)) and every place: Size {
+          access.saved_award(one, deal_id, place) == access.saved_award(other, deal_id, place)
+        }
       } else {
         own_award(one, user, deal_id) == own_award(other, user, deal_id)
       }
     }
 }
 
-spec fn own_award(db: State, user: User, deal_id: Text) -> Int? {
+spec fn own_award(db: State, user: User, deal_id: Text) -> Award? {
   place = try (try db.deals.row(deal_id)).terms.team.find_where(seat => seat.person_id == user.id)
-  db.saved_awards(deal_id)?.get(place)
+  access.saved_award(db, deal_id, place)
 }
 
 // If `look_alike` asked too much, the proofs below would say too little. These two show that it

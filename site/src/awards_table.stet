@@ -3,13 +3,15 @@ import fields
 import icons { Icon }
 import locale
 import extra/data_table
+import ../../share/payment { Award }
 import ../../src/deal_page { DealPage }
 import ./layout { Named, whole_team }
+import ./payment_badge { PaymentBadge }
 
-data AwardRow { id: Text, name: Text, discipline: Text, cents: Int }
+data AwardRow { id: Text, place: Size, name: Text, discipline: Text, cents: Int }
 AwardRow is fields.Fields
 
-pub view AwardsSection(deal: DealPage, awards: List<Int>) {
+pub view AwardsSection(deal: DealPage, awards: List<Award>) {
   <section>
     <header>
       <h2>"Awards"</h2>
@@ -21,14 +23,15 @@ pub view AwardsSection(deal: DealPage, awards: List<Int>) {
   </section>
 }
 
-view AwardsTable(deal: DealPage, awards: List<Int>) {
+view AwardsTable(deal: DealPage, awards: List<Award>) {
   live rows = List.filled_by(awards.size, place => {
     person = deal.team[place]
     AwardRow {
       id: person.id,
+      place,
       name: person.name,
       discipline: person.discipline.label,
-      cents: awards[place],
+      cents: awards[place].cents,
     }
   })
 
@@ -37,6 +40,7 @@ view AwardsTable(deal: DealPage, awards: List<Int>) {
     data_table.column("discipline", "Discipline", cell_class: "wide-only"),
     data_table.column("share", "Share of the pool", has_data: false),
     data_table.column("cents", "Award", cell_class: "card-top"),
+    data_table.column("payment", "Payment", has_data: false),
   ]
   var query = whole_team
   live table = data_table.table(
@@ -47,7 +51,7 @@ view AwardsTable(deal: DealPage, awards: List<Int>) {
     default_sort: "-cents",
     on.query: @query = value,
   )
-  live largest = awards.max() else panic("a team isn't empty")
+  live largest = awards.map(award => award.cents).max() else panic("a team isn't empty")
   live currency = deal.terms.currency.code
 
   <data_table.Table table={@table} label="Awards" class="awards">
@@ -59,11 +63,12 @@ view AwardsTable(deal: DealPage, awards: List<Int>) {
           <span>{locale.percent(F64(row.cents) / F64(deal.terms.pool.units), decimals: 1)}</span>
         </div>
         "cents" => <strong>{locale.money_minor(row.cents, @currency)}</strong>
+        "payment" => <PaymentBadge state={awards[row.place].payment}/>
         else => "{@table.cell_text(row, field)}"
       }
     }
   </data_table.Table>
   <p class="awards-total number">
-    "Total " <strong>{locale.money_minor(awards.sum(), @currency)}</strong>
+    "Total " <strong>{locale.money_minor(awards.sum(award => award.cents), @currency)}</strong>
   </p>
 }

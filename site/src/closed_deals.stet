@@ -3,11 +3,13 @@ import fields
 import locale
 import time
 import extra/data_table { DataTable }
+import ../../share/payment { Payment }
 import ../../share/terms { Currency, Money }
 import ../../src/deals { ListedDeal }
+import ./payment_badge { PaymentBadge }
 
 fn award_of(deal: ListedDeal) -> Money? {
-  if deal.standing is :awarded(cents) { Money.units(cents) } else { none }
+  if deal.standing is :awarded(award) { Money.units(award.cents) } else { none }
 }
 
 // Each currency has its own total, since the app knows no exchange rates.
@@ -34,6 +36,7 @@ data ClosedRow {
   currency: Text,
   pool: Money,
   award: Money?,
+  payment: Payment?,
 }
 
 ClosedRow is fields.Fields
@@ -48,6 +51,7 @@ fn row_for(deal: ListedDeal) -> ClosedRow {
     pool,
     currency: currency.code,
     award: award_of(deal),
+    payment: if deal.standing is :awarded(award) { award.payment } else { none },
   }
 }
 
@@ -59,6 +63,12 @@ pub view ClosedDeals(closed: List<ListedDeal>) {
     data_table.column("signed_on", "Signed"),
     data_table.column("pool", "Pool"),
     data_table.column("award", "Your award", hidden: @rows.all(row => row.award is none)),
+    data_table.column(
+      "payment",
+      "Payment",
+      hidden: @rows.all(row => row.award is none),
+      has_data: false,
+    ),
   ]
   live table = data_table.table(@rows, row => row.id, @columns, default_sort: "-signed_on")
 
@@ -73,6 +83,7 @@ pub view ClosedDeals(closed: List<ListedDeal>) {
         } else {
           "–"
         }
+        "payment" => if row.payment is some(state) { <PaymentBadge state={state}/> } else { "–" }
         else => "{@table.cell_text(row, field)}"
       }
     }

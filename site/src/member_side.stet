@@ -7,8 +7,8 @@ import ./points_form { PointsForm }
 pub view MemberSide(deal: DealPage, part: OwnPart) {
   <div class="with-aside">
     <div class="stack">
-      if part.award is some(cents) {
-        <OwnAward deal={deal} cents={cents}/>
+      if part.award is some(award) {
+        <OwnAward deal={deal} award={award}/>
         <OwnPoints deal={deal} part={part}/>
       } else {
         if part.status is :sent {

@@ -2,18 +2,21 @@
 import icons { Icon }
 import locale
 import ../../share/division { shown_points }
+import ../../share/payment { Award }
 import ../../src/deal_page { DealPage, OwnPart }
 import ./layout { Named }
+import ./payment_badge { PaymentBadge }
 
-pub view OwnAward(deal: DealPage, cents: Int) {
-  live share = locale.percent(F64(cents) / F64(deal.terms.pool.units), decimals: 1)
+pub view OwnAward(deal: DealPage, award: Award) {
+  live share = locale.percent(F64(award.cents) / F64(deal.terms.pool.units), decimals: 1)
 
   <div class="card own-award">
     <Icon name={icons.award}/>
     <div>
       <h2>"Your award"</h2>
-      <strong>{locale.money_minor(cents, deal.terms.currency.code)}</strong>
+      <strong>{locale.money_minor(award.cents, deal.terms.currency.code)}</strong>
       <p>"That's {@share} of the pool, from your {deal.team.size - 1} teammates' slices."</p>
+      <PaymentBadge state={award.payment}/>
     </div>
   </div>
 }
