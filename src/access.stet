@@ -7,6 +7,7 @@ import ../share/answer { Answer }
 import ../share/payment { Award }
 import ./payments
 import ./roles { Role }
+import ./run { Picks, Run }
 import ./state { Deal, payroll_owner, State }
 
 // Someone who is no longer a team head loses the deals that they opened.
@@ -238,4 +239,33 @@ pub fn all_awards(db: State, user: User, deal_id: Str, found: Deal) -> List<Awar
 pub spec fn saved_award(db: State, deal_id: Text, place: Size) -> Award? {
   held = payments.holdings(db, deal_id, private_rows.read_as(payroll_owner))
   payments.award_at(held, place, try db.saved_awards(deal_id)?.get(place))
+}
+
+pub fn check_payroll(user: User) {
+  claim succeeds == (user.role == Role.payroll.rank())
+
+  if not roles.is_payroll(user.role) { fail calls.forbidden("Only payroll can do that.") }
+}
+
+// This and `picks` are the only ways to a run. Anyone but payroll can't tell whether it exists.
+pub fn run(db: State, user: User, number: Int) -> Run {
+  claim succeeds == (user.role == Role.payroll.rank() and db.saved_run(number) is not none)
+  claim if succeeds { db.saved_run(number) == result }
+
+  check_payroll(user)
+  stored = db.runs.get(number) else fail calls.not_found("There's no run with that number.")
+  copy payments.opened(stored, private_rows.read_as(payroll_owner))
+}
+
+// What a run takes, with the oldest deal first.
+pub fn picks(db: State, user: User, number: Int) -> Picks {
+  claim succeeds == (user.role == Role.payroll.rank())
+  claim if succeeds {
+    every id: Text { result.get(id) == db.saved_picks(id, number) }
+  }
+
+  check_payroll(user)
+  reader = private_rows.read_as(payroll_owner)
+  rows = db.picks.all_with_key(it => it.run, number).to_list()
+  Map.of(rows, ((key, stored)) => (copy key.0, copy payments.opened(stored, reader)))
 }

@@ -1,16 +1,18 @@
 import calls { Seen }
 import server/access_test { Customer }
-import server/scenarios { anonymous }
+import server/scenarios { anonymous, TestClient }
 import server/two_worlds
 import ../share/terms { Terms, terms_for }
 import ./account { joined, signed_in }
 import ./crew { Crew, give, own_part }
 import ./main { play }
+import ./office { confirming }
 import ./people { invited }
 import ./points
 import ./rounds
 import ./secrecy { try_to_manage }
 import ./stranded
+import ./waiting { Choice }
 
 // This fails if a user can see or change what's another's, or use what's only for staff. It finds
 // each export by itself.
@@ -47,6 +49,8 @@ const only_for_admins = """
   /_calls/people/set_disabled /_calls/people/colleagues
   """
 
+const only_for_payroll = "/_calls/waiting/* /_calls/pay_runs/*"
+
 const not_for_payroll = """
   /_calls/people/* /_calls/rounds/* /_calls/closing/* /_calls/points/* /_calls/pair_history/*
   /_calls/stranded/*
@@ -58,7 +62,7 @@ fn set_up_users(name: Str) -> Customer {
   expect signed_out.post("/_calls/sign_out", "").status() == 204
   us = Crew(surname: " {name}")
   entered = Terms { ..terms_for(us.ids), lessee: "{name} Air" }
-  ids = List.filled_by(3, _ => us.hal.send(Server.rounds.open(entered)))
+  ids = List.filled_by(4, _ => us.hal.send(Server.rounds.open(entered)))
   for id in ids { give(us.ann, id, [60, 30, 10], "{name} has reasons") }
   give(us.bo, ids[0], [60, 30, 10])
   us.ann.send(Server.points.withdraw(ids[1], Seen.of(own_part(us.ann, ids[1]).sheet)))
@@ -66,17 +70,21 @@ fn set_up_users(name: Str) -> Customer {
   us.change(ids[2], it => { it.pool = 500 })
   strand_rounds(name, entered)
   (pat, _) = invited("Pat {name}", :payroll)
+  us.close(ids[3])
+  make_runs(pat, ids[3], us.ids)
   us.close(ids[0])
   Customer {
     people: [us.ann],
     staff: [us.hal, copy admin, copy pat],
     staff_only: [
       "/_calls/people/*", "/_calls/rounds/*", "/_calls/closing/*", "/_calls/pair_history/*",
-      "/_calls/stranded/*", "/deals/*",
+      "/_calls/stranded/*", "/deals/*", "/_calls/waiting/*", "/_calls/pay_runs/*",
     ],
     refused: [
       (signed_out, "/_calls/account/my_name"),
       (us.hal, only_for_admins),
+      (us.hal, only_for_payroll),
+      (admin, only_for_payroll),
       (pat, not_for_payroll),
     ],
     leavers: [(us.di, admin.new_call(Server.people.set_disabled(us.ids[3], true)))],
@@ -89,4 +97,12 @@ fn strand_rounds(name: Str, entered: Terms) {
   ids = List.filled_by(2, _ => head.send(Server.rounds.open(entered)))
   admin.send(Server.people.set_disabled(head_id, true))
   admin.send(Server.stranded.delete(ids[0]))
+}
+
+// Makes a run for each of three people, and leaves the fourth's award waiting.
+fn make_runs(pat: TestClient, deal_id: Text, ids: [Text]) {
+  for id in ids[..3] {
+    choice = Choice { deal_ids: Set.of([deal_id]), person_ids: Set.of([id]) }
+    _ = pat.send(confirming(pat.send(Server.waiting.preview(choice))))
+  }
 }

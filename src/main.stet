@@ -19,11 +19,13 @@ import ./routes
 import ./secrecy  // so that its proof is checked
 import ./state { database }
 
-// Nothing else can look inside a saved set of points, or at an award.
+// Nothing else can look inside a saved set of points or a run, or at an award.
 claim never uses private_rows.read_as except [
   access.answer,
   access.own_award,
   access.all_awards,
+  access.run,
+  access.picks,
   state.inside,
 ]
 

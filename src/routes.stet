@@ -8,6 +8,7 @@ import ./deal_page
 import ./deals
 import ./notices
 import ./pair_history
+import ./pay_runs
 import ./payroll
 import ./people
 import ./points
@@ -15,6 +16,7 @@ import ./reset
 import ./rounds
 import ./state { database }
 import ./stranded
+import ./waiting
 
 // To keep one user from filling the server, add `calls_per_tenant` (`stet doc OVERLOAD`).
 pub fn config() -> http.Config {
@@ -30,11 +32,13 @@ pub fn add(edit router: backend.Router) {
   deal_page.add_routes(edit router)
   deals.add_routes(edit router)
   pair_history.add_routes(edit router)
+  pay_runs.add_routes(edit router)
   people.add_routes(edit router)
   points.add_routes(edit router)
   reset.add_routes(edit router)
   rounds.add_routes(edit router)
   stranded.add_routes(edit router)
+  waiting.add_routes(edit router)
   payroll.add_download(edit router)
   backend.add_sign_out(edit router, database)
   router.background(() => account_mail.send_codes(database))

@@ -11,6 +11,8 @@ import ./main { play }
 import ./people { invited }
 import ./review { Response }
 import ./rounds
+import ./run { Picks }
+import ./pay_runs
 
 test "only the head can tell whether someone has answered" with scenarios {
   set_time_limit(5m)
@@ -98,6 +100,8 @@ test "payroll can't tell who answered, what they gave or why" with scenarios {
 // refusal mustn't confirm.
 pub fn try_to_manage(outsiders: [TestClient], id: Str, saved: Terms) {
   guess = List.filled(saved.team.size, Response { status: :missing, weights: none, reason: "" })
+  var second_award = Picks()
+  second_award[id] = [1]
   for outsider in outsiders {
     _ = outsider.post_call(Server.closing.close(id, Seen.of(Round {
       terms: saved,
@@ -106,5 +110,6 @@ pub fn try_to_manage(outsiders: [TestClient], id: Str, saved: Terms) {
 
     _ = outsider.post_call(Server.rounds.update(id, Edit.of(saved, saved)))
     _ = outsider.post_call(Server.rounds.delete(id, Seen.of(saved)))
+    _ = outsider.post_call(Server.pay_runs.confirm(saved.due_on, second_award))
   }
 }
