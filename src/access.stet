@@ -257,6 +257,15 @@ pub fn run(db: State, user: User, number: Int) -> Run {
   copy payments.opened(stored, private_rows.read_as(payroll_owner))
 }
 
+pub fn run_to_settle(db: State, user: User, number: Int) -> Run {
+  found = run(db, user, number)
+  match found.status {
+    :prepared => found
+    :paid(_) => fail calls.invalid("This run has already been paid, and that's final.")
+    :canceled(_, _) => fail calls.invalid("This run has already been canceled, and that's final.")
+  }
+}
+
 // What a run takes, with the oldest deal first.
 pub fn picks(db: State, user: User, number: Int) -> Picks {
   claim succeeds == (user.role == Role.payroll.rank())

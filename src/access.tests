@@ -13,6 +13,7 @@ import ./rounds
 import ./secrecy { try_to_manage }
 import ./stranded
 import ./waiting { Choice }
+import ./pay_runs
 
 // This fails if a user can see or change what's another's, or use what's only for staff. It finds
 // each export by itself.
@@ -49,7 +50,7 @@ const only_for_admins = """
   /_calls/people/set_disabled /_calls/people/colleagues
   """
 
-const only_for_payroll = "/_calls/waiting/* /_calls/pay_runs/*"
+const only_for_payroll = "/_calls/waiting/* /_calls/pay_runs/* /runs/*"
 
 const not_for_payroll = """
   /_calls/people/* /_calls/rounds/* /_calls/closing/* /_calls/points/* /_calls/pair_history/*
@@ -58,7 +59,7 @@ const not_for_payroll = """
 
 // This is called for each of two members, who are on different deals.
 fn set_up_users(name: Str) -> Customer {
-  (signed_out, admin) = (joined("old-{name}"), signed_in("admin"))
+  signed_out = joined("old-{name}")
   expect signed_out.post("/_calls/sign_out", "").status() == 204
   us = Crew(surname: " {name}")
   entered = Terms { ..terms_for(us.ids), lessee: "{name} Air" }
@@ -69,16 +70,20 @@ fn set_up_users(name: Str) -> Customer {
   us.hal.send(Server.rounds.delete(ids[1], Seen.of(entered)))
   us.change(ids[2], it => { it.pool = 500 })
   strand_rounds(name, entered)
-  (pat, _) = invited("Pat {name}", :payroll)
+  ((pat, _), (quin, _)) = (invited("Pat {name}", :payroll), invited("Quin {name}", :payroll))
   us.close(ids[3])
-  make_runs(pat, ids[3], us.ids)
+  make_runs(quin, ids[3], us.ids)
+  us.hal.send(Server.people.invite("Ed {name}", "ed.{name}@example.com", :member))
   us.close(ids[0])
+
+  // Each invitation signs the admin in, and only their latest sessions last.
+  admin = signed_in("admin")
   Customer {
     people: [us.ann],
     staff: [us.hal, copy admin, copy pat],
     staff_only: [
       "/_calls/people/*", "/_calls/rounds/*", "/_calls/closing/*", "/_calls/pair_history/*",
-      "/_calls/stranded/*", "/deals/*", "/_calls/waiting/*", "/_calls/pay_runs/*",
+      "/_calls/stranded/*", "/deals/*", "/_calls/waiting/*", "/_calls/pay_runs/*", "/runs/*",
     ],
     refused: [
       (signed_out, "/_calls/account/my_name"),
@@ -99,10 +104,11 @@ fn strand_rounds(name: Str, entered: Terms) {
   admin.send(Server.stranded.delete(ids[0]))
 }
 
-// Makes a run for each of three people, and leaves the fourth's award waiting.
-fn make_runs(pat: TestClient, deal_id: Text, ids: [Text]) {
-  for id in ids[..3] {
+// Cancels a run for one person, so that it can be made again, and leaves two others' prepared.
+fn make_runs(payer: TestClient, deal_id: Text, ids: [Text]) {
+  for i, id in ids[..3] {
     choice = Choice { deal_ids: Set.of([deal_id]), person_ids: Set.of([id]) }
-    _ = pat.send(confirming(pat.send(Server.waiting.preview(choice))))
+    number = payer.send(confirming(payer.send(Server.waiting.preview(choice))))
+    if i == 0 { payer.send(Server.pay_runs.cancel(number, "Too soon")) }
   }
 }

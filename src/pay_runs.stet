@@ -1,9 +1,11 @@
 // What payroll does with runs.
 import calls
 import time
+import unicode
 import server/backend { Tx, User }
 import server/members { Members }
 import server/private_rows { Private }
+import ../share/answer { Reason }
 import ./access
 import ./account
 import ./run { Picks, Run, Stamp }
@@ -41,6 +43,26 @@ fn check_waiting(db: State, user: User, picks: Picks) {
       )
     }
   }
+}
+
+// These two take no `Seen`, since all that can change about a run is whether it's still prepared.
+export mutation mark_paid(user: User, edit db: State, edit tx: Tx, number: Int) {
+  found = access.run_to_settle(db, user, number)
+  if not found.is_due(tx.now) {
+    fail calls.invalid("Its pay date is still to come, so it can't be marked paid yet.")
+  }
+
+  by = Stamp { user_id: tx.user_id, at: tx.now }
+  db.runs.put(number, Private(payroll_owner, Run { ..found, status: :paid(by) }))
+}
+
+// Its awards are then waiting again.
+export mutation cancel(user: User, edit db: State, edit tx: Tx, number: Int, reason: Text) {
+  found = access.run_to_settle(db, user, number)
+  given = Reason.of(unicode.trim(reason))
+    else fail calls.invalid("Give a reason, in up to 500 characters.", field: "reason")
+  by = Stamp { user_id: tx.user_id, at: tx.now }
+  db.runs.put(number, Private(payroll_owner, Run { ..found, status: :canceled(by, given) }))
 }
 
 pub data Signature { name: Text, at: Moment }

@@ -1,9 +1,13 @@
 import tasks
-import server/scenarios
+import server/scenarios { anonymous, checkpoint, kill, start, wait }
 import ../share/terms { day }
+import ./account { signed_in }
 import ./main { play }
+import ./notices { mailed }
 import ./office { all_seven, confirming, lines_of, Office, own_payment, today, totals_of }
 import ./run { Places }
+import ./waiting { Choice }
+import ./people
 
 test "a run of everything has a line for each person and currency, and leaves nothing waiting"
     with scenarios {
@@ -101,5 +105,139 @@ test "a run is made once, even if the server crashes or its disk fails" with sce
     _ = simulate(() => same_call.post_call(call))
     expect same_call.send(call) == 1 and firm.pat.send(Server.pay_runs.list()).size == 1
     expect lines_of(firm.run(1)) == all_seven
+  })
+}
+
+// ## Paying, canceling and downloading
+
+test "a run's spreadsheet has its lines, and no totals" with scenarios {
+  play(() => {
+    firm = Office()
+    expect firm.pat.get("/runs/1/lines.csv").status() == 404
+    _ = firm.make_run(pay_date: "2027-03-31")
+    sheet = firm.quin.get("/runs/1/lines.csv")
+    expect sheet.header("content-disposition").contains("pay-run-1.csv")
+    expect sheet.body.lines() == [
+      "Run,Pay date,Name,Email,Currency,Amount",
+      `"1","2027-03-31","Ann","ann@example.com","EUR","2000.10"`,
+      `"1","2027-03-31","Ann","ann@example.com","USD","13950.00"`,
+      `"1","2027-03-31","Bo","bo@example.com","USD","15000.00"`,
+      `"1","2027-03-31","Cy","cy@example.com","EUR","2000.10"`,
+      `"1","2027-03-31","Cy","cy@example.com","USD","8400.00"`,
+      `"1","2027-03-31","Di","di@example.com","USD","7650.00"`,
+      `"1","2027-03-31","Ed","ed@example.com","EUR","2000.10"`,
+    ]
+  })
+}
+
+test "canceling returns a run's awards to waiting, paying is final, and neither is mailed"
+    with scenarios {
+  play(() => {
+    firm = Office()
+    wait(1m)
+    since = checkpoint()
+    _ = firm.make_run()
+    for reason in ["", " \u{a0}\n", "é".repeat(501)] {
+      expect firm.quin.send(Server.pay_runs.cancel(1, reason)) fails e and e.kind is :invalid
+    }
+
+    firm.quin.send(Server.pay_runs.cancel(1, " Wrong month "))
+    expect own_payment(firm.us.ann, firm.tern) is :waiting and lines_of(firm.run(1)) == all_seven
+    expect firm.pat.send(Server.pay_runs.get(1)).heading.progress is :canceled(by, "Wrong month")
+      and by.name == "Quin"
+    expect firm.pat.get("/runs/1/lines.csv").status() == 404
+    for call in [Server.pay_runs.mark_paid(1), Server.pay_runs.cancel(1, "Again")] {
+      expect firm.pat.send(call) fails e and e.message.contains("already been canceled")
+    }
+
+    expect firm.make_run() == 2 and lines_of(firm.run(2)) == all_seven
+    firm.pat.send(Server.pay_runs.mark_paid(2))
+    for call in [Server.pay_runs.mark_paid(2), Server.pay_runs.cancel(2, "Too late")] {
+      expect firm.quin.send(call) fails e and e.message.contains("already been paid")
+    }
+
+    expect own_payment(firm.us.ann, firm.tern) == :paid(day(today))
+    expect firm.pat.get("/runs/2/lines.csv").status() == 200 and mailed(since).is_empty()
+  })
+}
+
+test "a reason may have 500 characters, and a canceled run doesn't spoil a preview" with scenarios {
+  play(() => {
+    firm = Office()
+    earlier = firm.preview()
+    firm.pat.send(Server.pay_runs.cancel(firm.make_run(), "é".repeat(500)))
+    expect firm.pat.send(confirming(earlier)) == 2
+  })
+}
+
+// A scene starts just after 09:00 UTC, and the next day first begins at 10:00 UTC.
+test "a run can be marked paid once its pay date has come in some time zone" with scenarios {
+  play(() => {
+    firm = Office()
+    paying = Server.pay_runs.mark_paid(firm.make_run(pay_date: "2027-03-02"))
+    wait(58m)
+    expect firm.pat.send(paying) fails e and e.message.contains("still to come")
+    wait(2m)
+    firm.pat.send(paying)
+  })
+}
+
+test "when paying a run races canceling it, just one goes through" with scenarios {
+  play(() => {
+    firm = Office()
+    calls_at_once = [
+      firm.pat.new_call(Server.pay_runs.mark_paid(firm.make_run())),
+      firm.quin.new_call(Server.pay_runs.cancel(1, "Wrong month")),
+    ]
+
+    simulate(only: [], () => {
+      worked = tasks.map_index(2, i => calls_at_once[i].send().status() == 200)
+      expect worked[0] != worked[1] and firm.waiting().lines.is_empty() == worked[0]
+    })
+  })
+}
+
+test "a deal that was paid by hand is recorded by a run with a past date, which lasts"
+    with scenarios {
+  play(() => {
+    firm = Office()
+    expect firm.waiting().lines.sum(line => line.sources.size) == 9
+    expect own_payment(firm.ed, firm.skua) is :nothing_to_pay
+    number = firm.make_run(leaving_out: [firm.skua, firm.auk], pay_date: "2026-12-31")
+    firm.pat.send(Server.pay_runs.mark_paid(number))
+    kill()
+    start([])
+    expect own_payment(firm.us.di, firm.tern) == :paid(day("2026-12-31"))
+    lessees = firm.waiting().lines.flat_map(line => line.sources.map(source => copy source.lessee))
+    expect Set.of(lessees) == Set.of(["Skua Air", "Auk Air"])
+  })
+}
+
+test "only payroll sees or changes runs, and a run still names its maker once they've left"
+    with scenarios {
+  play(() => {
+    (firm, admin) = (Office(), signed_in("admin"))
+    _ = firm.make_run(leaving_out: [firm.auk])
+    the_rest = confirming(firm.preview())
+    admin.send(Server.people.set_role(firm.pat_id, :member))
+    for other in [firm.us.ann, firm.us.hal, admin, firm.pat] {
+      statuses = [
+        other.post_call(Server.waiting.list()).status(),
+        other.post_call(Server.waiting.preview(Choice { deal_ids: Set(), person_ids: Set() }))
+          .status(),
+        other.post_call(Server.pay_runs.list()).status(),
+        other.post_call(Server.pay_runs.get(1)).status(),
+        other.post_call(Server.pay_runs.get(2)).status(),
+        other.post_call(the_rest).status(),
+        other.post_call(Server.pay_runs.mark_paid(1)).status(),
+        other.post_call(Server.pay_runs.cancel(1, "Mine")).status(),
+      ]
+
+      expect statuses.all(status => status == 403)
+        and other.get("/runs/1/lines.csv").status() == 404
+    }
+
+    expect anonymous().get("/runs/1/lines.csv").status() == 401
+    expect firm.quin.send(Server.pay_runs.get(1)).heading.made.name == "Pat"
   })
 }

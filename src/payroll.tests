@@ -4,11 +4,13 @@ import ../share/terms { terms_for }
 import ./account { signed_in }
 import ./crew { Crew, give }
 import ./main { play }
+import ./office { Office }
 import ./people { invited }
 import ./roles { Role }
 import ./deal_page
 import ./deals
 import ./rounds
+import ./pay_runs
 
 test "a demoted head can't download the awards until they're a head again" with scenarios {
   play(() => {
@@ -97,5 +99,29 @@ test "before any run, an award reads as waiting, or as nothing to pay" with scen
     sheet = us.hal.get("/deals/{id}/awards.csv").body
     expect sheet.lines()[0].ends_with("Currency,Award,Payment")
     expect sheet.lines()[3].ends_with(`"0.00","Nothing to pay"`)
+  })
+}
+
+test "a member sees just their own payment, and a head each one on their deal"
+    with scenarios, test_tabs {
+  play(() => {
+    firm = Office()
+    number = firm.make_run(leaving_out: [firm.ids[1]], pay_date: "2027-03-08")
+    expect firm.pat.send(Server.pay_runs.mark_paid(number)) fails e and e.kind is :invalid
+    (tern, due) = ("/deals/{firm.tern}", "To be paid on Mar 8, 2027")
+    (ann, bo) = (firm.us.ann.open_tab(tern), firm.us.bo.open_tab(tern))
+    expect ann.texts(css(".payment")) == [due] and not ann.screen().contains("Waiting")
+    expect bo.texts(css(".payment")) == ["Waiting"] and not bo.screen().contains("paid on")
+    expect firm.us.hal.open_tab(tern).texts(css(".payment")) == [due, "Waiting", due, due]
+    expect firm.ed.open_tab("/deals/{firm.skua}").texts(css(".payment")) == ["Nothing to pay"]
+    expect firm.ed.open_tab("/").texts(css(".payment")) == [due, "Nothing to pay"]
+    sheet = firm.us.hal.get("{tern}/awards.csv").body
+    expect sheet.lines()[1].ends_with(`"10200.00","To be paid on 2027-03-08"`)
+    expect sheet.lines()[2].ends_with(`"9750.00","Waiting"`)
+
+    scenarios.move_clock(168h)
+    firm.pat.send(Server.pay_runs.mark_paid(number))
+    expect firm.us.di.open_tab("/").texts(css(".payment")) == ["Paid on Mar 8, 2027"]
+    expect firm.us.hal.get("{tern}/awards.csv").contains(`"7650.00","Paid on 2027-03-08"`)
   })
 }

@@ -14,6 +14,7 @@ import ./people
 import ./points
 import ./reset
 import ./rounds
+import ./run_sheet
 import ./state { database }
 import ./stranded
 import ./waiting
@@ -40,6 +41,7 @@ pub fn add(edit router: backend.Router) {
   stranded.add_routes(edit router)
   waiting.add_routes(edit router)
   payroll.add_download(edit router)
+  run_sheet.add_download(edit router)
   backend.add_sign_out(edit router, database)
   router.background(() => account_mail.send_codes(database))
   router.background(() => account_mail.send_links(database))
