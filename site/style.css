@@ -79,3 +79,9 @@ fieldset[name=code] { display: contents }
 .times strong { font-size: 1.5rem }
 
 .own-award .payment { margin-top: .5rem; background: var(--background) }
+
+.sources { display: flex; flex-wrap: wrap; gap: .125rem 1.25rem; margin: 0; padding: 0; list-style: none; overflow-wrap: anywhere }
+.sources li { margin: 0 }
+@media screen { .sources { max-height: 7.5rem; overflow-y: auto } }
+.history p { margin: 0 }
+h1 .badge { vertical-align: middle }

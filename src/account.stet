@@ -34,6 +34,7 @@ pub fn add_name(edit names: Names, tx: Tx, id: Str, name: UserName) {
 export query my_name(user: User, db: State) -> Text { name_of(db.names, user.id) }
 
 export query is_head(user: User) -> Bool { roles.may_head(user.role) }
+export query is_payroll(user: User) -> Bool { roles.is_payroll(user.role) }
 export query is_admin(user: User) -> Bool { user.role >= Role.admin.rank() }
 
 // The page calls this twice: the first call mails a code, and the second brings it. Without that, a

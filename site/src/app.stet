@@ -10,6 +10,7 @@ import ./deals_screen
 import ./pairs_screen
 import ./people_screen
 import ./reset_screens
+import ./run_screen
 import ./sign_in { SignInForm }
 import ./terms_screens
 

@@ -1,4 +1,4 @@
-// The first screen has the deals that the user heads or is named on.
+// The first screen has the deals that the user heads or is named on. Payroll has its own.
 import icons { Icon }
 import locale
 import time
@@ -6,13 +6,19 @@ import ../../src/account
 import ../../src/deals { ListedDeal }
 import ./closed_deals { AwardTotals, ClosedDeals }
 import ./layout { Shell }
+import ./payroll_home { PayrollHome }
 
 view DealsScreen() at "/" in Shell {
   live listed = await Server.deals.list()
   live is_head = await Server.account.is_head()
+  live is_payroll = await Server.account.is_payroll()
   live open = @listed.filter(is_open).sorted_by(deal => (not needs_points(deal), deal.due_on))
   live closed = @listed.filter(deal => not is_open(deal))
 
+  if @is_payroll {
+    <PayrollHome closed={@closed}/>
+    return
+  }
   <title>"Deals"</title>
   <header>
     <hgroup>

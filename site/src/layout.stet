@@ -40,6 +40,7 @@ pub view Masthead(children: view()) {
 pub view Shell(children: view()) in Layout {
   live name = await Server.account.my_name()
   live is_head = await Server.account.is_head()
+  live is_payroll = await Server.account.is_payroll()
   live section = router.segments().first() else "deals"
 
   task live { await Server.follow_changes() }
@@ -48,8 +49,12 @@ pub view Shell(children: view()) in Layout {
     <header>
       <a class="brand" href="/"><Icon name={icons.plane_takeoff}/>"Credit for the Deal"</a>
       <nav>
-        <a href="/" aria-current={if @section == "deals" { "page" }}>
-          <Icon name={icons.handshake}/>"Deals"
+        <a href="/" aria-current={if @section is "deals" | "runs" { "page" }}>
+          if @is_payroll {
+            <Icon name={icons.banknote}/>"Payroll"
+          } else {
+            <Icon name={icons.handshake}/>"Deals"
+          }
         </a>
         if @is_head {
           <a href="/pairs" aria-current={if @section == "pairs" { "page" }}>

@@ -1,0 +1,91 @@
+// Pay runs, through the page.
+import test_tabs { BrowserTab, css }
+import server/scenarios { becomes_true, wait }
+import ./main { play }
+import ./office { Office, own_payment }
+import ./pay_runs
+import ./people { invited }
+
+// Each line's name and amount.
+fn lines_on(tab: BrowserTab) -> List<Text> {
+  (names, amounts) = (tab.texts(css(".run-lines .name")), tab.texts(css(".run-lines strong")))
+  List.filled_by(names.size, i => "{names[i]} {amounts[i]}")
+}
+
+const all_seven: List<Text> = [
+  "Ann €2,000.10", "Ann $13,950.00", "Bo $15,000.00", "Cy €2,000.10", "Cy $8,400.00",
+  "Di $7,650.00", "Ed €2,000.10",
+]
+
+test "payroll's home screen says so when there are no awards and no runs"
+    with scenarios, test_tabs {
+  play(() => {
+    tab = invited("Pat", :payroll).0.open_tab("/")
+    expect tab.is_visible("Nothing is waiting.") and tab.is_visible("There are no runs yet.")
+    expect not tab.is_visible("New run")
+  })
+}
+
+test "payroll's home screen has the waiting awards, and the runs with the newest first"
+    with scenarios, test_tabs {
+  play(() => {
+    firm = Office()
+    tab = firm.quin.open_tab("/")
+    expect lines_on(tab) == all_seven
+      and tab.texts(css(".totals dd")) == ["€6,000.30", "$45,000.00"]
+
+    firm.pat.send(Server.pay_runs.cancel(firm.make_run(), "Wrong month"))
+    _ = firm.make_run(leaving_out: [firm.auk, firm.ids[3]], pay_date: "2027-03-31")
+    expect becomes_true(5s, () => lines_on(tab).size == 4 and tab.is_visible("Run 2"))
+    expect tab.texts(css(".totals dd")) == ["€6,000.30", "$7,650.00"]
+    expect tab.texts(css(".runs td")) == [
+      "Run 2", "Mar 31, 2027", "Pat", "$37,350.00", "Prepared",
+      "Run 1", "Mar 1, 2027", "Pat", "€6,000.30 and $45,000.00", "Canceled",
+    ]
+  })
+}
+
+test "a run is canceled with a reason, and can then only be read" with scenarios, test_tabs {
+  play(() => {
+    firm = Office()
+    tab = firm.quin.open_tab("/runs/{firm.make_run()}")
+    expect tab.attribute("Download", "href") == "/runs/1/lines.csv"
+    tab.click("Cancel this run")
+    tab.type("Reason", "  ")
+    tab.click("Cancel the run")
+    expect tab.is_visible("Give a reason, in up to 500 characters.")
+    tab.type("Reason", "Wrong month")
+    tab.click("Cancel the run")
+
+    expect becomes_true(5s, () => tab.is_visible("Canceled")) and lines_on(tab) == all_seven
+    history = tab.texts(css(".history p"))
+    expect history[0].starts_with("Made by Pat on Mar 1, 2027, 9:00")
+    expect history[1].starts_with("Canceled by Quin on Mar 1, 2027, 9:00")
+    expect history[2] == "“Wrong month”"
+    expect not ["Download", "Mark paid", "Cancel this run"].any(label => tab.is_visible(label))
+    expect firm.us.ann.open_tab("/deals/{firm.tern}").texts(css(".payment")) == ["Waiting"]
+  })
+}
+
+test "marking a run paid asks first, and a screen from before can't then cancel it"
+    with scenarios, test_tabs {
+  play(() => {
+    firm = Office()
+    address = "/runs/{firm.make_run()}"
+    (pat, quin) = (firm.pat.open_tab(address), firm.quin.open_tab(address))
+    quin.click("Cancel this run")
+    quin.type("Reason", "Wrong month")
+    pat.click("Mark paid")
+    pat.click("Cancel")
+    expect own_payment(firm.us.di, firm.tern) is :to_be_paid(_)
+
+    wait(1h)
+    pat.click("Mark paid")
+    pat.click("It's paid")
+    expect pat.texts(css(".history p"))[1].starts_with("Marked paid by Pat on Mar 1, 2027, 10:00")
+    expect pat.is_visible("Download") and not pat.is_visible("Cancel this run")
+    quin.click("Cancel the run")
+    expect quin.screen().contains("This run has already been paid, and that's final.")
+    expect own_payment(firm.us.di, firm.tern) is :paid(_)
+  })
+}
