@@ -85,3 +85,5 @@ fieldset[name=code] { display: contents }
 @media screen { .sources { max-height: 7.5rem; overflow-y: auto } }
 .history p { margin: 0 }
 h1 .badge { vertical-align: middle }
+.choices { align-items: start }
+.choices td small { display: block }

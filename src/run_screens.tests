@@ -1,8 +1,9 @@
 // Pay runs, through the page.
 import test_tabs { BrowserTab, css }
-import server/scenarios { becomes_true, wait }
+import server/scenarios { becomes_true, TestClient, wait }
+import ./account { signed_in }
 import ./main { play }
-import ./office { Office, own_payment }
+import ./office { confirming, Office, own_payment, today }
 import ./pay_runs
 import ./people { invited }
 
@@ -87,5 +88,104 @@ test "marking a run paid asks first, and a screen from before can't then cancel 
     quin.click("Cancel the run")
     expect quin.screen().contains("This run has already been paid, and that's final.")
     expect own_payment(firm.us.di, firm.tern) is :paid(_)
+  })
+}
+
+// ## Making a run
+
+fn start_run(payer: TestClient) -> BrowserTab {
+  tab = payer.open_tab("/")
+  tab.click("New run")
+  tab.type("Pay date", today)
+  tab
+}
+
+const auk_box = "Auk Air, 2 × A321neo · Signed Feb 26, 2027"
+const di_box = "Di, di@example.com"
+
+test "payroll previews a run of everything, and confirms it" with scenarios, test_tabs {
+  play(() => {
+    firm = Office()
+    tab = start_run(firm.pat)
+    tab.click("Preview")
+    expect lines_on(tab) == all_seven and firm.pat.send(Server.pay_runs.list()).is_empty()
+    tab.click("Confirm the run")
+    expect tab.address() == "/runs/1" and tab.is_visible("Pay date Mar 1, 2027")
+    expect lines_on(tab) == all_seven
+      and tab.texts(css(".totals dd")) == ["€6,000.30", "$45,000.00"]
+    expect tab.texts(css(".run-lines tbody tr:nth-child(2) li"))
+      == ["$10,200.00 from Tern Air", "$3,750.00 from Skua Air"]
+
+    tab.visit("/runs/new")
+    tab.type("Pay date", today)
+    tab.click("Preview")
+    expect tab.is_visible("A run needs at least one waiting award.")
+  })
+}
+
+test "someone who is disabled is marked and starts left out, and can be put in"
+    with scenarios, test_tabs {
+  play(() => {
+    firm = Office()
+    for id in [firm.ids[3], firm.ida_id] {
+      signed_in("admin").send(Server.people.set_disabled(id, true))
+    }
+
+    expect firm.pat.open_tab("/").has_text(css(".run-lines tbody tr:nth-child(6)"), "Disabled")
+    first = start_run(firm.pat)
+    expect not first.is_checked(di_box)
+      and first.texts(css("label", showing: "Disabled")) == ["Di Disabled di@example.com"]
+    first.click(auk_box)
+    first.click("Preview")
+    first.click("Back")
+    expect first.is_visible("Deals 2 of 3 in") and first.is_visible("People 4 of 5 in")
+    first.click("Preview")
+    first.click("Confirm the run")
+    expect lines_on(first) == ["Ann $13,950.00", "Bo $15,000.00", "Cy $8,400.00"]
+    expect first.texts(css(".totals dd")) == ["$37,350.00"]
+
+    second = start_run(firm.pat)
+    second.click(di_box)
+    second.click("Preview")
+    second.click("Confirm the run")
+    expect second.address() == "/runs/2"
+    expect lines_on(second) == ["Ann €2,000.10", "Cy €2,000.10", "Di $7,650.00", "Ed €2,000.10"]
+  })
+}
+
+test "one deal is picked by leaving all out first" with scenarios, test_tabs {
+  play(() => {
+    tab = start_run(Office().pat)
+    for label in ["Leave out all people", "Start people over", "Leave out all deals", auk_box] {
+      tab.click(label)
+    }
+
+    tab.click("Preview")
+    expect lines_on(tab) == ["Ann €2,000.10", "Cy €2,000.10", "Ed €2,000.10"]
+  })
+}
+
+test "a preview that's out of date is refused, and a deal that closes after one stays out"
+    with scenarios, test_tabs {
+  play(() => {
+    firm = Office()
+    tab = start_run(firm.pat)
+    tab.click("Preview")
+    _ = firm.quin.send(confirming(firm.preview(leaving_out: [firm.skua, firm.auk])))
+    wait(5s)
+    expect lines_on(tab) == all_seven
+    tab.click("Confirm the run")
+    expect tab.has_text(css(".alert"), "Another run has taken some of these awards")
+    expect tab.is_visible("Deals 2 of 2 in")
+
+    tab.click("Preview")
+    firm.us.close(firm.us.open_deal(1_200))
+    wait(5s)
+    tab.set_network(:lost_reply(1))
+    tab.click("Confirm the run")
+    expect becomes_true(15s, () => tab.address() == "/runs/2")
+    expect tab.texts(css(".totals dd")) == ["€6,000.30", "$9,000.00"]
+    tab.click("Payroll")
+    expect tab.texts(css(".totals dd")) == ["$1,200.00"]
   })
 }

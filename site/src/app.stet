@@ -7,6 +7,7 @@ import ./layout { Layout, Masthead }
 import ./account_screen
 import ./deal_screen
 import ./deals_screen
+import ./new_run_screen
 import ./pairs_screen
 import ./people_screen
 import ./reset_screens

@@ -1,0 +1,150 @@
+// Where payroll chooses what a run takes, previews it and confirms it.
+import fields
+import locale
+import router
+import time
+import extra/data_table
+import ../../src/deals { ListedDeal }
+import ../../src/pay_runs
+import ../../src/statement { Statement }
+import ../../src/waiting { Choice, Preview }
+import ./layout { Field, Shell, whole_team }
+import ./run_lines { RunLines }
+
+// A deal or a person that has waiting awards.
+data Candidate { id: Text, name: Text, detail: Text, is_disabled: Bool = false }
+Candidate is fields.Fields
+
+// The boxes that have been changed, by the candidate's id.
+type Ticks = Map<Text, Bool>
+
+fn Candidate.is_in(self, ticks: Ticks) -> Bool { ticks.get(@id) else (not @is_disabled) }
+
+fn chosen(candidates: [Candidate], ticks: Ticks) -> Set<Text> {
+  Set.of(candidates.filter(it => it.is_in(ticks)).map(it => copy it.id))
+}
+
+fn deals_in(unpaid: Statement, closed: [ListedDeal]) -> List<Candidate> {
+  ids = Set.of(unpaid.lines.flat_map(line => line.sources.map(source => copy source.deal_id)))
+  closed.filter(deal => ids.has(deal.id)).map(deal => Candidate {
+    id: deal.id,
+    name: deal.lessee,
+    detail: "{deal.aircraft} · Signed {locale.date(deal.signed_on)}",
+  })
+}
+
+fn people_in(unpaid: Statement) -> List<Candidate> {
+  payees = Map.of(unpaid.lines, line => (copy line.payee.id, copy line.payee))
+  payees.map((id, it) => Candidate {
+    id,
+    name: it.name,
+    detail: it.email,
+    is_disabled: it.is_disabled,
+  })
+}
+
+view NewRunScreen() at "/runs/new" in Shell {
+  live unpaid = await Server.waiting.list()
+  live closed = await Server.deals.list()
+  live deal_rows = deals_in(@unpaid, @closed)
+  live people_rows = people_in(@unpaid)
+  var deal_ticks = Ticks(), people_ticks = Ticks()
+  var pay_date: time.Date? = none
+  var refusal: Text? = none
+
+  // This isn't live, so that what's confirmed is what was looked over.
+  var previewed: Preview? = none
+
+  fn preview() {
+    @refusal = none
+    @previewed = await Server.waiting.preview(Choice {
+      deal_ids: chosen(@deal_rows, @deal_ticks),
+      person_ids: chosen(@people_rows, @people_ticks),
+    })
+  }
+
+  fn confirm(take seen: Preview, date: time.Date) {
+    number = await Server.pay_runs.confirm(date, seen.picks) catch error {
+      if error.kind is not :invalid { fail error }
+      (@previewed, @refusal) = (none, error.message)
+      return
+    }
+
+    router.replace("/runs/{number}")
+  }
+
+  <title>"New run"</title>
+  if @previewed is some(seen) and @pay_date is some(date) {
+    <header>
+      <hgroup><h1>"Preview"</h1><p>"Pay date {locale.date(date)}"</p></hgroup>
+      <div class="row">
+        <button on.click={@previewed = none}>"Back"</button>
+        <button class="primary" on.click={await confirm(seen, date)}>"Confirm the run"</button>
+      </div>
+    </header>
+    <RunLines shown={seen.shown} label="Lines"/>
+    return
+  }
+  <hgroup>
+    <h1>"New run"</h1>
+    <p>"Untick a deal or a person to leave them out. Their awards stay waiting."</p>
+  </hgroup>
+  if @refusal is some(message) { <p class="alert warning" role="alert">{message}</p> }
+  <div class="columns choices">
+    <Checklist title="Deals" candidates={@deal_rows} ticks={edit @deal_ticks}/>
+    <Checklist title="People" candidates={@people_rows} ticks={edit @people_ticks}/>
+  </div>
+  <form class="short-form" on.submit={await preview()}>
+    <Field label="Pay date" type="date" value={edit @pay_date} required/>
+    <footer>
+      <button type="button" on.click={router.push("/")}>"Cancel"</button>
+      <button class="primary">"Preview"</button>
+    </footer>
+  </form>
+}
+
+view Checklist(title: Str, candidates: List<Candidate>, edit ticks: Ticks) {
+  live columns = [data_table.column("name", "Name", also_shows: ["detail"])]
+  var query = whole_team
+  live table = data_table.table(candidates, it => it.id, @columns, @query, on.query: @query = value)
+  live in_count = candidates.count(it => it.is_in(@ticks))
+
+  <div class="stack">
+    <h2>"{title} " <small class="muted">"{@in_count} of {candidates.size} in"</small></h2>
+    <div class="row">
+      <data_table.Search table={@table} label="Search {title.lower_ascii()}"/>
+      <button
+        class="ghost small"
+        aria-label="Leave out all {title.lower_ascii()}"
+        on.click={@ticks = Map.of(candidates, it => (copy it.id, false))}
+      >
+        "Leave all out"
+      </button>
+      <button
+        class="ghost small"
+        aria-label="Start {title.lower_ascii()} over"
+        on.click={@ticks.clear()}
+      >
+        "Start over"
+      </button>
+    </div>
+    <data_table.Table table={@table} label={title} empty="Nothing is waiting." cards={false}>
+      view cell(row, _field) {
+        <label>
+          <input
+            type="checkbox"
+            aria-label="{row.name}, {row.detail}"
+            checked={row.is_in(@ticks)}
+            on.change={@ticks[row.id] = checked}
+          />
+          <span>
+            "{row.name} "
+            if row.is_disabled { <span class="badge warning">"Disabled"</span> }
+            <small class="muted">{row.detail}</small>
+          </span>
+        </label>
+      }
+    </data_table.Table>
+    if @table.page_count > 1 { <data_table.Footer table={@table}/> }
+  </div>
+}
