@@ -58,7 +58,7 @@ test "payroll sees a closed deal's terms, head and awards, even once its head ha
     )
 
     tab = pat.open_tab("/")
-    tab.click("Tern Air")
+    tab.click(css(".row-link", text: "Tern Air"))
     expect tab.is_visible("2 × A321neo · Signed Feb 26, 2027 · Headed by Hal")
     expect tab.texts(css(".awards strong")) == ["$10,200.00", "$9,750.00", "$8,400.00", "$7,650.00"]
     expect tab.texts(css("h2")) == ["Awards"]

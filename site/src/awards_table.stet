@@ -39,8 +39,8 @@ view AwardsTable(deal: DealPage, awards: List<Award>) {
     data_table.column("name", "Name"),
     data_table.column("discipline", "Discipline", cell_class: "wide-only"),
     data_table.column("share", "Share of the pool", has_data: false),
-    data_table.column("cents", "Award", cell_class: "card-top"),
     data_table.column("payment", "Payment", has_data: false),
+    data_table.column("cents", "Award", cell_class: "card-top"),
   ]
   var query = whole_team
   live table = data_table.table(

@@ -29,7 +29,7 @@ pub view PayrollHome(closed: List<ListedDeal>) {
       if shown.lines.is_empty() {
         <p class="muted">"Nothing is waiting."</p>
       } else {
-        <RunLines shown={shown} label="Waiting awards"/>
+        <RunLines shown={shown} label="Waiting awards" page_size={10}/>
       }
     }
   </section>
@@ -58,18 +58,18 @@ view Runs(all: List<ListedRun>) {
   })
 
   live columns = [
-    data_table.column("number", "Run"),
+    data_table.column("link", "Run", also_shows: ["number"], has_data: false),
     data_table.column("pay_date", "Pay date"),
     data_table.column("made_by", "Made by"),
     data_table.column("totals", "Totals", cell_class: "wrap", has_data: false),
     data_table.column("progress", "Status", has_data: false),
   ]
-  live table = data_table.table(@rows, row => "{row.number}", @columns, default_sort: "-number")
+  live table = data_table.table(@rows, row => "{row.number}", @columns)
 
   <DataTable table={@table} label="Runs" class="runs">
     view cell(row, field) {
       match field {
-        "number" => <a class="row-link" href="/runs/{row.number}">"Run {row.number}"</a>
+        "link" => <a class="row-link" href="/runs/{row.number}">"Run {row.number}"</a>
         "pay_date" => "{locale.date(row.pay_date)}"
         "totals" => "{locale.list(row.listed.totals.map(it => locale.money_minor(it.cents, it.currency.code)))}"
         "progress" => <ProgressBadge progress={row.listed.heading.progress}/>

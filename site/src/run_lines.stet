@@ -2,13 +2,14 @@
 import fields
 import locale
 import extra/data_table
+import ../../share/terms { max_team_size }
 import ../../src/statement { Line, Statement }
-import ./layout { Named, whole_team }
+import ./layout { Named }
 
 data LineRow { name: Text, currency: Text, cents: Int, line: Line }
 LineRow is fields.Fields
 
-pub view RunLines(shown: Statement, label: Str) {
+pub view RunLines(shown: Statement, label: Str, page_size: Int = max_team_size) {
   live rows = shown.lines.map(line => LineRow {
     name: line.payee.name,
     currency: line.currency.code,
@@ -19,11 +20,11 @@ pub view RunLines(shown: Statement, label: Str) {
   // The lines stay in the spreadsheet's order.
   live columns = [
     data_table.column("name", "Name", sortable: false),
-    data_table.column("sources", "From", sortable: false, cell_class: "wrap", has_data: false),
+    data_table.column("sources", "Deals", sortable: false, cell_class: "wrap", has_data: false),
     data_table.column("currency", "Currency", sortable: false, cell_class: "wide-only"),
     data_table.column("cents", "Amount", sortable: false, cell_class: "card-top"),
   ]
-  var query = whole_team
+  var query = data_table.Query { page_size }
   live table = data_table.table(
     @rows,
     row => "{row.line.payee.id} {row.currency}",
