@@ -1,13 +1,14 @@
 import tasks
 import server/scenarios { anonymous, checkpoint, kill, start, wait }
-import ../share/terms { day }
+import ../share/terms { day, terms_for }
 import ./account { signed_in }
 import ./main { play }
 import ./notices { mailed }
 import ./office { all_seven, confirming, lines_of, Office, own_payment, today, totals_of }
 import ./run { Places }
 import ./waiting { Choice }
-import ./people
+import ./people { invited }
+import ./rounds
 
 test "a run of everything has a line for each person and currency, and leaves nothing waiting"
     with scenarios {
@@ -239,5 +240,32 @@ test "only payroll sees or changes runs, and a run still names its maker once th
 
     expect anonymous().get("/runs/1/lines.csv").status() == 401
     expect firm.quin.send(Server.pay_runs.get(1)).heading.made.name == "Pat"
+  })
+}
+
+test "one run takes 10,000 awards, and can be downloaded, canceled and made again" with scenarios {
+  set_time_limit(5m)
+  play(() => {
+    ((hal, _), (pat, _)) = (invited("Hal", :head), invited("Pat", :payroll))
+    for i in 0..50 {
+      hal.send(Server.people.invite("Person {i}", "p{i}@example.com", :member))
+    }
+
+    invitees = hal.send(Server.people.list()).filter(person => person.is_invited)
+    ids = invitees.map(person => copy person.id)
+    deal_ids = List.filled_by(200, _ => hal.send(Server.rounds.open(terms_for(ids, 24_500))))
+    for id in deal_ids { office.close(hal, id) }
+
+    everything = Choice { deal_ids: Set.of(deal_ids), person_ids: Set.of(ids) }
+    for number in 1..=2 {
+      expect pat.send(confirming(pat.send(Server.waiting.preview(everything)))) == number
+      shown = pat.send(Server.pay_runs.get(number)).shown
+      expect shown.lines.size == 50 and totals_of(shown) == ["USD 4900000.00"]
+      expect shown.lines.all(line => line.cents == 98_000_00 and line.sources.size == 200)
+      expect pat.send(Server.waiting.list()).lines.is_empty()
+      sheet = pat.get("/runs/{number}/lines.csv").body
+      expect sheet.lines().count(line => line.ends_with(`"USD","98000.00"`)) == 50
+      pat.send(Server.pay_runs.cancel(number, "Wrong month"))
+    }
   })
 }

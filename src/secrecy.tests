@@ -12,6 +12,8 @@ import ./people { invited }
 import ./review { Response }
 import ./rounds
 import ./run { Picks }
+import ./waiting { Choice }
+import ./office { confirming }
 import ./pay_runs
 
 test "only the head can tell whether someone has answered" with scenarios {
@@ -93,6 +95,23 @@ test "payroll can't tell who answered, what they gave or why" with scenarios {
     try_to_manage([pat], id, entered)
     us.close(id)
     try_to_manage([pat], id, entered)
+    _ = pat.post_call(Server.pay_runs.mark_paid(1))
+  })
+}
+
+test "nobody can tell whether an award is in a run, but its owner, its head and payroll"
+    with scenarios {
+  set_time_limit(5m)
+  two_worlds.run(play, worlds => {
+    (us, (pat, _), (ida, _)) = (Crew(), invited("Pat", :payroll), invited("Ida", :head))
+    id = us.answered_deal()
+    us.close(id)
+    just_bo = Choice { deal_ids: Set.of([id]), person_ids: Set.of([us.ids[1]]) }
+    call = confirming(pat.send(Server.waiting.preview(just_bo)))
+    outsiders = [copy us.ann, ida, signed_in("admin"), anonymous()]
+    _ = worlds.secretly(owner: pat, outsiders: outsiders, () => pat.post_call(call))
+    worlds.also_get(["/runs/1/lines.csv"])
+    try_to_manage(outsiders, id, terms_for(us.ids, 36_000))
   })
 }
 
@@ -110,6 +129,6 @@ pub fn try_to_manage(outsiders: [TestClient], id: Str, saved: Terms) {
 
     _ = outsider.post_call(Server.rounds.update(id, Edit.of(saved, saved)))
     _ = outsider.post_call(Server.rounds.delete(id, Seen.of(saved)))
-    _ = outsider.post_call(Server.pay_runs.confirm(saved.due_on, second_award))
+    _ = outsider.post_call(Server.pay_runs.confirm(saved.signed_on, second_award))
   }
 }

@@ -1,0 +1,168 @@
+// Plays generated pay runs on the real server and on a plain model of NOTES.md, and compares what
+// everyone is shown. The model calls none of the code that it checks.
+import server/scenarios { kill, start }
+import ../share/payment { Payment }
+import ../share/terms { Currency, day, Money }
+import ./main { play }
+import ./office { confirming, lines_of, Office, own_payment, today }
+import ./pay_runs
+import ./statement { Statement }
+import ./waiting { Preview }
+
+type Person = ann | bo | cy | di | ed
+type Lease = tern | skua | auk
+
+data Due { lease: Lease, person: Person, cents: Int }
+
+// Ed's 0 from Skua isn't one.
+const all_due: List<Due> = [
+  Due { lease: :tern, person: :ann, cents: 10_200_00 },
+  Due { lease: :tern, person: :bo, cents: 9_750_00 },
+  Due { lease: :tern, person: :cy, cents: 8_400_00 },
+  Due { lease: :tern, person: :di, cents: 7_650_00 },
+  Due { lease: :skua, person: :ann, cents: 3_750_00 },
+  Due { lease: :skua, person: :bo, cents: 5_250_00 },
+  Due { lease: :auk, person: :ann, cents: 2_000_10 },
+  Due { lease: :auk, person: :cy, cents: 2_000_10 },
+  Due { lease: :auk, person: :ed, cents: 2_000_10 },
+]
+
+table Timing | date: Str {
+  past       | "2026-12-31"
+  current    | today
+  future     | "9999-12-31"
+}
+
+type Number = Int where 1 <= it <= 3
+
+// A preview leaves out a deal and a person, or neither. `confirm` sends the latest one again.
+type Step =
+  | preview(Lease?, Person?)
+  | confirm(Timing)
+  | make_run(Lease?, Person?, Timing)
+  | pay(Number)
+  | cancel(Number)
+  | restart
+
+type Steps = List<Step> where it.size <= 10
+
+type Stage = prepared | paid | canceled
+type ModelRun { awards: List<Due>, timing: Timing, stage: Stage = :prepared }
+
+type Model {
+  waiting: List<Due> = all_due,
+  runs: List<ModelRun> = [],
+  previewed: (List<Due>, Preview)? = none,
+}
+
+fn Model.payment(self, due: Due) -> Payment {
+  if @waiting.has(due) { return :waiting }
+  last = @runs.last_where(it => it.awards.has(due)) else panic("it was lost")
+  if last.stage is :paid {
+    :paid(day(last.timing.date))
+  } else {
+    :to_be_paid(day(last.timing.date))
+  }
+}
+
+fn expected_lines(awards: [Due]) -> List<Text> {
+  var lines = List<Text>()
+  for person in Person.all {
+    for code in ["eur", "usd"] {
+      theirs = awards.filter(due => due.person == person and (due.lease is :auk) == (code == "eur"))
+      if theirs.is_empty() { continue }
+      lines.push("{person.name} {code} {Money.units(theirs.sum(due => due.cents))}")
+    }
+  }
+
+  lines
+}
+
+fn agrees(shown: Statement, awards: [Due]) -> Bool {
+  lines_of(shown).map(line => line.lower_ascii()) == expected_lines(awards)
+}
+
+fn id_of(firm: Office, lease: Lease) -> Text { [firm.tern, firm.skua, firm.auk][Int(lease)] }
+
+fn take_step(edit model: Model, firm: Office, step: Step) {
+  match step {
+    :preview(lease, person) => {
+      chosen = model.waiting.filter(due => due.lease != lease and due.person != person)
+      left_out = [
+        lease.map(it => id_of(firm, it)) else "",
+        person.map(it => copy firm.ids[Int(it)]) else "",
+      ]
+      seen = firm.preview(left_out) catch _ {
+        expect chosen.is_empty()
+        return
+      }
+
+      expect not chosen.is_empty() and agrees(seen.shown, chosen)
+      model.previewed = (chosen, seen)
+    }
+    :confirm(timing) => if copy model.previewed is some((chosen, seen)) {
+      reply = firm.quin.post_call(confirming(seen, timing.date))
+      expect (reply.status() == 200) == chosen.all(due => model.waiting.has(due))
+      if reply.status() != 200 { return }
+      model.waiting.retain(due => not chosen.has(due))
+      model.runs.push(ModelRun { awards: chosen, timing })
+      expect reply.body == "{model.runs.size}"
+    }
+    :make_run(lease, person, timing) => {
+      take_step(edit model, firm, :preview(lease, person))
+      take_step(edit model, firm, :confirm(timing))
+    }
+    :pay(number) => {
+      may_pay = model.runs.get(number - 1) is some(found)
+        and found.stage is :prepared
+        and found.timing is not :future
+      expect (firm.pat.post_call(Server.pay_runs.mark_paid(number)).status() == 200) == may_pay
+      if may_pay { model.runs[number - 1].stage = :paid }
+    }
+    :cancel(number) => {
+      may_cancel = model.runs.get(number - 1)?.stage == :prepared
+      reply = firm.pat.post_call(Server.pay_runs.cancel(number, "Wrong month"))
+      expect (reply.status() == 200) == may_cancel
+      if not may_cancel { return }
+      model.runs[number - 1].stage = :canceled
+      model.waiting.extend(model.runs[number - 1].awards)
+    }
+    :restart => {
+      kill()
+      start([])
+    }
+  }
+}
+
+fn expect_all_agree(model: Model, firm: Office) {
+  var counted = firm.waiting().lines
+  expect agrees(firm.waiting(), model.waiting)
+  expect firm.pat.send(Server.pay_runs.list()).size == model.runs.size
+  for i, expected in model.runs {
+    found = firm.pat.send(Server.pay_runs.get(i + 1))
+    expect agrees(found.shown, expected.awards)
+    if found.heading.progress is not :canceled(_, _) { counted.extend(found.shown.lines) }
+  }
+
+  // This goes by just what the server says.
+  for (currency, pools) in [(Currency.usd, 45_000_00), (Currency.eur, 6_000_30)] {
+    expect counted.filter(line => line.currency == currency).sum(line => line.cents) == pools
+  }
+
+  members = firm.us.team() + [firm.ed]
+  for due in all_due {
+    expect own_payment(members[Int(due.person)], id_of(firm, due.lease)) == model.payment(due)
+  }
+}
+
+test "every award is waiting or in one run, as a plain model says" (steps: Steps) with scenarios {
+  set_time_limit(2m)
+  play(() => {
+    firm = Office()
+    var model = Model {}
+    for step in steps {
+      take_step(edit model, firm, step)
+      expect_all_agree(model, firm)
+    }
+  })
+}
