@@ -96,6 +96,7 @@ test "payroll can't tell who answered, what they gave or why" with scenarios {
     us.close(id)
     try_to_manage([pat], id, entered)
     _ = pat.post_call(Server.pay_runs.mark_paid(1))
+    _ = pat.post_call(Server.pay_runs.cancel(1, "Too late"))
   })
 }
 
