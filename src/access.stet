@@ -196,7 +196,9 @@ pub fn own_award(db: State, user: User, deal_id: Str) -> Award? {
   // A member is given the award that's saved at their own place.
   claim if db.deals.row(deal_id) is some(saved) {
     every place, seat in saved.terms.team {
-      if seat.person_id == user.id { succeeds and result == saved_award(db, deal_id, place) }
+      if seat.person_id == user.id {
+        succeeds and result == payments.saved_award(db, deal_id, place)
+      }
     }
   }
 
@@ -208,7 +210,7 @@ pub fn own_award(db: State, user: User, deal_id: Str) -> Award? {
   stored = try db.awards.get(deal_id)
   paid =
     stored.read(private_rows.read_as(found.head_id)) else panic("its head owns a deal's awards")
-  held = payments.holdings(db, deal_id, private_rows.read_as(payroll_owner))
+  held = payments.holdings(db.picks, db.runs, deal_id, private_rows.read_as(payroll_owner))
   payments.award_at(held, place, try paid.get(place))
 }
 
@@ -220,9 +222,15 @@ pub fn all_awards(db: State, user: User, deal_id: Str, found: Deal) -> List<Awar
   claim if succeeds {
     if result is some(listed) {
       listed.size == size
-        and every place, award in listed { award == saved_award(db, deal_id, place) }
+        and every place, award in listed { award == payments.saved_award(db, deal_id, place) }
     } else {
       (db.saved_awards(deal_id) else []).size < size
+    }
+  }
+
+  claim if succeeds and result is some(listed) {
+    size <= (db.saved_awards(deal_id) else []).size and every place, award in listed {
+      (award.payment is :waiting) == db.is_waiting(deal_id, place)
     }
   }
 
@@ -231,14 +239,14 @@ pub fn all_awards(db: State, user: User, deal_id: Str, found: Deal) -> List<Awar
   paid =
     stored.read(private_rows.read_as(found.head_id)) else panic("its head owns a deal's awards")
   if paid.size < found.terms.team.size { return none }
-  held = payments.holdings(db, deal_id, private_rows.read_as(payroll_owner))
-  List.filled_by(found.terms.team.size, place => payments.award_at(held, place, paid[place]))
-}
+  held = payments.holdings(db.picks, db.runs, deal_id, private_rows.read_as(payroll_owner))
+  prove every place in 0..size {
+    (payments.saved_award(db, deal_id, place)?.payment == :waiting) == db.is_waiting(deal_id, place)
+  } by {
+    payments.payment_follows_run(db, deal_id, place)
+  }
 
-// The award at one place on a deal, whoever may read it. Only claims can call this.
-pub spec fn saved_award(db: State, deal_id: Text, place: Size) -> Award? {
-  held = payments.holdings(db, deal_id, private_rows.read_as(payroll_owner))
-  payments.award_at(held, place, try db.saved_awards(deal_id)?.get(place))
+  List.filled_by(found.terms.team.size, place => payments.award_at(held, place, paid[place]))
 }
 
 pub fn check_payroll(user: User) {

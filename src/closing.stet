@@ -33,7 +33,14 @@ export mutation close(user: User, edit db: State, edit tx: Tx, id: Text, seen: S
       and closed.terms == seen.value.terms
   }
 
-  claim identical(db.answers, old db.answers)
+  // It changes nothing but that deal and its awards.
+  claim if fails {
+    identical(db, old db)
+  } else {
+    identical(db, State { ..old db, deals: db.deals, awards: db.awards })
+      and db.deals.differs_only_at((old db).deals, id)
+      and db.awards.differs_only_at((old db).awards, id)
+  }
 
   deal = access.deal_to_manage(db, user, id)
   seen.check_unchanged(

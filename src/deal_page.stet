@@ -7,6 +7,7 @@ import ../share/terms { Discipline, Terms }
 import ./access
 import ./account
 import ./grid
+import ./payments
 import ./points { Sheet }
 import ./review { Review }
 import ./state { Deal, State }
@@ -36,7 +37,7 @@ export query get(user: User, db: State, id: Text) -> DealPage {
       if seat.person_id == user.id {
         succeeds
           and result.side is :member(part)
-          and part.award == access.saved_award(db, id, place)
+          and part.award == payments.saved_award(db, id, place)
       }
     }
   }

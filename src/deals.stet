@@ -6,6 +6,7 @@ import ../share/payment { Award }
 import ../share/terms { Currency, Money }
 import ./access
 import ./deal_page
+import ./payments
 import ./review { Review }
 import ./state { Deal, State }
 
@@ -40,7 +41,7 @@ pub fn ListedDeal.new(db: State, user: User, id: Str, deal: Deal) -> ListedDeal 
 
   // Each of the team is shown the award at their own place.
   claim every place, seat in deal.terms.team {
-    if seat.person_id == user.id and access.saved_award(db, id, place) is some(award) {
+    if seat.person_id == user.id and payments.saved_award(db, id, place) is some(award) {
       succeeds and result.standing == :awarded(award)
     }
   }

@@ -8,6 +8,7 @@ import server/private_rows { Private }
 import ../share/answer { Reason }
 import ./access
 import ./account
+import ./roles { Role }
 import ./run { Picks, Run, Stamp }
 import ./state { database, payroll_owner, State }
 import ./statement { Statement, Total }
@@ -21,20 +22,33 @@ export mutation confirm(
   pay_date: time.Date,
   picks: Picks,
 ) -> Int {
+  // Payroll can always make a run of awards that are waiting, and it's refused whole otherwise.
+  claim succeeds
+    == (user.role == Role.payroll.rank() and picks.size > 0 and are_waiting(old db, picks))
+  claim if fails { identical(db, old db) }
+
+  // It has just those awards, on that date.
+  claim if succeeds and (old db).pays_once() {
+    db.saved_run(result)?.pay_date == pay_date
+      and every id: Text { db.saved_picks(id, result) == picks.get(id) }
+  }
+
   access.check_payroll(user)
   waiting.check_not_empty(picks)
   check_waiting(db, user, picks)
-  number = db.runs.size() + 1
-  made = Stamp { user_id: tx.user_id, at: tx.now }
-  db.runs.insert(number, Private(payroll_owner, Run { pay_date, made }))
-  for id, places in picks {
-    db.picks.insert((id, number), Private(payroll_owner, places))
-  }
+  db.add_run(Run { pay_date, made: Stamp { user_id: tx.user_id, at: tx.now } }, picks)
+}
 
-  number
+spec fn are_waiting(db: State, picks: Picks) -> Bool {
+  every id, places in picks {
+    every place in places { waiting.can_take(db, id, place) }
+  }
 }
 
 fn check_waiting(db: State, user: User, picks: Picks) {
+  proved require user.role == Role.payroll.rank()
+  claim succeeds == are_waiting(db, picks)
+
   for id, places in picks {
     awards = access.all_awards(db, user, id, access.deal(db, user, id)) else []
     if not places.all(place => awards.get(place)?.payment == :waiting) {
@@ -45,8 +59,20 @@ fn check_waiting(db: State, user: User, picks: Picks) {
   }
 }
 
+spec fn may_settle(db: State, user: User, number: Int) -> Bool {
+  user.role == Role.payroll.rank() and db.saved_run(number)?.status == :prepared
+}
+
 // These two take no `Seen`, since all that can change about a run is whether it's still prepared.
 export mutation mark_paid(user: User, edit db: State, edit tx: Tx, number: Int) {
+  // The earliest time zone is 14 hours ahead of UTC.
+  claim succeeds
+    == (may_settle(old db, user, number)
+      and (old db).saved_run(number) is some(saved)
+      and saved.pay_date <= time.date(old tx.now + 14h))
+  claim if succeeds { db.saved_run(number)?.status is some(:paid(_)) }
+  claim if fails { identical(db, old db) } else { db.runs.differs_only_at((old db).runs, number) }
+
   found = access.run_to_settle(db, user, number)
   if not found.is_due(tx.now) {
     fail calls.invalid("Its pay date is still to come, so it can't be marked paid yet.")
@@ -58,6 +84,15 @@ export mutation mark_paid(user: User, edit db: State, edit tx: Tx, number: Int) 
 
 // Its awards are then waiting again.
 export mutation cancel(user: User, edit db: State, edit tx: Tx, number: Int, reason: Text) {
+  spec trimmed = unicode.trim(reason)
+  claim succeeds
+    == (may_settle(old db, user, number) and not trimmed.is_blank() and trimmed.char_count() <= 500)
+  claim if succeeds {
+    db.saved_run(number)?.status is some(:canceled(_, saved)) and saved == trimmed
+  }
+
+  claim if fails { identical(db, old db) } else { db.runs.differs_only_at((old db).runs, number) }
+
   found = access.run_to_settle(db, user, number)
   given = Reason.of(unicode.trim(reason))
     else fail calls.invalid("Give a reason, in up to 500 characters.", field: "reason")

@@ -10,6 +10,7 @@ import ../share/payment { Award }
 import ../share/terms { Money, Terms }
 import ./access
 import ./account
+import ./payments
 import ./state { database, State }
 
 pub fn add_download(edit router: backend.Router) {
@@ -37,7 +38,7 @@ pub fn Payout.new(db: State, user: User, id: Str) -> Payout {
       and paid.size >= saved.terms.team.size)
   claim if succeeds {
     db.deals.row(id)?.terms == result.deal and every place, _ in result.deal.team {
-      result.awards.get(place) is some(award) and access.saved_award(db, id, place) == award
+      result.awards.get(place) is some(award) and payments.saved_award(db, id, place) == award
     }
   }
 

@@ -129,6 +129,10 @@ fn give_role(staff: Staff, db: State, edit tx: Tx, id: Str, role: Role) {
       or not access.is_headed_by(db, staff.id, person_id)
   }
 
+  claim before members.set_role(_, person_id, rank, _, _) {
+    rank != Role.payroll.rank() or not db.is_on_a_team(person_id)
+  }
+
   if role is :member { access.check_may_make_member(db, staff.id, id) }
   if role is :payroll { access.check_may_make_payroll(db, staff.id, id) }
   members.set_role(edit tx, id, role.rank(), members.as_staff(staff), database)

@@ -6,6 +6,7 @@ import ../share/pairs { Pair }
 import ../share/payment { Award }
 import ./access
 import ./grid
+import ./payments
 import ./state { Deal, State }
 
 pub data Response { status: AnswerStatus, weights: Row, reason: Text }
@@ -30,7 +31,7 @@ pub fn Review.new(db: State, user: User, deal_id: Str, deal: Deal) -> Review {
       and paid.size == deal.terms.team.size {
     result.awards is some(shown)
       and shown.size == paid.size
-      and every place, award in shown { award == access.saved_award(db, deal_id, place) }
+      and every place, award in shown { award == payments.saved_award(db, deal_id, place) }
   }
 
   // The head is sent each member's own reason, the points that will be paid out, and their pairs.

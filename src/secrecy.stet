@@ -16,6 +16,7 @@ import ./closing { Round }
 import ./deal_page
 import ./deals { ListedDeal }
 import ./pair_history { HeadedDeal }
+import ./payments
 import ./payroll
 import ./points { Sheet }
 import ./review { Review }
@@ -40,7 +41,8 @@ spec fn look_alike(one: State, other: State, user: User) -> Bool {
     and every deal_id: Text {
       if access.sees_all_awards(one, user, deal_id) {
         identical(one.saved_awards(deal_id), other.saved_awards(deal_id)) and every place: Size {
-          access.saved_award(one, deal_id, place) == access.saved_award(other, deal_id, place)
+          payments.saved_payment(one.picks, one.runs, deal_id, place)
+            == payments.saved_payment(other.picks, other.runs, deal_id, place)
         }
       } else {
         own_award(one, user, deal_id) == own_award(other, user, deal_id)
@@ -50,7 +52,7 @@ spec fn look_alike(one: State, other: State, user: User) -> Bool {
 
 spec fn own_award(db: State, user: User, deal_id: Text) -> Award? {
   place = try (try db.deals.row(deal_id)).terms.team.find_where(seat => seat.person_id == user.id)
-  access.saved_award(db, deal_id, place)
+  payments.saved_award(db, deal_id, place)
 }
 
 // If `look_alike` asked too much, the proofs below would say too little. These two show that it
@@ -131,9 +133,7 @@ pub fn pair_history_keeps_secrets(one: State, other: State, staff: Staff) -> Pro
     headed_deals_agree(one, other, user, listed.0, listed.1)
   }
 
-  first = pair_history.list(staff, one) catch _ { return proof_only(false) }
-  second = pair_history.list(staff, other) catch _ { return proof_only(false) }
-  same(first, second)
+  same(outcome(() => pair_history.list(staff, one)), outcome(() => pair_history.list(staff, other)))
 }
 
 pub fn payroll_keeps_secrets(
@@ -219,6 +219,7 @@ pub fn closing_keeps_secrets(
   second = outcome(() => closing.close(user, edit other, edit other_tx, id, seen))
   prove identical(first, second)
   prove identical(one.deals, other.deals)
+  prove first is :refused(_) or identical(one.saved_awards(id), other.saved_awards(id))
   proof_only(identical(first, second) and look_alike(one, other, user))
 }
 

@@ -95,8 +95,9 @@ test "payroll can't tell who answered, what they gave or why" with scenarios {
     try_to_manage([pat], id, entered)
     us.close(id)
     try_to_manage([pat], id, entered)
-    _ = pat.post_call(Server.pay_runs.mark_paid(1))
-    _ = pat.post_call(Server.pay_runs.cancel(1, "Too late"))
+    pat.send(Server.pay_runs.cancel(1, "Too soon"))
+    try_to_manage([pat], id, entered)
+    pat.send(Server.pay_runs.mark_paid(2))
   })
 }
 

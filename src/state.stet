@@ -9,7 +9,7 @@ import ../share/answer { Answer, AnswerStatus }
 import ../share/terms { Terms }
 import ./grid
 import ./roles { Role }
-import ./run { Places, Run, Stamp }
+import ./run { Picks, Places, Run, Stamp }
 
 // A form shows the message that follows each `where`.
 pub type UserName = Text
@@ -87,6 +87,9 @@ pub PickIndexes is store.Indexes<(Text, Int), Private<Places>> {
   fn add_keys(edit self, key: (Text, Int), _places: Private<Places>) { @run.add(key.1) }
 }
 
+pub type RunRows = store.Table<Int, Private<Run>>
+pub type PickRows = store.Table<(Text, Int), Private<Places>, store.InMemory, PickIndexes>
+
 // The owner of every row about a run, since they're shared by whoever is in payroll.
 pub const payroll_owner = "payroll"
 
@@ -101,11 +104,11 @@ pub type State {
   // By the deal's id. Each has the team's awards in order, in cents, and is owned by the head.
   pub awards: store.Table<Text, Private<List<Int>>> = store.Table(),
 
-  pub runs: store.Table<Int, Private<Run>> = store.Table(),  // by number
+  pub runs: RunRows = store.Table(),  // by number
 
   // By the deal's id and the run's number. Nothing marks an award as waiting. It just is, if no run
   // picks it but those that were canceled.
-  pub picks: store.Table<(Text, Int), Private<Places>, store.InMemory, PickIndexes> = store.Table(),
+  pub picks: PickRows = store.Table(),
 }
 
 pub State is store.Tables
@@ -180,19 +183,23 @@ pub State is saved_state.Stored {
     kept_rounds = tx.keeps_rule("nobody on a deal's team changes or deletes it", team_cannot_delete)
     proved require kept_rounds
 
-    payroll_off_teams = deals.all_changes(before.deals, (_, old_deal, new_deal) => {
+    none_in_payroll = deals.all_changes(before.deals, (_, old_deal, new_deal) => {
       deal = new_deal else return true
       deal.terms.team.all(seat => {
         old_deal?.terms.names(seat.person_id) == true
           or tx.members.get(seat.person_id)?.role != Role.payroll.rank()
       })
     })
-      and tx.members.new_roles().all(given => {
-        not roles.is_payroll(given.role) or not after.is_on_a_team(given.id)
-      })
 
-    kept_off = tx.keeps_rule("payroll is never on a team", payroll_off_teams)
+    kept_off = tx.keeps_rule("nobody in payroll is named on a deal", none_in_payroll)
     proved require kept_off
+
+    // The proof of this one is on `people.give_role`.
+    none_on_a_team = tx.members.new_roles().all(given => {
+      not roles.is_payroll(given.role) or not after.is_on_a_team(given.id)
+    })
+
+    tx.guard_rule("nobody who is named on a deal becomes payroll", none_on_a_team)
 
     only_own_answers = answers.all_changes(before.answers, (key, _, new_row) => {
       goes_with_deal = before.deals.has(key.0) and not deals.has(key.0)
@@ -264,6 +271,11 @@ pub State is saved_state.Stored {
 
     kept_amounts = tx.keeps_rule("a run takes only awards that are above 0", picks_fit)
     proved require kept_amounts
+
+    // This is about all the rows. `invariants` tests it of those that a release starts with.
+    if not tx.skips_proof {
+      proved require if before.pays_once() { after.pays_once() }
+    }
   }
 
   // A release also tests this on the rows that it starts with.
@@ -277,17 +289,10 @@ pub State is saved_state.Stored {
       checks.keeps_rule("just a closed deal has awards, which add up to its pool", add_up)
     proved require kept_total
 
-    taken_once = after.picks.all_changes(
-      before.picks,
-      (key, _, _) => after.takes_alone(key.0, key.1),
-    )
-      and after.runs.all_changes(before.runs, (number, _, _) => {
-        after.runs.has(number) and (after.is_canceled(number) or not before.is_canceled(number))
-      })
-
-    kept_once = checks.keeps_rule("no award is in two runs that aren't canceled", taken_once)
+    picks_apart =
+      after.picks.all_changes(before.picks, (key, _, _) => after.takes_alone(key.0, key.1))
+    kept_once = checks.keeps_rule("no award is in two runs that aren't canceled", picks_apart)
     proved require kept_once
-    proved require if before.pays_once() and checks.have_passed() { after.pays_once() }
   }
 }
 
@@ -327,23 +332,66 @@ fn State.awards_add_up(self, id: Str) -> Bool {
 
 fn State.awards_follow_points(self, id: Str) -> Bool {
   (some(deal), some(stored)) = (@deals.get(id), @awards.get(id)) else return false
-  saved =
-    deal.terms.team.map(seat => @answers.get((id, seat.person_id)).map(row => copy inside(row)))
   stored.owner == deal.head_id
     and deal.closed_with_carry_over
-    and inside(stored) == grid.awards(deal.terms, saved)
+    and inside(stored) == grid.awards(deal.terms, @team_answers(id, deal.terms))
 }
 
-fn State.is_canceled(self, number: Int) -> Bool {
-  @runs.get(number) is some(stored) and inside(stored).status is :canceled(_, _)
+fn State.team_answers(self, id: Str, entered: Terms) -> List<Answer?> {
+  claim identical(result, entered.team.map(seat => @saved_answer(id, seat.person_id)))
+
+  entered.team.map(seat => @answers.get((id, seat.person_id)).map(row => copy inside(row)))
 }
 
-// Whether this run exists, and shares none of a deal's awards with another, unless one is canceled.
+// Saves a run and its picks, and returns its number.
+pub fn State.add_run(edit self, made: Run, taken: Picks) -> Int {
+  claim result == (old @runs).size() + 1 and (old self).saved_run(result) is none
+  claim identical(self, State { ..old self, runs: @runs, picks: @picks })
+  claim @runs.differs_only_at(old @runs, result) and @saved_run(result) == made
+  claim every deal_id: Text {
+    every number: Int {
+      if number == result and taken.get(deal_id) is some(places) {
+        (old @picks).row((deal_id, number)) is none and @saved_picks(deal_id, number) == places
+      } else {
+        identical(@picks.row((deal_id, number)), (old @picks).row((deal_id, number)))
+      }
+    }
+  }
+
+  next = @runs.size() + 1
+  @runs.insert(next, Private(payroll_owner, made))
+  for id, places in taken {
+    invariant every deal_id: Text {
+      every number: Int {
+        if number == next and not _rest.has(deal_id) and taken.get(deal_id) is some(done) {
+          (old @picks).row((deal_id, number)) is none and @saved_picks(deal_id, number) == done
+        } else {
+          identical(@picks.row((deal_id, number)), (old @picks).row((deal_id, number)))
+        }
+      }
+    }
+
+    @picks.insert((id, next), Private(payroll_owner, places))
+  }
+
+  next
+}
+
+// Whether this run has been made, and hasn't been canceled.
+fn State.stands(self, number: Int) -> Bool {
+  @runs.get(number) is some(stored) and inside(stored).status is not :canceled(_, _)
+}
+
+// Whether the run that picks from this deal exists, and no other holds an award that it holds.
 fn State.takes_alone(self, deal_id: Text, number: Int) -> Bool {
+  claim result == @is_only_holder(deal_id, number)
+
   own = @picks.get((deal_id, number)) else return true
-  if not @runs.has(number) { return false }
-  @is_canceled(number) or @picks.all().under(deal_id).to_list().all(((key, other)) => {
-    key.1 == number or @is_canceled(key.1) or not inside(own).any(place => inside(other).has(place))
+  if not @stands(number) { return @runs.has(number) }
+  @picks.keys_in(:under(deal_id)).all(key => {
+    if key.1 == number or not @stands(key.1) { return true }
+    other = @picks.get(key) else return true
+    not inside(own).any(place => inside(other).has(place))
   })
 }
 
@@ -354,18 +402,25 @@ pub spec fn State.holds(self, number: Int, deal_id: Text, place: Size) -> Bool {
     and saved.status is not :canceled(_, _)
 }
 
+spec fn State.is_only_holder(self, deal_id: Text, number: Int) -> Bool {
+  (@picks.row((deal_id, number)) is none or @runs.row(number) is not none) and every other: Int {
+    every place: Size {
+      if @holds(number, deal_id, place) and @holds(other, deal_id, place) { number == other }
+    }
+  }
+}
+
 // No award is held twice, and none is picked for a run that has yet to be made.
 pub spec fn State.pays_once(self) -> Bool {
   every deal_id: Text {
-    every number: Int {
-      (@picks.row((deal_id, number)) is none or @runs.row(number) is not none)
-        and every other: Int {
-          every place: Size {
-            if @holds(number, deal_id, place) and @holds(other, deal_id, place) { number == other }
-          }
-        }
-    }
+    every number: Int { @is_only_holder(deal_id, number) }
   }
+}
+
+// Whether this is an award above 0 that no run holds.
+pub spec fn State.is_waiting(self, deal_id: Text, place: Size) -> Bool {
+  (@saved_cents(deal_id, place) else 0) > 0
+    and every number: Int { not @holds(number, deal_id, place) }
 }
 
 pub proof fn new_state_pays_once() { claim State {}.pays_once() }
@@ -381,6 +436,10 @@ pub spec fn State.saved_answer(self, deal_id: Text, author_id: Text) -> Answer? 
 
 pub spec fn State.saved_awards(self, deal_id: Text) -> List<Int>? {
   inside(try @awards.row(deal_id))
+}
+
+pub spec fn State.saved_cents(self, deal_id: Text, place: Size) -> Int? {
+  inside(try @awards.row(deal_id)).get(place)
 }
 
 pub spec fn State.saved_run(self, number: Int) -> Run? { inside(try @runs.row(number)) }

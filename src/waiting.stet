@@ -39,6 +39,14 @@ pub fn check_not_empty(picks: Picks) {
   }
 }
 
+// Whether this is a waiting award of a closed deal. Each of those has an award for all of its team.
+pub spec fn can_take(db: State, deal_id: Text, place: Size) -> Bool {
+  db.deals.row(deal_id) is some(saved)
+    and saved.closed_at is not none
+    and place < saved.terms.team.size <= (db.saved_awards(deal_id) else []).size
+    and db.is_waiting(deal_id, place)
+}
+
 // With no choice, this picks every waiting award. The oldest deal comes first.
 fn waiting_picks(db: State, user: User, choice: Choice?) -> Picks {
   var picks = Picks()
