@@ -28,6 +28,13 @@ fn may_see(user: User, deal: Deal) -> Bool {
 pub fn deals(db: State, user: User) -> List<(Text, Deal)> {
   claim every listed in result { db.has_deal(listed.0, listed.1) and may_see(user, listed.1) }
 
+  // No closed deal is kept from payroll.
+  claim every id: Text {
+    if is_payer_of(db, user, id) {
+      any listed in result { listed.0 == id }
+    }
+  }
+
   theirs = if roles.is_payroll(user.role) {
     db.deals.all().reversed().to_list()
   } else {

@@ -22,6 +22,8 @@ export mutation confirm(
   pay_date: time.Date,
   picks: Picks,
 ) -> Int {
+  claim never uses access.answer
+
   // Payroll can always make a run of awards that are waiting, and it's refused whole otherwise.
   claim succeeds
     == (user.role == Role.payroll.rank() and picks.size > 0 and are_waiting(old db, picks))
@@ -65,6 +67,8 @@ spec fn may_settle(db: State, user: User, number: Int) -> Bool {
 
 // These two take no `Seen`, since all that can change about a run is whether it's still prepared.
 export mutation mark_paid(user: User, edit db: State, edit tx: Tx, number: Int) {
+  claim never uses access.answer
+
   // The earliest time zone is 14 hours ahead of UTC.
   claim succeeds
     == (may_settle(old db, user, number)
@@ -85,6 +89,7 @@ export mutation mark_paid(user: User, edit db: State, edit tx: Tx, number: Int) 
 // Its awards are then waiting again.
 export mutation cancel(user: User, edit db: State, edit tx: Tx, number: Int, reason: Text) {
   spec trimmed = unicode.trim(reason)
+  claim never uses access.answer
   claim succeeds
     == (may_settle(old db, user, number) and not trimmed.is_blank() and trimmed.char_count() <= 500)
   claim if succeeds {
@@ -128,6 +133,8 @@ pub data ListedRun { heading: RunHeading, totals: List<Total> }
 
 // The newest comes first.
 export query list(user: User, db: State) -> List<ListedRun> {
+  claim never uses access.answer
+
   access.check_payroll(user)
   db.runs.all().reversed().keys().map(number => ListedRun {
     heading: RunHeading(db, user, number),
@@ -142,6 +149,8 @@ export query get(user: User, number: Int) -> RunPage {
 }
 
 pub fn RunPage.new(db: State, accounts: Members, user: User, number: Int) -> RunPage {
+  claim never uses access.answer
+
   RunPage {
     heading: RunHeading(db, user, number),
     shown: waiting.statement_of(db, accounts, user, access.picks(db, user, number)),

@@ -5,6 +5,7 @@
 part proofs/secrecy
 
 import calls { Edit, Seen }
+import time
 import server/backend { Staff, Tx, User }
 import server/members { Members }
 import server/private_rows { Private }
@@ -16,14 +17,17 @@ import ./closing { Round }
 import ./deal_page
 import ./deals { ListedDeal }
 import ./pair_history { HeadedDeal }
+import ./pay_runs { RunPage }
 import ./payments
 import ./payroll
 import ./points { Sheet }
 import ./review { Review }
-import ./roles
+import ./roles { Role }
 import ./rounds
+import ./run { Picks }
 import ./state { Deal, State }
 import ./stranded
+import ./waiting { Choice, Preview }
 
 // Whether two States differ only in what's secret from this user. On a deal that they don't head,
 // or have been demoted from, that's whether and what everyone else has answered. It's their awards
@@ -288,6 +292,63 @@ pub fn clearing_up_keeps_secrets(
   first = outcome(() => stranded.delete(staff, edit one, edit tx, id))
   second = outcome(() => stranded.delete(staff, edit other, edit other_tx, id))
   proof_only(identical(first, second) and look_alike(one, other, User.of_staff(staff)))
+}
+
+// ## Pay runs
+// Anyone but payroll gets the same refusal whatever is saved, and changes nothing. For payroll,
+// each of these calls claims that it never reads an answer.
+
+pub fn reading_runs_keeps_secrets(
+  one: State,
+  other: State,
+  accounts: Members,
+  user: User,
+  choice: Choice,
+  number: Int,
+) -> ProofOnly<Bool> fails nothing {
+  proved require user.role != Role.payroll.rank()
+  claim result
+
+  unpaid = (
+    outcome(() => waiting.all_waiting(one, accounts, user)),
+    outcome(() => waiting.all_waiting(other, accounts, user)),
+  )
+  previews = (
+    outcome(() => Preview(one, accounts, user, choice)),
+    outcome(() => Preview(other, accounts, user, choice)),
+  )
+  lists = (outcome(() => pay_runs.list(user, one)), outcome(() => pay_runs.list(user, other)))
+  pages = (
+    outcome(() => RunPage(one, accounts, user, number)),
+    outcome(() => RunPage(other, accounts, user, number)),
+  )
+  same((unpaid.0, previews.0, lists.0, pages.0), (unpaid.1, previews.1, lists.1, pages.1))
+}
+
+pub fn changing_runs_keeps_secrets(
+  edit one: State,
+  edit other: State,
+  edit tx: Tx,
+  user: User,
+  pay_date: time.Date,
+  picks: Picks,
+  number: Int,
+  reason: Text,
+) -> ProofOnly<Bool> fails nothing {
+  proved require user.role != Role.payroll.rank()
+  claim result
+
+  first = (
+    outcome(() => pay_runs.confirm(user, edit one, edit tx, pay_date, picks)),
+    outcome(() => pay_runs.mark_paid(user, edit one, edit tx, number)),
+    outcome(() => pay_runs.cancel(user, edit one, edit tx, number, reason)),
+  )
+  second = (
+    outcome(() => pay_runs.confirm(user, edit other, edit tx, pay_date, picks)),
+    outcome(() => pay_runs.mark_paid(user, edit other, edit tx, number)),
+    outcome(() => pay_runs.cancel(user, edit other, edit tx, number, reason)),
+  )
+  proof_only(identical(first, second) and identical(one, old one) and identical(other, old other))
 }
 
 type Outcome<T, E> = replied(T) | refused(E)

@@ -2,10 +2,13 @@ fn item(person_id: Str, currency: Currency, deal_id: Str, cents: Int) -> Item {
   Item { person_id, currency, source: Source { deal_id, lessee: "Tern Air", cents } }
 }
 
-// An id here is a name and an address, as in "Ann/ann@example.com".
-fn payee(id: Str) -> Payee {
-  (name, email) = id.cut('/')
-  Payee { id, name, email: email else "", is_disabled: false }
+fn line_for(name: Str, email: Str, currency: Currency) -> Line {
+  Line {
+    payee: Payee { id: email, name, email, is_disabled: false },
+    currency,
+    cents: 1,
+    sources: [],
+  }
 }
 
 test "a line adds up one person's awards in one currency, and keeps its deals" {
@@ -16,28 +19,27 @@ test "a line adds up one person's awards in one currency, and keeps its deals" {
     item("Ann", :usd, "skua", 3_750_00),
   ]
 
-  lines = lines_of(items, id => payee(id))
-  expect lines.map(line => "{line.payee.name} {line.currency.code} {line.cents}")
-    == ["Ann EUR 200010", "Ann USD 1395000", "Bo USD 975000"]
-  expect lines[1].sources == [items[0].source, items[3].source]
+  lines = sums_of(items)
+  expect lines.map(line => "{line.person_id} {line.currency.code} {line.cents}")
+    == ["Ann USD 1395000", "Bo USD 975000", "Ann EUR 200010"]
+  expect lines[0].sources == [items[0].source, items[3].source]
   expect totals_of(items)
     == [Total { currency: :eur, cents: 2_000_10 }, Total { currency: :usd, cents: 23_700_00 }]
 }
 
 test "lines go by name ignoring case, then email, then currency code" {
-  in_order = [
-    item("ann/z", :usd, "deal", 1),
-    item("bo/a", :aed, "deal", 2),
-    item("bo/a", :usd, "deal", 3),
-    item("Bo/b", :chf, "deal", 4),
-    item(" cy/a", :usd, "deal", 5),
-    item("Cy K/a", :usd, "deal", 6),
-    item("éa/a", :usd, "deal", 7),
-    item("Éb/a", :usd, "deal", 8),
+  expected = [
+    line_for("ann", "z", :usd),
+    line_for("bo", "a", :aed),
+    line_for("bo", "a", :usd),
+    line_for("Bo", "b", :chf),
+    line_for(" cy", "a", :usd),
+    line_for("Cy K", "a", :usd),
+    line_for("éa", "a", :usd),
+    line_for("Éb", "a", :usd),
   ]
 
-  expect lines_of(in_order.reversed(), id => payee(id)).map(line => line.cents)
-    == [1, 2, 3, 4, 5, 6, 7, 8]
+  expect in_order(expected.reversed()) == expected
 }
 
-expect lines_of([], id => payee(id)).is_empty() and totals_of([]).is_empty()
+expect sums_of([]).is_empty() and totals_of([]).is_empty()

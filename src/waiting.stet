@@ -3,6 +3,7 @@ import calls
 import server/backend { User }
 import server/members { Members }
 import ./access
+import ./roles { Role }
 import ./run { Picks, Places }
 import ./state { database, Deal, State }
 import ./statement { Item, Source, Statement }
@@ -12,6 +13,8 @@ export query list(user: User) -> Statement {
 }
 
 pub fn all_waiting(db: State, accounts: Members, user: User) -> Statement {
+  claim never uses access.answer
+
   access.check_payroll(user)
   statement_of(db, accounts, user, waiting_picks(db, user, none))
 }
@@ -27,6 +30,17 @@ export query preview(user: User, choice: Choice) -> Preview {
 }
 
 pub fn Preview.new(db: State, accounts: Members, user: User, choice: Choice) -> Preview {
+  claim never uses access.answer
+
+  // It has just the waiting awards that were left in.
+  claim if succeeds {
+    every id: Text {
+      every place: Size {
+        (result.picks.get(id)?.has(place) == true) == is_chosen(db, id, place, choice)
+      }
+    }
+  }
+
   access.check_payroll(user)
   picks = waiting_picks(db, user, choice)
   check_not_empty(picks)
@@ -47,11 +61,32 @@ pub spec fn can_take(db: State, deal_id: Text, place: Size) -> Bool {
     and db.is_waiting(deal_id, place)
 }
 
+spec fn is_chosen(db: State, deal_id: Text, place: Size, choice: Choice?) -> Bool {
+  can_take(db, deal_id, place)
+    and if choice is some(kept) and db.deals.row(deal_id) is some(saved) {
+      kept.deal_ids.has(deal_id) and kept.person_ids.has(saved.terms.team[place].person_id)
+    }
+}
+
 // With no choice, this picks every waiting award. The oldest deal comes first.
 fn waiting_picks(db: State, user: User, choice: Choice?) -> Picks {
+  proved require user.role == Role.payroll.rank()
+  claim succeeds and every id: Text {
+    every place: Size {
+      (result.get(id)?.has(place) == true) == is_chosen(db, id, place, choice)
+    }
+  }
+
   var picks = Picks()
-  for (id, deal) in access.deals(db, user).reversed() {
-    if choice?.deal_ids.has(id) == false { continue }
+  closed = access.deals(db, user).reversed()
+  for done, (id, deal) in closed {
+    invariant every seen: Text {
+      every place: Size {
+        (picks.get(seen)?.has(place) == true)
+          == (is_chosen(db, seen, place, choice) and any i in 0..done { closed[i].0 == seen })
+      }
+    }
+
     if waiting_places(db, user, id, deal, choice) is some(places) { picks[id] = places }
   }
 
@@ -59,11 +94,20 @@ fn waiting_picks(db: State, user: User, choice: Choice?) -> Picks {
 }
 
 fn waiting_places(db: State, user: User, id: Text, deal: Deal, choice: Choice?) -> Places? {
-  proved require db.has_deal(id, deal)
+  proved require user.role == Role.payroll.rank(), db.has_deal(id, deal)
+  claim succeeds and every place: Size {
+    (result?.has(place) == true) == is_chosen(db, id, place, choice)
+  }
 
+  if deal.closed_at is none or choice?.deal_ids.has(id) == false { return none }
   awards = try access.all_awards(db, user, id, deal)
   var places = List<Size>()
   for place, seat in deal.terms.team {
+    invariant every i in 1..places.size { places[i - 1] < places[i] }
+    invariant every earlier: Size {
+      places.has(earlier) == (earlier < place and is_chosen(db, id, earlier, choice))
+    }
+
     is_left_out = choice?.person_ids.has(seat.person_id) == false
     if awards[place].payment is :waiting and not is_left_out { places.push(place) }
   }
@@ -77,16 +121,24 @@ pub fn statement_of(db: State, accounts: Members, user: User, picks: Picks) -> S
 }
 
 pub fn items_of(db: State, user: User, picks: Picks) -> List<Item> {
-  var items = List<Item>()
-  for id, places in picks {
-    deal = access.deal(db, user, id)
-    awards = access.all_awards(db, user, id, deal) else panic("a closed deal has awards")
-    items.append(places.map(place => Item {
-      person_id: deal.terms.team[place].person_id,
-      currency: deal.terms.currency,
-      source: Source { deal_id: id, lessee: deal.terms.lessee, cents: awards[place].cents },
-    }))
+  picks.keys().flat_map(id => items_from(db, user, id, picks[id]))
+}
+
+fn items_from(db: State, user: User, id: Text, places: Places) -> List<Item> {
+  // Each place gives its own award, to the person at that place, in the deal's currency.
+  claim if succeeds {
+    result.size == places.size and db.deals.row(id) is some(saved) and every i, item in result {
+      saved.terms.team.get(places[i])?.person_id == item.person_id
+        and item.currency == saved.terms.currency
+        and db.saved_cents(id, places[i]) == item.source.cents
+    }
   }
 
-  items
+  deal = access.deal(db, user, id)
+  awards = access.all_awards(db, user, id, deal) else panic("a closed deal has awards")
+  places.map(place => Item {
+    person_id: deal.terms.team[place].person_id,
+    currency: deal.terms.currency,
+    source: Source { deal_id: id, lessee: deal.terms.lessee, cents: awards[place].cents },
+  })
 }
