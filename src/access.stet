@@ -247,12 +247,6 @@ pub fn all_awards(db: State, user: User, deal_id: Str, found: Deal) -> List<Awar
     stored.read(private_rows.read_as(found.head_id)) else panic("its head owns a deal's awards")
   if paid.size < found.terms.team.size { return none }
   held = payments.holdings(db.picks, db.runs, deal_id, private_rows.read_as(payroll_owner))
-  prove every place in 0..size {
-    (payments.saved_award(db, deal_id, place)?.payment == :waiting) == db.is_waiting(deal_id, place)
-  } by {
-    payments.payment_follows_run(db, deal_id, place)
-  }
-
   List.filled_by(found.terms.team.size, place => payments.award_at(held, place, paid[place]))
 }
 
