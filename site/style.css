@@ -82,7 +82,7 @@ fieldset[name=code] { display: contents }
 
 .sources { display: flex; flex-wrap: wrap; gap: .125rem 1.25rem; margin: 0; padding: 0; list-style: none; overflow-wrap: anywhere }
 .sources li { margin: 0 }
-@media screen { .sources { max-height: 7.5rem; overflow-y: auto } }
+@media screen { .sources { max-height: 4.5rem; overflow-y: auto } }
 .history p { margin: 0 }
 h1 .badge { vertical-align: middle }
 .choices { align-items: start }

@@ -189,3 +189,13 @@ test "a preview that's out of date is refused, and a deal that closes after one 
     expect tab.texts(css(".totals dd")) == ["$1,200.00"]
   })
 }
+
+test "a line with many deals says how many" with scenarios, test_tabs {
+  play(() => {
+    firm = Office()
+    for _ in 0..2 { firm.us.close(firm.us.open_deal()) }
+    tab = firm.pat.open_tab("/")
+    expect tab.has_text(css(".run-lines tbody tr:nth-child(2)"), "4 deals")
+    expect tab.count(css(".run-lines tbody tr:nth-child(2) li")) == 4
+  })
+}

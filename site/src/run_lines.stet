@@ -57,7 +57,9 @@ pub view RunLines(shown: Statement, label: Str, page_size: Int = max_team_size) 
   if @table.page_count > 1 { <data_table.Footer table={@table}/> }
 }
 
+// A long list scrolls, so it says how long it is.
 view Sources(line: Line) {
+  if line.sources.size > 3 { <small class="muted">"{line.sources.size} deals"</small> }
   <ul class="sources">
     for source in line.sources {
       <li>
