@@ -70,7 +70,7 @@ Points and rounds:
 - The team is mailed when a round opens, when someone is added or removed, and when it closes. No mail has points or amounts in it, and none is sent about a run.
 - Payroll's home screen has the waiting awards, all runs, newest first, and the closed deals. The awards of deals that closed before there were runs start as waiting too.
 - Payroll may leave any deal or person out of a run, and those awards stay waiting. Disabled people are marked, and start left out. Someone who is disabled after the preview stays in.
-- A call that's on its way when its caller joins payroll, or leaves it, is refused.
+- A change that's still on its way is refused if it's from a head or an admin who has since been made payroll, or from someone who has since left payroll.
 - A run has a line for each person and currency, which shows its deals, and a total for each currency. Lines go by name, ignoring case and extra spaces, then email, then currency code.
 - A run's spreadsheet has the columns Run, Pay date, Name, Email, Currency and Amount, and no totals. A canceled run stays readable, but can't be downloaded.
 - Anyone in payroll can mark a prepared run paid, or cancel it with a reason of up to 500 characters. Each asks first. A run shows who made it, who paid or canceled it, and when, even once they've left payroll.

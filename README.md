@@ -39,7 +39,7 @@ Admins give out roles, payroll among them, and can demote or disable each other.
 | Only payroll makes, pays or cancels a run, in their own name. Runs are numbered with no gaps, aren't empty and are never deleted. Their awards and pay date never change, and paying and canceling are final, so a paid award stays paid | Proved for every change |
 | A preview picks just the waiting awards of the deals and people that were left in. Confirming saves just those, with the pay date, and is refused whole if any is no longer waiting | Proved on the server, and so is that payroll is refused for no other reason than an empty run. That the page sends what was ticked and shown, and leaves disabled people out at first, is only tested |
 | Payroll can mark a prepared run paid just when its pay date has come in some time zone, and can cancel it with any reason of up to 500 characters that isn't blank | Proved |
-| A run has one line for each person and currency, with the sum of their awards, and in each currency its lines add up to its total | Proved from a list of awards on, and so is that a deal gives each award to its owner. Joining the deals' lists, the lines' order and the deals that each shows are only tested |
+| A run has one line for each person and currency, with the sum of their awards, and in each currency its lines add up to its total | Proved from a list of awards on, and so is that a deal gives each award to its owner. That the list is made from just the run's picks, the lines' order and the deals that each shows are only tested |
 | In each currency, the waiting awards and the lines of runs that aren't canceled add up to the closed pools | Only tested as a whole, though it follows from the rules above |
 | Payroll is never put on a team, and nobody who is on one becomes payroll | Proved for every change to a deal, and for every role that's given under People |
 | Only an admin gives or takes away the payroll role, or changes its holder's account. Payroll manages nobody | Only tested. That payroll can't open a deal is proved |
@@ -51,7 +51,7 @@ Admins give out roles, payroll among them, and can demote or disable each other.
 - Opening a deal, the list of rounds that have lost their head, and the calls about accounts and people are only tested. So are the two downloads' routes, which pass on the user and the sheet.
 - Sending or withdrawing an answer, and opening, editing, reminding or closing a round, are proved to change no other row of the app's tables. That deleting one copies no secret to where others can read it is only tested.
 - The compiler checks that the code which writes a round's mail can't look inside an answer or an award. That it isn't handed one is only tested.
-- **A team's awards can hint at its points.** Payroll reads no points, but sees all of a closed deal's awards. An award of 0 shows that every teammate answered and gave that person nothing, or too little to make a cent, and equal awards suggest even spreads or no answers. In a small team the awards can give the points away exactly.
+- **A team's awards can hint at its points.** Payroll reads no points, but sees all of a closed deal's awards. An award of 0 nearly always means that every teammate answered and gave that person nothing, and equal awards suggest even spreads or no answers. In a small team the awards can give the points away exactly.
 - It takes your own award as known to you, and that tells you something about the others' points. In a team of three it can give them away exactly (see NOTES.md), so the deal's form and the points form warn of that. It trusts sign-in to say who you are, and says nothing of timing. Whoever can read the server's disk or its mail can get at the points.
 
 The proofs are about calls that finish, and they take Stet's store on trust. The page, the mail and the spreadsheet's text are only tested. The tests include screens that are out of date, races, lost replies and crashes, and src/model.tests and src/pay_model.tests compare generated rounds and pay runs with plain models.

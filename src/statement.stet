@@ -38,6 +38,8 @@ pub fn Statement.new(items: [Item], names: Names, accounts: Members) -> Statemen
       == cents_in(items, currency)
   }
 
+  claim every total in result.totals { total.cents == cents_in(items, total.currency) }
+
   lines = sums_of(items).map(it => Line {
     payee: Payee(it.person_id, names, accounts),
     currency: it.currency,
