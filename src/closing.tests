@@ -47,6 +47,8 @@ test "only its head can close a round" with scenarios {
     expect us.ann.send(call) fails e and e.kind is :forbidden
     expect invited("Ida", :head).0.send(call) fails e and e.kind is :not_found
     expect signed_in("admin").send(call) fails e and e.kind is :not_found
+    us.hal.send(Server.people.set_disabled(us.ids[3], true))
+    expect us.di.send(call) fails e and e.kind is :signed_out
   })
 }
 
