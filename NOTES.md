@@ -3,15 +3,14 @@
 ## Open questions
 Each says what the app does until the owner decides otherwise.
 
-- **What if a run is marked paid by mistake, or the bank returns a payment?** Paid is final, so those awards can't be put in another run, and it has to be settled outside the app.
-- **May payroll download one deal's sheet?** They may, as its head can, since nobody could get a departed head's. It lists paid awards too, so it isn't a sheet to pay from.
-- **Does a run that has since been canceled spoil a preview?** It doesn't. A confirmation is refused only if one of its awards is in a run at that moment.
+- **What if a pool needs correcting once its awards are in a pay run?** The ticket doesn't say, and a run's awards never change. So a correction is refused if it would change an award that's in a prepared or a paid run. Payroll can cancel a prepared run to let it through. Once it's paid, the difference has to be settled outside the app.
+- **Should a canceled run show a corrected deal's new amounts?** The ticket says that every screen does, but a run's awards never change. So it keeps the amounts that it was made with, which are those of any sheet that was downloaded from it.
 
 ## Rules that always hold
 Who may see and do what:
 
 - A **member** sees the deals that they're named on, their own points and their own award. They aren't shown anyone else's points, reason or award, or who has answered.
-- A **team head** opens deals and invites members. On the deals that they opened, they see every set of points, the pairs and every award, and only they can edit the deal or close its round.
+- A **team head** opens deals and invites members. On the deals that they opened, they see every set of points, the pairs and every award, and only they can edit the deal, close its round or correct its pool.
 - **Payroll** sees every closed deal's terms, head and awards, whatever has become of its head. They never read points, reasons, pairs, open rounds or who answered, and can't open deals or manage people.
 - Payroll is never on a team. They can't be named on a deal, and nobody who is named on one, open or closed, can become payroll.
 - Only an admin gives or takes away the payroll role, or invites, disables or enables its holder. Making a head payroll counts as making them a member.
@@ -28,13 +27,15 @@ Money:
 - A slice follows the shares that its giver's answer gives, to within a cent. They aren't first rounded to whole points.
 - A change of team never changes the proportion between the shares that an answer gives to two people whom it names and who are still on the team.
 - A missing answer counts as an even division among the others.
+- A corrected deal's awards are, to the cent, those that it would have had if it had closed with the new pool.
 
 Pay runs:
 
 - Every award above 0 on a closed deal is either waiting or in exactly one run that isn't canceled, and a paid one stays paid. An award of 0 is neither.
 - In each currency, the waiting awards and the lines of runs that aren't canceled add up exactly to the closed pools. Nothing is converted.
-- Confirming saves exactly the awards that were previewed, or is refused whole. No run is empty.
-- Runs are numbered from 1 with no gaps, and are never deleted. Their awards and pay date never change.
+- Confirming saves exactly the awards that were previewed, at those amounts, or is refused whole. No run is empty.
+- Runs are numbered from 1 with no gaps, and are never deleted. Their awards, amounts and pay date never change, even once they're canceled.
+- No correction changes an award while it's in a run that isn't canceled.
 - A run starts as prepared, and is then paid or canceled for good. It isn't paid while its pay date is still to come in every time zone.
 
 Points and rounds:
@@ -44,7 +45,7 @@ Points and rounds:
 - Only its author can write a set of points, and only while the round is open.
 - Nobody is on a team twice, and no head is on the team of their own deal.
 - No answer, or lack of one, can stop the head from closing a round.
-- There are no awards until the head closes the round. After that, nothing about the deal ever changes.
+- There are no awards until the head closes the round. After that, nothing about the deal ever changes, except that its head can correct its pool, and so its awards. No correction changes anyone's points.
 - Nobody's name ever changes, since points are given to names and payroll pays them.
 - Nobody is invited under a name that another account has, even an invited or disabled one, ignoring case and extra spaces.
 
@@ -64,10 +65,13 @@ Points and rounds:
 - An answer that was written for another team carries over while its author is on the team, until they update or withdraw it. Each teammate whom it doesn't name gets an even share of the slice. The rest goes to those whom it names, even with 0, in proportion to their points, or evenly if those are all 0. Pairs go by these shares, on a deal and across deals.
 - The head sees such an answer marked as carried over, with its reason. They and its author see its points as they'll be paid, to two decimals. The author's form starts from the points that they wrote, with 0 for anyone new.
 - A carried-over answer counts as answered, and no screen or mail says that it's missing. Its author is still asked, and can be reminded, to update it.
-- A deal that closed before answers carried over keeps its awards, points and pairs. There, an answer for another team was paid as an even division, and its screens still say so.
+- A deal that closed before answers carried over keeps its points and pairs. There, an answer for another team is paid as an even division, even after a correction, and its screens say so.
+- The head can correct a closed deal's pool any number of times, within the usual limits, but not to the pool that it already has. If it has been corrected from another tab meanwhile, they're refused, and look again.
+- Everyone who can see a corrected deal sees the date of its latest correction and the pool that it closed with, even if it has been corrected back to that.
+- A correction that comes after payroll's preview, and changes any of its amounts, spoils it, and they preview again.
 - Someone whose account is disabled keeps their place and their award on a deal, but can't be added to one. They get no mail, so a reminder for nobody else is refused.
 - When someone's role is refused because they're on a round, they're told its lessee, and to ask an admin who isn't on that deal. They can still enable and promote people, change a teammate's role, and make a head who is an admin just a team head.
-- The team is mailed when a round opens, when someone is added or removed, and when it closes. No mail has points or amounts in it, and none is sent about a run.
+- The team is mailed when a round opens, when someone is added or removed, when it closes, and each time that its pool is corrected. No mail has points or amounts in it, and none is sent about a run.
 - Payroll's home screen has the waiting awards, all runs, newest first, and the closed deals. The awards of deals that closed before there were runs start as waiting too.
 - Payroll may leave any deal or person out of a run, and those awards stay waiting. Disabled people are marked, and start left out. Someone who is disabled after the preview stays in.
 - A change that's still on its way is refused if it's from a head or an admin who has since been made payroll, or from someone who has since left payroll.
@@ -91,3 +95,6 @@ The owner has decided these:
 - **An admin is trusted not to use a second address,** which would be off their team, or could be made payroll.
 - **If every admin is on a round's team, they make another,** who can then disable or demote its head.
 - **A head may invite a teammate again,** though that ends the teammate's unused link.
+- **Paid is final,** even if a run is marked paid by mistake or the bank returns a payment. Those awards can't be put in another run, so it's settled outside the app.
+- **Payroll may download one deal's sheet,** as its head can, since nobody could get a departed head's. It lists paid awards too, so it isn't a sheet to pay from.
+- **A run that has since been canceled doesn't spoil a preview.** Only one that has any of its awards at the moment of confirming does.
