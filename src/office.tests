@@ -67,7 +67,7 @@ pub fn Office.preview(self, leaving_out: [Text] = []) -> Preview {
 }
 
 pub fn confirming(seen: Preview, pay_date: Str = today) -> ExportCall<Int> {
-  Server.pay_runs.confirm(day(pay_date), seen.picks)
+  Server.pay_runs.confirm(day(pay_date), seen.picks, seen.amounts)
 }
 
 // Pat makes a run, without the deals and the people that are listed. Returns its number.

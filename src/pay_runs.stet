@@ -12,7 +12,7 @@ import ./roles { Role }
 import ./run { Picks, Run, Stamp }
 import ./state { database, payroll_owner, State }
 import ./statement { Statement, Total }
-import ./waiting
+import ./waiting { Amounts }
 
 // Makes a run of the awards that were previewed, and returns its number.
 export mutation confirm(
@@ -21,12 +21,17 @@ export mutation confirm(
   edit tx: Tx,
   pay_date: time.Date,
   picks: Picks,
+  amounts: Amounts,
 ) -> Int {
   claim never uses access.answer
 
-  // Payroll can always make a run of awards that are waiting, and it's refused whole otherwise.
+  // Payroll can always make a run of awards that are waiting and are still for those amounts, and
+  // it's refused whole otherwise.
   claim succeeds
-    == (user.role == Role.payroll.rank() and picks.size > 0 and are_waiting(old db, picks))
+    == (user.role == Role.payroll.rank()
+      and picks.size > 0
+      and are_waiting(old db, picks)
+      and waiting.are_current(old db, picks, amounts))
   claim if fails { identical(db, old db) }
 
   // It has just those awards, on that date.
@@ -37,7 +42,7 @@ export mutation confirm(
 
   access.check_payroll(user)
   waiting.check_not_empty(picks)
-  check_waiting(db, user, picks)
+  check_as_previewed(db, user, picks, amounts)
   db.add_run(Run { pay_date, made: Stamp { user_id: tx.user_id, at: tx.now } }, picks)
 }
 
@@ -47,15 +52,21 @@ spec fn are_waiting(db: State, picks: Picks) -> Bool {
   }
 }
 
-fn check_waiting(db: State, user: User, picks: Picks) {
+fn check_as_previewed(db: State, user: User, picks: Picks, amounts: Amounts) {
   proved require user.role == Role.payroll.rank()
-  claim succeeds == are_waiting(db, picks)
+  claim succeeds == (are_waiting(db, picks) and waiting.are_current(db, picks, amounts))
 
   for id, places in picks {
     awards = access.all_awards(db, user, id, access.deal(db, user, id)) else []
     if not places.all(place => awards.get(place)?.payment == :waiting) {
       fail calls.invalid(
         "Another run has taken some of these awards, so nothing was saved. Preview it again."
+      )
+    }
+
+    if amounts.get(id) != places.map(place => awards[place].cents) {
+      fail calls.invalid(
+        "A deal's pool has been corrected, so nothing was saved. Preview it again."
       )
     }
   }

@@ -63,22 +63,41 @@ test "confirming saves just what was previewed, or nothing if another run has ta
 test "a run can't be empty, or take an award of 0, of nobody or of an open round" with scenarios {
   play(() => {
     firm = Office()
-    made_up: List<(Text, Places)> = [
-      (firm.skua, [0, 2]),
-      (firm.skua, [0, 3]),
-      (firm.us.answered_deal(), [0]),
-      ("none", [0]),
+    made_up: List<(Text, Places, List<Int>)> = [
+      (firm.skua, [0, 2], [3_750_00, 0]),
+      (firm.skua, [0, 3], [3_750_00, 0]),
+      (firm.us.answered_deal(), [0], [10_200_00]),
+      ("none", [0], [0]),
     ]
-    for (id, places) in made_up {
-      var picks = firm.preview(leaving_out: [firm.skua]).picks
-      picks[id] = places
-      expect firm.pat.send(Server.pay_runs.confirm(day(today), picks)) fails e
+    for (id, places, cents) in made_up {
+      var seen = firm.preview(leaving_out: [firm.skua])
+      seen.picks[id] = places
+      seen.amounts[id] = cents
+      expect firm.pat.send(confirming(seen)) fails e
         and e.kind == (if id == firm.skua { :invalid } else { :not_found })
     }
 
-    expect firm.pat.send(Server.pay_runs.confirm(day(today), Map())) fails e and e.kind is :invalid
+    expect firm.pat.send(Server.pay_runs.confirm(day(today), Map(), Map())) fails e
+      and e.kind is :invalid
     expect firm.pat.send(Server.pay_runs.list()).is_empty()
       and lines_of(firm.waiting()) == all_seven
+  })
+}
+
+test "a run isn't made at amounts that its awards don't have" with scenarios {
+  play(() => {
+    firm = Office()
+    var seen = firm.preview()
+    expect seen.amounts[firm.skua] == [3_750_00, 5_250_00]
+    others: List<List<Int>> = [[3_750_01, 5_249_99], [5_250_00, 3_750_00], [3_750_00], []]
+    for cents in others {
+      seen.amounts[firm.skua] = cents
+      expect firm.pat.send(confirming(seen)) fails e and e.message.contains("Preview it again")
+    }
+
+    seen.amounts = Map()
+    expect firm.pat.send(confirming(seen)) fails e and e.kind is :invalid
+    expect firm.pat.send(Server.pay_runs.list()).is_empty()
   })
 }
 

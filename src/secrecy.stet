@@ -27,7 +27,7 @@ import ./rounds
 import ./run { Picks }
 import ./state { Deal, State }
 import ./stranded
-import ./waiting { Choice, Preview }
+import ./waiting { Amounts, Choice, Preview }
 
 // Whether two States differ only in what's secret from this user. On a deal that they don't head,
 // or have been demoted from, that's whether and what everyone else has answered. It's their awards
@@ -332,6 +332,7 @@ pub fn changing_runs_keeps_secrets(
   user: User,
   pay_date: time.Date,
   picks: Picks,
+  amounts: Amounts,
   number: Int,
   reason: Text,
 ) -> ProofOnly<Bool> fails nothing {
@@ -339,12 +340,12 @@ pub fn changing_runs_keeps_secrets(
   claim result
 
   first = (
-    outcome(() => pay_runs.confirm(user, edit one, edit tx, pay_date, picks)),
+    outcome(() => pay_runs.confirm(user, edit one, edit tx, pay_date, picks, amounts)),
     outcome(() => pay_runs.mark_paid(user, edit one, edit tx, number)),
     outcome(() => pay_runs.cancel(user, edit one, edit tx, number, reason)),
   )
   second = (
-    outcome(() => pay_runs.confirm(user, edit other, edit tx, pay_date, picks)),
+    outcome(() => pay_runs.confirm(user, edit other, edit tx, pay_date, picks, amounts)),
     outcome(() => pay_runs.mark_paid(user, edit other, edit tx, number)),
     outcome(() => pay_runs.cancel(user, edit other, edit tx, number, reason)),
   )

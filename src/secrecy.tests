@@ -12,7 +12,7 @@ import ./people { invited }
 import ./review { Response }
 import ./rounds
 import ./run { Picks }
-import ./waiting { Choice }
+import ./waiting { Amounts, Choice }
 import ./office { confirming }
 import ./pay_runs
 
@@ -121,8 +121,9 @@ test "nobody can tell whether an award is in a run, but its owner, its head and 
 // refusal mustn't confirm.
 pub fn try_to_manage(outsiders: [TestClient], id: Str, saved: Terms) {
   guess = List.filled(saved.team.size, Response { status: :missing, weights: none, reason: "" })
-  var second_award = Picks()
+  var second_award = Picks(), even_share = Amounts()
   second_award[id] = [1]
+  even_share[id] = [saved.pool.units / saved.team.size]
   for outsider in outsiders {
     _ = outsider.post_call(Server.closing.close(id, Seen.of(Round {
       terms: saved,
@@ -131,6 +132,6 @@ pub fn try_to_manage(outsiders: [TestClient], id: Str, saved: Terms) {
 
     _ = outsider.post_call(Server.rounds.update(id, Edit.of(saved, saved)))
     _ = outsider.post_call(Server.rounds.delete(id, Seen.of(saved)))
-    _ = outsider.post_call(Server.pay_runs.confirm(saved.signed_on, second_award))
+    _ = outsider.post_call(Server.pay_runs.confirm(saved.signed_on, second_award, even_share))
   }
 }

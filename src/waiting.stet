@@ -22,8 +22,12 @@ pub fn all_waiting(db: State, accounts: Members, user: User) -> Statement {
 // What payroll has left in. An award is taken if both its deal and its owner are.
 pub data Choice { deal_ids: Set<Text>, person_ids: Set<Text> }
 
-// Confirming sends `picks` back, so a deal that closes meanwhile stays out.
-pub data Preview { picks: Picks, shown: Statement }
+// The cents of each award that's picked, by its deal's id, in the order of its places.
+pub type Amounts = Map<Text, List<Int>>
+
+// Confirming sends `picks` and `amounts` back, so a deal that closes meanwhile stays out, and an
+// award that's corrected meanwhile isn't paid unseen.
+pub data Preview { picks: Picks, amounts: Amounts, shown: Statement }
 
 export query preview(user: User, choice: Choice) -> Preview {
   Preview(database.state(), database.members(), user, choice)
@@ -41,10 +45,28 @@ pub fn Preview.new(db: State, accounts: Members, user: User, choice: Choice) -> 
     }
   }
 
+  claim if succeeds { are_current(db, result.picks, result.amounts) }
+
   access.check_payroll(user)
   picks = waiting_picks(db, user, choice)
   check_not_empty(picks)
-  Preview { picks, shown: statement_of(db, accounts, user, picks) }
+  amounts = Map.of(picks.keys(), id => (copy id, amounts_at(db, user, id, picks[id])))
+  Preview { picks, amounts, shown: statement_of(db, accounts, user, picks) }
+}
+
+// Whether each award that's picked is now for its amount.
+pub spec fn are_current(db: State, picks: Picks, amounts: Amounts) -> Bool {
+  every id, places in picks {
+    amounts.get(id) is some(cents)
+      and cents.size == places.size
+      and every i, place in places { db.saved_cents(id, place) == cents[i] }
+  }
+}
+
+fn amounts_at(db: State, user: User, id: Text, places: Places) -> List<Int> {
+  awards = access.all_awards(db, user, id, access.deal(db, user, id))
+    else panic("a closed deal has awards")
+  places.map(place => awards[place].cents)
 }
 
 pub fn check_not_empty(picks: Picks) {

@@ -64,7 +64,7 @@ view NewRunScreen() at "/runs/new" in Shell {
   }
 
   fn confirm(take seen: Preview, date: time.Date) {
-    number = await Server.pay_runs.confirm(date, seen.picks) catch error {
+    number = await Server.pay_runs.confirm(date, seen.picks, seen.amounts) catch error {
       if error.kind is not :invalid { fail error }
       (@previewed, @refusal) = (none, error.message)
       return
