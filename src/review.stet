@@ -5,7 +5,6 @@ import ../share/division { Row }
 import ../share/pairs { Pair }
 import ../share/payment { Award }
 import ./access
-import ./grid
 import ./payments
 import ./state { Deal, State }
 
@@ -36,7 +35,7 @@ pub fn Review.new(db: State, user: User, deal_id: Str, deal: Deal) -> Review {
 
   // The head is sent each member's own reason, the points that will be paid out, and their pairs.
   claim if succeeds and access.all_answers(db, user, deal_id, deal) returns saved {
-    shows(result, saved, rows_as_paid(deal, saved))
+    shows(result, saved, deal.rows_as_paid(saved))
   }
 
   answers = access.all_answers(db, user, deal_id, deal)
@@ -55,7 +54,7 @@ fn review_of(deal: Deal, answers: [Answer?], take awards: List<Award>?) -> Revie
   claim never panics
   claim terminates
 
-  rows = rows_as_paid(deal, answers)
+  rows = deal.rows_as_paid(answers)
   responses = List.filled_by(answers.size, member => Response {
     status: deal.status_of(deal.terms.team[member].person_id, answers[member]),
     weights: rows[member],
@@ -63,29 +62,4 @@ fn review_of(deal: Deal, answers: [Answer?], take awards: List<Award>?) -> Revie
   })
 
   Review { responses, awards, pairs: pairs.unusual(rows) }
-}
-
-fn rows_as_paid(deal: Deal, answers: [Answer?]) -> List<Row> {
-  require answers.size == deal.terms.team.size
-  claim result.size == answers.size and division.is_grid(result)
-
-  // They're the rows that closing pays, but a deal from before answers carried over counts just
-  // those that were for its team.
-  claim every member, row in result {
-    others = deal.terms.others(deal.terms.team[member].person_id)
-    if deal.closed_at is none
-        or deal.closed_with_carry_over
-        or answers[member]?.divides_among(others) == true {
-      identical(row, grid.rows(deal.terms, answers)[member])
-    } else {
-      row is none
-    }
-  }
-
-  rows = grid.rows(deal.terms, answers)
-  if deal.carries_over() { return rows }
-  List.filled_by(rows.size, member => {
-    status = deal.status_of(deal.terms.team[member].person_id, answers[member])
-    if status.counts() { copy rows[member] } else { none }
-  })
 }

@@ -1,5 +1,5 @@
-// What's saved of a pay run. It has no amounts, since it picks from closed deals' awards, which
-// never change.
+// What's saved of a pay run. It has no amounts, since it picks from closed deals' awards. If those
+// are corrected, `State.former_awards` keeps them for it.
 import time
 import ../share/answer { Reason }
 

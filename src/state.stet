@@ -6,7 +6,8 @@ import server/private_rows { Private }
 import server/saved_state
 import server/store
 import ../share/answer { Answer, AnswerStatus }
-import ../share/terms { Terms }
+import ../share/division { Row }
+import ../share/terms { Pool, Terms }
 import ./grid
 import ./roles { Role }
 import ./run { Picks, Places, Run, Stamp }
@@ -27,6 +28,9 @@ pub NameIndexes is store.Indexes<Text, UserName> {
 
 pub type Names = store.Table<Text, UserName, store.InMemory, NameIndexes>
 
+// When a closed deal's pool was last corrected, and what it was at the closing.
+pub data Correction { at: Moment, closing_pool: Pool }
+
 // A head reads everyone's points, so they can't also share in the pool.
 pub data Deal {
   head_id: Text,
@@ -36,6 +40,8 @@ pub data Deal {
   // Closing sets this. A deal that closed without it treated each answer for another team as
   // missing, and still has to show the points that it paid.
   closed_with_carry_over: Bool = false,
+
+  correction: Correction? = none,
 } where not terms.names(head_id)
 
 pub fn Deal.carries_over(self) -> Bool { @closed_at is none or @closed_with_carry_over }
@@ -44,6 +50,40 @@ pub fn Deal.status_of(self, author_id: Str, saved: Answer?) -> AnswerStatus {
   sent = saved else return :missing
   if sent.divides_among(@terms.others(author_id)) { return :sent }
   if @carries_over() { :carried_over } else { :outdated }
+}
+
+// The points that the head is shown, and that the awards follow.
+pub fn Deal.rows_as_paid(self, answers: [Answer?]) -> List<Row> {
+  require answers.size == @terms.team.size
+  claim result.size == answers.size and division.is_grid(result)
+
+  // They're the rows that closing pays, but a deal from before answers carried over counts just
+  // those that were for its team.
+  claim every member, row in result {
+    others = @terms.others(@terms.team[member].person_id)
+    if @closed_at is none
+        or @closed_with_carry_over
+        or answers[member]?.divides_among(others) == true {
+      identical(row, grid.rows(@terms, answers)[member])
+    } else {
+      row is none
+    }
+  }
+
+  rows = grid.rows(@terms, answers)
+  if @carries_over() { return rows }
+  List.filled_by(rows.size, member => {
+    status = @status_of(@terms.team[member].person_id, answers[member])
+    if status.counts() { copy rows[member] } else { none }
+  })
+}
+
+// Returns each member's award, in cents, as this deal counts its answers.
+pub fn Deal.awards_for(self, answers: [Answer?]) -> List<Int> {
+  require answers.size == @terms.team.size
+  claim if @closed_with_carry_over { result == grid.awards(@terms, answers) }
+
+  division.awards(@terms.pool.units, @rows_as_paid(answers))
 }
 
 // Whether the round is open, but has nobody who can close it.
@@ -109,6 +149,10 @@ pub type State {
   // By the deal's id and the run's number. Nothing marks an award as waiting. It just is, if no run
   // picks it but those that were canceled.
   pub picks: PickRows = store.Table(),
+
+  // By the same key. Each has the deal's awards as they were when that run was made, and is only
+  // there if its pool has been corrected since.
+  pub former_awards: store.Table<(Text, Int), Private<List<Int>>> = store.Table(),
 }
 
 pub State is store.Tables
@@ -134,7 +178,7 @@ pub State is saved_state.Stored {
   // This runs after every change, whichever mutation or job made it. If a rule is broken, nothing
   // is saved. Each `proved require` shows that no change ever breaks that rule.
   fn rules(before: State, after: State, edit tx: saved_state.Tx) {
-    State { names, deals, answers, awards, runs, picks } = after
+    State { names, deals, answers, awards, runs, picks, former_awards } = after
     is_head = roles.may_head(tx.role)
 
     // The library refuses a call that's on its way when its caller's rank is lowered. But a head
@@ -221,10 +265,24 @@ pub State is saved_state.Stored {
     kept_fit = tx.keeps_rule("points go from one of the team to just the others", answers_fit)
     proved require kept_fit
 
-    closed_is_final = deals.all_old_rows(before.deals, deal => deal.closed_at is none)
-      and answers.all_changes(before.answers, (key, _, _) => not after.is_closed(key.0))
-      and awards.all_changes(before.awards, (id, _, _) => not before.is_closed(id))
-    kept_final = tx.keeps_rule("nothing about a closed deal changes", closed_is_final)
+    only_corrections = deals.all_changes(before.deals, (_, old_deal, new_deal) => {
+      if old_deal is some(closed) and closed.closed_at is not none {
+        new_deal is some(deal) and deal.corrects(closed, tx.now)
+      } else {
+        deal = new_deal else return true
+        deal.correction is none and deal.carries_over()
+      }
+    })
+
+    kept_terms = tx.keeps_rule("just a closed deal is corrected, in its pool", only_corrections)
+    proved require kept_terms
+
+    closed_is_final = answers.all_changes(before.answers, (key, _, _) => not after.is_closed(key.0))
+      and awards.all_changes(before.awards, (id, _, _) => {
+        not before.is_closed(id) or deals.get(id)?.terms.pool != before.deals.get(id)?.terms.pool
+      })
+
+    kept_final = tx.keeps_rule("closed points last, and awards go with the pool", closed_is_final)
     proved require kept_final
 
     awards_follow = awards.all_changes(before.awards, (id, _, _) => after.awards_follow_points(id))
@@ -263,6 +321,28 @@ pub State is saved_state.Stored {
 
     kept_picks = tx.keeps_rule("a run's awards never change", picks_last)
     proved require kept_picks
+
+    amounts_last = awards.all_changes(before.awards, (id, _, _) => {
+      picks.keys_in(:under(id)).all(key => after.awards_in_run(key) == before.awards_in_run(key))
+    })
+      and former_awards.all_changes(before.former_awards, (key, _, _) => {
+        before.picks.has(key) and after.awards_in_run(key) == before.awards_in_run(key)
+      })
+
+    kept_lines = tx.keeps_rule("a run's amounts never change", amounts_last)
+    proved require kept_lines
+
+    held_awards_last = awards.all_changes(before.awards, (id, old_row, new_row) => {
+      (some(earlier), some(later)) = (old_row, new_row) else return true
+      picks.keys_in(:under(id)).all(key => {
+        places = picks.get(key) else return true
+        not after.stands(key.1)
+          or inside(places).all(place => inside(later).get(place) == inside(earlier).get(place))
+      })
+    })
+
+    kept_held = tx.keeps_rule("an award doesn't change while a run holds it", held_awards_last)
+    proved require kept_held
 
     picks_fit = picks.all_changes(before.picks, (key, _, new_row) => {
       (some(stored), some(paid)) = (new_row, awards.get(key.0)) else return false
@@ -332,9 +412,22 @@ fn State.awards_add_up(self, id: Str) -> Bool {
 
 fn State.awards_follow_points(self, id: Str) -> Bool {
   (some(deal), some(stored)) = (@deals.get(id), @awards.get(id)) else return false
-  stored.owner == deal.head_id
-    and deal.closed_with_carry_over
-    and inside(stored) == grid.awards(deal.terms, @team_answers(id, deal.terms))
+  stored.owner == deal.head_id and inside(stored) == deal.awards_for(@team_answers(id, deal.terms))
+}
+
+// Whether this is that closed deal with another pool, and differs only in that and in its record of
+// the correction.
+fn Deal.corrects(self, closed: Deal, now: Moment) -> Bool {
+  closing_pool = closed.correction?.closing_pool else closed.terms.pool
+  @terms.pool != closed.terms.pool
+    and @terms == Terms { ..closed.terms, pool: @terms.pool }
+    and self == Deal { ..closed, terms: @terms, correction: Correction { at: now, closing_pool } }
+}
+
+// The awards that a run's picks from one deal refer to.
+fn State.awards_in_run(self, key: (Text, Int)) -> List<Int>? {
+  if @former_awards.get(key) is some(former) { return copy inside(former) }
+  @awards.get(key.0).map(stored => copy inside(stored))
 }
 
 fn State.team_answers(self, id: Str, entered: Terms) -> List<Answer?> {

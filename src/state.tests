@@ -143,13 +143,73 @@ test "the awards follow the saved answers, are in the team's order, and belong t
   })
 }
 
-test "nothing about a closed deal changes" {
+test "a closed deal isn't reopened or deleted, and its points and awards last" {
   var closed = open_round()
   force_closing(edit closed, even_awards)
   expect not is_allowed(closed, "hal", db => db.deals.put("deal", deal_of("hal")))
   expect not is_allowed(closed, "hal", db => db.deals.remove("deal"))
   expect not is_allowed(closed, "hal", db => db.awards.remove("deal"))
   expect not is_allowed(closed, "ann", db => force_answer(edit db, "ann", "bo", "cy"))
+}
+
+// ## Corrections
+
+fn evenly_closed() -> State {
+  var closed = open_round()
+  force_closing(edit closed, even_awards)
+  closed
+}
+
+fn force_edit(edit db: State, make_edit: fn(edit Deal)) {
+  var deal = db.deals.get("deal") else panic("it was deleted")
+  make_edit(edit deal)
+  db.deals.put("deal", deal)
+}
+
+fn force_correction(edit db: State, pool: Pool, awards: List<Int>) {
+  force_edit(edit db, deal => {
+    deal.terms.pool = pool
+    deal.correction = Correction { at: Moment.epoch(), closing_pool: 300 }
+  })
+
+  db.awards.put("deal", Private("hal", awards))
+}
+
+fn force_tenth(edit db: State) { force_correction(edit db, 30, [10_00, 10_00, 10_00]) }
+
+test "only its head corrects a deal, and only once it has closed" {
+  user_id = each("hal", "ann", "ida", "pat", "admin")
+  expect is_allowed(evenly_closed(), user_id, db => force_tenth(edit db)) == (user_id == "hal")
+  expect not is_allowed(open_round(), "hal", db => force_edit(edit db, deal => {
+    deal.correction = Correction { at: Moment.epoch(), closing_pool: 300 }
+  }))
+}
+
+test "a correction has another pool, and the awards that the points give of it" {
+  closed = evenly_closed()
+  expect not is_allowed(closed, "hal", db => force_correction(edit db, 300, even_awards))
+  expect not is_allowed(closed, "hal", db => force_correction(edit db, 30, even_awards))
+  expect not is_allowed(closed, "hal", db => force_correction(edit db, 30, [10_01, 10_00, 9_99]))
+}
+
+type Slip = currency | lessee | team | closing_date | carry_over | no_record | date | closing_pool
+
+test "a correction is recorded, and changes nothing else about its deal" {
+  slip = each(Slip.all)
+  later = Moment.epoch() + 1h
+  expect not is_allowed(evenly_closed(), "hal", db => {
+    force_tenth(edit db)
+    force_edit(edit db, deal => match slip {
+      :currency => deal.terms.currency = :eur
+      :lessee => deal.terms.lessee = "Auk Air"
+      :team => deal.terms = terms_for(["bo", "ann", "cy"], 30)
+      :closing_date => deal.closed_at = later
+      :carry_over => deal.closed_with_carry_over = false
+      :no_record => deal.correction = none
+      :date => deal.correction = Correction { at: later, closing_pool: 300 }
+      :closing_pool => deal.correction = Correction { at: Moment.epoch(), closing_pool: 30 }
+    })
+  })
 }
 
 // ## Pay runs
@@ -233,4 +293,34 @@ test "a run isn't paid before its pay date" {
     "pat",
     db => force_status(edit db, 1, :paid(by("pat")), "1970-01-02"),
   )
+}
+
+fn force_former(edit db: State, number: Int, awards: List<Int> = [0, 100_00, 200_00]) {
+  db.former_awards.put(("deal", number), Private(payroll_owner, awards))
+}
+
+test "a correction doesn't change an award that's in a run, unless that was canceled" {
+  status = each(RunStatus.prepared, RunStatus.paid(by("pat")), canceled_by("pat"))
+  expect is_allowed(with_run(status), "hal", db => {
+    force_tenth(edit db)
+    force_former(edit db, 1)
+  }) == (status is :canceled(_, _))
+
+  // The spare cent goes to Bo, who isn't in this run.
+  var without_bo = evenly_closed()
+  force_run(edit without_bo, 1, [0, 2], status)
+  expect is_allowed(without_bo, "hal", db => {
+    force_correction(edit db, 300.01, [100_00, 100_01, 100_00])
+    force_former(edit db, 1, even_awards)
+  })
+}
+
+test "a run's amounts never change, even once it's canceled" {
+  var canceled = with_run(canceled_by("pat"))
+  expect not is_allowed(canceled, "hal", db => force_tenth(edit db))
+  expect not is_allowed(canceled, "hal", db => force_former(edit db, 2))
+  force_tenth(edit canceled)
+  force_former(edit canceled, 1)
+  expect not is_allowed(canceled, "hal", db => force_former(edit db, 1, even_awards))
+  expect not is_allowed(canceled, "pat", db => db.former_awards.remove(("deal", 1)))
 }
