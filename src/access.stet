@@ -140,13 +140,23 @@ pub fn deal_to_manage(db: State, user: User, id: Str) -> Deal {
   found
 }
 
+pub fn deal_to_correct(db: State, user: User, id: Str) -> Deal {
+  found = deal(db, user, id)
+  check_heads(user, found)
+  if found.closed_at is none {
+    fail calls.invalid("This round is still open, so change its pool by editing the deal.")
+  }
+
+  found
+}
+
 fn check_heads(user: User, found: Deal) {
   if not heads(user, found) { fail calls.forbidden("Only this deal's head can do that.") }
 }
 
 fn check_open(found: Deal) {
   if found.closed_at is not none {
-    fail calls.invalid("This round has closed, so nothing about it can change.")
+    fail calls.invalid("This round has closed, so nothing but its pool can change.")
   }
 }
 
@@ -197,8 +207,8 @@ pub fn all_answers(db: State, user: User, deal_id: Str, headed: Deal) -> List<An
   headed.terms.team.map(seat => answer(db, user, deal_id, seat.person_id))
 }
 
-// This and `all_awards` are the only ways to an award and its payment. Returns none while the round
-// is open.
+// This and `all_awards` are the only ways to a current award and its payment. Returns none while
+// the round is open.
 pub fn own_award(db: State, user: User, deal_id: Str) -> Award? {
   // A member is given the award that's saved at their own place.
   claim if db.deals.row(deal_id) is some(saved) {
@@ -256,7 +266,8 @@ pub fn check_payroll(user: User) {
   if not roles.is_payroll(user.role) { fail calls.forbidden("Only payroll can do that.") }
 }
 
-// This and `picks` are the only ways to a run. Anyone but payroll can't tell whether it exists.
+// This and the functions below are the only ways to a run. Anyone but payroll can't tell whether it
+// exists.
 pub fn run(db: State, user: User, number: Int) -> Run {
   claim succeeds == (user.role == Role.payroll.rank() and db.saved_run(number) is not none)
   claim if succeeds { db.saved_run(number) == result }
@@ -286,4 +297,15 @@ pub fn picks(db: State, user: User, number: Int) -> Picks {
   reader = private_rows.read_as(payroll_owner)
   rows = db.picks.all_with_key(it => it.run, number).to_list()
   Map.of(rows, ((key, stored)) => (copy key.0, copy payments.opened(stored, reader)))
+}
+
+// A deal's awards as they were when this run was made, in cents and in the team's order.
+pub fn awards_in_run(db: State, user: User, deal_id: Text, number: Int) -> List<Int> {
+  claim succeeds == (user.role == Role.payroll.rank())
+  claim if succeeds { db.saved_awards_in_run(deal_id, number) == result }
+
+  check_payroll(user)
+  stored = db.former_awards.get((deal_id, number))
+    else (db.awards.get(deal_id) else panic("a run picks from closed deals"))
+  copy stored.read(private_rows.read_as(stored.owner)) else panic("its owner can read it")
 }

@@ -54,7 +54,7 @@ const only_for_payroll = "/_calls/waiting/* /_calls/pay_runs/* /runs/*"
 
 const not_for_payroll = """
   /_calls/people/* /_calls/rounds/* /_calls/closing/* /_calls/points/* /_calls/pair_history/*
-  /_calls/stranded/*
+  /_calls/stranded/* /_calls/correction/*
   """
 
 // This is called for each of two members, who are on different deals.
@@ -72,6 +72,7 @@ fn set_up_users(name: Str) -> Customer {
   strand_rounds(name, entered)
   ((pat, _), (quin, _)) = (invited("Pat {name}", :payroll), invited("Quin {name}", :payroll))
   us.close(ids[3])
+  us.correct(ids[3], 4_000)
   make_runs(quin, ids[3], us.ids)
   us.hal.send(Server.people.invite("Ed {name}", "ed.{name}@example.com", :member))
   us.close(ids[0])
@@ -84,6 +85,7 @@ fn set_up_users(name: Str) -> Customer {
     staff_only: [
       "/_calls/people/*", "/_calls/rounds/*", "/_calls/closing/*", "/_calls/pair_history/*",
       "/_calls/stranded/*", "/deals/*", "/_calls/waiting/*", "/_calls/pay_runs/*", "/runs/*",
+      "/_calls/correction/*",
     ],
     refused: [
       (signed_out, "/_calls/account/my_name"),

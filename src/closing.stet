@@ -1,4 +1,4 @@
-// Closing a round, which turns its points into money for good.
+// Closing a round, which turns its points into money.
 import calls { Seen }
 import server/backend { Tx, User }
 import server/private_rows { Private }

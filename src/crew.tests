@@ -3,6 +3,7 @@ import calls { Edit, ExportCall, Seen }
 import server/scenarios { TestClient }
 import ../share/terms { Pool, Terms, terms_for }
 import ./closing { Round }
+import ./correction
 import ./deal_page { OwnPart }
 import ./people { invited }
 import ./points { Sheet }
@@ -51,10 +52,10 @@ pub fn give(member: TestClient, id: Str, amounts: [Int], reason: Str = "They ear
   _ = member.send(giving(member, id, amounts, reason))
 }
 
-// Each slice is 9,000, and all but Di have answered. So Ann has 70% + 10% + a third, or 10,200. Bo
-// has 9,750, Cy has 8,400 and Di has 7,650.
-pub fn Crew.answered_deal(self) -> Text {
-  id = @open_deal(36_000)
+// All but Di have answered. With the usual pool each slice is 9,000, so Ann has 70% + 10% + a
+// third, or 10,200. Bo has 9,750, Cy has 8,400 and Di has 7,650.
+pub fn Crew.answered_deal(self, pool: Pool = 36_000) -> Text {
+  id = @open_deal(pool)
   give(@ann, id, [50, 30, 20])
   give(@bo, id, [70, 30, 0])
   give(@cy, id, [10, 25, 65])
@@ -77,6 +78,12 @@ pub fn Crew.closing(self, id: Str) -> ExportCall<()> {
 }
 
 pub fn Crew.close(self, id: Str) { @hal.send(@closing(id)) }
+
+pub fn Crew.correcting(self, id: Str, pool: Pool) -> ExportCall<()> {
+  Server.correction.correct(id, Seen.of(@hal.send(Server.deal_page.get(id)).terms.pool), pool)
+}
+
+pub fn Crew.correct(self, id: Str, pool: Pool) { @hal.send(@correcting(id, pool)) }
 
 // What each of the four is shown as their own award.
 pub fn Crew.own_awards(self, id: Str) -> List<Int> {

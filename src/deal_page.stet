@@ -10,7 +10,7 @@ import ./grid
 import ./payments
 import ./points { Sheet }
 import ./review { Review }
-import ./state { Deal, State }
+import ./state { Correction, Deal, State }
 
 pub data Teammate { key id: Text, name: Text, discipline: Discipline }
 
@@ -25,6 +25,7 @@ pub data DealPage {
   id: Text,
   terms: Terms,
   closed_at: Moment?,
+  correction: Correction?,
   head_name: Text,
   team: List<Teammate>,
   side: Side,
@@ -60,6 +61,7 @@ export query get(user: User, db: State, id: Text) -> DealPage {
     id,
     terms: deal.terms,
     closed_at: deal.closed_at,
+    correction: deal.correction,
     head_name: account.name_of(db.names, deal.head_id),
     team: deal.terms.team.map(seat => Teammate {
       id: seat.person_id,

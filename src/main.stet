@@ -26,6 +26,7 @@ claim never uses private_rows.read_as except [
   access.all_awards,
   access.run,
   access.picks,
+  access.awards_in_run,
   state.inside,
 ]
 

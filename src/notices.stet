@@ -11,7 +11,7 @@ import ../share/terms { Seat }
 import ./mail_settings
 import ./state { database, Deal }
 
-pub type Topic = asked | reminded | team_changed | closed | reminded_to_update
+pub type Topic = asked | reminded | team_changed | closed | reminded_to_update | corrected
 pub Topic is Json
 
 data Notice { deal_id: Text, person_id: Text, topic: Topic }
@@ -42,7 +42,7 @@ fn send(notice: Notice) {
 
   deal = database.state().deals.get(notice.deal_id) else return
   member = database.members().get(notice.person_id) else return
-  is_too_late = deal.closed_at is not none and notice.topic is not :closed
+  is_too_late = deal.closed_at is not none and notice.topic is not (:closed | :corrected)
   if is_too_late or member.disabled or not deal.terms.names(member.id) { return }
 
   address =
@@ -65,6 +65,7 @@ table subject_of(topic: Topic) -> Str {
   :reminded_to_update => "please update your points"
   :team_changed       => "the team has changed"
   :closed             => "your award is ready"
+  :corrected          => "the pool has been corrected"
 }
 
 fn text_of(topic: Topic, deal: Deal) -> Text {
@@ -77,5 +78,7 @@ fn text_of(topic: Topic, deal: Deal) -> Text {
     :reminded_to_update => "{carried} {request}"
     :team_changed => "Someone was added or removed. {carried} {request}"
     :closed => "The round has closed. Sign in to see your award."
+    :corrected =>
+      "The pool has been corrected, and the awards worked out again. Sign in to see yours."
   }
 }

@@ -58,15 +58,15 @@ fn check_as_previewed(db: State, user: User, picks: Picks, amounts: Amounts) {
 
   for id, places in picks {
     awards = access.all_awards(db, user, id, access.deal(db, user, id)) else []
-    if not places.all(place => awards.get(place)?.payment == :waiting) {
+    if amounts.get(id) != places.filter_map(place => awards.get(place)?.cents) {
       fail calls.invalid(
-        "Another run has taken some of these awards, so nothing was saved. Preview it again."
+        "A deal's pool has been corrected, so nothing was saved. Preview it again."
       )
     }
 
-    if amounts.get(id) != places.map(place => awards[place].cents) {
+    if not places.all(place => awards.get(place)?.payment == :waiting) {
       fail calls.invalid(
-        "A deal's pool has been corrected, so nothing was saved. Preview it again."
+        "Another run has taken some of these awards, so nothing was saved. Preview it again."
       )
     }
   }
@@ -149,7 +149,7 @@ export query list(user: User, db: State) -> List<ListedRun> {
   access.check_payroll(user)
   db.runs.all().reversed().keys().map(number => ListedRun {
     heading: RunHeading(db, user, number),
-    totals: statement.totals_of(waiting.items_of(db, user, access.picks(db, user, number))),
+    totals: statement.totals_of(waiting.items_of(db, user, access.picks(db, user, number), number)),
   })
 }
 
@@ -164,6 +164,6 @@ pub fn RunPage.new(db: State, accounts: Members, user: User, number: Int) -> Run
 
   RunPage {
     heading: RunHeading(db, user, number),
-    shown: waiting.statement_of(db, accounts, user, access.picks(db, user, number)),
+    shown: waiting.statement_of(db, accounts, user, access.picks(db, user, number), number),
   }
 }

@@ -4,6 +4,7 @@ import server/http
 import ./account
 import ./account_mail
 import ./closing
+import ./correction
 import ./deal_page
 import ./deals
 import ./notices
@@ -30,6 +31,7 @@ pub fn config() -> http.Config {
 pub fn add(edit router: backend.Router) {
   account.add_routes(edit router)
   closing.add_routes(edit router)
+  correction.add_routes(edit router)
   deal_page.add_routes(edit router)
   deals.add_routes(edit router)
   pair_history.add_routes(edit router)

@@ -6,6 +6,7 @@ import server/two_worlds
 import ../share/terms { seats_for, Terms, terms_for }
 import ./account { signed_in }
 import ./closing { Round }
+import ./correction
 import ./crew { Crew, give, giving }
 import ./main { play }
 import ./people { invited }
@@ -131,6 +132,7 @@ pub fn try_to_manage(outsiders: [TestClient], id: Str, saved: Terms) {
     })))
 
     _ = outsider.post_call(Server.rounds.update(id, Edit.of(saved, saved)))
+    _ = outsider.post_call(Server.correction.correct(id, Seen.of(saved.pool), 1_234))
     _ = outsider.post_call(Server.rounds.delete(id, Seen.of(saved)))
     _ = outsider.post_call(Server.pay_runs.confirm(saved.signed_on, second_award, even_share))
   }

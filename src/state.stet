@@ -150,8 +150,8 @@ pub type State {
   // picks it but those that were canceled.
   pub picks: PickRows = store.Table(),
 
-  // By the same key. Each has the deal's awards as they were when that run was made, and is only
-  // there if its pool has been corrected since.
+  // By the same key. Each is the deal's row of `awards` as it was when that run was made, and is
+  // only there if its pool has been corrected since.
   pub former_awards: store.Table<(Text, Int), Private<List<Int>>> = store.Table(),
 }
 
@@ -470,6 +470,14 @@ pub fn State.add_run(edit self, made: Run, taken: Picks) -> Int {
   next
 }
 
+// Call this before a deal's awards change, so that the runs that pick from it keep their amounts.
+pub fn State.keep_awards_for_runs(edit self, id: Text) {
+  stored = @awards.get(id) else return
+  for key in @picks.keys_in(:under(id)) {
+    if not @former_awards.has(key) { @former_awards.put(key, stored) }
+  }
+}
+
 // Whether this run has been made, and hasn't been canceled.
 fn State.stands(self, number: Int) -> Bool {
   @runs.get(number) is some(stored) and inside(stored).status is not :canceled(_, _)
@@ -533,6 +541,11 @@ pub spec fn State.saved_awards(self, deal_id: Text) -> List<Int>? {
 
 pub spec fn State.saved_cents(self, deal_id: Text, place: Size) -> Int? {
   inside(try @awards.row(deal_id)).get(place)
+}
+
+pub spec fn State.saved_awards_in_run(self, deal_id: Text, number: Int) -> List<Int>? {
+  if @former_awards.row((deal_id, number)) is some(former) { return inside(former) }
+  @saved_awards(deal_id)
 }
 
 pub spec fn State.saved_run(self, number: Int) -> Run? { inside(try @runs.row(number)) }

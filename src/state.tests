@@ -212,6 +212,36 @@ test "a correction is recorded, and changes nothing else about its deal" {
   })
 }
 
+// Ann, Bo and Cy answered before Ed was added. No build since then closes a deal in this way.
+test "a deal that closed before answers carried over is corrected by the points that it shows" {
+  ids: List<Text> = ["ann", "bo", "cy", "di", "ed"]
+  written: List<List<Int>> = [[50, 30, 20], [70, 30, 0], [10, 25, 65]]
+  var closed = State {}
+  closed.deals.put("deal", Deal {
+    head_id: "hal",
+    terms: terms_for(ids, 300),
+    closed_at: Moment.epoch(),
+  })
+
+  closed.awards.put("deal", Private("hal", List.filled(5, 60_00)))
+  for giver, points in written {
+    others = ids[..4].filter(id => id != ids[giver])
+    gifts = List.filled_by(3, i => Gift { person_id: others[i], points: points[i] })
+    closed.answers.put(("deal", ids[giver]), Private(ids[giver], Answer {
+      gifts,
+      reason: "They led.",
+    }))
+  }
+
+  carried_over: List<Int> = [8_800_00, 8_500_00, 7_600_00, 7_100_00, 8_000_00]
+  expect is_allowed(
+    closed,
+    "hal",
+    db => force_correction(edit db, 40_000, List.filled(5, 8_000_00)),
+  )
+  expect not is_allowed(closed, "hal", db => force_correction(edit db, 40_000, carried_over))
+}
+
 // ## Pay runs
 
 // Ann's award is 0. The tests' clock stands at the start of 1970-01-01.
@@ -296,7 +326,7 @@ test "a run isn't paid before its pay date" {
 }
 
 fn force_former(edit db: State, number: Int, awards: List<Int> = [0, 100_00, 200_00]) {
-  db.former_awards.put(("deal", number), Private(payroll_owner, awards))
+  db.former_awards.put(("deal", number), Private("hal", awards))
 }
 
 test "a correction doesn't change an award that's in a run, unless that was canceled" {

@@ -16,7 +16,7 @@ pub fn all_waiting(db: State, accounts: Members, user: User) -> Statement {
   claim never uses access.answer
 
   access.check_payroll(user)
-  statement_of(db, accounts, user, waiting_picks(db, user, none))
+  statement_of(db, accounts, user, waiting_picks(db, user, none), run: none)
 }
 
 // What payroll has left in. An award is taken if both its deal and its owner are.
@@ -51,7 +51,7 @@ pub fn Preview.new(db: State, accounts: Members, user: User, choice: Choice) -> 
   picks = waiting_picks(db, user, choice)
   check_not_empty(picks)
   amounts = Map.of(picks.keys(), id => (copy id, amounts_at(db, user, id, picks[id])))
-  Preview { picks, amounts, shown: statement_of(db, accounts, user, picks) }
+  Preview { picks, amounts, shown: statement_of(db, accounts, user, picks, run: none) }
 }
 
 // Whether each award that's picked is now for its amount.
@@ -64,9 +64,14 @@ pub spec fn are_current(db: State, picks: Picks, amounts: Amounts) -> Bool {
 }
 
 fn amounts_at(db: State, user: User, id: Text, places: Places) -> List<Int> {
+  awards = current_awards(db, user, id)
+  places.map(place => awards[place])
+}
+
+fn current_awards(db: State, user: User, id: Text) -> List<Int> {
   awards = access.all_awards(db, user, id, access.deal(db, user, id))
     else panic("a closed deal has awards")
-  places.map(place => awards[place].cents)
+  awards.map(award => award.cents)
 }
 
 pub fn check_not_empty(picks: Picks) {
@@ -137,30 +142,46 @@ fn waiting_places(db: State, user: User, id: Text, deal: Deal, choice: Choice?) 
   Places.of(places)
 }
 
-// A preview, a run's screen and its spreadsheet all get their lines from here.
-pub fn statement_of(db: State, accounts: Members, user: User, picks: Picks) -> Statement {
-  Statement(items_of(db, user, picks), db.names, accounts)
+// A preview, a run's screen and its spreadsheet all get their lines from here. `run` is the
+// number of the run that made these picks, if one did.
+pub fn statement_of(
+  db: State,
+  accounts: Members,
+  user: User,
+  picks: Picks,
+  run: Int?,
+) -> Statement {
+  Statement(items_of(db, user, picks, run), db.names, accounts)
 }
 
-pub fn items_of(db: State, user: User, picks: Picks) -> List<Item> {
-  picks.keys().flat_map(id => items_from(db, user, id, picks[id]))
+pub fn items_of(db: State, user: User, picks: Picks, run: Int?) -> List<Item> {
+  picks.keys().flat_map(id => items_from(db, user, id, picks[id], run))
 }
 
-fn items_from(db: State, user: User, id: Text, places: Places) -> List<Item> {
-  // Each place gives its own award, to the person at that place, in the deal's currency.
+fn items_from(db: State, user: User, id: Text, places: Places, run: Int?) -> List<Item> {
+  // Each place gives its own award, to the person at that place, in the deal's currency. In a run,
+  // that's the award as it was when the run was made.
   claim if succeeds {
     result.size == places.size and db.deals.row(id) is some(saved) and every i, item in result {
       saved.terms.team.get(places[i])?.person_id == item.person_id
         and item.currency == saved.terms.currency
-        and db.saved_cents(id, places[i]) == item.source.cents
+        and if run is some(number) {
+          db.saved_awards_in_run(id, number)?.get(places[i]) == item.source.cents
+        } else {
+          db.saved_cents(id, places[i]) == item.source.cents
+        }
     }
   }
 
   deal = access.deal(db, user, id)
-  awards = access.all_awards(db, user, id, deal) else panic("a closed deal has awards")
+  awards = match run {
+    some(number) => access.awards_in_run(db, user, id, number)
+    none => current_awards(db, user, id)
+  }
+
   places.map(place => Item {
     person_id: deal.terms.team[place].person_id,
     currency: deal.terms.currency,
-    source: Source { deal_id: id, lessee: deal.terms.lessee, cents: awards[place].cents },
+    source: Source { deal_id: id, lessee: deal.terms.lessee, cents: awards[place] },
   })
 }
