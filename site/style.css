@@ -70,6 +70,7 @@ fieldset[name=code] { display: contents }
 .banner { display: grid; gap: 1.25rem; margin-bottom: 1.5rem; padding: clamp(1rem, 3vw, 1.75rem); border-radius: calc(var(--radius) * 1.5) }
 .banner .stats { display: flex; margin: 0; flex-wrap: wrap; gap: .75rem clamp(1.25rem, 4vw, 3.5rem) }
 .banner .stats > div { display: block; padding: 0; border: 0 }
+.banner .corrected { margin: 0 }
 .banner dd { font-size: clamp(1.125rem, 2.5vw, 1.625rem) }
 .banner > svg { inset-inline-end: 3%; width: 12%; min-width: 3rem; height: auto; stroke-width: .5 }
 

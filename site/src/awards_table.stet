@@ -5,6 +5,7 @@ import locale
 import extra/data_table
 import ../../share/payment { Award }
 import ../../src/deal_page { DealPage }
+import ./correct_pool { CorrectPool }
 import ./layout { Named, whole_team }
 import ./payment_badge { PaymentBadge }
 
@@ -15,9 +16,12 @@ pub view AwardsSection(deal: DealPage, awards: List<Award>) {
   <section>
     <header>
       <h2>"Awards"</h2>
-      <a class="button" href="/deals/{deal.id}/awards.csv" download>
-        <Icon name={icons.download}/>"Download awards"
-      </a>
+      <div class="row">
+        if deal.side is :head(_) { <CorrectPool deal={deal}/> }
+        <a class="button" href="/deals/{deal.id}/awards.csv" download>
+          <Icon name={icons.download}/>"Download awards"
+        </a>
+      </div>
     </header>
     <AwardsTable deal={deal} awards={awards}/>
   </section>

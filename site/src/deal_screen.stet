@@ -41,6 +41,12 @@ view DealBanner(deal: DealPage) {
         <div><dt>"Answers due"</dt><dd>{locale.date(@terms.due_on)}</dd></div>
       }
     </dl>
+    if deal.correction is some(latest) {
+      closing_pool = locale.money(latest.closing_pool, @terms.currency.code)
+      <p class="corrected">
+        "Pool corrected on {locale.moment_date(latest.at)}. It closed with {closing_pool}."
+      </p>
+    }
     <Icon name={icons.plane}/>
   </div>
 }
