@@ -190,6 +190,9 @@ test "the largest team shares the largest pool, and the head sees all of it"
     tab.click("Close and award")
     expect tab.count(css(".awards strong")) == 50 and tab.count(css(".cell")) == 50 * 50
     expect tab.is_visible("Total $1,000,000,000.00")
+
+    us.correct(id, 999_999_999.99)
+    expect becomes_true(15s, () => tab.is_visible("Total $999,999,999.99"))
   })
 }
 

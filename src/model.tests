@@ -40,10 +40,14 @@ type Steps = List<Step> where it.size <= 10
 
 // In cents. Every share of it is a whole number of cents, so the model needn't round. That takes
 // factors of 51 and 99, which are what's left of 50, 49 and 1 when someone is removed.
-const pool = 1_200_00 * 51 * 99
+const first_pool = 1_200_00 * 51 * 99
 
 // `sent` has what each giver last gave to each of the others, even if the team has changed since.
-type Model { team: List<Person>, sent: Map<Person, Map<Person, Int>> = Map() }
+type Model {
+  team: List<Person>,
+  pool: Int = first_pool,
+  sent: Map<Person, Map<Person, Int>> = Map(),
+}
 
 fn Model.others(self, giver: Person) -> List<Person> { @team.filter(person => person != giver) }
 
@@ -63,7 +67,7 @@ fn Model.gift(self, giver: Person, receiver: Person) -> Int {
   if total == 0 { rest / named.size } else { rest * written / total }
 }
 
-fn Model.slice(self) -> Int { pool / @team.size }
+fn Model.slice(self) -> Int { @pool / @team.size }
 fn Model.even_share(self) -> Int { @slice() / (@team.size - 1) }
 
 fn Model.award(self, receiver: Person) -> Int { @team.sum(giver => @gift(giver, receiver)) }
@@ -170,11 +174,17 @@ fn expect_payroll_agrees(model: Model, us: Crew, id: Str) {
   }
 }
 
+fn expect_closed_deal_agrees(model: Model, us: Crew, id: Str) {
+  expect_members_agree(model, us, id, is_closed: true)
+  expect_head_agrees(model, us, id)
+  expect_payroll_agrees(model, us, id)
+}
+
 test "everyone is shown what a plain model says, through any round" (steps: Steps) with scenarios {
   set_time_limit(2m)
   play(() => {
     us = Crew()
-    id = us.open_deal(Money.units(pool))
+    id = us.open_deal(Money.units(first_pool))
     var model = Model { team: Lineup.everyone.people }
     for step in steps {
       take_step(edit model, us, id, step)
@@ -183,8 +193,9 @@ test "everyone is shown what a plain model says, through any round" (steps: Step
     }
 
     us.close(id)
-    expect_members_agree(model, us, id, is_closed: true)
-    expect_head_agrees(model, us, id)
-    expect_payroll_agrees(model, us, id)
+    expect_closed_deal_agrees(model, us, id)
+    model.pool = 7 * first_pool
+    us.correct(id, Money.units(model.pool))
+    expect_closed_deal_agrees(model, us, id)
   })
 }

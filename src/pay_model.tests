@@ -1,10 +1,11 @@
-// Plays generated pay runs on the real server and on a plain model of NOTES.md, and compares what
-// everyone is shown. The model calls none of the code that it checks.
+// Plays generated pay runs and corrections on the real server and on a plain model of NOTES.md, and
+// compares what everyone is shown. The model calls none of the code that it checks.
 import server/scenarios { kill, start }
-import ../share/payment { Payment }
+import ../share/payment { Award, Payment }
 import ../share/terms { Currency, day, Money }
+import ./crew { own_part }
 import ./main { play }
-import ./office { confirming, lines_of, Office, own_payment, today }
+import ./office { confirming, lines_of, Office, today }
 import ./pay_runs
 import ./statement { Statement }
 import ./waiting { Preview }
@@ -33,6 +34,17 @@ table Timing | date: Str {
   future     | "9999-12-31"
 }
 
+// What Tern's pool may be corrected to, and the awards of Ann, Bo, Cy and Di that it then gives.
+table TernPool | cents: Int | awards: List<Int> {
+  as_closed    | 36_000_00  | [10_200_00, 9_750_00, 8_400_00, 7_650_00]
+  cent_more    | 36_000_01  | [10_200_00, 9_750_00, 8_400_01, 7_650_00]
+  third_more   | 48_000_00  | [13_600_00, 13_000_00, 11_200_00, 10_200_00]
+}
+
+fn Due.under(self, pool: TernPool) -> Due {
+  if @lease is :tern { Due { ..self, cents: pool.awards[Int(@person)] } } else { self }
+}
+
 type Number = Int where 1 <= it <= 3
 
 // A preview leaves out a deal and a person, or neither. `confirm` sends the latest one again.
@@ -42,6 +54,7 @@ type Step =
   | make_run(Lease?, Person?, Timing)
   | pay(Number)
   | cancel(Number)
+  | correct(TernPool)
   | restart
 
 type Steps = List<Step> where it.size <= 10
@@ -50,6 +63,7 @@ type Stage = prepared | paid | canceled
 type ModelRun { awards: List<Due>, timing: Timing, stage: Stage = :prepared }
 
 type Model {
+  tern_pool: TernPool = :as_closed,
   waiting: List<Due> = all_due,
   runs: List<ModelRun> = [],
   previewed: (List<Due>, Preview)? = none,
@@ -127,6 +141,15 @@ fn take_step(edit model: Model, firm: Office, step: Step) {
       model.runs[number - 1].stage = :canceled
       model.waiting.extend(model.runs[number - 1].awards)
     }
+    :correct(pool) => {
+      held = model.runs.filter(it => it.stage is not :canceled).flat_map(it => copy it.awards)
+      may_correct = pool != model.tern_pool and held.all(due => due.under(pool) == due)
+      reply = firm.us.hal.post_call(firm.us.correcting(firm.tern, Money.units(pool.cents)))
+      expect (reply.status() == 200) == may_correct
+      if not may_correct { return }
+      model.tern_pool = pool
+      model.waiting = model.waiting.map(due => due.under(pool))
+    }
     :restart => {
       kill()
       start([])
@@ -145,13 +168,16 @@ fn expect_all_agree(model: Model, firm: Office) {
   }
 
   // This goes by just what the server says.
-  for (currency, pools) in [(Currency.usd, 45_000_00), (Currency.eur, 6_000_30)] {
+  in_usd = model.tern_pool.cents + 9_000_00
+  for (currency, pools) in [(Currency.usd, in_usd), (Currency.eur, 6_000_30)] {
     expect counted.filter(line => line.currency == currency).sum(line => line.cents) == pools
   }
 
   members = firm.us.team() + [firm.ed]
   for due in all_due {
-    expect own_payment(members[Int(due.person)], id_of(firm, due.lease)) == model.payment(due)
+    current = due.under(model.tern_pool)
+    expect own_part(members[Int(due.person)], id_of(firm, due.lease)).award
+      == Award { cents: current.cents, payment: model.payment(current) }
   }
 }
 

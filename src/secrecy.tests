@@ -30,7 +30,8 @@ test "only the head can tell whether someone has answered" with scenarios {
   })
 }
 
-test "after the closing, a member can't tell how the others fared, or why" with scenarios {
+test "after the closing or a correction, a member can't tell how the others fared, or why"
+    with scenarios {
   set_time_limit(5m)
   two_worlds.run(play, worlds => {
     us = Crew()
@@ -46,6 +47,8 @@ test "after the closing, a member can't tell how the others fared, or why" with 
     )
     us.close(id)
     try_to_manage(outsiders, id, terms_for(us.ids))
+    us.correct(id, 4_000)
+    try_to_manage(outsiders, id, terms_for(us.ids, 4_000))
   })
 }
 
