@@ -5,8 +5,27 @@ import server/private_rows { Private }
 import ../share/payment { Award }
 import ../share/terms { Pool, Terms }
 import ./access
+import ./grid
 import ./notices
 import ./state { Correction, Deal, State }
+
+// The awards that this deal would have had if it had closed with that pool.
+spec fn awards_if_closed_with(db: State, id: Text, deal: Deal, pool: Pool) -> List<Int> {
+  answers = deal.terms.team.map(seat => db.saved_answer(id, seat.person_id))
+  grid.awards(Terms { ..deal.terms, pool }, deal.counted(answers))
+}
+
+spec fn may_correct(db: State, user: User, id: Text, seen: Pool, pool: Pool) -> Bool {
+  deal = db.deals.row(id) else return false
+  access.is_head_of(db, user, id)
+    and deal.closed_at is not none
+    and seen == deal.terms.pool
+    and pool != deal.terms.pool
+    and every place, cents in awards_if_closed_with(db, id, deal, pool) {
+      db.saved_cents(id, place) is some(earlier)
+        and (earlier == cents or earlier <= 0 or db.is_waiting(id, place))
+    }
+}
 
 // `seen` is the pool that the head was shown.
 export mutation correct(
@@ -17,6 +36,47 @@ export mutation correct(
   seen: Seen<Pool>,
   pool: Pool,
 ) {
+  // Its head can always give a closed deal another pool, unless that changes an award that's in a
+  // run, and nobody else ever can.
+  claim succeeds == may_correct(old db, user, id, seen.value, pool)
+
+  // It then has that pool, and the awards that closing with it would have given.
+  claim if succeeds {
+    (old db).deals.row(id) is some(closed)
+      and db.deals.row(id)?.terms.pool == pool
+      and db.saved_awards(id) == awards_if_closed_with(old db, id, closed, pool)
+  }
+
+  // It changes no points, no run and no other deal.
+  claim if fails {
+    identical(db, old db)
+  } else {
+    identical(db, State {
+      ..old db,
+      deals: db.deals,
+      awards: db.awards,
+      former_awards: db.former_awards,
+    })
+      and db.deals.differs_only_at((old db).deals, id)
+      and db.awards.differs_only_at((old db).awards, id)
+  }
+
+  (corrected, awards) = work_out(db, user, id, seen, pool, tx.now)
+  db.keep_awards_for_runs(id)
+  db.awards.put(id, Private(corrected.head_id, awards))
+  db.deals.put(id, corrected)
+  notices.tell(edit tx, id, corrected.terms.team, :corrected)
+}
+
+// Returns the corrected deal and its awards, or refuses. It saves nothing.
+pub fn work_out(
+  db: State,
+  user: User,
+  id: Text,
+  seen: Seen<Pool>,
+  pool: Pool,
+  now: Moment,
+) -> (Deal, List<Int>) {
   deal = access.deal_to_correct(db, user, id)
   seen.check_unchanged(
     deal.terms.pool,
@@ -31,7 +91,7 @@ export mutation correct(
     ..deal,
     terms: Terms { ..deal.terms, pool },
     correction: Correction {
-      at: tx.now,
+      at: now,
       closing_pool: deal.correction?.closing_pool else deal.terms.pool,
     },
   }
@@ -39,16 +99,16 @@ export mutation correct(
   awards = corrected.awards_for(access.all_answers(db, user, id, deal))
   earlier = access.all_awards(db, user, id, deal) else panic("a closed deal has awards")
   check_spares_runs(earlier, awards)
-  db.keep_awards_for_runs(id)
-  db.awards.put(id, Private(deal.head_id, awards))
-  db.deals.put(id, corrected)
-  notices.tell(edit tx, id, deal.terms.team, :corrected)
+  (corrected, awards)
 }
 
 // A run's awards never change, since payroll may already have paid from its spreadsheet. The paid
 // ones come first, so that nobody cancels a run in vain.
 fn check_spares_runs(earlier: [Award], awards: [Int]) {
   require earlier.size == awards.size
+  claim succeeds == every place, award in earlier {
+    award.cents == awards[place] or award.payment is :waiting | :nothing_to_pay
+  }
 
   if any place in 0..awards.size {
     earlier[place].payment is :paid(_) and earlier[place].cents != awards[place]

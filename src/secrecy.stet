@@ -11,9 +11,10 @@ import server/members { Members }
 import server/private_rows { Private }
 import ../share/answer { Answer }
 import ../share/payment { Award }
-import ../share/terms { Terms }
+import ../share/terms { Pool, Terms }
 import ./access
 import ./closing { Round }
+import ./correction
 import ./deal_page
 import ./deals { ListedDeal }
 import ./pair_history { HeadedDeal }
@@ -221,6 +222,35 @@ pub fn closing_keeps_secrets(
 
   first = outcome(() => closing.close(user, edit one, edit tx, id, seen))
   second = outcome(() => closing.close(user, edit other, edit other_tx, id, seen))
+  prove identical(first, second)
+  prove identical(one.deals, other.deals)
+  prove first is :refused(_) or identical(one.saved_awards(id), other.saved_awards(id))
+  proof_only(identical(first, second) and look_alike(one, other, user))
+}
+
+pub fn correcting_keeps_secrets(
+  edit one: State,
+  edit other: State,
+  edit tx: Tx,
+  edit other_tx: Tx,
+  user: User,
+  id: Text,
+  seen: Seen<Pool>,
+  pool: Pool,
+) -> ProofOnly<Bool> fails nothing {
+  proved require look_alike(one, other, user) and identical(tx, other_tx)
+  claim result
+
+  proof answers_agree(one, other, user, id)
+  if one.deals.get(id) is some(deal) {
+    proof awards_agree(one, other, user, id, deal)
+  }
+
+  from_one = outcome(() => correction.work_out(one, user, id, seen, pool, tx.now))
+  from_other = outcome(() => correction.work_out(other, user, id, seen, pool, tx.now))
+  prove identical(from_one, from_other)
+  first = outcome(() => correction.correct(user, edit one, edit tx, id, seen, pool))
+  second = outcome(() => correction.correct(user, edit other, edit other_tx, id, seen, pool))
   prove identical(first, second)
   prove identical(one.deals, other.deals)
   prove first is :refused(_) or identical(one.saved_awards(id), other.saved_awards(id))

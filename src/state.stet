@@ -42,7 +42,7 @@ pub data Deal {
   closed_with_carry_over: Bool = false,
 
   correction: Correction? = none,
-} where not terms.names(head_id)
+} where not terms.names(head_id) and (correction is none or closed_at is not none)
 
 pub fn Deal.carries_over(self) -> Bool { @closed_at is none or @closed_with_carry_over }
 
@@ -81,9 +81,23 @@ pub fn Deal.rows_as_paid(self, answers: [Answer?]) -> List<Row> {
 // Returns each member's award, in cents, as this deal counts its answers.
 pub fn Deal.awards_for(self, answers: [Answer?]) -> List<Int> {
   require answers.size == @terms.team.size
-  claim if @closed_with_carry_over { result == grid.awards(@terms, answers) }
+  claim result == grid.awards(@terms, @counted(answers))
 
-  division.awards(@terms.pool.units, @rows_as_paid(answers))
+  rows = @rows_as_paid(answers)
+  prove identical(rows, grid.rows(@terms, @counted(answers)))
+  division.awards(@terms.pool.units, rows)
+}
+
+// A deal that closed before answers carried over counts just those that were for its team.
+pub spec fn Deal.counted(self, answers: [Answer?]) -> [Answer?] {
+  require answers.size == @terms.team.size
+  claim result.size == answers.size
+
+  if @closed_at is none or @closed_with_carry_over { return answers }
+  range_list(0, answers.size).map(member => {
+    others = @terms.others(@terms.team[member].person_id)
+    if answers[member]?.divides_among(others) == true { answers[member] } else { none }
+  })
 }
 
 // Whether the round is open, but has nobody who can close it.
@@ -323,6 +337,7 @@ pub State is saved_state.Stored {
     proved require kept_picks
 
     amounts_last = awards.all_changes(before.awards, (id, _, _) => {
+      if not before.is_closed(id) { return true }
       picks.keys_in(:under(id)).all(key => after.awards_in_run(key) == before.awards_in_run(key))
     })
       and former_awards.all_changes(before.former_awards, (key, _, _) => {
@@ -334,11 +349,10 @@ pub State is saved_state.Stored {
 
     held_awards_last = awards.all_changes(before.awards, (id, old_row, new_row) => {
       (some(earlier), some(later)) = (old_row, new_row) else return true
-      picks.keys_in(:under(id)).all(key => {
-        places = picks.get(key) else return true
-        not after.stands(key.1)
-          or inside(places).all(place => inside(later).get(place) == inside(earlier).get(place))
-      })
+      not before.is_closed(id) or every place, cents in inside(later) {
+        was = inside(earlier).get(place) else 0
+        cents == was or was <= 0 or not before.is_held(id, place)
+      }
     })
 
     kept_held = tx.keeps_rule("an award doesn't change while a run holds it", held_awards_last)
@@ -472,15 +486,42 @@ pub fn State.add_run(edit self, made: Run, taken: Picks) -> Int {
 
 // Call this before a deal's awards change, so that the runs that pick from it keep their amounts.
 pub fn State.keep_awards_for_runs(edit self, id: Text) {
+  claim identical(self, State { ..old self, former_awards: @former_awards })
+  claim every key: (Text, Int) {
+    if key.0 == id and @picks.row(key) is not none and (old @former_awards).row(key) is none {
+      identical(@former_awards.row(key), @awards.row(id))
+    } else {
+      identical(@former_awards.row(key), (old @former_awards).row(key))
+    }
+  }
+
   stored = @awards.get(id) else return
-  for key in @picks.keys_in(:under(id)) {
-    if not @former_awards.has(key) { @former_awards.put(key, stored) }
+  keys = @picks.keys_in(:under(id))
+  for done, next in keys {
+    invariant every key: (Text, Int) {
+      if (any i in 0..done { keys[i] == key }) and (old @former_awards).row(key) is none {
+        identical(@former_awards.row(key), some(stored))
+      } else {
+        identical(@former_awards.row(key), (old @former_awards).row(key))
+      }
+    }
+
+    if not @former_awards.has(next) { @former_awards.put(next, stored) }
   }
 }
 
 // Whether this run has been made, and hasn't been canceled.
 fn State.stands(self, number: Int) -> Bool {
   @runs.get(number) is some(stored) and inside(stored).status is not :canceled(_, _)
+}
+
+// Whether a run that isn't canceled has this award. None takes an award of 0.
+fn State.is_held(self, deal_id: Text, place: Size) -> Bool {
+  claim result == any number: Int { @holds(number, deal_id, place) }
+
+  @picks.keys_in(:under(deal_id)).any(key => {
+    @stands(key.1) and @picks.get(key) is some(places) and inside(places).has(place)
+  })
 }
 
 // Whether the run that picks from this deal exists, and no other holds an award that it holds.

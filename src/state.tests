@@ -180,9 +180,10 @@ fn force_tenth(edit db: State) { force_correction(edit db, 30, [10_00, 10_00, 10
 test "only its head corrects a deal, and only once it has closed" {
   user_id = each("hal", "ann", "ida", "pat", "admin")
   expect is_allowed(evenly_closed(), user_id, db => force_tenth(edit db)) == (user_id == "hal")
-  expect not is_allowed(open_round(), "hal", db => force_edit(edit db, deal => {
-    deal.correction = Correction { at: Moment.epoch(), closing_pool: 300 }
-  }))
+  expect not is_allowed(open_round(), "hal", db => {
+    force_closing(edit db, even_awards)
+    force_tenth(edit db)
+  })
 }
 
 test "a correction has another pool, and the awards that the points give of it" {

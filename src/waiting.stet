@@ -50,20 +50,40 @@ pub fn Preview.new(db: State, accounts: Members, user: User, choice: Choice) -> 
   access.check_payroll(user)
   picks = waiting_picks(db, user, choice)
   check_not_empty(picks)
-  amounts = Map.of(picks.keys(), id => (copy id, amounts_at(db, user, id, picks[id])))
+  amounts = amounts_of(db, user, picks)
   Preview { picks, amounts, shown: statement_of(db, accounts, user, picks, run: none) }
 }
 
 // Whether each award that's picked is now for its amount.
 pub spec fn are_current(db: State, picks: Picks, amounts: Amounts) -> Bool {
   every id, places in picks {
-    amounts.get(id) is some(cents)
-      and cents.size == places.size
-      and every i, place in places { db.saved_cents(id, place) == cents[i] }
+    amounts.get(id) is some(cents) and are_amounts_at(db, id, places, cents)
   }
 }
 
+spec fn are_amounts_at(db: State, id: Text, places: Places, cents: [Int]) -> Bool {
+  cents.size == places.size and every i, place in places { db.saved_cents(id, place) == cents[i] }
+}
+
+fn amounts_of(db: State, user: User, picks: Picks) -> Amounts {
+  claim if succeeds { are_current(db, picks, result) }
+
+  var amounts = Amounts()
+  for id, places in picks {
+    invariant every done, theirs in picks {
+      _rest.has(done)
+        or (amounts.get(done) is some(cents) and are_amounts_at(db, done, theirs, cents))
+    }
+
+    amounts[id] = amounts_at(db, user, id, places)
+  }
+
+  amounts
+}
+
 fn amounts_at(db: State, user: User, id: Text, places: Places) -> List<Int> {
+  claim if succeeds { are_amounts_at(db, id, places, result) }
+
   awards = current_awards(db, user, id)
   places.map(place => awards[place])
 }

@@ -11,6 +11,14 @@ proof fn answers_agree(one: State, other: State, user: User, id: Text) {
   }
 }
 
+proof fn awards_agree(one: State, other: State, user: User, id: Text, deal: Deal) {
+  require look_alike(one, other, user), one.has_deal(id, deal)
+  claim if access.all_awards(one, user, id, deal) returns first
+      and access.all_awards(other, user, id, deal) returns second {
+    identical(first, second)
+  }
+}
+
 proof fn reviews_agree(one: State, other: State, user: User, id: Text, deal: Deal) {
   require look_alike(one, other, user), one.has_deal(id, deal)
   claim if Review(one, user, id, deal) returns first
