@@ -1,5 +1,5 @@
 // Where a head corrects a closed deal's pool.
-import calls { Seen }
+import calls
 import icons { Icon }
 import locale
 import widgets/dialog
