@@ -12,52 +12,75 @@ Admins give out roles, payroll among them, and can demote or disable each other.
 
 ## What's proved, and what's only tested
 
-| Rule | How sure it is |
+The proofs are about the server: what it saves, and what it hands to the page. "Proved for every change" means that no call can save something that breaks the rule. These gaps apply throughout:
+- **The page, the mail, the spreadsheets' text and the words of refusals are only tested.** So is putting the right name or email beside an award.
+- The proofs are about calls that finish, and they take Stet's store and sign-in on trust. They cover what this release saves, and not what an earlier one did.
+
+| Awards | How sure it is |
 |-|-|
-| Awards add up exactly to the pool, and none is negative | Proved for every change to the saved data |
+| Awards add up exactly to the pool, and none is negative | Proved for every change |
 | Your own points never change your own award, even by a cent | Proved, for any answers at all, whatever team they were written for |
-| Slices are equal, each follows the shares that its giver's answer gives, and a missing answer is an even division, all to within a cent | Proved, from the saved answers on. That an award is then within two cents a teammate of the unrounded sum is only tested |
-| An edit of the deal keeps every answer as it was written. One for another team gives an even share to each teammate whom it doesn't name, and the rest in proportion to its points, or evenly if those are all 0 | Proved. Marking it as carried over, and asking for an update, are only tested |
-| A change of team never changes the proportion between two people whom an answer names | Proved for their shares, which are then paid to within a cent |
-| A deal that closed before answers carried over still shows points and pairs from just the answers for its team | Proved for what's read for its head |
-| The awards that are saved are those that the saved answers give | Proved for every change |
-| Each person is handed their own award and its payment, and a member none before the closing | Proved for a member's deal screen and each row of their deal list, and for the awards that are read for the head and for payroll. Putting those beside names, and finding all of someone's deals, are only tested |
-| A valid answer to an open round is accepted from a screen that's up to date, and saved as typed, with its reason trimmed | Proved |
-| A head can close an open round that hasn't changed since they looked, whatever was answered, and nobody else can | Proved, and so is that working out its awards and pairs always finishes |
-| The head is handed each member's own reason, the points that will be paid out and their pairs, and they and payroll can always get a closed deal's awards | Proved for what's read for their screen and for the sheet. Sending and drawing it are only tested |
+| Everyone gives away an equal slice, which follows their answer, or is divided evenly if they gave none | Proved to within a cent for each slice and each gift. That a whole award is then within two cents a teammate of the exact sum is only tested |
+| The saved awards are those that the saved answers give | Proved for every change |
+| Each person is handed their own award and its payment, and a member none before the closing | Proved. That their list has all of their deals is only tested |
+| The head and payroll can always get all of a closed deal's awards | Proved |
+
+| Points | How sure it is |
+|-|-|
+| A valid answer to an open round is accepted from a screen that's up to date, and saved as typed, with its reason trimmed | Proved. Showing its author the points that they saved is only tested |
 | Only its author writes a set of points, though it goes if its deal is deleted | Proved for every change |
-| Only its head changes a deal, except that an admin off its team may delete an open one whose head is disabled or demoted | Proved for every change, and so is that the admin then can. Listing those rounds for them is only tested |
-| Nobody on an open round's team can disable a teammate or its head, make its head a member or payroll, withdraw a teammate's invitation or delete the round | Proved for every call, and so is that this check refuses nobody else. The refusal's words are only tested |
-| A new or edited deal is saved as it was entered, and no other deal changes | Proved. That a valid one is accepted is only tested |
-| A closed deal's points, closing date and terms never change, apart from its pool, and its awards change only with that. Nor does the name of anyone on a deal change | Proved for every change |
-| A corrected deal's awards are, to the cent, those that it would have had if it had closed with the new pool. It records the date of its latest correction, and the pool at the closing | Proved for every change, for deals from before answers carried over too. Showing that line, and that the points and pairs on screen stay the same, are only tested |
-| From a screen that's up to date, a head can correct their closed deal to any other pool, unless that would change an award that's in a prepared or a paid run. Nobody else can, and it changes no other deal | Proved. The refusals' words are only tested |
-| Nobody is invited under a name that another account has | Proved for every change. That case and extra spaces are ignored, and that a free name is accepted, are only tested |
 | When a set of points is saved, it's from one of the team to just the others | Proved for every change |
 | A set of points is a hundred, and a team has nobody twice and not its head | Checked at run time by their types, and tested |
-| A deal's unusual pairs are just those who each gave the other at least 1½ times an even share, each listed once, and never two who spread their points evenly | Proved for the list that's worked out. Showing it, the averages beside it, the count across deals and even spreads that were carried over are only tested |
+| Editing a deal keeps every answer as it was written | Proved |
+| After a change of team, an earlier answer gives an even share to each teammate whom it doesn't name. The rest follows its points, or is divided evenly if those are all 0 | Proved. Marking it as carried over, and asking for an update, are only tested |
+| A change of team never changes the proportion between two people whom an answer names | Proved for their shares, which are then paid to within a cent |
+| The head is handed each member's reason, the points that will be paid out, and the pairs. A deal that closed before answers carried over counts just those that were written for its team | Proved |
+| A deal's unusual pairs are just those who each gave the other at least 1½ times an even share. Each is listed once, and two who spread their points evenly never are | Proved. The averages beside them, the count across deals and even spreads that were carried over are only tested |
+
+| Deals and corrections | How sure it is |
+|-|-|
+| A new or edited deal is saved as it was entered, and no other deal changes | Proved. That a valid one is accepted is only tested |
+| Only its head changes a deal, except that an admin off its team can delete an open one whose head is disabled or demoted | Proved for every change, and so is that the admin can. Listing those rounds for them is only tested |
+| A head can close an open round that hasn't changed since they looked, whatever was answered, and nobody else can | Proved, and so is that working out its awards and pairs always finishes |
+| A closed deal's points, closing date and terms never change, apart from its pool, and its awards change only with that | Proved for every change |
+| From a screen that's up to date, a head can correct their closed deal's pool, unless that would change an award in a prepared or a paid run. It changes no other deal | Proved, and so is that nobody else can. So nobody can while its head is disabled or demoted |
+| A corrected deal's awards are, to the cent, those that it would have had if it had closed with the new pool. It records the date of its latest correction, and the pool at the closing | Proved for every change, even on deals from before answers carried over. That the points and pairs on screen stay the same is only tested |
+
+| Pay runs | How sure it is |
+|-|-|
 | Every award above 0 is waiting or in exactly one run that isn't canceled, and no run has an award of 0 | Proved for every change |
-| An award above 0 reads as waiting just when no such run has it, and otherwise as paid or to be paid on that run's date | Proved for what's read. The words, and "Nothing to pay", are only tested |
-| Only payroll makes, pays or cancels a run, in their own name. Runs are numbered with no gaps, aren't empty and are never deleted. Their awards and pay date never change, and paying and canceling are final, so a paid award stays paid | Proved for every change |
-| A run's amounts never change, even once it's canceled, and no award changes while it's in a run that isn't canceled | Proved for every change, and so is that those amounts are read for a given run's number. That its screen, its sheet and the list of runs pass its own number is only tested |
-| A preview picks just the waiting awards of the deals and people that were left in. Confirming saves just those, with the pay date, and is refused whole if any is no longer waiting, or no longer has the amount that was previewed | Proved on the server, and so is that payroll is refused for no other reason than an empty run. That the page sends what was ticked and shown, and leaves disabled people out at first, is only tested |
+| Such an award reads as waiting just when no such run has it. Otherwise it reads as paid, or to be paid, on that run's date | Proved. "Nothing to pay" is only tested |
+| A preview picks just the waiting awards of the deals and people that were left in | Proved. Leaving disabled people out at first is only tested |
+| Confirming saves just the picked awards, with the pay date. It's refused whole if there are none, or if any is no longer waiting or has changed its amount since the preview | Proved, and so is that payroll is refused for no other reason |
+| Only payroll makes, pays or cancels a run, in their own name. Paying and canceling are final, so a paid award stays paid | Proved for every change |
 | Payroll can mark a prepared run paid just when its pay date has come in some time zone, and can cancel it with any reason of up to 500 characters that isn't blank | Proved |
-| A run has one line for each person and currency, with the sum of their awards, and in each currency its lines add up to its total | Proved from a list of awards on, and so is that a deal gives each award to its owner. That the list is made from just the run's picks, the lines' order and the deals that each shows are only tested |
+| Runs are numbered with no gaps, aren't empty and are never deleted | Proved for every change |
+| A run's awards, amounts and pay date never change, even once it's canceled. No award changes while it's in a run that isn't canceled | Proved for every change |
+| A run, a preview and the waiting list each have one line for each person and currency, with the sum of their awards. In each currency the lines add up to the total | The adding up is proved, and so is that each award goes to its owner. **That the lines are made from the right awards is only tested,** so it isn't proved that a preview shows what confirming saves. The lines' order and the deals that each lists are only tested too |
 | In each currency, the waiting awards and the lines of runs that aren't canceled add up to the closed pools | Only tested as a whole, though it follows from the rules above |
+
+| People | How sure it is |
+|-|-|
+| Nobody on an open round's team can disable a teammate or its head, make its head a member or payroll, withdraw a teammate's invitation or delete the round | Proved, and so is that this check refuses nobody else. It doesn't apply once the round has closed |
+| The name of anyone on a deal never changes | Proved for every change |
+| Nobody is invited under a name that another account has | It's proved that a name is refused if a match is found. Finding the match, ignoring case and extra spaces, is only tested, and so is that a free name is accepted |
 | Payroll is never put on a team, and nobody who is on one becomes payroll | Proved for every change to a deal, and for every role that's given under People |
-| Only an admin gives or takes away the payroll role, or changes its holder's account. Payroll manages nobody | Only tested. That payroll can't open a deal is proved |
-| Only you and the deal's head can learn your points, your reason or whether you've answered, and only the two of you and payroll your award or its payment | Proved for the calls below, and tested on the whole server |
+| Only an admin gives or takes away the payroll role, or changes its holder's account. Payroll manages nobody, and can't open a deal | Only tested, except that it's proved that payroll can't open a deal |
+| Only you and the deal's head can read your points, your reason or whether you've answered. Only the two of you and payroll can read your award or its payment | Proved for the calls below, and tested on the whole server. But awards can give points away |
 
-**Where the proof of privacy stops.** src/secrecy.stet proves that your reply, or your refusal, is the same whatever the others' answers, awards and payments are, on any deal that you don't head or have been demoted from. For payroll it takes closed deals' awards and payments as known.
-- It covers a deal's screen, its edit form, the deal list, the pairs across deals and a deal's sheet. It also covers sending and withdrawing points, and editing, reminding, closing and deleting a round, an admin's deleting included, and correcting a pool.
+**Awards can give points away.** The proof of privacy takes the awards that you may see as known to you.
+- Your own award tells you something about the others' points. In a team of three it can give them away exactly (see NOTES.md), so the deal's form and the points form warn of that. Each correction shows you your award under another pool, whose rounding can tell you a little more.
+- Payroll reads no points, but sees all of a closed deal's awards, which in a small team can give them away exactly. An award of 0 nearly always means that every teammate answered and gave that person nothing, and equal awards suggest even spreads or no answers.
+
+**Where the proof of privacy stops.** src/secrecy.stet proves that the server's reply to you, or its refusal, is the same whatever the others' answers, awards and payments are, on any deal that you don't now head.
+- It covers a deal's screen, its edit form, its sheet, the deal list and the pairs across deals. It also covers sending and withdrawing points, correcting a pool, and editing, reminding, closing and deleting a round, an admin's deleting included.
 - Anyone but payroll is proved to get the same refusal from each call about waiting awards and runs. The compiler checks that those calls never read an answer.
-- Opening a deal, the list of rounds that have lost their head, and the calls about accounts and people are only tested. So are the two downloads' routes, which pass on the user and the sheet.
-- Sending or withdrawing an answer, and opening, editing, reminding or closing a round, are proved to change no other row of the app's tables. A correction is proved to change only its deal, its awards and the private copies that runs keep. That deleting a round copies no secret to where others can read it is only tested.
+- Opening a deal, the list of rounds that have lost their head, the calls about accounts and people, and the two downloads' routes are only tested.
+- Sending or withdrawing points, correcting a pool, and opening, editing, reminding or closing a round are each proved to change none of the app's rows but their own, so they leave no copy of a secret in another. For deleting a round, that's only tested.
 - The compiler checks that the code which writes a round's mail can't look inside an answer or an award. That it isn't handed one is only tested.
-- **A team's awards can hint at its points.** Payroll reads no points, but sees all of a closed deal's awards. An award of 0 nearly always means that every teammate answered and gave that person nothing, and equal awards suggest even spreads or no answers. In a small team the awards can give the points away exactly.
-- It takes your own award as known to you, and that tells you something about the others' points. In a team of three it can give them away exactly (see NOTES.md), so the deal's form and the points form warn of that. Each correction shows you your award under another pool, whose rounding can tell you a little more. It trusts sign-in to say who you are, and says nothing of timing. Whoever can read the server's disk or its mail can get at the points.
+- It says nothing of timing. Whoever can read the server's disk or its mail can get at the points.
 
-The proofs are about calls that finish, and they take Stet's store on trust. The page, the mail and the spreadsheet's text are only tested. The tests include screens that are out of date, races, lost replies and crashes, and src/model.tests and src/pay_model.tests compare generated rounds, corrections and pay runs with plain models.
+The tests include screens that are out of date, races, lost replies and crashes, and src/model.tests and src/pay_model.tests compare generated rounds, corrections and pay runs with plain models.
 
 ## Reading the code
 Start with share/division.stet, which turns points into money, and src/grid.stet, which carries answers over to a changed team. src/state.stet has the saved data and its rules, and src/access.stet says who may see and do what. For pay runs, src/run.stet has what's saved, src/payments.stet works out each award's payment, and src/statement.stet adds awards up into lines. src/correction.stet corrects a pool without changing a run. Most other files in src/ export what the screens in site/src/ call. The lemmas are in src/proofs/.
