@@ -30,3 +30,39 @@ I saw each of these. They follow the rules as written, but could hurt someone.
 - **Strangers and odd input:** downloads and corrections by a visitor, a member, an admin and payroll, another user's repeat key, forged picks, control characters and emoji in names and lessees, odd addresses, and a relay that defers or refuses one recipient.
 - **The page:** fifteen spellings of a pool in five languages, far dates and time zones, lost replies, double clicks, two tabs, a stale draft, team changes while typing, a session that ends, a phone's width, and 400 random steps for each role. A member who withdraws with unsent typing has to settle a conflict with their own withdrawal before answering again, but loses nothing.
 - **Damaged data:** with its log emptied, the server refuses to start. With it cut in half, it starts with the earlier part, and logs a warning. That's the server library's way.
+
+## 2027-01-08, second review, at a3e479a
+Three small bugs, all in the page and seen in Chromium. I found no wrong sum, no lost saved data and no way to read someone else's points. The code hasn't changed since the review above, so its two bugs are still open.
+
+### Bugs
+**1. A name that's typed in a team field, but not picked from its list, is dropped without a word.**
+- Input: Hal fills in a new deal with a pool of 36,000, and picks Ann, Bo and Cy under Sales. He types "Di" under Legal, presses Tab, types "Ed" under Technical, and clicks elsewhere. Each is a member's whole name, and the only match. The form still shows Di and Ed in their fields. He presses "Open the round".
+- Right answer: Di and Ed are on the team, or the form stops and says that they haven't been picked. It shows them as named, and says that "everyone you name gets an equal slice".
+- What it did: it opened a round for Ann, Bo and Cy, with slices of 12,000 and no message about the other two. Typing "Ed" on the edit form and pressing Save drops him too. The next screen does list the team, but if Hal misses that and closes the round, those left out can never be added.
+
+**2. A printed deal loses some of a large team's points.**
+- Input: the head prints a deal with a team of 20 to PDF, with the default settings (Letter, upright).
+- Right answer: every set of points is there. README.md says that this screen is laid out so that "a pair, its points and its reasons can be read and printed together", and a team may have 50 people.
+- What it did: the grid ran off the paper at the fifteenth person, so the points given to the last five are on no page. With a team of 10 nothing is cut off, but each giver's name runs down the page a letter or two to a line, and the grid spreads over four pages. On screen it's fine.
+
+**3. Searching a table for a status or a total that it shows gives "No results".**
+- Input: run 1 is paid and has $36,000.00, run 2 is canceled and run 3 is prepared. Pat searches Runs for "Prepared", "Paid", "Canceled", "Run 2" or "36,000". Ann, who has a waiting award and a paid one, searches Closed deals for "Waiting" or "Paid".
+- Right answer: the rows that show those words. Searching People for a role works, and so does searching Closed deals for "36,000". Neither table can be sorted or filtered by status, so this is the obvious way to look for what's unpaid.
+- What it did: each search found no rows, which reads as if nothing were prepared or waiting.
+
+### For the owner to decide
+I saw each of these. They follow the rules as written, but could hurt someone.
+1. **How is a closed deal voided?** The ticket says that a mistyped pool used to mean answering again on a second deal. With Tern closed at 360,000 and again at 36,000, both are waiting, and a run of everything came to 396,000. Payroll's checklist has two identical rows, "Tern Air, A321 · Signed Jan 4, 2027", with no pool or head to tell them apart, though the preview shows each amount. The first can't be deleted or corrected to 0. The least it can pay is 1.
+2. **Should someone be told that they've been taken off a deal, or that it was deleted?** When Hal takes Di off, the other three are mailed and Di isn't. The deal just goes from her list, and her share with it. Deleting a round mails nobody.
+3. **Should a member be able to hold off the closing?** Ann changed just her reason twice a second, by a script, and all ten of Hal's tries to close from the page failed. NOTES.md says that an answer that comes in while he's confirming stops the closing, but also that no answer can stop him from closing. The refusal doesn't say whose answer changed.
+4. **Should inviting someone again change their role?** The only way to send a new link is the invitation form, whose role starts as Member. An admin who enters just the name and email of an invited head, payroll or admin makes them a member, and is told only that the invitation is on its way.
+
+### What I tried
+- **Upgrades:** data written by real builds of b212a96 and bae3766, with a deal that closed before answers carried over, an open one with stale answers, two people of one name and a canceled run. It came through unchanged, and correcting, closing and paying then gave the right amounts. The older build refuses to start on corrected data, as README.md warns.
+- **Accounts:** inviting again, withdrawn, disabled and used links, a head against higher roles, nineteen odd addresses, a password change with a second session and an unused link, two admins demoting each other at once, and restarts with an ADMIN_EMAIL that's a member's, an invitee's or a disabled admin's.
+- **A shared device:** Back after signing out, another person signing in over unsent points, and what the browser stores. A page on another origin could neither send a reminder nor read a deal.
+- **Odd answers:** twenty reasons, with a byte-order mark, NUL, CR, a script tag or 500 emoji. The head closed every round that had an accepted one, from the page. I also tried eleven spellings of a number of points, and an answer sent offline while the team grew.
+- **The deal's form:** a team changed elsewhere while editing, a draft whose deal then changes or closes, and moving someone to another discipline.
+- **Size, with everyone answering:** 100 deals of fifty, half of them carried over. The pairs screen, with 1,224 pairs, took 1.3 s, and payroll made a run of the closed ones from the page.
+- **Mail:** with the relay down through a closing, a correction, a change of team and a restart, each mail that still applied came once, with its Chinese and accented subject intact.
+- **Not tried:** out/backup, since `stet deploy docker` needs a tool that this toolchain lacks. For a like reason `stet release --verify` passed without verifying.
