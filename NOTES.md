@@ -43,6 +43,7 @@ Points and rounds:
 - Only its author and the deal's head can read a set of points.
 - A set of points is a hundred whole points, divided among just the others on the team, with a reason.
 - Only its author can write a set of points, and only while the round is open.
+- A deal is never saved without someone whose name its form shows in a team field.
 - Nobody is on a team twice, and no head is on the team of their own deal.
 - No answer, or lack of one, can stop the head from closing a round.
 - There are no awards until the head closes the round. After that, nothing about the deal ever changes, except that its head can correct its pool, and so its awards. No correction changes anyone's points.
@@ -54,6 +55,7 @@ Points and rounds:
 - The refusal of a name that's taken suggests adding an initial. Accounts that already share a name keep working, and the name of an admin whom the server's settings add isn't checked.
 - A reason has up to 500 characters. Points that haven't been sent aren't kept on the device, so the page asks before they're left. A phone may not ask at a reload.
 - A deal that's half entered or edited is kept on the device, until it's saved or canceled, or the head signs out.
+- While a team field has text that hasn't been picked, other than spaces, nothing is saved, and that field says "Pick this name from the list, or clear it." All that was entered stays. After a reload, such text is only quoted in a notice.
 - "Spread evenly" gives its leftover points to those who follow you in the team's order, so if everyone uses it, each gets a hundred.
 - A team has 3 to 50 people. With two, there would be nothing to decide.
 - A pool is from 1 to 1,000,000,000, in a currency that has cents. Where cents don't divide evenly, the team's order decides who gets the spare ones, so equal points can give awards that are about a cent apart for each teammate.

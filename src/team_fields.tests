@@ -1,7 +1,7 @@
 // A deal's team fields, with names that are typed but not picked.
 import random
 import test_tabs { BrowserTab, css, role }
-import server/scenarios { checkpoint }
+import server/scenarios { checkpoint, wait }
 import ../share/terms { Discipline }
 import ./crew { Crew }
 import ./deal_page
@@ -64,6 +64,26 @@ test "an edit isn't saved while a team field has anything but spaces" with scena
     tab.type("Credit", "  ")
     tab.click("Save")
     expect tab.is_visible("Each of 4 slices") and tab.is_visible("$10,000.00")
+  })
+}
+
+test "a save that's refused for a name doesn't use up the warning of someone else's change"
+    with scenarios, test_tabs {
+  play(() => {
+    us = Crew()
+    id = us.open_deal(36_000)
+    tab = us.hal.open_tab("/deals/{id}/edit")
+    tab.type("Aircraft", "A350")
+    tab.type("Credit", "Zed")
+    us.change(id, it => { it.pool = 500 })
+    wait(15s)
+    tab.click("Save")
+    tab.type("Credit", "")
+    tab.click("Save")
+    expect tab.screen().contains("this has changed since you opened it")
+    tab.click("Save")
+    saved = us.hal.send(Server.deal_page.get(id)).terms
+    expect saved.pool == 500 and saved.aircraft == "A350"
   })
 }
 

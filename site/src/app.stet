@@ -3,6 +3,7 @@
 import calls { CallError }
 import icons { Icon }
 import site
+import ../../src/rounds
 import ./layout { Layout, Masthead }
 import ./account_screen
 import ./deal_screen
@@ -13,7 +14,12 @@ import ./people_screen
 import ./reset_screens
 import ./run_screen
 import ./sign_in { SignInForm }
+import ./team_picker
 import ./terms_screens
+
+// No screen saves a deal without looking for names that were typed but not picked.
+claim before Server.rounds.open(_) { team_picker.check_all_picked called }
+claim before Server.rounds.update(_, _) { team_picker.check_all_picked called }
 
 // A deal's draft has its pool and its team, which shouldn't be left on a shared device.
 const config = site.Config { erase_unsent_at_sign_out: true }

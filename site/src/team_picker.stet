@@ -2,7 +2,7 @@
 import editing { Draft }
 import text_search
 import widgets/combobox { MultiSelect, Option }
-import ../../share/terms { Discipline, Seat, Team }
+import ../../share/terms { Discipline, Seat, Team, Terms }
 import ../../src/people { Colleague }
 
 pub view TeamPicker(edit team: Draft<Team>, colleagues: List<Colleague>) {
@@ -34,6 +34,15 @@ pub view TeamPicker(edit team: Draft<Team>, colleagues: List<Colleague>) {
   </div>
 }
 
+pub type Cleared = Text where it.is_blank(), "Pick this name from the list, or clear it."
+
+// What's typed in one of the fields, after the names that have been picked.
+pub data Unpicked { text: Cleared }
+
+// A form that has a TeamPicker calls this with `form` before it saves. Reading the arguments is the
+// whole check, since it stops the form at each field whose text doesn't fit.
+pub fn check_all_picked(_draft: Terms, _unpicked: List<Unpicked>) {}
+
 fn option_for(person: Colleague) -> Option { Option { value: person.id, label: person.name } }
 
 fn chosen_for(discipline: Discipline, seats: [Seat], colleagues: [Colleague]) -> List<Option> {
@@ -54,8 +63,10 @@ view DisciplineField(
 ) {
   var search = ""
   live matches = available.filter(person => text_search.contains(person.name, @search))
+  live field_name: HtmlName = "unpicked[{Int(discipline)}].text"
 
-  <div class="discipline">
+  // The fieldset shares the hidden field's name, so that its message is shown here.
+  <fieldset class="discipline" name={@field_name}>
     <label for="team-{discipline.name}">{discipline.label}</label>
     <MultiSelect
       id="team-{discipline.name}"
@@ -72,5 +83,6 @@ view DisciplineField(
         "{option.label} " <small class="muted">{email}</small>
       }
     </MultiSelect>
-  </div>
+    <input type="hidden" name={@field_name} value={@search}/>
+  </fieldset>
 }

@@ -9,7 +9,7 @@ import ../../src/people { Colleague }
 import ../../src/rounds
 import ./layout { Field, Shell }
 import ./small_team { SmallTeamWarning }
-import ./team_picker { TeamPicker }
+import ./team_picker { check_all_picked, TeamPicker }
 
 view NewDealScreen() at "/deals/new" in Shell {
   live colleagues = await Server.people.colleagues()
@@ -25,6 +25,7 @@ view NewDealScreen() at "/deals/new" in Shell {
     edits={edit @draft}
     key={1}
     on.submit={
+      check_all_picked(form)
       id = await Server.rounds.open(form)
       router.push("/deals/{id}")
     }
@@ -72,6 +73,8 @@ view EditDealScreen(id: Text) at "/deals/{id}/edit" in Shell {
     edits={edit @draft}
     key={id}
     on.submit={
+      // allow(unchecked-edit): it saves nothing.
+      check_all_picked(form)
       await Server.rounds.update(id, form)
       router.push("/deals/{id}")
     }
