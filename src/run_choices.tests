@@ -1,9 +1,12 @@
 // Payroll's choices for a new run, which are kept on the device.
-import test_tabs { BrowserTab, css }
-import server/scenarios
-import ./account { sign_in_by_form }
+import test_tabs { BrowserTab, css, open_tab }
+import server/scenarios { wait }
+import ./account { sign_in_by_form, signed_in }
 import ./main { play }
-import ./office { Office }
+import ./office { confirming, Office }
+import ./pay_runs
+import ./people
+import ./waiting { Choice }
 
 fn deal_box(lessee: Str) -> Text { "{lessee} Air, 2 × A321neo · Signed Feb 26, 2027" }
 fn person_box(name: Str) -> Text { "{name}, {name.lower_ascii()}@example.com" }
@@ -80,5 +83,140 @@ test "a deal that closes later starts ticked, and signing out or Cancel ends the
 
     tab.click("New run")
     expect choices_on(tab) == ([], "") and tab.is_visible("Deals 4 of 4 in")
+  })
+}
+
+// ## Any steps, against a plain model
+
+// Di's only award is from Tern, so both leave the lists while a run has that deal.
+table Row | label: Str | is_deal: Bool {
+  auk     | "Auk"      | true
+  bo      | "Bo"       | false
+  di      | "Di"       | false
+  tern    | "Tern"     | true
+}
+
+type Step =
+  | click(Row)
+  | leave_all_out(are_deals: Bool)
+  | start_over(are_deals: Bool)
+  | enter_date(is_blank: Bool)
+  | preview_and_follow_link
+  | go_home
+  | reload
+  | change_tabs
+  | lose_session
+  | take_or_return_tern
+  | disable_or_enable_di
+  | confirm
+  | cancel
+  | sign_out
+
+data Model {
+  changed: Map<Text, Bool> = Map(),
+  pay_date: Text = "",
+  run_with_tern: Int? = none,
+  is_di_disabled: Bool = false,
+}
+
+const lessees: List<Text> = ["Auk", "Skua", "Tern"]
+
+fn Model.listed(self) -> List<Text> {
+  everything = (lessees + ["Ann", "Bo", "Cy", "Di", "Ed"]).sorted()
+  everything.filter(name => @run_with_tern is none or name is not "Tern" | "Di")
+}
+
+fn Model.is_in(self, name: Str) -> Bool {
+  @changed.get(name) else (name != "Di" or not @is_di_disabled)
+}
+
+fn Model.forget(edit self) { (@changed, @pay_date) = (Map(), "") }
+
+fn take_step(edit model: Model, firm: Office, edit tab: BrowserTab, step: Step) {
+  match step {
+    :click(row) => if model.listed().has(row.label) {
+      tab.click(if row.is_deal { deal_box(row.label) } else { person_box(row.label) })
+      model.changed[row.label] = not model.is_in(row.label)
+    }
+    :leave_all_out(are_deals) => {
+      tab.click(if are_deals { "Leave out all deals" } else { "Leave out all people" })
+      for name in model.listed() {
+        if lessees.has(name) == are_deals { model.changed[name] = false }
+      }
+    }
+    :start_over(are_deals) => {
+      tab.click(if are_deals { "Start deals over" } else { "Start people over" })
+      model.changed.retain((name, _) => lessees.has(name) != are_deals)
+    }
+    :enter_date(is_blank) => {
+      model.pay_date = if is_blank { "" } else { "2027-03-31" }
+      tab.type("Pay date", model.pay_date)
+    }
+    :preview_and_follow_link => if previewed_totals(tab).size > 0 {
+      tab.click(css(".run-lines tbody tr:first-child li:first-child a"))
+      tab.back()
+    }
+    :go_home => start_again_from_home(tab)
+    :reload => tab.reload()
+    :change_tabs => {
+      tab.close()
+      tab = open_tab("/runs/new")
+    }
+    :lose_session => {
+      admin = signed_in("admin")
+      for is_disabled in [true, false] {
+        admin.send(Server.people.set_disabled(firm.pat_id, is_disabled))
+      }
+
+      tab.reload()
+      sign_in_by_form(tab, "Pat", "a-password")
+    }
+    :take_or_return_tern => if model.run_with_tern.take() is some(number) {
+      firm.quin.send(Server.pay_runs.cancel(number, "Too soon"))
+    } else {
+      choice = Choice { deal_ids: Set.of([firm.tern]), person_ids: Set.of(firm.ids) }
+      seen = firm.quin.send(Server.waiting.preview(choice))
+      model.run_with_tern = firm.quin.send(confirming(seen))
+    }
+    :disable_or_enable_di => {
+      model.is_di_disabled = not model.is_di_disabled
+      firm.us.hal.send(Server.people.set_disabled(firm.ids[3], model.is_di_disabled))
+    }
+    :confirm => if previewed_totals(tab).size > 0 {
+      tab.click("Confirm the run")
+      model.forget()
+
+      // This puts its awards back in the lists.
+      number = firm.quin.send(Server.pay_runs.list())[0].heading.number
+      firm.quin.send(Server.pay_runs.cancel(number, "Too soon"))
+      start_again_from_home(tab)
+    }
+    :cancel => {
+      tab.click("Cancel")
+      model.forget()
+      tab.click("New run")
+    }
+    :sign_out => {
+      tab.click("Sign out")
+      model.forget()
+      sign_in_by_form(tab, "Pat", "a-password")
+      tab.click("New run")
+    }
+  }
+}
+
+test "only confirming, Cancel, Start over and signing out undo a choice" (steps: [Step; 16])
+    with scenarios, test_tabs {
+  set_time_limit(3m)
+  play(() => {
+    firm = Office()
+    var tab = open_tab("/runs/new"), model = Model {}
+    sign_in_by_form(tab, "Pat", "a-password")
+    for step in steps {
+      take_step(edit model, firm, edit tab, step)
+      wait(3s)
+      expect choices_on(tab)
+        == (model.listed().filter(name => not model.is_in(name)), model.pay_date)
+    }
   })
 }
