@@ -34,6 +34,7 @@ Pay runs:
 - Every award above 0 on a closed deal is either waiting or in exactly one run that isn't canceled, and a paid one stays paid. An award of 0 is neither.
 - In each currency, the waiting awards and the lines of runs that aren't canceled add up exactly to the closed pools. Nothing is converted.
 - Confirming saves exactly the awards that were previewed, at those amounts, or is refused whole. No run is empty.
+- Payroll's choices for a run are never undone unless they confirm, cancel, start over or sign out.
 - Runs are numbered from 1 with no gaps, and are never deleted. Their awards, amounts and pay date never change, even once they're canceled.
 - No correction changes an award while it's in a run that isn't canceled.
 - A run starts as prepared, and is then paid or canceled for good. It isn't paid while its pay date is still to come in every time zone.
@@ -76,6 +77,8 @@ Points and rounds:
 - The team is mailed when a round opens, when someone is added or removed, when it closes, and each time that its pool is corrected. No mail has points or amounts in it, and none is sent about a run.
 - Payroll's home screen has the waiting awards, all runs, newest first, and the closed deals. The awards of deals that closed before there were runs start as waiting too.
 - Payroll may leave any deal or person out of a run, and those awards stay waiting. Disabled people are marked, and start left out. Someone who is disabled after the preview stays in.
+- A new run's ticks and pay date are kept on the device, for that account and in all of its tabs, with no amounts. Payroll comes back to the choices, and previews again. A box that they haven't changed starts as usual. "Start over" resets just its own list.
+- The choices outlast a refused confirmation and a session that expires. They also stay if the page is closed or reloaded before it hears that the run was confirmed.
 - A change that's still on its way is refused if it's from a head or an admin who has since been made payroll, or from someone who has since left payroll.
 - A run has a line for each person and currency, which shows its deals, and a total for each currency. Lines go by name, ignoring case and extra spaces, then email, then currency code.
 - A run's spreadsheet has the columns Run, Pay date, Name, Email, Currency and Amount, and no totals. A canceled run stays readable, but can't be downloaded.

@@ -31,6 +31,7 @@ pub fn add_name(edit names: Names, tx: Tx, id: Str, name: UserName) {
   names.insert(id, name)
 }
 
+export query my_id(user: User) -> Text { user.id }
 export query my_name(user: User, db: State) -> Text { name_of(db.names, user.id) }
 
 export query is_head(user: User) -> Bool { roles.may_head(user.role) }

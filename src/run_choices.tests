@@ -86,6 +86,65 @@ test "a deal that closes later starts ticked, and signing out or Cancel ends the
   })
 }
 
+test "two tabs share the choices, but a preview is confirmed as it was shown"
+    with scenarios, test_tabs {
+  play(() => {
+    pat = Office().pat
+    (first, second) = (pat.open_tab("/runs/new"), pat.open_tab("/runs/new"))
+    first.click(deal_box("Tern"))
+    second.click(person_box("Bo"))
+    first.type("Pay date", "2027-03-31")
+    first.click("Preview")
+    expect choices_on(second) == (["Bo", "Tern"], "2027-03-31")
+    expect choices_on(pat.open_tab("/runs/new", browser: "phone")) == ([], "")
+
+    second.click(deal_box("Auk"))
+    second.type("Pay date", "2027-04-30")
+    first.click("Confirm the run")
+    expect first.is_visible("Pay date Mar 31, 2027")
+    expect first.texts(css(".totals dd")) == ["€6,000.30", "$3,750.00"]
+  })
+}
+
+test "the choices outlast a session that expires, but aren't the next person's"
+    with scenarios, test_tabs {
+  play(() => {
+    (firm, tab) = (Office(), open_tab("/runs/new"))
+    sign_in_by_form(tab, "Pat", "a-password")
+    tab.click(deal_box("Tern"))
+    tab.type("Pay date", "2027-04-30")
+    expect tab.stored_keys(:device).map(key => tab.stored(:device, key) else "")
+      == [`{"deals":{"` + firm.tern + `":false},"people":{},"pay_date":"2027-04-30"}`]
+    tab.close()
+
+    wait(744h)
+    later = open_tab("/runs/new")
+    sign_in_by_form(later, "Quin", "a-password")
+    expect choices_on(later) == ([], "")
+    later.click("Sign out")
+    sign_in_by_form(later, "Pat", "a-password")
+    later.click("New run")
+    expect choices_on(later) == (["Tern"], "2027-04-30")
+    later.click("Sign out")
+    expect later.stored_keys(:device).is_empty()
+  })
+}
+
+test "leaving all out keeps the choice for a deal that another run has for now"
+    with scenarios, test_tabs {
+  play(() => {
+    firm = Office()
+    tab = firm.pat.open_tab("/runs/new")
+    tab.click(deal_box("Tern"))
+    number = firm.make_run(leaving_out: [firm.skua, firm.auk])
+    wait(5s)
+    tab.click("Leave out all deals")
+    firm.quin.send(Server.pay_runs.cancel(number, "Too soon"))
+    wait(5s)
+    expect choices_on(tab) == (["Auk", "Skua", "Tern"], "")
+  })
+}
+
 // ## Any steps, against a plain model
 
 // Di's only award is from Tern, so both leave the lists while a run has that deal.

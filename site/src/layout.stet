@@ -8,6 +8,7 @@ import widgets/dialog
 import widgets/toasts
 import ../../share/terms { max_team_size }
 import ../../src/account
+import ./run_choices
 import ./sign_in { SignInAgain }
 
 // Goes around every screen.
@@ -38,12 +39,18 @@ pub view Masthead(children: view()) {
 
 // Goes around the screens that need an account.
 pub view Shell(children: view()) in Layout {
+  live my_id = await Server.account.my_id()
   live name = await Server.account.my_name()
   live is_head = await Server.account.is_head()
   live is_payroll = await Server.account.is_payroll()
   live section = router.segments().first() else "deals"
 
   task live { await Server.follow_changes() }
+
+  fn sign_out() {
+    run_choices.forget(@my_id)
+    Server.sign_out("/")
+  }
 
   <div class="shell">
     <header>
@@ -69,7 +76,7 @@ pub view Shell(children: view()) in Layout {
         <a class="button ghost" href="/account" aria-label="Your account">
           <Avatar name={@name}/><span class="wide-only">{@name}</span>
         </a>
-        <button class="ghost" aria-label="Sign out" on.click={Server.sign_out("/")}>
+        <button class="ghost" aria-label="Sign out" on.click={sign_out()}>
           <Icon name={icons.log_out}/><span class="wide-only">"Sign out"</span>
         </button>
       </div>

@@ -4,19 +4,18 @@ import locale
 import router
 import time
 import extra/data_table
+import ../../src/account
 import ../../src/deals { ListedDeal }
 import ../../src/pay_runs
 import ../../src/statement { Statement }
 import ../../src/waiting { Choice, Preview }
 import ./layout { Field, Shell, whole_team }
+import ./run_choices { RunChoices, Ticks }
 import ./run_lines { RunLines }
 
 // A deal or a person that has waiting awards.
 data Candidate { id: Text, name: Text, detail: Text, is_disabled: Bool = false }
 Candidate is fields.Fields
-
-// The boxes that have been changed, by the candidate's id.
-type Ticks = Map<Text, Bool>
 
 fn Candidate.is_in(self, ticks: Ticks) -> Bool { ticks.get(@id) else (not @is_disabled) }
 
@@ -44,23 +43,28 @@ fn people_in(unpaid: Statement) -> List<Candidate> {
 }
 
 view NewRunScreen() at "/runs/new" in Shell {
+  live my_id = await Server.account.my_id()
   live unpaid = await Server.waiting.list()
   live closed = await Server.deals.list()
   live deal_rows = deals_in(@unpaid, @closed)
   live people_rows = people_in(@unpaid)
-  var deal_ticks = Ticks(), people_ticks = Ticks()
-  var pay_date: time.Date? = none
+  live choices = run_choices.kept_for(@my_id)
   var refusal: Text? = none
 
-  // This isn't live, so that what's confirmed is what was looked over.
-  var previewed: Preview? = none
+  // This isn't live, so that what's confirmed is what was looked over, even if another tab
+  // changes the choices.
+  var previewed: (Preview, time.Date)? = none
 
   fn preview() {
+    RunChoices { deals, people, pay_date } = copy @choices.value
+    date = pay_date else return
     @refusal = none
-    @previewed = await Server.waiting.preview(Choice {
-      deal_ids: chosen(@deal_rows, @deal_ticks),
-      person_ids: chosen(@people_rows, @people_ticks),
+    seen = await Server.waiting.preview(Choice {
+      deal_ids: chosen(@deal_rows, deals),
+      person_ids: chosen(@people_rows, people),
     })
+
+    @previewed = (seen, date)
   }
 
   fn confirm(take seen: Preview, date: time.Date) {
@@ -70,11 +74,17 @@ view NewRunScreen() at "/runs/new" in Shell {
       return
     }
 
+    run_choices.forget(@my_id)
     router.replace("/runs/{number}")
   }
 
+  fn cancel() {
+    run_choices.forget(@my_id)
+    router.push("/")
+  }
+
   <title>"New run"</title>
-  if @previewed is some(seen) and @pay_date is some(date) {
+  if @previewed is some((seen, date)) {
     <header>
       <hgroup><h1>"Preview"</h1><p>"Pay date {locale.date(date)}"</p></hgroup>
       <div class="row">
@@ -91,23 +101,47 @@ view NewRunScreen() at "/runs/new" in Shell {
   </hgroup>
   if @refusal is some(message) { <p class="alert warning" role="alert">{message}</p> }
   <div class="columns choices">
-    <Checklist title="Deals" candidates={@deal_rows} ticks={edit @deal_ticks}/>
-    <Checklist title="People" candidates={@people_rows} ticks={edit @people_ticks}/>
+    <Checklist
+      title="Deals"
+      candidates={@deal_rows}
+      ticks={@choices.value.deals}
+      on.tick={@choices.tick_deals(value)}
+      on.start_over={@choices.start_deals_over()}
+    />
+    <Checklist
+      title="People"
+      candidates={@people_rows}
+      ticks={@choices.value.people}
+      on.tick={@choices.tick_people(value)}
+      on.start_over={@choices.start_people_over()}
+    />
   </div>
   <form class="short-form" on.submit={await preview()}>
-    <Field label="Pay date" type="date" value={edit @pay_date} required/>
+    <Field
+      label="Pay date"
+      type="date"
+      value={@choices.value.pay_date}
+      on.input={@choices.set_pay_date(value)}
+      required
+    />
     <footer>
-      <button type="button" on.click={router.push("/")}>"Cancel"</button>
+      <button type="button" on.click={cancel()}>"Cancel"</button>
       <button class="primary">"Preview"</button>
     </footer>
   </form>
 }
 
-view Checklist(title: Str, candidates: List<Candidate>, edit ticks: Ticks) {
+view Checklist(
+  title: Str,
+  candidates: List<Candidate>,
+  ticks: Ticks,
+  on.tick: Ticks,
+  on.start_over,
+) {
   live columns = [data_table.column("name", "Name", also_shows: ["detail"])]
   var query = whole_team
   live table = data_table.table(candidates, it => it.id, @columns, @query, on.query: @query = value)
-  live in_count = candidates.count(it => it.is_in(@ticks))
+  live in_count = candidates.count(it => it.is_in(ticks))
 
   <div class="stack">
     <h2>"{title} " <small class="muted">"{@in_count} of {candidates.size} in"</small></h2>
@@ -116,14 +150,14 @@ view Checklist(title: Str, candidates: List<Candidate>, edit ticks: Ticks) {
       <button
         class="ghost small"
         aria-label="Leave out all {title.lower_ascii()}"
-        on.click={@ticks = Map.of(candidates, it => (copy it.id, false))}
+        on.click={on.tick(Map.of(candidates, it => (copy it.id, false)))}
       >
         "Leave all out"
       </button>
       <button
         class="ghost small"
         aria-label="Start {title.lower_ascii()} over"
-        on.click={@ticks.clear()}
+        on.click={on.start_over()}
       >
         "Start over"
       </button>
@@ -134,8 +168,8 @@ view Checklist(title: Str, candidates: List<Candidate>, edit ticks: Ticks) {
           <input
             type="checkbox"
             aria-label="{row.name}, {row.detail}"
-            checked={row.is_in(@ticks)}
-            on.change={@ticks[row.id] = checked}
+            checked={row.is_in(ticks)}
+            on.change={on.tick(Map.of([row], it => (copy it.id, checked)))}
           />
           <span>
             "{row.name} "
