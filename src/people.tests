@@ -94,6 +94,48 @@ test "inviting someone again sends a new link, but can't rename them on another 
   })
 }
 
+fn role_of(staff: TestClient, name: Str) -> Role? {
+  staff.send(Server.people.list()).first_where(it => it.email == address_of(name))?.role
+}
+
+test "inviting someone again with the role left at Member is refused, and their link still works"
+    with scenarios, test_tabs {
+  play(() => {
+    (admin, first) = (signed_in("admin"), checkpoint())
+    admin.send(Server.people.invite("Flo", "flo@example.com", :payroll))
+    code = mailed_code("Flo", first)
+    wait(30s)
+    (tab, since) = (admin.open_tab("/people"), checkpoint())
+    tab.click("Invite someone")
+    tab.type("Their name", "Flo")
+    tab.type("Their email", "flo@example.com")
+    tab.click("Invite")
+    expect role_of(admin, "Flo") == :payroll and mailed(since).is_empty()
+    expect tab.is_visible("Their role is payroll, so choose that. You can change it from the list.")
+    anonymous().send(Server.reset.set_password(code, "a-password"))
+    expect signed_in("Flo").send(Server.account.is_payroll())
+  })
+}
+
+test "inviting someone again takes the role that they have now, and not their first"
+    with scenarios {
+  play(() => {
+    (admin, first) = (signed_in("admin"), checkpoint())
+    for _ in 0..2 {
+      admin.send(Server.people.invite("Flo", "flo@example.com", :payroll))
+      wait(30s)
+    }
+
+    expect mailed(first) == ["flo", "flo"]
+    admin.send(Server.people.set_role(id_of(admin, "Flo"), :head))
+    since = checkpoint()
+    expect admin.send(Server.people.invite("Flo", "flo@example.com", :payroll)) fails e
+      and e.message.contains("Their role is team head")
+    admin.send(Server.people.invite("Flo", "flo@example.com", :head))
+    expect mailed(since) == ["flo"] and role_of(admin, "Flo") == :head
+  })
+}
+
 test "a name is corrected by withdrawing the invitation first" with scenarios {
   play(() => {
     (hal, _) = invited("Hal", :head)
