@@ -36,6 +36,9 @@ claim never uses members.set_role except [people.give_role, members.add_admin_fr
 claim never uses members.withdraw_invitation except [people.withdraw]
 claim never uses members.remove_account except [members.withdraw_invitation]
 
+// A role is given from the list under People, or by a first invitation, and in no other way.
+claim never uses people.give_role except [people.set_role, people.Invitation.save]
+
 fn main() {
   system.private_file_modes()  // so that this machine's other users can't read what it saves
   host = settings.host("HOST") else "127.0.0.1"

@@ -91,6 +91,9 @@ data Invitation { name: UserName, email: Text, role: Role }
 
 Invitation is backend.Change {
   fn save(self, staff: Staff, edit db: State, edit tx: Tx) {
+    // Every account has a name, so an invitation gives a role only to someone who is new.
+    claim before members.set_role(_, person_id, _, _, _) { not (old db).names.has(person_id) }
+
     roles.check_may_head(tx.role)
     if @role is not :member { roles.check_at_least(staff.role, :admin) }
     member = password_reset.invite(edit tx, @email, members.as_staff(staff), database)

@@ -136,6 +136,27 @@ test "inviting someone again takes the role that they have now, and not their fi
   })
 }
 
+test "no second invitation changes a role, and one for the same role sends a new link"
+    with scenarios {
+  (held, sender_role) = (each(Role.all), each(Role.head, Role.admin))
+  play(() => {
+    (admin, (sender, _)) = (signed_in("admin"), invited("Hal", sender_role))
+    admin.send(Server.people.invite("Flo", "flo@example.com", held))
+    wait(30s)
+    before = admin.send(Server.people.list())
+    for asked in Role.all {
+      since = checkpoint()
+      reply = sender.post_call(Server.people.invite("Flo", "Flo@example.com", asked))
+      expect admin.send(Server.people.list()) == before
+
+      is_allowed = sender_role is :admin or (held is :member and asked is :member)
+      expect reply.status() == if not is_allowed { 403 } else if asked == held { 200 } else { 400 }
+      expect mailed(since).size == Int(reply.status() == 200)
+      if reply.status() == 400 { expect reply.contains(held.name) }
+    }
+  })
+}
+
 test "a name is corrected by withdrawing the invitation first" with scenarios {
   play(() => {
     (hal, _) = invited("Hal", :head)
