@@ -14,6 +14,7 @@ Who may see and do what:
 - **Payroll** sees every closed deal's terms, head and awards, whatever has become of its head. They never read points, reasons, pairs, open rounds or who answered, and can't open deals or manage people.
 - Payroll is never on a team. They can't be named on a deal, and nobody who is named on one, open or closed, can become payroll.
 - Only an admin gives or takes away the payroll role, or invites, disables or enables its holder. Making a head payroll counts as making them a member.
+- Inviting someone again never changes their role.
 - Only its owner, its deal's head and payroll can learn an award or its payment. Only payroll sees, makes, pays or cancels runs.
 - An **admin** gives out roles, and may open deals as a head does. That shows them no runs, and nobody's points or awards on another head's deal. If an open round has lost its head, they see its lessee, and can delete it unless they're on its team.
 - Nobody on an open round's team can shut a teammate or its head out of it, or delete it. So they can't disable a teammate or the head, or make the head a member or payroll, whoever has answered.
@@ -52,7 +53,7 @@ Points and rounds:
 - Nobody is invited under a name that another account has, even an invited or disabled one, ignoring case and extra spaces.
 
 ## Other rules that a user would notice
-- Nobody joins without an invitation. Inviting them again sends a new link, and has to use the same name. To correct a name, withdraw the invitation first.
+- Nobody joins without an invitation. Inviting them again sends a new link, and has to use the name and the role that they have now. Otherwise it's refused, naming that name or role, and their link still works. To correct a name, withdraw the invitation first. Roles are changed from the list under People, and a head can invite only a member again.
 - The refusal of a name that's taken suggests adding an initial. Accounts that already share a name keep working, and the name of an admin whom the server's settings add isn't checked.
 - A reason has up to 500 characters. Points that haven't been sent aren't kept on the device, so the page asks before they're left. A phone may not ask at a reload.
 - A deal that's half entered or edited is kept on the device, until it's saved or canceled, or the head signs out.

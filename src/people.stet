@@ -73,7 +73,8 @@ export query colleagues(staff: Staff) -> List<Colleague> {
   named.sorted_by(person => person.name.lower_ascii())
 }
 
-// Adds a member, and mails them a link. Until they've used it, inviting them again sends a new one.
+// Adds a member, and mails them a link. Until they've used it, inviting them again sends a new one,
+// and has to use the name and the role that they have.
 // Checking the mail settings needs a port, which a transaction can't use. So this returns `After`,
 // and Invitation's `save` is the transaction.
 export mutation invite(
@@ -97,11 +98,20 @@ Invitation is backend.Change {
     roles.check_may_head(tx.role)
     if @role is not :member { roles.check_at_least(staff.role, :admin) }
     member = password_reset.invite(edit tx, @email, members.as_staff(staff), database)
-    give_role(staff, db, edit tx, member.id, @role)
-    first_given =
-      db.names.get(member.id) else return account.add_name(edit db.names, tx, member.id, @name)
+    first_given = db.names.get(member.id) else {
+      give_role(staff, db, edit tx, member.id, @role)
+      return account.add_name(edit db.names, tx, member.id, @name)
+    }
+
     if state.name_key(@name) != state.name_key(first_given) {
       fail calls.invalid("They were invited as {first_given}, so use that name.", field: "name")
+    }
+
+    held = roles.with_rank(member.role)
+    if @role != held {
+      title = if held is :head { "team head" } else { held.name }
+      refusal = "Their role is {title}, so choose that. You can change it from the list."
+      fail calls.invalid(refusal, field: "role")
     }
   }
 }

@@ -97,13 +97,13 @@ test "nobody who is named on a deal, open or closed, becomes payroll" with scena
     if each(false, true) { us.close(id) }
 
     wait(30s)
-    for call in [
-      Server.people.set_role(us.ids[0], :payroll),
-      Server.people.invite("Ed", "ed@example.com", :payroll),
-    ] {
-      expect admin.send(call) fails e
+    for person_id in [us.ids[0], invitees[0].id] {
+      expect admin.send(Server.people.set_role(person_id, :payroll)) fails e
         and e.message == "They're named on a deal, so they can't be in payroll."
     }
+
+    expect admin.send(Server.people.invite("Ed", "ed@example.com", :payroll)) fails e
+      and e.message == "Their role is member, so choose that. You can change it from the list."
 
     admin.send(Server.people.set_role(us.ids[3], :payroll))  // Di was taken off.
   })
