@@ -77,6 +77,7 @@ Points and rounds:
 - When someone's role is refused because they're on a round, they're told its lessee, and to ask an admin who isn't on that deal. They can still enable and promote people, change a teammate's role, and make a head who is an admin just a team head.
 - The team is mailed when a round opens, when someone is added or removed, when it closes, and each time that its pool is corrected. No mail has points or amounts in it, and none is sent about a run.
 - Payroll's home screen has the waiting awards, all runs, newest first, and the closed deals. The awards of deals that closed before there were runs start as waiting too.
+- A table's search finds each row that shows the text in any column, ignoring case.
 - Payroll may leave any deal or person out of a run, and those awards stay waiting. Disabled people are marked, and start left out. Someone who is disabled after the preview stays in.
 - A new run's ticks and pay date are kept on the device, for that account and in all of its tabs, with no amounts. Payroll comes back to the choices, and previews again. A box that they haven't changed starts as usual. "Start over" resets just its own list.
 - The choices outlast a refused confirmation and a session that expires. They also stay if the page is closed or reloaded before it hears that the run was confirmed.

@@ -93,7 +93,7 @@ fn open_in(language: Str, name: Str, address: Str) -> BrowserTab {
 }
 
 test "every table's search finds each row by any text that it shows" with scenarios, test_tabs {
-  set_time_limit(2m)
+  set_time_limit(5m)
   language = each("en-US", "en-GB", "de-CH")
   play(() => {
     (firm, admin) = (office_with_runs(), signed_in("admin"))

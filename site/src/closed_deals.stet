@@ -6,7 +6,7 @@ import extra/data_table { DataTable }
 import ../../share/payment { Payment }
 import ../../share/terms { Currency, Money }
 import ../../src/deals { ListedDeal }
-import ./payment_badge { PaymentBadge }
+import ./payment_badge { PaymentBadge, words_for }
 
 fn award_of(deal: ListedDeal) -> Money? {
   if deal.standing is :awarded(award) { Money.units(award.cents) } else { none }
@@ -28,30 +28,37 @@ pub view AwardTotals(closed: List<ListedDeal>) {
   </dl>
 }
 
+// A search reads only the row's fields, so each text that a cell shows has one.
 data ClosedRow {
   id: Text,
   lessee: Text,
   aircraft: Text,
   signed_on: time.Date,
-  currency: Text,
   pool: Money,
+  pool_text: Text,
   award: Money?,
+  award_text: Text,
   payment: Payment?,
+  payment_text: Text,
 }
 
 ClosedRow is fields.Fields
 
 fn row_for(deal: ListedDeal) -> ClosedRow {
   ListedDeal { id, lessee, aircraft, signed_on, pool, currency, .. } = deal
+  award = award_of(deal)
+  payment = if deal.standing is :awarded(own) { own.payment } else { none }
   ClosedRow {
     id,
     lessee,
     aircraft,
     signed_on,
     pool,
-    currency: currency.code,
-    award: award_of(deal),
-    payment: if deal.standing is :awarded(award) { award.payment } else { none },
+    pool_text: locale.money(pool, currency.code),
+    award,
+    award_text: award.map(amount => locale.money(amount, currency.code)) else "–",
+    payment,
+    payment_text: payment.map(words_for) else "–",
   }
 }
 
@@ -61,13 +68,18 @@ pub view ClosedDeals(closed: List<ListedDeal>) {
     data_table.column("lessee", "Lessee", cell_class: "wrap"),
     data_table.column("aircraft", "Aircraft", cell_class: "wrap"),
     data_table.column("signed_on", "Signed"),
-    data_table.column("pool", "Pool"),
-    data_table.column("award", "Your award", hidden: @rows.all(row => row.award is none)),
+    data_table.column("pool", "Pool", also_shows: ["pool_text"]),
     data_table.column(
-      "payment",
-      "Payment",
+      "award",
+      "Your award",
       hidden: @rows.all(row => row.award is none),
-      has_data: false,
+      also_shows: ["award_text"],
+    ),
+    data_table.column(
+      "payment_text",
+      "Payment",
+      sortable: false,
+      hidden: @rows.all(row => row.award is none),
     ),
   ]
   live table = data_table.table(@rows, row => row.id, @columns, default_sort: "-signed_on")
@@ -77,13 +89,13 @@ pub view ClosedDeals(closed: List<ListedDeal>) {
       match field {
         "lessee" => <a class="row-link" href="/deals/{row.id}">{row.lessee}</a>
         "signed_on" => "{locale.date(row.signed_on)}"
-        "pool" => "{locale.money(row.pool, row.currency)}"
-        "award" => if row.award is some(award) {
-          <strong>{locale.money(award, row.currency)}</strong>
+        "pool" => "{row.pool_text}"
+        "award" => if row.award is none {
+          "{row.award_text}"
         } else {
-          "–"
+          <strong>{row.award_text}</strong>
         }
-        "payment" => if row.payment is some(state) { <PaymentBadge state={state}/> } else { "–" }
+        "payment_text" if row.payment is some(state) => <PaymentBadge state={state}/>
         else => "{@table.cell_text(row, field)}"
       }
     }

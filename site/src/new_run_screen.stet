@@ -14,7 +14,14 @@ import ./run_choices { RunChoices, Ticks }
 import ./run_lines { RunLines }
 
 // A deal or a person that has waiting awards.
-data Candidate { id: Text, name: Text, detail: Text, is_disabled: Bool = false }
+data Candidate {
+  id: Text,
+  name: Text,
+  detail: Text,
+  is_disabled: Bool = false,
+  badge: Text? = none,
+}
+
 Candidate is fields.Fields
 
 fn Candidate.is_in(self, ticks: Ticks) -> Bool { ticks.get(@id) else (not @is_disabled) }
@@ -39,6 +46,7 @@ fn people_in(unpaid: Statement) -> List<Candidate> {
     name: it.name,
     detail: it.email,
     is_disabled: it.is_disabled,
+    badge: if it.is_disabled { "Disabled" } else { none },
   })
 }
 
@@ -138,7 +146,7 @@ view Checklist(
   on.tick: Ticks,
   on.start_over,
 ) {
-  live columns = [data_table.column("name", "Name", also_shows: ["detail"])]
+  live columns = [data_table.column("name", "Name", also_shows: ["badge", "detail"])]
   var query = whole_team
   live table = data_table.table(candidates, it => it.id, @columns, @query, on.query: @query = value)
   live in_count = candidates.count(it => it.is_in(ticks))
@@ -173,7 +181,7 @@ view Checklist(
           />
           <span>
             "{row.name} "
-            if row.is_disabled { <span class="badge warning">"Disabled"</span> }
+            if row.badge is some(badge) { <span class="badge warning">{badge}</span> }
             <small class="muted">{row.detail}</small>
           </span>
         </label>

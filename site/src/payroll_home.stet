@@ -9,7 +9,7 @@ import ../../src/pay_runs { ListedRun }
 import ../../src/waiting
 import ./closed_deals { ClosedDeals }
 import ./run_lines { RunLines }
-import ./run_screen { ProgressBadge }
+import ./run_screen { ProgressBadge, word_for }
 
 pub view PayrollHome(closed: List<ListedDeal>) {
   live unpaid = Server.waiting.list()
@@ -46,33 +46,45 @@ pub view PayrollHome(closed: List<ListedDeal>) {
   }
 }
 
-data RunRow { number: Int, pay_date: time.Date, made_by: Text, listed: ListedRun }
+// A search reads only the row's fields, so each text that a cell shows has one.
+data RunRow {
+  number: Int,
+  title: Text,
+  pay_date: time.Date,
+  made_by: Text,
+  totals: Text,
+  status: Text,
+  listed: ListedRun,
+}
+
 RunRow is fields.Fields
 
 view Runs(all: List<ListedRun>) {
   live rows = all.map(listed => RunRow {
     number: listed.heading.number,
+    title: "Run {listed.heading.number}",
     pay_date: listed.heading.pay_date,
     made_by: listed.heading.made.name,
+    totals: locale.list(listed.totals.map(it => locale.money_minor(it.cents, it.currency.code))),
+    status: word_for(listed.heading.progress),
     listed,
   })
 
   live columns = [
-    data_table.column("link", "Run", also_shows: ["number"], has_data: false),
+    data_table.column("title", "Run", sortable: false),
     data_table.column("pay_date", "Pay date"),
     data_table.column("made_by", "Made by"),
-    data_table.column("totals", "Totals", cell_class: "wrap", has_data: false),
-    data_table.column("progress", "Status", has_data: false),
+    data_table.column("totals", "Totals", sortable: false, cell_class: "wrap"),
+    data_table.column("status", "Status", sortable: false),
   ]
   live table = data_table.table(@rows, row => "{row.number}", @columns)
 
   <DataTable table={@table} label="Runs" class="runs">
     view cell(row, field) {
       match field {
-        "link" => <a class="row-link" href="/runs/{row.number}">"Run {row.number}"</a>
+        "title" => <a class="row-link" href="/runs/{row.number}">{row.title}</a>
         "pay_date" => "{locale.date(row.pay_date)}"
-        "totals" => "{locale.list(row.listed.totals.map(it => locale.money_minor(it.cents, it.currency.code)))}"
-        "progress" => <ProgressBadge progress={row.listed.heading.progress}/>
+        "status" => <ProgressBadge progress={row.listed.heading.progress}/>
         else => "{@table.cell_text(row, field)}"
       }
     }

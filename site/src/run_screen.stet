@@ -48,12 +48,18 @@ view RunScreen(number: Int) at "/runs/{number}" in Shell {
 
 fn signed(by: Signature) -> Text { "{by.name} on {locale.date_time(by.at)}" }
 
-pub view ProgressBadge(progress: Progress) {
+pub fn word_for(progress: Progress) -> Text {
   match progress {
-    :prepared => <span class="badge primary">"Prepared"</span>
-    :paid(_) => <span class="badge success">"Paid"</span>
-    :canceled(_, _) => <span class="badge">"Canceled"</span>
+    :prepared => "Prepared"
+    :paid(_) => "Paid"
+    :canceled(_, _) => "Canceled"
   }
+}
+
+pub view ProgressBadge(progress: Progress) {
+  <span class="badge" class.primary={progress is :prepared} class.success={progress is :paid(_)}>
+    {word_for(progress)}
+  </span>
 }
 
 fn mark_paid(take heading: RunHeading) {
