@@ -4,9 +4,10 @@ import server/scenarios { TestClient }
 import ../share/terms { terms_for }
 import ./crew { give }
 import ./main { play }
-import ./office { close }
+import ./office { close, confirming }
 import ./people { invited }
 import ./rounds
+import ./waiting { Choice }
 
 // Each is as long as "Alexandra Fitzgerald".
 fn long_name(place: Int) -> Text { "Alexandra Fitzgera{10 + place}" }
@@ -64,5 +65,54 @@ test "a printed deal has all of its points on the paper, and whole names"
     print(tab, a4_width)
     expect tab.texts(css(".cell")).count(text => text != "–") == size * (size - 1)
     expect fits(tab, ".cell", a4_width) and are_whole(tab, ".points-grid .name")
+  })
+}
+
+// Each giver's name, and then each receiver's with their points, as the screen's grid has them.
+fn gifts_on_screen(tab: BrowserTab) -> List<Text> {
+  (givers, cells) = (tab.texts(css(".points-grid .name")), tab.texts(css(".cell")))
+  headers = tab.texts(css(".points-grid th"))
+  List
+    .filled_by(givers.size, row => {
+      gifts = List.filled_by(givers.size, i => "{headers[1 + i]} {cells[row * givers.size + i]}")
+      [givers[row]] + gifts
+    })
+    .flat_map(row => copy row)
+}
+
+fn expect_fits_on_paper(tab: BrowserTab, width: Int) {
+  print(tab, width)
+  expect fits(tab, "main :is(td, li, p, .card, .name, .cell)", width)
+  expect not tab.overflows_horizontally(css("html, main td, main .cell"))
+  expect are_whole(tab, ".name")
+}
+
+// A header that's on an earlier sheet is no use, so each number has to have its receiver beside it.
+test "whatever a deal's screen shows fits on paper, with each gift under its giver and receiver"
+    with scenarios, test_tabs {
+  set_time_limit(5m)
+  size = each(3, 7, 50)
+  play(() => {
+    (firm, (pat, _)) = (Firm(), invited("Pat", :payroll))
+    id = firm.open_deal(size)
+    tab = firm.hal.open_tab("/deals/{id}")
+    expected = gifts_on_screen(tab)
+    expect expected.size == size * (size + 1)
+
+    // The last is A4 with margins of an inch.
+    widths = [739, a4_width, 601]
+    for width in widths {
+      expect_fits_on_paper(tab, width)
+      expect tab.texts(css(".points-grid .name, .points-grid td:has(.cell)")) == expected
+    }
+
+    // An award that's in a run has the longest words beside it.
+    close(firm.hal, id)
+    choice = Choice { deal_ids: Set.of([id]), person_ids: Set.of(firm.ids) }
+    _ = pat.send(confirming(pat.send(Server.waiting.preview(choice)), "2027-11-30"))
+    for reader in [copy firm.hal, pat, copy firm.givers[0]] {
+      closed = reader.open_tab("/deals/{id}")
+      for width in widths { expect_fits_on_paper(closed, width) }
+    }
   })
 }
