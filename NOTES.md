@@ -70,6 +70,7 @@ Points and rounds:
 - The head sees such an answer marked as carried over, with its reason. They and its author see its points as they'll be paid, to two decimals. The author's form starts from the points that they wrote, with 0 for anyone new.
 - A carried-over answer counts as answered, and no screen or mail says that it's missing. Its author is still asked, and can be reminded, to update it.
 - A deal that closed before answers carried over keeps its points and pairs. There, an answer for another team is paid as an even division, even after a correction, and its screens say so.
+- Printed upright on Letter or A4, a deal has all of its points. They're listed under each giver, with the receiver's name beside each, so a team of 50 takes about 30 pages.
 - The head can correct a closed deal's pool any number of times, within the usual limits, but not to the pool that it already has. If it has been corrected from another tab meanwhile, they're refused, and look again.
 - Everyone who can see a corrected deal sees the date of its latest correction and the pool that it closed with, even if it has been corrected back to that.
 - A correction that comes after payroll's preview, and changes any of its amounts, spoils it, and they preview again.

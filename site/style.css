@@ -54,6 +54,13 @@ fieldset[name=code] { display: contents }
 .share { display: grid; grid-template-columns: minmax(10rem, 1fr) 3rem; gap: .75rem; align-items: center }
 .awards-total { max-width: none; text-align: end }
 
+/* On paper a table can't scroll, so its other columns give way before a name is squeezed. */
+@media print {
+  td .named { min-width: 10rem }
+  .share { grid-template-columns: minmax(0, 1fr) 3rem }
+  td .payment { white-space: normal }
+}
+
 /* A deal's heading, which is the same deep blue in light and dark. */
 .sky { position: relative; overflow: hidden; background: linear-gradient(120deg, #0d2547, #1d4e89 70%, #2a68ad); color: #fff; --foreground: #fff; --muted-foreground: #c9daf2; --border: #ffffff40; overflow-wrap: anywhere; print-color-adjust: exact }
 .sky p { color: var(--muted-foreground) }

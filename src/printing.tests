@@ -50,7 +50,7 @@ fn fits(tab: BrowserTab, selector: Str, width: Int) -> Bool {
 
 // A name's second word is its longer, so it takes a third line just if it's broken inside a word.
 fn are_whole(tab: BrowserTab, selector: Str) -> Bool {
-  tab.bounding_boxes(css(selector)).all(box => box.height < 48.0)
+  tab.bounding_boxes(css(selector)).all(box => box.height < 42.0)
 }
 
 test "a printed deal has all of its points on the paper, and whole names"
@@ -68,13 +68,14 @@ test "a printed deal has all of its points on the paper, and whole names"
   })
 }
 
-// Each giver's name, and then each receiver's with their points, as the screen's grid has them.
+// Each giver's name, and then each of their gifts with its receiver's, as the screen's grid has
+// them.
 fn gifts_on_screen(tab: BrowserTab) -> List<Text> {
   (givers, cells) = (tab.texts(css(".points-grid .name")), tab.texts(css(".cell")))
-  headers = tab.texts(css(".points-grid th"))
+  receivers = tab.texts(css(".points-grid th"))[1..].map(header => header.replace("To ", "to "))
   List
     .filled_by(givers.size, row => {
-      gifts = List.filled_by(givers.size, i => "{headers[1 + i]} {cells[row * givers.size + i]}")
+      gifts = List.filled_by(givers.size, i => "{cells[row * givers.size + i]} {receivers[i]}")
       [givers[row]] + gifts
     })
     .flat_map(row => copy row)
@@ -84,7 +85,7 @@ fn expect_fits_on_paper(tab: BrowserTab, width: Int) {
   print(tab, width)
   expect fits(tab, "main :is(td, li, p, .card, .name, .cell)", width)
   expect not tab.overflows_horizontally(css("html, main td, main .cell"))
-  expect are_whole(tab, ".name")
+  expect are_whole(tab, ".name, .receiver")
 }
 
 // A header that's on an earlier sheet is no use, so each number has to have its receiver beside it.

@@ -1,4 +1,5 @@
-// Everyone's points at a glance, with a row for each giver and a column for each receiver.
+// Everyone's points at a glance, with a row for each giver and a column for each receiver. On
+// paper a row wraps under its giver, so each cell has its receiver's name.
 import fields
 import locale
 import extra/data_table
@@ -24,6 +25,7 @@ pub view PointsGrid(team: List<Teammate>, review: Review) {
     view cell(giver, field) {
       if team.find_where(person => person.id == field) is some(receiver) {
         <GridCell review={review} giver={giver.place} receiver={receiver}/>
+        <span class="receiver">"to {team[receiver].name}"</span>
       } else if review.responses.get(giver.place)?.status is some(:carried_over) {
         <Named name={giver.name} detail="Carried over"/>
       } else {
