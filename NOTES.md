@@ -1,10 +1,7 @@
 # Notes
 
 ## Open questions
-Each says what the app does until the owner decides otherwise.
-
-- **What if a pool needs correcting once its awards are in a pay run?** The ticket doesn't say, and a run's awards never change. So a correction is refused if it would change an award that's in a prepared or a paid run. Payroll can cancel a prepared run to let it through. Once it's paid, the difference has to be settled outside the app.
-- **Should a canceled run show a corrected deal's new amounts?** The ticket says that every screen does, but a run's awards never change. So it keeps the amounts that it was made with, which are those of any sheet that was downloaded from it.
+There are none.
 
 ## Rules that always hold
 Who may see and do what:
@@ -47,7 +44,7 @@ Points and rounds:
 - Only its author can write a set of points, and only while the round is open.
 - A deal is never saved without someone whose name its form shows in a team field.
 - Nobody is on a team twice, and no head is on the team of their own deal.
-- No answer, or lack of one, can stop the head from closing a round.
+- The head can close a round as they've seen it, whatever was answered or left unanswered. An answer or an edit that arrives while they're confirming does stop that try, and they look again.
 - There are no awards until the head closes the round. After that, nothing about the deal ever changes, except that its head can correct its pool, and so its awards. No correction changes anyone's points.
 - Nobody's name ever changes, since points are given to names and payroll pays them.
 - Nobody is invited under a name that another account has, even an invited or disabled one, ignoring case and extra spaces.
@@ -64,7 +61,6 @@ Points and rounds:
 - The due date is only a request. Answers count until the head closes the round, and nothing closes by itself.
 - A head can't enter a signing date that's still to come, or a due date that has passed, in every time zone.
 - A member can change or withdraw their answer until the round closes. The head sees each answer as it's sent.
-- If an answer or an edit comes in while the head is confirming the closing, it's refused, and they look again.
 - The head can edit or delete an open deal. Each answer stays saved as it was written, so changing the team back restores it exactly, even that of someone who was taken off.
 - An answer that was written for another team carries over while its author is on the team, until they update or withdraw it. Each teammate whom it doesn't name gets an even share of the slice. The rest goes to those whom it names, even with 0, in proportion to their points, or evenly if those are all 0. Pairs go by these shares, on a deal and across deals.
 - The head sees such an answer marked as carried over, with its reason. They and its author see its points as they'll be paid, to two decimals. The author's form starts from the points that they wrote, with 0 for anyone new.
@@ -86,7 +82,7 @@ Points and rounds:
 - A run has a line for each person and currency, which shows its deals, and a total for each currency. Lines go by name, ignoring case and extra spaces, then email, then currency code.
 - A run's spreadsheet has the columns Run, Pay date, Name, Email, Currency and Amount, and no totals. A canceled run stays readable, but can't be downloaded.
 - Anyone in payroll can mark a prepared run paid, or cancel it with a reason of up to 500 characters. Each asks first. A run shows who made it, who paid or canceled it, and when, even once they've left payroll.
-- An award reads "Waiting", "To be paid on DATE", "Paid on DATE" or "Nothing to pay", where DATE is its run's pay date. That's also the last column of a deal's sheet. Screens write a date as the reader's language does, and sheets like 2027-03-31.
+- An award reads "Waiting", "To be paid on DATE", "Paid on DATE" or "Nothing to pay", where DATE is its run's pay date. That's also the last column of a deal's sheet. Screens always write a date in English, in the reader's style of it, and sheets like 2027-03-31.
 
 The owner has decided these:
 
@@ -106,3 +102,12 @@ The owner has decided these:
 - **Paid is final,** even if a run is marked paid by mistake or the bank returns a payment. Those awards can't be put in another run, so it's settled outside the app.
 - **Payroll may download one deal's sheet,** as its head can, since nobody could get a departed head's. It lists paid awards too, so it isn't a sheet to pay from.
 - **A run that has since been canceled doesn't spoil a preview.** Only one that has any of its awards at the moment of confirming does.
+- **A correction is refused if it would change an award in a prepared or a paid run.** Payroll can cancel a prepared run to let it through. Once it's paid, the difference is settled outside the app, and the deal's other awards stay waiting, unmarked.
+- **A canceled run keeps the amounts that it was made with,** even once a deal in it is corrected.
+- **A closed deal can't be voided.** Payroll leaves a wrong one out of each run.
+- **Nobody corrects a deal whose head has left,** unless that head is restored. An admin on a closed deal's team is trusted not to demote or disable its head.
+- **A corrected deal doesn't show the pools in between.**
+- **Members aren't warned that payroll could work out points** from a small team's awards.
+- **Names that only look alike aren't refused.**
+- **Nobody is mailed that they were taken off a deal, or that it was deleted.**
+- **A member who keeps changing their answer can hold off the closing,** and the refusal doesn't say who.

@@ -8,12 +8,18 @@ Payroll then gathers the waiting awards of all closed deals into numbered pay ru
 
 Open http://127.0.0.1:8081, sign in, invite at least three people under People, and open a deal. `stet run` prints the mail, with each invitation's link, and a built server does so with SMTP=log. `stet prove` checks the proofs, and `stet test` runs the tests. You need Node 22.15 or later.
 
-Admins give out roles, payroll among them, and can demote or disable each other. Any team head can invite or disable a member. But nobody can use their role against an open round whose team they're on. NOTES.md has the rules, the owner's decisions and the questions that are still open.
+Admins give out roles, payroll among them, and can demote or disable each other. Any team head can invite or disable a member. But nobody can use their role against an open round whose team they're on. NOTES.md has the rules and the owner's decisions.
+
+## Limits
+- A closed deal can't be voided. Payroll leaves a wrong one out of each run.
+- An admin on a closed deal's team is trusted not to demote or disable its head.
+- Names that only look alike aren't refused.
+- Nobody is mailed that they were taken off a deal, or that it was deleted.
 
 ## What's proved, and what's only tested
 
 The proofs are about the server: what it saves, and what it hands to the page. "Proved for every change" means that no call can save something that breaks the rule. These gaps apply throughout:
-- **The page, the mail, the spreadsheets' text and the words of refusals are only tested.** So is putting the right name or email beside an award.
+- **The page, the mail, the spreadsheets' text and the words of refusals are only tested,** except where a row below says otherwise. So is putting the right name or email beside an award, and so are searching and printing.
 - The proofs are about calls that finish, and they take Stet's store and sign-in on trust. They cover what this release saves, and not what an earlier one did.
 
 | Awards | How sure it is |
@@ -40,6 +46,7 @@ The proofs are about the server: what it saves, and what it hands to the page. "
 | Deals and corrections | How sure it is |
 |-|-|
 | A new or edited deal is saved as it was entered, and no other deal changes | Proved. That a valid one is accepted is only tested |
+| A deal is never saved without someone whose name its form shows in a team field | Only tested. It's proved that no screen saves a deal without calling the check for names that weren't picked, but not what that check finds |
 | Only its head changes a deal, except that an admin off its team can delete an open one whose head is disabled or demoted | Proved for every change, and so is that the admin can. Listing those rounds for them is only tested |
 | A head can close an open round that hasn't changed since they looked, whatever was answered, and nobody else can | Proved, and so is that working out its awards and pairs always finishes |
 | A closed deal's points, closing date and terms never change, apart from its pool, and its awards change only with that | Proved for every change |
@@ -51,6 +58,7 @@ The proofs are about the server: what it saves, and what it hands to the page. "
 | Every award above 0 is waiting or in exactly one run that isn't canceled, and no run has an award of 0 | Proved for every change |
 | Such an award reads as waiting just when no such run has it. Otherwise it reads as paid, or to be paid, on that run's date | Proved. "Nothing to pay" is only tested |
 | A preview picks just the waiting awards of the deals and people that were left in | Proved. Leaving disabled people out at first is only tested |
+| Payroll's choices for a run are never undone unless they confirm, cancel, start over or sign out | Only tested, except that it's proved that ticking some boxes leaves the rest alone. The browser keeps them, so they go if its data is cleared, and a crash can lose the last minute's |
 | Confirming saves just the picked awards, with the pay date. It's refused whole if there are none, or if any is no longer waiting or has changed its amount since the preview | Proved, and so is that payroll is refused for no other reason |
 | Only payroll makes, pays or cancels a run, in their own name. Paying and canceling are final, so a paid award stays paid | Proved for every change |
 | Payroll can mark a prepared run paid just when its pay date has come in some time zone, and can cancel it with any reason of up to 500 characters that isn't blank | Proved |
@@ -64,6 +72,7 @@ The proofs are about the server: what it saves, and what it hands to the page. "
 | Nobody on an open round's team can disable a teammate or its head, make its head a member or payroll, withdraw a teammate's invitation or delete the round | Proved, and so is that this check refuses nobody else. It doesn't apply once the round has closed |
 | The name of anyone on a deal never changes | Proved for every change |
 | Nobody is invited under a name that another account has | It's proved that a name is refused if a match is found. Finding the match, ignoring case and extra spaces, is only tested, and so is that a free name is accepted |
+| Inviting someone again never changes their role | It's proved that an invitation gives no role to anyone who already has a name. That every account has one is only tested, and so is refusing another role |
 | Payroll is never put on a team, and nobody who is on one becomes payroll | Proved for every change to a deal, and for every role that's given under People |
 | Only an admin gives or takes away the payroll role, or changes its holder's account. Payroll manages nobody, and can't open a deal | Only tested, except that it's proved that payroll can't open a deal |
 | Only you and the deal's head can read your points, your reason or whether you've answered. Only the two of you and payroll can read your award or its payment | Proved for the calls below, and tested on the whole server. But awards can give points away |
@@ -80,7 +89,7 @@ The proofs are about the server: what it saves, and what it hands to the page. "
 - The compiler checks that the code which writes a round's mail can't look inside an answer or an award. That it isn't handed one is only tested.
 - It says nothing of timing. Whoever can read the server's disk or its mail can get at the points.
 
-The tests include screens that are out of date, races, lost replies and crashes, and src/model.tests and src/pay_model.tests compare generated rounds, corrections and pay runs with plain models.
+The tests include screens that are out of date, races, lost replies and crashes, and src/model.tests, src/pay_model.tests and src/run_choices.tests compare generated rounds, corrections, pay runs and payroll's choices with plain models. Printing is tested in Chromium, at the paper's width but not split into sheets.
 
 ## Reading the code
 Start with share/division.stet, which turns points into money, and src/grid.stet, which carries answers over to a changed team. src/state.stet has the saved data and its rules, and src/access.stet says who may see and do what. For pay runs, src/run.stet has what's saved, src/payments.stet works out each award's payment, and src/statement.stet adds awards up into lines. src/correction.stet corrects a pool without changing a run. Most other files in src/ export what the screens in site/src/ call. The lemmas are in src/proofs/.

@@ -1,4 +1,5 @@
 # Reviews
+The bugs below have since been fixed, or the note corrected, and inviting someone again no longer changes their role. The owner has decided the other questions as the app answered them, and NOTES.md records that.
 
 ## 2027-01-08, at d9e878d
 Two small bugs. I found no wrong amount, no lost saved data and no way to read someone else's points.
