@@ -8,7 +8,7 @@ Payroll then gathers the waiting awards of all closed deals into numbered pay ru
 
 Open http://127.0.0.1:8081, sign in, invite at least three people under People, and open a deal. `stet run` prints the mail, with each invitation's link, and a built server does so with SMTP=log. `stet prove` checks the proofs, and `stet test` runs the tests. You need Node 22.15 or later.
 
-Admins give out roles, payroll among them, and can demote or disable each other. Any team head can invite or disable a member. But nobody can use their role against an open round whose team they're on. NOTES.md has the rules and the owner's decisions.
+Admins give out roles, payroll among them, and can demote or disable each other. Any team head can invite or disable a member. But nobody can use their role against an open round whose team they're on. NOTES.md has the rules.
 
 ## Limits
 - A closed deal can't be voided. Payroll leaves a wrong one out of each run.
@@ -78,8 +78,8 @@ The proofs are about the server: what it saves, and what it hands to the page. "
 | Only you and the deal's head can read your points, your reason or whether you've answered. Only the two of you and payroll can read your award or its payment | Proved for the calls below, and tested on the whole server. But awards can give points away |
 
 **Awards can give points away.** The proof of privacy takes the awards that you may see as known to you.
-- Your own award tells you something about the others' points. In a team of three it can give them away exactly (see NOTES.md), so the deal's form and the points form warn of that. Each correction shows you your award under another pool, whose rounding can tell you a little more.
-- Payroll reads no points, but sees all of a closed deal's awards, which in a small team can give them away exactly. An award of 0 nearly always means that every teammate answered and gave that person nothing, and equal awards suggest even spreads or no answers.
+- Members know the pool, so your own award tells you how many points you got in all, and often that an answer was missing. In a team of three it can give the others' points away exactly. When three people share 40,000, the first gets 6,666.67 only if the second gave them no points and the third gave them 50, or didn't answer. So on a team of three, the deal's form and the points form warn of that. Each correction shows you your award under another pool, whose rounding can tell you a little more.
+- Payroll reads no points, but sees all of a closed deal's awards, which in a small team can give them away exactly. Members aren't warned of that. An award of 0 nearly always means that every teammate answered and gave that person nothing, and equal awards suggest even spreads or no answers.
 
 **Where the proof of privacy stops.** src/secrecy.stet proves that the server's reply to you, or its refusal, is the same whatever the others' answers, awards and payments are, on any deal that you don't now head.
 - It covers a deal's screen, its edit form, its sheet, the deal list and the pairs across deals. It also covers sending and withdrawing points, correcting a pool, and editing, reminding, closing and deleting a round, an admin's deleting included.
