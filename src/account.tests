@@ -4,6 +4,7 @@ import server/scenarios {
   Checkpoint, Reply, TestClient, anonymous, as_user, becomes_true, checkpoint, last_as_reply,
 }
 import ./main { play }
+import ./notices { mailed }
 import ./people { invited }
 
 pub fn address_of(name: Str) -> Text { name.lower_ascii().replace(" ", ".") + "@example.com" }
@@ -80,5 +81,25 @@ test "nobody joins without the code that was mailed to their address" with scena
     refusal = if anyone_may_join { "That code is wrong" } else { "You need an invitation" }
     expect post_join("bo", code).contains(refusal)
     expect anonymous().send(Server.account.sign_in("bo@example.com", "a-password")) fails _
+  })
+}
+
+test "a call to join is refused, and mails nothing" with scenarios {
+  play(() => {
+    since = checkpoint()
+    reply = post_join("Zed", none)
+    expect reply.status() == 403 and reply.contains("You need an invitation to join.")
+    expect mailed(since).is_empty()
+  })
+}
+
+test "a password isn't changed without the current one" with scenarios, test_tabs {
+  play(() => {
+    tab = joined("Ann").open_tab("/account")
+    tab.type("Current password", "a-wrong-one")
+    tab.type("New password", "another-password")
+    tab.click("Change password")
+    expect tab.is_visible("That isn't your current password.")
+    expect signed_in("Ann").send(Server.account.my_name()) == "Ann"
   })
 }

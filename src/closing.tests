@@ -1,7 +1,7 @@
 import tasks
 import test_tabs { css }
 import server/scenarios { becomes_true, kill, start, wait }
-import ../share/terms { terms_for }
+import ../share/terms { seats_for, terms_for }
 import ./account { signed_in }
 import ./crew { Crew, give, giving, own_part }
 import ./main { play }
@@ -141,6 +141,28 @@ test "the head closes the round and sees every award, and a member sees just the
     expect not bo.screen().contains("10,200") and not bo.is_visible("Update my points")
     expect us.di.open_tab(address)
       .is_visible("You didn't answer, so your slice was divided evenly.")
+  })
+}
+
+test "a member is shown a single point as one, whether or not their answer was carried over"
+    with scenarios, test_tabs {
+  is_di_taken_off = each(false, true)
+  play(() => {
+    us = Crew()
+    id = us.open_deal(36_000)
+    give(us.ann, id, [1, 99, 0])
+    if is_di_taken_off {
+      us.change(id, it => { it.team = seats_for(us.ids[..3]) })
+    }
+
+    us.close(id)
+
+    shown = us.ann.open_tab("/deals/{id}").texts(css(".own-points .number"))
+    if is_di_taken_off {
+      expect shown == ["1 point", "99 points"] and us.awards(id) == [12_000_00, 6_120_00, 17_880_00]
+    } else {
+      expect shown == ["1 point", "99 points", "0 points"]
+    }
   })
 }
 

@@ -1,9 +1,12 @@
 import test_tabs { css, open_tab }
 import server/scenarios
-import ../share/terms { day }
-import ./account { join_by_form }
+import ../share/terms { day, Terms, terms_for }
+import ./account { join_by_form, signed_in }
 import ./crew { Crew, give }
 import ./main { play }
+import ./office
+import ./people
+import ./rounds
 
 test "a newcomer has no deals, and a sign-out clears every tab" with scenarios, test_tabs {
   play(() => {
@@ -43,5 +46,24 @@ test "a member's awards are listed, and added up in each currency" with scenario
     expect tab.texts(css("td strong")) == ["€600.00", "$300.00", "$9,750.00"]
     expect tab.is_visible("€2,400.00") and tab.count(css(".round-card")) == 1
     expect us.hal.open_tab("/").count(css(".stats")) == 0
+  })
+}
+
+test "a member who becomes a head has no award or payment on the deal that they head"
+    with scenarios, test_tabs {
+  play(() => {
+    us = Crew()
+    us.close(us.answered_deal())
+    signed_in("admin").send(Server.people.set_role(us.ids[0], :head))
+    her_own = Terms { ..terms_for(us.ids[1..], 900), lessee: "Auk Air" }
+    office.close(us.ann, us.ann.send(Server.rounds.open(her_own)))
+
+    tab = us.ann.open_tab("/")
+    expect tab.texts(css("th"))[3..] == ["Pool", "Your award", "Payment"]
+    expect tab.texts(css("tbody td")) == [
+      "Auk Air", "2 × A321neo", "Feb 26, 2027", "$900.00", "–", "–",
+      "Tern Air", "2 × A321neo", "Feb 26, 2027", "$36,000.00", "$10,200.00", "Waiting",
+    ]
+    expect tab.texts(css(".stats dd")) == ["$10,200.00", "From 1 deal"]
   })
 }

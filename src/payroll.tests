@@ -4,13 +4,14 @@ import ../share/terms { terms_for }
 import ./account { signed_in }
 import ./crew { Crew, give }
 import ./main { play }
-import ./office { Office }
-import ./people { invited }
+import ./office { confirming, Office }
+import ./people { id_of, invited }
 import ./roles { Role }
 import ./deal_page
 import ./deals
 import ./rounds
 import ./pay_runs
+import ./waiting { Choice }
 
 test "a demoted head can't download the awards until they're a head again" with scenarios {
   play(() => {
@@ -123,5 +124,26 @@ test "a member sees just their own payment, and a head each one on their deal"
     firm.pat.send(Server.pay_runs.mark_paid(number))
     expect firm.us.di.open_tab("/").texts(css(".payment")) == ["Paid on Mar 8, 2027"]
     expect firm.us.hal.get("{tern}/awards.csv").contains(`"7650.00","Paid on 2027-03-08"`)
+  })
+}
+
+test "a sheet keeps a lessee from being read as a formula, and quotes a name's quotes and commas"
+    with scenarios {
+  play(() => {
+    (us, (pat, _)) = (Crew(), invited("Pat", :payroll))
+    us.hal.send(Server.people.invite(`Jo "JJ" Li, Jr`, "jo@example.com", :member))
+    ids = us.ids[..2] + [id_of(us.hal, "Jo")]
+    id = us.hal.send(Server.rounds.open(Terms { ..terms_for(ids, 300), lessee: "=1+1 Air" }))
+    us.close(id)
+    expect us.hal.get("/deals/{id}/awards.csv").body.lines()[1..] == [
+      `"'=1+1 Air","2 × A321neo","Ann","ann@example.com","Sales","USD","100.00","Waiting"`,
+      `"'=1+1 Air","2 × A321neo","Bo","bo@example.com","Legal","USD","100.00","Waiting"`,
+      `"'=1+1 Air","2 × A321neo","Jo ""JJ"" Li, Jr","jo@example.com","Technical","USD","100.00","Waiting"`,
+    ]
+
+    everything = Choice { deal_ids: Set.of([id]), person_ids: Set.of(ids) }
+    _ = pat.send(confirming(pat.send(Server.waiting.preview(everything))))
+    expect pat.get("/runs/1/lines.csv").body.lines()[3]
+      == `"1","2027-03-01","Jo ""JJ"" Li, Jr","jo@example.com","USD","100.00"`
   })
 }

@@ -1,11 +1,13 @@
 // Pay runs, through the page.
 import test_tabs { BrowserTab, css }
 import server/scenarios { becomes_true, TestClient, wait }
+import ../share/terms { terms_for }
 import ./account { signed_in }
 import ./main { play }
 import ./office { confirming, Office, own_payment, today }
 import ./pay_runs
 import ./people { invited }
+import ./rounds
 
 // Each line's name and amount.
 fn lines_on(tab: BrowserTab) -> List<Text> {
@@ -197,5 +199,35 @@ test "a line with many deals says how many" with scenarios, test_tabs {
     tab = firm.pat.open_tab("/")
     expect tab.has_text(css(".run-lines tbody tr:nth-child(2)"), "4 deals")
     expect tab.count(css(".run-lines tbody tr:nth-child(2) li")) == 4
+  })
+}
+
+test "the home screen shows the first ten waiting lines, and a preview shows all twelve"
+    with scenarios, test_tabs {
+  play(() => {
+    ((hal, _), (pat, _)) = (invited("Hal", :head), invited("Pat", :payroll))
+    for i in 10..22 {
+      hal.send(Server.people.invite("Person {i}", "p{i}@example.com", :member))
+    }
+
+    invitees = hal.send(Server.people.list()).filter(person => person.is_invited)
+    ids = invitees.map(person => copy person.id).reversed()
+    office.close(hal, hal.send(Server.rounds.open(terms_for(ids, 13_200))))
+
+    by_name = List.filled_by(12, i => "Person {10 + i} $1,100.00")
+    home = pat.open_tab("/")
+    expect lines_on(home) == by_name[..10] and home.texts(css(".totals dd")) == ["$13,200.00"]
+    tab = start_run(pat)
+    tab.click("Preview")
+    expect lines_on(tab) == by_name
+  })
+}
+
+test "a run that doesn't exist says so, and a member can't open a new one"
+    with scenarios, test_tabs {
+  play(() => {
+    (pat, bo) = (invited("Pat", :payroll).0, invited("Bo").0)
+    expect pat.open_tab("/runs/99").is_visible("There's no run with that number.")
+    expect bo.open_tab("/runs/new").is_visible("Only payroll can do that.")
   })
 }

@@ -1,11 +1,13 @@
 import test_tabs
 import server/scenarios
+import ../share/terms { terms_for }
 import ./account { signed_in }
-import ./crew { Crew }
+import ./crew { Crew, give }
 import ./deal_page
 import ./deals
 import ./main { play }
 import ./people { invited, refused_as_teammate }
+import ./rounds
 
 test "someone who is no longer a head can't read their deals' points" with scenarios {
   play(() => {
@@ -55,5 +57,24 @@ test "an admin on the team can't take its head away or delete the round, and ano
     expect tab.screen().contains(refused_as_teammate) and us.bo.send(Server.deals.list()).size == 1
     admin.send(Server.stranded.delete(id))
     expect us.bo.send(Server.deals.list()).is_empty()
+  })
+}
+
+test "a round takes answers while its head is disabled, and is theirs again once they're enabled"
+    with scenarios {
+  play(() => {
+    (us, admin) = (Crew(), signed_in("admin"))
+    id = us.hal.send(Server.rounds.open(terms_for(us.ids[..3], 900)))
+    give(us.ann, id, [80, 20])
+    admin.send(Server.people.set_disabled(us.hal_id, true))
+    expect admin.send(Server.stranded.list()).map(round => copy round.id) == [id]
+    give(us.bo, id, [10, 90])
+
+    admin.send(Server.people.set_disabled(us.hal_id, false))
+    expect admin.send(Server.stranded.delete(id)) fails e
+      and e.message == "That round has been deleted, or has its head back."
+    back = Crew { ..us, hal: signed_in("Hal") }
+    back.close(id)
+    expect back.awards(id) == [180_00, 390_00, 330_00]
   })
 }
