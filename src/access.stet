@@ -5,10 +5,11 @@ import server/backend { User }
 import server/private_rows
 import ../share/answer { Answer }
 import ../share/payment { Award }
+import ./deal { Deal }
 import ./payments
 import ./roles { Role }
 import ./run { Picks, Run }
-import ./state { Deal, payroll_owner, State }
+import ./state { payroll_owner, State }
 
 // Someone who is no longer a team head loses the deals that they opened.
 pub fn heads(user: User, deal: Deal) -> Bool {

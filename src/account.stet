@@ -7,8 +7,9 @@ import ../share/terms { Terms }
 import ./account_mail
 import ./roles { Role }
 import ./state { database, State }
+import ./user_name
 
-pub type UserName = state.UserName
+pub type UserName = user_name.UserName
 
 // A function that takes this in place of the whole State can't give away an answer or an award.
 pub type Names = state.Names
@@ -23,7 +24,7 @@ pub fn team_names(names: Names, deal: Terms) -> List<Text> {
 // admin whom the server's settings add is let off, so that a name never stops it from starting.
 pub fn add_name(edit names: Names, tx: Tx, id: Str, name: UserName) {
   is_from_settings = id == tx.user_id and tx.role >= Role.admin.rank()
-  if not is_from_settings and names.count_by(it => it.alike, state.name_key(name)) > 0 {
+  if not is_from_settings and names.count_by(it => it.alike, user_name.name_key(name)) > 0 {
     refusal = error.bad_request("Someone else has that name. Add an initial to tell them apart.")
     fail error.with_field(refusal, "name")
   }

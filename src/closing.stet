@@ -4,10 +4,11 @@ import server/backend { Tx, User }
 import server/private_rows { Private }
 import ../share/terms { Terms }
 import ./access
+import ./deal { Deal }
 import ./grid
 import ./notices
 import ./review { Response, Review }
-import ./state { Deal, State }
+import ./state { State }
 
 // All that the awards depend on. The head passes it back as they saw it, so that a late answer or
 // an edit from another tab can't be paid out unseen.

@@ -5,9 +5,10 @@ import server/private_rows { Private }
 import ../share/payment { Award }
 import ../share/terms { Pool, Terms }
 import ./access
+import ./deal { Correction, Deal }
 import ./grid
 import ./notices
-import ./state { Correction, Deal, State }
+import ./state { State }
 
 // The awards that this deal would have had if it had closed with that pool.
 spec fn awards_if_closed_with(db: State, id: Text, deal: Deal, pool: Pool) -> List<Int> {

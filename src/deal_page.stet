@@ -6,11 +6,12 @@ import ../share/payment { Award }
 import ../share/terms { Discipline, Terms }
 import ./access
 import ./account
+import ./deal { Correction, Deal }
 import ./grid
 import ./payments
 import ./points { Sheet }
 import ./review { Review }
-import ./state { Correction, Deal, State }
+import ./state { State }
 
 pub data Teammate { key id: Text, name: Text, discipline: Discipline }
 

@@ -5,10 +5,11 @@ import ../share/answer { AnswerStatus }
 import ../share/payment { Award }
 import ../share/terms { Currency, Money }
 import ./access
+import ./deal { Deal }
 import ./deal_page
 import ./payments
 import ./review { Review }
-import ./state { Deal, State }
+import ./state { State }
 
 // Where a deal stands for the user. The first two are for a member, and the rest for its head.
 // For payroll it's always closed.

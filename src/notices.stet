@@ -8,8 +8,9 @@ import server/mail
 import server/private_rows
 import server/saved_state { Tx }
 import ../share/terms { Seat }
+import ./deal { Deal }
 import ./mail_settings
-import ./state { database, Deal }
+import ./state { database }
 
 pub type Topic = asked | reminded | team_changed | closed | reminded_to_update | corrected
 pub Topic is Json

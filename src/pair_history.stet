@@ -4,9 +4,10 @@ import server/backend { Staff, User }
 import ../share/terms { Seat }
 import ./access
 import ./account
+import ./deal { Deal }
 import ./review { Review }
 import ./roles
-import ./state { Deal, State }
+import ./state { State }
 
 pub data DealLink { key id: Text, lessee: Text }
 

@@ -12,11 +12,10 @@ import server/members
 import server/password_reset
 import ./access
 import ./account
-import ./account { UserName }
 import ./account_mail
-import ./roles
 import ./roles { Role }
 import ./state { database, State }
+import ./user_name { name_key, UserName }
 
 // If the role went to whoever joined first, a stranger could take over a new server. If no admin
 // can sign in, a new ADMIN_EMAIL adds another, who can then disable the old ones.
@@ -103,7 +102,7 @@ Invitation is backend.Change {
       return account.add_name(edit db.names, tx, member.id, @name)
     }
 
-    if state.name_key(@name) != state.name_key(first_given) {
+    if name_key(@name) != name_key(first_given) {
       fail calls.invalid("They were invited as {first_given}, so use that name.", field: "name")
     }
 

@@ -5,7 +5,8 @@ import server/backend { User }
 import server/private_rows { Private }
 import ../share/answer { Answer, Gift, Gifts, Reason }
 import ./access
-import ./state { Deal, State }
+import ./deal { Deal }
+import ./state { State }
 
 // What the form holds. It has a line for each of the others on the team as it is now, and unlike
 // an Answer it may be unfinished.

@@ -5,8 +5,9 @@ import ../share/division { Row }
 import ../share/pairs { Pair }
 import ../share/payment { Award }
 import ./access
+import ./deal { Deal }
 import ./payments
-import ./state { Deal, State }
+import ./state { State }
 
 pub data Response { status: AnswerStatus, weights: Row, reason: Text }
 

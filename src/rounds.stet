@@ -6,9 +6,10 @@ import ../share/answer { Answer, AnswerStatus }
 import ../share/terms { Seat, Terms }
 import ./access
 import ./account { Names }
+import ./deal { Deal }
 import ./notices
 import ./roles
-import ./state { Deal, State }
+import ./state { State }
 
 // The deal is saved as it was entered, and nothing else changes. So no answer or award is copied to
 // where others can read it.

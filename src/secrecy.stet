@@ -15,6 +15,7 @@ import ../share/terms { Pool, Terms }
 import ./access
 import ./closing { Round }
 import ./correction
+import ./deal { Deal }
 import ./deal_page
 import ./deals { ListedDeal }
 import ./pair_history { HeadedDeal }
@@ -26,7 +27,7 @@ import ./review { Review }
 import ./roles { Role }
 import ./rounds
 import ./run { Picks }
-import ./state { Deal, State }
+import ./state { State }
 import ./stranded
 import ./waiting { Amounts, Choice, Preview }
 

@@ -1,8 +1,8 @@
 // These tests break each rule in `State.rules` on purpose. The mutations never do, so nothing else
 // would notice if a rule were weakened or removed.
 import ../share/answer { Gift }
+import ../share/terms { day, Pool, terms_for }
 import ./run { RunStatus }
-import ../share/terms { day, terms_for }
 
 fn deal_of(head_id: Str) -> Deal { Deal { head_id, terms: terms_for(["ann", "bo", "cy"], 300) } }
 

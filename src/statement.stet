@@ -3,7 +3,7 @@
 import server/members { Members }
 import ../share/terms { Currency }
 import ./account { Names }
-import ./state
+import ./user_name { name_key }
 
 // What one deal adds to a line.
 pub data Source { key deal_id: Text, lessee: Text, cents: Int }
@@ -116,9 +116,7 @@ fn line_key(item: Item) -> (Text, Currency) { (item.person_id, item.currency) }
 fn in_order(lines: [Line]) -> List<Line> {
   claim is_permutation(result, lines)
 
-  lines.sorted_by(
-    line => (state.name_key(line.payee.name), line.payee.email[..], line.currency.code)
-  )
+  lines.sorted_by(line => (name_key(line.payee.name), line.payee.email[..], line.currency.code))
 }
 
 // These go by currency code.

@@ -3,9 +3,10 @@ import calls
 import server/backend { User }
 import server/members { Members }
 import ./access
+import ./deal { Deal }
 import ./roles { Role }
 import ./run { Picks, Places }
-import ./state { database, Deal, State }
+import ./state { database, State }
 import ./statement { Item, Source, Statement }
 
 export query list(user: User) -> Statement {
