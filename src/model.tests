@@ -160,7 +160,7 @@ fn expect_head_agrees(model: Model, us: Crew, id: Str) {
   expect history.map(pair => pair.names.sorted().join(" ").lower_ascii()).sorted() == model.pairs()
 }
 
-fn expect_payroll_agrees(model: Model, us: Crew, id: Str) {
+fn expect_sheet_agrees(model: Model, us: Crew, id: Str) {
   lines = us.hal.get("/deals/{id}/awards.csv").body
     .lower_ascii()
     .replace("\"", "")
@@ -177,7 +177,7 @@ fn expect_payroll_agrees(model: Model, us: Crew, id: Str) {
 fn expect_closed_deal_agrees(model: Model, us: Crew, id: Str) {
   expect_members_agree(model, us, id, is_closed: true)
   expect_head_agrees(model, us, id)
-  expect_payroll_agrees(model, us, id)
+  expect_sheet_agrees(model, us, id)
 }
 
 test "everyone is shown what a plain model says, through any round" (steps: Steps) with scenarios {

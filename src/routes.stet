@@ -6,11 +6,11 @@ import ./account_mail
 import ./closing
 import ./correction
 import ./deal_page
+import ./deal_sheet
 import ./deals
 import ./notices
 import ./pair_history
 import ./pay_runs
-import ./payroll
 import ./people
 import ./points
 import ./reset
@@ -42,7 +42,7 @@ pub fn add(edit router: backend.Router) {
   rounds.add_routes(edit router)
   stranded.add_routes(edit router)
   waiting.add_routes(edit router)
-  payroll.add_download(edit router)
+  deal_sheet.add_download(edit router)
   run_sheet.add_download(edit router)
   backend.add_sign_out(edit router, database)
   router.background(() => account_mail.send_codes(database))

@@ -17,11 +17,11 @@ import ./closing { Round }
 import ./correction
 import ./deal { Deal }
 import ./deal_page
+import ./deal_sheet
 import ./deals { ListedDeal }
 import ./pair_history { HeadedDeal }
 import ./pay_runs { RunPage }
 import ./payments
-import ./payroll
 import ./points { Sheet }
 import ./review { Review }
 import ./roles { Role }
@@ -142,7 +142,7 @@ pub fn pair_history_keeps_secrets(one: State, other: State, staff: Staff) -> Pro
   same(outcome(() => pair_history.list(staff, one)), outcome(() => pair_history.list(staff, other)))
 }
 
-pub fn payroll_keeps_secrets(
+pub fn deal_sheet_keeps_secrets(
   one: State,
   other: State,
   accounts: Members,
@@ -152,12 +152,12 @@ pub fn payroll_keeps_secrets(
   proved require look_alike(one, other, user)
   claim result
 
-  first = outcome(() => payroll.Payout(one, user, id))
-  second = outcome(() => payroll.Payout(other, user, id))
+  first = outcome(() => deal_sheet.Payout(one, user, id))
+  second = outcome(() => deal_sheet.Payout(other, user, id))
   prove identical(first, second)
   same(
-    outcome(() => payroll.sheet_for(one, accounts, user, id)),
-    outcome(() => payroll.sheet_for(other, accounts, user, id)),
+    outcome(() => deal_sheet.sheet_for(one, accounts, user, id)),
+    outcome(() => deal_sheet.sheet_for(other, accounts, user, id)),
   )
 }
 
