@@ -8,6 +8,7 @@ import server/private_rows { Private }
 import ../share/answer { Reason }
 import ./access
 import ./account
+import ./items
 import ./roles { Role }
 import ./run { Picks, Run, Stamp }
 import ./state { database, payroll_owner, State }
@@ -149,7 +150,7 @@ export query list(user: User, db: State) -> List<ListedRun> {
   access.check_payroll(user)
   db.runs.all().reversed().keys().map(number => ListedRun {
     heading: RunHeading(db, user, number),
-    totals: statement.totals_of(waiting.items_of(db, user, access.picks(db, user, number), number)),
+    totals: statement.totals_of(items.of_run(db, user, number)),
   })
 }
 
@@ -164,6 +165,6 @@ pub fn RunPage.new(db: State, accounts: Members, user: User, number: Int) -> Run
 
   RunPage {
     heading: RunHeading(db, user, number),
-    shown: waiting.statement_of(db, accounts, user, access.picks(db, user, number), number),
+    shown: Statement(items.of_run(db, user, number), db.names, accounts),
   }
 }

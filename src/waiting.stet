@@ -4,10 +4,11 @@ import server/backend { User }
 import server/members { Members }
 import ./access
 import ./deal { Deal }
+import ./items
 import ./roles { Role }
 import ./run { Picks, Places }
 import ./state { database, State }
-import ./statement { Item, Source, Statement }
+import ./statement { Statement }
 
 export query list(user: User) -> Statement {
   all_waiting(database.state(), database.members(), user)
@@ -17,7 +18,8 @@ pub fn all_waiting(db: State, accounts: Members, user: User) -> Statement {
   claim never uses access.answer
 
   access.check_payroll(user)
-  statement_of(db, accounts, user, waiting_picks(db, user, none), run: none)
+  picks = waiting_picks(db, user, :everything)
+  Statement(items.current(db, user, picks), db.names, accounts)
 }
 
 // What payroll has left in. An award is taken if both its deal and its owner are.
@@ -41,7 +43,7 @@ pub fn Preview.new(db: State, accounts: Members, user: User, choice: Choice) -> 
   claim if succeeds {
     every id: Text {
       every place: Size {
-        (result.picks.get(id)?.has(place) == true) == is_chosen(db, id, place, choice)
+        (result.picks.get(id)?.has(place) == true) == is_picked(db, id, place, :only(choice))
       }
     }
   }
@@ -49,10 +51,10 @@ pub fn Preview.new(db: State, accounts: Members, user: User, choice: Choice) -> 
   claim if succeeds { are_current(db, result.picks, result.amounts) }
 
   access.check_payroll(user)
-  picks = waiting_picks(db, user, choice)
+  picks = waiting_picks(db, user, :only(choice))
   check_not_empty(picks)
   amounts = amounts_of(db, user, picks)
-  Preview { picks, amounts, shown: statement_of(db, accounts, user, picks, run: none) }
+  Preview { picks, amounts, shown: Statement(items.current(db, user, picks), db.names, accounts) }
 }
 
 // Whether each award that's picked is now for its amount.
@@ -85,14 +87,8 @@ fn amounts_of(db: State, user: User, picks: Picks) -> Amounts {
 fn amounts_at(db: State, user: User, id: Text, places: Places) -> List<Int> {
   claim if succeeds { are_amounts_at(db, id, places, result) }
 
-  awards = current_awards(db, user, id)
+  awards = items.current_awards(db, user, id)
   places.map(place => awards[place])
-}
-
-fn current_awards(db: State, user: User, id: Text) -> List<Int> {
-  awards = access.all_awards(db, user, id, access.deal(db, user, id))
-    else panic("a closed deal has awards")
-  awards.map(award => award.cents)
 }
 
 pub fn check_not_empty(picks: Picks) {
@@ -109,19 +105,28 @@ pub spec fn can_take(db: State, deal_id: Text, place: Size) -> Bool {
     and db.is_waiting(deal_id, place)
 }
 
-spec fn is_chosen(db: State, deal_id: Text, place: Size, choice: Choice?) -> Bool {
+// Which of the waiting awards to pick.
+type Scope = everything | only(Choice)
+
+fn Scope.leaves_out_deal(self, id: Str) -> Bool { self is :only(kept) and not kept.deal_ids.has(id) }
+
+fn Scope.leaves_out_person(self, id: Str) -> Bool {
+  self is :only(kept) and not kept.person_ids.has(id)
+}
+
+spec fn is_picked(db: State, deal_id: Text, place: Size, scope: Scope) -> Bool {
   can_take(db, deal_id, place)
-    and if choice is some(kept) and db.deals.row(deal_id) is some(saved) {
+    and if scope is :only(kept) and db.deals.row(deal_id) is some(saved) {
       kept.deal_ids.has(deal_id) and kept.person_ids.has(saved.terms.team[place].person_id)
     }
 }
 
-// With no choice, this picks every waiting award. The oldest deal comes first.
-fn waiting_picks(db: State, user: User, choice: Choice?) -> Picks {
+// The oldest deal comes first.
+fn waiting_picks(db: State, user: User, scope: Scope) -> Picks {
   proved require user.role == Role.payroll.rank()
   claim succeeds and every id: Text {
     every place: Size {
-      (result.get(id)?.has(place) == true) == is_chosen(db, id, place, choice)
+      (result.get(id)?.has(place) == true) == is_picked(db, id, place, scope)
     }
   }
 
@@ -131,78 +136,34 @@ fn waiting_picks(db: State, user: User, choice: Choice?) -> Picks {
     invariant every seen: Text {
       every place: Size {
         (picks.get(seen)?.has(place) == true)
-          == (is_chosen(db, seen, place, choice) and any i in 0..done { closed[i].0 == seen })
+          == (is_picked(db, seen, place, scope) and any i in 0..done { closed[i].0 == seen })
       }
     }
 
-    if waiting_places(db, user, id, deal, choice) is some(places) { picks[id] = places }
+    if waiting_places(db, user, id, deal, scope) is some(places) { picks[id] = places }
   }
 
   picks
 }
 
-fn waiting_places(db: State, user: User, id: Text, deal: Deal, choice: Choice?) -> Places? {
+fn waiting_places(db: State, user: User, id: Text, deal: Deal, scope: Scope) -> Places? {
   proved require user.role == Role.payroll.rank(), db.has_deal(id, deal)
   claim succeeds and every place: Size {
-    (result?.has(place) == true) == is_chosen(db, id, place, choice)
+    (result?.has(place) == true) == is_picked(db, id, place, scope)
   }
 
-  if deal.closed_at is none or choice?.deal_ids.has(id) == false { return none }
+  if deal.closed_at is none or scope.leaves_out_deal(id) { return none }
   awards = try access.all_awards(db, user, id, deal)
   var places = List<Size>()
   for place, seat in deal.terms.team {
     invariant every i in 1..places.size { places[i - 1] < places[i] }
     invariant every earlier: Size {
-      places.has(earlier) == (earlier < place and is_chosen(db, id, earlier, choice))
+      places.has(earlier) == (earlier < place and is_picked(db, id, earlier, scope))
     }
 
-    is_left_out = choice?.person_ids.has(seat.person_id) == false
+    is_left_out = scope.leaves_out_person(seat.person_id)
     if awards[place].payment is :waiting and not is_left_out { places.push(place) }
   }
 
   Places.of(places)
-}
-
-// A preview, a run's screen and its spreadsheet all get their lines from here. `run` is the
-// number of the run that made these picks, if one did.
-pub fn statement_of(
-  db: State,
-  accounts: Members,
-  user: User,
-  picks: Picks,
-  run: Int?,
-) -> Statement {
-  Statement(items_of(db, user, picks, run), db.names, accounts)
-}
-
-pub fn items_of(db: State, user: User, picks: Picks, run: Int?) -> List<Item> {
-  picks.keys().flat_map(id => items_from(db, user, id, picks[id], run))
-}
-
-fn items_from(db: State, user: User, id: Text, places: Places, run: Int?) -> List<Item> {
-  // Each place gives its own award, to the person at that place, in the deal's currency. In a run,
-  // that's the award as it was when the run was made.
-  claim if succeeds {
-    result.size == places.size and db.deals.row(id) is some(saved) and every i, item in result {
-      saved.terms.team.get(places[i])?.person_id == item.person_id
-        and item.currency == saved.terms.currency
-        and if run is some(number) {
-          db.saved_awards_in_run(id, number)?.get(places[i]) == item.source.cents
-        } else {
-          db.saved_cents(id, places[i]) == item.source.cents
-        }
-    }
-  }
-
-  deal = access.deal(db, user, id)
-  awards = match run {
-    some(number) => access.awards_in_run(db, user, id, number)
-    none => current_awards(db, user, id)
-  }
-
-  places.map(place => Item {
-    person_id: deal.terms.team[place].person_id,
-    currency: deal.terms.currency,
-    source: Source { deal_id: id, lessee: deal.terms.lessee, cents: awards[place] },
-  })
 }
