@@ -9,7 +9,6 @@
 .sign-in-again[open] { display: grid; gap: 1rem }
 .sign-in-again > .row { order: -1 }
 .sign-in-again::backdrop { background: var(--background) }
-fieldset[name=code] { display: contents }
 
 .lobby { min-height: 100dvh; padding-top: 8vh; background: linear-gradient(var(--selected), var(--background) 70%) }
 .masthead { display: grid; justify-items: center; gap: .5rem; padding-inline: 1rem; text-align: center }

@@ -3,7 +3,7 @@ import server/access_test { Customer }
 import server/scenarios { anonymous, TestClient }
 import server/two_worlds
 import ../share/terms { Terms, terms_for }
-import ./account { joined, signed_in }
+import ./account { signed_in }
 import ./crew { Crew, give, own_part }
 import ./main { play }
 import ./office { confirming }
@@ -59,7 +59,7 @@ const not_for_payroll = """
 
 // This is called for each of two members, who are on different deals.
 fn set_up_users(name: Str) -> Customer {
-  signed_out = joined("old-{name}")
+  (signed_out, _) = invited("old-{name}")
   expect signed_out.post("/_calls/sign_out", "").status() == 204
   us = Crew(surname: " {name}")
   entered = Terms { ..terms_for(us.ids), lessee: "{name} Air" }

@@ -1,15 +1,11 @@
-// Joining, signing in, and a user's own account.
+// Signing in, and a user's own account.
 import calls
 import error
 import server/backend { Password, Session, Tx, User }
-import ../share/joining { anyone_may_join }
 import ../share/terms { Terms }
-import ./account_mail
 import ./roles { Role }
 import ./state { database, State }
-import ./user_name
-
-pub type UserName = user_name.UserName
+import ./user_name { name_key, UserName }
 
 // A function that takes this in place of the whole State can't give away an answer or an award.
 pub type Names = state.Names
@@ -24,7 +20,7 @@ pub fn team_names(names: Names, deal: Terms) -> List<Text> {
 // admin whom the server's settings add is let off, so that a name never stops it from starting.
 pub fn add_name(edit names: Names, tx: Tx, id: Str, name: UserName) {
   is_from_settings = id == tx.user_id and tx.role >= Role.admin.rank()
-  if not is_from_settings and names.count_by(it => it.alike, user_name.name_key(name)) > 0 {
+  if not is_from_settings and names.count_by(it => it.alike, name_key(name)) > 0 {
     refusal = error.bad_request("Someone else has that name. Add an initial to tell them apart.")
     fail error.with_field(refusal, "name")
   }
@@ -39,10 +35,9 @@ export query is_head(user: User) -> Bool { roles.may_head(user.role) }
 export query is_payroll(user: User) -> Bool { roles.is_payroll(user.role) }
 export query is_admin(user: User) -> Bool { user.role >= Role.admin.rank() }
 
-// The page calls this twice: the first call mails a code, and the second brings it. Without that, a
-// stranger could take someone's address, and be given their records by staff who go by it. The
-// function that's passed last runs in the transaction that adds the user. It can refuse them or
-// save rows.
+// The only way in is `people.invite`, since a head picks a team by name, and a stranger could join
+// under a colleague's. The page never calls this, and anyone who does is told so.
+// allow(unread): the parameters stay, so that a call is read as it always was
 export mutation join(
   edit session: Session,
   name: UserName,
@@ -52,11 +47,7 @@ export mutation join(
 ) by anyone {
   safe to repeat
 
-  if not anyone_may_join { fail calls.forbidden("You need an invitation to join.") }
-  account_mail.check_can_send()
-  backend.sign_up_with_code(edit session, email, password, code, database, (draft, user) => {
-    add_name(edit draft.state.names, draft.tx, user.id, name)
-  })
+  fail calls.forbidden("You need an invitation to join.")
 }
 
 export mutation sign_in(edit session: Session, email: Text, password: Password) by anyone {

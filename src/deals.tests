@@ -1,17 +1,17 @@
 import test_tabs { css, open_tab }
 import server/scenarios
 import ../share/terms { day, Terms, terms_for }
-import ./account { join_by_form, signed_in }
+import ./account { sign_in_by_form, signed_in }
 import ./crew { Crew, give }
 import ./main { play }
 import ./office
-import ./people
+import ./people { invited }
 import ./rounds
 
 test "a newcomer has no deals, and a sign-out clears every tab" with scenarios, test_tabs {
   play(() => {
-    tab = open_tab("/")
-    join_by_form(tab, "ann")
+    (_, tab) = (invited("ann"), open_tab("/"))
+    sign_in_by_form(tab, "ann", "a-password")
     expect tab.is_visible("You aren't on any deals yet.")
     open_tab("/").click("Sign out")
     expect tab.is_visible("Sign in")

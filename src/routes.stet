@@ -45,7 +45,6 @@ pub fn add(edit router: backend.Router) {
   deal_sheet.add_download(edit router)
   run_sheet.add_download(edit router)
   backend.add_sign_out(edit router, database)
-  router.background(() => account_mail.send_codes(database))
   router.background(() => account_mail.send_links(database))
   router.background(() => notices.send_all())
 }

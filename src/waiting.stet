@@ -108,7 +108,9 @@ pub spec fn can_take(db: State, deal_id: Text, place: Size) -> Bool {
 // Which of the waiting awards to pick.
 type Scope = everything | only(Choice)
 
-fn Scope.leaves_out_deal(self, id: Str) -> Bool { self is :only(kept) and not kept.deal_ids.has(id) }
+fn Scope.leaves_out_deal(self, id: Str) -> Bool {
+  self is :only(kept) and not kept.deal_ids.has(id)
+}
 
 fn Scope.leaves_out_person(self, id: Str) -> Bool {
   self is :only(kept) and not kept.person_ids.has(id)
