@@ -3,17 +3,17 @@ import server/access_test { Customer }
 import server/scenarios { anonymous, TestClient }
 import server/two_worlds
 import ../share/terms { Terms, terms_for }
-import ./account { signed_in }
-import ./crew { Crew, give, own_part }
+import ./helpers/accounts { invited, signed_in }
+import ./helpers/crew { Crew, give, own_part }
+import ./helpers/office { confirming }
+import ./helpers/outsiders { try_to_manage }
 import ./main { play }
-import ./office { confirming }
-import ./people { invited }
+import ./pay_runs
+import ./people
 import ./points
 import ./rounds
-import ./secrecy { try_to_manage }
 import ./stranded
 import ./waiting { Choice }
-import ./pay_runs
 
 // This fails if a user can see or change what's another's, or use what's only for staff. It finds
 // each export by itself.

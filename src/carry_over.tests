@@ -2,10 +2,10 @@
 import test_tabs { css }
 import server/scenarios
 import ../share/terms { seats_for }
-import ./crew { Crew, give }
+import ./helpers/accounts { invited }
+import ./helpers/crew { Crew, give }
 import ./main { play }
 import ./pair_history
-import ./people { invited }
 
 // Ed is fifth in this crew's `ids`. Returns it with a deal that he isn't on.
 fn usual_deal() -> (Crew, Text) {

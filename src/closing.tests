@@ -2,10 +2,11 @@ import tasks
 import test_tabs { css }
 import server/scenarios { becomes_true, kill, start, wait }
 import ../share/terms { seats_for, terms_for }
-import ./account { signed_in }
-import ./crew { Crew, give, giving, own_part }
+import ./helpers/accounts { invited, signed_in }
+import ./helpers/crew { Crew, give, giving, own_part }
+import ./helpers/forms { type_points }
 import ./main { play }
-import ./people { invited }
+import ./people
 import ./points
 import ./rounds
 
@@ -186,7 +187,7 @@ test "a member whose points arrive just after the closing is told so" with scena
     us = Crew()
     id = us.open_deal()
     tab = us.bo.open_tab("/deals/{id}")
-    points.type_points(tab, "60", "30", "10")
+    type_points(tab, "60", "30", "10")
     tab.set_network(:late_request(2s))
     tab.click("Send my points")
     us.close(id)

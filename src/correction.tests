@@ -2,24 +2,17 @@ import calls { ExportCall }
 import tasks
 import time
 import server/scenarios { checkpoint, kill, start, wait }
-import ../share/terms { day, seats_for, terms_for }
-import ./account { signed_in }
-import ./crew { Crew, give }
+import ../share/terms { day, seats_for }
 import ./deal_page
+import ./helpers/accounts { invited, signed_in }
+import ./helpers/crew { Crew, give }
+import ./helpers/inbox { mailed }
+import ./helpers/office { all_seven, confirming, lines_of, Office, own_payment, totals_of }
 import ./main { play }
-import ./notices { mailed }
-import ./office { all_seven, confirming, lines_of, Office, own_payment, totals_of }
 import ./pay_runs
-import ./people { invited }
+import ./people
 import ./review { Review }
 import ./waiting { Choice }
-
-// Hal closes Tern with a pool of 360,000. Returns its id.
-pub fn mistyped_deal(us: Crew) -> Text {
-  id = us.answered_deal(360_000)
-  us.close(id)
-  id
-}
 
 const as_closed: List<Int> = [102_000_00, 97_500_00, 84_000_00, 76_500_00]
 const a_tenth: List<Int> = [10_200_00, 9_750_00, 8_400_00, 7_650_00]
@@ -27,7 +20,7 @@ const a_tenth: List<Int> = [10_200_00, 9_750_00, 8_400_00, 7_650_00]
 test "a correction changes the pool and the awards, and nothing else" with scenarios {
   play(() => {
     us = Crew()
-    id = mistyped_deal(us)
+    id = us.mistyped_deal()
     (before, points_before) = (us.ann.send(Server.deal_page.get(id)), us.review(id))
     expect us.awards(id) == as_closed and before.correction is none
     wait(24h)
@@ -49,7 +42,7 @@ test "a correction changes the pool and the awards, and nothing else" with scena
 test "the team is mailed each correction, with no amounts" with scenarios {
   play(() => {
     us = Crew()
-    id = mistyped_deal(us)
+    id = us.mistyped_deal()
     wait(24h)
     since = checkpoint()
     us.correct(id, 36_000)
@@ -73,7 +66,7 @@ test "a second correction has its own date, keeps the pool of the closing, and l
     with scenarios {
   play(() => {
     us = Crew()
-    id = mistyped_deal(us)
+    id = us.mistyped_deal()
     us.correct(id, 36_000)
     wait(96h)
     us.correct(id, 48_000)
@@ -93,7 +86,7 @@ test "a second correction has its own date, keeps the pool of the closing, and l
 test "the awards are, to the cent, those of a deal that closes with the new pool" with scenarios {
   play(() => {
     us = Crew()
-    id = mistyped_deal(us)
+    id = us.mistyped_deal()
     us.correct(id, 1_000.01)
     expect us.awards(id) == [283_33, 270_84, 233_34, 212_50]
 
@@ -111,7 +104,7 @@ test "only its head corrects a closed deal, and a refusal changes and mails noth
     with scenarios {
   play(() => {
     us = Crew()
-    (id, open) = (mistyped_deal(us), us.answered_deal())
+    (id, open) = (us.mistyped_deal(), us.answered_deal())
     ((ida, _), (pat, _), admin) =
       (invited("Ida", :head), invited("Pat", :payroll), signed_in("admin"))
     wait(1m)
@@ -146,7 +139,7 @@ test "answers that were carried over are corrected as they were paid" with scena
 test "the server refuses a pool that's outside the limits, or has part of a cent" with scenarios {
   play(() => {
     us = Crew()
-    id = mistyped_deal(us)
+    id = us.mistyped_deal()
     call = us.correcting(id, 1_234.56)
     expect call.body.contains("1234.56")
     for pool in ["0.99", "1000000000.01", "36000.005"] {
@@ -162,7 +155,7 @@ test "the server refuses a pool that's outside the limits, or has part of a cent
 test "when two corrections race, just one goes through" with scenarios {
   play(() => {
     us = Crew()
-    id = mistyped_deal(us)
+    id = us.mistyped_deal()
     calls_at_once = [
       us.hal.new_call(us.correcting(id, 36_000)),
       us.hal.new_call(us.correcting(id, 48_000)),
@@ -178,7 +171,7 @@ test "when two corrections race, just one goes through" with scenarios {
 test "a pool is corrected once, even if the server crashes or its disk fails" with scenarios {
   play(() => {
     us = Crew()
-    id = mistyped_deal(us)
+    id = us.mistyped_deal()
     (same_call, call) = (us.hal.with_header("idempotency-key", "pool"), us.correcting(id, 36_000))
     _ = simulate(() => same_call.post_call(call))
     same_call.send(call)

@@ -1,11 +1,10 @@
 // Correcting a pool, through the page.
 import test_tabs { BrowserTab, css }
 import server/scenarios { becomes_true, wait }
-import ./correction { mistyped_deal }
-import ./crew { Crew }
+import ./helpers/accounts { invited }
+import ./helpers/crew { Crew }
+import ./helpers/office { Office, today }
 import ./main { play }
-import ./office { Office, today }
-import ./people { invited }
 
 fn correct_to(tab: BrowserTab, pool: Str, currency: Str = "USD") {
   if tab.count(css("dialog")) == 0 { tab.click("Correct the pool") }
@@ -20,7 +19,7 @@ test "the head corrects the pool, and they and the team see the new amounts and 
     with scenarios, test_tabs {
   play(() => {
     us = Crew()
-    address = "/deals/{mistyped_deal(us)}"
+    address = "/deals/{us.mistyped_deal()}"
     wait(24h)
     (hal, ann) = (us.hal.open_tab(address), us.ann.open_tab(address))
     (cells, pair) = (hal.texts(css(".cell")), hal.texts(css(".pair .name")))
@@ -52,7 +51,7 @@ test "the head corrects the pool, and they and the team see the new amounts and 
 test "the form says why a pool is refused" with scenarios, test_tabs {
   play(() => {
     us = Crew()
-    tab = us.hal.open_tab("/deals/{mistyped_deal(us)}")
+    tab = us.hal.open_tab("/deals/{us.mistyped_deal()}")
     refusals = [
       ("0.99", "Enter a pool from 1 to 1,000,000,000."),
       ("1,000,000,000.01", "Enter a pool from 1 to 1,000,000,000."),
@@ -88,7 +87,7 @@ test "a correction from another tab stops this one, until the head has looked ag
     with scenarios, test_tabs {
   play(() => {
     us = Crew()
-    id = mistyped_deal(us)
+    id = us.mistyped_deal()
     tab = us.hal.open_tab("/deals/{id}")
     tab.click("Correct the pool")
     us.correct(id, 48_000)
@@ -103,7 +102,7 @@ test "a correction from another tab stops this one, until the head has looked ag
 test "payroll sees the line, and pays the corrected awards" with scenarios, test_tabs {
   play(() => {
     (us, (pat, _)) = (Crew(), invited("Pat", :payroll))
-    id = mistyped_deal(us)
+    id = us.mistyped_deal()
     wait(24h)
     us.correct(id, 36_000)
     tab = pat.open_tab("/")

@@ -1,11 +1,11 @@
 import test_tabs
 import server/scenarios { anonymous }
 import ../share/terms { terms_for }
-import ./account { signed_in }
-import ./crew { Crew }
+import ./helpers/accounts { id_of, invited, signed_in }
+import ./helpers/crew { Crew }
+import ./helpers/office { confirming }
 import ./main { play }
-import ./office { confirming }
-import ./people { id_of, invited }
+import ./people
 import ./roles { Role }
 import ./rounds
 import ./waiting { Choice }

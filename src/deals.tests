@@ -1,11 +1,12 @@
 import test_tabs { css, open_tab }
 import server/scenarios
 import ../share/terms { day, Terms, terms_for }
-import ./account { sign_in_by_form, signed_in }
-import ./crew { Crew, give }
+import ./helpers/accounts { invited, signed_in }
+import ./helpers/crew { Crew }
+import ./helpers/forms { sign_in_by_form }
+import ./helpers/office
 import ./main { play }
-import ./office
-import ./people { invited }
+import ./people
 import ./rounds
 
 test "a newcomer has no deals, and a sign-out clears every tab" with scenarios, test_tabs {

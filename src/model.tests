@@ -5,9 +5,9 @@ import server/scenarios { kill, start, TestClient }
 import ../share/answer { AnswerStatus }
 import ../share/payment { Award }
 import ../share/terms { Money, seats_for }
-import ./crew { Crew, give, own_part }
 import ./deal_page
 import ./deals
+import ./helpers/crew { Crew, give, own_part }
 import ./main { play }
 import ./pair_history
 import ./points

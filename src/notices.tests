@@ -1,16 +1,11 @@
 import test_tabs
-import server/scenarios { Checkpoint, checkpoint, wait }
+import server/scenarios { checkpoint, wait }
 import ../share/terms { seats_for, Terms, terms_for }
-import ./crew { Crew, give }
+import ./helpers/crew { Crew, give }
+import ./helpers/inbox { mailed }
 import ./main { play }
 import ./people
 import ./rounds
-
-// Waits for the mail to go, and returns whom it went to.
-pub fn mailed(since: Checkpoint) -> List<Text> {
-  wait(30s)
-  since.outgoing_calls("MAIL").map(sent => Text(sent.text.cut('@').0[5..])).sorted()
-}
 
 test "the team is mailed a link when a round opens and closes, but no amounts" with scenarios {
   play(() => {

@@ -1,8 +1,8 @@
 import test_tabs { css }
 import server/scenarios
 import ../share/terms { seats_for }
-import ./account { signed_in }
-import ./crew { Crew, give }
+import ./helpers/accounts { signed_in }
+import ./helpers/crew { Crew, give }
 import ./main { play }
 import ./people
 

@@ -3,9 +3,9 @@
 import server/scenarios { kill, start }
 import ../share/payment { Award, Payment }
 import ../share/terms { Currency, day, Money }
-import ./crew { own_part }
+import ./helpers/crew { own_part }
+import ./helpers/office { confirming, lines_of, Office, today }
 import ./main { play }
-import ./office { confirming, lines_of, Office, today }
 import ./pay_runs
 import ./statement { Statement }
 import ./waiting { Preview }

@@ -1,14 +1,14 @@
 import tasks
 import server/scenarios { anonymous, checkpoint, kill, start, wait }
 import ../share/terms { day, terms_for }
-import ./account { signed_in }
+import ./helpers/accounts { invited, signed_in }
+import ./helpers/inbox { mailed }
+import ./helpers/office { all_seven, confirming, lines_of, Office, own_payment, today, totals_of }
 import ./main { play }
-import ./notices { mailed }
-import ./office { all_seven, confirming, lines_of, Office, own_payment, today, totals_of }
+import ./people
+import ./rounds
 import ./run { Places }
 import ./waiting { Choice }
-import ./people { invited }
-import ./rounds
 
 test "a run of everything has a line for each person and currency, and leaves nothing waiting"
     with scenarios {

@@ -2,14 +2,14 @@
 import test_tabs { css }
 import server/scenarios
 import ../share/terms { terms_for }
-import ./account { signed_in }
-import ./crew { Crew, give }
 import ./deal_page
 import ./deals
+import ./helpers/accounts { invited, signed_in }
+import ./helpers/crew { Crew, give }
+import ./helpers/office { Office }
 import ./main { play }
-import ./office { Office }
 import ./pay_runs
-import ./people { invited }
+import ./people
 import ./rounds
 
 test "payroll sees a closed deal's terms, head and awards, even once its head has gone"

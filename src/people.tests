@@ -1,28 +1,16 @@
 import tasks
-import test_tabs { open_tab }
+import test_tabs
 import server/scenarios { TestClient, anonymous, checkpoint, kill, start, wait }
 import ../share/terms { terms_for }
-import ./account { address_of, mailed_code, signed_in }
-import ./crew { Crew, give }
+import ./account
+import ./helpers/accounts { address_of, id_of, invited, signed_in }
+import ./helpers/crew { Crew, give, refused_as_teammate }
+import ./helpers/inbox { mailed, mailed_code }
 import ./main { play }
-import ./notices { mailed }
 import ./people
 import ./reset
 import ./roles { Role }
 import ./rounds
-
-// Returns someone whom the admin has invited, and their account's id.
-pub fn invited(name: Str, role: Role = :member) -> (TestClient, Text) {
-  (admin, since) = (signed_in("admin"), checkpoint())
-  admin.send(Server.people.invite(name, address_of(name), role))
-  anonymous().send(Server.reset.set_password(mailed_code(name, since), "a-password"))
-  (signed_in(name), id_of(admin, name))
-}
-
-pub fn id_of(staff: TestClient, name: Str) -> Text {
-  everyone = staff.send(Server.people.list())
-  copy (everyone.first_where(it => it.email == address_of(name)) else panic("not listed")).id
-}
 
 test "an admin invites someone as a team head, demotes them, and disables them"
     with scenarios, test_tabs {
@@ -231,9 +219,6 @@ test "accounts that already share a name keep working" with scenarios {
     }
   })
 }
-
-pub const refused_as_teammate =
-  "You're on the team for Tern Air, whose round is open. Ask an admin who isn't on that deal."
 
 test "a head can't disable a teammate until the round has closed, whether or not they've answered"
     with scenarios, test_tabs {

@@ -1,10 +1,10 @@
 import tasks
-import test_tabs { BrowserTab, css }
+import test_tabs { css }
 import server/scenarios { anonymous }
-import ./account { signed_in }
-import ./crew { Crew, give, own_part }
+import ./helpers/accounts { invited, signed_in }
+import ./helpers/crew { Crew, give, own_part }
+import ./helpers/forms { type_points }
 import ./main { play }
-import ./people { invited }
 
 fn points_in(sheet: Sheet) -> List<Int> { sheet.gifts.map(gift => Int(gift.points)) }
 
@@ -92,14 +92,6 @@ test "when the whole team answers at once, each answer is kept" with scenarios {
 }
 
 // ## Through the page
-
-// Fills in Bo's form.
-pub fn type_points(tab: BrowserTab, ann: Str, cy: Str, di: Str) {
-  tab.type("Points for Ann", ann)
-  tab.type("Points for Cy", cy)
-  tab.type("Points for Di", di)
-  tab.type("Your reason", "Ann won the mandate.")
-}
 
 test "the form counts the points, and shows what they're worth" with scenarios, test_tabs {
   play(() => {

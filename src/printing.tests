@@ -2,10 +2,11 @@
 import test_tabs { BrowserTab, css }
 import server/scenarios { TestClient }
 import ../share/terms { terms_for }
-import ./crew { give }
+import ./helpers/accounts { invited }
+import ./helpers/crew { give }
+import ./helpers/office { close, confirming }
 import ./main { play }
-import ./office { close, confirming }
-import ./people { invited }
+import ./people
 import ./rounds
 import ./waiting { Choice }
 

@@ -2,7 +2,7 @@ import test_tabs { css }
 import server/scenarios { becomes_true }
 import ../share/answer { Gift }
 import ../share/terms { terms_for }
-import ./crew { Crew, give }
+import ./helpers/crew { Crew, give }
 import ./main { play }
 
 test "the head sees each set of points as it comes in, and who has yet to answer"

@@ -2,15 +2,15 @@ import tasks
 import test_tabs
 import server/scenarios { wait }
 import ../share/terms { seats_for, terms_for }
-import ./account { signed_in }
-import ./crew { Crew, give }
-import ./main { play }
-import ./people { invited, refused_as_teammate }
-import ./pair_history
-import ./stranded
-import ./rounds
 import ./deal_page
 import ./deals
+import ./helpers/accounts { invited, signed_in }
+import ./helpers/crew { Crew, give, refused_as_teammate }
+import ./main { play }
+import ./pair_history
+import ./people
+import ./rounds
+import ./stranded
 
 test "only an admin gives or takes away the payroll role, or changes its holder"
     with scenarios, test_tabs {

@@ -2,13 +2,13 @@ import test_tabs { BrowserTab, css }
 import server/scenarios { kill, start, wait }
 import ../share/answer { AnswerStatus }
 import ../share/terms { day, seats_for, terms_for }
-import ./account { signed_in }
-import ./crew { Crew, give, giving, own_part }
 import ./deal_page
 import ./deals
+import ./helpers/accounts { invited, signed_in }
+import ./helpers/crew { Crew, give, giving, own_part }
+import ./helpers/forms { begin_deal, name_for, type_points }
 import ./main { play }
-import ./people { invited }
-import ./points
+import ./people
 
 test "a new deal is listed for its head and its team, and for nobody else" with scenarios {
   play(() => {
@@ -194,23 +194,6 @@ test "an invitation can't be withdrawn from someone who is on a deal" with scena
 
 // ## Through the page
 
-pub fn name_for(tab: BrowserTab, discipline: Str, name: Str) {
-  tab.type(discipline, name)
-  tab.click("{name} {name.lower_ascii()}@example.com")
-}
-
-// Fills in all of a new deal but its third and fourth members.
-pub fn begin_deal(tab: BrowserTab) {
-  tab.click("New deal")
-  tab.type("Lessee", "Tern Air")
-  tab.type("Aircraft", "2 × A321neo")
-  tab.type("Bonus pool", "40,000.50")
-  tab.type("Signed on", "2027-02-26")
-  tab.type("Answers due", "2027-03-08")
-  name_for(tab, "Legal", "Bo")
-  name_for(tab, "Sales", "Ann")
-}
-
 test "a head opens a deal once, whatever the network does" with scenarios, test_tabs {
   play(() => {
     us = Crew()
@@ -287,7 +270,7 @@ test "a member who is typing when a teammate is taken off can still finish"
     us = Crew()
     id = us.open_deal()
     (bo, di) = (us.bo.open_tab("/deals/{id}"), us.di.open_tab("/deals/{id}"))
-    points.type_points(bo, "60", "30", "10")
+    type_points(bo, "60", "30", "10")
     hal = us.hal.open_tab("/deals/{id}/edit")
     hal.click(css(".discipline:last-child .chip-remove"))
     hal.click("Save")

@@ -1,15 +1,13 @@
 // Payroll's choices for a new run, which are kept on the device.
 import test_tabs { BrowserTab, css, open_tab }
 import server/scenarios { wait }
-import ./account { sign_in_by_form, signed_in }
+import ./helpers/accounts { signed_in }
+import ./helpers/forms { deal_box, person_box, sign_in_by_form }
+import ./helpers/office { confirming, Office }
 import ./main { play }
-import ./office { confirming, Office }
 import ./pay_runs
 import ./people
 import ./waiting { Choice }
-
-fn deal_box(lessee: Str) -> Text { "{lessee} Air, 2 × A321neo · Signed Feb 26, 2027" }
-fn person_box(name: Str) -> Text { "{name}, {name.lower_ascii()}@example.com" }
 
 // The first word of each row that isn't ticked, and then the pay date.
 fn choices_on(tab: BrowserTab) -> (List<Text>, Text) {

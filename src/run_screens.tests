@@ -2,11 +2,11 @@
 import test_tabs { BrowserTab, css }
 import server/scenarios { becomes_true, TestClient, wait }
 import ../share/terms { terms_for }
-import ./account { signed_in }
+import ./helpers/accounts { invited, signed_in }
+import ./helpers/office { confirming, Office, own_payment, today }
 import ./main { play }
-import ./office { confirming, Office, own_payment, today }
 import ./pay_runs
-import ./people { invited }
+import ./people
 import ./rounds
 
 // Each line's name and amount.

@@ -3,9 +3,10 @@ import test_tabs { BrowserTab, css, open_blank_tab }
 import text_search
 import server/scenarios
 import ../share/terms { Terms, terms_for }
-import ./account { sign_in_by_form, signed_in }
+import ./helpers/accounts { signed_in }
+import ./helpers/forms { sign_in_by_form }
+import ./helpers/office { close, Office }
 import ./main { play }
-import ./office { close, Office }
 import ./pay_runs
 import ./people
 import ./rounds

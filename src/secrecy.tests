@@ -1,21 +1,17 @@
 // Each of these plays a scene twice, changing only a secret, and fails if any route then sends an
 // outsider something different.
-import calls { Edit, Seen }
-import server/scenarios { TestClient, anonymous }
+import server/scenarios { anonymous }
 import server/two_worlds
-import ../share/terms { seats_for, Terms, terms_for }
-import ./account { signed_in }
-import ./closing { Round }
-import ./correction
-import ./crew { Crew, give, giving }
+import ../share/terms { seats_for, terms_for }
+import ./helpers/accounts { invited, signed_in }
+import ./helpers/crew { Crew, give, giving }
+import ./helpers/office { confirming }
+import ./helpers/outsiders { try_to_manage }
 import ./main { play }
-import ./people { invited }
-import ./review { Response }
-import ./rounds
-import ./run { Picks }
-import ./waiting { Amounts, Choice }
-import ./office { confirming }
 import ./pay_runs
+import ./people
+import ./rounds
+import ./waiting { Choice }
 
 test "only the head can tell whether someone has answered" with scenarios {
   set_time_limit(5m)
@@ -119,24 +115,4 @@ test "nobody can tell whether an award is in a run, but its owner, its head and 
     worlds.also_get(["/runs/1/lines.csv"])
     try_to_manage(outsiders, id, terms_for(us.ids, 36_000))
   })
-}
-
-// two_worlds can't make these calls up. The closing is a guess that nobody has answered, which the
-// refusal mustn't confirm.
-pub fn try_to_manage(outsiders: [TestClient], id: Str, saved: Terms) {
-  guess = List.filled(saved.team.size, Response { status: :missing, weights: none, reason: "" })
-  var second_award = Picks(), even_share = Amounts()
-  second_award[id] = [1]
-  even_share[id] = [saved.pool.units / saved.team.size]
-  for outsider in outsiders {
-    _ = outsider.post_call(Server.closing.close(id, Seen.of(Round {
-      terms: saved,
-      responses: guess,
-    })))
-
-    _ = outsider.post_call(Server.rounds.update(id, Edit.of(saved, saved)))
-    _ = outsider.post_call(Server.correction.correct(id, Seen.of(saved.pool), 1_234))
-    _ = outsider.post_call(Server.rounds.delete(id, Seen.of(saved)))
-    _ = outsider.post_call(Server.pay_runs.confirm(saved.signed_on, second_award, even_share))
-  }
 }

@@ -1,12 +1,12 @@
 import test_tabs
 import server/scenarios
 import ../share/terms { terms_for }
-import ./account { signed_in }
-import ./crew { Crew, give }
 import ./deal_page
 import ./deals
+import ./helpers/accounts { invited, signed_in }
+import ./helpers/crew { Crew, give, refused_as_teammate }
 import ./main { play }
-import ./people { invited, refused_as_teammate }
+import ./people
 import ./rounds
 
 test "someone who is no longer a head can't read their deals' points" with scenarios {

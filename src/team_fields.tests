@@ -3,13 +3,13 @@ import random
 import test_tabs { BrowserTab, css, role }
 import server/scenarios { checkpoint, wait }
 import ../share/terms { Discipline }
-import ./crew { Crew }
 import ./deal_page
 import ./deals
+import ./helpers/accounts { invited }
+import ./helpers/crew { Crew }
+import ./helpers/forms { name_for }
+import ./helpers/inbox { mailed }
 import ./main { play }
-import ./notices { mailed }
-import ./people { invited }
-import ./rounds { name_for }
 
 fn labels() -> List<Text> { Discipline.all.map(it => Text(it.label)) }
 

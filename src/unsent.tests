@@ -2,12 +2,11 @@
 import test_tabs { BrowserTab, css }
 import server/scenarios { wait }
 import ../share/terms { seats_for, terms_for }
-import ./account { sign_in_by_form }
-import ./crew { Crew, give }
+import ./helpers/crew { Crew, give }
+import ./helpers/forms { begin_deal, name_for, sign_in_by_form, type_points }
 import ./main { play }
 import ./people
-import ./points { type_points }
-import ./rounds { begin_deal, name_for }
+import ./rounds
 
 type Form = new_deal | edited_deal | new_points | edited_points
 type WayOut = link_and_back | links | reload

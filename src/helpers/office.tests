@@ -1,16 +1,16 @@
 // The people and the three closed deals that the scenes about pay runs share.
 import calls { ExportCall, Seen }
 import server/scenarios { TestClient }
-import ../share/payment { Payment }
-import ../share/terms { day, Money, Terms, terms_for }
-import ./closing { Round }
+import ../../share/payment { Payment }
+import ../../share/terms { day, Money, Terms, terms_for }
+import ../closing { Round }
+import ../deal_page
+import ../pay_runs
+import ../rounds
+import ../statement { Statement }
+import ../waiting { Choice, Preview }
+import ./accounts { invited }
 import ./crew { Crew, give, own_part }
-import ./deal_page
-import ./pay_runs
-import ./people { invited }
-import ./rounds
-import ./statement { Statement }
-import ./waiting { Choice, Preview }
 
 // Pat and Quin are payroll. Tern is Hal's, and Skua and Auk are Ida's. `ids` are those of Ann, Bo,
 // Cy, Di and Ed, in that order.

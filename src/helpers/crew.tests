@@ -1,14 +1,14 @@
 // The people that most scenes share.
 import calls { Edit, ExportCall, Seen }
 import server/scenarios { TestClient }
-import ../share/terms { Pool, Terms, terms_for }
-import ./closing { Round }
-import ./correction
-import ./deal_page { OwnPart }
-import ./people { invited }
-import ./points { Sheet }
-import ./review { Review }
-import ./rounds
+import ../../share/terms { Pool, Terms, terms_for }
+import ../closing { Round }
+import ../correction
+import ../deal_page { OwnPart }
+import ../points { Sheet }
+import ../review { Review }
+import ../rounds
+import ./accounts { invited }
 
 // Hal is a team head. `ids` are those of Ann, Bo, Cy and Di, in that order.
 pub data Crew {
@@ -62,6 +62,13 @@ pub fn Crew.answered_deal(self, pool: Pool = 36_000) -> Text {
   id
 }
 
+// Hal closes that deal with ten times its usual pool. Returns its id.
+pub fn Crew.mistyped_deal(self) -> Text {
+  id = @answered_deal(360_000)
+  @close(id)
+  id
+}
+
 pub fn Crew.review(self, id: Str) -> Review {
   :head(shown) = @hal.send(Server.deal_page.get(id)).side else panic("Hal is the head")
   shown
@@ -96,3 +103,7 @@ pub fn Crew.change(self, id: Str, make_edit: fn(edit Terms)) {
   make_edit(edit edited)
   _ = @hal.send(Server.rounds.update(id, Edit.of(saved, edited)))
 }
+
+// What one of them is told if they use their role against their own round.
+pub const refused_as_teammate =
+  "You're on the team for Tern Air, whose round is open. Ask an admin who isn't on that deal."
