@@ -1,10 +1,11 @@
-import tasks
 import test_tabs { css }
 import server/scenarios { becomes_true, kill, start, wait }
 import ../share/terms { seats_for, terms_for }
 import ./helpers/accounts { invited, signed_in }
-import ./helpers/crew { Crew, give, giving, own_part }
+import ./helpers/crew { closing, correcting, Crew, give, giving, own_part }
+import ./helpers/crowd { Crowd }
 import ./helpers/forms { type_points }
+import ./helpers/races { race }
 import ./main { play }
 import ./people
 import ./points
@@ -44,7 +45,7 @@ test "whatever a member answers, their own award is the same to the cent" with s
 test "only its head can close a round" with scenarios {
   play(() => {
     us = Crew()
-    call = us.closing(us.open_deal())
+    call = closing(us.hal, us.open_deal())
     expect us.ann.send(call) fails e and e.kind is :forbidden
     expect invited("Ida", :head).0.send(call) fails e and e.kind is :not_found
     expect signed_in("admin").send(call) fails e and e.kind is :not_found
@@ -80,7 +81,7 @@ test "a round isn't closed on an answer that the head hasn't seen" with scenario
   play(() => {
     us = Crew()
     id = us.answered_deal()
-    behind = us.closing(id)
+    behind = closing(us.hal, id)
     give(us.ann, id, [100, 0, 0])
     expect us.hal.send(behind) fails e and e.code == "changed_elsewhere"
   })
@@ -91,12 +92,11 @@ test "when an answer races the closing, exactly one of them goes through" with s
     us = Crew()
     id = us.open_deal()
     calls_at_once = [
-      us.hal.new_call(us.closing(id)),
+      us.hal.new_call(closing(us.hal, id)),
       us.di.new_call(giving(us.di, id, [100, 0, 0], "Ann led.")),
     ]
 
-    simulate(only: [], () => {
-      worked = tasks.map_index(2, i => calls_at_once[i].send().status() == 200)
+    race(calls_at_once, worked => {
       expect worked[0] != worked[1]
       mine = own_part(us.di, id)
       expect (mine.award is not none) == worked[0] and (mine.status is :sent) == worked[1]
@@ -108,7 +108,7 @@ test "a round is closed once, even if the server crashes or its disk fails" with
   play(() => {
     us = Crew()
     id = us.answered_deal()
-    (same_call, call) = (us.hal.with_header("idempotency-key", "closing"), us.closing(id))
+    (same_call, call) = (us.hal.with_header("idempotency-key", "closing"), closing(us.hal, id))
     _ = simulate(() => same_call.post_call(call))
     same_call.send(call)
     expect us.own_awards(id) == [10_200_00, 9_750_00, 8_400_00, 7_650_00]
@@ -200,21 +200,16 @@ test "the largest team shares the largest pool, and the head sees all of it"
     with scenarios, test_tabs {
   set_time_limit(2m)
   play(() => {
-    us = Crew()
-    for i in 0..45 {
-      us.hal.send(Server.people.invite("Person {i}", "p{i}@example.com", :member))
-    }
-
-    ids = us.hal.send(Server.people.colleagues()).map(person => copy person.id)
-    id = us.hal.send(Server.rounds.open(terms_for(ids, 1_000_000_000)))
-    give(us.ann, id, [100])
-    tab = us.hal.open_tab("/deals/{id}")
+    Crowd { hal, givers, ids } = Crowd()
+    id = hal.send(Server.rounds.open(terms_for(ids, 1_000_000_000)))
+    give(givers[0], id, [100])
+    tab = hal.open_tab("/deals/{id}")
     tab.click("Close the round")
     tab.click("Close and award")
     expect tab.count(css(".awards strong")) == 50 and tab.count(css(".cell")) == 50 * 50
     expect tab.is_visible("Total $1,000,000,000.00")
 
-    us.correct(id, 999_999_999.99)
+    hal.send(correcting(hal, id, 999_999_999.99))
     expect becomes_true(15s, () => tab.is_visible("Total $999,999,999.99"))
   })
 }

@@ -1,13 +1,13 @@
 import calls { ExportCall }
-import tasks
 import time
 import server/scenarios { checkpoint, kill, start, wait }
 import ../share/terms { day, seats_for }
 import ./deal_page
 import ./helpers/accounts { invited, signed_in }
-import ./helpers/crew { Crew, give }
+import ./helpers/crew { correcting, Crew, give }
 import ./helpers/inbox { mailed }
 import ./helpers/office { all_seven, confirming, lines_of, Office, own_payment, totals_of }
+import ./helpers/races { race }
 import ./main { play }
 import ./pay_runs
 import ./people
@@ -109,7 +109,7 @@ test "only its head corrects a closed deal, and a refusal changes and mails noth
       (invited("Ida", :head), invited("Pat", :payroll), signed_in("admin"))
     wait(1m)
     (since, before, call) =
-      (checkpoint(), us.ann.send(Server.deal_page.get(id)), us.correcting(id, 36_000))
+      (checkpoint(), us.ann.send(Server.deal_page.get(id)), correcting(us.hal, id, 36_000))
     expect us.correct(id, 360_000) fails e and e.message == "That's the pool that it already has."
     expect us.correct(open, 40_000) fails e and e.message.contains("still open")
     for other in [copy us.ann, pat] { expect other.send(call) fails e and e.kind is :forbidden }
@@ -140,7 +140,7 @@ test "the server refuses a pool that's outside the limits, or has part of a cent
   play(() => {
     us = Crew()
     id = us.mistyped_deal()
-    call = us.correcting(id, 1_234.56)
+    call = correcting(us.hal, id, 1_234.56)
     expect call.body.contains("1234.56")
     for pool in ["0.99", "1000000000.01", "36000.005"] {
       expect us.hal.post_call(ExportCall { ..call, body: call.body.replace("1234.56", pool) })
@@ -157,11 +157,10 @@ test "when two corrections race, just one goes through" with scenarios {
     us = Crew()
     id = us.mistyped_deal()
     calls_at_once = [
-      us.hal.new_call(us.correcting(id, 36_000)),
-      us.hal.new_call(us.correcting(id, 48_000)),
+      us.hal.new_call(correcting(us.hal, id, 36_000)),
+      us.hal.new_call(correcting(us.hal, id, 48_000)),
     ]
-    simulate(only: [], () => {
-      worked = tasks.map_index(2, i => calls_at_once[i].send().status() == 200)
+    race(calls_at_once, worked => {
       expect worked[0] != worked[1]
       expect us.awards(id).sum() == (if worked[0] { 36_000_00 } else { 48_000_00 })
     })
@@ -172,7 +171,8 @@ test "a pool is corrected once, even if the server crashes or its disk fails" wi
   play(() => {
     us = Crew()
     id = us.mistyped_deal()
-    (same_call, call) = (us.hal.with_header("idempotency-key", "pool"), us.correcting(id, 36_000))
+    (same_call, call) =
+      (us.hal.with_header("idempotency-key", "pool"), correcting(us.hal, id, 36_000))
     _ = simulate(() => same_call.post_call(call))
     same_call.send(call)
     expect us.own_awards(id) == a_tenth
@@ -273,12 +273,11 @@ test "when a correction races a run of its deal, just one goes through" with sce
   play(() => {
     firm = Office()
     calls_at_once = [
-      firm.us.hal.new_call(firm.us.correcting(firm.tern, 48_000)),
+      firm.us.hal.new_call(correcting(firm.us.hal, firm.tern, 48_000)),
       firm.pat.new_call(confirming(firm.preview())),
     ]
 
-    simulate(only: [], () => {
-      worked = tasks.map_index(2, i => calls_at_once[i].send().status() == 200)
+    race(calls_at_once, worked => {
       expect worked[0] != worked[1]
       if worked[0] {
         expect totals_of(firm.waiting()) == ["EUR 6000.30", "USD 57000.00"]

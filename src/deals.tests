@@ -2,9 +2,8 @@ import test_tabs { css, open_tab }
 import server/scenarios
 import ../share/terms { day, Terms, terms_for }
 import ./helpers/accounts { invited, signed_in }
-import ./helpers/crew { Crew }
+import ./helpers/crew { close, Crew }
 import ./helpers/forms { sign_in_by_form }
-import ./helpers/office
 import ./main { play }
 import ./people
 import ./rounds
@@ -57,7 +56,7 @@ test "a member who becomes a head has no award or payment on the deal that they 
     us.close(us.answered_deal())
     signed_in("admin").send(Server.people.set_role(us.ids[0], :head))
     her_own = Terms { ..terms_for(us.ids[1..], 900), lessee: "Auk Air" }
-    office.close(us.ann, us.ann.send(Server.rounds.open(her_own)))
+    close(us.ann, us.ann.send(Server.rounds.open(her_own)))
 
     tab = us.ann.open_tab("/")
     expect tab.texts(css("th"))[3..] == ["Pool", "Your award", "Payment"]

@@ -3,7 +3,7 @@
 import server/scenarios { kill, start }
 import ../share/payment { Award, Payment }
 import ../share/terms { Currency, day, Money }
-import ./helpers/crew { own_part }
+import ./helpers/crew { correcting, own_part }
 import ./helpers/office { confirming, lines_of, Office, today }
 import ./main { play }
 import ./pay_runs
@@ -144,7 +144,7 @@ fn take_step(edit model: Model, firm: Office, step: Step) {
     :correct(pool) => {
       held = model.runs.filter(it => it.stage is not :canceled).flat_map(it => copy it.awards)
       may_correct = pool != model.tern_pool and held.all(due => due.under(pool) == due)
-      reply = firm.us.hal.post_call(firm.us.correcting(firm.tern, Money.units(pool.cents)))
+      reply = firm.us.hal.post_call(correcting(firm.us.hal, firm.tern, Money.units(pool.cents)))
       expect (reply.status() == 200) == may_correct
       if not may_correct { return }
       model.tern_pool = pool

@@ -1,9 +1,11 @@
-import tasks
 import server/scenarios { anonymous, checkpoint, kill, start, wait }
 import ../share/terms { day, terms_for }
 import ./helpers/accounts { invited, signed_in }
+import ./helpers/crew { close }
+import ./helpers/crowd { Crowd }
 import ./helpers/inbox { mailed }
 import ./helpers/office { all_seven, confirming, lines_of, Office, own_payment, today, totals_of }
+import ./helpers/races { race }
 import ./main { play }
 import ./people
 import ./rounds
@@ -110,8 +112,7 @@ test "when two runs race for one award, just one is made, and no number is skipp
       firm.quin.new_call(confirming(firm.preview(leaving_out: [firm.tern, firm.skua]))),
     ]
 
-    simulate(only: [], () => {
-      worked = tasks.map_index(3, i => calls_at_once[i].send().status() == 200)
+    race(calls_at_once, worked => {
       expect worked[0] != worked[1] and worked[2]
       expect firm.pat.send(Server.pay_runs.list()).map(listed => listed.heading.number) == [2, 1]
     })
@@ -210,8 +211,7 @@ test "when paying a run races canceling it, just one goes through" with scenario
       firm.quin.new_call(Server.pay_runs.cancel(1, "Wrong month")),
     ]
 
-    simulate(only: [], () => {
-      worked = tasks.map_index(2, i => calls_at_once[i].send().status() == 200)
+    race(calls_at_once, worked => {
       expect worked[0] != worked[1] and firm.waiting().lines.is_empty() == worked[0]
     })
   })
@@ -265,15 +265,10 @@ test "only payroll sees or changes runs, and a run still names its maker once th
 test "one run takes 10,000 awards, and can be downloaded, canceled and made again" with scenarios {
   set_time_limit(5m)
   play(() => {
-    ((hal, _), (pat, _)) = (invited("Hal", :head), invited("Pat", :payroll))
-    for i in 0..50 {
-      hal.send(Server.people.invite("Person {i}", "p{i}@example.com", :member))
-    }
-
-    invitees = hal.send(Server.people.list()).filter(person => person.is_invited)
-    ids = invitees.map(person => copy person.id)
+    Crowd { hal, ids, .. } = Crowd()
+    (pat, _) = invited("Pat", :payroll)
     deal_ids = List.filled_by(200, _ => hal.send(Server.rounds.open(terms_for(ids, 24_500))))
-    for id in deal_ids { office.close(hal, id) }
+    for id in deal_ids { close(hal, id) }
 
     everything = Choice { deal_ids: Set.of(deal_ids), person_ids: Set.of(ids) }
     for number in 1..=2 {

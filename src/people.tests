@@ -6,6 +6,7 @@ import ./account
 import ./helpers/accounts { address_of, id_of, invited, signed_in }
 import ./helpers/crew { Crew, give, refused_as_teammate }
 import ./helpers/inbox { mailed, mailed_code }
+import ./helpers/races { race }
 import ./main { play }
 import ./people
 import ./reset
@@ -277,9 +278,6 @@ test "when disabling someone races a deal that makes them a teammate, just one g
       us.ann.new_call(Server.people.set_disabled(us.ids[1], true)),
     ]
 
-    simulate(only: [], () => {
-      worked = tasks.map_index(2, i => calls_at_once[i].send().status() == 200)
-      expect worked[0] != worked[1]
-    })
+    race(calls_at_once, worked => { expect worked[0] != worked[1] })
   })
 }

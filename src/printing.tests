@@ -1,37 +1,20 @@
 // A deal on paper. These need layout, so they run in Chromium.
 import test_tabs { BrowserTab, css }
-import server/scenarios { TestClient }
+import server/scenarios
 import ../share/terms { terms_for }
 import ./helpers/accounts { invited }
-import ./helpers/crew { give }
-import ./helpers/office { close, confirming }
+import ./helpers/crew { close, give }
+import ./helpers/crowd { Crowd }
+import ./helpers/office { confirming }
 import ./main { play }
-import ./people
 import ./rounds
 import ./waiting { Choice }
 
-// Each is as long as "Alexandra Fitzgerald".
-fn long_name(place: Int) -> Text { "Alexandra Fitzgera{10 + place}" }
-
-// The first two of Hal's fifty people can sign in.
-data Firm { hal: TestClient, givers: List<TestClient>, ids: List<Text> }
-
-fn Firm.new() -> Firm {
-  (hal, _) = invited("Hal", :head)
-  givers = List.filled_by(2, place => invited(long_name(place)).0)
-  for place in 2..50 {
-    hal.send(Server.people.invite(long_name(place), "p{place}@example.com", :member))
-  }
-
-  members = hal.send(Server.people.colleagues()).filter(person => person.name != "Ada")
-  Firm { hal, givers, ids: members.map(person => copy person.id) }
-}
-
 // The first two give each other 70 and 60, and the last person the rest. Returns the deal's id.
-fn Firm.open_deal(self, size: Int) -> Text {
-  id = @hal.send(Server.rounds.open(terms_for(@ids[..size], 1_000_000_000)))
+fn paired_deal(crowd: Crowd, size: Int) -> Text {
+  id = crowd.hal.send(Server.rounds.open(terms_for(crowd.ids[..size], 1_000_000_000)))
   for place, most in [70, 60] {
-    give(@givers[place], id, [most] + List.filled(size - 3, 0) + [100 - most])
+    give(crowd.givers[place], id, [most] + List.filled(size - 3, 0) + [100 - most])
   }
 
   id
@@ -59,10 +42,10 @@ test "a printed deal has all of its points on the paper, and whole names"
   set_time_limit(3m)
   size = each(10, 20, 50)
   play(() => {
-    firm = Firm()
-    id = firm.open_deal(size)
-    close(firm.hal, id)
-    tab = firm.hal.open_tab("/deals/{id}")
+    crowd = Crowd()
+    id = paired_deal(crowd, size)
+    close(crowd.hal, id)
+    tab = crowd.hal.open_tab("/deals/{id}")
     print(tab, a4_width)
     expect tab.texts(css(".cell")).count(text => text != "–") == size * (size - 1)
     expect fits(tab, ".cell", a4_width) and are_whole(tab, ".points-grid .name")
@@ -95,9 +78,9 @@ test "whatever a deal's screen shows fits on paper, with each gift under its giv
   set_time_limit(5m)
   size = each(3, 7, 50)
   play(() => {
-    (firm, (pat, _)) = (Firm(), invited("Pat", :payroll))
-    id = firm.open_deal(size)
-    tab = firm.hal.open_tab("/deals/{id}")
+    (crowd, (pat, _)) = (Crowd(), invited("Pat", :payroll))
+    id = paired_deal(crowd, size)
+    tab = crowd.hal.open_tab("/deals/{id}")
     expected = gifts_on_screen(tab)
     expect expected.size == size * (size + 1)
 
@@ -109,10 +92,10 @@ test "whatever a deal's screen shows fits on paper, with each gift under its giv
     }
 
     // An award that's in a run has the longest words beside it.
-    close(firm.hal, id)
-    choice = Choice { deal_ids: Set.of([id]), person_ids: Set.of(firm.ids) }
+    close(crowd.hal, id)
+    choice = Choice { deal_ids: Set.of([id]), person_ids: Set.of(crowd.ids) }
     _ = pat.send(confirming(pat.send(Server.waiting.preview(choice)), "2027-11-30"))
-    for reader in [copy firm.hal, pat, copy firm.givers[0]] {
+    for reader in [copy crowd.hal, pat, copy crowd.givers[0]] {
       closed = reader.open_tab("/deals/{id}")
       for width in widths { expect_fits_on_paper(closed, width) }
     }

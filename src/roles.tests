@@ -5,7 +5,8 @@ import ../share/terms { seats_for, terms_for }
 import ./deal_page
 import ./deals
 import ./helpers/accounts { invited, signed_in }
-import ./helpers/crew { Crew, give, refused_as_teammate }
+import ./helpers/crew { closing, Crew, give, refused_as_teammate }
+import ./helpers/races { race }
 import ./main { play }
 import ./pair_history
 import ./people
@@ -113,19 +114,19 @@ test "making a head payroll counts as making them a member" with scenarios {
   play(() => {
     (us, admin) = (Crew(), signed_in("admin"))
     id = us.answered_deal()
-    closing = us.closing(id)
+    call = closing(us.hal, id)
     admin.send(Server.people.set_role(us.ids[0], :admin))
     expect us.ann.send(Server.people.set_role(us.hal_id, :payroll)) fails e
       and e.message == refused_as_teammate
 
     admin.send(Server.people.set_role(us.hal_id, :payroll))
     expect us.hal.send(Server.deal_page.get(id)) fails e and e.kind is :not_found
-    expect us.hal.send(closing) fails e and e.kind is :not_found
+    expect us.hal.send(call) fails e and e.kind is :not_found
     expect us.hal.send(Server.deals.list()).is_empty()
     expect admin.send(Server.stranded.list()).size == 1
 
     admin.send(Server.people.set_role(us.hal_id, :head))
-    us.hal.send(closing)
+    us.hal.send(call)
   })
 }
 
@@ -165,9 +166,6 @@ test "when making someone payroll races a deal that names them, just one goes th
       signed_in("admin").new_call(Server.people.set_role(us.ids[1], :payroll)),
     ]
 
-    simulate(only: [], () => {
-      worked = tasks.map_index(2, i => calls_at_once[i].send().status() == 200)
-      expect worked[0] != worked[1]
-    })
+    race(calls_at_once, worked => { expect worked[0] != worked[1] })
   })
 }

@@ -3,6 +3,9 @@ import test_tabs { BrowserTab, css }
 import server/scenarios { becomes_true, TestClient, wait }
 import ../share/terms { terms_for }
 import ./helpers/accounts { invited, signed_in }
+import ./helpers/crew { close }
+import ./helpers/crowd { Crowd, long_name }
+import ./helpers/forms { deal_box, person_box }
 import ./helpers/office { confirming, Office, own_payment, today }
 import ./main { play }
 import ./pay_runs
@@ -102,9 +105,6 @@ fn start_run(payer: TestClient) -> BrowserTab {
   tab
 }
 
-const auk_box = "Auk Air, 2 × A321neo · Signed Feb 26, 2027"
-const di_box = "Di, di@example.com"
-
 test "payroll previews a run of everything, and confirms it" with scenarios, test_tabs {
   play(() => {
     firm = Office()
@@ -135,9 +135,9 @@ test "someone who is disabled is marked and starts left out, and can be put in"
 
     expect firm.pat.open_tab("/").has_text(css(".run-lines tbody tr:nth-child(6)"), "Disabled")
     first = start_run(firm.pat)
-    expect not first.is_checked(di_box)
+    expect not first.is_checked(person_box("Di"))
       and first.texts(css("label", showing: "Disabled")) == ["Di Disabled di@example.com"]
-    first.click(auk_box)
+    first.click(deal_box("Auk"))
     first.click("Preview")
     first.click("Back")
     expect first.is_visible("Deals 2 of 3 in") and first.is_visible("People 4 of 5 in")
@@ -147,7 +147,7 @@ test "someone who is disabled is marked and starts left out, and can be put in"
     expect first.texts(css(".totals dd")) == ["$37,350.00"]
 
     second = start_run(firm.pat)
-    second.click(di_box)
+    second.click(person_box("Di"))
     second.click("Preview")
     second.click("Confirm the run")
     expect second.address() == "/runs/2"
@@ -158,7 +158,12 @@ test "someone who is disabled is marked and starts left out, and can be put in"
 test "one deal is picked by leaving all out first" with scenarios, test_tabs {
   play(() => {
     tab = start_run(Office().pat)
-    for label in ["Leave out all people", "Start people over", "Leave out all deals", auk_box] {
+    for label in [
+      "Leave out all people",
+      "Start people over",
+      "Leave out all deals",
+      deal_box("Auk"),
+    ] {
       tab.click(label)
     }
 
@@ -205,16 +210,11 @@ test "a line with many deals says how many" with scenarios, test_tabs {
 test "the home screen shows the first ten waiting lines, and a preview shows all twelve"
     with scenarios, test_tabs {
   play(() => {
-    ((hal, _), (pat, _)) = (invited("Hal", :head), invited("Pat", :payroll))
-    for i in 10..22 {
-      hal.send(Server.people.invite("Person {i}", "p{i}@example.com", :member))
-    }
+    Crowd { hal, ids, .. } = Crowd(size: 12)
+    (pat, _) = invited("Pat", :payroll)
+    close(hal, hal.send(Server.rounds.open(terms_for(ids.reversed(), 13_200))))
 
-    invitees = hal.send(Server.people.list()).filter(person => person.is_invited)
-    ids = invitees.map(person => copy person.id).reversed()
-    office.close(hal, hal.send(Server.rounds.open(terms_for(ids, 13_200))))
-
-    by_name = List.filled_by(12, i => "Person {10 + i} $1,100.00")
+    by_name = List.filled_by(12, place => "{long_name(place)} $1,100.00")
     home = pat.open_tab("/")
     expect lines_on(home) == by_name[..10] and home.texts(css(".totals dd")) == ["$13,200.00"]
     tab = start_run(pat)

@@ -4,8 +4,9 @@ import text_search
 import server/scenarios
 import ../share/terms { Terms, terms_for }
 import ./helpers/accounts { signed_in }
+import ./helpers/crew { close }
 import ./helpers/forms { sign_in_by_form }
-import ./helpers/office { close, Office }
+import ./helpers/office { Office }
 import ./main { play }
 import ./pay_runs
 import ./people

@@ -7,7 +7,7 @@ import ./deal_page
 import ./deals
 import ./helpers/accounts { invited }
 import ./helpers/crew { Crew }
-import ./helpers/forms { name_for }
+import ./helpers/forms { begin_deal, name_for }
 import ./helpers/inbox { mailed }
 import ./main { play }
 
@@ -20,21 +20,13 @@ fn refused_fields(tab: BrowserTab) -> List<Text> {
   })
 }
 
-fn start_deal(tab: BrowserTab) {
-  tab.click("New deal")
-  tab.type("Lessee", "Tern Air")
-  tab.type("Aircraft", "A321")
-  tab.type("Bonus pool", "36,000")
-  tab.type("Signed on", "2027-02-26")
-  tab.type("Answers due", "2027-03-08")
-  for name in ["Ann", "Bo", "Cy"] { name_for(tab, "Sales", name) }
-}
+const three_in_sales: [(Str, Str)] = [("Sales", "Ann"), ("Sales", "Bo"), ("Sales", "Cy")]
 
 test "no round opens until the names that were typed have been picked" with scenarios, test_tabs {
   play(() => {
     (us, _) = (Crew(), invited("Ed"))
     (tab, since) = (us.hal.open_tab("/"), checkpoint())
-    start_deal(tab)
+    begin_deal(tab, pool: "36,000", team: three_in_sales)
     tab.type("Legal", "Di")
     tab.press("tab")
     tab.type("Technical", "Ed")
@@ -174,7 +166,7 @@ test "a deal is saved with just the names that its team fields show, or not at a
     (tab, id) = (us.hal.open_tab("/"), us.open_deal())
     var rng = random.new(u64(Int(is_edit)))
     for _ in 0..15 {
-      if is_edit { tab.visit("/deals/{id}/edit") } else { start_deal(tab) }
+      if is_edit { tab.visit("/deals/{id}/edit") } else { begin_deal(tab, team: three_in_sales) }
       steps = List.filled_by(5, _ => draw_step(edit rng)) + [Step.save]
       if not steps.any(step => check_step(tab, step)) { tab.click("Cancel") }
       tab.click("Deals")

@@ -79,18 +79,21 @@ pub fn Crew.awards(self, id: Str) -> List<Int> {
   (@review(id).awards else panic("the round is still open")).map(award => award.cents)
 }
 
-pub fn Crew.closing(self, id: Str) -> ExportCall<()> {
-  shown = @hal.send(Server.deal_page.get(id))
-  Server.closing.close(id, Seen.of(Round { terms: shown.terms, responses: @review(id).responses }))
+// The call that closes a round as its head now sees it.
+pub fn closing(head: TestClient, id: Str) -> ExportCall<()> {
+  shown = head.send(Server.deal_page.get(id))
+  :head(seen) = shown.side else panic("they aren't its head")
+  Server.closing.close(id, Seen.of(Round { terms: shown.terms, responses: seen.responses }))
 }
 
-pub fn Crew.close(self, id: Str) { @hal.send(@closing(id)) }
+pub fn close(head: TestClient, id: Str) { head.send(closing(head, id)) }
+pub fn Crew.close(self, id: Str) { close(@hal, id) }
 
-pub fn Crew.correcting(self, id: Str, pool: Pool) -> ExportCall<()> {
-  Server.correction.correct(id, Seen.of(@hal.send(Server.deal_page.get(id)).terms.pool), pool)
+pub fn correcting(head: TestClient, id: Str, pool: Pool) -> ExportCall<()> {
+  Server.correction.correct(id, Seen.of(head.send(Server.deal_page.get(id)).terms.pool), pool)
 }
 
-pub fn Crew.correct(self, id: Str, pool: Pool) { @hal.send(@correcting(id, pool)) }
+pub fn Crew.correct(self, id: Str, pool: Pool) { @hal.send(correcting(@hal, id, pool)) }
 
 // What each of the four is shown as their own award.
 pub fn Crew.own_awards(self, id: Str) -> List<Int> {

@@ -11,19 +11,23 @@ pub fn sign_in_by_form(tab: BrowserTab, name: Str, password: Str) {
 // Picks someone in one of a deal's team fields.
 pub fn name_for(tab: BrowserTab, discipline: Str, name: Str) {
   tab.type(discipline, name)
-  tab.click("{name} {name.lower_ascii()}@example.com")
+  tab.click("{name} {address_of(name)}")
 }
 
-// Fills in all of a new deal but its third and fourth members.
-pub fn begin_deal(tab: BrowserTab) {
+// Fills in a new deal, which by default has only two of its team. `team` has each one's discipline
+// and name.
+pub fn begin_deal(
+  tab: BrowserTab,
+  pool: Str = "40,000.50",
+  team: [(Str, Str)] = [("Legal", "Bo"), ("Sales", "Ann")],
+) {
   tab.click("New deal")
   tab.type("Lessee", "Tern Air")
   tab.type("Aircraft", "2 × A321neo")
-  tab.type("Bonus pool", "40,000.50")
+  tab.type("Bonus pool", pool)
   tab.type("Signed on", "2027-02-26")
   tab.type("Answers due", "2027-03-08")
-  name_for(tab, "Legal", "Bo")
-  name_for(tab, "Sales", "Ann")
+  for (discipline, name) in team { name_for(tab, discipline, name) }
 }
 
 // Fills in Bo's points form.
@@ -36,4 +40,4 @@ pub fn type_points(tab: BrowserTab, ann: Str, cy: Str, di: Str) {
 
 // The labels of a new run's tick boxes.
 pub fn deal_box(lessee: Str) -> Text { "{lessee} Air, 2 × A321neo · Signed Feb 26, 2027" }
-pub fn person_box(name: Str) -> Text { "{name}, {name.lower_ascii()}@example.com" }
+pub fn person_box(name: Str) -> Text { "{name}, {address_of(name)}" }

@@ -1,16 +1,14 @@
 // The people and the three closed deals that the scenes about pay runs share.
-import calls { ExportCall, Seen }
+import calls { ExportCall }
 import server/scenarios { TestClient }
 import ../../share/payment { Payment }
 import ../../share/terms { day, Money, Terms, terms_for }
-import ../closing { Round }
-import ../deal_page
 import ../pay_runs
 import ../rounds
 import ../statement { Statement }
 import ../waiting { Choice, Preview }
 import ./accounts { invited }
-import ./crew { Crew, give, own_part }
+import ./crew { close, Crew, give, own_part }
 
 // Pat and Quin are payroll. Tern is Hal's, and Skua and Auk are Ida's. `ids` are those of Ann, Bo,
 // Cy, Di and Ed, in that order.
@@ -47,15 +45,6 @@ pub fn Office.new() -> Office {
 
   ((pat, pat_id), (quin, _)) = (invited("Pat", :payroll), invited("Quin", :payroll))
   Office { ids: us.ids + [ed_id], us, ed, pat, quin, ida, pat_id, ida_id, tern, skua, auk }
-}
-
-pub fn close(head: TestClient, id: Str) {
-  shown = head.send(Server.deal_page.get(id))
-  :head(seen) = shown.side else panic("they aren't its head")
-  head.send(Server.closing.close(id, Seen.of(Round {
-    terms: shown.terms,
-    responses: seen.responses,
-  })))
 }
 
 // The day on which a scene starts.
