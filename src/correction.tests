@@ -186,103 +186,104 @@ test "a pool is corrected once, even if the server crashes or its disk fails" wi
 test "a correction is refused while it would change an award in a run, and for good once that's paid"
     with scenarios {
   play(() => {
-    firm = Office()
-    all_but_di = firm.ids[..3] + [firm.skua, firm.auk]
-    paid = firm.make_run(leaving_out: all_but_di)
+    office = Office()
+    all_but_di = office.ids[..3] + [office.skua, office.auk]
+    paid = office.make_run(leaving_out: all_but_di)
     wait(1m)
     since = checkpoint()
-    expect firm.us.correct(firm.tern, 48_000) fails e
+    expect office.us.correct(office.tern, 48_000) fails e
       and e.message.contains("Ask payroll to cancel")
 
-    _ = firm.make_run()
-    firm.pat.send(Server.pay_runs.mark_paid(paid))
-    expect firm.us.correct(firm.tern, 48_000) fails e and e.message.contains("has been paid")
-    expect lines_of(firm.run(paid)) == ["Di USD 7650.00"] and firm.us.awards(firm.tern) == a_tenth
-    expect firm.us.hal.send(Server.deal_page.get(firm.tern)).correction is none
+    _ = office.make_run()
+    office.pat.send(Server.pay_runs.mark_paid(paid))
+    expect office.us.correct(office.tern, 48_000) fails e and e.message.contains("has been paid")
+    expect lines_of(office.run(paid)) == ["Di USD 7650.00"]
+      and office.us.awards(office.tern) == a_tenth
+    expect office.us.hal.send(Server.deal_page.get(office.tern)).correction is none
     expect mailed(since).is_empty()
   })
 }
 
 test "a correction that leaves a run's awards as they are goes through" with scenarios {
   play(() => {
-    firm = Office()
-    firm.pat.send(Server.pay_runs.mark_paid(firm.make_run(leaving_out: [firm.ids[2]])))
-    before = firm.run(1)
+    office = Office()
+    office.pat.send(Server.pay_runs.mark_paid(office.make_run(leaving_out: [office.ids[2]])))
+    before = office.run(1)
 
     // The extra cent is in Di's slice, and goes to Cy.
-    firm.us.correct(firm.tern, 36_000.01)
-    expect firm.run(1) == before and own_payment(firm.us.ann, firm.tern) is :paid(_)
-    expect lines_of(firm.waiting()) == ["Cy EUR 2000.10", "Cy USD 8400.01"]
+    office.us.correct(office.tern, 36_000.01)
+    expect office.run(1) == before and own_payment(office.us.ann, office.tern) is :paid(_)
+    expect lines_of(office.waiting()) == ["Cy EUR 2000.10", "Cy USD 8400.01"]
   })
 }
 
 test "a canceled run keeps its amounts through corrections, and the next has the new ones"
     with scenarios {
   play(() => {
-    firm = Office()
+    office = Office()
     pools: List<Pool> = [48_000, 360_000]
     for pool in pools {
-      firm.pat.send(Server.pay_runs.cancel(firm.make_run(), "Wrong pool"))
-      firm.us.correct(firm.tern, pool)
+      office.pat.send(Server.pay_runs.cancel(office.make_run(), "Wrong pool"))
+      office.us.correct(office.tern, pool)
     }
 
-    _ = firm.make_run()
+    _ = office.make_run()
     kill()
     start([])
-    expect lines_of(firm.run(1)) == all_seven and lines_of(firm.run(2)).has("Di USD 10200.00")
-    expect firm.pat.send(Server.pay_runs.list()).map(listed => listed.totals[1].cents)
+    expect lines_of(office.run(1)) == all_seven and lines_of(office.run(2)).has("Di USD 10200.00")
+    expect office.pat.send(Server.pay_runs.list()).map(listed => listed.totals[1].cents)
       == [369_000_00, 57_000_00, 45_000_00]
-    expect firm.pat.get("/runs/3/lines.csv").body.contains(`"di@example.com","USD","76500.00"`)
+    expect office.pat.get("/runs/3/lines.csv").body.contains(`"di@example.com","USD","76500.00"`)
   })
 }
 
 test "an award that's corrected to 0 stops waiting, and waits again once it's above 0"
     with scenarios {
   play(() => {
-    firm = Office()
-    id = firm.us.open_deal(40_000)
-    give(firm.us.bo, id, [1, 99, 0])
-    for member in [copy firm.us.cy, copy firm.us.di] { give(member, id, [0, 100, 0]) }
-    firm.us.close(id)
-    only_ann = Choice { deal_ids: Set.of([id]), person_ids: Set.of(firm.ids[..1]) }
-    seen = firm.pat.send(Server.waiting.preview(only_ann))
-    firm.pat.send(Server.pay_runs.cancel(firm.pat.send(confirming(seen)), "Wrong pool"))
+    office = Office()
+    id = office.us.open_deal(40_000)
+    give(office.us.bo, id, [1, 99, 0])
+    for member in [copy office.us.cy, copy office.us.di] { give(member, id, [0, 100, 0]) }
+    office.us.close(id)
+    only_ann = Choice { deal_ids: Set.of([id]), person_ids: Set.of(office.ids[..1]) }
+    seen = office.pat.send(Server.waiting.preview(only_ann))
+    office.pat.send(Server.pay_runs.cancel(office.pat.send(confirming(seen)), "Wrong pool"))
 
-    firm.us.correct(id, 1)
-    expect own_payment(firm.us.ann, id) is :nothing_to_pay
-    expect lines_of(firm.run(1)) == ["Ann USD 100.00"]
-    expect firm.pat.send(confirming(seen)) fails e and e.message.contains("has been corrected")
-    firm.us.correct(id, 400)
-    expect lines_of(firm.pat.send(Server.waiting.preview(only_ann)).shown) == ["Ann USD 1.00"]
+    office.us.correct(id, 1)
+    expect own_payment(office.us.ann, id) is :nothing_to_pay
+    expect lines_of(office.run(1)) == ["Ann USD 100.00"]
+    expect office.pat.send(confirming(seen)) fails e and e.message.contains("has been corrected")
+    office.us.correct(id, 400)
+    expect lines_of(office.pat.send(Server.waiting.preview(only_ann)).shown) == ["Ann USD 1.00"]
   })
 }
 
 test "a correction spoils just the previews whose amounts it changes" with scenarios {
   play(() => {
-    firm = Office()
-    (everything, the_others) = (firm.preview(), firm.preview(leaving_out: [firm.tern]))
-    firm.us.correct(firm.tern, 48_000)
-    expect firm.pat.send(confirming(everything)) fails e
+    office = Office()
+    (everything, the_others) = (office.preview(), office.preview(leaving_out: [office.tern]))
+    office.us.correct(office.tern, 48_000)
+    expect office.pat.send(confirming(everything)) fails e
       and e.message.contains("has been corrected")
-    expect firm.pat.send(confirming(the_others)) == 1 and firm.run(1) == the_others.shown
-    expect totals_of(firm.waiting()) == ["USD 48000.00"]
+    expect office.pat.send(confirming(the_others)) == 1 and office.run(1) == the_others.shown
+    expect totals_of(office.waiting()) == ["USD 48000.00"]
   })
 }
 
 test "when a correction races a run of its deal, just one goes through" with scenarios {
   play(() => {
-    firm = Office()
+    office = Office()
     calls_at_once = [
-      firm.us.hal.new_call(correcting(firm.us.hal, firm.tern, 48_000)),
-      firm.pat.new_call(confirming(firm.preview())),
+      office.us.hal.new_call(correcting(office.us.hal, office.tern, 48_000)),
+      office.pat.new_call(confirming(office.preview())),
     ]
 
     race(calls_at_once, worked => {
       expect worked[0] != worked[1]
       if worked[0] {
-        expect totals_of(firm.waiting()) == ["EUR 6000.30", "USD 57000.00"]
+        expect totals_of(office.waiting()) == ["EUR 6000.30", "USD 57000.00"]
       } else {
-        expect lines_of(firm.run(1)) == all_seven and firm.us.awards(firm.tern) == a_tenth
+        expect lines_of(office.run(1)) == all_seven and office.us.awards(office.tern) == a_tenth
       }
     })
   })

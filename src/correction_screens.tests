@@ -12,7 +12,7 @@ fn correct_to(tab: BrowserTab, pool: Str, currency: Str = "USD") {
   tab.click("Confirm")
 }
 
-const a_tenth: List<Text> = ["$10,200.00", "$9,750.00", "$8,400.00", "$7,650.00"]
+const a_tenth_on_screen: List<Text> = ["$10,200.00", "$9,750.00", "$8,400.00", "$7,650.00"]
 const on_march_2 = "Pool corrected on Mar 2, 2027. It closed with $360,000.00."
 
 test "the head corrects the pool, and they and the team see the new amounts and the line"
@@ -26,7 +26,7 @@ test "the head corrects the pool, and they and the team see the new amounts and 
     expect hal.count(css(".corrected")) == 0 and ann.is_visible("$102,000.00")
     correct_to(hal, "36,000")
 
-    expect hal.count(css("dialog")) == 0 and hal.texts(css(".awards strong")) == a_tenth
+    expect hal.count(css("dialog")) == 0 and hal.texts(css(".awards strong")) == a_tenth_on_screen
     expect hal.texts(css(".cell")) == cells and hal.texts(css(".pair .name")) == pair
     expect pair == ["Ann", "Bo"] and becomes_true(15s, () => ann.is_visible("$10,200.00"))
     for tab in [copy hal, copy ann] {
@@ -95,7 +95,7 @@ test "a correction from another tab stops this one, until the head has looked ag
     correct_to(tab, "36,000")
     expect us.awards(id).sum() == 48_000_00 and tab.has_text(css("dialog"), "It's now $48,000.00.")
     tab.click("Confirm")
-    expect tab.texts(css(".awards strong")) == a_tenth
+    expect tab.texts(css(".awards strong")) == a_tenth_on_screen
   })
 }
 
@@ -113,15 +113,15 @@ test "payroll sees the line, and pays the corrected awards" with scenarios, test
     tab.type("Pay date", today)
     tab.click("Preview")
     tab.click("Confirm the run")
-    expect tab.address() == "/runs/1" and tab.texts(css(".run-lines strong")) == a_tenth
+    expect tab.address() == "/runs/1" and tab.texts(css(".run-lines strong")) == a_tenth_on_screen
   })
 }
 
 test "payroll previews again after a correction, and the head is then told of the run"
     with scenarios, test_tabs {
   play(() => {
-    firm = Office()
-    (pat, hal) = (firm.pat.open_tab("/runs/new"), firm.us.hal.open_tab("/deals/{firm.tern}"))
+    office = Office()
+    (pat, hal) = (office.pat.open_tab("/runs/new"), office.us.hal.open_tab("/deals/{office.tern}"))
     pat.type("Pay date", today)
     pat.click("Preview")
     correct_to(hal, "48,000")

@@ -96,17 +96,19 @@ fn agrees(shown: Statement, awards: [Due]) -> Bool {
   lines_of(shown).map(line => line.lower_ascii()) == expected_lines(awards)
 }
 
-fn id_of(firm: Office, lease: Lease) -> Text { [firm.tern, firm.skua, firm.auk][Int(lease)] }
+fn deal_id_of(office: Office, lease: Lease) -> Text {
+  [office.tern, office.skua, office.auk][Int(lease)]
+}
 
-fn take_step(edit model: Model, firm: Office, step: Step) {
+fn take_step(edit model: Model, office: Office, step: Step) {
   match step {
     :preview(lease, person) => {
       chosen = model.waiting.filter(due => due.lease != lease and due.person != person)
       left_out = [
-        lease.map(it => id_of(firm, it)) else "",
-        person.map(it => copy firm.ids[Int(it)]) else "",
+        lease.map(it => deal_id_of(office, it)) else "",
+        person.map(it => copy office.ids[Int(it)]) else "",
       ]
-      seen = firm.preview(left_out) catch _ {
+      seen = office.preview(left_out) catch _ {
         expect chosen.is_empty()
         return
       }
@@ -115,7 +117,7 @@ fn take_step(edit model: Model, firm: Office, step: Step) {
       model.previewed = (chosen, seen)
     }
     :confirm(timing) => if copy model.previewed is some((chosen, seen)) {
-      reply = firm.quin.post_call(confirming(seen, timing.date))
+      reply = office.quin.post_call(confirming(seen, timing.date))
       expect (reply.status() == 200) == chosen.all(due => model.waiting.has(due))
       if reply.status() != 200 { return }
       model.waiting.retain(due => not chosen.has(due))
@@ -123,19 +125,19 @@ fn take_step(edit model: Model, firm: Office, step: Step) {
       expect reply.body == "{model.runs.size}"
     }
     :make_run(lease, person, timing) => {
-      take_step(edit model, firm, :preview(lease, person))
-      take_step(edit model, firm, :confirm(timing))
+      take_step(edit model, office, :preview(lease, person))
+      take_step(edit model, office, :confirm(timing))
     }
     :pay(number) => {
       may_pay = model.runs.get(number - 1) is some(found)
         and found.stage is :prepared
         and found.timing is not :future
-      expect (firm.pat.post_call(Server.pay_runs.mark_paid(number)).status() == 200) == may_pay
+      expect (office.pat.post_call(Server.pay_runs.mark_paid(number)).status() == 200) == may_pay
       if may_pay { model.runs[number - 1].stage = :paid }
     }
     :cancel(number) => {
       may_cancel = model.runs.get(number - 1)?.stage == :prepared
-      reply = firm.pat.post_call(Server.pay_runs.cancel(number, "Wrong month"))
+      reply = office.pat.post_call(Server.pay_runs.cancel(number, "Wrong month"))
       expect (reply.status() == 200) == may_cancel
       if not may_cancel { return }
       model.runs[number - 1].stage = :canceled
@@ -144,7 +146,8 @@ fn take_step(edit model: Model, firm: Office, step: Step) {
     :correct(pool) => {
       held = model.runs.filter(it => it.stage is not :canceled).flat_map(it => copy it.awards)
       may_correct = pool != model.tern_pool and held.all(due => due.under(pool) == due)
-      reply = firm.us.hal.post_call(correcting(firm.us.hal, firm.tern, Money.units(pool.cents)))
+      reply =
+        office.us.hal.post_call(correcting(office.us.hal, office.tern, Money.units(pool.cents)))
       expect (reply.status() == 200) == may_correct
       if not may_correct { return }
       model.tern_pool = pool
@@ -157,12 +160,12 @@ fn take_step(edit model: Model, firm: Office, step: Step) {
   }
 }
 
-fn expect_all_agree(model: Model, firm: Office) {
-  var counted = firm.waiting().lines
-  expect agrees(firm.waiting(), model.waiting)
-  expect firm.pat.send(Server.pay_runs.list()).size == model.runs.size
+fn expect_all_agree(model: Model, office: Office) {
+  var counted = office.waiting().lines
+  expect agrees(office.waiting(), model.waiting)
+  expect office.pat.send(Server.pay_runs.list()).size == model.runs.size
   for i, expected in model.runs {
-    found = firm.pat.send(Server.pay_runs.get(i + 1))
+    found = office.pat.send(Server.pay_runs.get(i + 1))
     expect agrees(found.shown, expected.awards)
     if found.heading.progress is not :canceled(_, _) { counted.extend(found.shown.lines) }
   }
@@ -173,10 +176,10 @@ fn expect_all_agree(model: Model, firm: Office) {
     expect counted.filter(line => line.currency == currency).sum(line => line.cents) == pools
   }
 
-  members = firm.us.team() + [firm.ed]
+  members = office.us.team() + [office.ed]
   for due in all_due {
     current = due.under(model.tern_pool)
-    expect own_part(members[Int(due.person)], id_of(firm, due.lease)).award
+    expect own_part(members[Int(due.person)], deal_id_of(office, due.lease)).award
       == Award { cents: current.cents, payment: model.payment(current) }
   }
 }
@@ -184,11 +187,11 @@ fn expect_all_agree(model: Model, firm: Office) {
 test "every award is waiting or in one run, as a plain model says" (steps: Steps) with scenarios {
   set_time_limit(2m)
   play(() => {
-    firm = Office()
+    office = Office()
     var model = Model {}
     for step in steps {
-      take_step(edit model, firm, step)
-      expect_all_agree(model, firm)
+      take_step(edit model, office, step)
+      expect_all_agree(model, office)
     }
   })
 }

@@ -15,117 +15,118 @@ import ./waiting { Choice }
 test "a run of everything has a line for each person and currency, and leaves nothing waiting"
     with scenarios {
   play(() => {
-    firm = Office()
-    seen = firm.preview()
-    expect firm.waiting() == seen.shown and firm.pat.send(confirming(seen)) == 1
-    expect firm.run(1) == seen.shown and lines_of(firm.run(1)) == all_seven
-    expect totals_of(firm.run(1)) == ["EUR 6000.30", "USD 45000.00"]
-    expect firm.run(1).lines[1].sources.map(source => (copy source.lessee, source.cents))
+    office = Office()
+    seen = office.preview()
+    expect office.waiting() == seen.shown and office.pat.send(confirming(seen)) == 1
+    expect office.run(1) == seen.shown and lines_of(office.run(1)) == all_seven
+    expect totals_of(office.run(1)) == ["EUR 6000.30", "USD 45000.00"]
+    expect office.run(1).lines[1].sources.map(source => (copy source.lessee, source.cents))
       == [("Tern Air", 10_200_00), ("Skua Air", 3_750_00)]
 
-    expect firm.waiting().lines.is_empty()
-    expect firm.preview() fails e and e.message == "A run needs at least one waiting award."
-    expect firm.pat.send(confirming(seen)) fails e and e.message.contains("Another run has taken")
-    expect firm.pat.send(Server.pay_runs.list()).size == 1
+    expect office.waiting().lines.is_empty()
+    expect office.preview() fails e and e.message == "A run needs at least one waiting award."
+    expect office.pat.send(confirming(seen)) fails e and e.message.contains("Another run has taken")
+    expect office.pat.send(Server.pay_runs.list()).size == 1
   })
 }
 
 test "the awards of a deal or a person that's left out stay waiting" with scenarios {
   play(() => {
-    firm = Office()
-    expect firm.make_run(leaving_out: [firm.auk, firm.ids[3]]) == 1
-    expect lines_of(firm.run(1)) == ["Ann USD 13950.00", "Bo USD 15000.00", "Cy USD 8400.00"]
-    expect own_payment(firm.us.di, firm.tern) is :waiting and firm.make_run() == 2
-    expect lines_of(firm.run(2))
+    office = Office()
+    expect office.make_run(leaving_out: [office.auk, office.ids[3]]) == 1
+    expect lines_of(office.run(1)) == ["Ann USD 13950.00", "Bo USD 15000.00", "Cy USD 8400.00"]
+    expect own_payment(office.us.di, office.tern) is :waiting and office.make_run() == 2
+    expect lines_of(office.run(2))
       == ["Ann EUR 2000.10", "Cy EUR 2000.10", "Di USD 7650.00", "Ed EUR 2000.10"]
-    expect firm.pat.send(Server.pay_runs.list()).map(listed => listed.heading.number) == [2, 1]
+    expect office.pat.send(Server.pay_runs.list()).map(listed => listed.heading.number) == [2, 1]
   })
 }
 
 test "confirming saves just what was previewed, or nothing if another run has taken any"
     with scenarios {
   play(() => {
-    firm = Office()
-    everything = firm.preview()
-    expect firm.quin.send(confirming(firm.preview(leaving_out: [firm.skua, firm.auk]))) == 1
-    expect firm.pat.send(confirming(everything)) fails e and e.kind is :invalid
-    expect firm.pat.send(Server.pay_runs.list()).size == 1
-    expect totals_of(firm.waiting()) == ["EUR 6000.30", "USD 9000.00"]
+    office = Office()
+    everything = office.preview()
+    expect office.quin.send(confirming(office.preview(leaving_out: [office.skua, office.auk]))) == 1
+    expect office.pat.send(confirming(everything)) fails e and e.kind is :invalid
+    expect office.pat.send(Server.pay_runs.list()).size == 1
+    expect totals_of(office.waiting()) == ["EUR 6000.30", "USD 9000.00"]
 
-    the_rest = firm.preview()
-    fourth = firm.us.open_deal(1_200)
-    firm.us.close(fourth)
-    expect firm.pat.send(confirming(the_rest)) == 2
-    expect totals_of(firm.run(2)) == ["EUR 6000.30", "USD 9000.00"]
-    expect totals_of(firm.waiting()) == ["USD 1200.00"]
-    expect firm.us.team().all(member => own_payment(member, fourth) is :waiting)
+    the_rest = office.preview()
+    fourth = office.us.open_deal(1_200)
+    office.us.close(fourth)
+    expect office.pat.send(confirming(the_rest)) == 2
+    expect totals_of(office.run(2)) == ["EUR 6000.30", "USD 9000.00"]
+    expect totals_of(office.waiting()) == ["USD 1200.00"]
+    expect office.us.team().all(member => own_payment(member, fourth) is :waiting)
   })
 }
 
 test "a run can't be empty, or take an award of 0, of nobody or of an open round" with scenarios {
   play(() => {
-    firm = Office()
+    office = Office()
     made_up: List<(Text, Places, List<Int>)> = [
-      (firm.skua, [0, 2], [3_750_00, 0]),
-      (firm.skua, [0, 3], [3_750_00, 0]),
-      (firm.us.answered_deal(), [0], [10_200_00]),
+      (office.skua, [0, 2], [3_750_00, 0]),
+      (office.skua, [0, 3], [3_750_00, 0]),
+      (office.us.answered_deal(), [0], [10_200_00]),
       ("none", [0], [0]),
     ]
     for (id, places, cents) in made_up {
-      var seen = firm.preview(leaving_out: [firm.skua])
+      var seen = office.preview(leaving_out: [office.skua])
       seen.picks[id] = places
       seen.amounts[id] = cents
-      expect firm.pat.send(confirming(seen)) fails e
-        and e.kind == (if id == firm.skua { :invalid } else { :not_found })
+      expect office.pat.send(confirming(seen)) fails e
+        and e.kind == (if id == office.skua { :invalid } else { :not_found })
     }
 
-    expect firm.pat.send(Server.pay_runs.confirm(day(today), Map(), Map())) fails e
+    expect office.pat.send(Server.pay_runs.confirm(day(today), Map(), Map())) fails e
       and e.kind is :invalid
-    expect firm.pat.send(Server.pay_runs.list()).is_empty()
-      and lines_of(firm.waiting()) == all_seven
+    expect office.pat.send(Server.pay_runs.list()).is_empty()
+      and lines_of(office.waiting()) == all_seven
   })
 }
 
 test "a run isn't made at amounts that its awards don't have" with scenarios {
   play(() => {
-    firm = Office()
-    var seen = firm.preview()
-    expect seen.amounts[firm.skua] == [3_750_00, 5_250_00]
+    office = Office()
+    var seen = office.preview()
+    expect seen.amounts[office.skua] == [3_750_00, 5_250_00]
     others: List<List<Int>> = [[3_750_01, 5_249_99], [5_250_00, 3_750_00], [3_750_00], []]
     for cents in others {
-      seen.amounts[firm.skua] = cents
-      expect firm.pat.send(confirming(seen)) fails e and e.message.contains("Preview it again")
+      seen.amounts[office.skua] = cents
+      expect office.pat.send(confirming(seen)) fails e and e.message.contains("Preview it again")
     }
 
     seen.amounts = Map()
-    expect firm.pat.send(confirming(seen)) fails e and e.kind is :invalid
-    expect firm.pat.send(Server.pay_runs.list()).is_empty()
+    expect office.pat.send(confirming(seen)) fails e and e.kind is :invalid
+    expect office.pat.send(Server.pay_runs.list()).is_empty()
   })
 }
 
 test "when two runs race for one award, just one is made, and no number is skipped" with scenarios {
   play(() => {
-    firm = Office()
+    office = Office()
     calls_at_once = [
-      firm.pat.new_call(confirming(firm.preview(leaving_out: [firm.auk, firm.skua]))),
-      firm.quin.new_call(confirming(firm.preview(leaving_out: [firm.auk] + firm.ids[1..]))),
-      firm.quin.new_call(confirming(firm.preview(leaving_out: [firm.tern, firm.skua]))),
+      office.pat.new_call(confirming(office.preview(leaving_out: [office.auk, office.skua]))),
+      office.quin.new_call(confirming(office.preview(leaving_out: [office.auk] + office.ids[1..]))),
+      office.quin.new_call(confirming(office.preview(leaving_out: [office.tern, office.skua]))),
     ]
 
     race(calls_at_once, worked => {
       expect worked[0] != worked[1] and worked[2]
-      expect firm.pat.send(Server.pay_runs.list()).map(listed => listed.heading.number) == [2, 1]
+      expect office.pat.send(Server.pay_runs.list()).map(listed => listed.heading.number) == [2, 1]
     })
   })
 }
 
 test "a run is made once, even if the server crashes or its disk fails" with scenarios {
   play(() => {
-    firm = Office()
-    (same_call, call) = (firm.pat.with_header("idempotency-key", "run"), confirming(firm.preview()))
+    office = Office()
+    (same_call, call) =
+      (office.pat.with_header("idempotency-key", "run"), confirming(office.preview()))
     _ = simulate(() => same_call.post_call(call))
-    expect same_call.send(call) == 1 and firm.pat.send(Server.pay_runs.list()).size == 1
-    expect lines_of(firm.run(1)) == all_seven
+    expect same_call.send(call) == 1 and office.pat.send(Server.pay_runs.list()).size == 1
+    expect lines_of(office.run(1)) == all_seven
   })
 }
 
@@ -133,10 +134,10 @@ test "a run is made once, even if the server crashes or its disk fails" with sce
 
 test "a run's spreadsheet has its lines, and no totals" with scenarios {
   play(() => {
-    firm = Office()
-    expect firm.pat.get("/runs/1/lines.csv").status() == 404
-    _ = firm.make_run(pay_date: "2027-03-31")
-    sheet = firm.quin.get("/runs/1/lines.csv")
+    office = Office()
+    expect office.pat.get("/runs/1/lines.csv").status() == 404
+    _ = office.make_run(pay_date: "2027-03-31")
+    sheet = office.quin.get("/runs/1/lines.csv")
     expect sheet.header("content-disposition").contains("pay-run-1.csv")
     expect sheet.body.lines() == [
       "Run,Pay date,Name,Email,Currency,Amount",
@@ -154,65 +155,66 @@ test "a run's spreadsheet has its lines, and no totals" with scenarios {
 test "canceling returns a run's awards to waiting, paying is final, and neither is mailed"
     with scenarios {
   play(() => {
-    firm = Office()
+    office = Office()
     wait(1m)
     since = checkpoint()
-    _ = firm.make_run()
+    _ = office.make_run()
     for reason in ["", " \u{a0}\n", "é".repeat(501)] {
-      expect firm.quin.send(Server.pay_runs.cancel(1, reason)) fails e and e.kind is :invalid
+      expect office.quin.send(Server.pay_runs.cancel(1, reason)) fails e and e.kind is :invalid
     }
 
-    firm.quin.send(Server.pay_runs.cancel(1, " Wrong month "))
-    expect own_payment(firm.us.ann, firm.tern) is :waiting and lines_of(firm.run(1)) == all_seven
-    expect firm.pat.send(Server.pay_runs.get(1)).heading.progress is :canceled(by, "Wrong month")
+    office.quin.send(Server.pay_runs.cancel(1, " Wrong month "))
+    expect own_payment(office.us.ann, office.tern) is :waiting
+      and lines_of(office.run(1)) == all_seven
+    expect office.pat.send(Server.pay_runs.get(1)).heading.progress is :canceled(by, "Wrong month")
       and by.name == "Quin"
-    expect firm.pat.get("/runs/1/lines.csv").status() == 404
+    expect office.pat.get("/runs/1/lines.csv").status() == 404
     for call in [Server.pay_runs.mark_paid(1), Server.pay_runs.cancel(1, "Again")] {
-      expect firm.pat.send(call) fails e and e.message.contains("already been canceled")
+      expect office.pat.send(call) fails e and e.message.contains("already been canceled")
     }
 
-    expect firm.make_run() == 2 and lines_of(firm.run(2)) == all_seven
-    firm.pat.send(Server.pay_runs.mark_paid(2))
+    expect office.make_run() == 2 and lines_of(office.run(2)) == all_seven
+    office.pat.send(Server.pay_runs.mark_paid(2))
     for call in [Server.pay_runs.mark_paid(2), Server.pay_runs.cancel(2, "Too late")] {
-      expect firm.quin.send(call) fails e and e.message.contains("already been paid")
+      expect office.quin.send(call) fails e and e.message.contains("already been paid")
     }
 
-    expect own_payment(firm.us.ann, firm.tern) == :paid(day(today))
-    expect firm.pat.get("/runs/2/lines.csv").status() == 200 and mailed(since).is_empty()
+    expect own_payment(office.us.ann, office.tern) == :paid(day(today))
+    expect office.pat.get("/runs/2/lines.csv").status() == 200 and mailed(since).is_empty()
   })
 }
 
 test "a reason may have 500 characters, and a canceled run doesn't spoil a preview" with scenarios {
   play(() => {
-    firm = Office()
-    earlier = firm.preview()
-    firm.pat.send(Server.pay_runs.cancel(firm.make_run(), "é".repeat(500)))
-    expect firm.pat.send(confirming(earlier)) == 2
+    office = Office()
+    earlier = office.preview()
+    office.pat.send(Server.pay_runs.cancel(office.make_run(), "é".repeat(500)))
+    expect office.pat.send(confirming(earlier)) == 2
   })
 }
 
 // A scene starts just after 09:00 UTC, and the next day first begins at 10:00 UTC.
 test "a run can be marked paid once its pay date has come in some time zone" with scenarios {
   play(() => {
-    firm = Office()
-    paying = Server.pay_runs.mark_paid(firm.make_run(pay_date: "2027-03-02"))
+    office = Office()
+    paying = Server.pay_runs.mark_paid(office.make_run(pay_date: "2027-03-02"))
     wait(58m)
-    expect firm.pat.send(paying) fails e and e.message.contains("still to come")
+    expect office.pat.send(paying) fails e and e.message.contains("still to come")
     wait(2m)
-    firm.pat.send(paying)
+    office.pat.send(paying)
   })
 }
 
 test "when paying a run races canceling it, just one goes through" with scenarios {
   play(() => {
-    firm = Office()
+    office = Office()
     calls_at_once = [
-      firm.pat.new_call(Server.pay_runs.mark_paid(firm.make_run())),
-      firm.quin.new_call(Server.pay_runs.cancel(1, "Wrong month")),
+      office.pat.new_call(Server.pay_runs.mark_paid(office.make_run())),
+      office.quin.new_call(Server.pay_runs.cancel(1, "Wrong month")),
     ]
 
     race(calls_at_once, worked => {
-      expect worked[0] != worked[1] and firm.waiting().lines.is_empty() == worked[0]
+      expect worked[0] != worked[1] and office.waiting().lines.is_empty() == worked[0]
     })
   })
 }
@@ -220,15 +222,16 @@ test "when paying a run races canceling it, just one goes through" with scenario
 test "a deal that was paid by hand is recorded by a run with a past date, which lasts"
     with scenarios {
   play(() => {
-    firm = Office()
-    expect firm.waiting().lines.sum(line => line.sources.size) == 9
-    expect own_payment(firm.ed, firm.skua) is :nothing_to_pay
-    number = firm.make_run(leaving_out: [firm.skua, firm.auk], pay_date: "2026-12-31")
-    firm.pat.send(Server.pay_runs.mark_paid(number))
+    office = Office()
+    expect office.waiting().lines.sum(line => line.sources.size) == 9
+    expect own_payment(office.ed, office.skua) is :nothing_to_pay
+    number = office.make_run(leaving_out: [office.skua, office.auk], pay_date: "2026-12-31")
+    office.pat.send(Server.pay_runs.mark_paid(number))
     kill()
     start([])
-    expect own_payment(firm.us.di, firm.tern) == :paid(day("2026-12-31"))
-    lessees = firm.waiting().lines.flat_map(line => line.sources.map(source => copy source.lessee))
+    expect own_payment(office.us.di, office.tern) == :paid(day("2026-12-31"))
+    lessees =
+      office.waiting().lines.flat_map(line => line.sources.map(source => copy source.lessee))
     expect Set.of(lessees) == Set.of(["Skua Air", "Auk Air"])
   })
 }
@@ -236,11 +239,11 @@ test "a deal that was paid by hand is recorded by a run with a past date, which 
 test "only payroll sees or changes runs, and a run still names its maker once they've left"
     with scenarios {
   play(() => {
-    (firm, admin) = (Office(), signed_in("admin"))
-    _ = firm.make_run(leaving_out: [firm.auk])
-    the_rest = confirming(firm.preview())
-    admin.send(Server.people.set_role(firm.pat_id, :member))
-    for other in [firm.us.ann, firm.us.hal, admin, firm.pat] {
+    (office, admin) = (Office(), signed_in("admin"))
+    _ = office.make_run(leaving_out: [office.auk])
+    the_rest = confirming(office.preview())
+    admin.send(Server.people.set_role(office.pat_id, :member))
+    for other in [office.us.ann, office.us.hal, admin, office.pat] {
       statuses = [
         other.post_call(Server.waiting.list()).status(),
         other.post_call(Server.waiting.preview(Choice { deal_ids: Set(), person_ids: Set() }))
@@ -258,7 +261,7 @@ test "only payroll sees or changes runs, and a run still names its maker once th
     }
 
     expect anonymous().get("/runs/1/lines.csv").status() == 401
-    expect firm.quin.send(Server.pay_runs.get(1)).heading.made.name == "Pat"
+    expect office.quin.send(Server.pay_runs.get(1)).heading.made.name == "Pat"
   })
 }
 

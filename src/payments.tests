@@ -71,23 +71,23 @@ test "before any run, an award reads as waiting, or as nothing to pay" with scen
 test "a member sees just their own payment, and a head each one on their deal"
     with scenarios, test_tabs {
   play(() => {
-    firm = Office()
-    number = firm.make_run(leaving_out: [firm.ids[1]], pay_date: "2027-03-08")
-    expect firm.pat.send(Server.pay_runs.mark_paid(number)) fails e and e.kind is :invalid
-    (tern, due) = ("/deals/{firm.tern}", "To be paid on Mar 8, 2027")
-    (ann, bo) = (firm.us.ann.open_tab(tern), firm.us.bo.open_tab(tern))
+    office = Office()
+    number = office.make_run(leaving_out: [office.ids[1]], pay_date: "2027-03-08")
+    expect office.pat.send(Server.pay_runs.mark_paid(number)) fails e and e.kind is :invalid
+    (tern, due) = ("/deals/{office.tern}", "To be paid on Mar 8, 2027")
+    (ann, bo) = (office.us.ann.open_tab(tern), office.us.bo.open_tab(tern))
     expect ann.texts(css(".payment")) == [due] and not ann.screen().contains("Waiting")
     expect bo.texts(css(".payment")) == ["Waiting"] and not bo.screen().contains("paid on")
-    expect firm.us.hal.open_tab(tern).texts(css(".payment")) == [due, "Waiting", due, due]
-    expect firm.ed.open_tab("/deals/{firm.skua}").texts(css(".payment")) == ["Nothing to pay"]
-    expect firm.ed.open_tab("/").texts(css(".payment")) == [due, "Nothing to pay"]
-    sheet = firm.us.hal.get("{tern}/awards.csv").body
+    expect office.us.hal.open_tab(tern).texts(css(".payment")) == [due, "Waiting", due, due]
+    expect office.ed.open_tab("/deals/{office.skua}").texts(css(".payment")) == ["Nothing to pay"]
+    expect office.ed.open_tab("/").texts(css(".payment")) == [due, "Nothing to pay"]
+    sheet = office.us.hal.get("{tern}/awards.csv").body
     expect sheet.lines()[1].ends_with(`"10200.00","To be paid on 2027-03-08"`)
     expect sheet.lines()[2].ends_with(`"9750.00","Waiting"`)
 
     scenarios.move_clock(168h)
-    firm.pat.send(Server.pay_runs.mark_paid(number))
-    expect firm.us.di.open_tab("/").texts(css(".payment")) == ["Paid on Mar 8, 2027"]
-    expect firm.us.hal.get("{tern}/awards.csv").contains(`"7650.00","Paid on 2027-03-08"`)
+    office.pat.send(Server.pay_runs.mark_paid(number))
+    expect office.us.di.open_tab("/").texts(css(".payment")) == ["Paid on Mar 8, 2027"]
+    expect office.us.hal.get("{tern}/awards.csv").contains(`"7650.00","Paid on 2027-03-08"`)
   })
 }

@@ -16,22 +16,22 @@ import ./rounds
 test "an admin invites someone as a team head, demotes them, and disables them"
     with scenarios, test_tabs {
   play(() => {
-    (office, since) = (signed_in("admin").open_tab("/account"), checkpoint())
-    office.click("People")
-    office.click("Invite someone")
-    office.type("Their name", "ann")
-    office.type("Their email", "ann@example.com")
-    office.type("Their role", "head")
-    office.click("Invite")
+    (tab, since) = (signed_in("admin").open_tab("/account"), checkpoint())
+    tab.click("People")
+    tab.click("Invite someone")
+    tab.type("Their name", "ann")
+    tab.type("Their email", "ann@example.com")
+    tab.type("Their role", "head")
+    tab.click("Invite")
     anonymous().send(Server.reset.set_password(mailed_code("ann", since), "a-password"))
 
     ann = signed_in("ann")
     expect ann.send(Server.people.list()).size == 2
-    office.click("Change ann@example.com")
-    office.click("Make member")
+    tab.click("Change ann@example.com")
+    tab.click("Make member")
     expect ann.send(Server.people.list()) fails e and e.kind is :forbidden
-    office.click("Change ann@example.com")
-    office.click("Disable")
+    tab.click("Change ann@example.com")
+    tab.click("Disable")
     expect ann.send(Server.people.list()) fails e and e.kind is :signed_out
   })
 }

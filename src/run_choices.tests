@@ -57,14 +57,14 @@ test "a deal that closes later starts ticked, and signing out or Cancel ends the
     with scenarios, test_tabs {
   ending = each("Quin signs in", "Pat signs in again", "Cancel")
   play(() => {
-    firm = Office()
-    tab = firm.pat.open_tab("/runs/new")
+    office = Office()
+    tab = office.pat.open_tab("/runs/new")
     tab.click("Leave out all deals")
     tab.click(deal_box("Skua"))
     tab.click("Payroll")
-    fourth = firm.us.open_deal(1_200)
-    firm.us.change(fourth, it => { it.lessee = "Gull Air" })
-    firm.us.close(fourth)
+    fourth = office.us.open_deal(1_200)
+    office.us.change(fourth, it => { it.lessee = "Gull Air" })
+    office.us.close(fourth)
     tab.click("New run")
     expect choices_on(tab) == (["Auk", "Tern"], "") and tab.is_visible("Deals 2 of 4 in")
     tab.type("Pay date", "2027-03-31")
@@ -107,12 +107,12 @@ test "two tabs share the choices, but a preview is confirmed as it was shown"
 test "the choices outlast a session that expires, but aren't the next person's"
     with scenarios, test_tabs {
   play(() => {
-    (firm, tab) = (Office(), open_tab("/runs/new"))
+    (office, tab) = (Office(), open_tab("/runs/new"))
     sign_in_by_form(tab, "Pat", "a-password")
     tab.click(deal_box("Tern"))
     tab.type("Pay date", "2027-04-30")
     expect tab.stored_keys(:device).map(key => tab.stored(:device, key) else "")
-      == [`{"deals":{"` + firm.tern + `":false},"people":{},"pay_date":"2027-04-30"}`]
+      == [`{"deals":{"` + office.tern + `":false},"people":{},"pay_date":"2027-04-30"}`]
     tab.close()
 
     wait(744h)
@@ -131,13 +131,13 @@ test "the choices outlast a session that expires, but aren't the next person's"
 test "leaving all out keeps the choice for a deal that another run has for now"
     with scenarios, test_tabs {
   play(() => {
-    firm = Office()
-    tab = firm.pat.open_tab("/runs/new")
+    office = Office()
+    tab = office.pat.open_tab("/runs/new")
     tab.click(deal_box("Tern"))
-    number = firm.make_run(leaving_out: [firm.skua, firm.auk])
+    number = office.make_run(leaving_out: [office.skua, office.auk])
     wait(5s)
     tab.click("Leave out all deals")
-    firm.quin.send(Server.pay_runs.cancel(number, "Too soon"))
+    office.quin.send(Server.pay_runs.cancel(number, "Too soon"))
     wait(5s)
     expect choices_on(tab) == (["Auk", "Skua", "Tern"], "")
   })
@@ -189,7 +189,7 @@ fn Model.is_in(self, name: Str) -> Bool {
 
 fn Model.forget(edit self) { (@changed, @pay_date) = (Map(), "") }
 
-fn take_step(edit model: Model, firm: Office, edit tab: BrowserTab, step: Step) {
+fn take_step(edit model: Model, office: Office, edit tab: BrowserTab, step: Step) {
   match step {
     :click(row) => if model.listed().has(row.label) {
       tab.click(if row.is_deal { deal_box(row.label) } else { person_box(row.label) })
@@ -222,30 +222,30 @@ fn take_step(edit model: Model, firm: Office, edit tab: BrowserTab, step: Step) 
     :lose_session => {
       admin = signed_in("admin")
       for is_disabled in [true, false] {
-        admin.send(Server.people.set_disabled(firm.pat_id, is_disabled))
+        admin.send(Server.people.set_disabled(office.pat_id, is_disabled))
       }
 
       tab.reload()
       sign_in_by_form(tab, "Pat", "a-password")
     }
     :take_or_return_tern => if model.run_with_tern.take() is some(number) {
-      firm.quin.send(Server.pay_runs.cancel(number, "Too soon"))
+      office.quin.send(Server.pay_runs.cancel(number, "Too soon"))
     } else {
-      choice = Choice { deal_ids: Set.of([firm.tern]), person_ids: Set.of(firm.ids) }
-      seen = firm.quin.send(Server.waiting.preview(choice))
-      model.run_with_tern = firm.quin.send(confirming(seen))
+      choice = Choice { deal_ids: Set.of([office.tern]), person_ids: Set.of(office.ids) }
+      seen = office.quin.send(Server.waiting.preview(choice))
+      model.run_with_tern = office.quin.send(confirming(seen))
     }
     :disable_or_enable_di => {
       model.is_di_disabled = not model.is_di_disabled
-      firm.us.hal.send(Server.people.set_disabled(firm.ids[3], model.is_di_disabled))
+      office.us.hal.send(Server.people.set_disabled(office.ids[3], model.is_di_disabled))
     }
     :confirm => if previewed_totals(tab).size > 0 {
       tab.click("Confirm the run")
       model.forget()
 
       // This puts its awards back in the lists.
-      number = firm.quin.send(Server.pay_runs.list())[0].heading.number
-      firm.quin.send(Server.pay_runs.cancel(number, "Too soon"))
+      number = office.quin.send(Server.pay_runs.list())[0].heading.number
+      office.quin.send(Server.pay_runs.cancel(number, "Too soon"))
       start_again_from_home(tab)
     }
     :cancel => {
@@ -266,11 +266,11 @@ test "only confirming, Cancel, Start over and signing out undo a choice" (steps:
     with scenarios, test_tabs {
   set_time_limit(3m)
   play(() => {
-    firm = Office()
+    office = Office()
     var tab = open_tab("/runs/new"), model = Model {}
     sign_in_by_form(tab, "Pat", "a-password")
     for step in steps {
-      take_step(edit model, firm, edit tab, step)
+      take_step(edit model, office, edit tab, step)
       wait(3s)
       expect choices_on(tab)
         == (model.listed().filter(name => not model.is_in(name)), model.pay_date)

@@ -18,7 +18,7 @@ fn lines_on(tab: BrowserTab) -> List<Text> {
   List.filled_by(names.size, i => "{names[i]} {amounts[i]}")
 }
 
-const all_seven: List<Text> = [
+const all_seven_on_screen: List<Text> = [
   "Ann €2,000.10", "Ann $13,950.00", "Bo $15,000.00", "Cy €2,000.10", "Cy $8,400.00",
   "Di $7,650.00", "Ed €2,000.10",
 ]
@@ -35,13 +35,13 @@ test "payroll's home screen says so when there are no awards and no runs"
 test "payroll's home screen has the waiting awards, and the runs with the newest first"
     with scenarios, test_tabs {
   play(() => {
-    firm = Office()
-    tab = firm.quin.open_tab("/")
-    expect lines_on(tab) == all_seven
+    office = Office()
+    tab = office.quin.open_tab("/")
+    expect lines_on(tab) == all_seven_on_screen
       and tab.texts(css(".totals dd")) == ["€6,000.30", "$45,000.00"]
 
-    firm.pat.send(Server.pay_runs.cancel(firm.make_run(), "Wrong month"))
-    _ = firm.make_run(leaving_out: [firm.auk, firm.ids[3]], pay_date: "2027-03-31")
+    office.pat.send(Server.pay_runs.cancel(office.make_run(), "Wrong month"))
+    _ = office.make_run(leaving_out: [office.auk, office.ids[3]], pay_date: "2027-03-31")
     expect becomes_true(5s, () => lines_on(tab).size == 4 and tab.is_visible("Run 2"))
     expect tab.texts(css(".totals dd")) == ["€6,000.30", "$7,650.00"]
     expect tab.texts(css(".runs td")) == [
@@ -53,8 +53,8 @@ test "payroll's home screen has the waiting awards, and the runs with the newest
 
 test "a run is canceled with a reason, and can then only be read" with scenarios, test_tabs {
   play(() => {
-    firm = Office()
-    tab = firm.quin.open_tab("/runs/{firm.make_run()}")
+    office = Office()
+    tab = office.quin.open_tab("/runs/{office.make_run()}")
     expect tab.attribute("Download", "href") == "/runs/1/lines.csv"
     tab.click("Cancel this run")
     tab.type("Reason", "  ")
@@ -63,27 +63,28 @@ test "a run is canceled with a reason, and can then only be read" with scenarios
     tab.type("Reason", "Wrong month")
     tab.click("Cancel the run")
 
-    expect becomes_true(5s, () => tab.is_visible("Canceled")) and lines_on(tab) == all_seven
+    expect becomes_true(5s, () => tab.is_visible("Canceled"))
+      and lines_on(tab) == all_seven_on_screen
     history = tab.texts(css(".history p"))
     expect history[0].starts_with("Made by Pat on Mar 1, 2027, 9:00")
     expect history[1].starts_with("Canceled by Quin on Mar 1, 2027, 9:00")
     expect history[2] == "“Wrong month”"
     expect not ["Download", "Mark paid", "Cancel this run"].any(label => tab.is_visible(label))
-    expect firm.us.ann.open_tab("/deals/{firm.tern}").texts(css(".payment")) == ["Waiting"]
+    expect office.us.ann.open_tab("/deals/{office.tern}").texts(css(".payment")) == ["Waiting"]
   })
 }
 
 test "marking a run paid asks first, and a screen from before can't then cancel it"
     with scenarios, test_tabs {
   play(() => {
-    firm = Office()
-    address = "/runs/{firm.make_run()}"
-    (pat, quin) = (firm.pat.open_tab(address), firm.quin.open_tab(address))
+    office = Office()
+    address = "/runs/{office.make_run()}"
+    (pat, quin) = (office.pat.open_tab(address), office.quin.open_tab(address))
     quin.click("Cancel this run")
     quin.type("Reason", "Wrong month")
     pat.click("Mark paid")
     pat.click("Cancel")
-    expect own_payment(firm.us.di, firm.tern) is :to_be_paid(_)
+    expect own_payment(office.us.di, office.tern) is :to_be_paid(_)
 
     wait(1h)
     pat.click("Mark paid")
@@ -92,7 +93,7 @@ test "marking a run paid asks first, and a screen from before can't then cancel 
     expect pat.is_visible("Download") and not pat.is_visible("Cancel this run")
     quin.click("Cancel the run")
     expect quin.screen().contains("This run has already been paid, and that's final.")
-    expect own_payment(firm.us.di, firm.tern) is :paid(_)
+    expect own_payment(office.us.di, office.tern) is :paid(_)
   })
 }
 
@@ -107,13 +108,14 @@ fn start_run(payer: TestClient) -> BrowserTab {
 
 test "payroll previews a run of everything, and confirms it" with scenarios, test_tabs {
   play(() => {
-    firm = Office()
-    tab = start_run(firm.pat)
+    office = Office()
+    tab = start_run(office.pat)
     tab.click("Preview")
-    expect lines_on(tab) == all_seven and firm.pat.send(Server.pay_runs.list()).is_empty()
+    expect lines_on(tab) == all_seven_on_screen
+      and office.pat.send(Server.pay_runs.list()).is_empty()
     tab.click("Confirm the run")
     expect tab.address() == "/runs/1" and tab.is_visible("Pay date Mar 1, 2027")
-    expect lines_on(tab) == all_seven
+    expect lines_on(tab) == all_seven_on_screen
       and tab.texts(css(".totals dd")) == ["€6,000.30", "$45,000.00"]
     expect tab.texts(css(".run-lines tbody tr:nth-child(2) li"))
       == ["$10,200.00 from Tern Air", "$3,750.00 from Skua Air"]
@@ -128,13 +130,13 @@ test "payroll previews a run of everything, and confirms it" with scenarios, tes
 test "someone who is disabled is marked and starts left out, and can be put in"
     with scenarios, test_tabs {
   play(() => {
-    firm = Office()
-    for id in [firm.ids[3], firm.ida_id] {
+    office = Office()
+    for id in [office.ids[3], office.ida_id] {
       signed_in("admin").send(Server.people.set_disabled(id, true))
     }
 
-    expect firm.pat.open_tab("/").has_text(css(".run-lines tbody tr:nth-child(6)"), "Disabled")
-    first = start_run(firm.pat)
+    expect office.pat.open_tab("/").has_text(css(".run-lines tbody tr:nth-child(6)"), "Disabled")
+    first = start_run(office.pat)
     expect not first.is_checked(person_box("Di"))
       and first.texts(css("label", showing: "Disabled")) == ["Di Disabled di@example.com"]
     first.click(deal_box("Auk"))
@@ -146,7 +148,7 @@ test "someone who is disabled is marked and starts left out, and can be put in"
     expect lines_on(first) == ["Ann $13,950.00", "Bo $15,000.00", "Cy $8,400.00"]
     expect first.texts(css(".totals dd")) == ["$37,350.00"]
 
-    second = start_run(firm.pat)
+    second = start_run(office.pat)
     second.click(person_box("Di"))
     second.click("Preview")
     second.click("Confirm the run")
@@ -175,18 +177,18 @@ test "one deal is picked by leaving all out first" with scenarios, test_tabs {
 test "a preview that's out of date is refused, and a deal that closes after one stays out"
     with scenarios, test_tabs {
   play(() => {
-    firm = Office()
-    tab = start_run(firm.pat)
+    office = Office()
+    tab = start_run(office.pat)
     tab.click("Preview")
-    _ = firm.quin.send(confirming(firm.preview(leaving_out: [firm.skua, firm.auk])))
+    _ = office.quin.send(confirming(office.preview(leaving_out: [office.skua, office.auk])))
     wait(5s)
-    expect lines_on(tab) == all_seven
+    expect lines_on(tab) == all_seven_on_screen
     tab.click("Confirm the run")
     expect tab.has_text(css(".alert"), "Another run has taken some of these awards")
     expect tab.is_visible("Deals 2 of 2 in")
 
     tab.click("Preview")
-    firm.us.close(firm.us.open_deal(1_200))
+    office.us.close(office.us.open_deal(1_200))
     wait(5s)
     tab.set_network(:lost_reply(1))
     tab.click("Confirm the run")
@@ -199,9 +201,9 @@ test "a preview that's out of date is refused, and a deal that closes after one 
 
 test "a line with many deals says how many" with scenarios, test_tabs {
   play(() => {
-    firm = Office()
-    for _ in 0..2 { firm.us.close(firm.us.open_deal()) }
-    tab = firm.pat.open_tab("/")
+    office = Office()
+    for _ in 0..2 { office.us.close(office.us.open_deal()) }
+    tab = office.pat.open_tab("/")
     expect tab.has_text(css(".run-lines tbody tr:nth-child(2)"), "4 deals")
     expect tab.count(css(".run-lines tbody tr:nth-child(2) li")) == 4
   })

@@ -15,11 +15,14 @@ import ./rounds
 // Run 1 has Tern and is paid. Run 2 has Skua and Auk and is canceled. Run 3 has Skua and is
 // prepared.
 fn office_with_runs() -> Office {
-  firm = Office()
-  firm.pat.send(Server.pay_runs.mark_paid(firm.make_run(leaving_out: [firm.skua, firm.auk])))
-  firm.pat.send(Server.pay_runs.cancel(firm.make_run(), "Wrong month"))
-  _ = firm.make_run(leaving_out: [firm.auk], pay_date: "2027-03-31")
-  firm
+  office = Office()
+  office.pat.send(Server.pay_runs.mark_paid(office.make_run(leaving_out: [
+    office.skua,
+    office.auk,
+  ])))
+  office.pat.send(Server.pay_runs.cancel(office.make_run(), "Wrong month"))
+  _ = office.make_run(leaving_out: [office.auk], pay_date: "2027-03-31")
+  office
 }
 
 // Each of these is the selector of a table and its search field.
@@ -98,16 +101,16 @@ test "every table's search finds each row by any text that it shows" with scenar
   set_time_limit(5m)
   language = each("en-US", "en-GB", "de-CH")
   play(() => {
-    (firm, admin) = (office_with_runs(), signed_in("admin"))
+    (office, admin) = (office_with_runs(), signed_in("admin"))
 
     // Ann heads a deal, in which she has no award, and Ed's from Skua is 0.
-    admin.send(Server.people.set_role(firm.ids[0], :head))
+    admin.send(Server.people.set_role(office.ids[0], :head))
     for _ in 0..2 {
-      entered = Terms { ..terms_for(firm.ids[1..], 1_234_567.89), currency: :chf }
-      close(firm.us.ann, firm.us.ann.send(Server.rounds.open(entered)))
+      entered = Terms { ..terms_for(office.ids[1..], 1_234_567.89), currency: :chf }
+      close(office.us.ann, office.us.ann.send(Server.rounds.open(entered)))
     }
 
-    admin.send(Server.people.set_disabled(firm.ids[3], true))
+    admin.send(Server.people.set_disabled(office.ids[3], true))
     admin.send(Server.people.invite("Flo Ng", "flo@example.com", :member))
     checklists = [".choices > :first-child", ".choices > :last-child"]
     expect_all_found(open_in(language, "Pat", "/"), [runs, closed_deals])

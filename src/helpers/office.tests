@@ -75,6 +75,7 @@ pub fn totals_of(shown: Statement) -> List<Text> {
 pub fn Office.run(self, number: Int) -> Statement { @quin.send(Server.pay_runs.get(number)).shown }
 pub fn Office.waiting(self) -> Statement { @quin.send(Server.waiting.list()) }
 
+// The lines of a run of everything.
 pub const all_seven: List<Text> = [
   "Ann EUR 2000.10", "Ann USD 13950.00", "Bo USD 15000.00", "Cy EUR 2000.10", "Cy USD 8400.00",
   "Di USD 7650.00", "Ed EUR 2000.10",
