@@ -5,9 +5,10 @@ import server/backend { User }
 import server/private_rows
 import ../share/answer { Answer }
 import ../share/payment { Award }
+import ../share/role { Role }
 import ./deal { Deal }
 import ./payments
-import ./roles { Role }
+import ./roles
 import ./run { Picks, Run }
 import ./state { payroll_owner, State }
 

@@ -2,8 +2,9 @@
 import calls
 import error
 import server/backend { Password, Session, Tx, User }
+import ../share/role { Role }
 import ../share/terms { Terms }
-import ./roles { Role }
+import ./roles
 import ./state { database, State }
 import ./user_name { name_key, UserName }
 

@@ -2,9 +2,10 @@
 import server/members
 import ../share/answer { Answer, AnswerStatus }
 import ../share/division { Row }
+import ../share/role { Role }
 import ../share/terms { Pool, Terms }
 import ./grid
-import ./roles { Role }
+import ./roles
 
 // When a closed deal's pool was last corrected, and what it was at the closing.
 pub data Correction { at: Moment, closing_pool: Pool }

@@ -1,12 +1,12 @@
 import test_tabs
 import server/scenarios { anonymous }
+import ../share/role { Role }
 import ../share/terms { terms_for }
 import ./helpers/accounts { id_of, invited, signed_in }
 import ./helpers/crew { Crew }
 import ./helpers/office { confirming }
 import ./main { play }
 import ./people
-import ./roles { Role }
 import ./rounds
 import ./waiting { Choice }
 

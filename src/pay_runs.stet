@@ -6,10 +6,10 @@ import server/backend { Tx, User }
 import server/members { Members }
 import server/private_rows { Private }
 import ../share/answer { Reason }
+import ../share/role { Role }
 import ./access
 import ./account
 import ./items
-import ./roles { Role }
 import ./run { Picks, Run, Stamp }
 import ./state { database, payroll_owner, State }
 import ./statement { Statement, Total }

@@ -10,10 +10,11 @@ import settings
 import server/backend { After, Staff, Tx }
 import server/members
 import server/password_reset
+import ../share/role { Role }
 import ./access
 import ./account
 import ./account_mail
-import ./roles { Role }
+import ./roles
 import ./state { database, State }
 import ./user_name { name_key, UserName }
 
@@ -108,7 +109,7 @@ Invitation is backend.Change {
 
     held = roles.with_rank(member.role)
     if @role != held {
-      title = if held is :head { "team head" } else { held.name }
+      title = held.title.lower_ascii()
       refusal = "Their role is {title}, so choose that. You can change it from the list."
       fail calls.invalid(refusal, field: "role")
     }

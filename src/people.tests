@@ -1,6 +1,7 @@
 import tasks
 import test_tabs
 import server/scenarios { TestClient, anonymous, checkpoint, kill, start, wait }
+import ../share/role { Role }
 import ../share/terms { terms_for }
 import ./account
 import ./helpers/accounts { address_of, id_of, invited, signed_in }
@@ -10,7 +11,6 @@ import ./helpers/races { race }
 import ./main { play }
 import ./people
 import ./reset
-import ./roles { Role }
 import ./rounds
 
 test "an admin invites someone as a team head, demotes them, and disables them"

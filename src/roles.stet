@@ -4,16 +4,7 @@
 // Payroll ranks above a head, so that only an admin can change their account. But they have none of
 // a head's rights, so `Staff` isn't enough for those. Ask `may_head`, or `check_may_head`.
 import calls
-
-pub type Role = member | head | payroll | admin
-
-// The gap is for roles that you add later, since a saved rank can't change its meaning.
-pub table Role.rank(self) -> Int {
-  :member  => 0
-  :head    => 1
-  :payroll => 4
-  :admin   => 5
-}
+import ../share/role { Role }
 
 pub fn with_rank(rank: Int) -> Role {
   Role.all.filter(role => role.rank() <= rank).max_by(role => role.rank()) else :member

@@ -11,6 +11,7 @@ import server/members { Members }
 import server/private_rows { Private }
 import ../share/answer { Answer }
 import ../share/payment { Award }
+import ../share/role { Role }
 import ../share/terms { Pool, Terms }
 import ./access
 import ./closing { Round }
@@ -24,7 +25,7 @@ import ./pay_runs { RunPage }
 import ./payments
 import ./points { Sheet }
 import ./review { Review }
-import ./roles { Role }
+import ./roles
 import ./rounds
 import ./run { Picks }
 import ./state { State }

@@ -12,9 +12,10 @@ import server/private_rows { Private }
 import server/saved_state
 import server/store
 import ../share/answer { Answer }
+import ../share/role { Role }
 import ../share/terms { Terms }
 import ./deal { Correction, Deal }
-import ./roles { Role }
+import ./roles
 import ./run { Picks, Places, Run, Stamp }
 import ./user_name { name_key, UserName }
 

@@ -3,9 +3,10 @@
 // deletes it, and another head opens the deal afresh.
 import calls
 import server/backend { Staff, Tx }
+import ../share/role { Role }
 import ./access
 import ./account
-import ./roles { Role }
+import ./roles
 import ./state { database, State }
 
 pub data StrandedRound { key id: Text, lessee: Text, head_name: Text }

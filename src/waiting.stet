@@ -2,10 +2,10 @@
 import calls
 import server/backend { User }
 import server/members { Members }
+import ../share/role { Role }
 import ./access
 import ./deal { Deal }
 import ./items
-import ./roles { Role }
 import ./run { Picks, Places }
 import ./state { database, State }
 import ./statement { Statement }

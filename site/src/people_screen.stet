@@ -5,18 +5,11 @@ import extra/data_table { DataTable }
 import widgets/dialog
 import widgets/menus { MenuItem }
 import widgets/toasts
+import ../../share/role { Role }
 import ../../src/account
 import ../../src/people { Person }
-import ../../src/roles { Role }
 import ./layout { Field, Named, Shell }
 import ./stranded_rounds { StrandedRounds }
-
-table title_of(role: Role) -> Str {
-  :member  => "Member"
-  :head    => "Team head"
-  :payroll => "Payroll"
-  :admin   => "Admin"
-}
 
 data PersonRow { name: Text, role: Text, status: Text, person: Person }
 PersonRow is fields.Fields
@@ -30,7 +23,7 @@ fn PersonRow.new(person: Person) -> PersonRow {
     "Active"
   }
 
-  PersonRow { name: person.name, role: title_of(person.role), status, person }
+  PersonRow { name: person.name, role: person.role.title, status, person }
 }
 
 view PeopleScreen() at "/people" in Shell {
@@ -81,7 +74,7 @@ view PersonMenu(person: Person, is_admin: Bool) {
     view label() { <Icon name={icons.ellipsis}/> }
     for role in Role.all.filter(it => is_admin and it != person.role) key role {
       <MenuItem on.click={await Server.people.set_role(person.id, role)}>
-        "Make {title_of(role).lower_ascii()}"
+        "Make {role.title.lower_ascii()}"
       </MenuItem>
     }
     <MenuItem on.click={await Server.people.set_disabled(person.id, not person.is_disabled)}>
@@ -109,7 +102,7 @@ view InviteDialog(is_admin: Bool, on.close) {
         "Their role"
         <select name="role">
           for role in Role.all.filter(it => is_admin or it is :member) key role {
-            <option value={role}>{title_of(role)}</option>
+            <option value={role}>{role.title}</option>
           }
         </select>
       </label>

@@ -2,10 +2,10 @@
 // client's `send` sends it and returns the result, or fails as it would on the page. `post_call`
 // returns the whole reply.
 import server/scenarios { TestClient, anonymous, as_user, checkpoint }
+import ../../share/role { Role }
 import ../account
 import ../people
 import ../reset
-import ../roles { Role }
 import ./inbox { mailed_code }
 
 pub fn address_of(name: Str) -> Text { name.lower_ascii().replace(" ", ".") + "@example.com" }
