@@ -1,7 +1,7 @@
 // A deal as a member of its team sees it.
 import icons { Icon }
 import ../../src/deal_page { DealPage, OwnPart }
-import ./own_award { CarriedPoints, OwnAward, OwnPoints }
+import ./own_award { OwnAward, OwnPoints, PointsList }
 import ./points_form { PointsForm }
 
 pub view MemberSide(deal: DealPage, part: OwnPart) {
@@ -26,7 +26,7 @@ pub view MemberSide(deal: DealPage, part: OwnPart) {
                 "Anyone new gets an even share, and the rest follows the points that you wrote, which are in the form below."
               </p>
             </hgroup>
-            <CarriedPoints deal={deal} part={part}/>
+            <PointsList deal={deal} part={part}/>
           </div>
         }
         <PointsForm deal={deal} part={part}/>

@@ -1,7 +1,7 @@
 // A member's own award, and what they gave.
 import icons { Icon }
 import locale
-import ../../share/division { shown_points }
+import ../../share/division { shown_points, ShownPoints }
 import ../../share/payment { Award }
 import ../../src/deal_page { DealPage, OwnPart }
 import ./layout { Named }
@@ -25,21 +25,11 @@ pub view OwnPoints(deal: DealPage, part: OwnPart) {
   <div class="card stack">
     <h2>"What you gave"</h2>
     match part.status {
-      :sent => {
-        <ul class="list own-points">
-          for gift in part.sheet.gifts {
-            person = deal.team.first_where(it => it.id == gift.person_id) else continue
-            <li>
-              <Named name={person.name} detail={person.discipline.label}/>
-              <span class="end number">{gift.points.with_noun("point", "points")}</span>
-            </li>
-          }
-        </ul>
-        <p class="reason muted">"“{part.sheet.reason}”"</p>
-      }
-      :carried_over => {
-        <p class="muted">"The team changed after you answered, so your answer was carried over."</p>
-        <CarriedPoints deal={deal} part={part}/>
+      :sent | :carried_over => {
+        if part.status is :carried_over {
+          <p class="muted">"The team changed after you answered, so your answer was carried over."</p>
+        }
+        <PointsList deal={deal} part={part}/>
         <p class="reason muted">"“{part.sheet.reason}”"</p>
       }
       :outdated => <p class="muted">
@@ -50,13 +40,17 @@ pub view OwnPoints(deal: DealPage, part: OwnPart) {
   </div>
 }
 
-pub view CarriedPoints(deal: DealPage, part: OwnPart) {
-  weights = part.carried else return
-
+// The points that each of the others gets from this member's answer, as it now counts.
+pub view PointsList(deal: DealPage, part: OwnPart) {
   <ul class="list own-points">
     for place, person in deal.team {
-      if not part.sheet.gifts.any(gift => gift.person_id == person.id) { continue }
-      given = shown_points(weights, place)
+      gift = part.sheet.gifts.first_where(it => it.person_id == person.id) else continue
+      given = if part.carried is some(weights) {
+        shown_points(weights, place)
+      } else {
+        ShownPoints.units(100 * gift.points)
+      }
+
       <li>
         <Named name={person.name} detail={person.discipline.label}/>
         <span class="end number">
