@@ -6,7 +6,7 @@ import extra/data_table { DataTable }
 import ../../share/payment { Payment }
 import ../../share/terms { Currency, Money }
 import ../../src/deals { ListedDeal }
-import ./payment_badge { PaymentBadge, words_for }
+import ./payment_badge { payment_label, PaymentBadge }
 
 fn award_of(deal: ListedDeal) -> Money? {
   if deal.standing is :awarded(award) { Money.units(award.cents) } else { none }
@@ -58,7 +58,7 @@ fn row_for(deal: ListedDeal) -> ClosedRow {
     award,
     award_text: award.map(amount => locale.money(amount, currency.code)) else "–",
     payment,
-    payment_text: payment.map(words_for) else "–",
+    payment_text: payment.map(payment_label) else "–",
   }
 }
 

@@ -9,22 +9,20 @@ import ../../src/deals { ListedDeal }
 import ../../src/pay_runs
 import ../../src/statement { Statement }
 import ../../src/waiting { Choice, Preview }
-import ./layout { Field, Shell, whole_team }
+import ./layout { Field, Shell }
 import ./run_choices { RunChoices, Ticks }
 import ./run_lines { RunLines }
 
-// A deal or a person that has waiting awards.
-data Candidate {
-  id: Text,
-  name: Text,
-  detail: Text,
-  is_disabled: Bool = false,
-  badge: Text? = none,
+// Why a row starts left out. A search finds it by the case's name, so keep its label the same word.
+table Warning | label: Str {
+  disabled    | "Disabled"
 }
 
+// A deal or a person that has waiting awards.
+data Candidate { id: Text, name: Text, detail: Text, warning: Warning? = none }
 Candidate is fields.Fields
 
-fn Candidate.is_in(self, ticks: Ticks) -> Bool { ticks.get(@id) else (not @is_disabled) }
+fn Candidate.is_in(self, ticks: Ticks) -> Bool { ticks.get(@id) else (@warning is none) }
 
 fn chosen(candidates: [Candidate], ticks: Ticks) -> Set<Text> {
   Set.of(candidates.filter(it => it.is_in(ticks)).map(it => copy it.id))
@@ -45,8 +43,7 @@ fn people_in(unpaid: Statement) -> List<Candidate> {
     id,
     name: it.name,
     detail: it.email,
-    is_disabled: it.is_disabled,
-    badge: if it.is_disabled { "Disabled" } else { none },
+    warning: if it.is_disabled { :disabled } else { none },
   })
 }
 
@@ -139,6 +136,8 @@ view NewRunScreen() at "/runs/new" in Shell {
   </form>
 }
 
+const candidates_per_page = 50
+
 view Checklist(
   title: Str,
   candidates: List<Candidate>,
@@ -146,8 +145,8 @@ view Checklist(
   on.tick: Ticks,
   on.start_over,
 ) {
-  live columns = [data_table.column("name", "Name", also_shows: ["badge", "detail"])]
-  var query = whole_team
+  live columns = [data_table.column("name", "Name", also_shows: ["warning", "detail"])]
+  var query = data_table.Query { page_size: candidates_per_page }
   live table = data_table.table(candidates, it => it.id, @columns, @query, on.query: @query = value)
   live in_count = candidates.count(it => it.is_in(ticks))
 
@@ -181,7 +180,7 @@ view Checklist(
           />
           <span>
             "{row.name} "
-            if row.badge is some(badge) { <span class="badge warning">{badge}</span> }
+            if row.warning is some(warning) { <span class="badge warning">{warning.label}</span> }
             <small class="muted">{row.detail}</small>
           </span>
         </label>

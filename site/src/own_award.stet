@@ -27,7 +27,9 @@ pub view OwnPoints(deal: DealPage, part: OwnPart) {
     match part.status {
       :sent | :carried_over => {
         if part.status is :carried_over {
-          <p class="muted">"The team changed after you answered, so your answer was carried over."</p>
+          <p class="muted">
+            "The team changed after you answered, so your answer was carried over."
+          </p>
         }
         <PointsList deal={deal} part={part}/>
         <p class="reason muted">"“{part.sheet.reason}”"</p>

@@ -2,7 +2,7 @@
 import locale
 import ../../share/payment { Payment }
 
-pub fn words_for(state: Payment) -> Text { state.in_words(date => locale.date(date)) }
+pub fn payment_label(state: Payment) -> Text { state.in_words(date => locale.date(date)) }
 
 pub view PaymentBadge(state: Payment) {
   <span
@@ -11,6 +11,6 @@ pub view PaymentBadge(state: Payment) {
     class.primary={state is :to_be_paid(_)}
     class.success={state is :paid(_)}
   >
-    {words_for(state)}
+    {payment_label(state)}
   </span>
 }

@@ -9,7 +9,7 @@ import ../../src/pay_runs { ListedRun }
 import ../../src/waiting
 import ./closed_deals { ClosedDeals }
 import ./run_lines { RunLines }
-import ./run_screen { ProgressBadge, word_for }
+import ./run_screen { progress_label, ProgressBadge }
 
 pub view PayrollHome(closed: List<ListedDeal>) {
   live unpaid = Server.waiting.list()
@@ -66,7 +66,7 @@ view Runs(all: List<ListedRun>) {
     pay_date: listed.heading.pay_date,
     made_by: listed.heading.made.name,
     totals: locale.list(listed.totals.map(it => locale.money_minor(it.cents, it.currency.code))),
-    status: word_for(listed.heading.progress),
+    status: progress_label(listed.heading.progress),
     listed,
   })
 

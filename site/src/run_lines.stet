@@ -2,14 +2,15 @@
 import fields
 import locale
 import extra/data_table
-import ../../share/terms { max_team_size }
 import ../../src/statement { Line, Statement }
 import ./layout { Named }
 
 data LineRow { name: Text, currency: Text, cents: Int, line: Line }
 LineRow is fields.Fields
 
-pub view RunLines(shown: Statement, label: Str, page_size: Int = max_team_size) {
+const lines_per_page = 50
+
+pub view RunLines(shown: Statement, label: Str, page_size: Int = lines_per_page) {
   live rows = shown.lines.map(line => LineRow {
     name: line.payee.name,
     currency: line.currency.code,

@@ -48,7 +48,7 @@ view RunScreen(number: Int) at "/runs/{number}" in Shell {
 
 fn signed(by: Signature) -> Text { "{by.name} on {locale.date_time(by.at)}" }
 
-pub fn word_for(progress: Progress) -> Text {
+pub fn progress_label(progress: Progress) -> Text {
   match progress {
     :prepared => "Prepared"
     :paid(_) => "Paid"
@@ -58,7 +58,7 @@ pub fn word_for(progress: Progress) -> Text {
 
 pub view ProgressBadge(progress: Progress) {
   <span class="badge" class.primary={progress is :prepared} class.success={progress is :paid(_)}>
-    {word_for(progress)}
+    {progress_label(progress)}
   </span>
 }
 
