@@ -98,7 +98,7 @@ These are only tested:
 These are proved:
 - Nobody on an open round's team can disable a teammate or its head, make its head a member or payroll, withdraw a teammate's invitation or delete the round. That check refuses nobody else.
 - The name of anyone on a deal never changes.
-- An invitation is refused if a match for its name is found, and it gives no role to anyone who already has a name.
+- A first invitation is refused if a match for its name is found, and no invitation gives a role to anyone who already has a name.
 - Payroll can't open a deal and is never put on a team. Nobody who is on one is made payroll under People.
 
 These are only tested:
